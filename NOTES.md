@@ -1,0 +1,53 @@
+# Notes
+
+## Open questions
+The spec leaves these open. Each says what the app does until the owner decides.
+
+1. **Should a correction of membership dates change months that are over?** It does. No month is ever closed: shares and credit follow the dates as they're recorded now. The coordinator is warned before a correction moves credit, and every version of the dates is kept.
+2. **Who gets a point that two institutes have an equal right to?** Shares are rounded down, and the points left over go to those who lost most by that. In an exact tie, the institute that was added first owes the point.
+3. **May a coordinator accept their own shift?** Yes, since an experiment may have only one. The shift's history says who accepted it.
+4. **Does everyone weigh the same?** Yes. One person's day of membership is one day, whether they're a student, part-time or emeritus.
+5. **Where is the control room?** The app assumes Geneva time, and three shifts a day: 07:00–15:00, 15:00–23:00 and 23:00–07:00.
+
+## Rules that must always hold
+### Who may see and do what
+- A **visitor** sees only the forms for signing in and joining.
+- A **newcomer** has an account that isn't yet matched to anyone on the roster. They see nothing of the collaboration, and can change nothing in it.
+- A **researcher** sees the standings, the rota and the roster. They hand in, correct and withdraw their own shifts, and nobody else's.
+- A **coordinator** also keeps the institutes, the posts and the roster, lets newcomers in, accepts and returns shifts, and may hand in a shift for someone else.
+- An **admin** is a coordinator who also gives out roles.
+- What's written about a shift, in a note or a reason for returning it, is read only by whoever served it and by coordinators.
+
+### Shifts
+- Two people are never credited for the same post on one shift.
+- Nobody has two claims on one shift, even for different posts.
+- A shift can't be handed in until it has ended.
+- Only a coordinator accepts or returns a shift, and only as they saw it.
+- An accepted shift can't be changed or withdrawn. A coordinator has to return it first.
+- A night is always worth more than a day or an evening at the same post.
+- A shift is accepted for what its post is worth at that moment, and keeps those points.
+- A shift never passes to another person, and neither it nor its history is ever erased.
+
+### Membership and credit
+- Nobody belongs to two institutes on the same day.
+- Credit stays with the institute that a person belonged to on the shift's date.
+- Every accepted shift has such an institute, so no point is left without one.
+
+### Shares
+- A month's shares are whole points that add up to the points accepted for that month.
+- They're divided by days of membership: each is less than a point from its exact part.
+- An institute with no members in a month owes nothing for it, and one with more days never owes less than one with fewer.
+- What some institutes are ahead, the others are behind.
+
+## Other rules that a user would notice
+- A shift's date is the day that it starts on, so the night of 31 January counts in January.
+- A membership includes both its first and its last day. Dates run from 1980 to 2099.
+- The year is the calendar year, and nothing is carried over from the one before.
+- The month that's under way is divided by the days of the whole month, as far as they're recorded.
+- People on the roster count toward their institute's share whether or not they have an account.
+- Someone who has left can still sign in, and hand in shifts from when they were a member, until their account is disabled.
+- Two people may both hand in the same post. The coordinator sees the dispute, and can accept only one.
+- Up to 14 days in a row can be handed in at once. If one of them is refused, none is saved.
+- Returning a shift takes a reason. Its researcher can correct it and hand it in again, or withdraw it.
+- A retired post takes no new shifts, but those already handed in can still be corrected and accepted.
+- Institutes and posts are renamed, and never removed. A person can be removed only if they've never had a shift handed in.
