@@ -1,0 +1,38 @@
+// These tests break each rule on purpose. The mutations never do, so nothing else would notice if a
+// rule were weakened or removed.
+
+const coordinator = "cora"
+
+fn sample_state() -> State {
+  var sample = State {}
+  sample.institutes.insert("bern", Institute { name: "University of Bern", short_name: "Bern" })
+  sample
+}
+
+// Returns the name of the rule that this edit would break, or "" if it's allowed.
+fn broken_by(user_id: Str, make_edit: fn(edit State)) -> Text {
+  role = if user_id == coordinator { Role.coordinator } else { Role.researcher }
+  before = sample_state()
+  var after = copy before, tx = saved_state.fake_tx(user_id, Moment.epoch(), role.rank())
+  make_edit(edit after)
+  saved_state.run_rules(before, after, edit tx)
+  if tx.broken_rule is some(rule) { "{rule.text()}" } else { "" }
+}
+
+test "only a coordinator names someone else's account" {
+  expect broken_by(each("ann", coordinator), db => db.names.put("ann", "Ann")) == ""
+  expect broken_by("bo", db => db.names.put("ann", "Ann"))
+    == "only a coordinator names someone else's account"
+}
+
+test "only a coordinator changes the records" {
+  rule = "only a coordinator changes the records"
+  oslo = Institute { name: "University of Oslo", short_name: "Oslo" }
+  expect broken_by(coordinator, db => db.institutes.put("oslo", oslo)) == ""
+  expect broken_by("ann", db => db.institutes.put(each("bern", "oslo"), oslo)) == rule
+}
+
+test "what's on record isn't removed" {
+  rule = "what's on record isn't removed"
+  expect broken_by(coordinator, db => db.institutes.remove("bern")) == rule
+}
