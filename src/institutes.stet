@@ -1,7 +1,6 @@
 // The collaboration's member institutes.
 import calls { Edit }
 import fields
-import unicode
 import server/backend { Staff, Tx, User }
 import ./access
 import ./state { Name, ShortName, State }
@@ -45,7 +44,7 @@ pub fn find(db: State, id: Str) -> state.Institute {
 
 fn save(edit db: State, id: Str, details: InstituteDetails) {
   InstituteDetails { name, short_name } = details
-  namesake = db.institutes.find(it => it.short_name, unicode.name_key(short_name))
+  namesake = db.institutes.find(it => it.short_name, state.name_key(short_name))
   if namesake is some((other_id, other)) and other_id != id {
     fail calls.invalid("{other.name} already has that short name.", field: "short_name")
   }

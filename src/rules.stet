@@ -10,7 +10,7 @@ pub State is saved_state.Stored {
 
   fn rules(before: State, after: State, edit tx: saved_state.Tx) {
     // A new table won't compile until it's listed here.
-    State { names, institutes } = after
+    State { names, institutes, posts } = after
     is_coordinator = tx.role >= Role.coordinator.rank()
 
     only_own_name = names.all_changes(before.names, (account_id, _, _) => account_id == tx.user_id)
@@ -20,11 +20,13 @@ pub State is saved_state.Stored {
     )
 
     records_untouched = institutes.all_changes(before.institutes, (_, _, _) => false)
+      and posts.all_changes(before.posts, (_, _, _) => false)
     kept_records =
       tx.keeps_rule("only a coordinator changes the records", is_coordinator or records_untouched)
     proved require kept_records
 
     nothing_removed = institutes.all_changes(before.institutes, (_, _, row) => row is not none)
+      and posts.all_changes(before.posts, (_, _, row) => row is not none)
     kept_rows = tx.keeps_rule("what's on record isn't removed", nothing_removed)
     proved require kept_rows
   }

@@ -6,6 +6,7 @@ const coordinator = "cora"
 fn sample_state() -> State {
   var sample = State {}
   sample.institutes.insert("bern", Institute { name: "University of Bern", short_name: "Bern" })
+  sample.posts.insert("leader", Post { name: "Leader", rate: Rate { points: 10, night_bonus: 5 } })
   sample
 }
 
@@ -30,9 +31,13 @@ test "only a coordinator changes the records" {
   oslo = Institute { name: "University of Oslo", short_name: "Oslo" }
   expect broken_by(coordinator, db => db.institutes.put("oslo", oslo)) == ""
   expect broken_by("ann", db => db.institutes.put(each("bern", "oslo"), oslo)) == rule
+  expect broken_by("ann", db => {
+    _ = db.posts.update("leader", post => { post.rate.points = 99 })
+  }) == rule
 }
 
 test "what's on record isn't removed" {
   rule = "what's on record isn't removed"
   expect broken_by(coordinator, db => db.institutes.remove("bern")) == rule
+  expect broken_by(coordinator, db => db.posts.remove("leader")) == rule
 }

@@ -6,6 +6,7 @@ import unicode
 import server/members
 import server/saved_state
 import server/store
+import ../share/shift { Rate }
 import ./roles { Role }
 
 // A form shows the message that follows each `where`.
@@ -15,6 +16,9 @@ pub type Name = Text
 pub type ShortName = Text
   where not it.is_blank() and it.char_count() <= 16, "Enter a short name of up to 16 characters."
 
+// Names that would look alike on a page have the same key.
+pub fn name_key(name: Str) -> Text { unicode.name_key(name).words().list().join(" ") }
+
 // ## Institutes
 
 pub data Institute { name: Name, short_name: ShortName }
@@ -23,8 +27,18 @@ pub data InstituteIndexes { short_name: store.Index<Text> }
 
 pub InstituteIndexes is store.Indexes<Text, Institute> {
   fn add_keys(edit self, _id: Text, institute: Institute) {
-    @short_name.add_unique(unicode.name_key(institute.short_name))
+    @short_name.add_unique(name_key(institute.short_name))
   }
+}
+
+// ## Posts
+
+pub data Post { name: Name, rate: Rate, is_retired: Bool = false }
+
+pub data PostIndexes { name: store.Index<Text> }
+
+pub PostIndexes is store.Indexes<Text, Post> {
+  fn add_keys(edit self, _id: Text, post: Post) { @name.add_unique(name_key(post.name)) }
 }
 
 // ## The store
@@ -33,6 +47,7 @@ pub InstituteIndexes is store.Indexes<Text, Institute> {
 pub type State {
   pub names: store.Table<Text, Name> = store.Table(),  // by account id
   pub institutes: store.Table<Text, Institute, store.InMemory, InstituteIndexes> = store.Table(),
+  pub posts: store.Table<Text, Post, store.InMemory, PostIndexes> = store.Table(),
 }
 
 pub State is store.Tables

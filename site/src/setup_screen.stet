@@ -1,10 +1,13 @@
 // Where a coordinator describes the collaboration.
+import ../../src/institutes
+import ../../src/posts
 import ./institute_setup { InstituteSetup }
 import ./layout { Shell }
-import ../../src/institutes
+import ./post_setup { PostSetup }
 
 view SetupScreen() at "/setup" in Shell {
   live all_institutes = await Server.institutes.list()
+  live all_posts = await Server.posts.list()
 
   <title>"Setup"</title>
   <header>
@@ -13,5 +16,6 @@ view SetupScreen() at "/setup" in Shell {
       <p>"Who is in the collaboration, and what its control room needs."</p>
     </hgroup>
   </header>
+  <PostSetup all={@all_posts}/>
   <InstituteSetup all={@all_institutes}/>
 }
