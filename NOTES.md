@@ -50,4 +50,5 @@ The spec leaves these open. Each says what the app does until the owner decides.
 - Up to 14 days in a row can be handed in at once. If one of them is refused, none is saved.
 - Returning a shift takes a reason. Its researcher can correct it and hand it in again, or withdraw it.
 - A retired post takes no new shifts, but those already handed in can still be corrected and accepted.
-- Institutes and posts are renamed, and never removed. A person can be removed only if they've never had a shift handed in.
+- Institutes, posts and people are renamed, and never removed. Someone who was added by mistake counts for nothing once their dates are cleared.
+- No two people or posts have the same name, and no two institutes the same short name.

@@ -1,13 +1,25 @@
 // These tests break each rule on purpose. The mutations never do, so nothing else would notice if a
 // rule were weakened or removed.
 
+import ../share/membership { member_of }
+
 const coordinator = "cora"
 
 fn sample_state() -> State {
   var sample = State {}
   sample.institutes.insert("bern", Institute { name: "University of Bern", short_name: "Bern" })
   sample.posts.insert("leader", Post { name: "Leader", rate: Rate { points: 10, night_bonus: 5 } })
+  for id in ["ann", "bo"] {
+    set_dates(edit sample, id, [member_of("bern", "2026-01-01")])
+  }
+
   sample
+}
+
+fn set_dates(edit db: State, id: Str, memberships: Memberships) {
+  db.people.put(id, Person { name: id, memberships })
+  revision = Revision { at: Moment.epoch(), account_id: coordinator, memberships }
+  db.revisions.put((id, "{db.revisions.count_under(id)}"), revision)
 }
 
 // Returns the name of the rule that this edit would break, or "" if it's allowed.
@@ -31,6 +43,7 @@ test "only a coordinator changes the records" {
   oslo = Institute { name: "University of Oslo", short_name: "Oslo" }
   expect broken_by(coordinator, db => db.institutes.put("oslo", oslo)) == ""
   expect broken_by("ann", db => db.institutes.put(each("bern", "oslo"), oslo)) == rule
+  expect broken_by("ann", db => set_dates(edit db, "bo", [])) == rule
   expect broken_by("ann", db => {
     _ = db.posts.update("leader", post => { post.rate.points = 99 })
   }) == rule
@@ -40,4 +53,17 @@ test "what's on record isn't removed" {
   rule = "what's on record isn't removed"
   expect broken_by(coordinator, db => db.institutes.remove("bern")) == rule
   expect broken_by(coordinator, db => db.posts.remove("leader")) == rule
+  expect broken_by(coordinator, db => db.people.remove("bo")) == rule
+  expect broken_by(coordinator, db => db.revisions.remove(("bo", "0"))) == rule
+}
+
+test "each change of membership dates is recorded" {
+  expect broken_by(coordinator, db => set_dates(edit db, "bo", [])) == ""
+  expect broken_by(coordinator, db => db.people.put("bo", Person { name: "bo", memberships: [] }))
+    == "each change of membership dates is recorded"
+}
+
+test "a membership's institute exists" {
+  expect broken_by(coordinator, db => set_dates(edit db, "bo", [member_of("oslo", "2026-01-01")]))
+    == "a membership's institute exists"
 }

@@ -6,6 +6,7 @@ import unicode
 import server/members
 import server/saved_state
 import server/store
+import ../share/membership { Membership, Memberships }
 import ../share/shift { Rate }
 import ./roles { Role }
 
@@ -41,6 +42,24 @@ pub PostIndexes is store.Indexes<Text, Post> {
   fn add_keys(edit self, _id: Text, post: Post) { @name.add_unique(name_key(post.name)) }
 }
 
+// ## The roster
+
+// A member of the collaboration, who needn't have an account.
+pub data Person { name: Name, memberships: Memberships }
+
+pub data PersonIndexes { name: store.Index<Text> }
+
+pub PersonIndexes is store.Indexes<Text, Person> {
+  fn add_keys(edit self, _id: Text, person: Person) { @name.add_unique(name_key(person.name)) }
+}
+
+// A person's dates as a coordinator saved them. Since dates decide shares, every version is kept.
+pub data Revision { at: Moment, account_id: Text, memberships: Memberships }
+
+pub fn State.has_institutes(self, memberships: [Membership]) -> Bool {
+  memberships.all(it => @institutes.has(it.institute_id))
+}
+
 // ## The store
 
 // A table's key is its row's id, unless a comment says otherwise. Ids sort by age.
@@ -48,9 +67,16 @@ pub type State {
   pub names: store.Table<Text, Name> = store.Table(),  // by account id
   pub institutes: store.Table<Text, Institute, store.InMemory, InstituteIndexes> = store.Table(),
   pub posts: store.Table<Text, Post, store.InMemory, PostIndexes> = store.Table(),
+  pub people: store.Table<Text, Person, store.InMemory, PersonIndexes> = store.Table(),
+  pub revisions: store.Table<(Text, Text), Revision> = store.Table(),  // by person and id
 }
 
 pub State is store.Tables
+
+// These follow an id that's in a saved row, which the rules keep from dangling.
+pub fn State.institute(self, id: Str) -> Institute {
+  @institutes.get(id) else panic("no such institute")
+}
 
 pub const database = saved_state.Database<State>.new()
 

@@ -1,0 +1,125 @@
+// The collaboration's people, and the dates of their memberships.
+import calls { Edit }
+import fields
+import time { Date }
+import server/backend { Now, Staff, Tx, User }
+import ../share/membership { Day, Membership, Memberships }
+import ./access
+import ./account
+import ./control_room
+import ./state { Name, Person, Revision, State }
+
+pub type Standing = member | joining | left | undated
+
+// A person, with the membership that says most about them today.
+pub data RosterRow {
+  key id: Text,
+  name: Text,
+  standing: Standing,
+  institute: Text = "",
+  first_day: Date? = none,
+  last_day: Date? = none,
+}
+
+pub RosterRow is fields.Fields
+
+export query list(user: User, db: State, now: Now) -> List<RosterRow> {
+  _ = access.viewer(user)
+  today = control_room.today(now)
+  db.people.all().map(row => roster_row(db, row.key(), row.value(), today))
+}
+
+fn roster_row(db: State, id: Str, person: Person, today: Date) -> RosterRow {
+  (standing, shown) = standing_of(person.memberships, today)
+    else return RosterRow { id, name: person.name, standing: :undated }
+
+  RosterRow {
+    id,
+    name: person.name,
+    standing,
+    institute: db.institute(shown.institute_id).short_name,
+    first_day: shown.first_day,
+    last_day: shown.last_day,
+  }
+}
+
+// Picks the current membership, or else the next one, or else the last.
+fn standing_of(memberships: [Membership], today: Date) -> (Standing, Membership)? {
+  if memberships.first_where(it => it.covers(today)) is some(current) { return (:member, current) }
+
+  to_come = memberships.filter(it => it.first_day > today)
+  if to_come.min_by(it => it.first_day) is some(next) { return (:joining, next) }
+  (:left, try memberships.max_by(it => it.first_day))
+}
+
+pub data PersonDetails { name: Name, memberships: Memberships }
+pub data Version { at: Moment, recorded_by: Text, memberships: List<Membership> }
+
+// The newest version is first.
+pub data PersonPage { details: PersonDetails, versions: List<Version> }
+
+export query person(user: User, db: State, id: Text) -> PersonPage {
+  _ = access.viewer(user)
+  Person { name, memberships } = find(db, id)
+  versions = db.revisions.all().under(id).reversed().values().map(revision => Version {
+    at: revision.at,
+    recorded_by: account.name_of(db, revision.account_id),
+    memberships: revision.memberships,
+  })
+
+  PersonPage { details: PersonDetails { name, memberships }, versions }
+}
+
+export mutation add(
+  _: Staff,
+  edit db: State,
+  edit tx: Tx,
+  name: Name,
+  institute_id: Text,
+  first_day: Day,
+) -> Text {
+  id = tx.new_id()
+  save(edit db, edit tx, id, Person { name, memberships: [Membership { institute_id, first_day }] })
+  id
+}
+
+export mutation update(
+  _: Staff,
+  edit db: State,
+  edit tx: Tx,
+  id: Text,
+  change: Edit<PersonDetails>,
+) -> PersonDetails {
+  saved = find(db, id)
+  details = change.over(PersonDetails { name: saved.name, memberships: saved.memberships })
+  save(edit db, edit tx, id, Person { name: details.name, memberships: details.memberships })
+  details
+}
+
+pub fn find(db: State, id: Str) -> Person {
+  db.people.get(id) else fail calls.not_found("That person isn't on the roster.")
+}
+
+// Someone who was listed twice would count twice toward their institute's share.
+fn check_name_is_free(db: State, id: Str, name: Str) {
+  if db.people.find(it => it.name, state.name_key(name)) is some((other_id, _)) and other_id != id {
+    fail calls.invalid(
+      "{name} is already on the roster. If this is someone else, add an initial.",
+      field: "name",
+    )
+  }
+}
+
+fn save(edit db: State, edit tx: Tx, id: Str, person: Person) {
+  check_name_is_free(db, id, person.name)
+  if not db.has_institutes(person.memberships) {
+    fail calls.invalid("Choose one of the institutes.")
+  }
+
+  if db.people.get(id)?.memberships != person.memberships {
+    revision = Revision { at: tx.now, account_id: tx.user_id, memberships: person.memberships }
+    db.revisions.insert((id, tx.new_id()), revision)
+  }
+
+  db.people.put(id, person)
+}

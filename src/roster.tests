@@ -1,0 +1,72 @@
+import server/scenarios { TestClient }
+import ../share/membership { day, member_of }
+import ./account { signed_in }
+import ./institutes { add_institute }
+import ./main { play }
+
+with scenarios
+
+pub fn add_person(
+  coordinator: TestClient,
+  name: Name,
+  institute_id: Str,
+  since: Str = "2026-01-01",
+) -> Text {
+  coordinator.send(Server.roster.add(name, institute_id, day(since)))
+}
+
+pub fn set_dates(coordinator: TestClient, id: Str, memberships: Memberships) {
+  saved = coordinator.send(Server.roster.person(id)).details
+  _ = coordinator.send(Server.roster.update(id, Edit.of(saved, PersonDetails {
+    ..saved,
+    memberships,
+  })))
+}
+
+// A scene starts on 2027-03-01.
+test "the roster shows the membership that matters today" {
+  play(() => {
+    admin = signed_in("admin")
+    (bern, oslo) = (add_institute(admin, "Bern"), add_institute(admin, "Oslo"))
+    past = member_of(bern, "2020-01-01", "2027-02-28")
+    set_dates(admin, add_person(admin, "Moved", bern), [past, member_of(oslo, "2027-03-01")])
+    set_dates(admin, add_person(admin, "Coming", bern), [past, member_of(oslo, "2027-03-02")])
+    set_dates(admin, add_person(admin, "Gone", bern), [
+      past,
+      member_of(oslo, "2010-01-01", "2011-01-01"),
+    ])
+    set_dates(admin, add_person(admin, "Mistake", bern), [])
+    expect admin.send(Server.roster.list()).map(row => "{row.standing.name} {row.institute}")
+      == ["member Oslo", "joining Oslo", "left Bern", "undated "]
+  })
+}
+
+test "nobody is listed twice, or under an institute that doesn't exist" {
+  play(() => {
+    admin = signed_in("admin")
+    bern = add_institute(admin, "Bern")
+    _ = add_person(admin, "Ann Berg", bern)
+    expect add_person(admin, "ann berg", bern) fails e
+      and e.message.contains("already on the roster")
+    expect add_person(admin, "Bo", "nowhere") fails e
+      and e.message == "Choose one of the institutes."
+  })
+}
+
+test "every version of the dates is kept, and a late save doesn't undo a newer one" {
+  play(() => {
+    admin = signed_in("admin")
+    bern = add_institute(admin, "Bern")
+    ann = add_person(admin, "Ann", bern)
+    seen = admin.send(Server.roster.person(ann)).details
+    leaving = member_of(bern, "2026-01-01", "2026-12-31")
+    set_dates(admin, ann, [leaving])
+    set_dates(admin, ann, [leaving])
+
+    late = Edit.of(seen, PersonDetails { ..seen, memberships: [] })
+    expect admin.send(Server.roster.update(ann, late)) fails e and e.code == "changed_elsewhere"
+    versions = admin.send(Server.roster.person(ann)).versions
+    expect versions.map(it => it.memberships) == [[leaving], [member_of(bern, "2026-01-01")]]
+    expect versions[0].recorded_by == "Admin"
+  })
+}
