@@ -1,3 +1,4 @@
+import test_tabs { css }
 import server/scenarios { TestClient }
 import ../share/membership { day, member_of }
 import ./account { signed_in }
@@ -68,5 +69,56 @@ test "every version of the dates is kept, and a late save doesn't undo a newer o
     versions = admin.send(Server.roster.person(ann)).versions
     expect versions.map(it => it.memberships) == [[leaving], [member_of(bern, "2026-01-01")]]
     expect versions[0].recorded_by == "Admin"
+  })
+}
+
+// ## Through the page
+
+test "a coordinator adds someone, and later records their move" with test_tabs {
+  play(() => {
+    admin = signed_in("admin")
+    _ = (add_institute(admin, "Bern"), add_institute(admin, "Oslo"))
+    tab = admin.open_tab("/roster")
+    expect tab.is_visible("Nobody is on the roster yet.")
+    tab.click("Add a person")
+    tab.type(css("dialog [name=name]"), "Ann")
+    tab.type(css("dialog select"), "Bern")
+    tab.type("First day of membership", "2026-09-01")
+    tab.click("Save")
+    expect tab.texts(css("tbody td")) == ["Ann", "Bern", "Member", "Sep 1, 2026", ""]
+
+    tab.click("Ann")
+    tab.click("Edit dates or name")
+    tab.type("Last day 1", "2027-01-31")
+    tab.click("Add a membership")
+    expect tab.value("First day 2") == "2027-02-01"
+    tab.type("Institute 2", "Oslo")
+    tab.click("Save")
+    expect tab.texts(css("#memberships small"))
+      == ["Feb 1, 2027 onward", "Sep 1, 2026 to Jan 31, 2027"]
+    expect tab.texts(css("#versions p")) == [
+      "Bern: Sep 1, 2026 to Jan 31, 2027",
+      "Oslo: Feb 1, 2027 onward",
+      "Bern: Sep 1, 2026 onward",
+    ]
+  })
+}
+
+test "dates that overlap or run backward are explained, and aren't saved" with test_tabs {
+  play(() => {
+    admin = signed_in("admin")
+    ann = add_person(admin, "Ann", add_institute(admin, "Bern"))
+    tab = admin.open_tab("/roster/{ann}")
+    tab.click("Edit dates or name")
+    tab.click("Add a membership")
+    tab.type("Institute 2", "Bern")
+    tab.type("First day 2", "2027-01-01")
+    tab.click("Save")
+    expect tab.has_text(css("dialog"), "Nobody belongs to two institutes on the same day.")
+    tab.click("Remove membership 2")
+    tab.type("Last day 1", "2025-12-31")
+    tab.click("Save")
+    expect tab.has_text(css("dialog"), "The last day can't be before the first.")
+    expect admin.send(Server.roster.person(ann)).versions.size == 1
   })
 }

@@ -2,10 +2,12 @@
 // import that file here.
 import calls { CallError }
 import site
-import ./layout { Layout }
 import ./account_screen
+import ./layout { Layout }
 import ./people_screen
+import ./person_screen
 import ./reset_screens
+import ./roster_screen
 import ./setup_screen
 import ./sign_in { SignInForm }
 import ./standings_screen

@@ -36,6 +36,7 @@ pub view Shell(children: view()) in Layout {
     <header>
       <a class="brand" href="/"><Icon name={icons.atom}/>"Shift Credit"</a>
       <nav>
+        <NavLink href="/roster" sections={["roster"]}><Icon name={icons.users}/>"Roster"</NavLink>
         if @me.is_coordinator {
           <NavLink href="/setup" sections={["setup"]}><Icon name={icons.settings}/>"Setup"</NavLink>
           <NavLink href="/people" sections={["people"]}>

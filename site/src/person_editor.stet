@@ -1,0 +1,90 @@
+// The form where a coordinator records that someone has joined, moved or left.
+import editing { Draft }
+import icons { Icon }
+import widgets/dialog
+import ../../share/membership { Day, Membership }
+import ../../src/institutes { Institute }
+import ../../src/roster { PersonPage }
+import ./layout { Field, FormButtons }
+import ./roster_screen { InstituteOptions }
+
+pub view PersonEditor(id: Str, person: PersonPage, all_institutes: [Institute], on.close) {
+  var draft = Draft.of(person.details)
+
+  // A move usually begins on the day after the last membership ended.
+  fn add_membership() {
+    last_day = @draft.memberships.filter_map(it => it.value()?.last_day).max()
+    edit added = @draft.memberships.add()
+    if last_day?.plus_days(1) is some(next) and Day.of(next) is some(first_day) {
+      added.first_day.set(first_day)
+    }
+  }
+
+  <dialog.Dialog aria-label="Edit person" class="roomy" on.close={on.close()}>
+    <h2>"Edit {person.details.name}"</h2>
+    <form
+      edits={edit @draft}
+      key={id}
+      on.submit={
+        await Server.roster.update(id, form)
+        on.close()
+      }
+    >
+      <Field label="Name" value={edit @draft.name} required/>
+      <p class="muted">
+        "To record that they've left, enter their last day. For a move, then add a membership."
+      </p>
+      for i, _ in @draft.memberships key i {
+        <MembershipFields
+          number={i + 1}
+          draft={edit @draft.memberships[i]}
+          all_institutes={all_institutes}
+          on.remove={_ = @draft.memberships.remove(i)}
+        />
+      }
+      <div>
+        <button type="button" on.click={add_membership()}>
+          <Icon name={icons.plus}/>"Add a membership"
+        </button>
+      </div>
+      <FormButtons on.cancel={on.close()}/>
+    </form>
+  </dialog.Dialog>
+}
+
+view MembershipFields(
+  number: Int,
+  edit draft: Draft<Membership>,
+  all_institutes: [Institute],
+  on.remove,
+) {
+  <div class="membership-fields" role="group" aria-label="Membership {number}">
+    <label>
+      "Institute"
+      <select aria-label="Institute {number}" value={edit @draft.institute_id} required>
+        <InstituteOptions all={all_institutes}/>
+      </select>
+    </label>
+    <Field
+      label="First day"
+      aria-label="First day {number}"
+      type="date"
+      value={edit @draft.first_day}
+      required
+    />
+    <Field
+      label="Last day"
+      aria-label="Last day {number}"
+      type="date"
+      value={edit @draft.last_day}
+    />
+    <button
+      type="button"
+      class="ghost icon"
+      aria-label="Remove membership {number}"
+      on.click={on.remove()}
+    >
+      <Icon name={icons.trash_2}/>
+    </button>
+  </div>
+}
