@@ -6,6 +6,8 @@
 .whoami { flex-wrap: nowrap; justify-content: space-between }
 .whoami a { display: flex; align-items: center; gap: 0.5rem; min-width: 0; color: inherit; text-decoration: none }
 .fields { display: grid; gap: 1rem; grid-template-columns: repeat(auto-fit, minmax(9rem, 1fr)) }
+.two-lines { display: grid; line-height: 1.3; padding-block: 0.25rem }
+.role { text-transform: capitalize }
 .form-card { max-width: 28rem }
 dialog.roomy { width: 42rem }
 

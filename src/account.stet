@@ -9,11 +9,12 @@ import ./state { database, Name, State }
 pub fn name_of(db: State, user_id: Str) -> Text { db.names.get(user_id) else "" }
 
 // What the page needs to know about whoever is signed in.
-pub data Me { name: Text, is_coordinator: Bool, is_admin: Bool }
+pub data Me { name: Text, person_id: Text?, is_coordinator: Bool, is_admin: Bool }
 
 export query me(user: User, db: State) -> Me {
   Me {
     name: name_of(db, user.id),
+    person_id: db.person_id_of(user.id),
     is_coordinator: user.role >= Role.coordinator.rank(),
     is_admin: user.role >= Role.admin.rank(),
   }

@@ -16,7 +16,7 @@ fn InstituteDetails.new(saved: state.Institute) -> InstituteDetails {
 }
 
 export query list(user: User, db: State) -> List<Institute> {
-  _ = access.viewer(user)
+  _ = access.viewer(db, user)
   db.institutes.all()
     .map(row => Institute { id: row.key(), details: InstituteDetails(row.value()) })
 }

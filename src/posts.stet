@@ -17,7 +17,7 @@ fn PostDetails.new(saved: state.Post) -> PostDetails {
 }
 
 export query list(user: User, db: State) -> List<Post> {
-  _ = access.viewer(user)
+  _ = access.viewer(db, user)
   db.posts.all().map(row => Post { id: row.key(), details: PostDetails(row.value()) })
 }
 

@@ -24,7 +24,7 @@ pub data RosterRow {
 pub RosterRow is fields.Fields
 
 export query list(user: User, db: State, now: Now) -> List<RosterRow> {
-  _ = access.viewer(user)
+  _ = access.viewer(db, user)
   today = control_room.today(now)
   db.people.all().map(row => roster_row(db, row.key(), row.value(), today))
 }
@@ -59,7 +59,7 @@ pub data Version { at: Moment, recorded_by: Text, memberships: List<Membership> 
 pub data PersonPage { details: PersonDetails, versions: List<Version> }
 
 export query person(user: User, db: State, id: Text) -> PersonPage {
-  _ = access.viewer(user)
+  _ = access.viewer(db, user)
   Person { name, memberships } = find(db, id)
   versions = db.revisions.all().under(id).reversed().values().map(revision => Version {
     at: revision.at,

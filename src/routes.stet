@@ -4,7 +4,7 @@ import server/http
 import ./account
 import ./account_mail
 import ./institutes
-import ./people
+import ./accounts
 import ./posts
 import ./reset
 import ./roster
@@ -21,7 +21,7 @@ pub fn config() -> http.Config {
 pub fn add(edit router: backend.Router) {
   account.add_routes(edit router)
   institutes.add_routes(edit router)
-  people.add_routes(edit router)
+  accounts.add_routes(edit router)
   posts.add_routes(edit router)
   reset.add_routes(edit router)
   roster.add_routes(edit router)

@@ -10,7 +10,7 @@ pub State is saved_state.Stored {
 
   fn rules(before: State, after: State, edit tx: saved_state.Tx) {
     // A new table won't compile until it's listed here.
-    State { names, institutes, posts, people, revisions } = after
+    State { names, institutes, posts, people, revisions, matches } = after
     is_coordinator = tx.role >= Role.coordinator.rank()
 
     only_own_name = names.all_changes(before.names, (account_id, _, _) => account_id == tx.user_id)
@@ -23,6 +23,7 @@ pub State is saved_state.Stored {
       and posts.all_changes(before.posts, (_, _, _) => false)
       and people.all_changes(before.people, (_, _, _) => false)
       and revisions.all_changes(before.revisions, (_, _, _) => false)
+      and matches.all_changes(before.matches, (_, _, _) => false)
     kept_records =
       tx.keeps_rule("only a coordinator changes the records", is_coordinator or records_untouched)
     proved require kept_records
@@ -50,5 +51,9 @@ pub State is saved_state.Stored {
       memberships => after.has_institutes(memberships),
     )
     checks.guard_rule("a membership's institute exists", institutes_exist)
+
+    people_exist =
+      after.matches.all_new_values(before.matches, it => it.person_id, id => after.people.has(id))
+    checks.guard_rule("an account is matched to someone on the roster", people_exist)
   }
 }

@@ -11,6 +11,7 @@ fn sample_state() -> State {
   sample.posts.insert("leader", Post { name: "Leader", rate: Rate { points: 10, night_bonus: 5 } })
   for id in ["ann", "bo"] {
     set_dates(edit sample, id, [member_of("bern", "2026-01-01")])
+    sample.matches.insert(id, Match { person_id: id })
   }
 
   sample
@@ -43,6 +44,7 @@ test "only a coordinator changes the records" {
   oslo = Institute { name: "University of Oslo", short_name: "Oslo" }
   expect broken_by(coordinator, db => db.institutes.put("oslo", oslo)) == ""
   expect broken_by("ann", db => db.institutes.put(each("bern", "oslo"), oslo)) == rule
+  expect broken_by("ann", db => db.matches.remove("bo")) == rule
   expect broken_by("ann", db => set_dates(edit db, "bo", [])) == rule
   expect broken_by("ann", db => {
     _ = db.posts.update("leader", post => { post.rate.points = 99 })
@@ -66,4 +68,9 @@ test "each change of membership dates is recorded" {
 test "a membership's institute exists" {
   expect broken_by(coordinator, db => set_dates(edit db, "bo", [member_of("oslo", "2026-01-01")]))
     == "a membership's institute exists"
+}
+
+test "an account is matched to someone on the roster" {
+  expect broken_by(coordinator, db => db.matches.put("cy", Match { person_id: "nobody" }))
+    == "an account is matched to someone on the roster"
 }

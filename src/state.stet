@@ -56,6 +56,21 @@ pub PersonIndexes is store.Indexes<Text, Person> {
 // A person's dates as a coordinator saved them. Since dates decide shares, every version is kept.
 pub data Revision { at: Moment, account_id: Text, memberships: Memberships }
 
+// Says who on the roster an account belongs to.
+pub data Match { person_id: Text }
+
+pub data MatchIndexes { person: store.Index<Text> }
+
+pub MatchIndexes is store.Indexes<Text, Match> {
+  fn add_keys(edit self, _account_id: Text, row: Match) { @person.add_unique(row.person_id) }
+}
+
+pub fn State.person_id_of(self, account_id: Str) -> Text? {
+  claim result == @matches.row(account_id)?.person_id
+
+  @matches.get(account_id)?.person_id
+}
+
 pub fn State.has_institutes(self, memberships: [Membership]) -> Bool {
   memberships.all(it => @institutes.has(it.institute_id))
 }
@@ -69,6 +84,8 @@ pub type State {
   pub posts: store.Table<Text, Post, store.InMemory, PostIndexes> = store.Table(),
   pub people: store.Table<Text, Person, store.InMemory, PersonIndexes> = store.Table(),
   pub revisions: store.Table<(Text, Text), Revision> = store.Table(),  // by person and id
+  // by account
+  pub matches: store.Table<Text, Match, store.InMemory, MatchIndexes> = store.Table(),
 }
 
 pub State is store.Tables
@@ -77,6 +94,8 @@ pub State is store.Tables
 pub fn State.institute(self, id: Str) -> Institute {
   @institutes.get(id) else panic("no such institute")
 }
+
+pub fn State.person(self, id: Str) -> Person { @people.get(id) else panic("no such person") }
 
 pub const database = saved_state.Database<State>.new()
 

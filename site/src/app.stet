@@ -3,8 +3,8 @@
 import calls { CallError }
 import site
 import ./account_screen
+import ./accounts_screen
 import ./layout { Layout }
-import ./people_screen
 import ./person_screen
 import ./reset_screens
 import ./roster_screen
@@ -18,6 +18,9 @@ const config = site.Config {}
 // This takes a screen's place if there's no such address, or if a query that the screen awaits is
 // refused.
 view ErrorPage(error: CallError) at else in Layout {
+  // A newcomer's screen then opens as soon as a coordinator lets them in.
+  task live { await Server.follow_changes() }
+
   // If a session has just ended, the layout is already offering a sign-in.
   if error.kind is :signed_out and not Server.session_ended {
     <SignInForm/>

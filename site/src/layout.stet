@@ -39,7 +39,7 @@ pub view Shell(children: view()) in Layout {
         <NavLink href="/roster" sections={["roster"]}><Icon name={icons.users}/>"Roster"</NavLink>
         if @me.is_coordinator {
           <NavLink href="/setup" sections={["setup"]}><Icon name={icons.settings}/>"Setup"</NavLink>
-          <NavLink href="/people" sections={["people"]}>
+          <NavLink href="/accounts" sections={["accounts"]}>
             <Icon name={icons.key_round}/>"Accounts"
           </NavLink>
         }
