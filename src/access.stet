@@ -1,25 +1,69 @@
 // Who may see and do what. An export that's only for coordinators takes `Staff`, and every other
 // asks here for a Viewer.
 import calls
-import server/backend { User }
+import server/backend { Tx, User }
+import server/private_rows
 import ./roles { Role }
-import ./state { State }
+import ./roster
+import ./state { Event, Shift, State }
 
 // Someone who may see the collaboration's records. Only this module can make one. `person_id` is
 // who they are on the roster, which a coordinator needn't be.
 pub check Viewer { pub readonly person_id: Text?, pub readonly is_coordinator: Bool }
 
-pub fn viewer(db: State, user: User) -> Viewer {
-  claim succeeds == (user.role >= Role.coordinator.rank() or db.matches.row(user.id) is not none)
+pub fn viewer(db: State, user: User) -> Viewer { admit(db, user.id, user.role) }
+
+// The same for a mutation. It goes by `tx`, as the rules do.
+pub fn author(db: State, tx: Tx) -> Viewer { admit(db, tx.user_id, tx.role) }
+
+fn admit(db: State, account_id: Str, rank: Int) -> Viewer {
+  claim succeeds == (rank >= Role.coordinator.rank() or db.matches.row(account_id) is not none)
   claim if succeeds {
-    result.person_id == db.matches.row(user.id)?.person_id
-      and result.is_coordinator == (user.role >= Role.coordinator.rank())
+    result.person_id == db.matches.row(account_id)?.person_id
+      and result.is_coordinator == (rank >= Role.coordinator.rank())
   }
 
-  (person_id, is_coordinator) = (db.person_id_of(user.id), user.role >= Role.coordinator.rank())
+  (person_id, is_coordinator) = (db.person_id_of(account_id), rank >= Role.coordinator.rank())
   if person_id is none and not is_coordinator {
     fail calls.forbidden("A run coordinator has to match your account to the roster first.")
   }
 
   Viewer { person_id, is_coordinator }
+}
+
+fn Viewer.may_act_for(self, person_id: Str) -> Bool { @is_coordinator or @person_id == person_id }
+
+// Returns the shift if it's the viewer's own, or they're a coordinator.
+pub fn shift(db: State, viewer: Viewer, id: Str) -> Shift {
+  if db.shifts.get(id) is some(found) and viewer.may_act_for(found.person_id) { return found }
+  fail calls.not_found("There's no such shift of yours.")
+}
+
+// Returns a shift's history, oldest first, or nothing if the viewer may not read it.
+pub fn history(db: State, viewer: Viewer, id: Str) -> List<Event> {
+  db.events.all().under(id).values().filter_map(stored => read_event(viewer, stored))
+}
+
+// main.stet claims that nothing else looks inside an event.
+pub fn read_event(viewer: Viewer, stored: private_rows.Private<Event>) -> Event? {
+  claim if result is not none { viewer.is_coordinator or viewer.person_id == stored.owner }
+
+  if viewer.may_act_for(stored.owner) {
+    stored.read(private_rows.read_as(stored.owner))
+  } else {
+    none
+  }
+}
+
+// Returns the id of the person who is named, or else the viewer's own.
+pub fn person_to_hand_in_for(db: State, viewer: Viewer, named: Text?) -> Text {
+  id = named
+    else viewer.person_id
+    else fail calls.invalid("Your account isn't on the roster, so say who served the shift.")
+  if not viewer.may_act_for(id) {
+    fail calls.forbidden("You can only hand in your own shifts.")
+  }
+
+  _ = roster.find(db, id)
+  id
 }

@@ -1,32 +1,74 @@
-import server/access_test { Customer }
+import server/access_test { Customer, Exception }
 import server/scenarios { anonymous }
 import server/two_worlds
 import ./account { joined, signed_in }
-import ./main { play }
 import ./accounts { invited, let_in }
+import ./cast { hand_in, slot }
 import ./institutes { add_institute }
+import ./main { play }
+import ./posts { add_post }
 import ./roster { add_person }
+import ./shifts
 
-// This fails if a user can see or change what's another's, or use what's only for staff. It finds
-// each export by itself. What the whole collaboration may read is listed here.
-test "each route keeps users apart" with scenarios {
-  set_time_limit(5m)
-  access_test.run(play, set_up_users, [
+with scenarios
+
+// What the whole collaboration may read or use.
+fn shared() -> List<Exception> {
+  [
     :shared("/_calls/account/join"),
     :shared("/_calls/reset/*"),
     :shared_reply("/_calls/institutes/list"),
     :shared_reply("/_calls/posts/list"),
     :shared_reply("/_calls/roster/list"),
     :shared("/_calls/roster/person"),
-  ])
+    :shared_input("/_calls/shifts/*", "post_id"),
+  ]
 }
 
-// The test above lets a `:shared` route send anything. This one plays a scene twice, changing only
-// a secret, and fails if any route then sends an outsider something different.
-test "only staff can tell what a member's email address is" with scenarios {
+const only_for_coordinators: List<Text> = [
+  "/_calls/accounts/*",
+  "/_calls/institutes/add",
+  "/_calls/institutes/update",
+  "/_calls/posts/add",
+  "/_calls/posts/update",
+  "/_calls/roster/add",
+  "/_calls/roster/update",
+]
+
+// These say what may be used after `except`, so that a route that's added later is refused too.
+const only_for_admins = """
+  /_calls/accounts/* except /_calls/accounts/list /_calls/accounts/invite /_calls/accounts/withdraw
+  /_calls/accounts/set_disabled /_calls/accounts/match_to_roster
+  """
+
+const not_for_newcomers =
+  "/* except /_calls/account/* /_calls/reset/* /_calls/session /_calls/sign_out"
+
+// This finds each export by itself, and fails if a researcher can see or change what's another's,
+// or use what's only for coordinators.
+test "each route keeps users apart" {
+  set_time_limit(5m)
+  access_test.run(play, with_each_role, shared())
+}
+
+// The test's coordinators try every route, and with these two they would let the newcomer in. The
+// test above covers both.
+test "every route refuses a newcomer" {
+  set_time_limit(5m)
+  letting_in: List<Exception> = [
+    :untested("/_calls/accounts/match_to_roster"),
+    :untested("/_calls/accounts/set_role"),
+  ]
+  access_test.run(play, with_a_newcomer, shared() + letting_in)
+}
+
+// This plays a scene twice, changing only a secret, and fails if any route then sends an outsider
+// something different.
+test "only a coordinator can tell what someone's email address is" {
   set_time_limit(5m)
   two_worlds.run(play, worlds => {
-    (admin, (bo, _)) = (signed_in("admin"), invited("bo"))
+    admin = signed_in("admin")
+    bo = let_in(admin, "bo", add_person(admin, "Bo", add_institute(admin, "Oslo")))
     _ = worlds.secretly_either(
       owner: admin,
       outsiders: [bo, anonymous()],
@@ -36,40 +78,31 @@ test "only staff can tell what a member's email address is" with scenarios {
   })
 }
 
-// Each list says what may be used after `except`, so that a route that's added later is refused
-// too.
-const only_for_admins = """
-  /_calls/accounts/* except /_calls/accounts/list /_calls/accounts/invite /_calls/accounts/withdraw
-  /_calls/accounts/set_disabled /_calls/accounts/match_to_roster
-  """
+// A set-up is called for each of two researchers, on one server.
+fn researcher_with_shifts(name: Str) -> Customer {
+  admin = signed_in("admin")
+  researcher = let_in(admin, name, add_person(admin, "Dr {name}", add_institute(admin, name)))
 
-const not_for_newcomers =
-  "/* except /_calls/account/* /_calls/reset/* /_calls/session /_calls/sign_out"
+  // Posts are everyone's, so this one isn't named after the researcher.
+  post_id = add_post(admin, "Post {admin.send(Server.posts.list()).size}", 10, 5)
+  mistaken = hand_in(researcher, slot("2027-02-09", :day, post_id), "A note by {name}")
+  researcher.send(Server.shifts.correct(mistaken, slot("2027-02-10", :day, post_id)))
+  Customer { people: [researcher], staff: [admin], staff_only: only_for_coordinators }
+}
 
-// This is called for each of two users, on one server. If the test can't make an export work, it
-// prints a line to add here, and a release waits for that.
-fn set_up_users(name: Str) -> Customer {
-  (admin, newcomer, signed_out) = (signed_in("admin"), joined("new-{name}"), joined("old-{name}"))
+fn with_each_role(name: Str) -> Customer {
+  var customer = researcher_with_shifts(name)
+  signed_out = joined("old-{name}")
   expect signed_out.post("/_calls/sign_out", "").status() == 204
-  ((clerk, _), (leaver, leaver_id)) =
-    (invited("clerk-{name}", :coordinator), invited("left-{name}", :coordinator))
+  (clerk, _) = invited("clerk-{name}", :coordinator)
+  (leaver, leaver_id) = invited("left-{name}", :coordinator)
+  disabling = customer.staff[0].new_call(Server.accounts.set_disabled(leaver_id, true))
+  customer.staff.push(clerk)
+  customer.refused = [(signed_out, "/_calls/account/me"), (clerk, only_for_admins)]
+  customer.leavers = [(leaver, disabling)]
+  customer
+}
 
-  person_id = add_person(admin, "Dr {name}", add_institute(admin, name))
-  researcher = let_in(admin, name, person_id)
-  Customer {
-    people: [researcher],
-    staff: [copy admin, copy clerk],  // They may see every user's data.
-    staff_only: [
-      "/_calls/accounts/*",
-      "/_calls/institutes/add", "/_calls/institutes/update",
-      "/_calls/posts/add", "/_calls/posts/update",
-      "/_calls/roster/add", "/_calls/roster/update",
-    ],
-    refused: [
-      (signed_out, "/_calls/account/me"),
-      (newcomer, not_for_newcomers),
-      (clerk, only_for_admins),
-    ],
-    leavers: [(leaver, admin.new_call(Server.accounts.set_disabled(leaver_id, true)))],
-  }
+fn with_a_newcomer(name: Str) -> Customer {
+  Customer { ..researcher_with_shifts(name), refused: [(joined("new-{name}"), not_for_newcomers)] }
 }

@@ -2,6 +2,7 @@
 import time { Date }
 import tzdata
 import zone { LocalTime }
+import ../share/shift { Period }
 
 const zone_name = "Europe/Zurich"
 
@@ -10,3 +11,15 @@ fn wall_clock(now: Moment) -> LocalTime {
 }
 
 pub fn today(now: Moment) -> Date { wall_clock(now).date }
+
+pub fn has_ended(day: Date, period: Period, now: Moment) -> Bool {
+  clock = wall_clock(now)
+  time.days_between(day, clock.date) * 24 + clock.time.hour >= end_hour(period)
+}
+
+// This counts from the midnight before the shift, as a clock on the wall would.
+table end_hour(period: Period) -> Int {
+  :day     => 15
+  :evening => 23
+  :night   => 24 + 7
+}

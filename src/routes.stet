@@ -3,11 +3,12 @@ import server/backend
 import server/http
 import ./account
 import ./account_mail
-import ./institutes
 import ./accounts
+import ./institutes
 import ./posts
 import ./reset
 import ./roster
+import ./shifts
 import ./state { database }
 
 // To keep one user from filling the server, add `calls_per_tenant` (`stet doc OVERLOAD`).
@@ -20,11 +21,12 @@ pub fn config() -> http.Config {
 // A file's add_routes serves its queries and mutations.
 pub fn add(edit router: backend.Router) {
   account.add_routes(edit router)
-  institutes.add_routes(edit router)
   accounts.add_routes(edit router)
+  institutes.add_routes(edit router)
   posts.add_routes(edit router)
   reset.add_routes(edit router)
   roster.add_routes(edit router)
+  shifts.add_routes(edit router)
   backend.add_sign_out(edit router, database)
   router.background(() => account_mail.send_codes(database))
   router.background(() => account_mail.send_links(database))

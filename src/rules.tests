@@ -1,7 +1,7 @@
 // These tests break each rule on purpose. The mutations never do, so nothing else would notice if a
 // rule were weakened or removed.
 
-import ../share/membership { member_of }
+import ../share/membership { day, member_of }
 
 const coordinator = "cora"
 
@@ -14,7 +14,26 @@ fn sample_state() -> State {
     sample.matches.insert(id, Match { person_id: id })
   }
 
+  put_shift(edit sample, "anns", shift_of("ann", "2027-02-01"))
   sample
+}
+
+fn shift_of(person_id: Str, date: Str, post_id: Str = "leader") -> Shift {
+  Shift { person_id, slot: Slot { day: day(date), period: :night, post_id }, status: :waiting }
+}
+
+// Saves a shift without any of the mutations' checks.
+fn put_shift(edit db: State, id: Str, shift: Shift) {
+  event = Event {
+    at: Moment.epoch(),
+    account_id: "",
+    action: :handed_in,
+    slot: shift.slot,
+    remark: "",
+  }
+
+  db.events.put((id, "{db.events.count_under(id)}"), Private(shift.person_id, event))
+  db.shifts.put(id, shift)
 }
 
 fn set_dates(edit db: State, id: Str, memberships: Memberships) {
@@ -27,7 +46,8 @@ fn set_dates(edit db: State, id: Str, memberships: Memberships) {
 fn broken_by(user_id: Str, make_edit: fn(edit State)) -> Text {
   role = if user_id == coordinator { Role.coordinator } else { Role.researcher }
   before = sample_state()
-  var after = copy before, tx = saved_state.fake_tx(user_id, Moment.epoch(), role.rank())
+  var after = copy before
+  var tx = saved_state.fake_tx(user_id, day("2027-03-01").start_of_day(), role.rank())
   make_edit(edit after)
   saved_state.run_rules(before, after, edit tx)
   if tx.broken_rule is some(rule) { "{rule.text()}" } else { "" }
@@ -55,6 +75,8 @@ test "what's on record isn't removed" {
   rule = "what's on record isn't removed"
   expect broken_by(coordinator, db => db.institutes.remove("bern")) == rule
   expect broken_by(coordinator, db => db.posts.remove("leader")) == rule
+  expect broken_by(coordinator, db => db.shifts.remove("anns")) == rule
+  expect broken_by(coordinator, db => db.events.remove(("anns", "0"))) == rule
   expect broken_by(coordinator, db => db.people.remove("bo")) == rule
   expect broken_by(coordinator, db => db.revisions.remove(("bo", "0"))) == rule
 }
@@ -73,4 +95,37 @@ test "a membership's institute exists" {
 test "an account is matched to someone on the roster" {
   expect broken_by(coordinator, db => db.matches.put("cy", Match { person_id: "nobody" }))
     == "an account is matched to someone on the roster"
+}
+
+test "a shift stays with its researcher, and no other changes it" {
+  rule = "a shift stays with its researcher, and no other changes it"
+  (anns, bos) = (shift_of("ann", "2027-02-20"), shift_of("bo", "2027-02-20"))
+  expect broken_by(each("ann", coordinator), db => put_shift(edit db, each("anns", "new"), anns))
+    == ""
+  expect broken_by(each("bo", "newcomer"), db => put_shift(edit db, each("anns", "new"), anns))
+    == rule
+  expect broken_by(each("bo", coordinator), db => put_shift(edit db, "anns", bos)) == rule
+}
+
+test "a shift isn't handed in until it has ended" {
+  expect broken_by(
+    "ann",
+    db => put_shift(edit db, each("anns", "new"), shift_of("ann", "2027-02-28")),
+  ) == "a shift isn't handed in until it has ended"
+}
+
+test "each change to a shift is in its history" {
+  expect broken_by("ann", db => db.shifts.put("anns", shift_of("ann", "2027-02-20")))
+    == "each change to a shift is in its history"
+}
+
+test "a shift's person and post exist" {
+  orphan = each(shift_of("nobody", "2027-02-20"), shift_of("ann", "2027-02-20", "nothing"))
+  expect broken_by(coordinator, db => put_shift(edit db, "new", orphan))
+    == "a shift's person and post exist"
+}
+
+test "nobody has two claims on one shift" {
+  expect broken_by("ann", db => put_shift(edit db, "new", shift_of("ann", "2027-02-01")))
+    == "nobody has two claims on one shift"
 }

@@ -2,12 +2,15 @@
 // the reply is sent. rules.stet has the rules that every change has to follow.
 part rules
 
+import time { Date }
 import unicode
 import server/members
+import server/private_rows { Private }
 import server/saved_state
 import server/store
 import ../share/membership { Membership, Memberships }
-import ../share/shift { Rate }
+import ../share/shift { Rate, Slot, SlotKey, day_in_words }
+import ./control_room
 import ./roles { Role }
 
 // A form shows the message that follows each `where`.
@@ -75,6 +78,59 @@ pub fn State.has_institutes(self, memberships: [Membership]) -> Bool {
   memberships.all(it => @institutes.has(it.institute_id))
 }
 
+// ## Shifts
+
+pub type Status = waiting | accepted | returned | withdrawn
+
+// Someone's claim to have served a shift. It doesn't name an institute, since the credit always
+// follows the roster.
+pub data Shift { person_id: Text, slot: Slot, status: Status, points: Int = 0 }
+  where if status is :accepted { points > 0 } else { points == 0 }
+
+pub fn Shift.is_standing(self) -> Bool { @status is :waiting | :accepted }
+
+// The same for all of one person's claims on one shift, whatever the post.
+pub fn Shift.duty_key(self) -> (Date, Int, Text) { (@slot.day, Int(@slot.period), @person_id) }
+
+pub data ShiftIndexes {
+  person: store.Index<Text>,
+  duty: store.Index<(Date, Int, Text)>,
+  waiting: store.Index<SlotKey>,
+  accepted: store.Index<SlotKey>,
+}
+
+pub ShiftIndexes is store.Indexes<Text, Shift> {
+  fn add_keys(edit self, _id: Text, shift: Shift) {
+    @person.add(shift.person_id)
+    if shift.is_standing() { @duty.add(shift.duty_key()) }
+    if shift.status is :waiting { @waiting.add(shift.slot.key()) }
+    if shift.status is :accepted { @accepted.add(shift.slot.key()) }
+  }
+}
+
+pub type Action = handed_in | corrected | accepted | returned | withdrawn
+pub type Remark = Text where it.char_count() <= 500, "Keep it to 500 characters."
+
+// One step in a shift's history, with the slot as it was then.
+pub data Event { at: Moment, account_id: Text, action: Action, slot: Slot, remark: Remark }
+
+pub fn State.worth_of(self, slot: Slot) -> Int { @post(slot.post_id).rate.for_period(slot.period) }
+
+pub fn State.was_member(self, person_id: Str, day: Date) -> Bool {
+  @people.get(person_id) is some(person)
+    and membership.institute_on(person.memberships, day) is not none
+}
+
+// Says why a shift that isn't accepted couldn't be.
+pub fn State.obstacle_to(self, shift: Shift) -> Text? {
+  if not @was_member(shift.person_id, shift.slot.day) {
+    name = @person(shift.person_id).name
+    return "By the roster, {name} wasn't a member of any institute on {day_in_words(shift.slot.day)}."
+  }
+
+  none
+}
+
 // ## The store
 
 // A table's key is its row's id, unless a comment says otherwise. Ids sort by age.
@@ -85,6 +141,10 @@ pub type State {
   pub people: store.Table<Text, Person, store.InMemory, PersonIndexes> = store.Table(),
   pub revisions: store.Table<(Text, Text), Revision> = store.Table(),  // by person and id
   // by account
+  pub shifts: store.Table<Text, Shift, store.InMemory, ShiftIndexes> = store.Table(),
+
+  // By shift and id. Each is private to the person who served the shift.
+  pub events: store.Table<(Text, Text), Private<Event>> = store.Table(),
   pub matches: store.Table<Text, Match, store.InMemory, MatchIndexes> = store.Table(),
 }
 
@@ -96,6 +156,9 @@ pub fn State.institute(self, id: Str) -> Institute {
 }
 
 pub fn State.person(self, id: Str) -> Person { @people.get(id) else panic("no such person") }
+
+pub fn State.post(self, id: Str) -> Post { @posts.get(id) else panic("no such post") }
+pub fn State.shift(self, id: Str) -> Shift { @shifts.get(id) else panic("no such shift") }
 
 pub const database = saved_state.Database<State>.new()
 

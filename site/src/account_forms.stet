@@ -20,6 +20,7 @@ pub view InviteForm(is_admin: Bool, everyone: [RosterRow], on.close) {
 
   <dialog.Dialog aria-label="Invitation" on.close={on.close()}>
     <h2>"Invitation"</h2>
+    // allow(unchecked-edit): The roster only supplies the choices, and nothing is replaced.
     <form
       on.submit={
         await Server.accounts.invite(form)

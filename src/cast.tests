@@ -1,0 +1,50 @@
+// A small collaboration for scenes, which start on 2027-03-01 at 10:00 in Geneva.
+import calls { Seen }
+import server/scenarios { TestClient }
+import ../share/membership { day }
+import ../share/shift { Period, Slot }
+import ./account { signed_in }
+import ./accounts { let_in }
+import ./institutes { add_institute }
+import ./posts { add_post }
+import ./roster { add_person }
+import ./shift_rows { ShiftRow, Version }
+import ./shifts
+
+// Ann has been at Bern since 2026, and Bo at Oslo. A shift as leader is worth 10 points, or 15 at
+// night, and one as operator 6 or 9. The fields that aren't clients are ids.
+pub data Cast {
+  admin: TestClient,
+  ann: TestClient,
+  bo: TestClient,
+  ann_id: Text,
+  bo_id: Text,
+  bern: Text,
+  oslo: Text,
+  leader: Text,
+  operator: Text,
+}
+
+pub fn Cast.new() -> Cast {
+  admin = signed_in("admin")
+  (bern, oslo) = (add_institute(admin, "Bern"), add_institute(admin, "Oslo"))
+  (leader, operator) = (add_post(admin, "Leader", 10, 5), add_post(admin, "Operator", 6, 3))
+  (ann_id, bo_id) = (add_person(admin, "Ann", bern), add_person(admin, "Bo", oslo))
+  (ann, bo) = (let_in(admin, "ann", ann_id), let_in(admin, "bo", bo_id))
+  Cast { admin, ann, bo, ann_id, bo_id, bern, oslo, leader, operator }
+}
+
+pub fn slot(date: Str, period: Period, post_id: Str) -> Slot {
+  Slot { day: day(date), period, post_id }
+}
+
+// Hands in one shift, and returns it as the researcher then sees it.
+pub fn hand_in(researcher: TestClient, served: Slot, note: Str = "") -> Seen<Version> {
+  researcher.send(Server.shifts.hand_in(served, none, note))
+  Seen.of(shift_at(researcher, served).version)
+}
+
+pub fn shift_at(researcher: TestClient, served: Slot) -> ShiftRow {
+  researcher.send(Server.shifts.mine()).first_where(row => row.slot == served)
+    else panic("not listed")
+}

@@ -1,0 +1,57 @@
+// A shift as it's shown to whoever served it, or to a coordinator.
+import fields
+import ../share/membership
+import ../share/shift { Slot }
+import ./access
+import ./access { Viewer }
+import ./state { Shift, State, Status }
+
+// All that a decision about a shift depends on. The page sends it back with the decision, which is
+// refused if the shift or its worth has changed since. `steps` is the length of its history.
+pub data Version { id: Text, steps: Int, points: Int }
+
+pub fn Version.new(db: State, id: Str, shift: Shift) -> Version {
+  Version {
+    id,
+    steps: db.events.count_under(id),
+    points: if shift.status is :accepted { shift.points } else { db.worth_of(shift.slot) },
+  }
+}
+
+// `institute` is the one that they belonged to on the day, and `remark` is the last thing that was
+// written about the shift.
+pub data ShiftRow {
+  version: Version,
+  person_id: Text,
+  person: Text,
+  institute: Text,
+  slot: Slot,
+  post: Text,
+  status: Status,
+  remark: Text,
+}
+
+pub Version is fields.Fields
+pub ShiftRow is fields.Fields
+
+pub fn describe(db: State, viewer: Viewer, id: Str) -> ShiftRow {
+  shift = db.shift(id)
+  person = db.person(shift.person_id)
+  institute_id = membership.institute_on(person.memberships, shift.slot.day)
+  remarks = access.history(db, viewer, id).map(event => event.remark)
+  ShiftRow {
+    version: Version(db, id, shift),
+    person_id: shift.person_id,
+    person: person.name,
+    institute: if institute_id is some(found) { db.institute(found).short_name } else { "" },
+    slot: shift.slot,
+    post: db.post(shift.slot.post_id).name,
+    status: shift.status,
+    remark: remarks.last_where(remark => not remark.is_blank()) else "",
+  }
+}
+
+// The earliest shift is first.
+pub fn in_order(db: State, viewer: Viewer, ids: [Text]) -> List<ShiftRow> {
+  ids.map(id => describe(db, viewer, id)).sorted_by(row => row.slot.key())
+}

@@ -1,0 +1,122 @@
+// Handing in a shift that's been served, and correcting or withdrawing it.
+import calls { Seen }
+import time
+import server/backend { Tx, User }
+import server/private_rows { Private }
+import ../share/membership { Day }
+import ../share/shift { Slot }
+import ./access
+import ./control_room
+import ./posts
+import ./shift_rows { ShiftRow, Version }
+import ./state { Action, Event, Remark, Shift, State }
+
+const max_days_in_a_row = 14
+
+// The viewer's own shifts, latest first.
+export query mine(user: User, db: State) -> List<ShiftRow> {
+  viewer = access.viewer(db, user)
+  person_id = viewer.person_id else return []
+  ids = db.shifts.all_with_key(it => it.person, person_id).keys()
+  shift_rows.in_order(db, viewer, ids).reversed()
+}
+
+// Hands in the same post on each day from `slot.day` to `last_day`. A coordinator may do that for
+// someone else, by giving a `person_id`.
+export mutation hand_in(
+  edit db: State,
+  edit tx: Tx,
+  slot: Slot,
+  last_day: Day? = none,
+  note: Remark = "",
+  person_id: Text? = none,
+) {
+  served_by = access.person_to_hand_in_for(db, access.author(db, tx), person_id)
+  check_post_is_open(db, slot.post_id)
+  for day in days_in_a_row(slot.day, last_day else slot.day) {
+    (id, shift) = (tx.new_id(), waiting_shift(db, tx, served_by, Slot { ..slot, day }))
+    db.shifts.insert(id, shift)
+    check_only_claim(db, shift)
+    record(edit db, edit tx, id, :handed_in, note)
+  }
+}
+
+fn days_in_a_row(first: Day, last: Day) -> List<Day> {
+  if last < first {
+    fail calls.invalid("The last day can't be before the first.", field: "last_day")
+  }
+
+  if time.days_between(first, last) >= max_days_in_a_row {
+    fail calls.invalid("Hand in up to {max_days_in_a_row} days at a time.", field: "last_day")
+  }
+
+  first.through(last).filter_map(day => Day.of(day))
+}
+
+// Changes a shift that's waiting, or hands in one that was returned.
+export mutation correct(
+  edit db: State,
+  edit tx: Tx,
+  seen: Seen<Version>,
+  slot: Slot,
+  note: Remark = "",
+) {
+  (id, saved) = (seen.value.id, open_shift(db, tx, seen))
+  if slot.post_id != saved.slot.post_id { check_post_is_open(db, slot.post_id) }
+  shift = waiting_shift(db, tx, saved.person_id, slot)
+  db.shifts.put(id, shift)
+  check_only_claim(db, shift)
+  record(edit db, edit tx, id, :corrected, note)
+}
+
+export mutation withdraw(edit db: State, edit tx: Tx, seen: Seen<Version>) {
+  (id, saved) = (seen.value.id, open_shift(db, tx, seen))
+  db.shifts.put(id, Shift { ..saved, status: :withdrawn })
+  record(edit db, edit tx, id, :withdrawn, "")
+}
+
+// Returns the shift if the user may still change it, and it's as they saw it.
+fn open_shift(db: State, tx: Tx, seen: Seen<Version>) -> Shift {
+  saved = access.shift(db, access.author(db, tx), seen.value.id)
+  match saved.status {
+    :accepted => fail calls.invalid(
+      "That shift has been accepted. To change it, ask a coordinator to return it."
+    )
+    :withdrawn => fail calls.invalid("That shift has been withdrawn.")
+    :waiting | :returned => seen.check_unchanged(Version(db, seen.value.id, saved))
+  }
+
+  saved
+}
+
+fn check_post_is_open(db: State, post_id: Str) {
+  post = posts.find(db, post_id)
+  if post.is_retired {
+    fail calls.invalid("{post.name} is retired, and takes no new shifts.")
+  }
+}
+
+fn waiting_shift(db: State, tx: Tx, person_id: Str, slot: Slot) -> Shift {
+  if not control_room.has_ended(slot.day, slot.period, tx.now) {
+    fail calls.invalid("The {slot.when()} hasn't ended yet. Hand it in once it has.")
+  }
+
+  shift = Shift { person_id, slot, status: :waiting }
+  if db.obstacle_to(shift) is some(reason) { fail calls.invalid(reason) }
+  shift
+}
+
+// This is called once the shift is saved, so that a corrected one doesn't clash with itself.
+fn check_only_claim(db: State, shift: Shift) {
+  if db.shifts.count_by(it => it.duty, shift.duty_key()) > 1 {
+    name = db.person(shift.person_id).name
+    fail calls.invalid("{name} has already handed in the {shift.slot.when()}.")
+  }
+}
+
+// Adds to a shift's history, once the shift has been saved.
+pub fn record(edit db: State, edit tx: Tx, id: Str, action: Action, remark: Remark) {
+  Shift { person_id, slot, .. } = db.shift(id)
+  event = Event { at: tx.now, account_id: tx.user_id, action, slot, remark }
+  db.events.insert((id, tx.new_id()), Private(person_id, event))
+}

@@ -1,0 +1,111 @@
+import calls { Edit }
+import server/scenarios { kill, start, wait }
+import ../share/membership { day, member_of }
+import ./cast { Cast, slot }
+import ./main { play }
+import ./posts { PostDetails }
+import ./roster { set_dates }
+
+with scenarios
+
+test "a shift can be handed in only once it has ended" {
+  play(() => {
+    Cast { ann, leader, .. } = Cast()
+    _ = cast.hand_in(ann, slot("2027-02-28", :night, leader))
+    expect cast.hand_in(ann, slot("2027-03-01", :day, leader)) fails e
+      and e.message == "The day shift of 1 Mar 2027 hasn't ended yet. Hand it in once it has."
+    wait(5h)
+    _ = cast.hand_in(ann, slot("2027-03-01", :day, leader))
+  })
+}
+
+test "a shift from outside someone's membership is refused, even after they've left" {
+  play(() => {
+    Cast { admin, ann, ann_id, bern, leader, .. } = Cast()
+    set_dates(admin, ann_id, [member_of(bern, "2027-02-01", "2027-02-10")])
+    _ = cast.hand_in(ann, slot("2027-02-10", :night, leader))
+    expect cast.hand_in(ann, slot("2027-02-11", :day, leader)) fails e
+      and e.message.contains("Ann wasn't a member of any institute on 11 Feb 2027")
+    expect cast.hand_in(ann, slot("2027-01-31", :night, leader)) fails _
+  })
+}
+
+test "nobody has two claims on one shift, until they withdraw the first" {
+  play(() => {
+    Cast { ann, leader, operator, .. } = Cast()
+    first = cast.hand_in(ann, slot("2027-02-10", :day, leader))
+    for post_id in [leader[..], operator[..]] {
+      expect cast.hand_in(ann, slot("2027-02-10", :day, post_id)) fails e
+        and e.message == "Ann has already handed in the day shift of 10 Feb 2027."
+    }
+
+    ann.send(Server.shifts.withdraw(first))
+    _ = cast.hand_in(ann, slot("2027-02-10", :day, operator))
+    expect ann.send(Server.shifts.correct(first, slot("2027-02-11", :day, leader))) fails e
+      and e.message == "That shift has been withdrawn."
+  })
+}
+
+test "days in a row are saved together or not at all" {
+  play(() => {
+    Cast { ann, leader, .. } = Cast()
+    night = slot("2027-02-15", :night, leader)
+    expect ann.send(Server.shifts.hand_in(night, day("2027-03-01"))) fails e
+      and e.message.contains("up to 14")
+    expect ann.send(Server.shifts.hand_in(night, day("2027-02-14"))) fails e
+      and e.message.contains("before the first")
+    expect ann.send(
+      Server.shifts.hand_in(slot("2027-02-27", :night, leader), day("2027-03-01"))
+    ) fails _
+    expect ann.send(Server.shifts.mine()).is_empty()
+
+    ann.send(Server.shifts.hand_in(night, day("2027-02-28")))
+    expect ann.send(Server.shifts.mine()).map(row => row.version.points) == List.filled(14, 15)
+  })
+}
+
+test "only a coordinator acts for someone else" {
+  play(() => {
+    Cast { admin, ann, bo, ann_id, leader, .. } = Cast()
+    served = slot("2027-02-10", :day, leader)
+    expect bo.send(Server.shifts.hand_in(served, none, "", ann_id)) fails e and e.kind is :forbidden
+    expect admin.send(Server.shifts.hand_in(served)) fails e and e.message.contains("who served")
+    admin.send(Server.shifts.hand_in(served, none, "", ann_id))
+
+    seen = Seen.of(cast.shift_at(ann, served).version)
+    expect bo.send(Server.shifts.withdraw(seen)) fails e and e.kind is :not_found
+    expect bo.send(Server.shifts.correct(seen, served)) fails e and e.kind is :not_found
+    admin.send(Server.shifts.withdraw(seen))
+  })
+}
+
+test "a retired post takes no new shifts, but its old ones can be corrected" {
+  play(() => {
+    Cast { admin, ann, leader, operator, .. } = Cast()
+    as_leader = cast.hand_in(ann, slot("2027-02-10", :day, leader))
+    as_operator = cast.hand_in(ann, slot("2027-02-11", :day, operator))
+    open = copy admin.send(Server.posts.list())[0].details
+    _ = admin.send(Server.posts.update(leader, Edit.of(open, PostDetails {
+      ..open,
+      is_retired: true,
+    })))
+
+    other_day = slot("2027-02-12", :day, leader)
+    expect cast.hand_in(ann, other_day) fails e and e.message.contains("Leader is retired")
+    expect ann.send(Server.shifts.correct(as_operator, other_day)) fails e
+      and e.message.contains("retired")
+    ann.send(Server.shifts.correct(as_leader, other_day))
+  })
+}
+
+test "a hand-in that's sent again after the server is killed is saved once" {
+  play(() => {
+    Cast { ann, leader, .. } = Cast()
+    same_call = ann.with_header("idempotency-key", "k1")
+    same_call.send(Server.shifts.hand_in(slot("2027-02-10", :day, leader)))
+    kill()
+    start([])
+    same_call.send(Server.shifts.hand_in(slot("2027-02-10", :day, leader)))
+    expect ann.send(Server.shifts.mine()).size == 1
+  })
+}
