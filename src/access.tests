@@ -1,6 +1,7 @@
 import server/access_test { Customer, Exception }
 import server/scenarios { anonymous }
 import server/two_worlds
+import ../share/membership { day }
 import ./account { joined, signed_in }
 import ./accounts { invited, let_in }
 import ./cast { hand_in, slot }
@@ -31,6 +32,7 @@ const only_for_coordinators: List<Text> = [
   "/_calls/institutes/update",
   "/_calls/posts/add",
   "/_calls/posts/update",
+  "/_calls/review/*",
   "/_calls/roster/add",
   "/_calls/roster/update",
 ]
@@ -87,6 +89,7 @@ fn researcher_with_shifts(name: Str) -> Customer {
   post_id = add_post(admin, "Post {admin.send(Server.posts.list()).size}", 10, 5)
   mistaken = hand_in(researcher, slot("2027-02-09", :day, post_id), "A note by {name}")
   researcher.send(Server.shifts.correct(mistaken, slot("2027-02-10", :day, post_id)))
+  researcher.send(Server.shifts.hand_in(slot("2027-02-11", :night, post_id), day("2027-02-14")))
   Customer { people: [researcher], staff: [admin], staff_only: only_for_coordinators }
 }
 
@@ -104,5 +107,6 @@ fn with_each_role(name: Str) -> Customer {
 }
 
 fn with_a_newcomer(name: Str) -> Customer {
-  Customer { ..researcher_with_shifts(name), refused: [(joined("new-{name}"), not_for_newcomers)] }
+  newcomer = joined("new-{name}")
+  Customer { ..researcher_with_shifts(name), refused: [(newcomer, not_for_newcomers)] }
 }

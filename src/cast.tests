@@ -10,6 +10,7 @@ import ./posts { add_post }
 import ./roster { add_person }
 import ./shift_rows { ShiftRow, Version }
 import ./shifts
+import ./review
 
 // Ann has been at Bern since 2026, and Bo at Oslo. A shift as leader is worth 10 points, or 15 at
 // night, and one as operator 6 or 9. The fields that aren't clients are ids.
@@ -42,6 +43,11 @@ pub fn slot(date: Str, period: Period, post_id: Str) -> Slot {
 pub fn hand_in(researcher: TestClient, served: Slot, note: Str = "") -> Seen<Version> {
   researcher.send(Server.shifts.hand_in(served, none, note))
   Seen.of(shift_at(researcher, served).version)
+}
+
+// Hands in one shift, and has it accepted.
+pub fn serve(coordinator: TestClient, researcher: TestClient, served: Slot) {
+  coordinator.send(Server.review.accept(hand_in(researcher, served)))
 }
 
 pub fn shift_at(researcher: TestClient, served: Slot) -> ShiftRow {

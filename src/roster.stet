@@ -122,4 +122,9 @@ fn save(edit db: State, edit tx: Tx, id: Str, person: Person) {
   }
 
   db.people.put(id, person)
+  if db.stranded_shift(id) is some(shift) {
+    fail calls.invalid(
+      "{person.name} is credited for the {shift.slot.when()}, which is outside these dates. Return that shift first."
+    )
+  }
 }

@@ -7,6 +7,7 @@ import ./accounts
 import ./institutes
 import ./posts
 import ./reset
+import ./review
 import ./roster
 import ./shifts
 import ./state { database }
@@ -25,6 +26,7 @@ pub fn add(edit router: backend.Router) {
   institutes.add_routes(edit router)
   posts.add_routes(edit router)
   reset.add_routes(edit router)
+  review.add_routes(edit router)
   roster.add_routes(edit router)
   shifts.add_routes(edit router)
   backend.add_sign_out(edit router, database)

@@ -9,8 +9,18 @@ pub State is saved_state.Stored {
   staff_role = Role.coordinator.rank()  // The lowest rank for an export that takes `Staff`.
 
   fn rules(before: State, after: State, edit tx: saved_state.Tx) {
-    // A new table won't compile until it's listed here.
-    State { names, institutes, posts, people, revisions, matches, shifts, events } = after
+    // A new table won't compile until it's listed here, as a reminder to give it rules.
+    State {
+      names,
+      institutes: _,
+      posts: _,
+      people: _,
+      revisions: _,
+      matches: _,
+      shifts: _,
+      events: _,
+    } = after
+
     is_coordinator = tx.role >= Role.coordinator.rank()
 
     only_own_name = names.all_changes(before.names, (account_id, _, _) => account_id == tx.user_id)
@@ -19,82 +29,166 @@ pub State is saved_state.Stored {
       only_own_name or is_coordinator,
     )
 
-    records_untouched = institutes.all_changes(before.institutes, (_, _, _) => false)
-      and posts.all_changes(before.posts, (_, _, _) => false)
-      and people.all_changes(before.people, (_, _, _) => false)
-      and revisions.all_changes(before.revisions, (_, _, _) => false)
-      and matches.all_changes(before.matches, (_, _, _) => false)
-    kept_records =
-      tx.keeps_rule("only a coordinator changes the records", is_coordinator or records_untouched)
-    proved require kept_records
-
-    nothing_removed = institutes.all_changes(before.institutes, (_, _, row) => row is not none)
-      and posts.all_changes(before.posts, (_, _, row) => row is not none)
-      and people.all_changes(before.people, (_, _, row) => row is not none)
-      and revisions.all_old_rows(before.revisions, _ => false)
-      and shifts.all_changes(before.shifts, (_, _, row) => row is not none)
-      and events.all_old_rows(before.events, _ => false)
-    kept_rows = tx.keeps_rule("what's on record isn't removed", nothing_removed)
-    proved require kept_rows
-
-    dates_are_logged = people.all_changes(before.people, (id, old_person, new_person) => {
-      old_person?.memberships == new_person?.memberships
-        or revisions.count_under(id) > before.revisions.count_under(id)
-    })
-
-    tx.guard_rule("each change of membership dates is recorded", dates_are_logged)
-
-    own_id = before.person_id_of(tx.user_id)
-    only_own_shifts = shifts.all_changes(before.shifts, (_, old_shift, new_shift) => {
-      owner = new_shift?.person_id
-      (is_coordinator or owner == own_id) and (old_shift is none or old_shift?.person_id == owner)
-    })
-
-    kept_owners =
-      tx.keeps_rule("a shift stays with its researcher, and no other changes it", only_own_shifts)
-    proved require kept_owners
-
-    have_ended = shifts.all_new_values(
-      before.shifts,
-      shift => (shift.slot.day, shift.slot.period),
-      ((day, period)) => control_room.has_ended(day, period, tx.now),
+    records = tx.keeps_rule(
+      "only a coordinator changes the records",
+      is_coordinator or records_are_untouched(before, after),
     )
-    kept_ended = tx.keeps_rule("a shift isn't handed in until it has ended", have_ended)
-    proved require kept_ended
+    proved require records
 
-    steps_are_logged = shifts.all_changes(before.shifts, (id, _, _) => {
-      events.count_under(id) > before.events.count_under(id)
-    })
+    rows = tx.keeps_rule("what's on record isn't removed", nothing_is_removed(before, after))
+    proved require rows
 
-    tx.guard_rule("each change to a shift is in its history", steps_are_logged)
+    owners = tx.keeps_rule(
+      "a shift never passes to another person",
+      shifts_keep_their_owners(before, after),
+    )
+    proved require owners
+
+    own_shifts = tx.keeps_rule(
+      "a researcher changes only their own shifts",
+      is_coordinator or only_own_shifts_change(before, after, tx.user_id),
+    )
+    proved require own_shifts
+
+    decisions = tx.keeps_rule(
+      "only a coordinator accepts or returns a shift",
+      is_coordinator or nothing_is_decided(before, after),
+    )
+    proved require decisions
+
+    accepted = tx.keeps_rule(
+      "an accepted shift can only be returned",
+      accepted_shifts_are_only_returned(before, after),
+    )
+    proved require accepted
+
+    points = tx.keeps_rule(
+      "a shift is accepted for what its post is worth",
+      points_follow_the_rates(before, after),
+    )
+    proved require points
+
+    ended = tx.keeps_rule(
+      "a shift isn't handed in until it has ended",
+      shifts_have_ended(before, after, tx.now),
+    )
+    proved require ended
+
+    tx.guard_rule("each change of membership dates is recorded", dates_are_recorded(before, after))
+    tx.guard_rule("each change to a shift is in its history", steps_are_recorded(before, after))
   }
 
   // These hold of all the rows, and a release tests them on those that it starts with.
   fn invariants(before: State, after: State, edit checks: saved_state.Checks) {
-    institutes_exist = after.people.all_new_values(
-      before.people,
-      person => person.memberships,
-      memberships => after.has_institutes(memberships),
+    State { people, matches, shifts, posts, .. } = after
+    checks.guard_rule(
+      "a membership's institute exists",
+      people.all_new_values(before.people, it => it.memberships, all => after.has_institutes(all)),
     )
-    checks.guard_rule("a membership's institute exists", institutes_exist)
-
-    people_exist =
-      after.matches.all_new_values(before.matches, it => it.person_id, id => after.people.has(id))
-    checks.guard_rule("an account is matched to someone on the roster", people_exist)
-
-    references_hold = after.shifts.all_new_values(
-      before.shifts,
-      shift => (shift.person_id, shift.slot.post_id),
-      ((person_id, post_id)) => after.people.has(person_id) and after.posts.has(post_id),
+    checks.guard_rule(
+      "an account is matched to someone on the roster",
+      matches.all_new_values(before.matches, it => it.person_id, id => people.has(id)),
     )
-    checks.guard_rule("a shift's person and post exist", references_hold)
+    checks.guard_rule(
+      "a shift's person and post exist",
+      shifts.all_new_values(before.shifts, it => it.person_id, id => people.has(id))
+        and shifts.all_new_values(before.shifts, it => it.slot.post_id, id => posts.has(id)),
+    )
 
-    one_post_each = after.shifts.all_changes(before.shifts, (_, _, row) => {
-      shift = row else return true
-      not shift.is_standing() or after.shifts.count_by(it => it.duty, shift.duty_key()) <= 1
-    })
+    // Every accepted shift has an institute. That takes two rules, since it could be broken by
+    // accepting a shift or by changing someone's dates.
+    members = checks.keeps_rule(
+      "only a member's shift is accepted",
+      accepted_shifts_are_by_members(before, after),
+    )
+    proved require members
 
-    kept_one_post_each = checks.keeps_rule("nobody has two claims on one shift", one_post_each)
-    proved require kept_one_post_each
+    dates = checks.keeps_rule(
+      "new dates leave no accepted shift without an institute",
+      people.all_changes(before.people, (id, _, _) => after.stranded_shift(id) is none),
+    )
+    proved require dates
   }
+}
+
+// ## The records
+// The rules' tests are `inline` so that the prover can follow each row through a mutation's loop.
+
+inline fn records_are_untouched(before: State, after: State) -> Bool {
+  after.institutes.all_changes(before.institutes, (_, _, _) => false)
+    and after.posts.all_changes(before.posts, (_, _, _) => false)
+    and after.people.all_changes(before.people, (_, _, _) => false)
+    and after.revisions.all_changes(before.revisions, (_, _, _) => false)
+    and after.matches.all_changes(before.matches, (_, _, _) => false)
+}
+
+// The two kinds of history can't be edited either.
+inline fn nothing_is_removed(before: State, after: State) -> Bool {
+  after.institutes.all_changes(before.institutes, (_, _, row) => row is not none)
+    and after.posts.all_changes(before.posts, (_, _, row) => row is not none)
+    and after.people.all_changes(before.people, (_, _, row) => row is not none)
+    and after.shifts.all_changes(before.shifts, (_, _, row) => row is not none)
+    and after.revisions.all_old_rows(before.revisions, _ => false)
+    and after.events.all_old_rows(before.events, _ => false)
+}
+
+inline fn dates_are_recorded(before: State, after: State) -> Bool {
+  after.people.all_changes(before.people, (id, was, now) => {
+    was?.memberships == now?.memberships
+      or after.revisions.count_under(id) > before.revisions.count_under(id)
+  })
+}
+
+// ## Shifts
+
+inline fn shifts_keep_their_owners(before: State, after: State) -> Bool {
+  after.shifts.all_changes(
+    before.shifts,
+    (_, was, now) => was is none or was?.person_id == now?.person_id,
+  )
+}
+
+inline fn only_own_shifts_change(before: State, after: State, account_id: Str) -> Bool {
+  own_id = before.person_id_of(account_id)
+  after.shifts.all_changes(before.shifts, (_, _, now) => now?.person_id == own_id)
+}
+
+inline fn nothing_is_decided(before: State, after: State) -> Bool {
+  after.shifts.all_changes(before.shifts, (_, _, now) => now?.status is some(:waiting | :withdrawn))
+}
+
+inline fn accepted_shifts_are_only_returned(before: State, after: State) -> Bool {
+  after.shifts.all_changes(before.shifts, (_, was, now) => {
+    was?.status != :accepted or (now?.status == :returned and now?.slot == was?.slot)
+  })
+}
+
+inline fn points_follow_the_rates(before: State, after: State) -> Bool {
+  after.shifts.all_changes(before.shifts, (_, _, now) => {
+    shift = now else return true
+    shift.status is not :accepted
+      or after.posts.get(shift.slot.post_id)?.rate.for_period(shift.slot.period) == shift.points
+  })
+}
+
+inline fn shifts_have_ended(before: State, after: State, now: Moment) -> Bool {
+  after.shifts.all_new_values(
+    before.shifts,
+    shift => (shift.slot.day, shift.slot.period),
+    ((day, period)) => control_room.has_ended(day, period, now),
+  )
+}
+
+inline fn steps_are_recorded(before: State, after: State) -> Bool {
+  after.shifts.all_changes(
+    before.shifts,
+    (id, _, _) => after.events.count_under(id) > before.events.count_under(id),
+  )
+}
+
+inline fn accepted_shifts_are_by_members(before: State, after: State) -> Bool {
+  after.shifts.all_changes(before.shifts, (_, _, now) => {
+    shift = now else return true
+    shift.status is not :accepted or after.was_member(shift.person_id, shift.slot.day)
+  })
 }

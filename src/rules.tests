@@ -15,7 +15,12 @@ fn sample_state() -> State {
   }
 
   put_shift(edit sample, "anns", shift_of("ann", "2027-02-01"))
+  put_shift(edit sample, "credited", accepted(shift_of("bo", "2027-02-05")))
   sample
+}
+
+fn accepted(shift: Shift, points: Int = 15) -> Shift {
+  Shift { ..shift, status: :accepted, points }
 }
 
 fn shift_of(person_id: Str, date: Str, post_id: Str = "leader") -> Shift {
@@ -82,7 +87,7 @@ test "what's on record isn't removed" {
 }
 
 test "each change of membership dates is recorded" {
-  expect broken_by(coordinator, db => set_dates(edit db, "bo", [])) == ""
+  expect broken_by(coordinator, db => set_dates(edit db, "ann", [])) == ""
   expect broken_by(coordinator, db => db.people.put("bo", Person { name: "bo", memberships: [] }))
     == "each change of membership dates is recorded"
 }
@@ -97,14 +102,20 @@ test "an account is matched to someone on the roster" {
     == "an account is matched to someone on the roster"
 }
 
-test "a shift stays with its researcher, and no other changes it" {
-  rule = "a shift stays with its researcher, and no other changes it"
-  (anns, bos) = (shift_of("ann", "2027-02-20"), shift_of("bo", "2027-02-20"))
+test "a researcher changes only their own shifts" {
+  rule = "a researcher changes only their own shifts"
+  anns = shift_of("ann", "2027-02-20")
   expect broken_by(each("ann", coordinator), db => put_shift(edit db, each("anns", "new"), anns))
     == ""
   expect broken_by(each("bo", "newcomer"), db => put_shift(edit db, each("anns", "new"), anns))
     == rule
-  expect broken_by(each("bo", coordinator), db => put_shift(edit db, "anns", bos)) == rule
+}
+
+test "a shift never passes to another person" {
+  expect broken_by(
+    each("bo", coordinator),
+    db => put_shift(edit db, "anns", shift_of("bo", "2027-02-20")),
+  ) == "a shift never passes to another person"
 }
 
 test "a shift isn't handed in until it has ended" {
@@ -126,6 +137,54 @@ test "a shift's person and post exist" {
 }
 
 test "nobody has two claims on one shift" {
-  expect broken_by("ann", db => put_shift(edit db, "new", shift_of("ann", "2027-02-01")))
-    == "nobody has two claims on one shift"
+  (db, again) = (sample_state(), shift_of("ann", "2027-02-01", "operator"))
+  expect db.shifts.has_conflict("new", again)
+  expect db.shifts.has_conflict("new", shift_of("bo", "2027-02-05", "operator"))
+  expect not db.shifts.has_conflict("new", Shift { ..again, status: :returned })
+}
+
+test "only a coordinator accepts or returns a shift" {
+  waiting = shift_of("ann", "2027-02-01")
+  decided = each(accepted(waiting), Shift { ..waiting, status: :returned })
+  expect broken_by(coordinator, db => put_shift(edit db, "anns", decided)) == ""
+  expect broken_by("ann", db => put_shift(edit db, "anns", decided))
+    == "only a coordinator accepts or returns a shift"
+}
+
+test "an accepted shift can only be returned" {
+  (same, moved) = (shift_of("bo", "2027-02-05"), shift_of("bo", "2027-02-06"))
+  expect broken_by(coordinator, db => put_shift(edit db, "credited", Shift {
+    ..same,
+    status: :returned,
+  })) == ""
+
+  changed = each(same, Shift { ..same, status: :withdrawn }, accepted(moved), Shift {
+    ..moved,
+    status: :returned,
+  })
+
+  expect broken_by(coordinator, db => put_shift(edit db, "credited", changed))
+    == "an accepted shift can only be returned"
+}
+
+test "a shift is accepted for what its post is worth" {
+  expect broken_by(
+    coordinator,
+    db => put_shift(edit db, "anns", accepted(shift_of("ann", "2027-02-01"), each(10, 16))),
+  ) == "a shift is accepted for what its post is worth"
+}
+
+test "two people aren't credited for one post on one shift" {
+  (db, rival) = (sample_state(), shift_of("ann", "2027-02-05"))
+  expect not db.shifts.has_conflict("new", rival)
+  expect db.shifts.has_conflict("new", accepted(rival))
+}
+
+test "every accepted shift has an institute" {
+  expect broken_by(
+    coordinator,
+    db => put_shift(edit db, "new", accepted(shift_of("ann", "2025-12-31"))),
+  ) == "only a member's shift is accepted"
+  expect broken_by(coordinator, db => set_dates(edit db, "bo", [member_of("bern", "2027-02-06")]))
+    == "new dates leave no accepted shift without an institute"
 }

@@ -19,7 +19,8 @@ pub fn Version.new(db: State, id: Str, shift: Shift) -> Version {
 }
 
 // `institute` is the one that they belonged to on the day, and `remark` is the last thing that was
-// written about the shift.
+// written about the shift. If it's waiting, `obstacle` says why it can't be accepted, and `rivals`
+// are the others who claim the same slot.
 pub data ShiftRow {
   version: Version,
   person_id: Text,
@@ -29,6 +30,8 @@ pub data ShiftRow {
   post: Text,
   status: Status,
   remark: Text,
+  obstacle: Text?,
+  rivals: List<Text>,
 }
 
 pub Version is fields.Fields
@@ -48,7 +51,14 @@ pub fn describe(db: State, viewer: Viewer, id: Str) -> ShiftRow {
     post: db.post(shift.slot.post_id).name,
     status: shift.status,
     remark: remarks.last_where(remark => not remark.is_blank()) else "",
+    obstacle: if shift.status is :waiting { db.obstacle_to(shift) } else { none },
+    rivals: if shift.status is :waiting { rivals_of(db, shift) } else { [] },
   }
+}
+
+fn rivals_of(db: State, shift: Shift) -> List<Text> {
+  claims = db.shifts.all_with_key(it => it.waiting, shift.slot.key()).values()
+  claims.filter(it => it.person_id != shift.person_id).map(it => db.person(it.person_id).name)
 }
 
 // The earliest shift is first.

@@ -34,9 +34,9 @@ export mutation hand_in(
   served_by = access.person_to_hand_in_for(db, access.author(db, tx), person_id)
   check_post_is_open(db, slot.post_id)
   for day in days_in_a_row(slot.day, last_day else slot.day) {
-    (id, shift) = (tx.new_id(), waiting_shift(db, tx, served_by, Slot { ..slot, day }))
+    id = tx.new_id()
+    shift = waiting_shift(db, tx, id, served_by, Slot { ..slot, day })
     db.shifts.insert(id, shift)
-    check_only_claim(db, shift)
     record(edit db, edit tx, id, :handed_in, note)
   }
 }
@@ -63,9 +63,8 @@ export mutation correct(
 ) {
   (id, saved) = (seen.value.id, open_shift(db, tx, seen))
   if slot.post_id != saved.slot.post_id { check_post_is_open(db, slot.post_id) }
-  shift = waiting_shift(db, tx, saved.person_id, slot)
+  shift = waiting_shift(db, tx, id, saved.person_id, slot)
   db.shifts.put(id, shift)
-  check_only_claim(db, shift)
   record(edit db, edit tx, id, :corrected, note)
 }
 
@@ -96,22 +95,19 @@ fn check_post_is_open(db: State, post_id: Str) {
   }
 }
 
-fn waiting_shift(db: State, tx: Tx, person_id: Str, slot: Slot) -> Shift {
+// Returns the row to save under `id`, or says why the shift can't be handed in.
+fn waiting_shift(db: State, tx: Tx, id: Str, person_id: Str, slot: Slot) -> Shift {
   if not control_room.has_ended(slot.day, slot.period, tx.now) {
     fail calls.invalid("The {slot.when()} hasn't ended yet. Hand it in once it has.")
   }
 
   shift = Shift { person_id, slot, status: :waiting }
   if db.obstacle_to(shift) is some(reason) { fail calls.invalid(reason) }
-  shift
-}
-
-// This is called once the shift is saved, so that a corrected one doesn't clash with itself.
-fn check_only_claim(db: State, shift: Shift) {
-  if db.shifts.count_by(it => it.duty, shift.duty_key()) > 1 {
-    name = db.person(shift.person_id).name
-    fail calls.invalid("{name} has already handed in the {shift.slot.when()}.")
+  if db.shifts.find(it => it.duty, shift.duty_key()) is some((other_id, _)) and other_id != id {
+    fail calls.invalid("{db.person(person_id).name} has already handed in the {slot.when()}.")
   }
+
+  shift
 }
 
 // Adds to a shift's history, once the shift has been saved.

@@ -102,9 +102,12 @@ pub data ShiftIndexes {
 pub ShiftIndexes is store.Indexes<Text, Shift> {
   fn add_keys(edit self, _id: Text, shift: Shift) {
     @person.add(shift.person_id)
-    if shift.is_standing() { @duty.add(shift.duty_key()) }
     if shift.status is :waiting { @waiting.add(shift.slot.key()) }
-    if shift.status is :accepted { @accepted.add(shift.slot.key()) }
+
+    // The store refuses any change that would give a unique key to a second row. So two people are
+    // never credited for one post on one shift, and nobody has two claims on one shift.
+    if shift.status is :accepted { @accepted.add_unique(shift.slot.key()) }
+    if shift.is_standing() { @duty.add_unique(shift.duty_key()) }
   }
 }
 
@@ -128,7 +131,18 @@ pub fn State.obstacle_to(self, shift: Shift) -> Text? {
     return "By the roster, {name} wasn't a member of any institute on {day_in_words(shift.slot.day)}."
   }
 
+  if @shifts.find(it => it.accepted, shift.slot.key()) is some((_, credited)) {
+    (name, post) = (@person(credited.person_id).name, @post(shift.slot.post_id).name)
+    return "{name} is already credited as {post} for the {shift.slot.when()}."
+  }
+
   none
+}
+
+// Finds a shift that's credited to this person, on a day when they belonged to no institute.
+pub fn State.stranded_shift(self, person_id: Str) -> Shift? {
+  served = @shifts.all_with_key(it => it.person, person_id).values()
+  served.first_where(it => it.status is :accepted and not @was_member(person_id, it.slot.day))
 }
 
 // ## The store

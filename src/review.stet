@@ -1,0 +1,89 @@
+// The coordinator's decisions about shifts that have been handed in.
+import calls { Seen }
+import server/backend { Staff, Tx, User }
+import ../share/shift { SlotKey }
+import ./access
+import ./shift_rows { ShiftRow, Version }
+import ./shifts
+import ./state { Remark, Shift, State }
+
+pub type Reason = Remark where not it.is_blank(), "Say why, so that they can put it right."
+
+// The shifts that are waiting, earliest first.
+export query queue(staff: Staff, db: State) -> List<ShiftRow> {
+  viewer = access.viewer(db, User.of_staff(staff))
+  shift_rows.in_order(db, viewer, db.shifts.all_by(it => it.waiting).keys())
+}
+
+export mutation accept(_: Staff, edit db: State, edit tx: Tx, seen: Seen<Version>) {
+  accept_one(edit db, edit tx, seen)
+}
+
+// If one of them can't be accepted, none is.
+export mutation accept_all(_: Staff, edit db: State, edit tx: Tx, seen: Seen<List<Version>>) {
+  check_no_dispute(db, seen.value)
+  for version in seen.value { accept_one(edit db, edit tx, Seen.of(version)) }
+}
+
+fn check_no_dispute(db: State, versions: [Version]) {
+  var slots = Set<SlotKey>()
+  for version in versions {
+    slot = find(db, version.id).slot
+    if slots.has(slot.key()) {
+      post = db.post(slot.post_id).name
+      fail calls.invalid("Two of these claim {post} on the {slot.when()}. Choose just one.")
+    }
+
+    slots.add(slot.key())
+  }
+}
+
+fn accept_one(edit db: State, edit tx: Tx, seen: Seen<Version>) {
+  // A shift is only accepted if nobody had the credit for its slot.
+  claim if succeeds {
+    (old db).shifts.row(seen.value.id) is some(shift)
+      and (old db).shifts.count_by(it => it.accepted, shift.slot.key()) == 0
+  }
+
+  (id, saved) = (seen.value.id, as_seen(db, seen))
+  if saved.status is not :waiting {
+    fail calls.invalid("That shift isn't waiting to be accepted.")
+  }
+
+  if db.obstacle_to(saved) is some(reason) { fail calls.invalid(reason) }
+
+  db.shifts.put(id, Shift { ..saved, status: :accepted, points: db.worth_of(saved.slot) })
+  shifts.record(edit db, edit tx, id, :accepted, "")
+}
+
+// Returning a shift that was accepted takes its points back, and frees its post.
+export mutation send_back(
+  _: Staff,
+  edit db: State,
+  edit tx: Tx,
+  seen: Seen<Version>,
+  reason: Reason,
+) {
+  (id, saved) = (seen.value.id, as_seen(db, seen))
+  if not saved.is_standing() {
+    fail calls.invalid("That shift is already {saved.status.name}.")
+  }
+
+  db.shifts.put(id, Shift { ..saved, status: :returned, points: 0 })
+  shifts.record(edit db, edit tx, id, :returned, reason)
+}
+
+fn find(db: State, id: Str) -> Shift {
+  db.shifts.get(id) else fail calls.not_found("There's no such shift.")
+}
+
+fn as_seen(db: State, seen: Seen<Version>) -> Shift {
+  saved = find(db, seen.value.id)
+  name = db.person(saved.person_id).name
+  seen.check_unchanged(
+    Version(db, seen.value.id, saved),
+    message: "{name}'s shift has changed since you saw it, so nothing was saved. Take another look.",
+  )
+
+  saved
+}

@@ -1,0 +1,150 @@
+import calls { Edit }
+import tasks
+import server/scenarios { kill, start }
+import ../share/membership { member_of }
+import ../share/shift { Rate }
+import ./accounts { invited }
+import ./cast { Cast, hand_in, serve, shift_at, slot }
+import ./main { play }
+import ./posts { PostDetails }
+import ./roster { set_dates }
+
+with scenarios
+
+test "of two people who claim one post, only one is credited until that's taken back" {
+  play(() => {
+    Cast { admin, ann, bo, leader, .. } = Cast()
+    night = slot("2027-02-10", :night, leader)
+    (anns, bos) = (hand_in(ann, night), hand_in(bo, night))
+    expect admin.send(Server.review.queue()).map(row => row.rivals) == [["Bo"], ["Ann"]]
+    expect admin.send(Server.review.accept_all(Seen.of([anns.value, bos.value]))) fails e
+      and e.message
+        == "Two of these claim Leader on the night shift of 10 Feb 2027. Choose just one."
+
+    admin.send(Server.review.accept(anns))
+    taken = "Ann is already credited as Leader for the night shift of 10 Feb 2027."
+    expect admin.send(Server.review.queue()).map(row => row.obstacle) == [some(taken)]
+    expect admin.send(Server.review.accept(bos)) fails e and e.message == taken
+
+    admin.send(Server.review.send_back(Seen.of(shift_at(ann, night).version), "It was Bo."))
+    admin.send(Server.review.accept(bos))
+    expect ann.send(Server.shifts.correct(Seen.of(shift_at(ann, night).version), night)) fails e
+      and e.message.starts_with("Bo is already credited")
+  })
+}
+
+test "two coordinators accept rival claims at the same time, and exactly one succeeds" {
+  play(() => {
+    Cast { admin, ann, bo, leader, .. } = Cast()
+    coordinators = [admin, invited("cora", :coordinator).0]
+    night = slot("2027-02-10", :night, leader)
+    claims = [hand_in(ann, night), hand_in(bo, night)]
+    simulate(only: [], () => {
+      replies = tasks.map_index(2, i => coordinators[i].post_call(Server.review.accept(claims[i])))
+      expect replies.count(reply => reply.status() == 200) == 1
+      expect (shift_at(ann, night).status is :accepted) != (shift_at(bo, night).status is :accepted)
+    })
+  })
+}
+
+test "a shift is accepted or withdrawn, but not both, when the two race" {
+  play(() => {
+    Cast { admin, ann, leader, .. } = Cast()
+    night = slot("2027-02-10", :night, leader)
+    seen = hand_in(ann, night)
+    simulate(only: [], () => {
+      replies = tasks.map_index(2, i => {
+        if i == 0 {
+          admin.post_call(Server.review.accept(seen))
+        } else {
+          ann.post_call(Server.shifts.withdraw(seen))
+        }
+      })
+
+      expect replies.count(reply => reply.status() == 200) == 1
+      expect (shift_at(ann, night).status is :accepted) == (replies[0].status() == 200)
+    })
+  })
+}
+
+test "nothing is accepted if one of the shifts has changed since it was seen" {
+  play(() => {
+    Cast { admin, ann, leader, .. } = Cast()
+    (first, second) = (
+      hand_in(ann, slot("2027-02-10", :day, leader)),
+      hand_in(ann, slot("2027-02-11", :day, leader)),
+    )
+    ann.send(Server.shifts.correct(second, slot("2027-02-12", :day, leader)))
+    expect admin.send(Server.review.accept_all(Seen.of([first.value, second.value]))) fails e
+      and e.message.starts_with("Ann's shift has changed since you saw it")
+    expect admin.send(Server.review.send_back(second, "No.")) fails e
+      and e.code == "changed_elsewhere"
+    expect admin.send(Server.review.queue()).size == 2
+  })
+}
+
+test "a new rate applies to waiting shifts once it's been seen, and never to accepted ones" {
+  play(() => {
+    Cast { admin, ann, leader, .. } = Cast()
+    (early, late) = (slot("2027-02-10", :night, leader), slot("2027-02-11", :night, leader))
+    serve(admin, ann, early)
+    at_old_rate = hand_in(ann, late)
+    post = copy admin.send(Server.posts.list())[0].details
+    raised = PostDetails { ..post, rate: Rate { points: 12, night_bonus: 8 } }
+    _ = admin.send(Server.posts.update(leader, Edit.of(post, raised)))
+
+    expect admin.send(Server.review.accept(at_old_rate)) fails e and e.code == "changed_elsewhere"
+    admin.send(Server.review.accept(Seen.of(shift_at(ann, late).version)))
+    expect ann.send(Server.shifts.mine()).map(row => row.version.points) == [20, 15]
+  })
+}
+
+test "an accepted shift is out of its researcher's hands, and a returned one can't be accepted" {
+  play(() => {
+    Cast { admin, ann, leader, .. } = Cast()
+    served = slot("2027-02-10", :day, leader)
+    serve(admin, ann, served)
+    seen = Seen.of(shift_at(ann, served).version)
+    expect ann.send(Server.shifts.withdraw(seen)) fails e
+      and e.message.contains("ask a coordinator")
+    expect ann.send(Server.shifts.correct(seen, served)) fails e
+      and e.message.contains("ask a coordinator")
+    expect ann.send(Server.review.send_back(seen, "Mine.")) fails e and e.kind is :forbidden
+
+    admin.send(Server.review.send_back(seen, "Wrong day."))
+    returned = Seen.of(shift_at(ann, served).version)
+    expect admin.send(Server.review.accept(returned)) fails e
+      and e.message.contains("isn't waiting")
+    expect admin.send(Server.review.send_back(returned, "Again.")) fails e
+      and e.message.contains("already returned")
+  })
+}
+
+test "dates can't be changed so that an accepted shift is left without an institute" {
+  play(() => {
+    Cast { admin, ann, ann_id, bern, leader, .. } = Cast()
+    serve(admin, ann, slot("2027-02-10", :night, leader))
+    waiting = hand_in(ann, slot("2027-02-11", :day, leader))
+    expect set_dates(admin, ann_id, [member_of(bern, "2026-01-01", "2027-02-09")]) fails e
+      and e.message.starts_with("Ann is credited for the night shift of 10 Feb 2027")
+
+    set_dates(admin, ann_id, [member_of(bern, "2026-01-01", "2027-02-10")])
+    expect admin.send(Server.review.accept(waiting)) fails e
+      and e.message.contains("wasn't a member")
+  })
+}
+
+test "a shift is accepted once, even if the server crashes or its disk fails" {
+  play(() => {
+    Cast { admin, ann, leader, .. } = Cast()
+    night = slot("2027-02-10", :night, leader)
+    accepting = Server.review.accept(hand_in(ann, night))
+    same_call = admin.with_header("idempotency-key", "k1")
+    _ = simulate(() => same_call.post_call(accepting))
+    same_call.send(accepting)
+    kill()
+    start([])
+    row = shift_at(ann, night)
+    expect row.status is :accepted and row.version.steps == 2 and row.version.points == 15
+  })
+}
