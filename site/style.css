@@ -36,3 +36,26 @@ dialog.roomy { width: 42rem }
 .sign-in-again > .row { order: -1 }
 .sign-in-again::backdrop { background: var(--background) }
 fieldset[name=code] { display: contents }
+
+/* Shifts */
+.period { display: inline-flex; align-items: center; gap: 0.375rem; white-space: nowrap }
+.period-day svg { color: light-dark(#b45309, #fbbf24) }
+.period-evening svg { color: light-dark(#be185d, #f9a8d4) }
+.period-night svg { color: var(--primary-text) }
+
+.period-choices { display: grid; grid-template-columns: repeat(3, 1fr); gap: 0.5rem; padding: 0; border: 0 }
+.period-choices label {
+  position: relative; display: grid; grid-template-columns: 1fr; justify-items: center; gap: 0.125rem; padding: 0.625rem 0.25rem;
+  border: 1px solid var(--border); border-radius: var(--radius); cursor: pointer;
+}
+.period-choices label small { grid-column: 1 }
+.period-choices label:has(:checked) { border-color: var(--ring); background: var(--selected) }
+.period-choices label:has(:focus-visible) { outline: 2px solid var(--ring); outline-offset: 2px }
+.period-choices input { position: absolute; inset: 0; width: 100%; height: 100%; margin: 0; opacity: 0; cursor: pointer }
+
+.remarks { display: grid; justify-items: start; gap: 0.125rem; max-width: 26rem; padding-block: 0.25rem }
+.remarks p { margin: 0; font-size: 0.875em; overflow-wrap: anywhere }
+.returned-shift { display: flex; flex-wrap: wrap; align-items: center; gap: 0.5rem; padding: 0.75rem 1rem; border: 0; background: var(--warning-soft) }
+.returned-shift > div { flex: 1 1 16rem; overflow-wrap: anywhere }
+.returned-shift a { color: var(--warning); font-weight: 600 }
+.returned-shift p { margin: 0 }

@@ -1,19 +1,22 @@
 // Joining, signing in, and a user's own account.
 import calls
-import server/backend { Password, Session, User }
+import time { Date }
+import server/backend { Now, Password, Session, User }
 import ../share/joining { anyone_may_join }
 import ./account_mail
+import ./control_room
 import ./roles { Role }
 import ./state { database, Name, State }
 
 pub fn name_of(db: State, user_id: Str) -> Text { db.names.get(user_id) else "" }
 
-// What the page needs to know about whoever is signed in.
-pub data Me { name: Text, person_id: Text?, is_coordinator: Bool, is_admin: Bool }
+// What the page needs to know about whoever is signed in. `today` is the control room's.
+pub data Me { name: Text, today: Date, person_id: Text?, is_coordinator: Bool, is_admin: Bool }
 
-export query me(user: User, db: State) -> Me {
+export query me(user: User, db: State, now: Now) -> Me {
   Me {
     name: name_of(db, user.id),
+    today: control_room.today(now),
     person_id: db.person_id_of(user.id),
     is_coordinator: user.role >= Role.coordinator.rank(),
     is_admin: user.role >= Role.admin.rank(),

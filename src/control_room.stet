@@ -17,6 +17,15 @@ pub fn has_ended(day: Date, period: Period, now: Moment) -> Bool {
   time.days_between(day, clock.date) * 24 + clock.time.hour >= end_hour(period)
 }
 
+pub fn last_to_end(now: Moment) -> (Date, Period) {
+  for days_ago in 0..=2 {
+    day = today(now).plus_days(-days_ago) else continue
+    if Period.all.last_where(it => has_ended(day, it, now)) is some(period) { return (day, period) }
+  }
+
+  panic("the day before yesterday has always ended")
+}
+
 // This counts from the midnight before the shift, as a clock on the wall would.
 table end_hour(period: Period) -> Int {
   :day     => 15

@@ -18,3 +18,9 @@ test "each shift ends by Geneva's clocks, even on a night when they change" {
   expect not has_ended(day(date), period, at(end) - 1s)
   expect has_ended(day(date), period, at(end))
 }
+
+test "the last shift to end may be yesterday's" {
+  expect last_to_end(at("2027-02-01T05:59:00")) == (day("2027-01-31"), :evening)
+  expect last_to_end(at("2027-02-01T06:00:00")) == (day("2027-01-31"), :night)
+  expect last_to_end(at("2027-02-01T14:00:00")) == (day("2027-02-01"), :day)
+}

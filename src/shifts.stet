@@ -1,7 +1,7 @@
 // Handing in a shift that's been served, and correcting or withdrawing it.
 import calls { Seen }
 import time
-import server/backend { Tx, User }
+import server/backend { Now, Tx, User }
 import server/private_rows { Private }
 import ../share/membership { Day }
 import ../share/shift { Slot }
@@ -19,6 +19,19 @@ export query mine(user: User, db: State) -> List<ShiftRow> {
   person_id = viewer.person_id else return []
   ids = db.shifts.all_with_key(it => it.person, person_id).keys()
   shift_rows.in_order(db, viewer, ids).reversed()
+}
+
+// The slot that the viewer most likely has to hand in: the last shift to end, at the post that they
+// last handed in. It's none if no post is open.
+export query suggestion(user: User, db: State, now: Now) -> Slot? {
+  own_id = access.viewer(db, user).person_id else ""
+  open = db.posts.all().keys().filter(id => not db.post(id).is_retired)
+  usual = db.shifts
+    .all_with_key(it => it.person, own_id)
+    .values()
+    .last_where(it => open.has(it.slot.post_id))
+  (day, period) = control_room.last_to_end(now)
+  Slot { day: try Day.of(day), period, post_id: try (usual?.slot.post_id else open.first()) }
 }
 
 // Hands in the same post on each day from `slot.day` to `last_day`. A coordinator may do that for

@@ -1,10 +1,12 @@
 import calls { Edit }
+import test_tabs { becomes_true, css }
 import server/scenarios { kill, start, wait }
 import ../share/membership { day, member_of }
-import ./cast { Cast, slot }
+import ./cast { Cast, serve, slot }
 import ./main { play }
 import ./posts { PostDetails }
 import ./roster { set_dates }
+import ./review
 
 with scenarios
 
@@ -107,5 +109,81 @@ test "a hand-in that's sent again after the server is killed is saved once" {
     start([])
     same_call.send(Server.shifts.hand_in(slot("2027-02-10", :day, leader)))
     expect ann.send(Server.shifts.mine()).size == 1
+  })
+}
+
+// ## Through the page
+
+test "a researcher hands in a block of nights, and sees what counts this year" with test_tabs {
+  play(() => {
+    Cast { admin, ann, leader, operator, .. } = Cast()
+    serve(admin, ann, slot("2026-12-31", :night, leader))
+    serve(admin, ann, slot("2027-01-01", :night, leader))
+    serve(admin, ann, slot("2027-01-05", :day, operator))
+    tab = ann.open_tab("/shifts")
+    tab.click("Hand in a shift")
+    expect tab.value(css("[name=day]")) == "2027-02-28" and tab.is_checked("Night")
+    tab.type(css("[name=day]"), "2027-02-26")
+    tab.type(css("[name=last_day]"), "2027-02-27")
+    tab.click("Hand in")
+
+    expect tab.texts(css(".stats dd")) == ["21", "2", "1", "18"]
+    expect tab.texts(css("tbody tr:first-child td"))
+      == ["Sat, Feb 27, 2027", "Night", "Operator", "Bern", "Waiting", "9"]
+    expect tab.texts(css("tbody td:last-child")) == ["9", "9", "6", "15", "15"]
+  })
+}
+
+test "a shift that hasn't ended is explained, and what was typed stays" with test_tabs {
+  play(() => {
+    tab = Cast().ann.open_tab("/shifts")
+    expect tab.is_visible("You haven't handed in any shifts yet.")
+    tab.click("Hand in a shift")
+    tab.type(css("[name=day]"), "2027-03-01")
+    tab.type("Note", "Swapped with Bo")
+    tab.click("Hand in")
+    expect tab.has_text(css("dialog"), "The night shift of 1 Mar 2027 hasn't ended yet.")
+    expect tab.value("Note") == "Swapped with Bo"
+  })
+}
+
+test "a shift is handed in once, whatever the network does" with test_tabs {
+  play(() => {
+    ann = Cast().ann
+    tab = ann.open_tab("/shifts")
+    tab.click("Hand in a shift")
+    tab.set_network(each(:lost_request(1), :lost_reply(1), :repeat(5s)))
+    tab.click("Hand in")
+    wait(45s)
+    expect tab.count(css("tbody .badge")) == 1 and tab.count(css("dialog")) == 0
+  })
+}
+
+test "a researcher sees why a shift was returned, and hands it in again" with test_tabs {
+  play(() => {
+    Cast { admin, ann, leader, .. } = Cast()
+    seen = cast.hand_in(ann, slot("2027-02-10", :night, leader))
+    tab = ann.open_tab("/shifts")
+    admin.send(Server.review.send_back(seen, "The logbook has you on the evening."))
+    expect becomes_true(15s, () => tab.is_visible("The logbook has you on the evening."))
+
+    tab.click("Correct Ann's night shift of 10 Feb 2027")
+    tab.click("Evening")
+    tab.click("Hand in again")
+    expect tab.texts(css("tbody td"))
+      == ["Wed, Feb 10, 2027", "Evening", "Leader", "Bern", "Waiting", "10"]
+    expect tab.count(css(".returned-shift")) == 0
+  })
+}
+
+test "a coordinator hands in a shift for someone else" with test_tabs {
+  play(() => {
+    Cast { admin, bo, .. } = Cast()
+    tab = admin.open_tab("/shifts")
+    tab.click("Hand in a shift")
+    tab.type(css("dialog [role=combobox]"), "bo")
+    tab.click(css("[role=option]"))
+    tab.click("Hand in")
+    expect bo.send(Server.shifts.mine()).size == 1
   })
 }

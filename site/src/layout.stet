@@ -36,6 +36,9 @@ pub view Shell(children: view()) in Layout {
     <header>
       <a class="brand" href="/"><Icon name={icons.atom}/>"Shift Credit"</a>
       <nav>
+        <NavLink href="/shifts" sections={["shifts"]}>
+          <Icon name={icons.clipboard_list}/>"My shifts"
+        </NavLink>
         <NavLink href="/roster" sections={["roster"]}><Icon name={icons.users}/>"Roster"</NavLink>
         if @me.is_coordinator {
           <NavLink href="/setup" sections={["setup"]}><Icon name={icons.settings}/>"Setup"</NavLink>

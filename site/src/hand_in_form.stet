@@ -1,0 +1,124 @@
+// The dialogs that hand in a shift and correct one.
+import calls { Seen }
+import widgets/combobox { SearchableSelect }
+import widgets/dialog
+import widgets/toasts
+import ../../share/membership { Day }
+import ../../share/shift { Period, Slot }
+import ../../src/account { Me }
+import ../../src/posts { Post }
+import ../../src/roster
+import ../../src/shift_rows { ShiftRow, Version }
+import ../../src/shifts
+import ./account_forms { people_named }
+import ./layout { Field, FormButtons }
+import ./shift_parts { PeriodLabel }
+
+// `suggested` is what the fields start with.
+pub view HandInDialog(me: Me, all_posts: [Post], suggested: Slot, on.close) {
+  <dialog.Dialog aria-label="Hand in a shift" on.close={on.close()}>
+    <h2>"Which shift was served?"</h2>
+    // allow(unchecked-edit): The fields start from a suggestion, and nothing is replaced.
+    <form
+      on.submit={
+        await Server.shifts.hand_in(form)
+        toasts.show("Handed in. A run coordinator will look at it.", kind: :success)
+        on.close()
+      }
+    >
+      if me.is_coordinator { <PersonField is_required={me.person_id is none}/> }
+      <div class="fields">
+        <DayField day={suggested.day}/>
+        <div>
+          <label>
+            "Last day"
+            <input name="last_day" type="date"/>
+            <small>"Only for several in a row."</small>
+          </label>
+        </div>
+      </div>
+      <SlotFields slot={suggested} choices={all_posts.filter(it => not it.details.is_retired)}/>
+      <FormButtons accept="Hand in" on.cancel={on.close()}/>
+    </form>
+  </dialog.Dialog>
+}
+
+pub view CorrectDialog(row: ShiftRow, seen: Seen<Version>, all_posts: [Post], on.close) {
+  live choices = all_posts.filter(it => not it.details.is_retired or it.id == row.slot.post_id)
+
+  <dialog.Dialog aria-label="Correct this shift" on.close={on.close()}>
+    <h2>"Correct this shift"</h2>
+    if row.status is :returned { <p class="alert warning">"Returned: {row.remark}"</p> }
+    // allow(unchecked-edit): `seen` has the call refused if the shift has changed.
+    <form
+      on.submit={
+        await Server.shifts.correct(seen, form)
+        on.close()
+      }
+    >
+      <DayField day={row.slot.day}/>
+      <SlotFields slot={row.slot} choices={@choices}/>
+      <FormButtons accept="Hand in again" on.cancel={on.close()}/>
+    </form>
+  </dialog.Dialog>
+}
+
+view PersonField(is_required: Bool) {
+  live everyone = Server.roster.list()
+  var search = ""
+
+  <label>
+    "Served by"
+    <SearchableSelect
+      name="person_id"
+      placeholder={if not is_required { "You" }}
+      required={is_required}
+      options={@everyone.map(all => people_named(all, @search))}
+      on.search={@search = value}
+    />
+  </label>
+}
+
+view DayField(day: Day) {
+  <div>
+    <label>
+      "Date"
+      <input name="day" type="date" value={day} required/>
+      <small>"The day that it started on."</small>
+    </label>
+  </div>
+}
+
+view SlotFields(slot: Slot, choices: [Post]) {
+  <fieldset name="period" class="period-choices" aria-label="Shift">
+    for period in Period.all {
+      <label>
+        <input
+          type="radio"
+          name="period"
+          value={period.name}
+          checked={period == slot.period}
+          aria-label={period.label}
+        />
+        <PeriodLabel period={period}/>
+        <small>{period.hours}</small>
+      </label>
+    }
+  </fieldset>
+  <label>
+    "Post"
+    <select name="post_id" value={slot.post_id} required>
+      for post in choices {
+        rate = post.details.rate
+        <option value={post.id}>
+          "{post.details.name} ({rate.points} points, {rate.for_period(:night)} at night)"
+        </option>
+      }
+    </select>
+  </label>
+  <label>
+    "Note"
+    <textarea name="note" aria-label="Note" rows="2"></textarea>
+    <small>"Optional. Only coordinators and whoever served it can read this."</small>
+  </label>
+}

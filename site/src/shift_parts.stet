@@ -1,0 +1,53 @@
+// How a shift is drawn, wherever it appears.
+import icons { Icon }
+import locale
+import time { Date }
+import ../../share/shift { Period, Slot }
+import ../../src/shift_rows { ShiftRow }
+import ../../src/state { Status }
+
+// Returns words such as "Wed, Feb 10, 2027".
+pub fn weekday_and_date(day: Date) -> Text {
+  "{locale.date(day, :short_weekday)}, {locale.date(day)}"
+}
+
+// Tells a shift from the others in a list, for a button's label.
+pub fn label_of(row: ShiftRow) -> Text { "{row.person}'s {row.slot.when()}" }
+
+pub view PeriodLabel(period: Period) {
+  <span class="period period-{period.name}">
+    match period {
+      :day => <Icon name={icons.sun}/>
+      :evening => <Icon name={icons.sunset}/>
+      :night => <Icon name={icons.moon}/>
+    }
+    {period.label}
+  </span>
+}
+
+pub table status_label(status: Status) -> Str {
+  :waiting   => "Waiting"
+  :accepted  => "Accepted"
+  :returned  => "Returned"
+  :withdrawn => "Withdrawn"
+}
+
+pub view StatusBadge(status: Status) {
+  <span
+    class="badge"
+    class.success={status is :accepted}
+    class.warning={status is :returned}
+    class.primary={status is :waiting}
+  >
+    {status_label(status)}
+  </span>
+}
+
+// Whatever someone should know before they decide about a waiting shift.
+pub view ShiftWarning(row: ShiftRow) {
+  if row.obstacle is some(obstacle) {
+    <p class="danger">{obstacle}</p>
+  } else if not row.rivals.is_empty() {
+    <p class="warning">"Also claimed by {locale.list(row.rivals)}."</p>
+  }
+}
