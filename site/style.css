@@ -59,3 +59,7 @@ fieldset[name=code] { display: contents }
 .returned-shift > div { flex: 1 1 16rem; overflow-wrap: anywhere }
 .returned-shift a { color: var(--warning); font-weight: 600 }
 .returned-shift p { margin: 0 }
+.decision { display: flex; justify-content: end; gap: 0.25rem }
+.facts dd { font-size: 1.125rem }
+
+.count { margin-inline-start: auto; padding: 0 0.4rem; border-radius: 1rem; background: var(--primary); color: var(--primary-foreground); font-size: 0.75rem; font-weight: 600; line-height: 1.25rem }

@@ -1,15 +1,17 @@
+import calls { Seen }
 import server/access_test { Customer, Exception }
 import server/scenarios { anonymous }
 import server/two_worlds
 import ../share/membership { day }
 import ./account { joined, signed_in }
 import ./accounts { invited, let_in }
-import ./cast { hand_in, slot }
+import ./cast { Cast, hand_in, shift_at, slot }
 import ./institutes { add_institute }
 import ./main { play }
 import ./posts { add_post }
 import ./roster { add_person }
 import ./shifts
+import ./review
 
 with scenarios
 
@@ -40,7 +42,7 @@ const only_for_coordinators: List<Text> = [
 // These say what may be used after `except`, so that a route that's added later is refused too.
 const only_for_admins = """
   /_calls/accounts/* except /_calls/accounts/list /_calls/accounts/invite /_calls/accounts/withdraw
-  /_calls/accounts/set_disabled /_calls/accounts/match_to_roster
+  /_calls/accounts/set_disabled /_calls/accounts/match_to_roster /_calls/accounts/newcomer_count
   """
 
 const not_for_newcomers =
@@ -77,6 +79,24 @@ test "only a coordinator can tell what someone's email address is" {
       () => admin.post_call(Server.accounts.invite("Ann", "ann@example.com", :researcher)),
       () => admin.post_call(Server.accounts.invite("Ann", "amy@example.com", :researcher)),
     )
+  })
+}
+
+test "another researcher can't tell what's been written about a shift" {
+  set_time_limit(5m)
+  two_worlds.run(play, worlds => {
+    Cast { admin, ann, bo, leader, .. } = Cast()
+    night = slot("2027-02-10", :night, leader)
+    _ = hand_in(bo, night)
+    _ = worlds.secretly_either(
+      owner: ann,
+      outsiders: [bo, anonymous()],
+      () => ann.post_call(Server.shifts.hand_in(night, none, "I left early with a migraine")),
+      () => ann.post_call(Server.shifts.hand_in(night, none, "All quiet")),
+    )
+
+    anns = shift_at(ann, night)
+    admin.send(Server.review.send_back(Seen.of(anns.version), "You wrote: {anns.remark}"))
   })
 }
 

@@ -50,6 +50,12 @@ export query list(staff: Staff) -> List<Account> {
   all.sorted_by(it => (not it.is_waiting, state.name_key(it.name)))
 }
 
+export query newcomer_count(staff: Staff) -> Int {
+  database.members()
+    .list().items
+    .count(member => describe(database.state(), staff, member).is_waiting)
+}
+
 fn describe(db: State, staff: Staff, member: members.Member) -> Account {
   (role, person_id) = (roles.with_rank(member.role), db.person_id_of(member.id))
   Account {

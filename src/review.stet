@@ -15,6 +15,10 @@ export query queue(staff: Staff, db: State) -> List<ShiftRow> {
   shift_rows.in_order(db, viewer, db.shifts.all_by(it => it.waiting).keys())
 }
 
+export query waiting_count(_: Staff, db: State) -> Int {
+  db.shifts.all_by(it => it.waiting).count()
+}
+
 export mutation accept(_: Staff, edit db: State, edit tx: Tx, seen: Seen<Version>) {
   accept_one(edit db, edit tx, seen)
 }

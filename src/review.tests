@@ -1,5 +1,6 @@
 import calls { Edit }
 import tasks
+import test_tabs { becomes_true, css }
 import server/scenarios { kill, start }
 import ../share/membership { member_of }
 import ../share/shift { Rate }
@@ -146,5 +147,83 @@ test "a shift is accepted once, even if the server crashes or its disk fails" {
     start([])
     row = shift_at(ann, night)
     expect row.status is :accepted and row.version.steps == 2 and row.version.points == 15
+  })
+}
+
+// ## Through the page
+
+test "a coordinator settles a dispute, and the loser is told why" with test_tabs {
+  play(() => {
+    Cast { admin, ann, bo, leader, .. } = Cast()
+    night = slot("2027-02-10", :night, leader)
+    _ = (hand_in(ann, night, "Beam was down"), hand_in(bo, night))
+    tab = admin.open_tab("/review")
+    expect tab.is_visible("2 shifts are waiting, with a question over 2.")
+    expect tab.texts(css(".remarks p"))
+      == ["“Beam was down”", "Also claimed by Bo.", "Also claimed by Ann."]
+
+    tab.click("Accept Ann's night shift of 10 Feb 2027")
+    expect tab.is_disabled("Accept Bo's night shift of 10 Feb 2027")
+    tab.click("Return Bo's night shift of 10 Feb 2027")
+    tab.click("Return it")
+    expect tab.is_visible("Nothing is waiting for you.")
+
+    bos_tab = bo.open_tab("/shifts")
+    expect bos_tab.texts(css("nav .count")) == ["1"]
+    expect bos_tab.is_visible(
+      "Ann is already credited as Leader for the night shift of 10 Feb 2027."
+    )
+    bos_tab.click("Withdraw Bo's night shift of 10 Feb 2027")
+    expect bos_tab.count(css("nav .count")) == 0 and bos_tab.is_visible("Withdrawn")
+  })
+}
+
+test "ticked shifts are accepted together, unless one changes after it's ticked" with test_tabs {
+  play(() => {
+    Cast { admin, ann, bo, leader, .. } = Cast()
+    anns = hand_in(ann, slot("2027-02-10", :day, leader))
+    _ = hand_in(bo, slot("2027-02-11", :day, leader))
+    tab = admin.open_tab("/review")
+    expect tab.texts(css("nav .count")) == ["2"]
+    tab.click(css("thead [type=checkbox]"))
+    ann.send(Server.shifts.correct(anns, slot("2027-02-10", :night, leader)))
+    expect becomes_true(15s, () => tab.is_visible("15"))
+    tab.click("Accept 2 selected")
+    expect tab.has_text(css("body"), "Ann's shift has changed since you saw it")
+
+    tab.click(css("thead [type=checkbox]"))
+    tab.click("Accept 2 selected")
+    expect tab.is_visible("Accepted 2 shifts.") and tab.is_visible("Nothing is waiting for you.")
+  })
+}
+
+test "a shift's page has its history, and offers each person only what they may do" with test_tabs {
+  play(() => {
+    Cast { admin, ann, bo, leader, .. } = Cast()
+    address = "/shifts/{hand_in(ann, slot("2027-02-10", :night, leader), "Quiet").value.id}"
+    (office, anns_tab) = (admin.open_tab(address), ann.open_tab(address))
+    expect anns_tab.texts(css("main header button")) == ["Withdraw", "Correct"]
+    expect bo.open_tab(address).is_visible("There's no such shift of yours.")
+
+    office.click("Accept")
+    expect office.texts(css(".facts dd")) == ["Ann", "Leader", "Bern", "15"]
+    expect becomes_true(15s, () => anns_tab.count(css("main header button")) == 0)
+    office.click("Return")
+    expect office.has_text(css("dialog"), "This takes 15 points back from Bern")
+    office.type("Reason", "Not in the logbook")
+    office.click("Return it")
+
+    anns_tab.reload()
+    anns_tab.click("Withdraw")
+    anns_tab.click("Withdraw it")
+    expect anns_tab.texts(css(".history p")) == [
+      "Handed in by ann",
+      "Leader, night shift of 10 Feb 2027",
+      "“Quiet”",
+      "Accepted by Admin",
+      "Returned by Admin",
+      "“Not in the logbook”",
+      "Withdrawn by ann",
+    ]
   })
 }

@@ -6,6 +6,7 @@ import server/private_rows { Private }
 import ../share/membership { Day }
 import ../share/shift { Slot }
 import ./access
+import ./account
 import ./control_room
 import ./posts
 import ./shift_rows { ShiftRow, Version }
@@ -21,6 +22,24 @@ export query mine(user: User, db: State) -> List<ShiftRow> {
   shift_rows.in_order(db, viewer, ids).reversed()
 }
 
+pub data Step { at: Moment, author: Text, action: Action, slot: Slot, post: Text, remark: Text }
+pub data ShiftPage { row: ShiftRow, steps: List<Step> }
+
+export query one(user: User, db: State, id: Text) -> ShiftPage {
+  viewer = access.viewer(db, user)
+  _ = access.shift(db, viewer, id)
+  steps = access.history(db, viewer, id).map(event => Step {
+    at: event.at,
+    author: account.name_of(db, event.account_id),
+    action: event.action,
+    slot: event.slot,
+    post: db.post(event.slot.post_id).name,
+    remark: event.remark,
+  })
+
+  ShiftPage { row: shift_rows.describe(db, viewer, id), steps }
+}
+
 // The slot that the viewer most likely has to hand in: the last shift to end, at the post that they
 // last handed in. It's none if no post is open.
 export query suggestion(user: User, db: State, now: Now) -> Slot? {
@@ -32,6 +51,11 @@ export query suggestion(user: User, db: State, now: Now) -> Slot? {
     .last_where(it => open.has(it.slot.post_id))
   (day, period) = control_room.last_to_end(now)
   Slot { day: try Day.of(day), period, post_id: try (usual?.slot.post_id else open.first()) }
+}
+
+export query returned_count(user: User, db: State) -> Int {
+  own_id = access.viewer(db, user).person_id else return 0
+  db.shifts.all_with_key(it => it.person, own_id).values().count(it => it.status is :returned)
 }
 
 // Hands in the same post on each day from `slot.day` to `last_day`. A coordinator may do that for

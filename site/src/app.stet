@@ -8,8 +8,10 @@ import ./layout { Layout }
 import ./my_shifts_screen
 import ./person_screen
 import ./reset_screens
+import ./review_screen
 import ./roster_screen
 import ./setup_screen
+import ./shift_screen
 import ./sign_in { SignInForm }
 import ./standings_screen
 
@@ -28,7 +30,12 @@ view ErrorPage(error: CallError) at else in Layout {
   } else {
     <main class="flow narrow">
       <h1>{error.message}</h1>
-      <a href="/">"Go to the first page"</a>
+      <div class="row">
+        <a class="button" href="/">"Go to the first page"</a>
+        if error.kind is :forbidden {
+          <button class="ghost" on.click={Server.sign_out("/")}>"Sign out"</button>
+        }
+      </div>
     </main>
   }
 }

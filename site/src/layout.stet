@@ -1,10 +1,10 @@
 // The frame around the screens.
 import avatar { Avatar }
 import icons { Icon }
-import router
 import widgets/dialog
 import widgets/toasts
 import ../../src/account
+import ./navigation { Navigation }
 import ./sign_in { SignInAgain }
 
 // Goes around every screen.
@@ -35,18 +35,7 @@ pub view Shell(children: view()) in Layout {
   <div class="shell side">
     <header>
       <a class="brand" href="/"><Icon name={icons.atom}/>"Shift Credit"</a>
-      <nav>
-        <NavLink href="/shifts" sections={["shifts"]}>
-          <Icon name={icons.clipboard_list}/>"My shifts"
-        </NavLink>
-        <NavLink href="/roster" sections={["roster"]}><Icon name={icons.users}/>"Roster"</NavLink>
-        if @me.is_coordinator {
-          <NavLink href="/setup" sections={["setup"]}><Icon name={icons.settings}/>"Setup"</NavLink>
-          <NavLink href="/accounts" sections={["accounts"]}>
-            <Icon name={icons.key_round}/>"Accounts"
-          </NavLink>
-        }
-      </nav>
+      <Navigation me={@me}/>
       <div class="row whoami">
         <a href="/account" aria-label="Your account">
           <Avatar name={@me.name}/>
@@ -59,15 +48,6 @@ pub view Shell(children: view()) in Layout {
     </header>
     <main class="flow">children()</main>
   </div>
-}
-
-// The link is marked as the current one when the address begins with one of `sections`.
-view NavLink(sections: [Str], children: view(), ...a) {
-  live is_current = sections.has(router.segments().first() else "")
-
-  <a aria-current={if @is_current { "page" }} ...>
-    children()
-  </a>
 }
 
 // An input and its label. If what's typed is refused, Stet puts the reason after the label, inside

@@ -1,0 +1,114 @@
+// One shift and its history, for whoever served it and for coordinators.
+import calls
+import locale
+import widgets/dialog
+import ../../src/account
+import ../../src/posts
+import ../../src/review
+import ../../src/shifts { Step }
+import ../../src/state { Action }
+import ./hand_in_form { CorrectDialog }
+import ./layout { Shell }
+import ./return_form { ReturnDialog }
+import ./shift_parts { PeriodLabel, ShiftWarning, StatusBadge, weekday_and_date }
+
+type OpenDialog = correcting | returning
+
+view ShiftScreen(id: Text) at "/shifts/{id}" in Shell {
+  live me = await Server.account.me()
+  live shift = await Server.shifts.one(id)
+  live all_posts = await Server.posts.list()
+  live row = @shift.row
+  live decision = calls.deciding_on(@row.version)
+  var open: OpenDialog? = none
+
+  fn withdraw() {
+    detail = "It stays in the history, and no longer counts as a claim."
+    if await dialog.confirm(
+      "Withdraw this shift?",
+      detail: detail,
+      accept: "Withdraw it",
+      is_destructive: true,
+    ) {
+      await Server.shifts.withdraw(@decision.seen)
+    }
+  }
+
+  <title>"{@row.person}'s shift"</title>
+  <header>
+    <hgroup>
+      <h1>{weekday_and_date(@row.slot.day)}</h1>
+      <p class="row">
+        <PeriodLabel period={@row.slot.period}/>
+        {@row.slot.period.hours}
+        <StatusBadge status={@row.status}/>
+      </p>
+    </hgroup>
+    <div class="row">
+      if @row.status is :waiting | :returned {
+        <button class="ghost" on.click={await withdraw()}>"Withdraw"</button>
+        <button on.click={@open = :correcting}>"Correct"</button>
+      }
+      if @me.is_coordinator and @row.status is :waiting | :accepted {
+        <button on.click={@open = :returning}>"Return"</button>
+      }
+      if @me.is_coordinator and @row.status is :waiting {
+        <button
+          class="primary"
+          disabled={@row.obstacle is not none}
+          on.click={await Server.review.accept(@decision.seen)}
+        >
+          "Accept"
+        </button>
+      }
+    </div>
+  </header>
+  <ShiftWarning row={@row}/>
+  <dl class="stats facts">
+    <div><dt>"Served by"</dt><dd><a href="/roster/{@row.person_id}">{@row.person}</a></dd></div>
+    <div><dt>"Post"</dt><dd>{@row.post}</dd></div>
+    <div>
+      <dt>"Institute on that day"</dt>
+      <dd>
+        if @row.institute.is_empty() { "None" } else { {@row.institute} }
+      </dd>
+    </div>
+    <div>
+      <dt>
+        if @row.status is :accepted { "Points credited" } else { "Points if accepted" }
+      </dt>
+      <dd>"{@row.version.points}"</dd>
+    </div>
+  </dl>
+  <History steps={@shift.steps}/>
+  if @open == :correcting {
+    <CorrectDialog row={@row} seen={@decision.seen} all_posts={@all_posts} on.close={@open = none}/>
+  }
+  if @open == :returning {
+    <ReturnDialog row={@row} seen={@decision.seen} on.close={@open = none}/>
+  }
+}
+
+table past_tense(action: Action) -> Str {
+  :handed_in => "Handed in"
+  :corrected => "Corrected"
+  :accepted  => "Accepted"
+  :returned  => "Returned"
+  :withdrawn => "Withdrawn"
+}
+
+view History(steps: [Step]) {
+  <section>
+    <h2>"History"</h2>
+    <ol class="history">
+      for i, step in steps key i {
+        <li>
+          <p><strong>"{past_tense(step.action)} by {step.author}"</strong></p>
+          if step.action is :handed_in | :corrected { <p>"{step.post}, {step.slot.when()}"</p> }
+          if not step.remark.is_blank() { <p>"“{step.remark}”"</p> }
+          <small class="muted">{locale.date_time(step.at)}</small>
+        </li>
+      }
+    </ol>
+  </section>
+}
