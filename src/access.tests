@@ -24,6 +24,7 @@ fn shared() -> List<Exception> {
     :shared_reply("/_calls/posts/list"),
     :shared_reply("/_calls/roster/list"),
     :shared("/_calls/roster/person"),
+    :shared_reply("/_calls/standings/*"),
     :shared_input("/_calls/shifts/*", "post_id"),
   ]
 }

@@ -20,10 +20,11 @@ view ReviewScreen() at "/review" in Shell {
   live table = data_table.table(@queue, it => it.version.id, @columns, selectable: true)
   live undisputed = @queue.filter(it => it.obstacle is none and it.rivals.is_empty())
 
-  // The rows are sent as they were when they were ticked, so one that has changed since is refused.
   fn accept_selected() {
     versions = @table.rows_when_selected().map(it => it.version)
     @table.clear_selection()
+
+    // allow(unchecked-edit): These are the rows as they were ticked, and not as they're shown now.
     await Server.review.accept_all(Seen.of(versions))
     toasts.show("Accepted {versions.size.with_noun("shift", "shifts")}.", kind: :success)
   }
