@@ -63,3 +63,7 @@ fieldset[name=code] { display: contents }
 .facts dd { font-size: 1.125rem }
 
 .count { margin-inline-start: auto; padding: 0 0.4rem; border-radius: 1rem; background: var(--primary); color: var(--primary-foreground); font-size: 0.75rem; font-weight: 600; line-height: 1.25rem }
+
+.getting-started { max-width: 34rem }
+.getting-started ol { display: grid; gap: 0.625rem; margin: 0; padding: 0; list-style: none }
+.getting-started li { display: flex; align-items: center; gap: 0.625rem }

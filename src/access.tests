@@ -38,6 +38,7 @@ const only_for_coordinators: List<Text> = [
   "/_calls/review/*",
   "/_calls/roster/add",
   "/_calls/roster/update",
+  "/_calls/sample/*",
 ]
 
 // These say what may be used after `except`, so that a route that's added later is refused too.

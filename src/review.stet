@@ -42,7 +42,7 @@ fn check_no_dispute(db: State, versions: [Version]) {
   }
 }
 
-fn accept_one(edit db: State, edit tx: Tx, seen: Seen<Version>) {
+pub fn accept_one(edit db: State, edit tx: Tx, seen: Seen<Version>) {
   // A shift is only accepted if nobody had the credit for its slot.
   claim if succeeds {
     (old db).shifts.row(seen.value.id) is some(shift)

@@ -110,7 +110,7 @@ fn check_name_is_free(db: State, id: Str, name: Str) {
   }
 }
 
-fn save(edit db: State, edit tx: Tx, id: Str, person: Person) {
+pub fn save(edit db: State, edit tx: Tx, id: Str, person: Person) {
   check_name_is_free(db, id, person.name)
   if not db.has_institutes(person.memberships) {
     fail calls.invalid("Choose one of the institutes.")

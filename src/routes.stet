@@ -9,6 +9,7 @@ import ./posts
 import ./reset
 import ./review
 import ./roster
+import ./sample
 import ./shifts
 import ./standings
 import ./state { database }
@@ -29,6 +30,7 @@ pub fn add(edit router: backend.Router) {
   reset.add_routes(edit router)
   review.add_routes(edit router)
   roster.add_routes(edit router)
+  sample.add_routes(edit router)
   shifts.add_routes(edit router)
   standings.add_routes(edit router)
   backend.add_sign_out(edit router, database)

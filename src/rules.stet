@@ -96,7 +96,7 @@ pub State is saved_state.Stored {
     )
 
     // Every accepted shift has an institute. That takes two rules, since it could be broken by
-    // accepting a shift or by changing someone's dates.
+    // accepting a shift or by changing someone's dates. A new person has only new shifts.
     members = checks.keeps_rule(
       "only a member's shift is accepted",
       accepted_shifts_are_by_members(before, after),
@@ -105,7 +105,10 @@ pub State is saved_state.Stored {
 
     dates = checks.keeps_rule(
       "new dates leave no accepted shift without an institute",
-      people.all_changes(before.people, (id, _, _) => after.stranded_shift(id) is none),
+      people.all_changes(
+        before.people,
+        (id, was, _) => was is none or after.stranded_shift(id) is none,
+      ),
     )
     proved require dates
   }

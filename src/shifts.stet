@@ -71,11 +71,17 @@ export mutation hand_in(
   served_by = access.person_to_hand_in_for(db, access.author(db, tx), person_id)
   check_post_is_open(db, slot.post_id)
   for day in days_in_a_row(slot.day, last_day else slot.day) {
-    id = tx.new_id()
-    shift = waiting_shift(db, tx, id, served_by, Slot { ..slot, day })
-    db.shifts.insert(id, shift)
-    record(edit db, edit tx, id, :handed_in, note)
+    _ = add(edit db, edit tx, served_by, Slot { ..slot, day }, note)
   }
+}
+
+// Returns the new shift's id.
+pub fn add(edit db: State, edit tx: Tx, person_id: Str, slot: Slot, note: Remark) -> Text {
+  id = tx.new_id()
+  shift = waiting_shift(db, tx, id, person_id, slot)
+  db.shifts.insert(id, shift)
+  record(edit db, edit tx, id, :handed_in, note)
+  id
 }
 
 fn days_in_a_row(first: Day, last: Day) -> List<Day> {

@@ -1,7 +1,11 @@
 // The first screen.
+import ../../src/account
+import ./getting_started { GettingStarted }
 import ./layout { Shell }
 
 view Home() at "/" in Shell {
+  live me = await Server.account.me()
+
   <h1>"Standings"</h1>
-  <p class="empty">"No shifts have been accepted yet."</p>
+  if @me.is_coordinator { <GettingStarted/> }
 }
