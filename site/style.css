@@ -67,3 +67,25 @@ fieldset[name=code] { display: contents }
 .getting-started { max-width: 34rem }
 .getting-started ol { display: grid; gap: 0.625rem; margin: 0; padding: 0; list-style: none }
 .getting-started li { display: flex; align-items: center; gap: 0.625rem }
+
+/* Standings. Teal and orange can be told apart by most people who are color-blind. */
+:root { --ahead: light-dark(#0f766e, #2dd4bf); --behind: light-dark(#c2410c, #fb923c) }
+.ahead { --tone: var(--ahead); color: var(--ahead) }
+.behind { --tone: var(--behind); color: var(--behind) }
+
+.stepper { display: flex; align-items: center; gap: 0.75rem; white-space: nowrap }
+.stepper a:not([href]) { opacity: 0.35; pointer-events: none }
+
+td.balance-cell { width: 45% }
+.balance { display: grid; grid-template-columns: minmax(3rem, 1fr) 3.25rem; align-items: center; gap: 0.5rem }
+.balance-track { position: relative; height: 1.75rem; background: linear-gradient(var(--input) 0 0) center / 1px 100% no-repeat }
+.balance-bar { position: absolute; inset-block: 0.3rem; background: var(--tone) }
+.ahead .balance-bar { left: 50%; border-radius: 0 4px 4px 0 }
+.behind .balance-bar { right: 50%; border-radius: 4px 0 0 4px }
+
+td.heat-cell { padding: 2px }
+.heat {
+  display: block; padding: 0.4rem 0.625rem; border-radius: 4px; color: var(--foreground); text-decoration: none;
+  background: color-mix(in oklab, color-mix(in oklab, var(--tone, transparent) 42%, transparent) var(--strength, 0%), transparent);
+}
+a.heat:hover { outline: 2px solid var(--ring) }

@@ -26,9 +26,10 @@ pub Standing is fields.Fields
 // `waiting` is how many shifts of that time have yet to be decided.
 pub data Standings { months: List<YearMonth>, rows: List<Standing>, shift_count: Int, waiting: Int }
 
-export query of_year(user: User, db: State, now: Now, year: Year) -> Standings {
+// With no year, it's the one that's under way.
+export query of_year(user: User, db: State, now: Now, year: Year?) -> Standings {
   today = control_room.today(now)
-  over(db, access.viewer(db, user), today, months_begun(year, today))
+  over(db, access.viewer(db, user), today, months_begun(year else today.year, today))
 }
 
 export query of_month(user: User, db: State, now: Now, month: YearMonth) -> Standings {

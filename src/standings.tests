@@ -1,4 +1,5 @@
 import calls { Seen }
+import test_tabs { becomes_true, css }
 import server/scenarios
 import ../share/membership { member_of }
 import ./cast { Cast, hand_in, serve, shift_at, slot }
@@ -76,5 +77,38 @@ test "taking a shift back takes its points out of the shares too" {
     admin.send(Server.review.send_back(seen, "Not in the logbook."))
     january = ann.send(Server.standings.of_month(YearMonth { year: 2027, month: 1 }))
     expect january.rows.map(figures) == ["Oslo: 31 6 5", "Bern: 62 10 11"]
+  })
+}
+
+// ## Through the page
+
+test "the first screen shows the year's figures, bars and months" with test_tabs {
+  play(() => {
+    tab = eventful_winter().ann.open_tab("/")
+    expect tab.texts(css(".stats dt:first-child"))[0] == "Oslo is"
+    expect tab.texts(css(".stats dd")) == ["2 behind", "65", "6", "1"]
+    expect tab.texts(css("#year tbody a")) == ["Bern", "Oslo", "Pisa"]
+    expect tab.texts(css("#year td:not(:first-child)"))
+      == ["40", "35", "+5", "25", "27", "−2", "0", "3", "−3"]
+    bars = ["tr:nth-child(1) .ahead", "tr:nth-child(2) .behind", "tr:nth-child(3) .behind"]
+    expect bars.map(bar => tab.attribute(css("#year {bar} .balance-bar"), "style") else "")
+      == ["width: 50%;", "width: 20%;", "width: 30%;"]
+    expect tab.texts(css("#months td"))
+      == ["Bern", "+4", "+1", "0", "Oslo", "−4", "+2", "0", "Pisa", "–", "−3", "0"]
+
+    tab.click("Previous year")
+    expect tab.texts(css(".stats dd")) == ["10 ahead", "15", "1", "0"]
+    tab.click("Previous year")
+    expect tab.is_visible("No institute has any members in 2025.")
+  })
+}
+
+test "the standings follow a coordinator's decision as it's made" with test_tabs {
+  play(() => {
+    Cast { admin, ann, leader, .. } = Cast()
+    tab = ann.open_tab("/")
+    expect tab.texts(css(".stats dd")) == ["Level", "0", "0", "0"]
+    serve(admin, ann, slot("2027-02-10", :night, leader))
+    expect becomes_true(15s, () => tab.texts(css(".stats dd")) == ["7 ahead", "15", "1", "0"])
   })
 }

@@ -8,6 +8,7 @@ import ../../src/shifts
 
 pub view Navigation(me: Me) {
   <nav>
+    <NavLink href="/" sections={["", "institutes"]}><Icon name={icons.scale}/>"Standings"</NavLink>
     <NavLink href="/shifts" sections={["shifts"]}>
       <Icon name={icons.clipboard_list}/>"My shifts"
       if me.person_id is not none { <ReturnedCount/> }

@@ -1,11 +1,115 @@
-// The first screen.
+// The first screen: which institutes are ahead or behind over a year.
+import extra/data_table { Query }
+import locale
+import time { Year, YearMonth }
 import ../../src/account
+import ../../src/standings { Standing, Standings }
+import ./balance_parts { BalanceBar, InstituteLink, Stepper, balance_in_words, month_title, percent_of, signed, widest_balance }
 import ./getting_started { GettingStarted }
 import ./layout { Shell }
 
-view Home() at "/" in Shell {
+view StandingsScreen(year: Year? = none) at "/" in Shell {
   live me = await Server.account.me()
+  live all = await Server.standings.of_year(year)
+  live shown = year else @me.today.year
+  live previous: Href? = if @shown > 1980 { "/?year={@shown - 1}" } else { none }
+  live next: Href? = if @shown < @me.today.year { "/?year={@shown + 1}" } else { none }
 
-  <h1>"Standings"</h1>
+  <title>"Standings {@shown}"</title>
+  <header>
+    <hgroup>
+      <h1>"Standings"</h1>
+      <p>"The points that each institute has earned, against its share of them."</p>
+    </hgroup>
+    <div class="row">
+      <Stepper unit="year" previous={@previous} next={@next}>"{@shown}"</Stepper>
+    </div>
+  </header>
   if @me.is_coordinator { <GettingStarted/> }
+  if @all.rows.is_empty() {
+    <p class="empty">"No institute has any members in {@shown}."</p>
+  } else {
+    <Summary all={@all}/>
+    <YearTable rows={@all.rows} year={@shown}/>
+    <MonthGrid all={@all} key={@shown}/>
+  }
+}
+
+pub view Summary(all: Standings) {
+  <dl class="stats">
+    if all.rows.first_where(row => row.is_mine) is some(mine) {
+      <div>
+        <dt>"{mine.short_name} is"</dt>
+        <dd class.ahead={mine.balance > 0} class.behind={mine.balance < 0}>{balance_in_words(mine.balance)}</dd>
+      </div>
+    }
+    <div><dt>"Points accepted"</dt><dd>{all.rows.sum(row => row.total.earned).with_commas()}</dd></div>
+    <div><dt>"Shifts credited"</dt><dd>{all.shift_count.with_commas()}</dd></div>
+    <div><dt>"Shifts still waiting"</dt><dd>{all.waiting.with_commas()}</dd></div>
+  </dl>
+}
+
+// Standings are read as a whole, so they aren't cut into pages.
+pub const one_page = Query { page_size: 1_000 }
+
+view YearTable(rows: List<Standing>, year: Int) {
+  var query = one_page
+  live columns = [
+    data_table.column("short_name", "Institute"),
+    data_table.column("total.earned", "Earned"),
+    data_table.column("total.share", "Share"),
+    data_table.column("balance", "Behind or ahead", cell_class: "balance-cell"),
+  ]
+  live table = data_table.table(rows, row => row.id, @columns, @query, default_sort: "-balance", on.query: @query = value)
+  live widest = widest_balance(rows)
+
+  <data_table.Table table={@table} label="Standings" id="year" cards={false}>
+    view cell(row, field) {
+      match field {
+        "short_name" => <InstituteLink row={row} year={year}/>
+        "total.earned" => "{row.total.earned.with_commas()}"
+        "total.share" => "{row.total.share.with_commas()}"
+        else => <BalanceBar points={row.balance} widest={@widest}/>
+      }
+    }
+  </data_table.Table>
+}
+
+view MonthGrid(all: Standings) {
+  live month_columns = all.months.map(month => {
+    label = locale.month_name(month.month, short: true)
+    data_table.column("{month}", label, numeric: true, cell_class: "heat-cell", has_data: false)
+  })
+  live columns = [data_table.column("short_name", "Institute", sortable: false)] + @month_columns
+  live table = data_table.table(all.rows, row => row.id, @columns, one_page)
+  live widest = all.rows.flat_map(row => row.months.map(it => it.balance().abs())).max() else 0
+
+  <section id="months">
+    <hgroup>
+      <h2>"Month by month"</h2>
+      <p>"Each month is divided separately. Choose one to see how."</p>
+    </hgroup>
+    <data_table.Table table={@table} label="Month by month" class="pin-first" cards={false}>
+      view cell(row, field) {
+        if YearMonth.parse(field) is some(month) and row.months.get(month.month - 1) is some(tally) {
+          if tally.days == 0 {
+            <span class="heat muted" title="No members">"–"</span>
+          } else {
+            <a
+              class="heat"
+              class.ahead={tally.balance() > 0}
+              class.behind={tally.balance() < 0}
+              style.--strength="{percent_of(tally.balance().abs(), @widest)}%"
+              href="/months/{month}"
+              title="{month_title(month)}: earned {tally.earned}, against a share of {tally.share}"
+            >
+              {signed(tally.balance())}
+            </a>
+          }
+        } else {
+          {row.short_name}
+        }
+      }
+    </data_table.Table>
+  </section>
 }

@@ -1,0 +1,51 @@
+// How an institute's standing is drawn. Ahead and behind differ by sign and side, as well as color.
+import icons { Icon }
+import locale
+import time { YearMonth }
+import ../../src/standings { Standing }
+
+pub fn signed(points: Int) -> Text {
+  if points > 0 { "+{points.with_commas()}" } else if points < 0 { "−{(-points).with_commas()}" } else { "0" }
+}
+
+pub fn balance_in_words(points: Int) -> Text {
+  if points == 0 { return "Level" }
+  "{points.abs().with_commas()} {if points > 0 { "ahead" } else { "behind" }}"
+}
+
+pub fn month_title(month: YearMonth) -> Text { locale.date(month.first_day(), :month_and_year) }
+
+// Returns `part` as a percentage of `whole`, for a size in a drawing.
+pub fn percent_of(part: Int, whole: Int) -> F64 { if whole == 0 { 0.0 } else { F64(part) * 100.0 / F64(whole) } }
+
+pub fn widest_balance(rows: [Standing]) -> Int { rows.map(row => row.balance.abs()).max() else 0 }
+
+// A bar that runs right from the middle if it's ahead, and left if it's behind. One of `widest`
+// points fills its half.
+pub view BalanceBar(points: Int, widest: Int) {
+  <div class="balance" class.ahead={points > 0} class.behind={points < 0}>
+    <div class="balance-track" aria-hidden="true">
+      <div class="balance-bar" style.width="{percent_of(points.abs(), widest * 2)}%"></div>
+    </div>
+    <strong>{signed(points)}</strong>
+  </div>
+}
+
+pub view InstituteLink(row: Standing, year: Int) {
+  <div class="two-lines">
+    <span>
+      <a href="/institutes/{row.id}?year={year}">{row.short_name}</a>
+      if row.is_mine { " " <span class="badge primary">"Yours"</span> }
+    </span>
+    <small class="muted wide-only">{row.name}</small>
+  </div>
+}
+
+// Links to the year or month before and after the one that's shown. One that's none is left dim.
+pub view Stepper(unit: Str, previous: Href?, next: Href?, children: view()) {
+  <nav class="stepper" aria-label="Choose a {unit}">
+    <a class="button icon" aria-label="Previous {unit}" href={previous}><Icon name={icons.chevron_left}/></a>
+    <strong>children()</strong>
+    <a class="button icon" aria-label="Next {unit}" href={next}><Icon name={icons.chevron_right}/></a>
+  </nav>
+}
