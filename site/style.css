@@ -38,7 +38,7 @@ dialog.roomy { width: 42rem }
 fieldset[name=code] { display: contents }
 
 /* Shifts */
-.period { display: inline-flex; align-items: center; gap: 0.375rem; white-space: nowrap }
+.period { display: inline-flex; vertical-align: middle; align-items: center; gap: 0.375rem; white-space: nowrap }
 .period-day svg { color: light-dark(#b45309, #fbbf24) }
 .period-evening svg { color: light-dark(#be185d, #f9a8d4) }
 .period-night svg { color: var(--primary-text) }
@@ -76,16 +76,29 @@ fieldset[name=code] { display: contents }
 .stepper { display: flex; align-items: center; gap: 0.75rem; white-space: nowrap }
 .stepper a:not([href]) { opacity: 0.35; pointer-events: none }
 
-td.balance-cell { width: 45% }
+td.balance-cell { width: 40% }
 .balance { display: grid; grid-template-columns: minmax(3rem, 1fr) 3.25rem; align-items: center; gap: 0.5rem }
 .balance-track { position: relative; height: 1.75rem; background: linear-gradient(var(--input) 0 0) center / 1px 100% no-repeat }
 .balance-bar { position: absolute; inset-block: 0.3rem; background: var(--tone) }
 .ahead .balance-bar { left: 50%; border-radius: 0 4px 4px 0 }
 .behind .balance-bar { right: 50%; border-radius: 4px 0 0 4px }
 
-td.heat-cell { padding: 2px }
+td.heat-cell { width: 7%; padding: 2px }
 .heat {
   display: block; padding: 0.4rem 0.625rem; border-radius: 4px; color: var(--foreground); text-decoration: none;
   background: color-mix(in oklab, color-mix(in oklab, var(--tone, transparent) 42%, transparent) var(--strength, 0%), transparent);
 }
 a.heat:hover { outline: 2px solid var(--ring) }
+
+/* The rota */
+#rota td { padding-block: 0.375rem }
+td.seats { width: 31% }
+.weekday { display: inline-block; min-width: 2em }
+.seat { display: grid; grid-template-columns: 6rem 1fr; align-items: baseline; gap: 0.5rem; min-height: 1.5rem }
+.seat > small { overflow: hidden; text-overflow: ellipsis }
+.claimant { margin: 0 }
+.claimant a { color: inherit; text-decoration: none }
+.claimant a:hover { text-decoration: underline }
+.claimant.mine { color: var(--primary-text); font-weight: 600 }
+.open-seat { padding: 0 0.5rem; border: 1px dashed var(--input); border-radius: 4px; color: var(--muted-foreground); font-size: 0.8125rem }
+.open-seat:hover { border-color: var(--ring); color: var(--primary-text) }

@@ -31,7 +31,9 @@ fn admit(db: State, account_id: Str, rank: Int) -> Viewer {
   Viewer { person_id, is_coordinator }
 }
 
-fn Viewer.may_act_for(self, person_id: Str) -> Bool { @is_coordinator or @person_id == person_id }
+pub fn Viewer.may_act_for(self, person_id: Str) -> Bool {
+  @is_coordinator or @person_id == person_id
+}
 
 // Returns the shift if it's the viewer's own, or they're a coordinator.
 pub fn shift(db: State, viewer: Viewer, id: Str) -> Shift {

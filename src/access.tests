@@ -25,6 +25,7 @@ fn shared() -> List<Exception> {
     :shared_reply("/_calls/roster/list"),
     :shared("/_calls/roster/person"),
     :shared_reply("/_calls/standings/*"),
+    :shared_reply("/_calls/rota/*"),
     :shared_input("/_calls/shifts/*", "post_id"),
   ]
 }

@@ -9,6 +9,7 @@ import ./posts
 import ./reset
 import ./review
 import ./roster
+import ./rota
 import ./sample
 import ./shifts
 import ./standings
@@ -30,6 +31,7 @@ pub fn add(edit router: backend.Router) {
   reset.add_routes(edit router)
   review.add_routes(edit router)
   roster.add_routes(edit router)
+  rota.add_routes(edit router)
   sample.add_routes(edit router)
   shifts.add_routes(edit router)
   standings.add_routes(edit router)

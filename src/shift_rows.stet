@@ -1,6 +1,5 @@
 // A shift as it's shown to whoever served it, or to a coordinator.
 import fields
-import ../share/membership
 import ../share/shift { Slot }
 import ./access
 import ./access { Viewer }
@@ -39,14 +38,12 @@ pub ShiftRow is fields.Fields
 
 pub fn describe(db: State, viewer: Viewer, id: Str) -> ShiftRow {
   shift = db.shift(id)
-  person = db.person(shift.person_id)
-  institute_id = membership.institute_on(person.memberships, shift.slot.day)
   remarks = access.history(db, viewer, id).map(event => event.remark)
   ShiftRow {
     version: Version(db, id, shift),
     person_id: shift.person_id,
-    person: person.name,
-    institute: if institute_id is some(found) { db.institute(found).short_name } else { "" },
+    person: db.person(shift.person_id).name,
+    institute: db.institute_name_for(shift),
     slot: shift.slot,
     post: db.post(shift.slot.post_id).name,
     status: shift.status,

@@ -112,3 +112,15 @@ test "the standings follow a coordinator's decision as it's made" with test_tabs
     expect becomes_true(15s, () => tab.texts(css(".stats dd")) == ["7 ahead", "15", "1", "0"])
   })
 }
+
+test "a month's screen shows the working behind each share" with test_tabs {
+  play(() => {
+    tab = eventful_winter().ann.open_tab("/")
+    tab.click(css("#months tr:first-child td:nth-child(3) a"))
+    expect tab.address() == "/months/2027-02"
+    expect tab.texts(css("#division tbody a")) == ["Oslo", "Bern", "Pisa"]
+    expect tab.texts(css("#division td:not(:first-child)")).chunks(5).map(row => row.join(" "))
+      == ["46 16.82 17 19 +2", "38 13.89 14 15 +1", "9 3.29 3 0 −3"]
+    expect tab.has_text(css("#working"), "34 points over 93 member days.")
+  })
+}

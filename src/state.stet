@@ -124,6 +124,12 @@ pub fn State.was_member(self, person_id: Str, day: Date) -> Bool {
     and membership.institute_on(person.memberships, day) is not none
 }
 
+// Returns the short name of the institute that the person belonged to on the shift's date, or "".
+pub fn State.institute_name_for(self, shift: Shift) -> Text {
+  id = membership.institute_on(@person(shift.person_id).memberships, shift.slot.day) else return ""
+  @institute(id).short_name
+}
+
 // Says why a shift that isn't accepted couldn't be.
 pub fn State.obstacle_to(self, shift: Shift) -> Text? {
   if not @was_member(shift.person_id, shift.slot.day) {

@@ -5,6 +5,7 @@ import site
 import ./account_screen
 import ./accounts_screen
 import ./layout { Layout }
+import ./month_screen
 import ./my_shifts_screen
 import ./person_screen
 import ./reset_screens

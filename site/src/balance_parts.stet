@@ -2,10 +2,17 @@
 import icons { Icon }
 import locale
 import time { YearMonth }
-import ../../src/standings { Standing }
+import extra/data_table { Query }
+import ../../src/standings { Standing, Standings }
 
 pub fn signed(points: Int) -> Text {
-  if points > 0 { "+{points.with_commas()}" } else if points < 0 { "−{(-points).with_commas()}" } else { "0" }
+  if points > 0 {
+    "+{points.with_commas()}"
+  } else if points < 0 {
+    "−{(-points).with_commas()}"
+  } else {
+    "0"
+  }
 }
 
 pub fn balance_in_words(points: Int) -> Text {
@@ -16,7 +23,9 @@ pub fn balance_in_words(points: Int) -> Text {
 pub fn month_title(month: YearMonth) -> Text { locale.date(month.first_day(), :month_and_year) }
 
 // Returns `part` as a percentage of `whole`, for a size in a drawing.
-pub fn percent_of(part: Int, whole: Int) -> F64 { if whole == 0 { 0.0 } else { F64(part) * 100.0 / F64(whole) } }
+pub fn percent_of(part: Int, whole: Int) -> F64 {
+  if whole == 0 { 0.0 } else { F64(part) * 100.0 / F64(whole) }
+}
 
 pub fn widest_balance(rows: [Standing]) -> Int { rows.map(row => row.balance.abs()).max() else 0 }
 
@@ -44,8 +53,33 @@ pub view InstituteLink(row: Standing, year: Int) {
 // Links to the year or month before and after the one that's shown. One that's none is left dim.
 pub view Stepper(unit: Str, previous: Href?, next: Href?, children: view()) {
   <nav class="stepper" aria-label="Choose a {unit}">
-    <a class="button icon" aria-label="Previous {unit}" href={previous}><Icon name={icons.chevron_left}/></a>
+    <a class="button icon" aria-label="Previous {unit}" href={previous}>
+      <Icon name={icons.chevron_left}/>
+    </a>
     <strong>children()</strong>
-    <a class="button icon" aria-label="Next {unit}" href={next}><Icon name={icons.chevron_right}/></a>
+    <a class="button icon" aria-label="Next {unit}" href={next}>
+      <Icon name={icons.chevron_right}/>
+    </a>
   </nav>
 }
+
+pub view Summary(all: Standings) {
+  <dl class="stats">
+    if all.rows.first_where(row => row.is_mine) is some(mine) {
+      <div>
+        <dt>"{mine.short_name} is"</dt>
+        <dd class.ahead={mine.balance > 0} class.behind={mine.balance < 0}>
+          {balance_in_words(mine.balance)}
+        </dd>
+      </div>
+    }
+    <div>
+      <dt>"Points accepted"</dt><dd>{all.rows.sum(row => row.total.earned).with_commas()}</dd>
+    </div>
+    <div><dt>"Shifts credited"</dt><dd>{all.shift_count.with_commas()}</dd></div>
+    <div><dt>"Shifts still waiting"</dt><dd>{all.waiting.with_commas()}</dd></div>
+  </dl>
+}
+
+// Standings are read as a whole, so they aren't cut into pages.
+pub const one_page = Query { page_size: 1_000 }

@@ -9,6 +9,9 @@ import ../../src/shifts
 pub view Navigation(me: Me) {
   <nav>
     <NavLink href="/" sections={["", "institutes"]}><Icon name={icons.scale}/>"Standings"</NavLink>
+    <NavLink href="/months/{me.today.year_month()}" sections={["months"]}>
+      <Icon name={icons.calendar_days}/>"Months"
+    </NavLink>
     <NavLink href="/shifts" sections={["shifts"]}>
       <Icon name={icons.clipboard_list}/>"My shifts"
       if me.person_id is not none { <ReturnedCount/> }

@@ -1,10 +1,13 @@
 // The first screen: which institutes are ahead or behind over a year.
-import extra/data_table { Query }
 import locale
 import time { Year, YearMonth }
+import extra/data_table
 import ../../src/account
 import ../../src/standings { Standing, Standings }
-import ./balance_parts { BalanceBar, InstituteLink, Stepper, balance_in_words, month_title, percent_of, signed, widest_balance }
+import ./balance_parts {
+  BalanceBar, InstituteLink, Stepper, Summary, month_title, one_page, percent_of, signed,
+  widest_balance,
+}
 import ./getting_started { GettingStarted }
 import ./layout { Shell }
 
@@ -35,23 +38,6 @@ view StandingsScreen(year: Year? = none) at "/" in Shell {
   }
 }
 
-pub view Summary(all: Standings) {
-  <dl class="stats">
-    if all.rows.first_where(row => row.is_mine) is some(mine) {
-      <div>
-        <dt>"{mine.short_name} is"</dt>
-        <dd class.ahead={mine.balance > 0} class.behind={mine.balance < 0}>{balance_in_words(mine.balance)}</dd>
-      </div>
-    }
-    <div><dt>"Points accepted"</dt><dd>{all.rows.sum(row => row.total.earned).with_commas()}</dd></div>
-    <div><dt>"Shifts credited"</dt><dd>{all.shift_count.with_commas()}</dd></div>
-    <div><dt>"Shifts still waiting"</dt><dd>{all.waiting.with_commas()}</dd></div>
-  </dl>
-}
-
-// Standings are read as a whole, so they aren't cut into pages.
-pub const one_page = Query { page_size: 1_000 }
-
 view YearTable(rows: List<Standing>, year: Int) {
   var query = one_page
   live columns = [
@@ -60,7 +46,14 @@ view YearTable(rows: List<Standing>, year: Int) {
     data_table.column("total.share", "Share"),
     data_table.column("balance", "Behind or ahead", cell_class: "balance-cell"),
   ]
-  live table = data_table.table(rows, row => row.id, @columns, @query, default_sort: "-balance", on.query: @query = value)
+  live table = data_table.table(
+    rows,
+    row => row.id,
+    @columns,
+    @query,
+    default_sort: "-balance",
+    on.query: @query = value,
+  )
   live widest = widest_balance(rows)
 
   <data_table.Table table={@table} label="Standings" id="year" cards={false}>
@@ -80,6 +73,7 @@ view MonthGrid(all: Standings) {
     label = locale.month_name(month.month, short: true)
     data_table.column("{month}", label, numeric: true, cell_class: "heat-cell", has_data: false)
   })
+
   live columns = [data_table.column("short_name", "Institute", sortable: false)] + @month_columns
   live table = data_table.table(all.rows, row => row.id, @columns, one_page)
   live widest = all.rows.flat_map(row => row.months.map(it => it.balance().abs())).max() else 0
@@ -91,7 +85,8 @@ view MonthGrid(all: Standings) {
     </hgroup>
     <data_table.Table table={@table} label="Month by month" class="pin-first" cards={false}>
       view cell(row, field) {
-        if YearMonth.parse(field) is some(month) and row.months.get(month.month - 1) is some(tally) {
+        if YearMonth.parse(field) is some(month)
+            and row.months.get(month.month - 1) is some(tally) {
           if tally.days == 0 {
             <span class="heat muted" title="No members">"–"</span>
           } else {

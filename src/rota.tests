@@ -1,0 +1,56 @@
+import calls { Edit }
+import test_tabs { css }
+import server/scenarios
+import ./cast { Cast, hand_in, serve, slot }
+import ./main { play }
+import ./posts { PostDetails }
+import ./standings { eventful_winter }
+import ./shifts
+
+with scenarios
+
+test "the rota shows accepted and waiting shifts, and links only to those one may open"
+    with test_tabs {
+  play(() => {
+    Cast { admin, ann, .. } = eventful_winter()
+    tab = ann.open_tab("/months/2027-02")
+    expect tab.count(css("#rota tbody tr")) == 28
+    expect tab.texts(css("#rota .claimant")) == ["Ann", "Ann", "Bo waiting", "Bo"]
+    expect tab.texts(css("#rota tr:nth-child(10) td:nth-child(4) .seat:first-child p")) == ["Ann"]
+    expect tab.texts(css("#rota a")) == ["Ann", "Ann"]
+    expect tab.has_text(css("#rota"), "164 posts haven't been handed in.")
+    expect admin.open_tab("/months/2027-02").count(css("#rota a")) == 4
+
+    tab.click("Next month")
+    expect tab.is_visible("No shift has ended yet.")
+  })
+}
+
+test "a researcher hands in an empty seat from the rota" with test_tabs {
+  play(() => {
+    Cast { ann, operator, .. } = Cast()
+    tab = ann.open_tab("/months/2027-02")
+    tab.click("Hand in Operator on the evening shift of 3 Feb 2027")
+    tab.click(css("dialog .primary"))
+    expect tab.texts(css("#rota .claimant")) == ["Ann waiting"]
+    expect ann.send(Server.shifts.mine()).map(row => row.slot)
+      == [slot("2027-02-03", :evening, operator)]
+  })
+}
+
+test "a retired post is listed only in months when it was served" {
+  play(() => {
+    Cast { admin, ann, leader, .. } = Cast()
+    serve(admin, ann, slot("2027-01-10", :day, leader))
+    open = copy admin.send(Server.posts.list())[0].details
+    _ = admin.send(Server.posts.update(leader, Edit.of(open, PostDetails {
+      ..open,
+      is_retired: true,
+    })))
+
+    january = ann.send(Server.rota.of_month(YearMonth { year: 2027, month: 1 }))
+    february = ann.send(Server.rota.of_month(YearMonth { year: 2027, month: 2 }))
+    expect january[0].seats.map(it => it.is_open) == [false, true, false, true, false, true]
+    expect february[0].seats.map(it => it.post) == ["Operator", "Operator", "Operator"]
+  })
+}
