@@ -102,3 +102,24 @@ td.seats { width: 31% }
 .claimant.mine { color: var(--primary-text); font-weight: 600 }
 .open-seat { padding: 0 0.5rem; border: 1px dashed var(--input); border-radius: 4px; color: var(--muted-foreground); font-size: 0.8125rem }
 .open-seat:hover { border-color: var(--ring); color: var(--primary-text) }
+
+/* An institute's year */
+.legend { display: flex; align-items: center; gap: 0.375rem; font-size: 0.8125rem }
+.legend span { width: 0.75rem; height: 0.75rem; border-radius: 2px; background: var(--tone) }
+.legend span + span { margin-inline-start: 0.625rem }
+.legend .share { width: 1.125rem; height: 2px; background: var(--foreground) }
+
+.month-chart { display: grid; grid-template-columns: repeat(12, minmax(0, 1fr)) }
+.month-chart > * { display: grid; align-content: start; text-align: center; text-decoration: none; font-size: 0.8125rem }
+.month-chart a { color: inherit; border-radius: 4px }
+.month-chart a:hover { background: var(--muted) }
+.plot { position: relative; height: 11rem; margin-block: 0.5rem 0.375rem; border-bottom: 1px solid var(--input) }
+.plot .earned { position: absolute; inset: auto 26% 0; border-radius: 4px 4px 0 0; background: var(--tone, var(--input)); opacity: 0.8 }
+.plot .share { position: absolute; inset-inline: 12%; height: 2px; margin-bottom: -1px; background: var(--foreground) }
+
+td.timeline-cell { width: 42% }
+.timeline {
+  position: relative; height: 1.25rem; border-right: 1px solid var(--border);
+  background: linear-gradient(to right, var(--border) 1px, transparent 1px) 0 / calc(100% / 12) 100%;
+}
+.timeline span { position: absolute; inset-block: 0.375rem; min-width: 3px; border-radius: 4px; background: var(--chart-1) }

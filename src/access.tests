@@ -26,6 +26,7 @@ fn shared() -> List<Exception> {
     :shared("/_calls/roster/person"),
     :shared_reply("/_calls/standings/*"),
     :shared_reply("/_calls/rota/*"),
+    :shared("/_calls/institute_year/get"),
     :shared_input("/_calls/shifts/*", "post_id"),
   ]
 }

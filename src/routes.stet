@@ -4,6 +4,7 @@ import server/http
 import ./account
 import ./account_mail
 import ./accounts
+import ./institute_year
 import ./institutes
 import ./posts
 import ./reset
@@ -26,6 +27,7 @@ pub fn config() -> http.Config {
 pub fn add(edit router: backend.Router) {
   account.add_routes(edit router)
   accounts.add_routes(edit router)
+  institute_year.add_routes(edit router)
   institutes.add_routes(edit router)
   posts.add_routes(edit router)
   reset.add_routes(edit router)

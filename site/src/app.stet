@@ -4,6 +4,7 @@ import calls { CallError }
 import site
 import ./account_screen
 import ./accounts_screen
+import ./institute_screen
 import ./layout { Layout }
 import ./month_screen
 import ./my_shifts_screen
