@@ -4,7 +4,9 @@ import fields
 import time { Date }
 import server/backend { Now, Staff, Tx, User }
 import ../share/membership { Day, Membership, Memberships }
+import ../share/shift { Slot }
 import ./access
+import ./access { Viewer }
 import ./account
 import ./control_room
 import ./state { Name, Person, Revision, State }
@@ -55,11 +57,17 @@ fn standing_of(memberships: [Membership], today: Date) -> (Standing, Membership)
 pub data PersonDetails { name: Name, memberships: Memberships }
 pub data Version { at: Moment, recorded_by: Text, memberships: List<Membership> }
 
-// The newest version is first.
-pub data PersonPage { details: PersonDetails, versions: List<Version> }
+// An accepted shift, as anyone in the collaboration may see it. `shift_id` is there if the viewer
+// may open it.
+pub data Credited { slot: Slot, post: Text, institute: Text, points: Int, shift_id: Text? }
+
+pub Credited is fields.Fields
+
+// Both lists have the latest first.
+pub data PersonPage { details: PersonDetails, versions: List<Version>, credited: List<Credited> }
 
 export query person(user: User, db: State, id: Text) -> PersonPage {
-  _ = access.viewer(db, user)
+  viewer = access.viewer(db, user)
   Person { name, memberships } = find(db, id)
   versions = db.revisions.all().under(id).reversed().values().map(revision => Version {
     at: revision.at,
@@ -67,7 +75,28 @@ export query person(user: User, db: State, id: Text) -> PersonPage {
     memberships: revision.memberships,
   })
 
-  PersonPage { details: PersonDetails { name, memberships }, versions }
+  PersonPage {
+    details: PersonDetails { name, memberships },
+    versions,
+    credited: credited_to(db, viewer, id),
+  }
+}
+
+fn credited_to(db: State, viewer: Viewer, person_id: Str) -> List<Credited> {
+  var credited = List<Credited>()
+  for row in db.shifts.all_with_key(it => it.person, person_id) {
+    shift = row.value()
+    if shift.status is not :accepted { continue }
+    credited.push(Credited {
+      slot: shift.slot,
+      post: db.post(shift.slot.post_id).name,
+      institute: db.institute_name_for(shift),
+      points: shift.points,
+      shift_id: if viewer.may_act_for(person_id) { row.key() } else { none },
+    })
+  }
+
+  credited.sorted_by(it => it.slot.key()).reversed()
 }
 
 export mutation add(

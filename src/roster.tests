@@ -2,6 +2,7 @@ import test_tabs { css }
 import server/scenarios { TestClient }
 import ../share/membership { day, member_of }
 import ./account { signed_in }
+import ./cast { Cast, hand_in, serve, slot }
 import ./institutes { add_institute }
 import ./main { play }
 
@@ -120,5 +121,33 @@ test "dates that overlap or run backward are explained, and aren't saved" with t
     tab.click("Save")
     expect tab.has_text(css("dialog"), "The last day can't be before the first.")
     expect admin.send(Server.roster.person(ann)).versions.size == 1
+  })
+}
+
+test "a coordinator is warned of the credit that a backdated move takes with it" with test_tabs {
+  play(() => {
+    Cast { admin, ann, bo, ann_id, leader, .. } = Cast()
+    serve(admin, ann, slot("2027-02-10", :night, leader))
+    serve(admin, ann, slot("2027-02-11", :day, leader))
+    serve(admin, ann, slot("2027-02-12", :night, leader))
+    _ = hand_in(ann, slot("2027-02-13", :day, leader))
+    tab = admin.open_tab("/roster/{ann_id}")
+    tab.click("Edit dates or name")
+    tab.type("Last day 1", "2027-02-10")
+    tab.click("Save")
+    expect tab.has_text(css("dialog"), "which is outside these dates")
+
+    tab.click("Add a membership")
+    tab.type("Institute 2", "Oslo")
+    expect tab.texts(css("dialog .alert"))
+      == ["Saving moves 2 accepted shifts, worth 25 points, from Bern to Oslo."]
+    tab.click("Save")
+    expect tab.texts(css("#credited td:nth-child(n+4)"))
+      == ["Oslo", "15", "Oslo", "10", "Bern", "15"]
+
+    colleague = bo.open_tab("/roster/{ann_id}")
+    expect colleague.count(css("#credited tbody tr")) == 3
+      and colleague.count(css("#credited tbody a")) == 0
+    expect not colleague.is_visible("Edit dates or name")
   })
 }

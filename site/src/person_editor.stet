@@ -2,10 +2,11 @@
 import editing { Draft }
 import icons { Icon }
 import widgets/dialog
-import ../../share/membership { Day, Membership }
+import ../../share/membership { Day, Membership, Memberships }
 import ../../src/institutes { Institute }
 import ../../src/roster { PersonPage }
 import ./layout { Field, FormButtons }
+import ./person_screen { short_name }
 import ./roster_screen { InstituteOptions }
 
 pub view PersonEditor(id: Str, person: PersonPage, all_institutes: [Institute], on.close) {
@@ -47,6 +48,9 @@ pub view PersonEditor(id: Str, person: PersonPage, all_institutes: [Institute], 
           <Icon name={icons.plus}/>"Add a membership"
         </button>
       </div>
+      if @draft.value() is some(typed) {
+        <CreditMoves person={person} typed={typed.memberships} all_institutes={all_institutes}/>
+      }
       <FormButtons on.cancel={on.close()}/>
     </form>
   </dialog.Dialog>
@@ -87,4 +91,26 @@ view MembershipFields(
       <Icon name={icons.trash_2}/>
     </button>
   </div>
+}
+
+// Credit follows the dates, so a backdated move takes points from one institute to another.
+view CreditMoves(person: PersonPage, typed: Memberships, all_institutes: [Institute]) {
+  for (from, to), points in moved_points(person, typed) {
+    <p class="alert warning" role="status">
+      "Saving moves {points.size.with_noun("accepted shift", "accepted shifts")}, worth {points.sum()} points, "
+      "from {short_name(all_institutes, from)} to {short_name(all_institutes, to)}."
+    </p>
+  }
+}
+
+// Returns the points of each shift that would move, by the ids of the two institutes.
+fn moved_points(person: PersonPage, typed: Memberships) -> Map<(Text, Text), List<Int>> {
+  var moved = Map<(Text, Text), List<Int>>()
+  for shift in person.credited {
+    from = membership.institute_on(person.details.memberships, shift.slot.day) else continue
+    to = membership.institute_on(typed, shift.slot.day) else continue
+    if from != to and to != "" { moved.get_or_insert((from, to), []).push(shift.points) }
+  }
+
+  moved
 }

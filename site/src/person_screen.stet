@@ -1,11 +1,13 @@
 // One person on the roster.
 import locale
+import extra/data_table { DataTable }
 import ../../share/membership { Membership }
 import ../../src/account
 import ../../src/institutes { Institute }
-import ../../src/roster { Version }
+import ../../src/roster { Credited, Version }
 import ./layout { Shell }
 import ./person_editor { PersonEditor }
+import ./shift_parts { PeriodLabel, weekday_and_date }
 
 view PersonScreen(id: Text) at "/roster/{id}" in Shell {
   live me = await Server.account.me()
@@ -38,6 +40,7 @@ view PersonScreen(id: Text) at "/roster/{id}" in Shell {
     </section>
     <Versions versions={@person.versions} all_institutes={@all_institutes}/>
   </div>
+  <CreditedShifts credited={@person.credited}/>
   if @is_editing {
     <PersonEditor
       id={id}
@@ -46,6 +49,34 @@ view PersonScreen(id: Text) at "/roster/{id}" in Shell {
       on.close={@is_editing = false}
     />
   }
+}
+
+view CreditedShifts(credited: List<Credited>) {
+  live columns = [
+    data_table.column("slot.day", "Date"),
+    data_table.column("slot.period", "Shift"),
+    data_table.column("post", "Post", filter: true),
+    data_table.column("institute", "Credited to", filter: true),
+    data_table.column("points", "Points"),
+  ]
+  live table = data_table.table(credited, it => it.slot.when(), @columns)
+
+  <section id="credited">
+    <h2>"Accepted shifts"</h2>
+    <DataTable table={@table} label="Accepted shifts" empty="None yet.">
+      view cell(row, field) {
+        match field {
+          "slot.day" => if row.shift_id is some(id) {
+            <a class="row-link" href="/shifts/{id}">{weekday_and_date(row.slot.day)}</a>
+          } else {
+            {weekday_and_date(row.slot.day)}
+          }
+          "slot.period" => <PeriodLabel period={row.slot.period}/>
+          else => "{@table.cell_text(row, field)}"
+        }
+      }
+    </DataTable>
+  </section>
 }
 
 view Versions(versions: [Version], all_institutes: [Institute]) {
