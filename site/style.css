@@ -9,6 +9,8 @@
 .two-lines { display: grid; line-height: 1.3; padding-block: 0.25rem }
 .role { text-transform: capitalize }
 .form-card { max-width: 28rem }
+label [role=combobox] { width: 100% }
+td dialog { white-space: normal; text-align: start }
 dialog.roomy { width: 42rem }
 
 .membership-fields { display: grid; gap: 0.75rem; grid-template-columns: 1fr 1fr 1fr auto; align-items: start }
@@ -29,6 +31,13 @@ dialog.roomy { width: 42rem }
 }
 .history p { margin: 0; overflow-wrap: anywhere }
 
+.refusal { display: grid; justify-items: center; gap: 1rem; max-width: 30rem; margin: 18vh auto 0; padding: 1rem; text-align: center }
+.refusal > svg { width: 3rem; height: 3rem; color: var(--primary-text) }
+
+.welcome { display: grid; place-content: center; align-items: center; gap: 2rem 4rem; min-height: 100dvh; padding: 1.5rem; grid-template-columns: repeat(auto-fit, minmax(min(18rem, 100%), 24rem)) }
+.welcome > header svg { width: 3rem; height: 3rem; color: var(--primary-text) }
+.welcome > header p { margin-top: 0.75rem; font-size: 1.125rem }
+.welcome .product { font-size: 2.25rem; font-weight: 700; line-height: 1.1 }
 .sign-in { width: 100%; max-width: 24rem; margin-inline: auto }
 .signed-out { visibility: hidden }
 .sign-in-again { width: 26rem; border: 0; background: none; box-shadow: none }
@@ -63,6 +72,11 @@ fieldset[name=code] { display: contents }
 .facts dd { font-size: 1.125rem }
 
 .count { margin-inline-start: auto; padding: 0 0.4rem; border-radius: 1rem; background: var(--primary); color: var(--primary-foreground); font-size: 0.75rem; font-weight: 600; line-height: 1.25rem }
+
+@media (width < 48rem) {
+  .shell nav a { position: relative }
+  .count { position: absolute; top: 0; left: calc(50% + 0.25rem); padding: 0 0.3rem; font-size: 0.6875rem; line-height: 1rem }
+}
 
 .getting-started { max-width: 34rem }
 .getting-started ol { display: grid; gap: 0.625rem; margin: 0; padding: 0; list-style: none }
@@ -123,3 +137,10 @@ td.timeline-cell { width: 42% }
   background: linear-gradient(to right, var(--border) 1px, transparent 1px) 0 / calc(100% / 12) 100%;
 }
 .timeline span { position: absolute; inset-block: 0.375rem; min-width: 3px; border-radius: 4px; background: var(--chart-1) }
+
+@media (width < 40rem) {
+  .balance { grid-template-columns: minmax(2rem, 1fr) 2.5rem; gap: 0.25rem }
+  #year :is(th, td), #division :is(th, td) { padding-inline: 0.25rem }
+  #year .badge, #division .badge { display: none }
+  #rota td.seats { flex-basis: 100%; grid-column: 1 / -1; width: 100%; padding-block: 0 }
+}

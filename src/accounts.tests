@@ -78,6 +78,7 @@ test "a newcomer sees nothing until a coordinator matches them to the roster"
     admin = signed_in("admin")
     _ = add_person(admin, "Ann Berg", add_institute(admin, "Bern"))
     newcomer = joined("ann").open_tab("/roster")
+    expect newcomer.is_visible("You're nearly in")
     expect newcomer.has_text(css("main"), "has to match your account to the roster")
 
     office = admin.open_tab("/accounts")

@@ -145,6 +145,8 @@ test "a coordinator is warned of the credit that a backdated move takes with it"
     expect tab.texts(css("#credited td:nth-child(n+4)"))
       == ["Oslo", "15", "Oslo", "10", "Bern", "15"]
 
+    expect tab.is_visible("3 accepted shifts, worth 40 points in all.")
+
     colleague = bo.open_tab("/roster/{ann_id}")
     expect colleague.count(css("#credited tbody tr")) == 3
       and colleague.count(css("#credited tbody a")) == 0

@@ -17,9 +17,9 @@ pub fn Version.new(db: State, id: Str, shift: Shift) -> Version {
   }
 }
 
-// `institute` is the one that they belonged to on the day, and `remark` is the last thing that was
-// written about the shift. If it's waiting, `obstacle` says why it can't be accepted, and `rivals`
-// are the others who claim the same slot.
+// `institute` is the one that they belonged to on the day, and `remark` is the note or the reason
+// that came with the latest step. If it's waiting, `obstacle` says why it can't be accepted, and
+// `rivals` are the others who claim the same slot.
 pub data ShiftRow {
   version: Version,
   person_id: Text,
@@ -38,7 +38,6 @@ pub ShiftRow is fields.Fields
 
 pub fn describe(db: State, viewer: Viewer, id: Str) -> ShiftRow {
   shift = db.shift(id)
-  remarks = access.history(db, viewer, id).map(event => event.remark)
   ShiftRow {
     version: Version(db, id, shift),
     person_id: shift.person_id,
@@ -47,7 +46,7 @@ pub fn describe(db: State, viewer: Viewer, id: Str) -> ShiftRow {
     slot: shift.slot,
     post: db.post(shift.slot.post_id).name,
     status: shift.status,
-    remark: remarks.last_where(remark => not remark.is_blank()) else "",
+    remark: access.history(db, viewer, id).last()?.remark else "",
     obstacle: if shift.status is :waiting { db.obstacle_to(shift) } else { none },
     rivals: if shift.status is :waiting { rivals_of(db, shift) } else { [] },
   }

@@ -173,6 +173,7 @@ test "a researcher sees why a shift was returned, and hands it in again" with te
     expect tab.texts(css("tbody td"))
       == ["Wed, Feb 10, 2027", "Evening", "Leader", "Bern", "Waiting", "10"]
     expect tab.count(css(".returned-shift")) == 0
+    expect admin.send(Server.review.queue())[0].remark == ""
   })
 }
 

@@ -1,6 +1,7 @@
 // The page. Each screen is a view with an address. To add one, write it in a file of its own and
 // import that file here.
 import calls { CallError }
+import icons { Icon }
 import site
 import ./account_screen
 import ./accounts_screen
@@ -14,7 +15,7 @@ import ./review_screen
 import ./roster_screen
 import ./setup_screen
 import ./shift_screen
-import ./sign_in { SignInForm }
+import ./sign_in { Welcome }
 import ./standings_screen
 
 // The page's settings, which an ordinary app leaves as they are.
@@ -23,21 +24,19 @@ const config = site.Config {}
 // This takes a screen's place if there's no such address, or if a query that the screen awaits is
 // refused.
 view ErrorPage(error: CallError) at else in Layout {
-  // A newcomer's screen then opens as soon as a coordinator lets them in.
-  task live { await Server.follow_changes() }
-
   // If a session has just ended, the layout is already offering a sign-in.
   if error.kind is :signed_out and not Server.session_ended {
-    <SignInForm/>
+    <Welcome/>
+  } else if error.code == "newcomer" {
+    <div class="refusal">
+      <Icon name={icons.door_open}/>
+      <h1>"You're nearly in"</h1>
+      <p class="muted">"{error.message} This page will open by itself once they have."</p>
+    </div>
   } else {
-    <main class="flow narrow">
+    <div class="refusal">
       <h1>{error.message}</h1>
-      <div class="row">
-        <a class="button" href="/">"Go to the first page"</a>
-        if error.kind is :forbidden {
-          <button class="ghost" on.click={Server.sign_out("/")}>"Sign out"</button>
-        }
-      </div>
-    </main>
+      <a class="button" href="/">"Go to the standings"</a>
+    </div>
   }
 }

@@ -113,7 +113,7 @@ view Contributors(year: Year, people: List<Contributor>) {
     it => it.id,
     @columns,
     @query,
-    default_sort: "-points,name",
+    default_sort: "-points",
     on.query: @query = value,
   )
 

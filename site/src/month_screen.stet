@@ -1,4 +1,5 @@
 // One month: how its points were divided, and who served its shifts.
+import locale
 import time { YearMonth }
 import extra/data_table
 import ../../src/account
@@ -32,7 +33,7 @@ view MonthScreen(month: YearMonth) at "/months/{month}" in Shell {
       previous={address_of(month.plus_months(-1))}
       next={if month < @this_month { address_of(month.plus_months(1)) } else { none }}
     >
-      <a href="/?year={month.year}">"{month.year}"</a>
+      {locale.month_name(month.month, short: true)}
     </Stepper>
   </header>
   if @all.rows.is_empty() {
@@ -54,7 +55,7 @@ view Division(rows: List<Standing>, year: Int) {
     data_table.column("exact", "Exact part", numeric: true, has_data: false),
     data_table.column("total.share", "Share"),
     data_table.column("total.earned", "Earned"),
-    data_table.column("balance", "Behind or ahead", cell_class: "balance-cell"),
+    data_table.column("balance", "Balance", cell_class: "balance-cell"),
   ]
   live table = data_table.table(
     rows,

@@ -33,7 +33,7 @@ pub view PersonEditor(id: Str, person: PersonPage, all_institutes: [Institute], 
     >
       <Field label="Name" value={edit @draft.name} required/>
       <p class="muted">
-        "To record that they've left, enter their last day. For a move, then add a membership."
+        "If they've left, enter their last day. If they've moved, also add the new membership."
       </p>
       for i, _ in @draft.memberships key i {
         <MembershipFields

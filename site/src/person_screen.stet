@@ -20,7 +20,9 @@ view PersonScreen(id: Text) at "/roster/{id}" in Shell {
   <header>
     <hgroup>
       <h1>{@details.name}</h1>
-      <p><a href="/roster">"Roster"</a></p>
+      <p>
+        "{@person.credited.size.with_noun("accepted shift", "accepted shifts")}, worth {@person.credited.sum(it => it.points).with_commas()} points in all."
+      </p>
     </hgroup>
     if @me.is_coordinator {
       <button class="primary" on.click={@is_editing = true}>"Edit dates or name"</button>

@@ -1,11 +1,25 @@
 // Signing in and joining. Either one loads the page afresh, at the same address.
 import calls
+import icons { Icon }
 import ../../share/joining { anyone_may_join }
 import ../../src/account
 import ../../src/state { Name }
 import ./layout { Field }
 
-pub view SignInForm() {
+pub view Welcome() {
+  <main class="welcome">
+    <header>
+      <Icon name={icons.atom}/>
+      <p class="product">"Shift Credit"</p>
+      <p class="muted">
+        "Hand in your control room shifts, and see whether your institute is doing its share."
+      </p>
+    </header>
+    <SignInForm/>
+  </main>
+}
+
+view SignInForm() {
   var is_joining = false
 
   <div class="card stack sign-in">

@@ -44,7 +44,7 @@ view YearTable(rows: List<Standing>, year: Int) {
     data_table.column("short_name", "Institute"),
     data_table.column("total.earned", "Earned"),
     data_table.column("total.share", "Share"),
-    data_table.column("balance", "Behind or ahead", cell_class: "balance-cell"),
+    data_table.column("balance", "Balance", cell_class: "balance-cell"),
   ]
   live table = data_table.table(
     rows,
