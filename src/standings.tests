@@ -124,3 +124,18 @@ test "a month's screen shows the working behind each share" with test_tabs {
     expect tab.has_text(css("#working"), "34 points over 93 member days.")
   })
 }
+
+test "the spreadsheet has each institute's figures for each month" with test_tabs {
+  play(() => {
+    tab = eventful_winter().ann.open_tab("/")
+    tab.click("Spreadsheet")
+    file = copy tab.downloads()[0]
+    text = file.text().replace("\"", "")
+    expect file.name == "shift-credit-2027.csv" and text.lines().size == 10
+    expect text.lines()[4..7] == [
+      "2027-02,University of Bern,38,15,14,1",
+      "2027-02,University of Oslo,46,19,17,2",
+      "2027-02,University of Pisa,9,0,3,-3",
+    ]
+  })
+}

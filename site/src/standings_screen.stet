@@ -1,4 +1,5 @@
 // The first screen: which institutes are ahead or behind over a year.
+import icons { Icon }
 import locale
 import time { Year, YearMonth }
 import extra/data_table
@@ -10,6 +11,7 @@ import ./balance_parts {
 }
 import ./getting_started { GettingStarted }
 import ./layout { Shell }
+import ./spreadsheet
 
 view StandingsScreen(year: Year? = none) at "/" in Shell {
   live me = await Server.account.me()
@@ -25,6 +27,9 @@ view StandingsScreen(year: Year? = none) at "/" in Shell {
       <p>"The points that each institute has earned, against its share of them."</p>
     </hgroup>
     <div class="row">
+      if not @all.rows.is_empty() {
+        <button class="ghost" on.click={spreadsheet.download(@shown, @all)}><Icon name={icons.download}/>"Spreadsheet"</button>
+      }
       <Stepper unit="year" previous={@previous} next={@next}>"{@shown}"</Stepper>
     </div>
   </header>
