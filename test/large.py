@@ -1,0 +1,70 @@
+#!/usr/bin/env python3
+"""Runs the built server with a large collaboration, and checks its standings before and after a kill."""
+import json
+import os
+import subprocess
+import time
+import urllib.request
+import uuid
+
+URL = os.environ["URL"]
+ADMIN = {"email": "admin@example.com", "password": "a-long-password"}
+browser = urllib.request.build_opener(urllib.request.ProxyHandler({}), urllib.request.HTTPCookieProcessor())
+
+
+def call(export, **arguments):
+    headers = {"content-type": "application/json", "origin": URL, "idempotency-key": str(uuid.uuid4())}
+    request = urllib.request.Request(f"{URL}/_calls/{export}", json.dumps(arguments).encode(), headers)
+    with browser.open(request, timeout=60) as reply:
+        return json.load(reply)
+
+
+def start():
+    settings = {"ADMIN_EMAIL": ADMIN["email"], "ADMIN_PASSWORD": ADMIN["password"]}
+    server = subprocess.Popen([os.environ["PROGRAM"]], env=os.environ | settings, stderr=subprocess.DEVNULL)
+    for _ in range(300):
+        try:
+            browser.open(f"{URL}/healthz", timeout=5).close()
+            return server
+        except OSError:
+            time.sleep(0.1)
+    server.kill()
+    raise SystemExit("the server didn't start")
+
+
+def add_institutes(count, people_each, year):
+    for number in range(count):
+        institute = call("institutes/add", details={"name": f"Institute {number}", "short_name": f"I{number}"})
+        for i in range(people_each):
+            first_day = f"{year}-{i % 12 + 1:02}-{number % 28 + 1:02}"
+            call("roster/add", name=f"Person {number}.{i}", institute_id=institute, first_day=first_day)
+
+
+def check_months(standings):
+    for month in range(12):
+        tallies = [row["months"][month] for row in standings["rows"]]
+        points, days = sum(it["earned"] for it in tallies), sum(it["days"] for it in tallies)
+        assert sum(it["share"] for it in tallies) == points
+        assert all(abs(it["share"] * days - points * it["days"]) < days for it in tallies)
+
+
+server = start()
+try:
+    call("account/sign_in", **ADMIN)
+    call("sample/load")
+    year = time.gmtime().tm_year - 1
+    add_institutes(40, 12, year)
+
+    began = time.monotonic()
+    standings = call("standings/of_year", year=year)
+    print(f"the standings of {len(standings['rows'])} institutes took {time.monotonic() - began:.3f} s")
+    assert len(standings["rows"]) == 47 and standings["shift_count"] > 0
+    check_months(standings)
+
+    server.kill()
+    server.wait()
+    server = start()
+    assert call("standings/of_year", year=year) == standings
+finally:
+    server.kill()
+    server.wait()
