@@ -1,6 +1,8 @@
 // Scenes run the real main on a simulated network, disk and clock.
+import test_tabs
 import server/scenarios
 import ./account { joined, signed_in }  // so that stet eval has them
+import ./standings { eventful_winter }
 
 // Starts the server and runs a scene. Put any settings that the server needs here, as in "LIMIT=5".
 pub fn play(scene: fn()) {
@@ -13,4 +15,21 @@ pub fn play(scene: fn()) {
   ]
 
   scenarios.run(main, settings: settings, scene)
+}
+
+test "clicking and typing at random breaks no screen" with scenarios, test_tabs {
+  set_time_limit(5m)
+  play(() => {
+    cast = eventful_winter()
+    address = each(
+      "/",
+      "/months/2027-02",
+      "/shifts",
+      "/review",
+      "/roster/{cast.ann_id}",
+      "/setup",
+      "/accounts",
+    )
+    cast.admin.open_tab(address).run_random_steps(40)
+  })
 }

@@ -147,6 +147,15 @@ pub fn State.obstacle_to(self, shift: Shift) -> Text? {
 
 // Finds a shift that's credited to this person, on a day when they belonged to no institute.
 pub fn State.stranded_shift(self, person_id: Str) -> Shift? {
+  // A rule and a mutation both call this, so only this claim would notice a mistake in it.
+  claim if result is none {
+    every id: Text {
+      if @shifts.row(id) is some(it) and it.person_id == person_id and it.status is :accepted {
+        @was_member(person_id, it.slot.day)
+      }
+    }
+  }
+
   served = @shifts.all_with_key(it => it.person, person_id).values()
   served.first_where(it => it.status is :accepted and not @was_member(person_id, it.slot.day))
 }
