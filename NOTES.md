@@ -14,7 +14,7 @@ The spec leaves these open. Each says what the app does until the owner decides.
 - A **visitor** sees only the forms for signing in and joining.
 - A **newcomer** has an account that isn't yet matched to anyone on the roster. They see nothing of the collaboration, and can change nothing in it.
 - A **researcher** sees the standings, the rota and the roster. They hand in, correct and withdraw their own shifts, and nobody else's.
-- A **coordinator** also keeps the institutes, the posts and the roster, lets newcomers in, accepts and returns shifts, and may hand in a shift for someone else.
+- A **coordinator** also keeps the institutes, the posts and the roster, lets newcomers in, accepts and returns shifts, and may hand in, correct or withdraw a shift for someone else.
 - An **admin** is a coordinator who also gives out roles.
 - What's written about a shift, in a note or a reason for returning it, is read only by whoever served it and by coordinators.
 
@@ -43,12 +43,20 @@ The spec leaves these open. Each says what the app does until the owner decides.
 - A shift's date is the day that it starts on, so the night of 31 January counts in January.
 - A membership includes both its first and its last day. Dates run from 1980 to 2099.
 - The year is the calendar year, and nothing is carried over from the one before.
+- The standings leave out an institute that had no members at the time.
 - The month that's under way is divided by the days of the whole month, as far as they're recorded.
 - People on the roster count toward their institute's share whether or not they have an account.
+- A person on the roster has at most one account.
 - Someone who has left can still sign in, and hand in shifts from when they were a member, until their account is disabled.
 - Two people may both hand in the same post. The coordinator sees the dispute, and can accept only one.
+- Once someone is credited for a post, nobody else can hand it in unless a coordinator returns that shift.
+- The rota shows everyone the accepted and waiting shifts, but not the returned or withdrawn ones.
+- A person's dates can't be changed so that an accepted shift falls outside them. That shift has to be returned first.
+- Shifts that are accepted together are all accepted, or none is.
 - Up to 14 days in a row can be handed in at once. If one of them is refused, none is saved.
 - Returning a shift takes a reason. Its researcher can correct it and hand it in again, or withdraw it.
+- A post is worth 1 to 100 points, and 1 to 100 more at night. A new rate also applies to shifts that are still waiting.
 - A retired post takes no new shifts, but those already handed in can still be corrected and accepted.
 - Institutes, posts and people are renamed, and never removed. Someone who was added by mistake counts for nothing once their dates are cleared.
 - No two people or posts have the same name, and no two institutes the same short name.
+- The sample can be loaded only before any post or institute is added. It matches the coordinator who loads it to its first person.
