@@ -18,9 +18,9 @@ Anyone can join, with a code that's mailed to them, but sees nothing until a coo
 - **Shares.** Given a month's days and accepted points, the shares add up to those points, each is less than a point from its exact part, and an institute with no days owes nothing. Counting the days, finding the month's shifts, and who gets a left-over point are only tested.
 - **Credit.** The institute that's looked up for a date is the one whose membership includes it. No mutation accepts a shift from outside its person's memberships, or changes their dates so as to leave one outside. That the standings use this lookup is only tested.
 - **Decisions.** No mutation lets anyone but a coordinator accept or return a shift, or change the institutes, posts or roster. None lets a researcher change another's shift, passes a shift to another person, or erases a shift or its history.
-- **Points.** A shift is accepted for exactly its post's rate, which is higher at night, and only if nobody is credited for that post on that shift. After that it can only be returned.
+- **Points.** A shift is accepted for exactly its post's rate, which is higher at night, and after that it can only be returned. The function that accepts one refuses if someone is already credited for that post on that shift.
 - **Time.** No mutation saves a shift that the control room's clock says hasn't ended. That clock is only tested.
-- **Notes.** One function can read a saved note or reason, and only for whoever served the shift or a coordinator. What a query then does with the text is only tested.
+- **Notes.** One function can read a saved note or reason, and only for the person it's filed under or a coordinator. That it's filed under whoever served the shift, and what a query does with the text, are only tested.
 
 These are checked on every save, and not proved: one credit for each post on a shift and one claim for each person (by unique indexes), no overlapping memberships, and a history entry for each change to a shift or to someone's dates.
 
