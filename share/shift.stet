@@ -34,7 +34,11 @@ pub data Rate { points: Points, night_bonus: Points }
 pub Rate is fields.Fields
 
 pub fn Rate.for_period(self, period: Period) -> Int {
-  claim if period is :night { result > @points and result - @points == @night_bonus } else { result == @points }
+  claim if period is :night {
+    result > @points and result - @points == @night_bonus
+  } else {
+    result == @points
+  }
 
   if period is :night { @points + @night_bonus } else { @points }
 }

@@ -25,7 +25,8 @@ fn admit(db: State, account_id: Str, rank: Int) -> Viewer {
 
   (person_id, is_coordinator) = (db.person_id_of(account_id), rank >= Role.coordinator.rank())
   if person_id is none and not is_coordinator {
-    fail calls.forbidden("A run coordinator has to match your account to the roster first.").with_code("newcomer")
+    fail calls.forbidden("A run coordinator has to match your account to the roster first.")
+      .with_code("newcomer")
   }
 
   Viewer { person_id, is_coordinator }

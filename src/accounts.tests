@@ -119,3 +119,12 @@ test "an invitation holds someone's place on the roster until it's withdrawn" wi
     expect signed_in("ann").send(Server.account.me()).person_id == person_id
   })
 }
+
+test "a stranger stops counting as a newcomer once they're disabled" with scenarios {
+  play(() => {
+    (admin, _, _) = (signed_in("admin"), joined("ann"), joined("mal"))
+    expect admin.send(Server.accounts.newcomer_count()) == 2
+    admin.send(Server.accounts.set_disabled(id_of(admin, "mal"), true))
+    expect admin.send(Server.accounts.newcomer_count()) == 1
+  })
+}

@@ -17,6 +17,7 @@ test "the rota shows accepted and waiting shifts, and links only to those one ma
     expect tab.count(css("#rota tbody tr")) == 28
     expect tab.texts(css("#rota .claimant")) == ["Ann", "Ann", "Bo waiting", "Bo"]
     expect tab.texts(css("#rota tr:nth-child(10) td:nth-child(4) .seat:first-child p")) == ["Ann"]
+    expect tab.texts(css("#rota .mine")) == ["Ann", "Ann"]
     expect tab.texts(css("#rota a")) == ["Ann", "Ann"]
     expect tab.has_text(css("#rota"), "164 posts haven't been handed in.")
     expect admin.open_tab("/months/2027-02").count(css("#rota a")) == 4

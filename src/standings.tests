@@ -95,6 +95,8 @@ test "the first screen shows the year's figures, bars and months" with test_tabs
       == ["width: 50%;", "width: 20%;", "width: 30%;"]
     expect tab.texts(css("#months td"))
       == ["Bern", "+4", "+1", "0", "Oslo", "−4", "+2", "0", "Pisa", "–", "−3", "0"]
+    expect tab.texts(css("#months .ahead")) == ["+4", "+1", "+2"]
+    expect tab.texts(css("#months .behind")) == ["−4", "−3"]
 
     tab.click("Previous year")
     expect tab.texts(css(".stats dd")) == ["10 ahead", "15", "1", "0"]

@@ -10,7 +10,14 @@ pub fn download(year: Int, all: Standings) {
   for i, month in all.months {
     for row in all.rows {
       it = row.months[i]
-      sheet.write_row(["{month}", row.name, "{it.days}", "{it.earned}", "{it.share}", "{it.balance()}"])
+      sheet.write_row([
+        "{month}",
+        row.name,
+        "{it.days}",
+        "{it.earned}",
+        "{it.share}",
+        "{it.balance()}",
+      ])
     }
   }
 

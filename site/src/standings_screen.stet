@@ -28,7 +28,9 @@ view StandingsScreen(year: Year? = none) at "/" in Shell {
     </hgroup>
     <div class="row">
       if not @all.rows.is_empty() {
-        <button class="ghost" on.click={spreadsheet.download(@shown, @all)}><Icon name={icons.download}/>"Spreadsheet"</button>
+        <button class="ghost" on.click={spreadsheet.download(@shown, @all)}>
+          <Icon name={icons.download}/>"Spreadsheet"
+        </button>
       }
       <Stepper unit="year" previous={@previous} next={@next}>"{@shown}"</Stepper>
     </div>
