@@ -1,17 +1,20 @@
-import calls { Seen }
+import calls { Edit, Seen }
 import server/access_test { Customer, Exception }
-import server/scenarios { anonymous }
+import server/scenarios { TestClient, anonymous, checkpoint }
 import server/two_worlds
 import ../share/membership { day }
-import ./account { joined, signed_in }
+import ./account { joined, mailed_code, signed_in }
 import ./accounts { invited, let_in }
 import ./cast { Cast, hand_in, shift_at, slot }
 import ./institutes { add_institute }
 import ./main { play }
 import ./posts { add_post }
+import ./roles { Role }
 import ./roster { add_person }
 import ./shifts
+import ./reset
 import ./review
+import ./sample
 
 with scenarios
 
@@ -59,15 +62,9 @@ test "each route keeps users apart" {
   access_test.run(play, with_each_role, shared())
 }
 
-// The test's coordinators try every route, and with these two they would let the newcomer in. The
-// test above covers both.
 test "every route refuses a newcomer" {
   set_time_limit(5m)
-  letting_in: List<Exception> = [
-    :untested("/_calls/accounts/match_to_roster"),
-    :untested("/_calls/accounts/set_role"),
-  ]
-  access_test.run(play, with_a_newcomer, shared() + letting_in)
+  access_test.run(play, with_a_newcomer, shared())
 }
 
 // This plays a scene twice, changing only a secret, and fails if any route then sends an outsider
@@ -83,6 +80,8 @@ test "only a coordinator can tell what someone's email address is" {
       () => admin.post_call(Server.accounts.invite("Ann", "ann@example.com", :researcher)),
       () => admin.post_call(Server.accounts.invite("Ann", "amy@example.com", :researcher)),
     )
+
+    reset_and_load([bo, anonymous()])
   })
 }
 
@@ -101,7 +100,50 @@ test "another researcher can't tell what's been written about a shift" {
 
     anns = shift_at(ann, night)
     admin.send(Server.review.send_back(Seen.of(anns.version), "You wrote: {anns.remark}"))
+    reset_and_load([bo, anonymous()])
   })
+}
+
+test "another researcher can't tell whether a shift was returned or withdrawn" {
+  set_time_limit(5m)
+  two_worlds.run(play, worlds => {
+    Cast { admin, ann, bo, leader, .. } = Cast()
+    night = slot("2027-02-10", :night, leader)
+    (anns, _) = (hand_in(ann, night), hand_in(bo, night))
+    _ = worlds.secretly_either(
+      owner: ann,
+      outsiders: [bo, anonymous()],
+      () => admin.post_call(Server.review.send_back(anns, "You weren't there.")),
+      () => ann.post_call(Server.shifts.withdraw(anns)),
+    )
+
+    reset_and_load([bo, anonymous()])
+  })
+}
+
+test "a newcomer can't let themselves in, or give themselves a role" {
+  play(() => {
+    Cast { admin, bern, .. } = Cast()
+    (newcomer, own_id) = invited("cy")
+    matching = Edit<Text?>.of(none, add_person(admin, "Cy", bern))
+    expect newcomer.send(Server.accounts.match_to_roster(own_id, matching)) fails e
+      and e.kind is :forbidden
+    for role in Role.all {
+      expect newcomer.send(Server.accounts.set_role(own_id, role)) fails e and e.kind is :forbidden
+    }
+
+    expect newcomer.send(Server.roster.list()) fails e and e.code == "newcomer"
+  })
+}
+
+// two_worlds can't make these calls work by itself, since it has no mailbox and no empty server.
+fn reset_and_load(outsiders: [TestClient]) {
+  for i, outsider in outsiders {
+    (_, since) = (joined("spare{i}"), checkpoint())
+    outsider.send(Server.reset.send_link("spare{i}@example.com"))
+    outsider.send(Server.reset.set_password(mailed_code("spare{i}", since), "another-password"))
+    expect outsider.send(Server.sample.load()) fails e and e.kind is :forbidden | :signed_out
+  }
 }
 
 // A set-up is called for each of two researchers, on one server.
@@ -127,10 +169,20 @@ fn with_each_role(name: Str) -> Customer {
   customer.staff.push(clerk)
   customer.refused = [(signed_out, "/_calls/account/me"), (clerk, only_for_admins)]
   customer.leavers = [(leaver, disabling)]
+  return_a_shift(customer)
   customer
 }
 
+// This gives returned_count something to count. It only works once, so it ends a set-up.
+fn return_a_shift(customer: Customer) {
+  latest = Seen.of(customer.people[0].send(Server.shifts.mine())[0].version)
+  customer.staff[0].send(Server.review.send_back(latest, "It's not in the logbook."))
+}
+
 fn with_a_newcomer(name: Str) -> Customer {
-  newcomer = joined("new-{name}")
-  Customer { ..researcher_with_shifts(name), refused: [(newcomer, not_for_newcomers)] }
+  // The test's coordinators let in whoever is listed first, so that has to be someone else.
+  (_, newcomer) = (joined("first-{name}"), joined("new-{name}"))
+  customer = Customer { ..researcher_with_shifts(name), refused: [(newcomer, not_for_newcomers)] }
+  return_a_shift(customer)
+  customer
 }
