@@ -1,3 +1,5 @@
+import decimal
+
 test "left-over points go to those who lost most by rounding down" {
   expect divide(100, [31, 31, 31]) == [34, 33, 33]
   expect divide(10, [28, 56, 10]) == [3, 6, 1]
@@ -26,5 +28,15 @@ test "shares match a slow model, and more days never mean a smaller share" (
   expect shares == slowly_divide(points, days)
   for i in 0..days.size {
     for j in 0..days.size { expect days[i] <= days[j] or shares[i] >= shares[j] }
+  }
+}
+
+test "shares match the library's largest remainder method, at any size" (
+  points: u32,
+  counts: List<u16>,
+) {
+  days = counts.map(count => Int(count))
+  if days.sum() > 0 {
+    expect divide(points, days) == decimal.split_by_weights(points, days)
   }
 }
