@@ -16,7 +16,20 @@ pub fn Membership.covers(self, day: Date) -> Bool { @first_day <= day and not @e
 fn Membership.ends_before(self, day: Date) -> Bool { @last_day is some(last) and last < day }
 
 pub fn Membership.days_in(self, month: YearMonth) -> Size {
+  claim result == @days_by_calendar(month)
+
   month.first_day().through(month.last_day()).count(day => @covers(day))
+}
+
+// These two say what the dates mean, for claims. They share nothing with the code above.
+pub spec fn Membership.includes(self, year: Int, month: Int, day: Int) -> Bool {
+  (@first_day.year, @first_day.month, @first_day.day) <= (year, month, day)
+    and if @last_day is some(last) { (year, month, day) <= (last.year, last.month, last.day) }
+}
+
+pub spec fn Membership.days_by_calendar(self, which: YearMonth) -> Int {
+  range_list(0, time.month_length(which.year, which.month))
+    .count(i => @includes(which.year, which.month, i + 1))
 }
 
 pub fn are_apart(memberships: [Membership]) -> Bool {

@@ -2,29 +2,50 @@
 // so a figure can't fall out of step with the records.
 import time { YearMonth }
 import ../share/membership
-import ../share/shift { Period, SlotKey }
 import ../share/tally { Tally }
 import ./access { Viewer }
+import ./figures
 import ./shares
 import ./shares { Credit }
-import ./state { Shift, State }
+import ./state { Shift, State, Status }
 
 // Returns every institute's tally by its id, in the order that they were added.
 pub fn month(db: State, _: Viewer, which: YearMonth) -> Map<Text, Tally> {
-  ids = db.institutes.all().keys()
-  var days = List.filled(ids.size, 0)
-  for person in db.people.all().values() {
-    for it in person.memberships { days[position(ids, it.institute_id)] += it.days_in(which) }
+  claim result.keys() == figures.institute_ids(db)
+  claim every i, id in figures.institute_ids(db) {
+    result.get(id) is some(tally) and figures.is_tally(db, which, i, tally)
   }
 
-  credits = accepted_in(db, which).map(shift => Credit {
-    institute: position(ids, credited_institute(db, shift)),
-    points: shift.points,
-  })
+  // Every accepted point is credited to one institute, and owed by one.
+  claim result.values().sum(it => it.earned) == figures.points_in(db, which)
+  claim shares.are_fair(
+    result.values().map(it => it.share),
+    figures.points_in(db, which),
+    figures.days_at_each(db, which),
+  )
 
-  settled = shares.settle(days, credits)
+  // An institute with no members has neither credit nor a share, so nothing is lost if it's hidden.
+  claim every _, tally in result { tally.days > 0 or tally == Tally {} }
+
+  ids = db.institutes.all().keys()
+  prove identical(ids[..], figures.institute_ids(db))
+  prove ids.all_distinct(id => id)
+  settled = shares.settle(days_in(db, ids, which), credits_in(db, ids, which))
+  prove identical(settled.days[..], figures.days_at_each(db, which))
+  prove every i, id in ids { settled.days[i] > 0 or settled.earned[i] == 0 } by {
+    figures.credit_needs_days(db, id, which)
+  }
+
   var tallies = Map<Text, Tally>()
   for i, id in ids {
+    invariant tallies.keys() == ids[..i]
+    invariant tallies.values().map(it => it.share) == settled.shares[..i]
+    invariant tallies.values().sum(it => it.earned) == settled.earned[..i].sum()
+    invariant every j in 0..i {
+      tallies.get(ids[j])
+        == Tally { days: settled.days[j], earned: settled.earned[j], share: settled.shares[j] }
+    }
+
     tallies[id] = Tally {
       days: settled.days[i],
       earned: settled.earned[i],
@@ -35,27 +56,70 @@ pub fn month(db: State, _: Viewer, which: YearMonth) -> Map<Text, Tally> {
   tallies
 }
 
+// Returns the days of membership at each of these institutes.
+fn days_in(db: State, ids: [Text], which: YearMonth) -> List<Int> {
+  proved require ids.all_distinct(id => id)
+  claim result.size == ids.size
+  claim every i, id in ids { result[i] == figures.days_at(db, id, which) }
+
+  var days = List.filled(ids.size, 0)
+  people = db.people.all().values()
+  for done, person in people {
+    invariant days.size == ids.size
+    invariant every i, id in ids {
+      days[i] == people[..done].sum(it => figures.days_of(it.memberships, id, which))
+    }
+
+    for at, it in person.memberships {
+      invariant days.size == ids.size
+      invariant every i, id in ids {
+        days[i]
+          == people[..done].sum(p => figures.days_of(p.memberships, id, which))
+            + figures.days_of(person.memberships[..at], id, which)
+      }
+
+      days[position(ids, it.institute_id)] += it.days_in(which)
+    }
+  }
+
+  days
+}
+
+fn credits_in(db: State, ids: [Text], which: YearMonth) -> List<Credit> {
+  proved require ids.all_distinct(id => id)
+  claim result.sum(it => it.points) == figures.points_in(db, which)
+  claim every i, id in ids {
+    result.sum(it => if it.institute == i { it.points } else { 0 })
+      == figures.earned_by(db, id, which)
+  }
+
+  accepted_in(db, which).map(shift => Credit {
+    institute: position(ids, credited_institute(db, shift)),
+    points: shift.points,
+  })
+}
+
 fn position(ids: [Text], id: Str) -> Size {
   ids.find_where(it => it == id) else panic("no such institute")
 }
 
-pub fn accepted_in(db: State, which: YearMonth) -> List<Shift> {
-  (first, past_last) = shift_keys_of(which)
-  db.shifts.all_by(it => it.accepted).from(first).before(past_last).values()
-}
+pub fn accepted_in(db: State, which: YearMonth) -> List<Shift> { shifts_in(db, which, :accepted) }
 
-pub fn waiting_in(db: State, which: YearMonth) -> List<Shift> {
-  (first, past_last) = shift_keys_of(which)
-  db.shifts.all_by(it => it.waiting).from(first).before(past_last).values()
-}
+pub fn waiting_in(db: State, which: YearMonth) -> List<Shift> { shifts_in(db, which, :waiting) }
 
-// Returns the lowest key that a slot in the month could have, and one above the highest.
-fn shift_keys_of(which: YearMonth) -> (SlotKey, SlotKey) {
-  ((which.first_day(), 0, ""), (which.last_day(), Period.all.size, ""))
+fn shifts_in(db: State, which: YearMonth, status: Status) -> List<Shift> {
+  claim identical(result[..], figures.shifts_in(db, which, status))
+
+  rows = db.shifts.all_with_key(it => it.month, (which.year, which.month, Int(status))).to_list()
+  spec wanted = db.shifts.entries().filter(((_, shift)) => figures.is_in(shift, which, status))
+  proof same_members_sorted(rows, wanted, (a, b) => a.0 < b.0)
+  rows.map(((_, shift)) => shift)
 }
 
 // Returns the id of the institute that the person belonged to on the shift's date.
 pub fn credited_institute(db: State, accepted: Shift) -> Text {
+  claim every id: Text { figures.counts_for(db, accepted, id) == (id == result) }
+
   membership.institute_on(db.person(accepted.person_id).memberships, accepted.slot.day)
     else panic("the invariants give every accepted shift an institute")
 }

@@ -94,6 +94,7 @@ pub fn Shift.duty_key(self) -> (Date, Int, Text) { (@slot.day, Int(@slot.period)
 
 pub data ShiftIndexes {
   person: store.Index<Text>,
+  month: store.Index<(Int, Int, Int)>,  // by year, month and status
   duty: store.Index<(Date, Int, Text)>,
   waiting: store.Index<SlotKey>,
   accepted: store.Index<SlotKey>,
@@ -102,6 +103,7 @@ pub data ShiftIndexes {
 pub ShiftIndexes is store.Indexes<Text, Shift> {
   fn add_keys(edit self, _id: Text, shift: Shift) {
     @person.add(shift.person_id)
+    @month.add((shift.slot.day.year, shift.slot.day.month, Int(shift.status)))
     if shift.status is :waiting { @waiting.add(shift.slot.key()) }
 
     // The store refuses any change that would give a unique key to a second row. So two people are

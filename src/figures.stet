@@ -1,0 +1,99 @@
+// What each figure means, in terms of the saved rows. The claims in ledger.stet and standings.stet
+// say that the code gives these. Nothing here runs, and none of it may call the code that it
+// judges.
+import time { Date, YearMonth }
+import ../share/membership
+import ../share/tally { Tally }
+import ./shares
+import ./state { Shift, State, Status }
+
+// Each saved shift with this status that starts in this month, once.
+pub spec fn shifts_in(db: State, which: YearMonth, status: Status) -> [Shift] {
+  db.shifts.entries().filter(((_, shift)) => is_in(shift, which, status)).map(((_, shift)) => shift)
+}
+
+pub spec fn is_in(shift: Shift, which: YearMonth, status: Status) -> Bool {
+  shift.status == status
+    and shift.slot.day.year == which.year
+    and shift.slot.day.month == which.month
+}
+
+pub spec fn points_in(db: State, which: YearMonth) -> Int {
+  shifts_in(db, which, :accepted).sum(shift => shift.points)
+}
+
+// Whether whoever served this shift belonged to this institute on its date.
+pub spec fn counts_for(db: State, shift: Shift, institute_id: Text) -> Bool {
+  Date { year, month, day } = shift.slot.day
+  db.people.row(shift.person_id) is some(person) and any it in person.memberships {
+    it.institute_id == institute_id and it.includes(year, month, day)
+  }
+}
+
+pub spec fn earned_by(db: State, institute_id: Text, which: YearMonth) -> Int {
+  shifts_in(db, which, :accepted)
+    .sum(shift => if counts_for(db, shift, institute_id) { shift.points } else { 0 })
+}
+
+pub spec fn days_at(db: State, institute_id: Text, which: YearMonth) -> Int {
+  db.people.entries().sum(((_, person)) => days_of(person.memberships, institute_id, which))
+}
+
+pub spec fn days_of(
+  memberships: [membership.Membership],
+  institute_id: Text,
+  which: YearMonth,
+) -> Int {
+  memberships.sum(it => if it.institute_id == institute_id {
+    it.days_by_calendar(which)
+  } else {
+    0
+  })
+}
+
+// In the order that they were added.
+pub spec fn institute_ids(db: State) -> [Text] { db.institutes.entries().map(((id, _)) => id) }
+
+pub spec fn days_at_each(db: State, which: YearMonth) -> [Int] {
+  institute_ids(db).map(id => days_at(db, id, which))
+}
+
+// Whether these are the month's figures for the institute at position i.
+pub spec fn is_tally(db: State, which: YearMonth, i: Int, tally: Tally) -> Bool {
+  tally.days == days_at(db, institute_ids(db)[i], which)
+    and tally.earned == earned_by(db, institute_ids(db)[i], which)
+    and tally.share == shares.share_of(points_in(db, which), days_at_each(db, which), i)
+}
+
+// Whoever served a shift was a member on that day, so their institute has at least that one.
+pub proof fn credit_needs_days(db: State, institute_id: Text, which: YearMonth) {
+  claim days_at(db, institute_id, which) > 0 or earned_by(db, institute_id, which) == 0
+
+  prove every shift in shifts_in(db, which, :accepted) {
+    if counts_for(db, shift, institute_id) { days_at(db, institute_id, which) > 0 }
+  } by {
+    shift_needs_days(db, shift, institute_id, which)
+  }
+}
+
+proof fn shift_needs_days(db: State, shift: Shift, institute_id: Text, which: YearMonth) {
+  require is_in(shift, which, :accepted) and counts_for(db, shift, institute_id)
+  claim days_at(db, institute_id, which) > 0
+
+  person = db.people.row(shift.person_id) else return
+  prove every it in person.memberships {
+    if it.includes(which.year, which.month, shift.slot.day.day) { it.days_by_calendar(which) > 0 }
+  } by {
+    prove range_list(0, time.month_length(which.year, which.month))[shift.slot.day.day - 1] + 1
+      == shift.slot.day.day
+  }
+
+  prove days_of(person.memberships, institute_id, which) > 0
+  prove every (_, other) in db.people.entries() {
+    days_of(other.memberships, institute_id, which) >= 0
+  }
+
+  prove any (id, other) in db.people.entries() {
+    id == shift.person_id and identical(other, person)
+  }
+}
