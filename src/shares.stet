@@ -10,7 +10,7 @@ pub data Credit { institute: Size, points: Size }
 pub spec fn share_of(points: Int, days: [Int], i: Int) -> Int {
   opaque
 
-  if points == 0 { return 0 }
+  if days.sum() == 0 { return 0 }
   everyone = range_list(0, days.size)
   left_over = points - everyone.sum(j => rounded_down(points, days, j))
   place = everyone.sum(j => Int(goes_before(points, days, j, i)))

@@ -1,0 +1,55 @@
+// Why the standings are still right once they're sorted, and those without members are left out.
+part of standings
+
+spec fn has_each_institute(db: State, months: [YearMonth], all: [Standing]) -> Bool {
+  all.size == figures.institute_ids(db).size and every i, row in all {
+    is_right(db, months, i, row) and every it in row.months { it.days > 0 or it == Tally {} }
+  }
+}
+
+proof fn listing_keeps_each_row(db: State, months: [YearMonth], all: [Standing], rows: [Standing]) {
+  require has_each_institute(db, months, all)
+  require is_permutation(rows, all.filter(row => row.total.days != 0))
+  claim lists_the_members(db, months, rows)
+
+  ids = figures.institute_ids(db)
+  prove every row in rows {
+    row.total.days > 0 and any i in 0..ids.size { is_right(db, months, i, row) }
+  }
+
+  prove rows.all_distinct(row => row.id)
+}
+
+proof fn listing_loses_no_point(db: State, months: [YearMonth], all: [Standing], rows: [Standing]) {
+  require has_each_institute(db, months, all) and adds_up(db, months, all)
+  require is_permutation(rows, all.filter(row => row.total.days != 0))
+  claim adds_up(db, months, rows)
+
+  prove every k in 0..months.size {
+    rows.sum(row => row.in_month(k).earned) == all.sum(row => row.in_month(k).earned)
+      and rows.sum(row => row.in_month(k).share) == all.sum(row => row.in_month(k).share)
+  } by {
+    prove every row in all { row.total.days != 0 or row.in_month(k) == Tally {} }
+    filter_sum(all, row => row.total.days != 0, row => row.in_month(k).earned)
+    filter_sum(all, row => row.total.days != 0, row => row.in_month(k).share)
+  }
+}
+
+// The balances can be added up month by month, and each month's come to nothing.
+proof fn balances_cancel_out(db: State, months: [YearMonth], rows: [Standing]) {
+  require lists_the_members(db, months, rows) and adds_up(db, months, rows)
+  claim rows.sum(row => row.balance) == 0
+
+  positions = range_list(0, months.size)
+  prove every row in rows { row.balance == positions.sum(k => row.balance_in(k)) } by {
+    prove identical(positions.map(k => row.in_month(k)), row.months[..])
+  }
+
+  prove every k in positions { rows.sum(row => row.balance_in(k)) == 0 } by {
+    prove rows.sum(row => row.in_month(k).earned) == rows.sum(row => row.in_month(k).share)
+  }
+
+  sum_by_rows_or_columns(rows, positions, (row, k) => row.balance_in(k), row => row.balance, _ => 0)
+}
+
+spec fn Standing.balance_in(self, k: Int) -> Int { @in_month(k).earned - @in_month(k).share }
