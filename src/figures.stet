@@ -35,6 +35,10 @@ pub spec fn earned_by(db: State, institute_id: Text, which: YearMonth) -> Int {
     .sum(shift => if counts_for(db, shift, institute_id) { shift.points } else { 0 })
 }
 
+pub spec fn shifts_for(db: State, institute_id: Text, months: [YearMonth]) -> [Shift] {
+  months.flat_map(month => shifts_in(db, month, :accepted)).filter(shift => counts_for(db, shift, institute_id))
+}
+
 pub spec fn days_at(db: State, institute_id: Text, which: YearMonth) -> Int {
   db.people.entries().sum(((_, person)) => days_of(person.memberships, institute_id, which))
 }
