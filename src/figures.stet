@@ -36,7 +36,9 @@ pub spec fn earned_by(db: State, institute_id: Text, which: YearMonth) -> Int {
 }
 
 pub spec fn shifts_for(db: State, institute_id: Text, months: [YearMonth]) -> [Shift] {
-  months.flat_map(month => shifts_in(db, month, :accepted)).filter(shift => counts_for(db, shift, institute_id))
+  months
+    .flat_map(month => shifts_in(db, month, :accepted))
+    .filter(shift => counts_for(db, shift, institute_id))
 }
 
 pub spec fn days_at(db: State, institute_id: Text, which: YearMonth) -> Int {

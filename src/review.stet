@@ -26,7 +26,11 @@ export mutation accept(_: Staff, edit db: State, edit tx: Tx, seen: Seen<Version
 // If one of them can't be accepted, none is.
 export mutation accept_all(_: Staff, edit db: State, edit tx: Tx, seen: Seen<List<Version>>) {
   check_no_dispute(db, seen.value)
-  for version in seen.value { accept_one(edit db, edit tx, Seen.of(version)) }
+  for version in seen.value {
+    invariant if (old db).has_no_clash() { db.has_no_clash() }
+
+    accept_one(edit db, edit tx, Seen.of(version))
+  }
 }
 
 fn check_no_dispute(db: State, versions: [Version]) {
@@ -48,6 +52,8 @@ pub fn accept_one(edit db: State, edit tx: Tx, seen: Seen<Version>) {
     (old db).shifts.row(seen.value.id) is some(shift)
       and (old db).shifts.count_by(it => it.accepted, shift.slot.key()) == 0
   }
+
+  claim if (old db).has_no_clash() { db.has_no_clash() }
 
   (id, saved) = (seen.value.id, as_seen(db, seen))
   if saved.status is not :waiting {

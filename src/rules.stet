@@ -76,6 +76,11 @@ pub State is saved_state.Stored {
 
     tx.guard_rule("each change of membership dates is recorded", dates_are_recorded(before, after))
     tx.guard_rule("each change to a shift is in its history", steps_are_recorded(before, after))
+
+    // Unique indexes enforce this on each save and at each start, so it needs no guard.
+    if not tx.skips_proof {
+      proved require if before.has_no_clash() { after.has_no_clash() }
+    }
   }
 
   // These hold of all the rows, and a release tests them on those that it starts with.
@@ -143,6 +148,29 @@ inline fn dates_are_recorded(before: State, after: State) -> Bool {
 }
 
 // ## Shifts
+
+// No two people are credited for one post on one shift, and nobody has two claims on one shift.
+// This doesn't use the indexes' keys, so it would notice a mistake in one.
+pub spec fn State.has_no_clash(self) -> Bool {
+  every id: Text, other_id: Text {
+    if id != other_id and @shifts.row(id) is some(one) and @shifts.row(other_id) is some(other) {
+      not are_both_credited(one, other) and not are_claimed_by_one_person(one, other)
+    }
+  }
+}
+
+spec fn are_both_credited(one: Shift, other: Shift) -> Bool {
+  one.status is :accepted and other.status is :accepted and one.slot == other.slot
+}
+
+spec fn are_claimed_by_one_person(one: Shift, other: Shift) -> Bool {
+  one.status is :waiting | :accepted
+    and other.status is :waiting | :accepted
+    and one.person_id == other.person_id
+    and (one.slot.day, one.slot.period) == (other.slot.day, other.slot.period)
+}
+
+pub proof fn new_state_has_no_clash() { claim State {}.has_no_clash() }
 
 inline fn shifts_keep_their_owners(before: State, after: State) -> Bool {
   after.shifts.all_changes(

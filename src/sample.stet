@@ -28,15 +28,27 @@ export mutation load(_: Staff, edit db: State, edit tx: Tx) {
   db.matches.put(tx.user_id, Match { person_id: volunteers[0] })
 
   var rng = random.new(1932)
+  last_accepted = days_before(today, days_awaiting_review + 1)
+  for slot in past_slots(today, post_ids) {
+    invariant if (old db).has_no_clash() { db.has_no_clash() }
+
+    person_id = volunteers[rng.below(volunteers.size)]
+    add_shift(edit db, edit tx, person_id, slot, is_accepted: slot.day <= last_accepted)
+  }
+}
+
+// The earliest is first.
+fn past_slots(today: Date, post_ids: [Text]) -> List<Slot> {
+  var slots = List<Slot>()
   for ago in reverse 2..days_of_shifts {
     for period in Period.all {
       for post_id in post_ids {
-        slot = Slot { day: days_before(today, ago), period, post_id }
-        person_id = volunteers[rng.below(volunteers.size)]
-        add_shift(edit db, edit tx, person_id, slot, is_accepted: ago > days_awaiting_review)
+        slots.push(Slot { day: days_before(today, ago), period, post_id })
       }
     }
   }
+
+  slots
 }
 
 fn days_before(today: Date, count: Int) -> Day {

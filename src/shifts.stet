@@ -71,12 +71,16 @@ export mutation hand_in(
   served_by = access.person_to_hand_in_for(db, access.author(db, tx), person_id)
   check_post_is_open(db, slot.post_id)
   for day in days_in_a_row(slot.day, last_day else slot.day) {
+    invariant if (old db).has_no_clash() { db.has_no_clash() }
+
     _ = add(edit db, edit tx, served_by, Slot { ..slot, day }, note)
   }
 }
 
 // Returns the new shift's id.
 pub fn add(edit db: State, edit tx: Tx, person_id: Str, slot: Slot, note: Remark) -> Text {
+  claim if (old db).has_no_clash() { db.has_no_clash() }
+
   id = tx.new_id()
   shift = waiting_shift(db, tx, id, person_id, slot)
   db.shifts.insert(id, shift)
