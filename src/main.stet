@@ -17,8 +17,9 @@ import ./accounts
 import ./routes
 import ./state { database }
 
-// Only access.read_event can look inside a shift's history. This doesn't cover a copy of its text.
-claim never uses private_rows.read_as except [access.read_event]
+// Only access.read_event can look inside a shift's history, apart from the rules, which send
+// nothing that they read. This doesn't cover a copy of its text.
+claim never uses private_rows.read_as except [access.read_event, state.State.rules]
 
 fn main() {
   system.private_file_modes()  // so that this machine's other users can't read what it saves

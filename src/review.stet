@@ -5,7 +5,7 @@ import ../share/shift { SlotKey }
 import ./access
 import ./shift_rows { ShiftRow, Version }
 import ./shifts
-import ./state { Remark, Shift, State }
+import ./state { Event, Remark, Shift, State }
 
 pub type Reason = Remark where not it.is_blank(), "Say why, so that they can put it right."
 
@@ -28,6 +28,9 @@ export mutation accept_all(_: Staff, edit db: State, edit tx: Tx, seen: Seen<Lis
   check_no_dispute(db, seen.value)
   for version in seen.value {
     invariant if (old db).has_no_clash() { db.has_no_clash() }
+    invariant db.has_steps_since(old db)
+    invariant db.has_true_events_since(old db, tx.user_id, tx.now)
+    invariant db.has_only_accepted_since(old db)
 
     accept_one(edit db, edit tx, Seen.of(version))
   }
@@ -54,6 +57,21 @@ pub fn accept_one(edit db: State, edit tx: Tx, seen: Seen<Version>) {
   }
 
   claim if (old db).has_no_clash() { db.has_no_clash() }
+  claim if succeeds {
+    (old db).shifts.row(seen.value.id) is some(was)
+      and db.shifts.row(seen.value.id) is some(shift)
+      and was.status is :waiting
+      and shift.person_id == was.person_id
+      and shift.slot == was.slot
+      and db.is_due_credit(shift)
+      and db.is_one_step_after(old db, seen.value.id, Event {
+        at: tx.now,
+        account_id: tx.user_id,
+        action: :accepted,
+        slot: shift.slot,
+        remark: "",
+      })
+  }
 
   (id, saved) = (seen.value.id, as_seen(db, seen))
   if saved.status is not :waiting {

@@ -74,8 +74,33 @@ pub State is saved_state.Stored {
     )
     proved require ended
 
-    tx.guard_rule("each change of membership dates is recorded", dates_are_recorded(before, after))
-    tx.guard_rule("each change to a shift is in its history", steps_are_recorded(before, after))
+    dates = tx.keeps_rule(
+      "each change of membership dates is recorded",
+      dates_are_recorded(before, after),
+    )
+    proved require dates
+
+    revisions = tx.keeps_rule(
+      "a record of dates says who saved what, and when",
+      revisions_are_true(before, after, tx.user_id, tx.now),
+    )
+    proved require revisions
+
+    steps =
+      tx.keeps_rule("each change to a shift is in its history", steps_are_recorded(before, after))
+    proved require steps
+
+    events = tx.keeps_rule(
+      "a step in a history says who did what, and when",
+      events_are_true(before, after, tx.user_id, tx.now),
+    )
+    proved require events
+
+    // A proof doesn't know that new ids sort last, so this one is only guarded.
+    tx.guard_rule(
+      "an accepted shift's history ends with that",
+      acceptances_come_last(before, after),
+    )
 
     // Unique indexes enforce this on each save and at each start, so it needs no guard.
     if not tx.skips_proof {
@@ -108,6 +133,13 @@ pub State is saved_state.Stored {
     )
     proved require members
 
+    // Who may read a note depends on this.
+    filing = checks.keeps_rule(
+      "a shift's history is filed under whoever served it",
+      events_are_filed_by_person(before, after),
+    )
+    proved require filing
+
     dates = checks.keeps_rule(
       "new dates leave no accepted shift without an institute",
       people.all_changes(
@@ -138,13 +170,6 @@ inline fn nothing_is_removed(before: State, after: State) -> Bool {
     and after.shifts.all_changes(before.shifts, (_, _, row) => row is not none)
     and after.revisions.all_old_rows(before.revisions, _ => false)
     and after.events.all_old_rows(before.events, _ => false)
-}
-
-inline fn dates_are_recorded(before: State, after: State) -> Bool {
-  after.people.all_changes(before.people, (id, was, now) => {
-    was?.memberships == now?.memberships
-      or after.revisions.count_under(id) > before.revisions.count_under(id)
-  })
 }
 
 // ## Shifts
@@ -207,13 +232,6 @@ inline fn shifts_have_ended(before: State, after: State, now: Moment) -> Bool {
     before.shifts,
     shift => (shift.slot.day, shift.slot.period),
     ((day, period)) => control_room.has_ended(day, period, now),
-  )
-}
-
-inline fn steps_are_recorded(before: State, after: State) -> Bool {
-  after.shifts.all_changes(
-    before.shifts,
-    (id, _, _) => after.events.count_under(id) > before.events.count_under(id),
   )
 }
 

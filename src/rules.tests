@@ -27,32 +27,44 @@ fn shift_of(person_id: Str, date: Str, post_id: Str = "leader") -> Shift {
   Shift { person_id, slot: Slot { day: day(date), period: :night, post_id }, status: :waiting }
 }
 
-// Saves a shift without any of the mutations' checks.
-fn put_shift(edit db: State, id: Str, shift: Shift) {
-  event = Event {
-    at: Moment.epoch(),
-    account_id: "",
-    action: :handed_in,
-    slot: shift.slot,
-    remark: "",
+// Saves a shift and a true history, without any of the mutations' checks.
+fn put_shift(edit db: State, id: Str, shift: Shift, author: Str = coordinator) {
+  action: Action = match shift.status {
+    :waiting => if db.shifts.has(id) { :corrected } else { :handed_in }
+    :accepted => :accepted
+    :returned => :returned
+    :withdrawn => :withdrawn
   }
 
-  db.events.put((id, "{db.events.count_under(id)}"), Private(shift.person_id, event))
+  put_event(edit db, id, shift.person_id, event_of(author, action, shift))
   db.shifts.put(id, shift)
+}
+
+fn event_of(account_id: Str, action: Action, shift: Shift) -> Event {
+  Event { at: now(), account_id, action, slot: shift.slot, remark: "" }
+}
+
+fn put_event(edit db: State, id: Str, owner: Str, event: Event) {
+  db.events.put((id, "{db.events.count_under(id)}"), Private(owner, event))
 }
 
 fn set_dates(edit db: State, id: Str, memberships: Memberships) {
   db.people.put(id, Person { name: id, memberships })
-  revision = Revision { at: Moment.epoch(), account_id: coordinator, memberships }
+  put_revision(edit db, id, Revision { at: now(), account_id: coordinator, memberships })
+}
+
+fn put_revision(edit db: State, id: Str, revision: Revision) {
   db.revisions.put((id, "{db.revisions.count_under(id)}"), revision)
 }
+
+fn now() -> Moment { day("2027-03-01").start_of_day() }
 
 // Returns the name of the rule that this edit would break, or "" if it's allowed.
 fn broken_by(user_id: Str, make_edit: fn(edit State)) -> Text {
   role = if user_id == coordinator { Role.coordinator } else { Role.researcher }
   before = sample_state()
   var after = copy before
-  var tx = saved_state.fake_tx(user_id, day("2027-03-01").start_of_day(), role.rank())
+  var tx = saved_state.fake_tx(user_id, now(), role.rank())
   make_edit(edit after)
   saved_state.run_rules(before, after, edit tx)
   if tx.broken_rule is some(rule) { "{rule.text()}" } else { "" }
@@ -92,6 +104,22 @@ test "each change of membership dates is recorded" {
     == "each change of membership dates is recorded"
 }
 
+test "a record of dates says who saved what, and when" {
+  truth = Revision { at: now(), account_id: coordinator, memberships: [] }
+  untrue = each(
+    Revision { ..truth, at: now() - 1ms },
+    Revision { ..truth, account_id: "ann" },
+    Revision { ..truth, memberships: [member_of("bern", "2026-01-01")] },
+  )
+  expect broken_by(coordinator, db => {
+    db.people.put("ann", Person { name: "ann", memberships: [] })
+    put_revision(edit db, "ann", untrue)
+  }) == "a record of dates says who saved what, and when"
+
+  expect broken_by(coordinator, db => put_revision(edit db, "nobody", truth))
+    == "a record of dates says who saved what, and when"
+}
+
 test "a membership's institute exists" {
   expect broken_by(coordinator, db => set_dates(edit db, "bo", [member_of("oslo", "2026-01-01")]))
     == "a membership's institute exists"
@@ -105,8 +133,8 @@ test "an account is matched to someone on the roster" {
 test "a researcher changes only their own shifts" {
   rule = "a researcher changes only their own shifts"
   anns = shift_of("ann", "2027-02-20")
-  expect broken_by(each("ann", coordinator), db => put_shift(edit db, each("anns", "new"), anns))
-    == ""
+  author = each("ann", coordinator)
+  expect broken_by(author, db => put_shift(edit db, each("anns", "new"), anns, author)) == ""
   expect broken_by(each("bo", "newcomer"), db => put_shift(edit db, each("anns", "new"), anns))
     == rule
 }
@@ -128,6 +156,65 @@ test "a shift isn't handed in until it has ended" {
 test "each change to a shift is in its history" {
   expect broken_by("ann", db => db.shifts.put("anns", shift_of("ann", "2027-02-20")))
     == "each change to a shift is in its history"
+}
+
+// Returns the rule that a coordinator would break by saving this shift with these events.
+fn broken_by_history(id: Str, shift: Shift, events: [Event], owner: Str? = none) -> Text {
+  broken_by(coordinator, db => {
+    db.shifts.put(id, shift)
+    for event in events { put_event(edit db, id, owner else shift.person_id, event) }
+  })
+}
+
+const true_steps = "a step in a history says who did what, and when"
+
+test "a step in a history has the right time, author and slot" {
+  moved = shift_of("ann", "2027-02-20")
+  truth = event_of(coordinator, :corrected, moved)
+  untrue = each(
+    Event { ..truth, at: now() - 1ms },
+    Event { ..truth, account_id: "ann" },
+    Event { ..truth, slot: shift_of("ann", "2027-02-01").slot },
+    Event { ..truth, slot: Slot { ..moved.slot, period: :day } },
+    Event { ..truth, slot: Slot { ..moved.slot, post_id: "operator" } },
+  )
+  expect broken_by_history("anns", moved, [truth]) == ""
+  expect broken_by_history("anns", moved, [untrue]) == true_steps
+  expect broken_by_history("anns", moved, [untrue, truth]) == true_steps
+  expect broken_by(coordinator, db => put_event(edit db, "nothing", "ann", truth)) == true_steps
+}
+
+test "a step in a history names what was done" {
+  (anns, bos) = (shift_of("ann", "2027-02-01"), shift_of("bo", "2027-02-05"))
+  (id, shift, done) = each(
+    ("new", shift_of("ann", "2027-02-20"), Action.handed_in),
+    ("anns", shift_of("ann", "2027-02-20"), Action.corrected),
+    ("anns", accepted(anns), Action.accepted),
+    ("anns", Shift { ..anns, status: :returned }, Action.returned),
+    ("anns", Shift { ..anns, status: :withdrawn }, Action.withdrawn),
+    ("credited", Shift { ..bos, status: :returned }, Action.returned),
+  )
+  for action in Action.all {
+    expect broken_by_history(id, shift, [event_of(coordinator, action, shift)])
+      == if action == done { "" } else { true_steps }
+  }
+}
+
+test "an accepted shift's history ends with that" {
+  shift = accepted(shift_of("ann", "2027-02-20"))
+  (first, last) =
+    (event_of(coordinator, :handed_in, shift), event_of(coordinator, :accepted, shift))
+  expect broken_by_history("new", shift, [first, last]) == ""
+  expect broken_by_history("new", shift, [first]) == "an accepted shift's history ends with that"
+  expect broken_by_history("new", shift, [last, first])
+    == "an accepted shift's history ends with that"
+}
+
+test "a shift's history is filed under whoever served it" {
+  moved = shift_of("ann", "2027-02-20")
+  events = [event_of(coordinator, :corrected, moved)]
+  expect broken_by_history("anns", moved, events, owner: each("bo", coordinator, ""))
+    == "a shift's history is filed under whoever served it"
 }
 
 test "a shift's person and post exist" {

@@ -27,13 +27,23 @@ export mutation load(_: Staff, edit db: State, edit tx: Tx) {
   (post_ids, volunteers) = (add_posts(edit db, edit tx), add_people(edit db, edit tx, today))
   db.matches.put(tx.user_id, Match { person_id: volunteers[0] })
 
+  add_shifts(edit db, edit tx, past_slots(today, post_ids), volunteers, today)
+}
+
+fn add_shifts(edit db: State, edit tx: Tx, slots: [Slot], volunteers: [Text], today: Date) {
+  claim if succeeds { db.has_only_added_since(old db, tx.user_id, tx.now) }
+  claim if succeeds and (old db).has_no_clash() { db.has_no_clash() }
+
   var rng = random.new(1932)
   last_accepted = days_before(today, days_awaiting_review + 1)
-  for slot in past_slots(today, post_ids) {
+  for slot in slots {
+    invariant db.has_only_added_since(old db, tx.user_id, tx.now)
     invariant if (old db).has_no_clash() { db.has_no_clash() }
 
+    spec so_far = db
     person_id = volunteers[rng.below(volunteers.size)]
     add_shift(edit db, edit tx, person_id, slot, is_accepted: slot.day <= last_accepted)
+    proof state.additions_combine(old db, so_far, db, tx.user_id, tx.now)
   }
 }
 
@@ -78,7 +88,10 @@ fn add_people(edit db: State, edit tx: Tx, today: Date) -> List<Text> {
   institute_ids = db.institutes.all().keys()
   var volunteers = List<Text>()
   for i, (name, home) in sample_names.people {
+    invariant db.has_true_revisions_since(old db, tx.user_id, tx.now)
+
     id = tx.new_id()
+    if db.people.has(id) { panic("a new id is never in use") }
     (own, next) = (institute_ids[Int(home)], institute_ids[(Int(home) + 1) % institute_ids.size])
     roster.save(edit db, edit tx, id, Person { name, memberships: career(i, own, next, today) })
     volunteers.extend(List.filled(home.keenness, id))
@@ -107,6 +120,9 @@ fn career(number: Int, own: Str, next: Str, today: Date) -> Memberships {
 
 // The slot is left empty if this person couldn't have served it.
 fn add_shift(edit db: State, edit tx: Tx, person_id: Str, slot: Slot, is_accepted: Bool) {
+  claim if succeeds { db.has_only_added_since(old db, tx.user_id, tx.now) }
+  claim if succeeds and (old db).has_no_clash() { db.has_no_clash() }
+
   id = shifts.add(edit db, edit tx, person_id, slot, "") catch _ { return }
   if is_accepted {
     review.accept_one(edit db, edit tx, Seen.of(Version(db, id, db.shift(id))))

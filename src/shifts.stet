@@ -72,6 +72,8 @@ export mutation hand_in(
   check_post_is_open(db, slot.post_id)
   for day in days_in_a_row(slot.day, last_day else slot.day) {
     invariant if (old db).has_no_clash() { db.has_no_clash() }
+    invariant db.has_steps_since(old db)
+    invariant db.has_true_events_since(old db, tx.user_id, tx.now)
 
     _ = add(edit db, edit tx, served_by, Slot { ..slot, day }, note)
   }
@@ -80,6 +82,20 @@ export mutation hand_in(
 // Returns the new shift's id.
 pub fn add(edit db: State, edit tx: Tx, person_id: Str, slot: Slot, note: Remark) -> Text {
   claim if (old db).has_no_clash() { db.has_no_clash() }
+  claim if fails {
+    identical(db, old db)
+  } else {
+    (old db).shifts.row(result) is none
+      and db.shifts.row(result) == Shift { person_id, slot, status: :waiting }
+      and control_room.has_ended(slot.day, slot.period, tx.now)
+      and db.is_one_step_after(old db, result, Event {
+        at: tx.now,
+        account_id: tx.user_id,
+        action: :handed_in,
+        slot,
+        remark: note,
+      })
+  }
 
   id = tx.new_id()
   shift = waiting_shift(db, tx, id, person_id, slot)
@@ -159,6 +175,16 @@ fn waiting_shift(db: State, tx: Tx, id: Str, person_id: Str, slot: Slot) -> Shif
 
 // Adds to a shift's history, once the shift has been saved.
 pub fn record(edit db: State, edit tx: Tx, id: Str, action: Action, remark: Remark) {
+  claim identical(db, State { ..old db, events: db.events })
+  claim db.shifts.row(id) is some(shift)
+    and state.has_one_more(db.events, (old db).events, id, shift.person_id, Event {
+      at: tx.now,
+      account_id: tx.user_id,
+      action,
+      slot: shift.slot,
+      remark,
+    })
+
   Shift { person_id, slot, .. } = db.shift(id)
   event = Event { at: tx.now, account_id: tx.user_id, action, slot, remark }
   db.events.insert((id, tx.new_id()), Private(person_id, event))

@@ -1,10 +1,13 @@
 // What the server saves. Rows are held in memory, and each change is synced to a log on disk before
 // the reply is sent. rules.stet has the rules that every change has to follow.
+part history_rules
+part proofs/changes
 part rules
 
 import time { Date }
 import unicode
 import server/members
+import server/private_rows
 import server/private_rows { Private }
 import server/saved_state
 import server/store

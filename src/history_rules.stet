@@ -1,0 +1,91 @@
+// The tests behind the rules about history: each change is recorded, and each record is true.
+part of state
+
+// ## Membership dates
+
+inline fn dates_are_recorded(before: State, after: State) -> Bool {
+  after.people.all_changes(before.people, (id, was, now) => {
+    was?.memberships == now?.memberships
+      or after.revisions.count_under(id) > before.revisions.count_under(id)
+  })
+}
+
+inline fn revisions_are_true(before: State, after: State, account_id: Str, now: Moment) -> Bool {
+  after.revisions.all_changes(before.revisions, ((person_id, _), _, row) => {
+    revision = row else return true
+    after.is_true_revision(person_id, revision, account_id, now)
+  })
+}
+
+inline fn State.is_true_revision(
+  self,
+  person_id: Str,
+  revision: Revision,
+  account_id: Str,
+  now: Moment,
+) -> Bool {
+  revision.at == now
+    and revision.account_id == account_id
+    and @people.get(person_id)?.memberships == revision.memberships
+}
+
+// ## Shifts
+
+inline fn steps_are_recorded(before: State, after: State) -> Bool {
+  after.shifts.all_changes(
+    before.shifts,
+    (id, _, _) => after.events.count_under(id) > before.events.count_under(id),
+  )
+}
+
+inline fn events_are_true(before: State, after: State, account_id: Str, now: Moment) -> Bool {
+  after.events.all_changes(before.events, ((id, _), _, row) => {
+    stored = row else return true
+    is_true_event(stored, before.shifts.get(id), after.shifts.get(id), account_id, now)
+  })
+}
+
+inline fn is_true_event(
+  stored: Private<Event>,
+  was: Shift?,
+  saved: Shift?,
+  account_id: Str,
+  now: Moment,
+) -> Bool {
+  event = stored.read(private_rows.read_as(stored.owner)) else return false
+  shift = saved else return false
+  event.at == now
+    and event.account_id == account_id
+    and event.slot == shift.slot
+    and explains(event.action, was?.status, shift.status)
+}
+
+// Whether this action can be part of a change from one status to another. One change may both hand
+// a shift in and accept it, as the sample's does.
+table explains(action: Action, was: Status?, now: Status) -> Bool {
+  :handed_in | none                              | :waiting or :accepted => true
+  :corrected | some(:waiting) or some(:returned) | :waiting              => true
+  :accepted  | none or some(:waiting)            | :accepted             => true
+  :returned  | some(:waiting) or some(:accepted) | :returned             => true
+  :withdrawn | some(:waiting) or some(:returned) | :withdrawn            => true
+  _          | _                                 | _                     => false
+}
+
+fn acceptances_come_last(before: State, after: State) -> Bool {
+  after.shifts.all_changes(before.shifts, (id, _, now) => {
+    now?.status != :accepted
+      or after.events.all()
+        .under(id)
+        .reversed()
+        .limit(1)
+        .values()
+        .any(stored => stored.read(private_rows.read_as(stored.owner))?.action == :accepted)
+  })
+}
+
+inline fn events_are_filed_by_person(before: State, after: State) -> Bool {
+  after.events.all_changes(before.events, ((id, _), _, row) => {
+    stored = row else return true
+    after.shifts.get(id)?.person_id == stored.owner
+  })
+}
