@@ -44,6 +44,16 @@ pub fn are_apart(memberships: [Membership]) -> Bool {
   true
 }
 
+// So no day of a person's counts twice, for one institute or for two.
+pub proof fn memberships_never_overlap(memberships: Memberships, day: Date) {
+  claim every i, one in memberships {
+    every other in memberships[..i] {
+      not (one.includes(day.year, day.month, day.day)
+        and other.includes(day.year, day.month, day.day))
+    }
+  }
+}
+
 // Returns the id of the institute that gets the credit for a shift on this day.
 pub fn institute_on(memberships: Memberships, day: Date) -> Text? {
   claim every it in memberships {

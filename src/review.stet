@@ -56,6 +56,11 @@ pub fn accept_one(edit db: State, edit tx: Tx, seen: Seen<Version>) {
       and (old db).shifts.count_by(it => it.accepted, shift.slot.key()) == 0
   }
 
+  // It's accepted as the coordinator saw it, and for the points that they were shown.
+  claim if succeeds {
+    is_unchanged(old db, seen.value) and db.shifts.row(seen.value.id)?.points == seen.value.points
+  }
+
   claim if (old db).has_no_clash() { db.has_no_clash() }
   claim if succeeds {
     (old db).shifts.row(seen.value.id) is some(was)
@@ -92,6 +97,8 @@ export mutation send_back(
   seen: Seen<Version>,
   reason: Reason,
 ) {
+  claim if succeeds { is_unchanged(old db, seen.value) }
+
   (id, saved) = (seen.value.id, as_seen(db, seen))
   if not saved.is_standing() {
     fail calls.invalid("That shift is already {saved.status.name}.")
@@ -99,6 +106,11 @@ export mutation send_back(
 
   db.shifts.put(id, Shift { ..saved, status: :returned, points: 0 })
   shifts.record(edit db, edit tx, id, :returned, reason)
+}
+
+// Every change to a shift adds to its history, so one whose history is as long hasn't changed.
+spec fn is_unchanged(db: State, version: Version) -> Bool {
+  db.events.count_in(:under(version.id)) == version.steps
 }
 
 fn find(db: State, id: Str) -> Shift {

@@ -8,7 +8,8 @@ import ./accounts { invited }
 import ./cast { Cast, hand_in, serve, shift_at, slot }
 import ./main { play }
 import ./posts { PostDetails }
-import ./roster { set_dates }
+import ./roster { PersonDetails, set_dates }
+import ./standings
 
 with scenarios
 
@@ -64,6 +65,28 @@ test "a shift is accepted or withdrawn, but not both, when the two race" {
 
       expect replies.count(reply => reply.status() == 200) == 1
       expect (shift_at(ann, night).status is :accepted) == (replies[0].status() == 200)
+    })
+  })
+}
+
+test "a shift is accepted or its day is taken off the roster, but not both, when the two race" {
+  play(() => {
+    Cast { admin, ann, ann_id, bern, leader, .. } = Cast()
+    (cora, night) = (invited("cora", :coordinator).0, slot("2027-02-10", :night, leader))
+    (seen, saved) = (hand_in(ann, night), admin.send(Server.roster.person(ann_id)).details)
+    left = PersonDetails { ..saved, memberships: [member_of(bern, "2026-01-01", "2027-02-09")] }
+    simulate(only: [], () => {
+      replies = tasks.map_index(2, i => {
+        if i == 0 {
+          admin.post_call(Server.review.accept(seen))
+        } else {
+          cora.post_call(Server.roster.update(ann_id, Edit.of(saved, left)))
+        }
+      })
+
+      expect replies.map(reply => reply.status()).sorted() == [200, 400]
+      earned = ann.send(Server.standings.of_year(2027)).rows.sum(row => row.total.earned)
+      expect earned == if replies[0].status() == 200 { 15 } else { 0 }
     })
   })
 }
