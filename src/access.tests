@@ -1,10 +1,11 @@
 import calls { Edit, Seen }
 import server/access_test { Customer, Exception }
+import server/request_search
 import server/scenarios { TestClient, anonymous, checkpoint }
 import server/two_worlds
 import ../share/membership { day }
 import ./account { joined, mailed_code, signed_in }
-import ./accounts { invited, let_in }
+import ./accounts { id_of, invited, let_in }
 import ./cast { Cast, hand_in, shift_at, slot }
 import ./institutes { add_institute }
 import ./main { play }
@@ -65,6 +66,15 @@ test "each route keeps users apart" {
 test "every route refuses a newcomer" {
   set_time_limit(5m)
   access_test.run(play, with_a_newcomer, shared())
+}
+
+// This sends generated requests, and moves the clock and restarts the server. Each seed takes some
+// 20 s, so it has only two. Two routes can't save anything here, as they need an empty server or a
+// mailed code, and sample.tests and reset.tests cover those.
+test "no request breaks a rule or panics" {
+  set_time_limit(5m)
+  never_save: [Str] = ["POST /_calls/sample/load", "POST /_calls/reset/set_password"]
+  request_search.run(play, each(1, 2), with_examples, except: never_save, requests: 3000)
 }
 
 // This plays a scene twice, changing only a secret, and fails if any route then sends an outsider
@@ -177,6 +187,22 @@ fn with_each_role(name: Str) -> Customer {
 fn return_a_shift(customer: Customer) {
   latest = Seen.of(customer.people[0].send(Server.shifts.mine())[0].version)
   customer.staff[0].send(Server.review.send_back(latest, "It's not in the logbook."))
+}
+
+// Shows the search a request for each route that it can't make work by itself.
+fn with_examples(name: Str) -> Customer {
+  customer = researcher_with_shifts(name)
+  (researcher, admin) = (customer.people[0], customer.staff[0])
+  for guest in ["guest-{name}", "typo-{name}"] {
+    admin.send(Server.accounts.invite(name, "{guest}@example.com", :researcher))
+  }
+
+  admin.send(Server.accounts.withdraw(id_of(admin, "typo-{name}")))
+  rows = researcher.send(Server.shifts.mine())
+  admin.send(Server.review.accept(Seen.of(rows[1].version)))
+  researcher.send(Server.shifts.correct(Seen.of(rows[2].version), rows[2].slot, "A later note"))
+  return_a_shift(customer)
+  customer
 }
 
 fn with_a_newcomer(name: Str) -> Customer {

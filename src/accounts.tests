@@ -24,7 +24,7 @@ pub fn let_in(coordinator: TestClient, name: Str, person_id: Text) -> TestClient
   newcomer
 }
 
-fn id_of(staff: TestClient, name: Str) -> Text {
+pub fn id_of(staff: TestClient, name: Str) -> Text {
   everyone = staff.send(Server.accounts.list())
   copy (everyone.first_where(it => it.email == "{name}@example.com") else panic("not listed")).id
 }
