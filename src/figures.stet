@@ -98,8 +98,4 @@ proof fn shift_needs_days(db: State, shift: Shift, institute_id: Text, which: Ye
   prove every (_, other) in db.people.entries() {
     days_of(other.memberships, institute_id, which) >= 0
   }
-
-  prove any (id, other) in db.people.entries() {
-    id == shift.person_id and identical(other, person)
-  }
 }

@@ -66,7 +66,6 @@ fn credited_to(db: State, institute_id: Text, months: [YearMonth]) -> List<Shift
   claim identical(result[..], figures.shifts_for(db, institute_id, months))
 
   served = months.flat_map(month => ledger.accepted_in(db, month))
-  prove identical(served[..], months.flat_map(month => figures.shifts_in(db, month, :accepted)))
   served.filter(shift => ledger.credited_institute(db, shift) == institute_id)
 }
 

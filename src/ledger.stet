@@ -65,13 +65,11 @@ fn days_in(db: State, ids: [Text], which: YearMonth) -> List<Int> {
   var days = List.filled(ids.size, 0)
   people = db.people.all().values()
   for done, person in people {
-    invariant days.size == ids.size
     invariant every i, id in ids {
       days[i] == people[..done].sum(it => figures.days_of(it.memberships, id, which))
     }
 
     for at, it in person.memberships {
-      invariant days.size == ids.size
       invariant every i, id in ids {
         days[i]
           == people[..done].sum(p => figures.days_of(p.memberships, id, which))

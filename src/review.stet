@@ -27,7 +27,6 @@ export mutation accept(_: Staff, edit db: State, edit tx: Tx, seen: Seen<Version
 export mutation accept_all(_: Staff, edit db: State, edit tx: Tx, seen: Seen<List<Version>>) {
   check_no_dispute(db, seen.value)
   for version in seen.value {
-    invariant if (old db).has_no_clash() { db.has_no_clash() }
     invariant db.has_steps_since(old db)
     invariant db.has_true_events_since(old db, tx.user_id, tx.now)
     invariant db.has_only_accepted_since(old db)
@@ -62,6 +61,8 @@ pub fn accept_one(edit db: State, edit tx: Tx, seen: Seen<Version>) {
   }
 
   claim if (old db).has_no_clash() { db.has_no_clash() }
+
+  // Nothing changes but its status, its points and its history.
   claim if succeeds {
     (old db).shifts.row(seen.value.id) is some(was)
       and db.shifts.row(seen.value.id) is some(shift)

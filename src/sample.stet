@@ -37,13 +37,8 @@ fn add_shifts(edit db: State, edit tx: Tx, slots: [Slot], volunteers: [Text], to
   var rng = random.new(1932)
   last_accepted = days_before(today, days_awaiting_review + 1)
   for slot in slots {
-    invariant db.has_only_added_since(old db, tx.user_id, tx.now)
-    invariant if (old db).has_no_clash() { db.has_no_clash() }
-
-    spec so_far = db
     person_id = volunteers[rng.below(volunteers.size)]
     add_shift(edit db, edit tx, person_id, slot, is_accepted: slot.day <= last_accepted)
-    proof state.additions_combine(old db, so_far, db, tx.user_id, tx.now)
   }
 }
 

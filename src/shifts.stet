@@ -82,6 +82,8 @@ export mutation hand_in(
 // Returns the new shift's id.
 pub fn add(edit db: State, edit tx: Tx, person_id: Str, slot: Slot, note: Remark) -> Text {
   claim if (old db).has_no_clash() { db.has_no_clash() }
+
+  // It saves just the shift and the note that it's given.
   claim if fails {
     identical(db, old db)
   } else {

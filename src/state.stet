@@ -125,6 +125,11 @@ pub data Event { at: Moment, account_id: Text, action: Action, slot: Slot, remar
 pub fn State.worth_of(self, slot: Slot) -> Int { @post(slot.post_id).rate.for_period(slot.period) }
 
 pub fn State.was_member(self, person_id: Str, day: Date) -> Bool {
+  // A rule and a mutation both call this, so only this claim would notice a mistake in it.
+  claim result
+    == (@people.row(person_id) is some(person)
+      and any it in person.memberships { it.includes(day.year, day.month, day.day) })
+
   @people.get(person_id) is some(person)
     and membership.institute_on(person.memberships, day) is not none
 }

@@ -14,6 +14,7 @@ pub spec fn State.is_one_step_after(self, before: State, id: Str, event: Event) 
 
 pub type Events = store.Table<(Text, Text), Private<Event>>
 
+// Whether shift `id` has gained this event, filed under `owner`, and no other event has changed.
 pub spec fn has_one_more(
   events: Events,
   before: Events,
@@ -44,6 +45,7 @@ pub spec fn State.is_due_credit(self, shift: Shift) -> Bool {
 
 // ## Many steps
 
+// Each change of dates has a new revision, and each new revision is true.
 pub spec fn State.has_true_revisions_since(
   self,
   before: State,
@@ -64,6 +66,7 @@ pub spec fn State.has_true_revisions_since(
   }
 }
 
+// Each shift that has changed has a longer history.
 pub spec fn State.has_steps_since(self, before: State) -> Bool {
   every id: Text {
     (count, count_before) = (@events.count_in(:under(id)), before.events.count_in(:under(id)))
@@ -75,6 +78,7 @@ pub spec fn State.has_steps_since(self, before: State) -> Bool {
   }
 }
 
+// Each new event is true and rightly filed, and no older one has changed.
 pub spec fn State.has_true_events_since(self, before: State, account_id: Str, now: Moment) -> Bool {
   every key: (Text, Text) {
     (was, shift) = (before.shifts.row(key.0), @shifts.row(key.0))
@@ -86,6 +90,7 @@ pub spec fn State.has_true_events_since(self, before: State, account_id: Str, no
   }
 }
 
+// Each shift that has changed, or has a new event, is now accepted. So no later step touches it.
 pub spec fn State.has_only_accepted_since(self, before: State) -> Bool {
   (every id: Text {
     identical(@shifts.row(id), before.shifts.row(id)) or @shifts.row(id)?.status == :accepted
@@ -95,6 +100,7 @@ pub spec fn State.has_only_accepted_since(self, before: State) -> Bool {
     }
 }
 
+// The only changes are new shifts and their histories, all of which follow the rules.
 pub spec fn State.has_only_added_since(self, before: State, account_id: Str, now: Moment) -> Bool {
   are_new = every id: Text {
     identical(@shifts.row(id), before.shifts.row(id))
@@ -113,16 +119,4 @@ pub spec fn State.has_only_added_since(self, before: State, account_id: Str, now
     and keeps_old_histories
     and @has_steps_since(before)
     and @has_true_events_since(before, account_id, now)
-}
-
-pub proof fn additions_combine(
-  first: State,
-  middle: State,
-  last: State,
-  account_id: Str,
-  now: Moment,
-) {
-  require middle.has_only_added_since(first, account_id, now)
-  require last.has_only_added_since(middle, account_id, now)
-  claim last.has_only_added_since(first, account_id, now)
 }

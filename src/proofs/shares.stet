@@ -14,12 +14,6 @@ spec fn is_rounded_in_turn(points: Int, days: [Int], shares: [Int], short: [Int]
   }
 }
 
-proof fn rounding(part: Int, whole: Int, share: Int, short: Int) {
-  require part >= 0 and short == part - share * whole and -whole < short < whole
-  claim share == part / whole + Int(short < 0)
-  claim part % whole == if short < 0 { short + whole } else { short }
-}
-
 // Those that were rounded up are just the ones that come first in line, and there are as many of
 // them as there were points left over.
 proof fn is_share(points: Int, days: [Int], shares: [Int], short: [Int], i: Int) {
@@ -32,8 +26,6 @@ proof fn is_share(points: Int, days: [Int], shares: [Int], short: [Int], i: Int)
     shares[j] == rounded_down(points, days, j) + Int(short[j] < 0)
       and points * days[j] % days.sum()
         == if short[j] < 0 { short[j] + days.sum() } else { short[j] }
-  } by {
-    rounding(points * days[j], days.sum(), shares[j], short[j])
   }
 
   prove everyone.sum(j => shares[j]) == points

@@ -30,8 +30,6 @@ proof fn listing_loses_no_point(db: State, months: [YearMonth], all: [Standing],
       and rows.sum(row => row.in_month(k).share) == all.sum(row => row.in_month(k).share)
   } by {
     prove every row in all { row.total.days != 0 or row.in_month(k) == Tally {} }
-    filter_sum(all, row => row.total.days != 0, row => row.in_month(k).earned)
-    filter_sum(all, row => row.total.days != 0, row => row.in_month(k).share)
   }
 }
 
@@ -41,10 +39,6 @@ proof fn balances_cancel_out(db: State, months: [YearMonth], rows: [Standing]) {
   claim rows.sum(row => row.balance) == 0
 
   positions = range_list(0, months.size)
-  prove every row in rows { row.balance == positions.sum(k => row.balance_in(k)) } by {
-    prove identical(positions.map(k => row.in_month(k)), row.months[..])
-  }
-
   prove every k in positions { rows.sum(row => row.balance_in(k)) == 0 } by {
     prove rows.sum(row => row.in_month(k).earned) == rows.sum(row => row.in_month(k).share)
   }
