@@ -27,11 +27,13 @@ The spec leaves these open. Each says what the app does until the owner decides.
 - A night is always worth more than a day or an evening at the same post.
 - A shift is accepted for what its post is worth at that moment, and keeps those points.
 - A shift never passes to another person, and neither it nor its history is ever erased.
+- Each change to a shift is in its history, which says truly who did what to which slot, and when.
 
 ### Membership and credit
 - Nobody belongs to two institutes on the same day.
 - Credit stays with the institute that a person belonged to on the shift's date.
 - Every accepted shift has such an institute, so no point is left without one.
+- Each change of dates is recorded, with who saved which dates, and when.
 
 ### Shares
 - A month's shares are whole points that add up to the points accepted for that month.

@@ -14,24 +14,33 @@ Open http://127.0.0.1:8081 and sign in with those. The first screen leads you th
 Anyone can join, with a code that's mailed to them, but sees nothing until a coordinator matches their account to someone on the roster. `stet run` prints the mail. Admins make coordinators on the Accounts screen, and can demote or disable each other.
 
 ## What's proved, and what's only tested
-`stet prove --thorough` shows these for every input:
-- **Shares.** Given a month's days and accepted points, the shares add up to those points, each is less than a point from its exact part, and an institute with no days owes nothing. Counting the days, finding the month's shifts, and who gets a left-over point are only tested.
-- **Credit.** The institute that's looked up for a date is the one whose membership includes it. No mutation accepts a shift from outside its person's memberships, or changes their dates so as to leave one outside. That the standings use this lookup is only tested.
-- **Decisions.** No mutation lets anyone but a coordinator accept or return a shift, or change the institutes, posts or roster. None lets a researcher change another's shift, passes a shift to another person, or erases a shift or its history.
-- **Points.** A shift is accepted for exactly its post's rate, which is higher at night, and after that it can only be returned. The function that accepts one refuses if someone is already credited for that post on that shift.
-- **Time.** No mutation saves a shift that the control room's clock says hasn't ended. That clock is only tested.
-- **Notes.** One function can read a saved note or reason, and only for the person it's filed under or a coordinator. That it's filed under whoever served the shift, and what a query does with the text, are only tested.
+`stet prove --thorough` shows these for every input. Each is about calls that return, and takes Stet's store at its word. "No mutation" includes loading the sample, and any mutation that's added later.
+- **Days and credit.** In the standings and on an institute's page, its days are the calendar days that its people's memberships include, and no day of a person's counts twice. Each accepted shift counts once, in the month that it starts in, for the institute that its person belonged to on that date.
+- **Shares.** A month's shares add up to its accepted points. Each is its exact part rounded down, and the points left over go to those who lost most by that, or in a tie to the lower id. So each is less than a point from its exact part, no days means no share, and more days never mean a smaller one. That ids sort by age is the store's promise.
+- **Standings.** Each institute that had members has one row, with its own figures, and those furthest ahead are first. The balances add up to zero, and the counts of accepted and waiting shifts are right. So are each person's days, shifts, nights and points on an institute's page. Which row is marked as the viewer's, the rota, a person's page and the spreadsheet are only tested.
+- **One credit, one claim.** No mutation credits two people for one post on one shift, or gives anyone two claims on one shift. That's shown from rows that have no such clash, as a new server's don't.
+- **Membership.** No mutation accepts a shift from outside its person's memberships, or changes their dates so as to leave one outside.
+- **Decisions.** No mutation lets anyone but a coordinator accept or return a shift, or change the institutes, posts or roster. None lets a researcher change another's shift, passes a shift to another person, or erases a shift or its history. Today's mutations for accepting and returning refuse a shift that has changed since it was seen.
+- **Points.** A shift is accepted for exactly its post's rate, which is higher at night, and after that it can only be returned.
+- **Time.** No mutation saves a shift that the control room's clock says hasn't ended. That clock is only tested, and it also decides which months have begun.
+- **History.** Each change to a shift adds to its history, and each new entry has the caller, the time, the shift's slot and an action that fits the change. Each change of dates is recorded with the caller, the time and the dates that were saved. The words of a correction's note or of a reason, and how a history is shown, are only tested.
+- **Notes.** Each note or reason is filed under whoever served the shift. Apart from the store's rules, one function can read it, and only for that person or a coordinator. That no reply gives its text away by some other path is only tested.
 
-These are checked on every save, and not proved: one credit for each post on a shift and one claim for each person (by unique indexes), no overlapping memberships, and a history entry for each change to a shift or to someone's dates.
+These are checked on every save, and not proved: that a row's institute, person and post exist, that only a coordinator names someone else's account, that an accepted shift's history ends with its acceptance, and that names and a person's account are unique. Overlapping dates are refused as they're read from a request. The proofs don't cover rows that another release saved, but a start refuses those that clash, lack an institute or have a misfiled note.
 
-`stet test --thorough --scripts` tests the rest. Nothing about the page is proved. The tests read each screen's figures and drawings back against answers worked out by hand, call each route as a newcomer and as another researcher, and try stale screens, races, lost replies and crashes. test/large.py runs the built server with 47 institutes and some 500 people.
+`stet test --thorough --scripts` tests the rest. Nothing about the page is proved, and nor is that a valid request succeeds.
+- src/model.tests plays drawn histories of moves, gaps, leap days, disputes, returns, corrections and new rates on the server and on a plain model. The two have to allow the same steps and give the same figures.
+- src/access.tests calls each route as a newcomer and as another researcher, and searches for a request that breaks a rule or panics. It also checks that another researcher's replies don't depend on a note, an email address, or whether a shift was returned or withdrawn.
+- Other tests break each store rule on purpose, read each screen's figures and drawings back against answers worked out by hand, and try stale screens, races, lost replies and crashes.
+- test/large.py runs the built server with 47 institutes and some 500 people.
 
 ## Finding your way
 | To see | Read |
 |-|-|
-| The saved data and its rules | src/state.stet and src/rules.stet |
+| The saved data and its rules | src/state.stet, src/rules.stet and src/history_rules.stet |
 | Who may see what | src/access.stet |
 | How shares are worked out | src/shares.stet, src/ledger.stet and share/membership.stet |
+| What each figure is proved to be | src/figures.stet, and the ends of src/standings.stet and src/institute_year.stet. src/proofs/ has the working |
 | The time zone and the shifts' hours | src/control_room.stet and share/shift.stet |
 | The screens | site/src/, from app.stet |
 
