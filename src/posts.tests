@@ -37,3 +37,12 @@ test "two posts can't share a name" with scenarios {
       and e.message == "There's already a post with that name."
   })
 }
+
+test "a name that's pasted with a no-break space isn't a second post" with scenarios {
+  play(() => {
+    admin = signed_in("admin")
+    _ = add_post(admin, "Shift leader", 10, 5)
+    expect add_post(admin, "Shift\u{a0}leader", 10, 5) fails e
+      and e.message == "There's already a post with that name."
+  })
+}

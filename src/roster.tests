@@ -48,8 +48,10 @@ test "nobody is listed twice, or under an institute that doesn't exist" {
     admin = signed_in("admin")
     bern = add_institute(admin, "Bern")
     _ = add_person(admin, "Ann Berg", bern)
-    expect add_person(admin, "ann berg", bern) fails e
-      and e.message.contains("already on the roster")
+    for again in ["ann berg", "Ann\u{a0}Berg", "Ann Berg\u{200b}"] {
+      expect add_person(admin, again, bern) fails e and e.message.contains("already on the roster")
+    }
+
     expect add_person(admin, "Bo", "nowhere") fails e
       and e.message == "Choose one of the institutes."
   })
