@@ -275,3 +275,46 @@ test "every accepted shift has an institute" {
   expect broken_by(coordinator, db => set_dates(edit db, "bo", [member_of("bern", "2027-02-06")]))
     == "new dates leave no accepted shift without an institute"
 }
+
+// Whether the store would take a second institute, post or person under this name.
+fn are_told_apart(name: ShortName, other: ShortName) -> List<Bool> {
+  var db = State {}
+  rate = Rate { points: 10, night_bonus: 5 }
+  db.institutes.insert("first", Institute { name, short_name: name })
+  db.posts.insert("first", Post { name, rate })
+  db.people.insert("first", Person { name, memberships: [] })
+  [
+    not db.institutes.has_conflict("second", Institute { name: other, short_name: other }),
+    not db.posts.has_conflict("second", Post { name: other, rate }),
+    not db.people.has_conflict("second", Person { name: other, memberships: [] }),
+  ]
+}
+
+fn characters_with(property: Str) -> List<Char> {
+  ranges = unicode.property_ranges(property) else panic("no such property")
+  var characters = List<Char>()
+  for range in ranges.chunks(2) {
+    for code in range[0]..=range[1] { characters.push(Char(u32(code))) }
+  }
+
+  characters
+}
+
+test "names aren't told apart by any kind of space, or by any character that isn't drawn" {
+  for space in characters_with("White_Space") {
+    for other in ["Zoë{space}Berg", "{space}Zoë {space}Berg{space}"] {
+      expect are_told_apart("Zoë Berg", other) == [false, false, false]
+    }
+  }
+
+  for unseen in characters_with("Default_Ignorable_Code_Point") {
+    for other in ["Zoe{unseen}\u{308} Berg", "{unseen} Zoë {unseen} Berg{unseen}"] {
+      expect are_told_apart("Zoë Berg", other) == [false, false, false]
+    }
+  }
+}
+
+test "names are told apart by anything that a reader can see" {
+  other = each("Zoe Berg", "ZoëBerg", "Zoë Berg 2", "Zoë B. Berg", "Zoë-Berg", "Berg Zoë")
+  expect are_told_apart("Zoë Berg", other) == [true, true, true]
+}
