@@ -60,5 +60,5 @@ The spec leaves these open. Each says what the app does until the owner decides.
 - A post is worth 1 to 100 points, and 1 to 100 more at night. A new rate also applies to shifts that are still waiting.
 - A retired post takes no new shifts, but those already handed in can still be corrected and accepted.
 - Institutes, posts and people are renamed, and never removed. Someone who was added by mistake counts for nothing once their dates are cleared.
-- No two people or posts have the same name, and no two institutes the same short name.
+- No two people or posts have the same name, and no two institutes the same short name. Case, spacing and invisible characters don't make a name different, but accents do.
 - The sample can be loaded only before any post or institute is added. It matches the coordinator who loads it to its first person.

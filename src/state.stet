@@ -23,8 +23,11 @@ pub type Name = Text
 pub type ShortName = Text
   where not it.is_blank() and it.char_count() <= 16, "Enter a short name of up to 16 characters."
 
-// Names that would look alike on a page have the same key.
-pub fn name_key(name: Str) -> Text { unicode.name_key(name).words().list().join(" ") }
+// Names have the same key if they differ only in case, spacing or characters that aren't drawn.
+pub fn name_key(name: Str) -> Text {
+  drawn = unicode.split_where(name, unicode.is_default_ignorable).join("")
+  unicode.words(unicode.name_key(drawn)).join(" ")
+}
 
 // ## Institutes
 
