@@ -42,8 +42,13 @@ pub fn shift(db: State, viewer: Viewer, id: Str) -> Shift {
   fail calls.not_found("There's no such shift of yours.")
 }
 
+// A researcher can make a history as long as they like, so nothing reads one whole.
+pub const max_steps_at_once = 50
+
 // Returns a shift's history, oldest first, or nothing if the viewer may not read it.
 pub fn history(db: State, viewer: Viewer, id: Str) -> List<Event> {
+  claim result.size <= max_steps_at_once
+
   db.events.all().under(id).values().filter_map(stored => read_event(viewer, stored))
 }
 

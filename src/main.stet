@@ -21,6 +21,9 @@ import ./state { database }
 // nothing that they read. This doesn't cover a copy of its text.
 claim never uses private_rows.read_as except [access.read_event, state.State.rules]
 
+// That's only reached through access.history, which reads a limited part at a time.
+claim never uses access.read_event except [access.history]
+
 fn main() {
   system.private_file_modes()  // so that this machine's other users can't read what it saves
   host = settings.host("HOST") else "127.0.0.1"

@@ -1,15 +1,19 @@
 import calls { Edit }
 import tasks
 import test_tabs { becomes_true, css }
-import server/scenarios { kill, start }
-import ../share/membership { member_of }
-import ../share/shift { Rate }
+import time
+import server/scenarios { TestClient, kill, start }
+import ../share/membership { Day, member_of }
+import ../share/shift { Period, Rate }
 import ./accounts { invited }
 import ./cast { Cast, hand_in, serve, shift_at, slot }
 import ./main { play }
 import ./posts { PostDetails }
 import ./roster { PersonDetails, set_dates }
 import ./standings
+import ./institute_year
+import ./rota
+import ./shifts
 
 with scenarios
 
@@ -170,6 +174,46 @@ test "a shift is accepted once, even if the server crashes or its disk fails" {
     start([])
     row = shift_at(ann, night)
     expect row.status is :accepted and row.version.steps == 2 and row.version.points == 15
+  })
+}
+
+// Hands in the first 14 days of each month of this year, for each shift of the day.
+fn hand_in_year(researcher: TestClient, year: time.Year, post_id: Str) {
+  for month in 1..=12 {
+    for period in Period.all {
+      first = slot("{year}-{month.zero_pad(2)}-01", period, post_id)
+      researcher.send(Server.shifts.hand_in(first, Day.of(first.day.plus_days(13) else first.day)))
+    }
+  }
+}
+
+test "what a coordinator is sent stops growing, however much one researcher saves" {
+  set_time_limit(2m)
+  play(() => {
+    Cast { admin, ann, ann_id, bern, leader, .. } = Cast()
+    set_dates(admin, ann_id, [member_of(bern, "2020-01-01")])
+    night = slot("2027-02-10", :night, leader)
+    var version = hand_in(ann, night).value, sizes = List<List<Int>>()
+    for year in [2020, 2021] {
+      hand_in_year(ann, year, leader)
+      for _ in 0..100 {
+        ann.send(Server.shifts.correct(Seen.of(version), night, "Again"))
+        version.steps += 1
+      }
+
+      replies = [
+        admin.post_call(Server.review.queue()),
+        admin.post_call(Server.shifts.one(version.id)),
+        admin.post_call(Server.rota.of_month(night.day.year_month())),
+        admin.post_call(Server.roster.person(ann_id)),
+        admin.post_call(Server.standings.of_year(2027)),
+        admin.post_call(Server.institute_year.get(bern, 2027)),
+      ]
+      expect replies.all(reply => reply.status() == 200)
+      sizes.push(replies.map(reply => reply.body.size))
+    }
+
+    expect sizes[0] == sizes[1]
   })
 }
 
