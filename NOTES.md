@@ -54,6 +54,7 @@ The spec leaves these open. Each says what the app does until the owner decides.
 - Once someone is credited for a post, nobody else can hand it in unless a coordinator returns that shift.
 - The rota shows everyone the accepted and waiting shifts, but not the returned or withdrawn ones.
 - A person's dates can't be changed so that an accepted shift falls outside them. That shift has to be returned first.
+- Review lists up to 200 of one person's waiting shifts, the earliest first, and the rest follow as those are decided. A shift's history is shown 50 steps at a time.
 - Shifts that are accepted together are all accepted, or none is.
 - Up to 14 days in a row can be handed in at once. If one of them is refused, none is saved.
 - Returning a shift takes a reason. Its researcher can correct it and hand it in again, or withdraw it.

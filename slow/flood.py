@@ -1,7 +1,7 @@
 #!/usr/bin/env python3
 """Has one researcher save as much as they quickly can, and checks that coordinators can still review.
 
-It takes about a minute, so the gate doesn't run it. Run it after `stet build`.
+It saves over 300 MB and may take a minute, so the gate doesn't run it. Run it after `stet build`.
 """
 import datetime
 import http.client

@@ -3,6 +3,7 @@
 import calls
 import server/backend { Tx, User }
 import server/private_rows
+import server/store
 import ./roles { Role }
 import ./roster
 import ./state { Event, Shift, State }
@@ -43,13 +44,23 @@ pub fn shift(db: State, viewer: Viewer, id: Str) -> Shift {
 }
 
 // A researcher can make a history as long as they like, so nothing reads one whole.
-pub const max_steps_at_once = 50
+const max_steps_at_once = 50
 
-// Returns a shift's history, oldest first, or nothing if the viewer may not read it.
-pub fn history(db: State, viewer: Viewer, id: Str) -> List<Event> {
-  claim result.size <= max_steps_at_once
+// Returns part of a shift's history, latest first, or nothing if the viewer may not read it.
+pub fn history(
+  db: State,
+  viewer: Viewer,
+  id: Str,
+  cursor: Str = "",
+  count: Int = max_steps_at_once,
+) -> store.Page<Event> {
+  proved require count <= max_steps_at_once
+  claim result.items.size <= max_steps_at_once
 
-  db.events.all().under(id).values().filter_map(stored => read_event(viewer, stored))
+  db.events.all()
+    .under(id)
+    .reversed()
+    .page(cursor, count, (_, stored) => read_event(viewer, stored))
 }
 
 // main.stet claims that nothing else looks inside an event.

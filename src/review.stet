@@ -9,10 +9,20 @@ import ./state { Event, Remark, Shift, State }
 
 pub type Reason = Remark where not it.is_blank(), "Say why, so that they can put it right."
 
+// This keeps one person from making the queue too long to load, or burying the others' shifts.
+const max_listed_per_person = 200
+
 // The shifts that are waiting, earliest first.
 export query queue(staff: Staff, db: State) -> List<ShiftRow> {
   viewer = access.viewer(db, User.of_staff(staff))
-  shift_rows.in_order(db, viewer, db.shifts.all_by(it => it.waiting).keys())
+  var ids = List<Text>(), counts = Map<Text, Int>()
+  for row in db.shifts.all_by(it => it.waiting) {
+    edit count = counts.get_or_insert(row.value().person_id, 0)
+    count += 1
+    if count <= max_listed_per_person { ids.push(row.key()) }
+  }
+
+  shift_rows.in_order(db, viewer, ids)
 }
 
 export query waiting_count(_: Staff, db: State) -> Int {

@@ -4,7 +4,7 @@ import test_tabs { becomes_true, css }
 import time
 import server/scenarios { TestClient, kill, start }
 import ../share/membership { Day, member_of }
-import ../share/shift { Period, Rate }
+import ../share/shift { Period, Rate, Slot }
 import ./accounts { invited }
 import ./cast { Cast, hand_in, serve, shift_at, slot }
 import ./main { play }
@@ -261,6 +261,54 @@ test "ticked shifts are accepted together, unless one changes after it's ticked"
     tab.click(css("thead [type=checkbox]"))
     tab.click("Accept 2 selected")
     expect tab.is_visible("Accepted 2 shifts.") and tab.is_visible("Nothing is waiting for you.")
+  })
+}
+
+test "one person's many shifts are listed in turn, and hide nobody else's" with test_tabs {
+  set_time_limit(2m)
+  play(() => {
+    Cast { admin, ann, bo, leader, .. } = Cast()
+    hand_in_year(ann, 2026, leader)
+    _ = hand_in(bo, slot("2027-02-10", :night, leader))
+    expect admin.open_tab("/review").has_text(
+      css("hgroup"),
+      "505 shifts are waiting. Someone has handed in so many that only their earliest are listed",
+    )
+
+    var turns = List<(Int, Slot)>()
+    for _ in 0..3 {
+      listed = admin.send(Server.review.queue())
+      turns.push((listed.size, listed[0].slot))
+      admin.send(Server.review.accept_all(Seen.of(listed.map(row => row.version))))
+    }
+
+    expect turns == [
+      (201, slot("2026-01-01", :day, leader)),
+      (200, slot("2026-05-11", :night, leader)),
+      (104, slot("2026-10-08", :evening, leader)),
+    ]
+    expect admin.send(Server.review.waiting_count()) == 0
+  })
+}
+
+test "a long history is read in parts, with no step missed or repeated" with test_tabs {
+  play(() => {
+    Cast { admin, ann, leader, .. } = Cast()
+    night = slot("2027-02-10", :night, leader)
+    first = hand_in(ann, night, "0").value
+    for steps in 1..=60 {
+      ann.send(Server.shifts.correct(Seen.of(Version { ..first, steps }), night, "{steps}"))
+    }
+
+    expect admin.send(Server.review.queue())[0].remark == "60"
+    (tab, notes) = (admin.open_tab("/shifts/{first.id}"), css(".history p:nth-child(3)"))
+    expect tab.texts(notes) == List.filled_by(50, i => "“{i + 11}”")
+    expect not tab.is_visible("Latest steps")
+    tab.click("Earlier steps")
+    expect tab.texts(notes) == List.filled_by(11, i => "“{i}”")
+    expect not tab.is_visible("Earlier steps")
+    tab.click("Latest steps")
+    expect tab.count(notes) == 50
   })
 }
 

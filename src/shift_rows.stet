@@ -46,7 +46,7 @@ pub fn describe(db: State, viewer: Viewer, id: Str) -> ShiftRow {
     slot: shift.slot,
     post: db.post(shift.slot.post_id).name,
     status: shift.status,
-    remark: access.history(db, viewer, id).last()?.remark else "",
+    remark: access.history(db, viewer, id, count: 1).items.first()?.remark else "",
     obstacle: if shift.status is :waiting { db.obstacle_to(shift) } else { none },
     rivals: if shift.status is :waiting { rivals_of(db, shift) } else { [] },
   }

@@ -23,12 +23,16 @@ export query mine(user: User, db: State) -> List<ShiftRow> {
 }
 
 pub data Step { at: Moment, author: Text, action: Action, slot: Slot, post: Text, remark: Text }
-pub data ShiftPage { row: ShiftRow, steps: List<Step> }
 
-export query one(user: User, db: State, id: Text) -> ShiftPage {
+// `steps` are oldest first. If there are more before them, `earlier` is the cursor for those.
+pub data ShiftPage { row: ShiftRow, steps: List<Step>, earlier: Text? }
+
+// With no cursor, it has the latest steps.
+export query one(user: User, db: State, id: Text, cursor: Text = "") -> ShiftPage {
   viewer = access.viewer(db, user)
   _ = access.shift(db, viewer, id)
-  steps = access.history(db, viewer, id).map(event => Step {
+  history = access.history(db, viewer, id, cursor)
+  steps = history.items.reversed().map(event => Step {
     at: event.at,
     author: account.name_of(db, event.account_id),
     action: event.action,
@@ -37,7 +41,7 @@ export query one(user: User, db: State, id: Text) -> ShiftPage {
     remark: event.remark,
   })
 
-  ShiftPage { row: shift_rows.describe(db, viewer, id), steps }
+  ShiftPage { row: shift_rows.describe(db, viewer, id), steps, earlier: history.next }
 }
 
 // The slot that the viewer most likely has to hand in: the last shift to end, at the post that they

@@ -10,6 +10,7 @@ import ./shift_parts { PeriodLabel, ShiftWarning, label_of, weekday_and_date }
 
 view ReviewScreen() at "/review" in Shell {
   live queue = await Server.review.queue()
+  live waiting = await Server.review.waiting_count()
   live columns = [
     data_table.column("person", "Served by", also_shows: ["institute"]),
     data_table.column("slot.day", "Shift"),
@@ -34,11 +35,14 @@ view ReviewScreen() at "/review" in Shell {
     <hgroup>
       <h1>"Review"</h1>
       <p>
-        "{@queue.size.with_noun("shift is", "shifts are")} waiting"
+        "{@waiting.with_noun("shift is", "shifts are")} waiting"
         if @undisputed.size < @queue.size {
           ", with a question over {@queue.size - @undisputed.size}"
         }
         "."
+        if @queue.size < @waiting {
+          " Someone has handed in so many that only their earliest are listed for now."
+        }
       </p>
     </hgroup>
     if not @queue.is_empty() {

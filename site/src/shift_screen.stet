@@ -14,9 +14,9 @@ import ./shift_parts { PeriodLabel, ShiftWarning, StatusBadge, weekday_and_date 
 
 type OpenDialog = correcting | returning
 
-view ShiftScreen(id: Text) at "/shifts/{id}" in Shell {
+view ShiftScreen(id: Text, before: Text = "") at "/shifts/{id}" in Shell {
   live me = await Server.account.me()
-  live shift = await Server.shifts.one(id)
+  live shift = await Server.shifts.one(id, before)
   live all_posts = await Server.posts.list()
   live row = @shift.row
   live decision = calls.deciding_on(@row.version)
@@ -80,7 +80,7 @@ view ShiftScreen(id: Text) at "/shifts/{id}" in Shell {
       <dd>"{@row.version.points}"</dd>
     </div>
   </dl>
-  <History steps={@shift.steps}/>
+  <History id={id} steps={@shift.steps} earlier={@shift.earlier} is_latest={before.is_empty()}/>
   if @open == :correcting {
     <CorrectDialog row={@row} seen={@decision.seen} all_posts={@all_posts} on.close={@open = none}/>
   }
@@ -97,9 +97,12 @@ table past_tense(action: Action) -> Str {
   :withdrawn => "Withdrawn"
 }
 
-view History(steps: [Step]) {
+view History(id: Str, steps: [Step], earlier: Text?, is_latest: Bool) {
   <section>
     <h2>"History"</h2>
+    if earlier is some(cursor) {
+      <p><a href="/shifts/{id}?before={cursor}">"Earlier steps"</a></p>
+    }
     <ol class="history">
       for i, step in steps key i {
         <li>
@@ -110,5 +113,6 @@ view History(steps: [Step]) {
         </li>
       }
     </ol>
+    if not is_latest { <p><a href="/shifts/{id}">"Latest steps"</a></p> }
   </section>
 }
