@@ -147,6 +147,26 @@ test "a shift that hasn't ended is explained, and what was typed stays" with tes
   })
 }
 
+test "a night isn't handed in as a day, because a day shift ended while the form was open"
+    with test_tabs {
+  play(() => {
+    Cast { ann, bo, leader, .. } = Cast()
+    wait(4h + 55m)
+    tab = ann.open_tab("/shifts")
+    tab.click("Hand in a shift")
+    tab.type(css("[name=day]"), "2027-02-10")
+    expect tab.is_checked("Night")
+
+    // Anyone's change has the screen's queries run again.
+    wait(6m)
+    _ = cast.hand_in(bo, slot("2027-02-01", :day, leader))
+    wait(15s)
+    tab.click("Hand in")
+    expect ann.send(Server.shifts.mine()).map(row => row.slot)
+      == [slot("2027-02-10", :night, leader)]
+  })
+}
+
 test "a shift is handed in once, whatever the network does" with test_tabs {
   play(() => {
     ann = Cast().ann
