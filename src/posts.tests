@@ -8,6 +8,12 @@ pub fn add_post(coordinator: TestClient, name: Name, points: Points, night_bonus
   coordinator.send(Server.posts.add(PostDetails { name, rate: Rate { points, night_bonus } }))
 }
 
+pub fn retire(coordinator: TestClient, id: Str) {
+  post = coordinator.send(Server.posts.list()).first_where(it => it.id == id) else panic("not listed")
+  retired = PostDetails { ..post.details, is_retired: true }
+  _ = coordinator.send(Server.posts.update(id, Edit.of(post.details, retired)))
+}
+
 test "a coordinator adds a post, whose nights have to be worth more, and retires it"
     with scenarios, test_tabs {
   play(() => {

@@ -1,9 +1,8 @@
-import calls { Edit }
 import test_tabs { css }
 import server/scenarios
 import ./cast { Cast, hand_in, serve, slot }
 import ./main { play }
-import ./posts { PostDetails }
+import ./posts { retire }
 import ./standings { eventful_winter }
 import ./shifts
 
@@ -43,11 +42,7 @@ test "a retired post is listed only in months when it was served" {
   play(() => {
     Cast { admin, ann, leader, .. } = Cast()
     serve(admin, ann, slot("2027-01-10", :day, leader))
-    open = copy admin.send(Server.posts.list())[0].details
-    _ = admin.send(Server.posts.update(leader, Edit.of(open, PostDetails {
-      ..open,
-      is_retired: true,
-    })))
+    retire(admin, leader)
 
     january = ann.send(Server.rota.of_month(YearMonth { year: 2027, month: 1 }))
     february = ann.send(Server.rota.of_month(YearMonth { year: 2027, month: 2 }))

@@ -1,10 +1,9 @@
-import calls { Edit }
 import test_tabs { becomes_true, css }
 import server/scenarios { kill, start, wait }
 import ../share/membership { day, member_of }
 import ./cast { Cast, serve, slot }
 import ./main { play }
-import ./posts { PostDetails }
+import ./posts { retire }
 import ./roster { set_dates }
 import ./review
 
@@ -86,11 +85,7 @@ test "a retired post takes no new shifts, but its old ones can be corrected" {
     Cast { admin, ann, leader, operator, .. } = Cast()
     as_leader = cast.hand_in(ann, slot("2027-02-10", :day, leader))
     as_operator = cast.hand_in(ann, slot("2027-02-11", :day, operator))
-    open = copy admin.send(Server.posts.list())[0].details
-    _ = admin.send(Server.posts.update(leader, Edit.of(open, PostDetails {
-      ..open,
-      is_retired: true,
-    })))
+    retire(admin, leader)
 
     other_day = slot("2027-02-12", :day, leader)
     expect cast.hand_in(ann, other_day) fails e and e.message.contains("Leader is retired")
@@ -164,6 +159,49 @@ test "a night isn't handed in as a day, because a day shift ended while the form
     tab.click("Hand in")
     expect ann.send(Server.shifts.mine()).map(row => row.slot)
       == [slot("2027-02-10", :night, leader)]
+  })
+}
+
+type Meanwhile =
+  | a_day_passes
+  | she_serves_another_post
+  | the_post_is_retired
+  | her_shift_is_returned
+
+test "whatever happens while a form is open, it saves the shift that it showed, or nothing"
+    with test_tabs {
+  play(() => {
+    Cast { admin, ann, bo, leader, operator, .. } = Cast()
+    earlier = cast.hand_in(ann, slot("2027-02-01", :day, leader))
+    (address, button, shown) = each(
+      ("/shifts", "Hand in a shift", slot("2027-02-28", :night, leader)),
+      (
+        "/months/2027-02",
+        "Hand in Leader on the evening shift of 3 Feb 2027",
+        slot("2027-02-03", :evening, leader),
+      ),
+      ("/shifts/{earlier.value.id}", "Correct", slot("2027-02-01", :day, leader)),
+    )
+    tab = ann.open_tab(address)
+    tab.click(button)
+    tab.type("Note", "From the form")
+
+    meanwhile = each(Meanwhile.all)
+    match meanwhile {
+      :a_day_passes => wait(18h)
+      :she_serves_another_post => _ = cast.hand_in(ann, slot("2027-02-02", :day, operator))
+      :the_post_is_retired => retire(admin, leader)
+      :her_shift_is_returned => admin.send(Server.review.send_back(earlier, "No."))
+    }
+
+    _ = cast.hand_in(bo, slot("2027-01-01", :day, operator))
+    wait(15s)
+    tab.click(css("dialog .primary"))
+    saved = ann.send(Server.shifts.mine()).filter(row => row.remark == "From the form")
+    is_stopped = meanwhile
+      == if button == "Correct" { :her_shift_is_returned } else { :the_post_is_retired }
+    expect saved.map(row => row.slot) == if is_stopped { [] } else { [shown] }
+    expect tab.count(css("dialog")) == Int(is_stopped)
   })
 }
 
