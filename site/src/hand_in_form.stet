@@ -16,6 +16,9 @@ import ./shift_parts { PeriodLabel }
 
 // `suggested` is what the fields start with.
 pub view HandInDialog(me: Me, all_posts: [Post], suggested: Slot, on.close) {
+  // A field follows its default until it's touched, so this mustn't follow a newer suggestion.
+  var start = suggested
+
   <dialog.Dialog aria-label="Hand in a shift" on.close={on.close()}>
     <h2>"Which shift was served?"</h2>
     // allow(unchecked-edit): The fields start from a suggestion, and nothing is replaced.
@@ -28,7 +31,7 @@ pub view HandInDialog(me: Me, all_posts: [Post], suggested: Slot, on.close) {
     >
       if me.is_coordinator { <PersonField is_required={me.person_id is none}/> }
       <div class="fields">
-        <DayField day={suggested.day}/>
+        <DayField day={@start.day}/>
         <div>
           <label>
             "Last day"
@@ -37,7 +40,7 @@ pub view HandInDialog(me: Me, all_posts: [Post], suggested: Slot, on.close) {
           </label>
         </div>
       </div>
-      <SlotFields slot={suggested} choices={all_posts.filter(it => not it.details.is_retired)}/>
+      <SlotFields slot={@start} choices={all_posts.filter(it => not it.details.is_retired)}/>
       <FormButtons accept="Hand in" on.cancel={on.close()}/>
     </form>
   </dialog.Dialog>
