@@ -155,3 +155,16 @@ test "a coordinator is warned of the credit that a backdated move takes with it"
     expect not colleague.is_visible("Edit dates or name")
   })
 }
+
+test "a double click on Remove takes away one membership, and not the next as well" with test_tabs {
+  play(() => {
+    Cast { admin, ann_id, bern, oslo, .. } = Cast()
+    (mistaken, real) = (member_of(oslo, "2025-01-01", "2025-12-31"), member_of(bern, "2026-01-01"))
+    set_dates(admin, ann_id, [mistaken, real])
+    tab = admin.open_tab("/roster/{ann_id}")
+    tab.click("Edit dates or name")
+    tab.double_click("Remove membership 1")
+    tab.click("Save")
+    expect admin.send(Server.roster.person(ann_id)).details.memberships == [real]
+  })
+}
