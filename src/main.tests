@@ -1,7 +1,11 @@
 // Scenes run the real main on a simulated network, disk and clock.
-import test_tabs
-import server/scenarios
+import test_tabs { css }
+import server/scenarios { wait }
+import ../share/membership { member_of }
 import ./account { joined, signed_in }  // so that stet eval has them
+import ./cast { Cast, hand_in, slot }
+import ./review
+import ./roster { set_dates }
 import ./standings { eventful_winter }
 
 // Starts the server and runs a scene. Put any settings that the server needs here, as in "LIMIT=5".
@@ -31,5 +35,32 @@ test "clicking and typing at random breaks no screen" with scenarios, test_tabs 
       "/accounts",
     )
     cast.admin.open_tab(address).run_random_steps(40)
+  })
+}
+
+// These are the buttons that take their own row out of a list, so that another moves into its
+// place.
+test "a double click acts on just the row that it began on" with scenarios, test_tabs {
+  play(() => {
+    Cast { admin, ann, ann_id, bern, leader, .. } = Cast()
+    years = ["2024", "2025", "2026"]
+    set_dates(admin, ann_id, years.map(year => member_of(bern, "{year}-01-01", "{year}-12-31")))
+    for year in years {
+      _ = hand_in(ann, slot("{year}-02-01", :day, leader))
+      admin.send(Server.review.send_back(hand_in(ann, slot("{year}-02-02", :day, leader)), "No."))
+    }
+
+    row = each(0..3)
+    (client, address, rows, button) = each(
+      (admin, "/review", "tbody tr", "Accept Ann's day shift of 1 Feb {years[row]}"),
+      (ann, "/shifts", ".returned-shift", "Withdraw Ann's day shift of 2 Feb {years[row]}"),
+      (admin, "/roster/{ann_id}", ".membership-fields", "Remove membership {row + 1}"),
+    )
+    tab = client.open_tab(address)
+    if address.starts_with("/roster") { tab.click("Edit dates or name") }
+    expect tab.count(css(rows)) == 3
+    tab.double_click(button)
+    wait(15s)
+    expect tab.count(css(rows)) == 2
   })
 }
