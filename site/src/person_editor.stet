@@ -82,11 +82,12 @@ view MembershipFields(
       type="date"
       value={edit @draft.last_day}
     />
+    // The next row moves into this one's place, and would get the second click of a double click.
     <button
       type="button"
       class="ghost icon"
       aria-label="Remove membership {number}"
-      on.click={on.remove()}
+      on.click={if event.click_count <= 1 { on.remove() }}
     >
       <Icon name={icons.trash_2}/>
     </button>
