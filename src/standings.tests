@@ -1,9 +1,10 @@
 import calls { Seen }
 import test_tabs { becomes_true, css }
-import server/scenarios
+import server/scenarios { TestClient }
 import ../share/membership { member_of }
+import ./account { signed_in }
 import ./cast { Cast, hand_in, serve, shift_at, slot }
-import ./institutes { add_institute }
+import ./institutes { InstituteDetails, add_institute }
 import ./main { play }
 import ./roster { add_person, set_dates }
 import ./review
@@ -139,5 +140,24 @@ test "the spreadsheet has each institute's figures for each month" with test_tab
       "2027-02,University of Oslo,46,19,17,2",
       "2027-02,University of Pisa,9,0,3,-3",
     ]
+  })
+}
+
+// Only short names are unique.
+fn add_namesakes(admin: TestClient) {
+  for short_name in ["INFN Pisa", "INFN Bari"] {
+    id = admin.send(Server.institutes.add(InstituteDetails { name: "INFN", short_name }))
+    _ = add_person(admin, "Someone at {short_name}", id)
+  }
+}
+
+test "two institutes with one name have different rows in the spreadsheet" with test_tabs {
+  play(() => {
+    admin = signed_in("admin")
+    add_namesakes(admin)
+    tab = admin.open_tab("/")
+    tab.click("Spreadsheet")
+    text = tab.downloads()[0].text()
+    expect text.lines()[1] != text.lines()[2]
   })
 }
