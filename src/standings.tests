@@ -1,6 +1,6 @@
 import calls { Seen }
 import test_tabs { becomes_true, css }
-import server/scenarios { TestClient }
+import server/scenarios
 import ../share/membership { member_of }
 import ./account { signed_in }
 import ./cast { Cast, hand_in, serve, shift_at, slot }
@@ -143,21 +143,32 @@ test "the spreadsheet has each institute's figures for each month" with test_tab
   })
 }
 
-// Only short names are unique.
-fn add_namesakes(admin: TestClient) {
-  for short_name in ["INFN Pisa", "INFN Bari"] {
-    id = admin.send(Server.institutes.add(InstituteDetails { name: "INFN", short_name }))
-    _ = add_person(admin, "Someone at {short_name}", id)
-  }
-}
-
-test "two institutes with one name have different rows in the spreadsheet" with test_tabs {
+test "wherever institutes are listed, each has its short name, since only that is unique"
+    with test_tabs {
   play(() => {
-    admin = signed_in("admin")
-    add_namesakes(admin)
-    tab = admin.open_tab("/")
-    tab.click("Spreadsheet")
-    text = tab.downloads()[0].text()
-    expect text.lines()[1] != text.lines()[2]
+    (admin, short_names) = (signed_in("admin"), ["INFN Pisa", "INFN Bari"])
+    for i, short_name in short_names {
+      id = admin.send(Server.institutes.add(InstituteDetails { name: "INFN", short_name }))
+      _ = add_person(admin, "Person {i}", id)
+    }
+
+    (address, list) = each(
+      ("/", "#year"),
+      ("/", "#months"),
+      ("/months/2027-02", "#division"),
+      ("/roster", "main"),
+      ("/setup", "#institutes"),
+      ("/", "Spreadsheet"),
+    )
+    tab = admin.open_tab(address)
+    rows = if list == "Spreadsheet" {
+      tab.click(list)
+      tab.downloads()[0].text().lines()[1..].map(line => Text(line))
+    } else {
+      tab.texts(css("{list} tbody tr"))
+    }
+
+    expect rows.all(row => short_names.count(name => row.contains(name)) == 1)
+    expect short_names.all(name => rows.any(row => row.contains(name)))
   })
 }
