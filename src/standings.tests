@@ -136,9 +136,9 @@ test "the spreadsheet has each institute's figures for each month" with test_tab
     text = file.text().replace("\"", "")
     expect file.name == "shift-credit-2027.csv" and text.lines().size == 10
     expect text.lines()[4..7] == [
-      "2027-02,University of Bern,38,15,14,1",
-      "2027-02,University of Oslo,46,19,17,2",
-      "2027-02,University of Pisa,9,0,3,-3",
+      "2027-02,University of Bern,Bern,38,15,14,1",
+      "2027-02,University of Oslo,Oslo,46,19,17,2",
+      "2027-02,University of Pisa,Pisa,9,0,3,-3",
     ]
   })
 }
