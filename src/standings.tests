@@ -172,3 +172,11 @@ test "wherever institutes are listed, each has its short name, since only that i
     expect short_names.all(name => rows.any(row => row.contains(name)))
   })
 }
+
+test "next year's standings don't say that nobody is a member" with test_tabs {
+  play(() => {
+    expect not Cast().ann
+      .open_tab("/?year=2028")
+      .has_text(css("main"), "No institute has any members")
+  })
+}
