@@ -173,10 +173,20 @@ test "wherever institutes are listed, each has its short name, since only that i
   })
 }
 
-test "next year's standings don't say that nobody is a member" with test_tabs {
+test "a screen says that there are no members only when that's so" with test_tabs {
   play(() => {
-    expect not Cast().ann
-      .open_tab("/?year=2028")
-      .has_text(css("main"), "No institute has any members")
+    Cast { ann, bern, .. } = Cast()
+    year = each(2025, 2026, 2027, 2028, 9999)
+    tab = ann.open_tab("/")
+    for (address, words) in [
+      ("/?year={year}", "No institute has any members"),
+      ("/months/{year}-12", "No institute has any members"),
+      ("/institutes/{bern}?year={year}", "It has no members"),
+    ] {
+      tab.visit(address)
+      expect tab.has_text(css("main"), words) == (year < 2026)
+      expect tab.is_visible("{year} hasn't begun yet.")
+        == (year > 2027 and address.contains("year="))
+    }
   })
 }
