@@ -27,7 +27,9 @@ view InstituteScreen(id: Text, year: Year? = none) at "/institutes/{id}" in Shel
     <hgroup><h1>{@institute.short_name}</h1><p>{@institute.name}</p></hgroup>
     <Stepper unit="year" previous={@previous} next={@next}>"{@shown}"</Stepper>
   </header>
-  if @total.days == 0 {
+  if @institute.months.is_empty() {
+    <p class="empty">"{@shown} hasn't begun yet."</p>
+  } else if @total.days == 0 {
     <p class="empty">"It has no members in {@shown}."</p>
   } else {
     <dl class="stats">

@@ -36,7 +36,9 @@ view StandingsScreen(year: Year? = none) at "/" in Shell {
     </div>
   </header>
   if @me.is_coordinator { <GettingStarted/> }
-  if @all.rows.is_empty() {
+  if @all.months.is_empty() {
+    <p class="empty">"{@shown} hasn't begun yet."</p>
+  } else if @all.rows.is_empty() {
     <p class="empty">"No institute has any members in {@shown}."</p>
   } else {
     <Summary all={@all}/>
