@@ -38,6 +38,11 @@ inline fn steps_are_recorded(before: State, after: State) -> Bool {
   )
 }
 
+inline fn only_own_histories_change(before: State, after: State, account_id: Str) -> Bool {
+  own_id = before.person_id_of(account_id)
+  after.events.all_changes(before.events, (_, _, row) => row?.owner == own_id)
+}
+
 inline fn events_are_true(before: State, after: State, account_id: Str, now: Moment) -> Bool {
   after.events.all_changes(before.events, ((id, _), _, row) => {
     stored = row else return true
@@ -58,6 +63,7 @@ inline fn is_true_event(
     and event.account_id == account_id
     and event.slot == shift.slot
     and explains(event.action, was?.status, shift.status)
+    and (was is none or was?.slot == shift.slot or event.action is :corrected)
 }
 
 // Whether this action can be part of a change from one status to another. One change may both hand

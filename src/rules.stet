@@ -50,6 +50,12 @@ pub State is saved_state.Stored {
     )
     proved require own_shifts
 
+    own_histories = tx.keeps_rule(
+      "a researcher writes only in their own shifts' histories",
+      is_coordinator or only_own_histories_change(before, after, tx.user_id),
+    )
+    proved require own_histories
+
     decisions = tx.keeps_rule(
       "only a coordinator accepts or returns a shift",
       is_coordinator or nothing_is_decided(before, after),

@@ -139,6 +139,22 @@ test "a researcher changes only their own shifts" {
     == rule
 }
 
+// A correction of just the note leaves the shift's own row as it was.
+test "a researcher writes only in their own shifts' histories" {
+  author = each("ann", coordinator, "bo", "newcomer")
+  note = Event {
+    ..event_of(author, :corrected, shift_of("ann", "2027-02-01")),
+    remark: "I was late",
+  }
+
+  expect broken_by(author, db => put_event(edit db, "anns", "ann", note))
+    == if author is "ann" | "cora" {
+      ""
+    } else {
+      "a researcher writes only in their own shifts' histories"
+    }
+}
+
 test "a shift never passes to another person" {
   expect broken_by(
     each("bo", coordinator),
@@ -198,6 +214,16 @@ test "a step in a history names what was done" {
     expect broken_by_history(id, shift, [event_of(coordinator, action, shift)])
       == if action == done { "" } else { true_steps }
   }
+}
+
+test "only a correction moves a shift" {
+  moved = shift_of("ann", "2027-02-20")
+  shift = each(
+    accepted(moved),
+    Shift { ..moved, status: :returned },
+    Shift { ..moved, status: :withdrawn },
+  )
+  expect broken_by(coordinator, db => put_shift(edit db, "anns", shift)) == true_steps
 }
 
 test "an accepted shift's history ends with that" {
