@@ -9,7 +9,8 @@ pub fn add_post(coordinator: TestClient, name: Name, points: Points, night_bonus
 }
 
 pub fn retire(coordinator: TestClient, id: Str) {
-  post = coordinator.send(Server.posts.list()).first_where(it => it.id == id) else panic("not listed")
+  post =
+    coordinator.send(Server.posts.list()).first_where(it => it.id == id) else panic("not listed")
   retired = PostDetails { ..post.details, is_retired: true }
   _ = coordinator.send(Server.posts.update(id, Edit.of(post.details, retired)))
 }

@@ -30,13 +30,34 @@ export query waiting_count(_: Staff, db: State) -> Int {
 }
 
 export mutation accept(_: Staff, edit db: State, edit tx: Tx, seen: Seen<Version>) {
+  claim if succeeds { is_accepted_as_seen(old db, db, seen.value) }
+
   accept_one(edit db, edit tx, seen)
 }
 
 // If one of them can't be accepted, none is.
 export mutation accept_all(_: Staff, edit db: State, edit tx: Tx, seen: Seen<List<Version>>) {
+  claim if succeeds {
+    every version in seen.value { is_accepted_as_seen(old db, db, version) }
+  }
+
+  // No other shift is touched.
+  claim if succeeds {
+    every id: Text {
+      identical(db.shifts.row(id), (old db).shifts.row(id))
+        or any version in seen.value { version.id == id }
+    }
+  }
+
   check_no_dispute(db, seen.value)
-  for version in seen.value {
+  for done, version in seen.value {
+    invariant every earlier in seen.value[..done] { is_accepted_as_seen(old db, db, earlier) }
+    invariant every id: Text {
+      (identical(db.shifts.row(id), (old db).shifts.row(id))
+          and db.events.count_in(:under(id)) == (old db).events.count_in(:under(id)))
+        or any earlier in seen.value[..done] { earlier.id == id }
+    }
+
     invariant db.has_steps_since(old db)
     invariant db.has_true_events_since(old db, tx.user_id, tx.now)
     invariant db.has_only_accepted_since(old db)
@@ -66,9 +87,7 @@ pub fn accept_one(edit db: State, edit tx: Tx, seen: Seen<Version>) {
   }
 
   // It's accepted as the coordinator saw it, and for the points that they were shown.
-  claim if succeeds {
-    is_unchanged(old db, seen.value) and db.shifts.row(seen.value.id)?.points == seen.value.points
-  }
+  claim if succeeds { is_accepted_as_seen(old db, db, seen.value) }
 
   claim if (old db).has_no_clash() { db.has_no_clash() }
 
@@ -122,6 +141,13 @@ export mutation send_back(
 // Every change to a shift adds to its history, so one whose history is as long hasn't changed.
 spec fn is_unchanged(db: State, version: Version) -> Bool {
   db.events.count_in(:under(version.id)) == version.steps
+}
+
+spec fn is_accepted_as_seen(before: State, after: State, version: Version) -> Bool {
+  is_unchanged(before, version)
+    and after.shifts.row(version.id) is some(shift)
+    and shift.status is :accepted
+    and shift.points == version.points
 }
 
 fn find(db: State, id: Str) -> Shift {

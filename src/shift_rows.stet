@@ -5,8 +5,8 @@ import ./access
 import ./access { Viewer }
 import ./state { Shift, State, Status }
 
-// All that a decision about a shift depends on. The page sends it back with the decision, which is
-// refused if the shift or its worth has changed since. `steps` is the length of its history.
+// The page sends this back with a decision, which is refused if the shift or its worth has changed
+// since. `steps` is the length of its history. It leaves out rival claims and the person's dates.
 pub data Version { id: Text, steps: Int, points: Int }
 
 pub fn Version.new(db: State, id: Str, shift: Shift) -> Version {
