@@ -24,3 +24,30 @@ test "the last shift to end may be yesterday's" {
   expect last_to_end(at("2027-02-01T06:00:00")) == (day("2027-01-31"), :night)
   expect last_to_end(at("2027-02-01T14:00:00")) == (day("2027-02-01"), :day)
 }
+
+// Returns the moment of this hour on Geneva's clocks, by the law and without tzdata. Summer time
+// runs from the last Sunday of March to that of October, and changes before the first shift ends.
+fn by_law(date: Date, hour: Int) -> Moment {
+  (begins, ends) = (last_sunday(date.year, 3), last_sunday(date.year, 10))
+  date.start_of_day() + 1h * (hour - if begins <= date < ends { 2 } else { 1 })
+}
+
+fn last_sunday(year: time.Year, month: time.Month) -> Date {
+  last = Date { year, month, day: 31 }
+  last.plus_days(-time.days_between(day("1995-12-31"), last).floor_mod(7))
+    else panic("it's in range")
+}
+
+test "every shift from 1996 to 2099 ends when the law says, and stays ended" {
+  set_time_limit(2m)
+  dates = day("1996-01-01").through(Date { year: 2100, month: 1, day: 1 })
+  for i, date in dates[..dates.size - 1] {
+    ends = [by_law(date, 15), by_law(date, 23), by_law(dates[i + 1], 7)]
+    for period in Period.all {
+      end = ends[Int(period)]
+      expect not has_ended(date, period, end - 1ms) and not has_ended(date, period, end - 24h)
+      expect has_ended(date, period, end) and has_ended(date, period, end + 23h)
+      expect last_to_end(end) == (date, period)
+    }
+  }
+}

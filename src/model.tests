@@ -14,6 +14,7 @@ import ./main { play }
 import ./posts { PostDetails, add_post }
 import ./review
 import ./roster { add_person, set_dates }
+import ./rota
 import ./shift_rows { Version }
 import ./shifts
 import ./standings { Standings }
@@ -300,6 +301,33 @@ fn expect_institute(office: Office, model: Model, home: Home, year: time.Year, m
     == people.filter(person => person.1 > 0)
 }
 
+fn expect_person(office: Office, model: Model, who: Who) {
+  served = model.claims.filter(it => it.who == who and it.status is :accepted).map(it => {
+    home = model.home_on(who, it.seat.day.date) else panic("they were a member")
+    (office.slot(it.seat).key(), Text(home.name), it.points)
+  })
+
+  shown = office.admin.send(Server.roster.person(office.people[Int(who)])).credited
+  expect shown.map(it => (it.slot.key(), it.institute, it.points)) == served.sorted().reversed()
+}
+
+fn expect_rota(office: Office, model: Model, month: YearMonth) {
+  claims = model.claims_in("{month}", :accepted) + model.claims_in("{month}", :waiting)
+  claimed = claims.map(it => {
+    home = model.home_on(it.who, it.seat.day.date)?.name else ""
+    (office.slot(it.seat).key(), Text(it.who.name), Text(home), it.status is :accepted)
+  })
+
+  seats = office.admin.send(Server.rota.of_month(month)).flat_map(row => row.seats)
+  shown = seats.flat_map(seat => {
+    seat.claimants.map(it => (seat.slot.key(), it.name, it.institute, it.is_accepted))
+  })
+
+  expect shown.sorted() == claimed.sorted()
+  expect seats.size == dates_in("{month}").size * Period.all.size * Job.all.size
+  expect seats.all(seat => seat.is_open != seat.claimants.any(it => it.is_accepted))
+}
+
 // A scene starts on 2027-03-01, so three months of that year have begun.
 fn expect_same_figures(office: Office, model: Model) {
   for (year, count) in [(2023, 12), (2024, 12), (2027, 3)] {
@@ -310,6 +338,8 @@ fn expect_same_figures(office: Office, model: Model) {
 
   february = office.admin.send(Server.standings.of_month(YearMonth { year: 2024, month: 2 }))
   expect_standings(model, "2024-02", ["2024-02"], february)
+  expect_rota(office, model, february.months[0])
+  for who in Who.all { expect_person(office, model, who) }
 }
 
 fn play_history(steps: [Step]) {
