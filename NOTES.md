@@ -3,11 +3,18 @@
 ## Open questions
 The spec leaves these open. Each says what the app does until the owner decides.
 
-1. **Should a correction of membership dates change months that are over?** It does. No month is ever closed: shares and credit follow the dates as they're recorded now. The coordinator is warned before a correction moves credit, and every version of the dates is kept.
+1. **Should a correction of membership dates change months that are over?** It does. No month is ever closed: shares and credit follow the dates as they're recorded now. The form warns of the credit that a correction would move, among the shifts that were accepted when it was last drawn. Every version of the dates is kept.
 2. **Who gets a point that two institutes have an equal right to?** Shares are rounded down, and the points left over go to those who lost most by that. In an exact tie, the institute that was added first owes the point.
 3. **May a coordinator accept their own shift?** Yes, since an experiment may have only one. The shift's history says who accepted it.
 4. **Does everyone weigh the same?** Yes. One person's day of membership is one day, whether they're a student, part-time or emeritus.
 5. **Where is the control room?** The app assumes Geneva time, and three shifts a day: 07:00–15:00, 15:00–23:00 and 23:00–07:00.
+6. **Should there be a limit on what one researcher saves?** There's none, and history is never erased. A script with a researcher's account can save 300 MB a minute, and a server whose memory is full takes no more from anyone. A daily limit would stop that, but would also slow someone who enters years of old shifts.
+7. **Whose name should a history show?** The account's, which its owner chose on joining and which needn't be unique. So a researcher who joins as "Admin" is shown as that, as is every admin from ADMIN_EMAIL. The saved account is always the true one. Coordinators could be shown its address too.
+8. **Should a new rate apply to shifts that were served before it?** It does, if they're accepted after it. So two shifts of one week can differ by when they were handed in, and a day can then be worth more than a night. The alternative is to give each rate a first day.
+9. **Should a rival claim that the coordinator hasn't seen stop an acceptance?** It doesn't, and nor does a change of the person's institute. The rival is then listed as blocked, and the coordinator can return the first shift.
+10. **May a shift at a retired post be corrected to a day after it was retired?** Yes, since that day isn't recorded, and Review doesn't point it out. If the post was replaced under a new name, two people could then be credited for the same job.
+11. **Should coordinators have a list of others' returned shifts?** They have none. If the person has no account, nothing links to the shift or its history, and it has to be handed in afresh.
+12. **Should a real server offer the sample?** It does, until a post or an institute is added, and the sample can't be removed. It could take a setting.
 
 ## Rules that must always hold
 ### Who may see and do what
@@ -22,12 +29,12 @@ The spec leaves these open. Each says what the app does until the owner decides.
 - Two people are never credited for the same post on one shift.
 - Nobody has two claims on one shift, even for different posts.
 - A shift can't be handed in until it has ended.
-- Only a coordinator accepts or returns a shift, and only as they saw it.
+- Only a coordinator accepts or returns a shift, and only if it and its points are as they saw them.
 - An accepted shift can't be changed or withdrawn. A coordinator has to return it first.
-- A night is always worth more than a day or an evening at the same post.
+- At any one rate, a night is worth more than a day or an evening.
 - A shift is accepted for what its post is worth at that moment, and keeps those points.
 - A shift never passes to another person, and neither it nor its history is ever erased.
-- Each change to a shift is in its history, which says truly who did what to which slot, and when.
+- Each change to a shift is in its history, which says truly which account did what to which slot, and when.
 
 ### Membership and credit
 - Nobody belongs to two institutes on the same day.

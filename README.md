@@ -20,19 +20,20 @@ Anyone can join, with a code that's mailed to them, but sees nothing until a coo
 - **Standings.** Each institute that had members has one row, with its own figures, and those furthest ahead are first. The balances add up to zero, and the counts of accepted and waiting shifts are right. So are each person's days, shifts, nights and points on an institute's page. Which row is marked as the viewer's, the rota, a person's page and the spreadsheet are only tested.
 - **One credit, one claim.** No mutation credits two people for one post on one shift, or gives anyone two claims on one shift. That's shown from rows that have no such clash, as a new server's don't.
 - **Membership.** No mutation accepts a shift from outside its person's memberships, or changes their dates so as to leave one outside.
-- **Decisions.** No mutation lets anyone but a coordinator accept or return a shift, or change the institutes, posts or roster. None lets a researcher change another's shift, passes a shift to another person, or erases a shift or its history. The function that accepts a shift and the mutation that returns one refuse it if it has changed since the version that they're given. That the mutations for accepting pass on the version that was seen is only tested.
+- **Decisions.** No mutation lets anyone but a coordinator accept or return a shift, or change the institutes, posts or roster. None lets a researcher change another's shift or write in its history, passes a shift to another person, or erases a shift or its history. The mutations that accept and return shifts refuse one that has changed since the version that they're given, and accept it for that version's points. A version doesn't include rival claims or the person's dates.
 - **Points.** A shift is accepted for exactly its post's rate, which is higher at night, and after that it can only be returned.
 - **Time.** No mutation saves a shift that the control room's clock says hasn't ended. That clock is only tested, and it also decides which months have begun.
-- **History.** Each change to a shift adds to its history, and each new entry has the caller, the time, the shift's slot and an action that fits the change. Each change of dates is recorded with the caller, the time and the dates that were saved. The words of a correction's note or of a reason, and how a history is shown, are only tested.
-- **Notes.** Each note or reason is filed under whoever served the shift. Apart from the store's rules, one function can read it, and only for that person or a coordinator. That no reply gives its text away by some other path is only tested.
+- **History.** Each change to a shift adds to its history, and each new entry has the caller, the time, the shift's slot and an action that fits the change. Only a correction moves a shift to another slot. Each change of dates is recorded with the caller, the time and the dates that were saved. The words of a correction's note or of a reason, and how a history is shown, are only tested. That includes its author's name.
+- **Notes.** Each note or reason is filed under whoever served the shift. Apart from the store's rules, one function can read it, and only for that person or a coordinator. It's reached only through one that returns up to 50 steps at a time. That no reply gives its text away by some other path is only tested.
 
-These are checked on every save, and not proved: that a row's institute, person and post exist, that only a coordinator names someone else's account, that an accepted shift's history ends with its acceptance, and that names and a person's account are unique. Overlapping dates are refused as they're read from a request. The proofs don't cover rows that another release saved, but a start refuses those that clash, lack an institute or have a misfiled note.
+These are checked on every save, and not proved: that a row's institute, person and post exist, that only a coordinator names someone else's account, that an accepted shift's history ends with its acceptance, and that names and a person's account are unique. The proofs tell posts and people apart by id, so they wouldn't notice one who was added twice under different spellings. Overlapping dates are refused as they're read from a request. The proofs don't cover rows that another release saved, but a start refuses those that clash, share a name, lack an institute or have a misfiled note.
 
 `stet test --thorough --scripts` tests the rest. Nothing about the page is proved. That a valid request succeeds is only tested.
-- src/model.tests plays drawn histories of moves, gaps, leap days, disputes, returns, corrections and new rates on the server and on a plain model. The two have to allow the same steps and give the same figures.
+- src/model.tests plays drawn histories of moves, gaps, leap days, disputes, returns, corrections and new rates on the server and on a plain model. The two have to allow the same steps and give the same figures, rota and credited shifts.
+- src/control_room.tests compares the end of each shift from 1996 to 2099 with the law on summer time.
 - src/access.tests calls each route as a newcomer and as another researcher, and searches for a request that breaks a rule or panics. It also checks that another researcher's replies don't depend on a note, an email address, or whether a shift was returned or withdrawn.
 - Other tests break each store rule on purpose, read each screen's figures and drawings back against answers worked out by hand, and try stale screens, races, lost replies and crashes.
-- test/large.py runs the built server with 47 institutes and some 500 people.
+- test/large.py runs the built server with 47 institutes and some 500 people. slow/flood.py, which you run by hand, checks that coordinators can still review after one researcher has saved 300 MB.
 
 ## Finding your way
 | To see | Read |

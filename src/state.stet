@@ -182,11 +182,12 @@ pub type State {
   pub posts: store.Table<Text, Post, store.InMemory, PostIndexes> = store.Table(),
   pub people: store.Table<Text, Person, store.InMemory, PersonIndexes> = store.Table(),
   pub revisions: store.Table<(Text, Text), Revision> = store.Table(),  // by person and id
-  // by account
   pub shifts: store.Table<Text, Shift, store.InMemory, ShiftIndexes> = store.Table(),
 
   // By shift and id. Each is private to the person who served the shift.
   pub events: store.Table<(Text, Text), Private<Event>> = store.Table(),
+
+  // By account.
   pub matches: store.Table<Text, Match, store.InMemory, MatchIndexes> = store.Table(),
 }
 
