@@ -9,9 +9,10 @@ test "left-over points go to those who lost most by rounding down" {
 
 // Hands out one point at a time, to whoever is furthest below their exact part.
 fn slowly_divide(points: Int, days: [Int]) -> List<Int> {
+  whole = days.sum()
   var shares = List.filled(days.size, 0)
   for _ in 0..points {
-    shortfalls = List.filled_by(days.size, i => points * days[i] - shares[i] * days.sum())
+    shortfalls = List.filled_by(days.size, i => points * days[i] - shares[i] * whole)
     shares[shortfalls.find(shortfalls.max() else 0) else panic("there's an institute")] += 1
   }
 
