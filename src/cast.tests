@@ -1,6 +1,6 @@
 // A small collaboration for scenes, which start on 2027-03-01 at 10:00 in Geneva.
 import calls { Seen }
-import server/scenarios { TestClient }
+import server/scenarios { TestClient, move_clock }
 import ../share/membership { day }
 import ../share/shift { Period, Slot }
 import ./account { signed_in }
@@ -33,6 +33,37 @@ pub fn Cast.new() -> Cast {
   (ann_id, bo_id) = (add_person(admin, "Ann", bern), add_person(admin, "Bo", oslo))
   (ann, bo) = (let_in(admin, "ann", ann_id), let_in(admin, "bo", bo_id))
   Cast { admin, ann, bo, ann_id, bo_id, bern, oslo, leader, operator }
+}
+
+// Three equal institutes, added in this order, on 2027-01-09 at 10:00 in Geneva. Ann has been at
+// Bern since 2020, Bo at Oslo and Cy at Pisa. A shift as leader is worth 10 points, or 15 at night.
+pub data Equals {
+  admin: TestClient,
+  ann: TestClient,
+  bo: TestClient,
+  cy: TestClient,
+  ann_id: Text,
+  bern: Text,
+  pisa: Text,
+  leader: Text,
+}
+
+pub fn Equals.new() -> Equals {
+  move_clock(24h * -51)
+  admin = signed_in("admin")
+  expect admin.send(Server.account.me()).today == day("2027-01-09")
+  homes = ["Bern", "Oslo", "Pisa"].map(name => add_institute(admin, name))
+  ann_id = add_person(admin, "Ann", homes[0], "2020-01-01")
+  Equals {
+    admin,
+    ann: let_in(admin, "ann", ann_id),
+    bo: let_in(admin, "bo", add_person(admin, "Bo", homes[1], "2020-01-01")),
+    cy: let_in(admin, "cy", add_person(admin, "Cy", homes[2], "2020-01-01")),
+    ann_id,
+    bern: homes[0],
+    pisa: homes[2],
+    leader: add_post(admin, "Leader", 10, 5),
+  }
 }
 
 pub fn slot(date: Str, period: Period, post_id: Str) -> Slot {

@@ -1,9 +1,9 @@
 import calls { Seen }
 import test_tabs { becomes_true, css }
-import server/scenarios
+import server/scenarios { TestClient }
 import ../share/membership { member_of }
 import ./account { signed_in }
-import ./cast { Cast, hand_in, serve, shift_at, slot }
+import ./cast { Cast, Equals, hand_in, serve, shift_at, slot }
 import ./institutes { InstituteDetails, add_institute }
 import ./main { play }
 import ./roster { add_person, set_dates }
@@ -78,6 +78,43 @@ test "taking a shift back takes its points out of the shares too" {
     admin.send(Server.review.send_back(seen, "Not in the logbook."))
     january = ann.send(Server.standings.of_month(YearMonth { year: 2027, month: 1 }))
     expect january.rows.map(figures) == ["Oslo: 31 6 5", "Bern: 62 10 11"]
+  })
+}
+
+// Returns what Bern, Oslo and Pisa owe for a month, which its year has to agree with.
+fn shares_in(client: TestClient, year: Year, month: time.Month) -> List<Int> {
+  alone = client.send(Server.standings.of_month(YearMonth { year, month })).rows
+  in_year = client.send(Server.standings.of_year(year)).rows
+  shares = alone.sorted_by(row => row.short_name).map(row => row.total.share)
+  expect in_year.sorted_by(row => row.short_name).map(row => row.months[month - 1].share) == shares
+  shares
+}
+
+test "equal institutes take turns to owe the point that's left over" {
+  play(() => {
+    Equals { admin, ann, leader, .. } = Equals()
+    for month in 1..=12 {
+      serve(admin, ann, slot("2025-{month.zero_pad(2)}-15", :day, leader))
+    }
+
+    expect ann.send(Server.standings.of_year(2025)).rows.map(row => row.total.share) == [40, 40, 40]
+    turns = [[4, 3, 3], [3, 4, 3], [3, 3, 4]]
+    for month in 1..=12 { expect shares_in(ann, 2025, month) == turns[(month - 1) % 3] }
+  })
+}
+
+test "the turns begin again each year, and an exact share isn't a turn" {
+  play(() => {
+    Equals { admin, ann, leader, .. } = Equals()
+    for date in ["2025-11-15", "2026-01-15", "2026-03-15"] {
+      serve(admin, ann, slot(date, :day, leader))
+    }
+
+    serve(admin, ann, slot("2026-02-15", :night, leader))
+    expect shares_in(ann, 2025, 11) == [4, 3, 3]
+    expect shares_in(ann, 2026, 1) == [4, 3, 3]
+    expect shares_in(ann, 2026, 2) == [5, 5, 5]
+    expect shares_in(ann, 2026, 3) == [3, 4, 3]
   })
 }
 
