@@ -37,6 +37,8 @@ export query of_year(user: User, db: State, now: Now, year: Year?) -> Standings 
         == months_begun(year else control_room.today(now).year, control_room.today(now))
   }
 
+  claim if succeeds { treats_equals_alike(result.rows) }
+
   today = control_room.today(now)
   over(db, access.viewer(db, user), today, months_begun(year else today.year, today))
 }
@@ -125,6 +127,17 @@ spec fn are_right(db: State, shown: Standings) -> Bool {
     and (every i in 1..rows.size { rows[i - 1].balance >= rows[i].balance })
     and shift_count == months.sum(month => figures.shifts_in(db, month, :accepted).size)
     and waiting == months.sum(month => figures.shifts_in(db, month, :waiting).size)
+}
+
+// Two institutes whose days match in every month owe within a point of each other in all.
+spec fn treats_equals_alike(rows: [Standing]) -> Bool {
+  every one in rows {
+    every other in rows {
+      if one.months.map(it => it.days) == other.months.map(it => it.days) {
+        one.total.share <= other.total.share + 1
+      }
+    }
+  }
 }
 
 // Each institute that had members has one row, with its own figures, and there's no other row.
