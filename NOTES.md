@@ -4,7 +4,6 @@
 The spec leaves these open. Each says what the app does until the owner decides.
 
 1. **Should a correction of membership dates change months that are over?** It does. No month is ever closed: shares and credit follow the dates as they're recorded now. The form warns of the credit that a correction would move, among the shifts that were accepted when it was last drawn. Every version of the dates is kept.
-2. **Who gets a point that two institutes have an equal right to?** Shares are rounded down, and the points left over go to those who lost most by that. In an exact tie, the institute that was added first owes the point.
 3. **May a coordinator accept their own shift?** Yes, since an experiment may have only one. The shift's history says who accepted it.
 4. **Does everyone weigh the same?** Yes. One person's day of membership is one day, whether they're a student, part-time or emeritus.
 5. **Where is the control room?** The app assumes Geneva time, and three shifts a day: 07:00–15:00, 15:00–23:00 and 23:00–07:00.
@@ -46,12 +45,14 @@ The spec leaves these open. Each says what the app does until the owner decides.
 - A month's shares are whole points that add up to the points accepted for that month.
 - They're divided by days of membership: each is less than a point from its exact part.
 - An institute with no members in a month owes nothing for it, and one with more days never owes less than one with fewer.
+- Two institutes whose days match in every month of a year owe within one point of each other for it.
 - What some institutes are ahead, the others are behind.
 
 ## Other rules that a user would notice
 - A shift's date is the day that it starts on, so the night of 31 January counts in January.
 - A membership includes both its first and its last day. Dates run from 1980 to 2099.
 - The year is the calendar year, and nothing is carried over from the one before.
+- Shares are rounded down, and the points left over go to those who lost most by that. An exact tie goes to the institute whose share was more than its exact part in fewer of that year's earlier months, and then to the one added first. So a change to one month can move a tied point in that year's later months.
 - The standings leave out an institute that had no members at the time.
 - The month that's under way is divided by the days of the whole month, as far as they're recorded.
 - People on the roster count toward their institute's share whether or not they have an account.

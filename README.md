@@ -16,7 +16,7 @@ Anyone can join, with a code that's mailed to them, but sees nothing until a coo
 ## What's proved, and what's only tested
 `stet prove --thorough` shows these for every input. Each is about calls that return, and takes Stet's store at its word. "No mutation" includes loading the sample, and any mutation that's added later.
 - **Days and credit.** In the standings and on an institute's page, its days are the calendar days that its people's memberships include, and no day of a person's counts twice. Each accepted shift counts once, in the month that it starts in, for the institute that its person belonged to on that date.
-- **Shares.** A month's shares add up to its accepted points. Each is its exact part rounded down, and the points left over go to those who lost most by that, or in a tie to the lower id. So each is less than a point from its exact part, no days means no share, and more days never mean a smaller one. That ids sort by age is the store's promise.
+- **Shares.** A month's shares add up to its accepted points. Each is its exact part rounded down, and the points left over go to those who lost most by that, or in a tie to whoever was rounded up in fewer of that year's earlier months, and then to the lower id. So each is less than a point from its exact part, no days means no share, and more days never mean a smaller one. In a year's standings, two institutes whose days match in every month owe within a point of each other. That ids sort by age is the store's promise.
 - **Standings.** Each institute that had members has one row, with its own figures, and those furthest ahead are first. The balances add up to zero, and the counts of accepted and waiting shifts are right. So are each person's days, shifts, nights and points on an institute's page. Which row is marked as the viewer's, the rota, a person's page and the spreadsheet are only tested.
 - **One credit, one claim.** No mutation credits two people for one post on one shift, or gives anyone two claims on one shift. That's shown from rows that have no such clash, as a new server's don't.
 - **Membership.** No mutation accepts a shift from outside its person's memberships, or changes their dates so as to leave one outside.

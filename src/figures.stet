@@ -1,7 +1,7 @@
 // What each figure means, in terms of the saved rows. The claims in ledger.stet and standings.stet
 // say that the code gives these. Nothing here runs, and none of it may call the code that it
 // judges.
-import time { Date, YearMonth }
+import time { Date, Year, YearMonth }
 import ../share/membership
 import ../share/tally { Tally }
 import ./shares
@@ -64,11 +64,25 @@ pub spec fn days_at_each(db: State, which: YearMonth) -> [Int] {
   institute_ids(db).map(id => days_at(db, id, which))
 }
 
+// For each institute, how many of this year's first `count` months it was rounded up in.
+pub spec fn turns_in(db: State, year: Year, count: Int) -> [Int] {
+  claim result.size == institute_ids(db).size
+
+  month = time.Month.of(count) else return institute_ids(db).map(_ => 0)
+  which = YearMonth { year, month }
+  shares.turns_after(points_in(db, which), days_at_each(db, which), turns_in(db, year, count - 1))
+}
+
+pub spec fn share_at(db: State, which: YearMonth, i: Int) -> Int {
+  turns = turns_in(db, which.year, which.month - 1)
+  shares.share_of(points_in(db, which), days_at_each(db, which), turns, i)
+}
+
 // Whether these are the month's figures for the institute at position i.
 pub spec fn is_tally(db: State, which: YearMonth, i: Int, tally: Tally) -> Bool {
   tally.days == days_at(db, institute_ids(db)[i], which)
     and tally.earned == earned_by(db, institute_ids(db)[i], which)
-    and tally.share == shares.share_of(points_in(db, which), days_at_each(db, which), i)
+    and tally.share == share_at(db, which, i)
 }
 
 // Whoever served a shift was a member on that day, so their institute has at least that one.

@@ -45,6 +45,7 @@ export query get(user: User, db: State, now: Now, id: Text, year: Year?) -> Inst
 }
 
 fn over(db: State, viewer: Viewer, id: Text, months: [YearMonth]) -> InstituteYear {
+  proved require ledger.are_in_one_year(months)
   claim if succeeds { is_right(db, id, months, result) }
 
   institute = institutes.find(db, id)
@@ -55,9 +56,8 @@ fn over(db: State, viewer: Viewer, id: Text, months: [YearMonth]) -> InstituteYe
   InstituteYear {
     name: institute.name,
     short_name: institute.short_name,
-    months: months.map(
-      month => ledger.month(db, viewer, month).get(id) else panic("it has every institute")
-    ),
+    months: ledger.months(db, viewer, months)
+      .map(tallies => tallies.get(id) else panic("it has every institute")),
     people: people.filter(it => it.days > 0),
   }
 }

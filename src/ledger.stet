@@ -9,28 +9,57 @@ import ./shares
 import ./shares { Credit }
 import ./state { Shift, State, Status }
 
-// Returns every institute's tally by its id, in the order that they were added.
-pub fn month(db: State, _: Viewer, which: YearMonth) -> Map<Text, Tally> {
-  claim result.keys() == figures.institute_ids(db)
-  claim every i, id in figures.institute_ids(db) {
-    result.get(id) is some(tally) and figures.is_tally(db, which, i, tally)
+// For each of these months of one year, returns every institute's tally by its id, in the order
+// that they were added.
+pub fn months(db: State, _: Viewer, wanted: [YearMonth]) -> List<Map<Text, Tally>> {
+  proved require are_in_one_year(wanted)
+  claim result.size == wanted.size and every k, which in wanted { is_right(db, which, result[k]) }
+
+  // A tie depends on the year's earlier months, so those are worked out too.
+  YearMonth { year, month: last } = wanted.max() else return []
+  var settled = List<Map<Text, Tally>>(), turns = List.filled(db.institutes.size(), 0)
+  for number in 1..=last {
+    invariant settled.size == number - 1 and turns == figures.turns_in(db, year, number - 1)
+    invariant every k, tallies in settled {
+      is_right(db, YearMonth { year, month: k + 1 }, tallies)
+    }
+
+    settled.push(month(db, YearMonth { year, month: number }, edit turns))
   }
 
+  wanted.map(which => settled[which.month - 1])
+}
+
+pub spec fn are_in_one_year(all: [YearMonth]) -> Bool {
+  every it in all { it.year == all[0].year }
+}
+
+spec fn is_right(db: State, which: YearMonth, tallies: Map<Text, Tally>) -> Bool {
+  has_each = tallies.keys() == figures.institute_ids(db)
+    and every i, id in figures.institute_ids(db) {
+      tallies.get(id) is some(tally) and figures.is_tally(db, which, i, tally)
+    }
+
   // Every accepted point is credited to one institute, and owed by one.
-  claim result.values().sum(it => it.earned) == figures.points_in(db, which)
-  claim shares.are_fair(
-    result.values().map(it => it.share),
-    figures.points_in(db, which),
-    figures.days_at_each(db, which),
-  )
+  adds_up = tallies.values().sum(it => it.earned) == figures.points_in(db, which)
+    and shares.are_fair(
+      tallies.values().map(it => it.share),
+      figures.points_in(db, which),
+      figures.days_at_each(db, which),
+    )
 
   // An institute with no members has neither credit nor a share, so nothing is lost if it's hidden.
-  claim every _, tally in result { tally.days > 0 or tally == Tally {} }
+  has_each and adds_up and every _, tally in tallies { tally.days > 0 or tally == Tally {} }
+}
+
+fn month(db: State, which: YearMonth, edit turns: List<Int>) -> Map<Text, Tally> {
+  proved require turns == figures.turns_in(db, which.year, which.month - 1)
+  claim is_right(db, which, result) and turns == figures.turns_in(db, which.year, which.month)
 
   ids = db.institutes.all().keys()
   prove identical(ids[..], figures.institute_ids(db))
   prove ids.all_distinct(id => id)
-  settled = shares.settle(days_in(db, ids, which), credits_in(db, ids, which))
+  settled = shares.settle(days_in(db, ids, which), credits_in(db, ids, which), turns)
   prove identical(settled.days[..], figures.days_at_each(db, which))
   prove every i, id in ids { settled.days[i] > 0 or settled.earned[i] == 0 } by {
     figures.credit_needs_days(db, id, which)
@@ -53,6 +82,7 @@ pub fn month(db: State, _: Viewer, which: YearMonth) -> Map<Text, Tally> {
     }
   }
 
+  turns = settled.turns
   tallies
 }
 

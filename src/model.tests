@@ -151,20 +151,27 @@ fn Model.credited(self, home: Home, time: Str) -> List<Claim> {
   @claims_in(time, :accepted).filter(it => @home_on(it.who, it.seat.day.date) == home)
 }
 
-// Returns a tally for each Home. Each point is owed by whoever is then furthest below their part.
-fn Model.tallies(self, month: Str) -> List<Tally> {
-  var tallies = Home.all.map(home => Tally {
-    days: Who.all.sum(who => @days(who, home, month)),
-    earned: @credited(home, month).sum(it => it.points),
-  })
+// Takes a year's first months, and returns a tally for each Home in each. Each point is owed by
+// whoever is then furthest below their part, or in a tie has been above it in fewer earlier months.
+fn Model.tallies(self, months: [Text]) -> List<List<Tally>> {
+  var by_month = List<List<Tally>>(), times_above = [0, 0, 0]
+  for month in months {
+    var tallies = Home.all.map(home => Tally {
+      days: Who.all.sum(who => @days(who, home, month)),
+      earned: @credited(home, month).sum(it => it.points),
+    })
 
-  (points, days) = (tallies.sum(it => it.earned), tallies.sum(it => it.days))
-  for _ in 0..points {
-    shortfalls = tallies.map(it => points * it.days - it.share * days)
-    tallies[shortfalls.find(shortfalls.max() else 0) else panic("there's an institute")].share += 1
+    (points, days) = (tallies.sum(it => it.earned), tallies.sum(it => it.days))
+    for _ in 0..points {
+      excess = tallies.map(it => it.share * days - points * it.days)
+      tallies[List.filled_by(3, i => (excess[i], times_above[i], i)).sorted()[0].2].share += 1
+    }
+
+    for i, it in tallies { times_above[i] += Int(it.share * days > points * it.days) }
+    by_month.push(tallies)
   }
 
-  tallies
+  by_month
 }
 
 // ## The server
@@ -266,8 +273,10 @@ fn take_step(edit office: Office, edit model: Model, step: Step) {
 
 // ## Comparing them
 
-fn expect_standings(model: Model, time: Str, months: [Text], shown: Standings) {
-  by_month = months.map(month => model.tallies(month))
+// `so_far` has the year's months from January, and `time` picks those that are shown.
+fn expect_standings(model: Model, time: Str, so_far: [Text], shown: Standings) {
+  months = so_far.filter(month => month.starts_with(time))
+  by_month = model.tallies(so_far)[so_far.size - months.size..].list()
   var rows = List<(Int, Text, Tally, List<Tally>)>()
   for home in Home.all {
     tallies = by_month.map(it => it[Int(home)])
@@ -296,7 +305,7 @@ fn expect_institute(office: Office, model: Model, home: Home, year: time.Year, m
   })
 
   shown = office.admin.send(Server.institute_year.get(office.homes[Int(home)], year))
-  expect shown.months == months.map(month => model.tallies(month)[Int(home)])
+  expect shown.months == model.tallies(months).map(it => it[Int(home)])
   expect shown.people.map(it => (it.name, it.days, it.shifts, it.nights, it.points))
     == people.filter(person => person.1 > 0)
 }
@@ -337,7 +346,7 @@ fn expect_same_figures(office: Office, model: Model) {
   }
 
   february = office.admin.send(Server.standings.of_month(YearMonth { year: 2024, month: 2 }))
-  expect_standings(model, "2024-02", ["2024-02"], february)
+  expect_standings(model, "2024-02", ["2024-01", "2024-02"], february)
   expect_rota(office, model, february.months[0])
   for who in Who.all { expect_person(office, model, who) }
 }
@@ -380,5 +389,19 @@ test "the standings agree with the model through a dispute, a gap and a move on 
     :correct(1, Seat { ..leap_night, day: :march }),
     :restart,
     :accept(1),
+  ])
+}
+
+test "the standings agree with the model when a move makes a tie, and a return changes its turn" {
+  play_history([
+    :move(:cy, :pisa, :new_years_eve, none),
+    :serve(:ann, Seat { day: :new_years_eve, period: :day, job: :leader }),
+    :serve(:ann, Seat { day: :new_year, period: :day, job: :leader }),
+    :serve(:bo, Seat { day: :february, period: :day, job: :leader }),
+    :serve(:cy, Seat { day: :march, period: :day, job: :leader }),
+    :send_back(1),
+    :correct(1, Seat { day: :end_of_january, period: :evening, job: :leader }),
+    :accept(1),
+    :send_back(1),
   ])
 }

@@ -11,6 +11,7 @@ import ./access { Viewer }
 import ./control_room
 import ./figures
 import ./ledger
+import ./shares
 import ./state { State }
 
 // `months` has a tally for each month of the year that has begun.
@@ -40,7 +41,9 @@ export query of_year(user: User, db: State, now: Now, year: Year?) -> Standings 
   claim if succeeds { treats_equals_alike(result.rows) }
 
   today = control_room.today(now)
-  over(db, access.viewer(db, user), today, months_begun(year else today.year, today))
+  shown = over(db, access.viewer(db, user), today, months_begun(year else today.year, today))
+  proof equal_rows_stay_level(db, year else today.year, shown.months, shown.rows)
+  shown
 }
 
 export query of_month(user: User, db: State, now: Now, month: YearMonth) -> Standings {
@@ -59,6 +62,7 @@ pub fn months_begun(year: Year, today: Date) -> List<YearMonth> {
 
 // Those furthest ahead are first. An institute that had no members at the time is left out.
 pub fn over(db: State, viewer: Viewer, today: Date, months: List<YearMonth>) -> Standings {
+  proved require ledger.are_in_one_year(months)
   claim are_right(db, result) and result.months == months
 
   mine = if viewer.person_id is some(id) {
@@ -89,9 +93,10 @@ fn of_each_institute(
   months: [YearMonth],
   mine: Text?,
 ) -> List<Standing> {
+  proved require ledger.are_in_one_year(months)
   claim has_each_institute(db, months, result) and adds_up(db, months, result)
 
-  settled = months.map(month => ledger.month(db, viewer, month))
+  settled = ledger.months(db, viewer, months)
   rows = db.institutes.all().to_list().map(((id, institute)) => {
     tallies = settled.map(by_institute => by_institute.get(id) else panic("it has every institute"))
     total = tally.total(tallies)

@@ -83,6 +83,7 @@ view Division(rows: List<Standing>, year: Int) {
   </data_table.Table>
   <p class="muted" id="working">
     "{@points.with_commas()} points over {@days.with_commas()} member days. "
-    "Each exact part is rounded down, and the points left over go to those with the largest fractions."
+    "Each exact part is rounded down, and the points left over go to those with the largest fractions. "
+    "A tie goes to whoever was rounded up in fewer of the year's earlier months, and then to whoever was added first."
   </p>
 }
