@@ -127,6 +127,19 @@ test "a new rate applies to waiting shifts once it's been seen, and never to acc
   })
 }
 
+test "a night is worth more than that date's day, though the rate is raised between them" {
+  play(() => {
+    Cast { admin, ann, bo, leader, .. } = Cast()
+    (night, that_day) = (slot("2027-02-10", :night, leader), slot("2027-02-10", :day, leader))
+    serve(admin, ann, night)
+    post = copy admin.send(Server.posts.list())[0].details
+    raised = PostDetails { ..post, rate: Rate { points: 20, night_bonus: 5 } }
+    _ = admin.send(Server.posts.update(leader, Edit.of(post, raised)))
+    serve(admin, bo, that_day)
+    expect (shift_at(ann, night).version.points, shift_at(bo, that_day).version.points) == (15, 10)
+  })
+}
+
 test "an accepted shift is out of its researcher's hands, and a returned one can't be accepted" {
   play(() => {
     Cast { admin, ann, leader, .. } = Cast()
