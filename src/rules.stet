@@ -74,6 +74,12 @@ pub State is saved_state.Stored {
     )
     proved require points
 
+    rates = tx.keeps_rule(
+      "a post's rate stays as it is for a date that has an accepted shift",
+      credited_dates_keep_their_rates(before, after),
+    )
+    proved require rates
+
     ended = tx.keeps_rule(
       "a shift isn't handed in until it has ended",
       shifts_have_ended(before, after, tx.now),
@@ -230,6 +236,14 @@ inline fn points_follow_the_rates(before: State, after: State) -> Bool {
     shift = now else return true
     shift.status is not :accepted
       or after.posts.get(shift.slot.post_id)?.rate.for_period(shift.slot.period) == shift.points
+  })
+}
+
+inline fn credited_dates_keep_their_rates(before: State, after: State) -> Bool {
+  after.posts.all_changes(before.posts, (id, was, now) => {
+    was is none
+      or was?.rate == now?.rate
+      or after.shifts.all().values().all(it => it.status is not :accepted or it.slot.post_id != id)
   })
 }
 
