@@ -21,7 +21,7 @@ Anyone can join, with a code that's mailed to them, but sees nothing until a coo
 - **One credit, one claim.** No mutation credits two people for one post on one shift, or gives anyone two claims on one shift. That's shown from rows that have no such clash, as a new server's don't.
 - **Membership.** No mutation accepts a shift from outside its person's memberships, or changes their dates so as to leave one outside.
 - **Decisions.** No mutation lets anyone but a coordinator accept or return a shift, or change the institutes, posts or roster. None lets a researcher change another's shift or write in its history, passes a shift to another person, or erases a shift or its history. The mutations that accept and return shifts refuse one that has changed since the version that they're given, and accept it for that version's points. A version doesn't include rival claims or the person's dates.
-- **Points.** A shift is accepted for exactly its post's rate, which is higher at night, and after that it can only be returned.
+- **Points.** A shift is accepted for exactly its post's rate on its date, and after that it can only be returned. No mutation changes a post's rate for a date on which it has an accepted shift, so a night is worth more than that date's day or evening at that post. That leaves out shifts that were accepted before rates had first days, which keep their points. A new rate holds on each day from its first, and on none before, and renaming or retiring a post leaves its rates alone. The date in a refusal is only tested.
 - **Time.** No mutation saves a shift that the control room's clock says hasn't ended. That clock is only tested, and it also decides which months have begun.
 - **History.** Each change to a shift adds to its history, and each new entry has the caller, the time, the shift's slot and an action that fits the change. Only a correction moves a shift to another slot. Each change of dates is recorded with the caller, the time and the dates that were saved. The words of a correction's note or of a reason, and how a history is shown, are only tested. That includes its author's name.
 - **Notes.** Each note or reason is filed under whoever served the shift. Apart from the store's rules, one function can read it, and only for that person or a coordinator. It's reached only through one that returns up to 50 steps at a time. That no reply gives its text away by some other path is only tested.
@@ -47,7 +47,7 @@ These are checked on every save, and not proved: that a row's institute, person 
 
 The page uses Stet's look, extra/data_table for every table, and the dialog, toasts, menus and combobox widgets. Stet has no charts, so the bars and timelines are drawn with CSS. It leaves out widgets/tooltips, since the few hints are plain `title`s, and widgets/tabs, since each screen has its own address.
 
-After changing a saved type, run `stet accept` and commit saved/.
+After changing a saved type, run `stet accept` and commit saved/. A release from before rates had first days can't open newer data, so going back to one takes a backup.
 
 ## Putting it online
 Stet's pages are experimental.

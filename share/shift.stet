@@ -42,3 +42,45 @@ pub fn Rate.for_period(self, period: Period) -> Int {
 
   if period is :night { @points + @night_bonus } else { @points }
 }
+
+// ## Rates over time
+
+pub const earliest_day: Day = Date { year: 1980, month: 1, day: 1 }
+
+// A rate lasts until the next one's first day.
+pub data DatedRate { first_day: Day, rate: Rate }
+
+// One post's rates, so that each day has exactly one.
+pub type Rates = List<DatedRate> where cover_each_day(it)
+
+pub fn cover_each_day(rates: [DatedRate]) -> Bool {
+  for i, later in rates {
+    if rates[..i].any(it => it.first_day >= later.first_day) { return false }
+  }
+
+  rates.first()?.first_day == earliest_day
+}
+
+pub fn always(rate: Rate) -> Rates {
+  claim every day: Day { rate_on(result, day) == rate }
+
+  [DatedRate { first_day: earliest_day, rate }]
+}
+
+pub fn rate_on(rates: Rates, day: Day) -> Rate {
+  claim every i, it in rates {
+    if it.first_day <= day and (i == rates.size - 1 or day < rates[i + 1].first_day) {
+      result == it.rate
+    }
+  }
+
+  rates.last_where(it => it.first_day <= day)?.rate else panic("the first reaches back to 1980")
+}
+
+pub fn replace_from(rates: Rates, first_day: Day, rate: Rate) -> Rates {
+  claim every day: Day {
+    rate_on(result, day) == if day < first_day { rate_on(rates, day) } else { rate }
+  }
+
+  rates.filter(it => it.first_day < first_day) + [DatedRate { first_day, rate }]
+}

@@ -68,6 +68,8 @@ fieldset[name=code] { display: contents }
 .returned-shift > div { flex: 1 1 16rem; overflow-wrap: anywhere }
 .returned-shift a { color: var(--warning); font-weight: 600 }
 .returned-shift p { margin: 0 }
+.rates { list-style: none; margin: 0; padding: 0.25rem 0 }
+.rates small { white-space: nowrap }
 .decision { display: flex; justify-content: end; gap: 0.25rem }
 .facts dd { font-size: 1.125rem }
 

@@ -53,7 +53,7 @@ def wait_for(pattern):
 def flood():
     admin = signed_in("admin")
     institute = admin.call("institutes/add", details={"name": "Bern", "short_name": "Bern"})
-    post = admin.call("posts/add", details={"name": "Leader", "rate": {"points": 10, "night_bonus": 5}})
+    post = admin.call("posts/add", name="Leader", rate={"points": 10, "night_bonus": 5})
     person = admin.call("roster/add", name="Mal", institute_id=institute, first_day="1980-01-01")
     admin.send("accounts/invite", name="Mal", email="mal@example.com", role="researcher", person_id=person)
     admin.send("reset/set_password", code=wait_for(r"/reset#(\w+)")[1], password=PASSWORD)

@@ -4,6 +4,7 @@ import server/request_search
 import server/scenarios { TestClient, anonymous, checkpoint }
 import server/two_worlds
 import ../share/membership { day }
+import ../share/shift { Rate, always }
 import ./account { joined, mailed_code, signed_in }
 import ./accounts { id_of, invited, let_in }
 import ./cast { Cast, hand_in, shift_at, slot }
@@ -40,6 +41,7 @@ const only_for_coordinators: List<Text> = [
   "/_calls/institutes/add",
   "/_calls/institutes/update",
   "/_calls/posts/add",
+  "/_calls/posts/set_rate",
   "/_calls/posts/update",
   "/_calls/review/*",
   "/_calls/roster/add",
@@ -91,7 +93,7 @@ test "only a coordinator can tell what someone's email address is" {
       () => admin.post_call(Server.accounts.invite("Ann", "amy@example.com", :researcher)),
     )
 
-    reset_and_load([bo, anonymous()])
+    make_other_calls([bo, anonymous()])
   })
 }
 
@@ -110,7 +112,7 @@ test "another researcher can't tell what's been written about a shift" {
 
     anns = shift_at(ann, night)
     admin.send(Server.review.send_back(Seen.of(anns.version), "You wrote: {anns.remark}"))
-    reset_and_load([bo, anonymous()])
+    make_other_calls([bo, anonymous()])
   })
 }
 
@@ -127,7 +129,7 @@ test "another researcher can't tell whether a shift was returned or withdrawn" {
       () => ann.post_call(Server.shifts.withdraw(anns)),
     )
 
-    reset_and_load([bo, anonymous()])
+    make_other_calls([bo, anonymous()])
   })
 }
 
@@ -146,13 +148,17 @@ test "a newcomer can't let themselves in, or give themselves a role" {
   })
 }
 
-// two_worlds can't make these calls work by itself, since it has no mailbox and no empty server.
-fn reset_and_load(outsiders: [TestClient]) {
+// two_worlds can't make these calls work by itself, since it has no mailbox and no empty server,
+// and can't make up a post's rates.
+fn make_other_calls(outsiders: [TestClient]) {
+  rate = Rate { points: 20, night_bonus: 5 }
+  raising = Server.posts.set_rate("a post", Seen.of(always(rate)), day("2027-03-02"), rate)
   for i, outsider in outsiders {
     (_, since) = (joined("spare{i}"), checkpoint())
     outsider.send(Server.reset.send_link("spare{i}@example.com"))
     outsider.send(Server.reset.set_password(mailed_code("spare{i}", since), "another-password"))
     expect outsider.send(Server.sample.load()) fails e and e.kind is :forbidden | :signed_out
+    expect outsider.send(raising) fails e and e.kind is :forbidden | :signed_out
   }
 }
 

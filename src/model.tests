@@ -1,17 +1,17 @@
 // Plays drawn histories on the server and on a slow, plain model, and compares their figures. The
 // model is written from SPEC.md and NOTES.md, and mustn't call the code that it checks.
-import calls { Edit, Seen }
+import calls { Seen }
 import time { YearMonth }
 import server/scenarios { TestClient, kill, start }
 import ../share/membership { Memberships, member_of }
-import ../share/shift { Period, Points, Rate, Slot }
+import ../share/shift { Period, Points, Slot }
 import ../share/tally { Tally }
 import ./account { signed_in }
 import ./cast { slot }
 import ./institute_year
 import ./institutes { add_institute }
 import ./main { play }
-import ./posts { PostDetails, add_post }
+import ./posts { add_post, change_rate }
 import ./review
 import ./roster { add_person, set_dates }
 import ./rota
@@ -52,18 +52,18 @@ type Step =
   | correct(u8, Seat)
   | withdraw(u8)
   | move(Who, Home?, Edge, Edge?)
-  | set_rate(Job, Points, Points)
+  | set_rate(Job, Edge, Points, Points)
   | restart
 
 // ## The model
 
 data Claim { who: Who, seat: Seat, status: Status = :waiting, points: Int = 0 }
 
-// `homes` says where each person is from each edge until the next. Nobody is a member before the
-// first.
+// `homes` says where each person is from each edge until the next, and `rates` what each job is
+// worth. Nobody is a member before the first.
 data Model {
   homes: List<List<Home?>> = [Home.bern, :oslo, :bern].map(it => List.filled(7, some(it))),
-  rates: List<(Int, Int)> = [(10, 5), (6, 3)],
+  rates: List<List<(Int, Int)>> = [(10, 5), (6, 3)].map(it => List.filled(7, it)),
   claims: List<Claim> = [],
 }
 
@@ -94,7 +94,7 @@ fn Model.hand_in(edit self, who: Who, seat: Seat) -> Bool {
 fn Model.accept(edit self, number: Int) -> Bool {
   Claim { who, seat, status, .. } = @claims[number]
   if status is not :waiting or not @may_hold(number, who, seat) { return false }
-  (points, bonus) = @rates[Int(seat.job)]
+  (points, bonus) = @rates[Int(seat.job)][Int(seat.day)]
   worth = if seat.period is :night { points + bonus } else { points }
   @claims[number] = Claim { who, seat, status: :accepted, points: worth }
   true
@@ -124,6 +124,13 @@ fn Model.set_homes(edit self, who: Who, homes: List<Home?>) -> Bool {
   credited = @claims.filter(it => it.who == who and it.status is :accepted)
   if credited.any(it => homes[Int(it.seat.day)] is none) { return false }
   @homes[Int(who)] = homes
+  true
+}
+
+fn Model.set_rate(edit self, job: Job, from: Edge, points: Int, bonus: Int) -> Bool {
+  credited = @claims.filter(it => it.seat.job == job and it.status is :accepted)
+  if credited.any(it => it.seat.day.date >= from.date) { return false }
+  @rates[Int(job)][Int(from)..].fill((points, bonus))
   true
 }
 
@@ -258,11 +265,9 @@ fn take_step(edit office: Office, edit model: Model, step: Step) {
       (id, dates) = (office.people[Int(who)], office.memberships(homes))
       expect is_allowed(() => set_dates(admin, id, dates)) == model.set_homes(who, homes)
     }
-    :set_rate(job, points, night_bonus) => {
-      post = copy admin.send(Server.posts.list())[Int(job)]
-      changed = PostDetails { ..post.details, rate: Rate { points, night_bonus } }
-      _ = admin.send(Server.posts.update(post.id, Edit.of(post.details, changed)))
-      model.rates[Int(job)] = (points, night_bonus)
+    :set_rate(job, from, points, bonus) => {
+      expect is_allowed(() => change_rate(admin, office.jobs[Int(job)], from.date, points, bonus))
+        == model.set_rate(job, from, points, bonus)
     }
     :restart => {
       kill()
@@ -382,7 +387,8 @@ test "the standings agree with the model through a dispute, a gap and a move on 
     :move(:ann, :pisa, :leap_day, none),
     :move(:ann, none, :february, :march),
     :move(:ann, none, :february, :leap_day),
-    :set_rate(:leader, 100, 1),
+    :set_rate(:leader, :leap_day, 100, 1),
+    :set_rate(:leader, :march, 50, 2),
     :send_back(1),
     :accept(0),
     :correct(1, leap_night),

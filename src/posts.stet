@@ -1,42 +1,98 @@
-// The posts that have to be staffed on each shift.
-import calls { Edit }
+// The posts that have to be staffed on each shift, and what they're worth.
+import calls { Edit, Seen }
 import fields
 import server/backend { Staff, Tx, User }
-import ../share/shift { Rate }
+import ../share/membership { Day }
+import ../share/shift { Rate, Rates, day_in_words, rate_on }
 import ./access
 import ./state { Name, State }
 
-pub data PostDetails { name: Name, rate: Rate, is_retired: Bool = false }
-pub data Post { key id: Text, details: PostDetails }
+pub data PostDetails { name: Name, is_retired: Bool = false }
+pub data Post { key id: Text, details: PostDetails, rates: Rates }
 
 pub PostDetails is fields.Fields
 pub Post is fields.Fields
 
 fn PostDetails.new(saved: state.Post) -> PostDetails {
-  PostDetails { name: saved.name, rate: saved.rate, is_retired: saved.is_retired }
+  PostDetails { name: saved.name, is_retired: saved.is_retired }
 }
 
 export query list(user: User, db: State) -> List<Post> {
   _ = access.viewer(db, user)
-  db.posts.all().map(row => Post { id: row.key(), details: PostDetails(row.value()) })
+  db.posts.all()
+    .to_list()
+    .map(((id, saved)) => Post { id, details: PostDetails(saved), rates: saved.rates })
 }
 
-export mutation add(_: Staff, edit db: State, edit tx: Tx, details: PostDetails) -> Text {
+export mutation add(_: Staff, edit db: State, edit tx: Tx, name: Name, rate: Rate) -> Text {
   id = tx.new_id()
-  save(edit db, id, details)
+  check_name_is_free(db, id, name)
+  db.posts.insert(id, state.Post { name, rates: shift.always(rate) })
   id
 }
 
-// Shifts that have been accepted keep their points.
 export mutation update(
   _: Staff,
   edit db: State,
   id: Text,
   change: Edit<PostDetails>,
 ) -> PostDetails {
-  details = change.over(PostDetails(find(db, id)))
-  save(edit db, id, details)
+  claim db.posts.row(id)?.rates == (old db).posts.row(id)?.rates
+
+  saved = find(db, id)
+  details = change.over(PostDetails(saved))
+  check_name_is_free(db, id, details.name)
+  db.posts.put(id, state.Post { ..saved, name: details.name, is_retired: details.is_retired })
   details
+}
+
+// The new rate replaces all of the post's rates from `first_day` on.
+export mutation set_rate(
+  _: Staff,
+  edit db: State,
+  id: Text,
+  seen: Seen<Rates>,
+  first_day: Day,
+  rate: Rate,
+) {
+  claim if succeeds {
+    db.posts.row(id) is some(post) and every day: Day {
+      rate_on(post.rates, day) == if day < first_day { rate_on(seen.value, day) } else { rate }
+    }
+  }
+
+  claim if succeeds {
+    (old db).posts.row(id)?.rates == seen.value and every shift_id: Text {
+      if db.shifts.row(shift_id) is some(it) and it.status is :accepted and it.slot.post_id == id {
+        it.slot.day < first_day
+      }
+    }
+  }
+
+  claim identical(db, State { ..old db, posts: db.posts })
+    and db.posts.differs_only_at((old db).posts, id)
+
+  saved = find(db, id)
+  seen.check_unchanged(saved.rates)
+  if last_credited_day(db, id) is some(last) and last >= first_day {
+    fail calls.invalid(
+      "{saved.name} has an accepted shift on {day_in_words(last)}, so choose a later first day.",
+      field: "first_day",
+    )
+  }
+
+  db.posts.put(id, state.Post { ..saved, rates: shift.replace_from(saved.rates, first_day, rate) })
+}
+
+fn last_credited_day(db: State, id: Str) -> Day? {
+  claim every shift_id: Text {
+    if db.shifts.row(shift_id) is some(it) and it.status is :accepted and it.slot.post_id == id {
+      result is some(last) and it.slot.day <= last
+    }
+  }
+
+  accepted = db.shifts.all_by(it => it.accepted).values()
+  accepted.filter(it => it.slot.post_id == id).map(it => it.slot.day).max()
 }
 
 pub fn find(db: State, id: Str) -> state.Post {
@@ -44,12 +100,8 @@ pub fn find(db: State, id: Str) -> state.Post {
 }
 
 // Two posts with one name would let two people be credited for the same job.
-fn save(edit db: State, id: Str, details: PostDetails) {
-  PostDetails { name, rate, is_retired } = details
-  namesake = db.posts.find(it => it.name, state.name_key(name))
-  if namesake is some((other_id, _)) and other_id != id {
+fn check_name_is_free(db: State, id: Str, name: Str) {
+  if db.posts.find(it => it.name, state.name_key(name)) is some((other_id, _)) and other_id != id {
     fail calls.invalid("There's already a post with that name.", field: "name")
   }
-
-  db.posts.put(id, state.Post { name, rate, is_retired })
 }

@@ -4,11 +4,11 @@ import test_tabs { becomes_true, css }
 import time
 import server/scenarios { TestClient, kill, start }
 import ../share/membership { Day, member_of }
-import ../share/shift { Period, Rate, Slot }
+import ../share/shift { Period, Slot }
 import ./accounts { invited }
 import ./cast { Cast, hand_in, serve, shift_at, slot }
 import ./main { play }
-import ./posts { PostDetails }
+import ./posts { change_rate }
 import ./roster { PersonDetails, set_dates }
 import ./standings
 import ./institute_year
@@ -117,9 +117,7 @@ test "a new rate applies to waiting shifts once it's been seen, and never to acc
     (early, late) = (slot("2027-02-10", :night, leader), slot("2027-02-11", :night, leader))
     serve(admin, ann, early)
     at_old_rate = hand_in(ann, late)
-    post = copy admin.send(Server.posts.list())[0].details
-    raised = PostDetails { ..post, rate: Rate { points: 12, night_bonus: 8 } }
-    _ = admin.send(Server.posts.update(leader, Edit.of(post, raised)))
+    change_rate(admin, leader, "2027-02-11", 12, 8)
 
     expect admin.send(Server.review.accept(at_old_rate)) fails e and e.code == "changed_elsewhere"
     admin.send(Server.review.accept(Seen.of(shift_at(ann, late).version)))
@@ -132,9 +130,7 @@ test "a night is worth more than that date's day, though the rate is raised betw
     Cast { admin, ann, bo, leader, .. } = Cast()
     (night, that_day) = (slot("2027-02-10", :night, leader), slot("2027-02-10", :day, leader))
     serve(admin, ann, night)
-    post = copy admin.send(Server.posts.list())[0].details
-    raised = PostDetails { ..post, rate: Rate { points: 20, night_bonus: 5 } }
-    _ = admin.send(Server.posts.update(leader, Edit.of(post, raised)))
+    change_rate(admin, leader, "2027-02-11", 20, 5)
     serve(admin, bo, that_day)
     expect (shift_at(ann, night).version.points, shift_at(bo, that_day).version.points) == (15, 10)
   })

@@ -69,7 +69,7 @@ pub State is saved_state.Stored {
     proved require accepted
 
     points = tx.keeps_rule(
-      "a shift is accepted for what its post is worth",
+      "a shift is accepted for its post's rate on its date",
       points_follow_the_rates(before, after),
     )
     proved require points
@@ -234,16 +234,30 @@ inline fn accepted_shifts_are_only_returned(before: State, after: State) -> Bool
 inline fn points_follow_the_rates(before: State, after: State) -> Bool {
   after.shifts.all_changes(before.shifts, (_, _, now) => {
     shift = now else return true
-    shift.status is not :accepted
-      or after.posts.get(shift.slot.post_id)?.rate.for_period(shift.slot.period) == shift.points
+    shift.status is not :accepted or after.is_at_its_rate(shift)
   })
+}
+
+inline fn State.is_at_its_rate(self, shift: Shift) -> Bool {
+  @posts.get(shift.slot.post_id) is some(post)
+    and rate_on(post.rates, shift.slot.day).for_period(shift.slot.period) == shift.points
+}
+
+pub proof fn a_night_is_worth_more(db: State, night: Shift, other: Shift) {
+  require db.is_at_its_rate(night) and db.is_at_its_rate(other)
+  require night.slot.post_id == other.slot.post_id and night.slot.day == other.slot.day
+  require night.slot.period is :night and other.slot.period is not :night
+  claim night.points > other.points
 }
 
 inline fn credited_dates_keep_their_rates(before: State, after: State) -> Bool {
   after.posts.all_changes(before.posts, (id, was, now) => {
-    was is none
-      or was?.rate == now?.rate
-      or after.shifts.all().values().all(it => it.status is not :accepted or it.slot.post_id != id)
+    (some(old_post), some(post)) = (was, now) else return true
+    old_post.rates == post.rates or before.shifts.all().values().all(it => {
+      it.status is not :accepted
+        or it.slot.post_id != id
+        or rate_on(old_post.rates, it.slot.day) == rate_on(post.rates, it.slot.day)
+    })
   })
 }
 

@@ -2,13 +2,15 @@
 // rule were weakened or removed.
 
 import ../share/membership { day, member_of }
+import ../share/shift { replace_from }
 
 const coordinator = "cora"
+const usual_rate = Rate { points: 10, night_bonus: 5 }
 
 fn sample_state() -> State {
   var sample = State {}
   sample.institutes.insert("bern", Institute { name: "University of Bern", short_name: "Bern" })
-  sample.posts.insert("leader", Post { name: "Leader", rate: Rate { points: 10, night_bonus: 5 } })
+  sample.posts.insert("leader", Post { name: "Leader", rates: always(usual_rate) })
   for id in ["ann", "bo"] {
     set_dates(edit sample, id, [member_of("bern", "2026-01-01")])
     sample.matches.insert(id, Match { person_id: id })
@@ -84,7 +86,7 @@ test "only a coordinator changes the records" {
   expect broken_by("ann", db => db.matches.remove("bo")) == rule
   expect broken_by("ann", db => set_dates(edit db, "bo", [])) == rule
   expect broken_by("ann", db => {
-    _ = db.posts.update("leader", post => { post.rate.points = 99 })
+    _ = db.posts.update("leader", post => { post.is_retired = true })
   }) == rule
 }
 
@@ -280,11 +282,41 @@ test "an accepted shift can only be returned" {
     == "an accepted shift can only be returned"
 }
 
-test "a shift is accepted for what its post is worth" {
+test "a shift is accepted for its post's rate on its date" {
   expect broken_by(
     coordinator,
     db => put_shift(edit db, "anns", accepted(shift_of("ann", "2027-02-01"), each(10, 16))),
-  ) == "a shift is accepted for what its post is worth"
+  ) == "a shift is accepted for its post's rate on its date"
+}
+
+fn double_rate(edit db: State, from: Str) {
+  rates = replace_from(db.post("leader").rates, day(from), Rate { points: 20, night_bonus: 10 })
+  db.posts.put("leader", Post { name: "Leader", rates })
+}
+
+test "a shift isn't accepted for another date's rate" {
+  (date, points, is_right) = each(
+    ("2027-02-09", 15, true),
+    ("2027-02-09", 30, false),
+    ("2027-02-10", 15, false),
+    ("2027-02-10", 30, true),
+  )
+  expect broken_by(coordinator, db => {
+    double_rate(edit db, "2027-02-10")
+    put_shift(edit db, "new", accepted(shift_of("ann", date), points))
+  }) == if is_right { "" } else { "a shift is accepted for its post's rate on its date" }
+}
+
+test "a post's rate stays as it is for a date that has an accepted shift" {
+  expect broken_by(coordinator, db => double_rate(edit db, "2027-02-06")) == ""
+  expect broken_by(coordinator, db => double_rate(edit db, each("1980-01-01", "2027-02-05")))
+    == "a post's rate stays as it is for a date that has an accepted shift"
+}
+
+test "a post that was saved with one rate has had it since 1980" {
+  post = Post.upgrade(PostV1 { name: "Leader", rate: usual_rate, is_retired: true })
+  expect post.name == "Leader" and post.is_retired
+  expect post.rates.map(it => (it.first_day, it.rate)) == [(day("1980-01-01"), usual_rate)]
 }
 
 test "two people aren't credited for one post on one shift" {
@@ -305,13 +337,13 @@ test "every accepted shift has an institute" {
 // Whether the store would take a second institute, post or person under this name.
 fn are_told_apart(name: ShortName, other: ShortName) -> List<Bool> {
   var db = State {}
-  rate = Rate { points: 10, night_bonus: 5 }
+  rates = always(usual_rate)
   db.institutes.insert("first", Institute { name, short_name: name })
-  db.posts.insert("first", Post { name, rate })
+  db.posts.insert("first", Post { name, rates })
   db.people.insert("first", Person { name, memberships: [] })
   [
     not db.institutes.has_conflict("second", Institute { name: other, short_name: other }),
-    not db.posts.has_conflict("second", Post { name: other, rate }),
+    not db.posts.has_conflict("second", Post { name: other, rates }),
     not db.people.has_conflict("second", Person { name: other, memberships: [] }),
   ]
 }

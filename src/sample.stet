@@ -5,7 +5,7 @@ import random
 import time { Date }
 import server/backend { Staff, Tx }
 import ../share/membership { Day, Membership, Memberships }
-import ../share/shift { Period, Rate, Slot }
+import ../share/shift { Period, Rate, Slot, always }
 import ./control_room
 import ./review
 import ./roster
@@ -63,12 +63,12 @@ fn days_before(today: Date, count: Int) -> Day {
 fn add_posts(edit db: State, edit tx: Tx) -> List<Text> {
   db.posts.insert(tx.new_id(), Post {
     name: "Shift leader",
-    rate: Rate { points: 10, night_bonus: 5 },
+    rates: always(Rate { points: 10, night_bonus: 5 }),
   })
 
   db.posts.insert(tx.new_id(), Post {
     name: "Trap operator",
-    rate: Rate { points: 8, night_bonus: 4 },
+    rates: always(Rate { points: 8, night_bonus: 4 }),
   })
 
   db.posts.all().keys()

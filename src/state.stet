@@ -12,7 +12,7 @@ import server/private_rows { Private }
 import server/saved_state
 import server/store
 import ../share/membership { Membership, Memberships }
-import ../share/shift { Rate, Slot, SlotKey, day_in_words }
+import ../share/shift { Rate, Rates, Slot, SlotKey, always, day_in_words, rate_on }
 import ./control_room
 import ./roles { Role }
 
@@ -43,7 +43,20 @@ pub InstituteIndexes is store.Indexes<Text, Institute> {
 
 // ## Posts
 
-pub data Post { name: Name, rate: Rate, is_retired: Bool = false }
+pub data Post { name: Name, rates: Rates, is_retired: Bool = false }
+
+pub Post is store.Row {
+  version = 2
+
+  fn upgrade(take old: PostV1) -> Post {
+    Post { name: old.name, rates: always(old.rate), is_retired: old.is_retired }
+  }
+}
+
+// A post as it was saved before rates had first days.
+data PostV1 { name: Name, rate: Rate, is_retired: Bool = false }
+
+pub PostV1 is store.Row
 
 pub data PostIndexes { name: store.Index<Text> }
 
@@ -125,7 +138,9 @@ pub type Remark = Text where it.char_count() <= 500, "Keep it to 500 characters.
 // One step in a shift's history, with the slot as it was then.
 pub data Event { at: Moment, account_id: Text, action: Action, slot: Slot, remark: Remark }
 
-pub fn State.worth_of(self, slot: Slot) -> Int { @post(slot.post_id).rate.for_period(slot.period) }
+pub fn State.worth_of(self, slot: Slot) -> Int {
+  rate_on(@post(slot.post_id).rates, slot.day).for_period(slot.period)
+}
 
 pub fn State.was_member(self, person_id: Str, day: Date) -> Bool {
   // A rule and a mutation both call this, so only this claim would notice a mistake in it.

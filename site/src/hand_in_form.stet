@@ -1,10 +1,12 @@
 // The dialogs that hand in a shift and correct one.
 import calls { Seen }
+import locale
+import time { Date }
 import widgets/combobox { SearchableSelect }
 import widgets/dialog
 import widgets/toasts
 import ../../share/membership { Day }
-import ../../share/shift { Period, Slot }
+import ../../share/shift { Period, Slot, rate_on }
 import ../../src/account { Me }
 import ../../src/posts { Post }
 import ../../src/roster
@@ -12,12 +14,14 @@ import ../../src/shift_rows { ShiftRow, Version }
 import ../../src/shifts
 import ./account_forms { people_named }
 import ./layout { Field, FormButtons }
-import ./shift_parts { PeriodLabel }
+import ./shift_parts { PeriodLabel, rate_in_words }
 
 // `suggested` is what the fields start with.
 pub view HandInDialog(me: Me, all_posts: [Post], suggested: Slot, on.close) {
   // A field follows its default until it's touched, so this mustn't follow a newer suggestion.
   var start = suggested
+  var typed_day: Day? = none
+  var last_day: Date? = none
 
   <dialog.Dialog aria-label="Hand in a shift" on.close={on.close()}>
     <h2>"Which shift was served?"</h2>
@@ -31,16 +35,21 @@ pub view HandInDialog(me: Me, all_posts: [Post], suggested: Slot, on.close) {
     >
       if me.is_coordinator { <PersonField is_required={me.person_id is none}/> }
       <div class="fields">
-        <DayField day={@start.day}/>
+        <DayField day={@start.day} on.typed={@typed_day = Day.of(value)}/>
         <div>
           <label>
             "Last day"
-            <input name="last_day" type="date"/>
+            <input name="last_day" type="date" on.input={@last_day = Date.parse(value)}/>
             <small>"Only for several in a row."</small>
           </label>
         </div>
       </div>
-      <SlotFields slot={@start} choices={all_posts.filter(it => not it.details.is_retired)}/>
+      <SlotFields
+        slot={@start}
+        choices={all_posts.filter(it => not it.details.is_retired)}
+        day={@typed_day else @start.day}
+        last_day={@last_day}
+      />
       <FormButtons accept="Hand in" on.cancel={on.close()}/>
     </form>
   </dialog.Dialog>
@@ -48,6 +57,7 @@ pub view HandInDialog(me: Me, all_posts: [Post], suggested: Slot, on.close) {
 
 pub view CorrectDialog(row: ShiftRow, seen: Seen<Version>, all_posts: [Post], on.close) {
   live choices = all_posts.filter(it => not it.details.is_retired or it.id == row.slot.post_id)
+  var typed_day: Day? = none
 
   <dialog.Dialog aria-label="Correct this shift" on.close={on.close()}>
     <h2>"Correct this shift"</h2>
@@ -59,8 +69,8 @@ pub view CorrectDialog(row: ShiftRow, seen: Seen<Version>, all_posts: [Post], on
         on.close()
       }
     >
-      <DayField day={row.slot.day}/>
-      <SlotFields slot={row.slot} choices={@choices}/>
+      <DayField day={row.slot.day} on.typed={@typed_day = Day.of(value)}/>
+      <SlotFields slot={row.slot} choices={@choices} day={@typed_day else row.slot.day}/>
       <FormButtons accept="Hand in again" on.cancel={on.close()}/>
     </form>
   </dialog.Dialog>
@@ -82,17 +92,28 @@ view PersonField(is_required: Bool) {
   </label>
 }
 
-view DayField(day: Day) {
+view DayField(day: Day, on.typed: Date) {
   <div>
     <label>
       "Date"
-      <input name="day" type="date" value={day} required/>
+      <input name="day" type="date" value={day} required on.input={on.typed(value)}/>
       <small>"The day that it started on."</small>
     </label>
   </div>
 }
 
-view SlotFields(slot: Slot, choices: [Post]) {
+// Days in a row can span a change of rate, so this gives each one that they'd be accepted for.
+fn rates_over(post: Post, day: Day, last_day: Date) -> Text {
+  var words = rate_in_words(rate_on(post.rates, day))
+  for it in post.rates.filter(it => day < it.first_day <= last_day) {
+    words += "; {rate_in_words(it.rate)} from {locale.date(it.first_day)}"
+  }
+
+  words
+}
+
+// `slot` is what the fields start with, and the days are those that the form has now.
+view SlotFields(slot: Slot, choices: [Post], day: Day, last_day: Date? = none) {
   <fieldset name="period" class="period-choices" aria-label="Shift">
     for period in Period.all {
       <label>
@@ -112,9 +133,8 @@ view SlotFields(slot: Slot, choices: [Post]) {
     "Post"
     <select name="post_id" value={slot.post_id} required>
       for post in choices {
-        rate = post.details.rate
         <option value={post.id}>
-          "{post.details.name} ({rate.points} points, {rate.for_period(:night)} at night)"
+          "{post.details.name} ({rates_over(post, day, last_day else day)})"
         </option>
       }
     </select>

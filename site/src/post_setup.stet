@@ -1,18 +1,24 @@
-// The list of posts, and the forms that add and change one.
+// The list of posts, and the forms that add one, rename or retire it, and change its points.
+import calls
 import editing { Draft }
+import locale
+import time { Date }
 import extra/data_table
 import widgets/dialog
-import ../../src/posts { Post, PostDetails }
+import ../../share/membership { Day }
+import ../../share/shift { Rate, Rates, rate_on }
+import ../../src/posts { Post }
 import ./layout { Field, FormButtons }
+import ./shift_parts { rate_in_words }
 
-pub view PostSetup(all: List<Post>) {
+pub view PostSetup(all: List<Post>, today: Date) {
   var is_adding = false
   var edited_id: Text? = none
+  var repriced_id: Text? = none
   live columns = [
     data_table.column("details.name", "Post"),
-    data_table.column("details.rate.points", "Day or evening"),
-    data_table.column("night", "Night", numeric: true, has_data: false),
-    data_table.actions_column("Actions", width: 80),
+    data_table.column("rates", "Rates", cell_class: "wrap", has_data: false),
+    data_table.actions_column("Actions", width: 200),
   ]
   live table = data_table.table(all, it => it.id, @columns)
 
@@ -31,14 +37,23 @@ pub view PostSetup(all: List<Post>) {
             {post.details.name}
             if post.details.is_retired { " " <span class="badge">"Retired"</span> }
           }
-          "night" => "{post.details.rate.for_period(:night)}"
-          "actions" => <button
-            class="ghost small"
-            aria-label="Edit {post.details.name}"
-            on.click={@edited_id = post.id}
-          >
-            "Edit"
-          </button>
+          "rates" => <RateList rates={post.rates}/>
+          "actions" => <div class="decision">
+            <button
+              class="ghost small"
+              aria-label="Change points for {post.details.name}"
+              on.click={@repriced_id = post.id}
+            >
+              "Change points"
+            </button>
+            <button
+              class="ghost small"
+              aria-label="Edit {post.details.name}"
+              on.click={@edited_id = post.id}
+            >
+              "Edit"
+            </button>
+          </div>
           else => "{@table.cell_text(post, field)}"
         }
       }
@@ -49,22 +64,33 @@ pub view PostSetup(all: List<Post>) {
   if all.first_where(it => it.id == @edited_id) is some(post) {
     <PostEditor post={post} on.close={@edited_id = none}/>
   }
+  if all.first_where(it => it.id == @repriced_id) is some(post) {
+    <RateEditor key={post.id} post={post} today={today} on.close={@repriced_id = none}/>
+  }
+}
+
+view RateList(rates: Rates) {
+  <ul class="rates">
+    for it in rates key it.first_day {
+      <li>
+        "{rate_in_words(it.rate)} "
+        <small class="muted">"from {locale.date(it.first_day)}"</small>
+      </li>
+    }
+  </ul>
 }
 
 view NewPost(on.close) {
-  var draft = Draft<PostDetails>.blank()
-
   <dialog.Dialog aria-label="New post" on.close={on.close()}>
     <h2>"New post"</h2>
     <form
-      edits={edit @draft}
-      key={1}
       on.submit={
         _ = await Server.posts.add(form)
         on.close()
       }
     >
-      <PostFields draft={edit @draft}/>
+      <Field label="Name" name="name" placeholder="Shift leader" required autofocus/>
+      <RateFields rate={none}/>
       <FormButtons on.cancel={on.close()}/>
     </form>
   </dialog.Dialog>
@@ -83,8 +109,7 @@ view PostEditor(post: Post, on.close) {
         on.close()
       }
     >
-      <PostFields draft={edit @draft}/>
-      <p class="muted">"Shifts that have been accepted keep their points."</p>
+      <Field label="Name" value={edit @draft.name} required autofocus/>
       <label>
         <input type="checkbox" checked={edit @draft.is_retired}/>
         "Retired, so it takes no new shifts"
@@ -94,14 +119,47 @@ view PostEditor(post: Post, on.close) {
   </dialog.Dialog>
 }
 
-view PostFields(edit draft: Draft<PostDetails>) {
-  <Field label="Name" value={edit @draft.name} placeholder="Shift leader" required autofocus/>
+view RateEditor(post: Post, today: Date, on.close) {
+  live decision = calls.deciding_on(post.rates)
+
+  // A field follows its default until it's touched, so these mustn't follow the date or the rates.
+  var tomorrow = day_after(today)
+  var start = day_after(today).map(day => rate_on(post.rates, day))
+
+  <dialog.Dialog aria-label="Change points" on.close={on.close()}>
+    <h2>"Change points for {post.details.name}"</h2>
+    // allow(unchecked-edit): The fields start from a suggestion, and `seen` checks the rates.
+    <form
+      on.submit={
+        await Server.posts.set_rate(post.id, @decision.seen, form)
+        on.close()
+      }
+    >
+      <RateList rates={post.rates}/>
+      <RateFields rate={@start}/>
+      <Field label="First day" name="first_day" type="date" value={@tomorrow} required/>
+      <p class="muted">"This replaces all of the post's rates from that day on."</p>
+      <FormButtons on.cancel={on.close()}/>
+    </form>
+  </dialog.Dialog>
+}
+
+fn day_after(day: Date) -> Day? { Day.of(try day.plus_days(1)) }
+
+view RateFields(rate: Rate?) {
   <div class="fields">
-    <Field label="Points for a shift" inputmode="numeric" value={edit @draft.rate.points} required/>
+    <Field
+      label="Points for a shift"
+      name="points"
+      inputmode="numeric"
+      value={rate?.points}
+      required
+    />
     <Field
       label="Extra for a night"
+      name="night_bonus"
       inputmode="numeric"
-      value={edit @draft.rate.night_bonus}
+      value={rate?.night_bonus}
       required
     />
   </div>

@@ -2,7 +2,7 @@
 import icons { Icon }
 import locale
 import time { Date }
-import ../../share/shift { Period, Slot }
+import ../../share/shift { Period, Rate, Slot }
 import ../../src/shift_rows { ShiftRow }
 import ../../src/state { Status }
 
@@ -13,6 +13,10 @@ pub fn weekday_and_date(day: Date) -> Text {
 
 // Tells a shift from the others in a list, for a button's label.
 pub fn label_of(row: ShiftRow) -> Text { "{row.person}'s {row.slot.when()}" }
+
+pub fn rate_in_words(rate: Rate) -> Text {
+  "{rate.points.with_noun("point", "points")}, {rate.for_period(:night)} at night"
+}
 
 pub view PeriodLabel(period: Period) {
   <span class="period period-{period.name}">

@@ -36,10 +36,10 @@ pub spec fn has_one_more(
     }
 }
 
-// Whether this is a member's shift, accepted for what its post is worth.
+// Whether this is a member's shift, accepted for its post's rate on its date.
 pub spec fn State.is_due_credit(self, shift: Shift) -> Bool {
   shift.status is :accepted
-    and @posts.row(shift.slot.post_id)?.rate.for_period(shift.slot.period) == shift.points
+    and @is_at_its_rate(shift)
     and @was_member(shift.person_id, shift.slot.day)
 }
 
