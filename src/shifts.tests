@@ -1,7 +1,7 @@
 import test_tabs { becomes_true, css }
 import server/scenarios { kill, start, wait }
 import ../share/membership { day, member_of }
-import ./cast { Cast, serve, slot }
+import ./cast { Cast, Equals, serve, slot }
 import ./main { play }
 import ./posts { retire }
 import ./roster { set_dates }
@@ -92,6 +92,28 @@ test "a retired post takes no new shifts, but its old ones can be corrected" {
     expect ann.send(Server.shifts.correct(as_operator, other_day)) fails e
       and e.message.contains("retired")
     ann.send(Server.shifts.correct(as_leader, other_day))
+  })
+}
+
+test "a shift at a retired post can be handed in again as it stands, but for no other time" {
+  play(() => {
+    Equals { admin, ann, leader, .. } = Equals()
+    served = slot("2026-05-04", :day, leader)
+    admin.send(Server.review.send_back(cast.hand_in(ann, served), "Check the date."))
+    retire(admin, leader)
+
+    seen = Seen.of(cast.shift_at(ann, served).version)
+    for author in [ann, admin] {
+      for moved in [slot("2027-01-05", :day, leader), slot("2026-05-04", :evening, leader)] {
+        expect author.send(Server.shifts.correct(seen, moved)) fails e
+          and e.message.starts_with("Leader is retired")
+      }
+    }
+
+    ann.send(Server.shifts.correct(seen, served))
+    admin.send(Server.review.accept(Seen.of(cast.shift_at(ann, served).version)))
+    row = cast.shift_at(ann, served)
+    expect row.status is :accepted and row.version.points == 10
   })
 }
 
