@@ -86,6 +86,12 @@ pub State is saved_state.Stored {
     )
     proved require ended
 
+    open_posts = tx.keeps_rule(
+      "no shift is added or moved to a slot at a retired post",
+      new_slots_are_at_open_posts(before, after),
+    )
+    proved require open_posts
+
     dates = tx.keeps_rule(
       "each change of membership dates is recorded",
       dates_are_recorded(before, after),
@@ -266,6 +272,14 @@ inline fn shifts_have_ended(before: State, after: State, now: Moment) -> Bool {
     before.shifts,
     shift => (shift.slot.day, shift.slot.period),
     ((day, period)) => control_room.has_ended(day, period, now),
+  )
+}
+
+inline fn new_slots_are_at_open_posts(before: State, after: State) -> Bool {
+  after.shifts.all_new_values(
+    before.shifts,
+    shift => shift.slot,
+    slot => after.posts.get(slot.post_id)?.is_retired != true,
   )
 }
 

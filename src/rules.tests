@@ -171,6 +171,21 @@ test "a shift isn't handed in until it has ended" {
   ) == "a shift isn't handed in until it has ended"
 }
 
+test "no shift is added or moved to a slot at a retired post" {
+  anns = shift_of("ann", "2027-02-01")
+  (id, shift, is_allowed) = each(
+    ("new", shift_of("ann", "2027-02-20"), false),
+    ("anns", shift_of("ann", "2027-02-20"), false),
+    ("anns", Shift { ..anns, slot: Slot { ..anns.slot, period: :day } }, false),
+    ("anns", anns, true),
+    ("anns", accepted(anns), true),
+  )
+  expect broken_by(coordinator, db => {
+    _ = db.posts.update("leader", post => { post.is_retired = true })
+    put_shift(edit db, id, shift)
+  }) == if is_allowed { "" } else { "no shift is added or moved to a slot at a retired post" }
+}
+
 test "each change to a shift is in its history" {
   expect broken_by("ann", db => db.shifts.put("anns", shift_of("ann", "2027-02-20")))
     == "each change to a shift is in its history"
