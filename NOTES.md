@@ -10,7 +10,6 @@ The spec leaves these open. Each says what the app does until the owner decides.
 6. **Should there be a limit on what one researcher saves?** There's none, and history is never erased. A script with a researcher's account can save 300 MB a minute, and a server whose memory is full takes no more from anyone. A daily limit would stop that, but would also slow someone who enters years of old shifts.
 7. **Whose name should a history show?** The account's, which its owner chose on joining and which needn't be unique. So a researcher who joins as "Admin" is shown as that, as is every admin from ADMIN_EMAIL. The saved account is always the true one. Coordinators could be shown its address too.
 9. **Should a rival claim that the coordinator hasn't seen stop an acceptance?** It doesn't, and nor does a change of the person's institute. The rival is then listed as blocked, and the coordinator can return the first shift.
-10. **May a shift at a retired post be corrected to a day after it was retired?** Yes, since that day isn't recorded, and Review doesn't point it out. If the post was replaced under a new name, two people could then be credited for the same job.
 11. **Should coordinators have a list of others' returned shifts?** They have none. If the person has no account, nothing links to the shift or its history, and it has to be handed in afresh.
 12. **Should a real server offer the sample?** It does, until a post or an institute is added, and the sample can't be removed. It could take a setting.
 
@@ -27,6 +26,7 @@ The spec leaves these open. Each says what the app does until the owner decides.
 - Two people are never credited for the same post on one shift.
 - Nobody has two claims on one shift, even for different posts.
 - A shift can't be handed in until it has ended.
+- A retired post takes no new shifts, and nobody can give one of its old ones another date or period there.
 - Only a coordinator accepts or returns a shift, and only if it and its points are as they saw them.
 - An accepted shift can't be changed or withdrawn. A coordinator has to return it first.
 - A shift is accepted for its post's rate on the shift's date, and that rate can't change while it's accepted. So a night is worth more than that date's day or evening at the same post.
@@ -68,7 +68,7 @@ The spec leaves these open. Each says what the app does until the owner decides.
 - A post is worth 1 to 100 points, and 1 to 100 more at night. Each rate has a first day, and a post's first rate reaches back to 1980. Renaming or retiring a post leaves its rates alone.
 - Changing a post's points asks for a first day, and suggests tomorrow. The new rate replaces all of that post's rates from that day on, for shifts that are waiting too. It's refused if the post has an accepted shift on or after that day, and the refusal gives the latest such date.
 - Setup lists each post's rates with their first days. A shift that isn't accepted is shown at the rate for its date, as are the posts in the forms that hand one in.
-- A retired post takes no new shifts, but those already handed in can still be corrected and accepted.
+- A shift at a retired post can still be handed in again as it stands, moved to an open post, withdrawn, returned or accepted.
 - Institutes, posts and people are renamed, and never removed. Someone who was added by mistake counts for nothing once their dates are cleared.
 - No two people or posts have the same name, and no two institutes the same short name. Case, spacing and invisible characters don't make a name different, but accents do.
 - The sample can be loaded only before any post or institute is added. It matches the coordinator who loads it to its first person.

@@ -18,7 +18,7 @@ Anyone can join, with a code that's mailed to them, but sees nothing until a coo
 - **Days and credit.** In the standings and on an institute's page, its days are the calendar days that its people's memberships include, and no day of a person's counts twice. Each accepted shift counts once, in the month that it starts in, for the institute that its person belonged to on that date.
 - **Shares.** A month's shares add up to its accepted points. Each is its exact part rounded down, and the points left over go to those who lost most by that, or in a tie to whoever was rounded up in fewer of that year's earlier months, and then to the lower id. So each is less than a point from its exact part, no days means no share, and more days never mean a smaller one. In a year's standings, two institutes whose days match in every month owe within a point of each other. That ids sort by age is the store's promise.
 - **Standings.** Each institute that had members has one row, with its own figures, and those furthest ahead are first. The balances add up to zero, and the counts of accepted and waiting shifts are right. So are each person's days, shifts, nights and points on an institute's page. Which row is marked as the viewer's, the rota, a person's page and the spreadsheet are only tested.
-- **One credit, one claim.** No mutation credits two people for one post on one shift, or gives anyone two claims on one shift. That's shown from rows that have no such clash, as a new server's don't.
+- **One credit, one claim.** No mutation credits two people for one post on one shift, or gives anyone two claims on one shift. That's shown from rows that have no such clash, as a new server's don't. No mutation adds a shift at a retired post, moves one to it, or changes the date or period of one that stays there.
 - **Membership.** No mutation accepts a shift from outside its person's memberships, or changes their dates so as to leave one outside.
 - **Decisions.** No mutation lets anyone but a coordinator accept or return a shift, or change the institutes, posts or roster. None lets a researcher change another's shift or write in its history, passes a shift to another person, or erases a shift or its history. The mutations that accept and return shifts refuse one that has changed since the version that they're given, and accept it for that version's points. A version doesn't include rival claims or the person's dates.
 - **Points.** A shift is accepted for exactly its post's rate on its date, and after that it can only be returned. No mutation changes a post's rate for a date on which it has an accepted shift, so a night is worth more than that date's day or evening at that post. That leaves out shifts that were accepted before rates had first days, which keep their points. A new rate holds on each day from its first, and on none before, and renaming or retiring a post leaves its rates alone. The date in a refusal is only tested.
@@ -29,7 +29,7 @@ Anyone can join, with a code that's mailed to them, but sees nothing until a coo
 These are checked on every save, and not proved: that a row's institute, person and post exist, that only a coordinator names someone else's account, that an accepted shift's history ends with its acceptance, and that names and a person's account are unique. The proofs tell posts and people apart by id, so they wouldn't notice one who was added twice under different spellings. Overlapping dates are refused as they're read from a request. The proofs don't cover rows that another release saved, but a start refuses those that clash, share a name, lack an institute or have a misfiled note.
 
 `stet test --thorough --scripts` tests the rest. Nothing about the page is proved. That a valid request succeeds is only tested.
-- src/model.tests plays drawn histories of moves, gaps, leap days, disputes, returns, corrections and new rates on the server and on a plain model. The two have to allow the same steps and give the same figures, rota and credited shifts.
+- src/model.tests plays drawn histories of moves, gaps, leap days, disputes, returns, corrections, new rates and retired posts on the server and on a plain model. The two have to allow the same steps and give the same figures, rota and credited shifts.
 - src/control_room.tests compares the end of each shift from 1996 to 2099 with the law on summer time.
 - src/access.tests calls each route as a newcomer and as another researcher, and searches for a request that breaks a rule or panics. It also checks that another researcher's replies don't depend on a note, an email address, or whether a shift was returned or withdrawn.
 - Other tests break each store rule on purpose, read each screen's figures and drawings back against answers worked out by hand, and try stale screens, races, lost replies and crashes.

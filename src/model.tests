@@ -11,7 +11,7 @@ import ./cast { slot }
 import ./institute_year
 import ./institutes { add_institute }
 import ./main { play }
-import ./posts { add_post, change_rate }
+import ./posts { add_post, change_rate, retire }
 import ./review
 import ./roster { add_person, set_dates }
 import ./rota
@@ -53,6 +53,7 @@ type Step =
   | withdraw(u8)
   | move(Who, Home?, Edge, Edge?)
   | set_rate(Job, Edge, Points, Points)
+  | retire(Job, Bool)
   | restart
 
 // ## The model
@@ -64,6 +65,7 @@ data Claim { who: Who, seat: Seat, status: Status = :waiting, points: Int = 0 }
 data Model {
   homes: List<List<Home?>> = [Home.bern, :oslo, :bern].map(it => List.filled(7, some(it))),
   rates: List<List<(Int, Int)>> = [(10, 5), (6, 3)].map(it => List.filled(7, it)),
+  is_retired: List<Bool> = [false, false],
   claims: List<Claim> = [],
 }
 
@@ -86,7 +88,7 @@ fn Model.may_hold(self, number: Int, who: Who, seat: Seat) -> Bool {
 // Each of these returns whether the server should allow it.
 
 fn Model.hand_in(edit self, who: Who, seat: Seat) -> Bool {
-  if not @may_hold(@claims.size, who, seat) { return false }
+  if @is_retired[Int(seat.job)] or not @may_hold(@claims.size, who, seat) { return false }
   @claims.push(Claim { who, seat })
   true
 }
@@ -110,6 +112,7 @@ fn Model.send_back(edit self, number: Int) -> Bool {
 fn Model.correct(edit self, number: Int, seat: Seat) -> Bool {
   Claim { who, status, .. } = @claims[number]
   if status is :accepted | :withdrawn or not @may_hold(number, who, seat) { return false }
+  if @is_retired[Int(seat.job)] and seat != @claims[number].seat { return false }
   @claims[number] = Claim { who, seat }
   true
 }
@@ -269,6 +272,10 @@ fn take_step(edit office: Office, edit model: Model, step: Step) {
       expect is_allowed(() => change_rate(admin, office.jobs[Int(job)], from.date, points, bonus))
         == model.set_rate(job, from, points, bonus)
     }
+    :retire(job, is_retired) => {
+      retire(admin, office.jobs[Int(job)], is_retired: is_retired)
+      model.is_retired[Int(job)] = is_retired
+    }
     :restart => {
       kill()
       start([])
@@ -338,8 +345,15 @@ fn expect_rota(office: Office, model: Model, month: YearMonth) {
   })
 
   expect shown.sorted() == claimed.sorted()
-  expect seats.size == dates_in("{month}").size * Period.all.size * Job.all.size
-  expect seats.all(seat => seat.is_open != seat.claimants.any(it => it.is_accepted))
+  listed =
+    Job.all.count(job => not model.is_retired[Int(job)] or claims.any(it => it.seat.job == job))
+  expect seats.size == dates_in("{month}").size * Period.all.size * listed
+  for job in Job.all {
+    for seat in seats.filter(it => it.slot.post_id == office.jobs[Int(job)]) {
+      expect seat.is_open
+        != (model.is_retired[Int(job)] or seat.claimants.any(it => it.is_accepted))
+    }
+  }
 }
 
 // A scene starts on 2027-03-01, so three months of that year have begun.

@@ -29,9 +29,9 @@ pub fn change_rate(
   coordinator.send(Server.posts.set_rate(id, seen, day(from), Rate { points, night_bonus }))
 }
 
-pub fn retire(coordinator: TestClient, id: Str) {
+pub fn retire(coordinator: TestClient, id: Str, is_retired: Bool = true) {
   post = listed(coordinator, id)
-  retired = PostDetails { ..post.details, is_retired: true }
+  retired = PostDetails { ..post.details, is_retired }
   _ = coordinator.send(Server.posts.update(id, Edit.of(post.details, retired)))
 }
 

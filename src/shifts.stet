@@ -132,6 +132,13 @@ export mutation correct(
 ) {
   (id, saved) = (seen.value.id, open_shift(db, tx, seen))
   if slot.post_id != saved.slot.post_id { check_post_is_open(db, slot.post_id) }
+  post = db.post(slot.post_id)
+  if post.is_retired and slot != saved.slot {
+    fail calls.invalid(
+      "{post.name} is retired, so this shift can only keep its date and hours, or move to another post."
+    )
+  }
+
   shift = waiting_shift(db, tx, id, saved.person_id, slot)
   db.shifts.put(id, shift)
   record(edit db, edit tx, id, :corrected, note)

@@ -80,18 +80,20 @@ test "only a coordinator acts for someone else" {
   })
 }
 
-test "a retired post takes no new shifts, but its old ones can be corrected" {
+test "a retired post takes no new shifts, but its old ones can be moved to an open post, or withdrawn" {
   play(() => {
     Cast { admin, ann, leader, operator, .. } = Cast()
     as_leader = cast.hand_in(ann, slot("2027-02-10", :day, leader))
     as_operator = cast.hand_in(ann, slot("2027-02-11", :day, operator))
+    mistaken = cast.hand_in(ann, slot("2027-02-13", :day, leader))
     retire(admin, leader)
 
     other_day = slot("2027-02-12", :day, leader)
     expect cast.hand_in(ann, other_day) fails e and e.message.contains("Leader is retired")
     expect ann.send(Server.shifts.correct(as_operator, other_day)) fails e
       and e.message.contains("retired")
-    ann.send(Server.shifts.correct(as_leader, other_day))
+    ann.send(Server.shifts.correct(as_leader, Slot { ..other_day, post_id: operator }))
+    ann.send(Server.shifts.withdraw(mistaken))
   })
 }
 
