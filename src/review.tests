@@ -3,10 +3,10 @@ import tasks
 import test_tabs { becomes_true, css }
 import time
 import server/scenarios { TestClient, kill, start }
-import ../share/membership { Day, member_of }
+import ../share/membership { Day, day, member_of }
 import ../share/shift { Period, Slot }
 import ./accounts { invited }
-import ./cast { Cast, hand_in, serve, shift_at, slot }
+import ./cast { Cast, Equals, hand_in, serve, shift_at, slot }
 import ./main { play }
 import ./posts { change_rate }
 import ./roster { PersonDetails, set_dates }
@@ -270,6 +270,38 @@ test "ticked shifts are accepted together, unless one changes after it's ticked"
     tab.click(css("thead [type=checkbox]"))
     tab.click("Accept 2 selected")
     expect tab.is_visible("Accepted 2 shifts.") and tab.is_visible("Nothing is waiting for you.")
+  })
+}
+
+test "ticked shifts aren't accepted once a rival has come, or the credit has moved" with test_tabs {
+  play(() => {
+    Equals { admin, ann, bo, ann_id, bern, pisa, leader, .. } = Equals()
+    sixth = slot("2026-04-06", :day, leader)
+    ann.send(Server.shifts.hand_in(sixth, day("2026-04-07")))
+    (both, one) = (admin.open_tab("/review"), admin.open_tab("/review"))
+    expect both.texts(css("tbody .two-lines a + small")) == ["Bern", "Bern"]
+    both.click(css("thead [type=checkbox]"))
+    one.click(css("tbody tr:last-child [type=checkbox]"))
+
+    _ = hand_in(bo, sixth)
+    both.click("Accept 2 selected")
+    expect ann.send(Server.shifts.mine()).map(row => row.status) == [:waiting, :waiting]
+    expect both.has_text(css("body"), "Ann's shift has changed since you saw it")
+
+    set_dates(admin, ann_id, [
+      member_of(bern, "2020-01-01", "2026-04-06"),
+      member_of(pisa, "2026-04-07"),
+    ])
+    one.click("Accept 1 selected")
+    expect ann.send(Server.shifts.mine()).map(row => row.status) == [:waiting, :waiting]
+    expect one.has_text(css("body"), "Ann's shift has changed since you saw it")
+
+    both.reload()
+    for row in [1, 3] { both.click(css("tbody tr:nth-child({row}) [type=checkbox]")) }
+    both.click("Accept 2 selected")
+    rows = ann.send(Server.standings.of_year(2026)).rows
+    expect rows.map(row => "{row.short_name} {row.total.earned}").sorted()
+      == ["Bern 10", "Oslo 0", "Pisa 10"]
   })
 }
 
