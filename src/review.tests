@@ -7,6 +7,7 @@ import ../share/membership { Day, day, member_of }
 import ../share/shift { Period, Slot }
 import ./accounts { invited }
 import ./cast { Cast, Equals, hand_in, serve, shift_at, slot }
+import ./institutes { InstituteDetails }
 import ./main { play }
 import ./posts { change_rate }
 import ./roster { PersonDetails, set_dates }
@@ -108,6 +109,71 @@ test "nothing is accepted if one of the shifts has changed since it was seen" {
     expect admin.send(Server.review.send_back(second, "No.")) fails e
       and e.code == "changed_elsewhere"
     expect admin.send(Server.review.queue()).size == 2
+  })
+}
+
+type Meanwhile =
+  | a_rival_comes
+  | the_rival_withdraws
+  | the_rival_is_returned
+  | the_rival_moves_away
+  | another_rival_takes_over
+  | she_moves
+  | the_rate_changes
+  | she_adds_a_note
+  | the_rival_hands_in_afresh
+  | another_shift_is_claimed
+  | she_moves_after_it
+  | her_institute_is_renamed
+
+test "a shift is accepted just when its points, rivals and institute are as they were shown" {
+  set_time_limit(2m)
+  play(() => {
+    Equals { admin, ann, bo, cy, ann_id, bern, pisa, leader } = Equals()
+    (served, next_day) = (slot("2026-04-06", :day, leader), slot("2026-04-07", :day, leader))
+    (anns, bos) = (hand_in(ann, served), hand_in(bo, served))
+    _ = hand_in(ann, slot("2026-04-01", :day, leader))
+    shown = ann.send(Server.shifts.mine()).reversed()
+
+    meanwhile = each(Meanwhile.all)
+    match meanwhile {
+      :a_rival_comes => _ = hand_in(cy, served)
+      :the_rival_withdraws => bo.send(Server.shifts.withdraw(bos))
+      :the_rival_is_returned => admin.send(Server.review.send_back(bos, "No."))
+      :the_rival_moves_away => bo.send(Server.shifts.correct(bos, next_day))
+      :another_rival_takes_over | :the_rival_hands_in_afresh => {
+        bo.send(Server.shifts.withdraw(bos))
+        _ = hand_in(if meanwhile is :another_rival_takes_over { cy } else { bo }, served)
+      }
+      :she_moves | :she_moves_after_it => {
+        (last, first) = if meanwhile is :she_moves { (5, 6) } else { (6, 7) }
+        set_dates(admin, ann_id, [
+          member_of(bern, "2020-01-01", "2026-04-0{last}"),
+          member_of(pisa, "2026-04-0{first}"),
+        ])
+      }
+      :the_rate_changes => change_rate(admin, leader, "2026-04-06", 11, 5)
+      :she_adds_a_note => ann.send(Server.shifts.correct(anns, served, "I left early"))
+      :another_shift_is_claimed => _ = hand_in(cy, next_day)
+      :her_institute_is_renamed => {
+        saved = copy admin.send(Server.institutes.list())[0].details
+        renamed = InstituteDetails { ..saved, short_name: "UniBE" }
+        _ = admin.send(Server.institutes.update(bern, Edit.of(saved, renamed)))
+      }
+    }
+
+    is_alone = each(true, false)
+    reply = if is_alone {
+      admin.post_call(Server.review.accept(Seen.of(shown[1].version)))
+    } else {
+      admin.post_call(Server.review.accept_all(Seen.of(shown.map(row => row.version))))
+    }
+
+    is_as_shown = meanwhile is :the_rival_hands_in_afresh | :another_shift_is_claimed
+      | :she_moves_after_it | :her_institute_is_renamed
+    expect ann.send(Server.shifts.mine()).map(row => row.status is :accepted)
+      == [is_as_shown, is_as_shown and not is_alone]
+    expect reply.contains("Ann's shift has changed since you saw it") != is_as_shown
   })
 }
 
