@@ -9,7 +9,6 @@ The spec leaves these open. Each says what the app does until the owner decides.
 5. **Where is the control room?** The app assumes Geneva time, and three shifts a day: 07:00–15:00, 15:00–23:00 and 23:00–07:00.
 6. **Should there be a limit on what one researcher saves?** There's none, and history is never erased. A script with a researcher's account can save 300 MB a minute, and a server whose memory is full takes no more from anyone. A daily limit would stop that, but would also slow someone who enters years of old shifts.
 7. **Whose name should a history show?** The account's, which its owner chose on joining and which needn't be unique. So a researcher who joins as "Admin" is shown as that, as is every admin from ADMIN_EMAIL. The saved account is always the true one. Coordinators could be shown its address too.
-9. **Should a rival claim that the coordinator hasn't seen stop an acceptance?** It doesn't, and nor does a change of the person's institute. The rival is then listed as blocked, and the coordinator can return the first shift.
 11. **Should coordinators have a list of others' returned shifts?** They have none. If the person has no account, nothing links to the shift or its history, and it has to be handed in afresh.
 12. **Should a real server offer the sample?** It does, until a post or an institute is added, and the sample can't be removed. It could take a setting.
 
@@ -28,6 +27,7 @@ The spec leaves these open. Each says what the app does until the owner decides.
 - A shift can't be handed in until it has ended.
 - A retired post takes no new shifts, and nobody can give one of its old ones another date or period there.
 - Only a coordinator accepts or returns a shift, and only if it and its points are as they saw them.
+- A shift is accepted only if its rivals and its institute are also as the coordinator saw them.
 - An accepted shift can't be changed or withdrawn. A coordinator has to return it first.
 - A shift is accepted for its post's rate on the shift's date, and that rate can't change while it's accepted. So a night is worth more than that date's day or evening at the same post.
 - An accepted shift keeps its points, even one that was accepted before rates had first days.
@@ -58,6 +58,7 @@ The spec leaves these open. Each says what the app does until the owner decides.
 - A person on the roster has at most one account.
 - Someone who has left can still sign in, and hand in shifts from when they were a member, until their account is disabled.
 - Two people may both hand in the same post. The coordinator sees the dispute, and can accept only one.
+- A shift's rivals are the other people whose claims to that post and shift are waiting. One more or one fewer stops an acceptance, but a renamed person or institute doesn't. Neither rivals nor the institute stop a return, a correction or a withdrawal.
 - Once someone is credited for a post, nobody else can hand it in unless a coordinator returns that shift.
 - The rota shows everyone the accepted and waiting shifts, but not the returned or withdrawn ones.
 - A person's dates can't be changed so that an accepted shift falls outside them. That shift has to be returned first.

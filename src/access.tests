@@ -205,7 +205,7 @@ fn with_examples(name: Str) -> Customer {
 
   admin.send(Server.accounts.withdraw(id_of(admin, "typo-{name}")))
   rows = researcher.send(Server.shifts.mine())
-  admin.send(Server.review.accept(Seen.of(rows[1].version)))
+  admin.send(Server.review.accept(Seen.of(rows[1].terms)))
   researcher.send(Server.shifts.correct(Seen.of(rows[2].version), rows[2].slot, "A later note"))
   return_a_shift(customer)
   customer

@@ -8,7 +8,7 @@ import ./accounts { let_in }
 import ./institutes { add_institute }
 import ./posts { add_post }
 import ./roster { add_person }
-import ./shift_rows { ShiftRow, Version }
+import ./shift_rows { ShiftRow, Terms, Version }
 import ./shifts
 import ./review
 
@@ -76,9 +76,14 @@ pub fn hand_in(researcher: TestClient, served: Slot, note: Str = "") -> Seen<Ver
   Seen.of(shift_at(researcher, served).version)
 }
 
+// Takes a fresh look at a shift, in order to accept it.
+pub fn look_at(coordinator: TestClient, shift: Seen<Version>) -> Seen<Terms> {
+  Seen.of(coordinator.send(Server.shifts.one(shift.value.id)).row.terms)
+}
+
 // Hands in one shift, and has it accepted.
 pub fn serve(coordinator: TestClient, researcher: TestClient, served: Slot) {
-  coordinator.send(Server.review.accept(hand_in(researcher, served)))
+  coordinator.send(Server.review.accept(look_at(coordinator, hand_in(researcher, served))))
 }
 
 pub fn shift_at(researcher: TestClient, served: Slot) -> ShiftRow {

@@ -7,7 +7,7 @@ import ../share/membership { Memberships, member_of }
 import ../share/shift { Period, Points, Slot }
 import ../share/tally { Tally }
 import ./account { signed_in }
-import ./cast { slot }
+import ./cast { look_at, slot }
 import ./institute_year
 import ./institutes { add_institute }
 import ./main { play }
@@ -246,7 +246,7 @@ fn take_step(edit office: Office, edit model: Model, step: Step) {
     }
     :accept(_) | :send_back(_) | :correct(..) | :withdraw(_) if count == 0 => {}
     :accept(n) => {
-      accepting = Server.review.accept(office.seen(n % count))
+      accepting = Server.review.accept(look_at(admin, office.seen(n % count)))
       expect is_allowed(() => admin.send(accepting)) == model.accept(n % count)
     }
     :send_back(n) => {

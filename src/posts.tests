@@ -5,7 +5,7 @@ import ../share/membership { day }
 import ../share/shift { Period, Points }
 import ./account { signed_in }
 import ./accounts { invited }
-import ./cast { Cast, Equals, hand_in, serve, shift_at, slot }
+import ./cast { Cast, Equals, hand_in, look_at, serve, shift_at, slot }
 import ./main { play }
 import ./review
 import ./shifts
@@ -89,13 +89,13 @@ test "a shift is shown at, and accepted for, the rate on its date" with scenario
     change_rate(admin, leader, "2026-03-03", 20, 5)
     waiting = admin.send(Server.review.queue())
     expect waiting.map(row => row.version.points) == [10, 20]
-    admin.send(Server.review.accept_all(Seen.of(waiting.map(row => row.version))))
+    admin.send(Server.review.accept_all(Seen.of(waiting.map(row => row.terms))))
     expect bo.send(Server.shifts.mine()).map(row => (row.status, row.version.points))
       == [(:accepted, 20), (:accepted, 10)]
 
     admin.send(Server.review.send_back(Seen.of(shift_at(ann, night).version), "Look again."))
     ann.send(Server.shifts.correct(Seen.of(shift_at(ann, night).version), night))
-    admin.send(Server.review.accept(Seen.of(shift_at(ann, night).version)))
+    admin.send(Server.review.accept(Seen.of(shift_at(ann, night).terms)))
     expect shift_at(ann, night).status is :accepted and shift_at(ann, night).version.points == 15
   })
 }
@@ -153,7 +153,7 @@ test "a shift is accepted or its date's rate is changed, but not both, when the 
   play(() => {
     Cast { admin, ann, leader, .. } = Cast()
     (cora, night) = (invited("cora", :coordinator).0, slot("2027-02-10", :night, leader))
-    (seen, rates) = (hand_in(ann, night), Seen.of(listed(admin, leader).rates))
+    (seen, rates) = (look_at(admin, hand_in(ann, night)), Seen.of(listed(admin, leader).rates))
     raising = Server.posts.set_rate(leader, rates, night.day, Rate { points: 20, night_bonus: 5 })
     simulate(only: [], () => {
       replies = tasks.map_index(2, i => {

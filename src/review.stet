@@ -1,9 +1,12 @@
 // The coordinator's decisions about shifts that have been handed in.
+part proofs/review
+
 import calls { Seen }
 import server/backend { Staff, Tx, User }
-import ../share/shift { SlotKey }
+import ../share/shift { Slot, SlotKey }
 import ./access
-import ./shift_rows { ShiftRow, Version }
+import ./figures
+import ./shift_rows { ShiftRow, Terms, Version }
 import ./shifts
 import ./state { Event, Remark, Shift, State }
 
@@ -29,40 +32,43 @@ export query waiting_count(_: Staff, db: State) -> Int {
   db.shifts.all_by(it => it.waiting).count()
 }
 
-export mutation accept(_: Staff, edit db: State, edit tx: Tx, seen: Seen<Version>) {
+export mutation accept(_: Staff, edit db: State, edit tx: Tx, seen: Seen<Terms>) {
   claim if succeeds { is_accepted_as_seen(old db, db, seen.value) }
 
   accept_one(edit db, edit tx, seen)
 }
 
 // If one of them can't be accepted, none is.
-export mutation accept_all(_: Staff, edit db: State, edit tx: Tx, seen: Seen<List<Version>>) {
+export mutation accept_all(_: Staff, edit db: State, edit tx: Tx, seen: Seen<List<Terms>>) {
   claim if succeeds {
-    every version in seen.value { is_accepted_as_seen(old db, db, version) }
+    every terms in seen.value { is_accepted_as_seen(old db, db, terms) }
   }
 
   // No other shift is touched.
   claim if succeeds {
     every id: Text {
       identical(db.shifts.row(id), (old db).shifts.row(id))
-        or any version in seen.value { version.id == id }
+        or any terms in seen.value { terms.version.id == id }
     }
   }
 
-  check_no_dispute(db, seen.value)
-  for done, version in seen.value {
+  claim if succeeds { db.has_only_accepted_since(old db, tx.user_id, tx.now) }
+  claim if succeeds and (old db).has_no_clash() { db.has_no_clash() }
+
+  check_no_dispute(db, seen.value.map(it => it.version))
+  for done, terms in seen.value {
     invariant every earlier in seen.value[..done] { is_accepted_as_seen(old db, db, earlier) }
     invariant every id: Text {
       (identical(db.shifts.row(id), (old db).shifts.row(id))
           and db.events.count_in(:under(id)) == (old db).events.count_in(:under(id)))
-        or any earlier in seen.value[..done] { earlier.id == id }
+        or any earlier in seen.value[..done] { earlier.version.id == id }
     }
 
-    invariant db.has_steps_since(old db)
-    invariant db.has_true_events_since(old db, tx.user_id, tx.now)
-    invariant db.has_only_accepted_since(old db)
+    invariant db.has_only_accepted_since(old db, tx.user_id, tx.now)
 
-    accept_one(edit db, edit tx, Seen.of(version))
+    spec so_far = db
+    accept_one(edit db, edit tx, Seen.of(terms))
+    proof was_as_seen_from_the_start(old db, so_far, db, terms, tx.user_id, tx.now)
   }
 }
 
@@ -79,27 +85,26 @@ fn check_no_dispute(db: State, versions: [Version]) {
   }
 }
 
-pub fn accept_one(edit db: State, edit tx: Tx, seen: Seen<Version>) {
+pub fn accept_one(edit db: State, edit tx: Tx, seen: Seen<Terms>) {
   // A shift is only accepted if nobody had the credit for its slot.
   claim if succeeds {
-    (old db).shifts.row(seen.value.id) is some(shift)
-      and (old db).shifts.count_by(it => it.accepted, shift.slot.key()) == 0
+    (old db).shifts.row(seen.value.version.id) is some(shift) and is_free(old db, shift.slot)
   }
 
-  // It's accepted as the coordinator saw it, and for the points that they were shown.
+  // It's accepted as the coordinator saw it: for those points, that institute and those rivals.
   claim if succeeds { is_accepted_as_seen(old db, db, seen.value) }
 
   claim if (old db).has_no_clash() { db.has_no_clash() }
 
   // Nothing changes but its status, its points and its history.
   claim if succeeds {
-    (old db).shifts.row(seen.value.id) is some(was)
-      and db.shifts.row(seen.value.id) is some(shift)
+    (old db).shifts.row(seen.value.version.id) is some(was)
+      and db.shifts.row(seen.value.version.id) is some(shift)
       and was.status is :waiting
       and shift.person_id == was.person_id
       and shift.slot == was.slot
       and db.is_due_credit(shift)
-      and db.is_one_step_after(old db, seen.value.id, Event {
+      and db.is_one_step_after(old db, seen.value.version.id, Event {
         at: tx.now,
         account_id: tx.user_id,
         action: :accepted,
@@ -108,12 +113,13 @@ pub fn accept_one(edit db: State, edit tx: Tx, seen: Seen<Version>) {
       })
   }
 
-  (id, saved) = (seen.value.id, as_seen(db, seen))
+  (id, saved) = (seen.value.version.id, as_seen(db, Seen.of(seen.value.version)))
   if saved.status is not :waiting {
     fail calls.invalid("That shift isn't waiting to be accepted.")
   }
 
   if db.obstacle_to(saved) is some(reason) { fail calls.invalid(reason) }
+  seen.check_unchanged(Terms(db, id, saved), message: changed_message(db, saved))
 
   db.shifts.put(id, Shift { ..saved, status: :accepted, points: db.worth_of(saved.slot) })
   shifts.record(edit db, edit tx, id, :accepted, "")
@@ -143,11 +149,30 @@ spec fn is_unchanged(db: State, version: Version) -> Bool {
   db.events.count_in(:under(version.id)) == version.steps
 }
 
-spec fn is_accepted_as_seen(before: State, after: State, version: Version) -> Bool {
-  is_unchanged(before, version)
-    and after.shifts.row(version.id) is some(shift)
+spec fn is_accepted_as_seen(before: State, after: State, terms: Terms) -> Bool {
+  is_unchanged(before, terms.version)
+    and after.shifts.row(terms.version.id) is some(shift)
     and shift.status is :accepted
-    and shift.points == version.points
+    and shift.points == terms.version.points
+    and has_institute_and_rivals(before, shift.person_id, shift.slot, terms)
+}
+
+spec fn has_institute_and_rivals(db: State, person_id: Text, slot: Slot, terms: Terms) -> Bool {
+  opaque
+
+  shift = Shift { person_id, slot, status: :waiting }
+  (every id: Text {
+    figures.counts_for(db, shift, id) == (terms.institute_id == id)
+  })
+    and every id: Text {
+      shift_rows.is_rival(db, shift, id) == terms.rival_ids.has(id)
+    }
+}
+
+spec fn is_free(db: State, slot: Slot) -> Bool {
+  every id: Text {
+    if db.shifts.row(id) is some(it) and it.slot == slot { it.status is not :accepted }
+  }
 }
 
 fn find(db: State, id: Str) -> Shift {
@@ -156,11 +181,11 @@ fn find(db: State, id: Str) -> Shift {
 
 fn as_seen(db: State, seen: Seen<Version>) -> Shift {
   saved = find(db, seen.value.id)
-  name = db.person(saved.person_id).name
-  seen.check_unchanged(
-    Version(db, seen.value.id, saved),
-    message: "{name}'s shift has changed since you saw it, so nothing was saved. Take another look.",
-  )
-
+  seen.check_unchanged(Version(db, seen.value.id, saved), message: changed_message(db, saved))
   saved
+}
+
+fn changed_message(db: State, shift: Shift) -> Text {
+  name = db.person(shift.person_id).name
+  "{name}'s shift has changed since you saw it, so nothing was saved. Take another look."
 }

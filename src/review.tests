@@ -6,7 +6,7 @@ import server/scenarios { TestClient, kill, start }
 import ../share/membership { Day, day, member_of }
 import ../share/shift { Period, Slot }
 import ./accounts { invited }
-import ./cast { Cast, Equals, hand_in, serve, shift_at, slot }
+import ./cast { Cast, Equals, hand_in, look_at, serve, shift_at, slot }
 import ./institutes { InstituteDetails }
 import ./main { play }
 import ./posts { change_rate }
@@ -24,17 +24,18 @@ test "of two people who claim one post, only one is credited until that's taken 
     night = slot("2027-02-10", :night, leader)
     (anns, bos) = (hand_in(ann, night), hand_in(bo, night))
     expect admin.send(Server.review.queue()).map(row => row.rivals) == [["Bo"], ["Ann"]]
-    expect admin.send(Server.review.accept_all(Seen.of([anns.value, bos.value]))) fails e
+    both = [anns, bos].map(it => look_at(admin, it).value)
+    expect admin.send(Server.review.accept_all(Seen.of(both))) fails e
       and e.message
         == "Two of these claim Leader on the night shift of 10 Feb 2027. Choose just one."
 
-    admin.send(Server.review.accept(anns))
+    admin.send(Server.review.accept(Seen.of(both[0])))
     taken = "Ann is already credited as Leader for the night shift of 10 Feb 2027."
     expect admin.send(Server.review.queue()).map(row => row.obstacle) == [some(taken)]
-    expect admin.send(Server.review.accept(bos)) fails e and e.message == taken
+    expect admin.send(Server.review.accept(Seen.of(both[1]))) fails e and e.message == taken
 
     admin.send(Server.review.send_back(Seen.of(shift_at(ann, night).version), "It was Bo."))
-    admin.send(Server.review.accept(bos))
+    admin.send(Server.review.accept(look_at(admin, bos)))
     expect ann.send(Server.shifts.correct(Seen.of(shift_at(ann, night).version), night)) fails e
       and e.message.starts_with("Bo is already credited")
   })
@@ -45,7 +46,7 @@ test "two coordinators accept rival claims at the same time, and exactly one suc
     Cast { admin, ann, bo, leader, .. } = Cast()
     coordinators = [admin, invited("cora", :coordinator).0]
     night = slot("2027-02-10", :night, leader)
-    claims = [hand_in(ann, night), hand_in(bo, night)]
+    claims = [hand_in(ann, night), hand_in(bo, night)].map(it => look_at(admin, it))
     simulate(only: [], () => {
       replies = tasks.map_index(2, i => coordinators[i].post_call(Server.review.accept(claims[i])))
       expect replies.count(reply => reply.status() == 200) == 1
@@ -59,10 +60,11 @@ test "a shift is accepted or withdrawn, but not both, when the two race" {
     Cast { admin, ann, leader, .. } = Cast()
     night = slot("2027-02-10", :night, leader)
     seen = hand_in(ann, night)
+    terms = look_at(admin, seen)
     simulate(only: [], () => {
       replies = tasks.map_index(2, i => {
         if i == 0 {
-          admin.post_call(Server.review.accept(seen))
+          admin.post_call(Server.review.accept(terms))
         } else {
           ann.post_call(Server.shifts.withdraw(seen))
         }
@@ -78,7 +80,8 @@ test "a shift is accepted or its day is taken off the roster, but not both, when
   play(() => {
     Cast { admin, ann, ann_id, bern, leader, .. } = Cast()
     (cora, night) = (invited("cora", :coordinator).0, slot("2027-02-10", :night, leader))
-    (seen, saved) = (hand_in(ann, night), admin.send(Server.roster.person(ann_id)).details)
+    seen = look_at(admin, hand_in(ann, night))
+    saved = admin.send(Server.roster.person(ann_id)).details
     left = PersonDetails { ..saved, memberships: [member_of(bern, "2026-01-01", "2027-02-09")] }
     simulate(only: [], () => {
       replies = tasks.map_index(2, i => {
@@ -103,8 +106,9 @@ test "nothing is accepted if one of the shifts has changed since it was seen" {
       hand_in(ann, slot("2027-02-10", :day, leader)),
       hand_in(ann, slot("2027-02-11", :day, leader)),
     )
+    both = [first, second].map(it => look_at(admin, it).value)
     ann.send(Server.shifts.correct(second, slot("2027-02-12", :day, leader)))
-    expect admin.send(Server.review.accept_all(Seen.of([first.value, second.value]))) fails e
+    expect admin.send(Server.review.accept_all(Seen.of(both))) fails e
       and e.message.starts_with("Ann's shift has changed since you saw it")
     expect admin.send(Server.review.send_back(second, "No.")) fails e
       and e.code == "changed_elsewhere"
@@ -164,9 +168,9 @@ test "a shift is accepted just when its points, rivals and institute are as they
 
     is_alone = each(true, false)
     reply = if is_alone {
-      admin.post_call(Server.review.accept(Seen.of(shown[1].version)))
+      admin.post_call(Server.review.accept(Seen.of(shown[1].terms)))
     } else {
-      admin.post_call(Server.review.accept_all(Seen.of(shown.map(row => row.version))))
+      admin.post_call(Server.review.accept_all(Seen.of(shown.map(row => row.terms))))
     }
 
     is_as_shown = meanwhile is :the_rival_hands_in_afresh | :another_shift_is_claimed
@@ -177,16 +181,50 @@ test "a shift is accepted just when its points, rivals and institute are as they
   })
 }
 
+test "a new rival or institute doesn't stop a return, a correction or a withdrawal" {
+  play(() => {
+    Equals { admin, ann, bo, ann_id, pisa, leader, .. } = Equals()
+    served = slot("2026-04-06", :day, leader)
+    (seen, _) = (hand_in(ann, served), hand_in(bo, served))
+    set_dates(admin, ann_id, [member_of(pisa, "2020-01-01")])
+    match each("return", "correct", "withdraw") {
+      "return" => admin.send(Server.review.send_back(seen, "No."))
+      "correct" => ann.send(Server.shifts.correct(seen, served, "A note"))
+      else => ann.send(Server.shifts.withdraw(seen))
+    }
+  })
+}
+
+test "a shift is accepted as undisputed or a rival claims it, but not both, when the two race" {
+  play(() => {
+    Cast { admin, ann, bo, leader, .. } = Cast()
+    night = slot("2027-02-10", :night, leader)
+    terms = look_at(admin, hand_in(ann, night))
+    simulate(only: [], () => {
+      replies = tasks.map_index(2, i => {
+        if i == 0 {
+          admin.post_call(Server.review.accept(terms))
+        } else {
+          bo.post_call(Server.shifts.hand_in(night))
+        }
+      })
+
+      expect replies.count(reply => reply.status() == 200) == 1
+      expect (shift_at(ann, night).status is :accepted) == bo.send(Server.shifts.mine()).is_empty()
+    })
+  })
+}
+
 test "a new rate applies to waiting shifts once it's been seen, and never to accepted ones" {
   play(() => {
     Cast { admin, ann, leader, .. } = Cast()
     (early, late) = (slot("2027-02-10", :night, leader), slot("2027-02-11", :night, leader))
     serve(admin, ann, early)
-    at_old_rate = hand_in(ann, late)
+    at_old_rate = look_at(admin, hand_in(ann, late))
     change_rate(admin, leader, "2027-02-11", 12, 8)
 
     expect admin.send(Server.review.accept(at_old_rate)) fails e and e.code == "changed_elsewhere"
-    admin.send(Server.review.accept(Seen.of(shift_at(ann, late).version)))
+    admin.send(Server.review.accept(Seen.of(shift_at(ann, late).terms)))
     expect ann.send(Server.shifts.mine()).map(row => row.version.points) == [20, 15]
   })
 }
@@ -216,7 +254,7 @@ test "an accepted shift is out of its researcher's hands, and a returned one can
 
     admin.send(Server.review.send_back(seen, "Wrong day."))
     returned = Seen.of(shift_at(ann, served).version)
-    expect admin.send(Server.review.accept(returned)) fails e
+    expect admin.send(Server.review.accept(look_at(admin, returned))) fails e
       and e.message.contains("isn't waiting")
     expect admin.send(Server.review.send_back(returned, "Again.")) fails e
       and e.message.contains("already returned")
@@ -227,7 +265,7 @@ test "dates can't be changed so that an accepted shift is left without an instit
   play(() => {
     Cast { admin, ann, ann_id, bern, leader, .. } = Cast()
     serve(admin, ann, slot("2027-02-10", :night, leader))
-    waiting = hand_in(ann, slot("2027-02-11", :day, leader))
+    waiting = look_at(admin, hand_in(ann, slot("2027-02-11", :day, leader)))
     expect set_dates(admin, ann_id, [member_of(bern, "2026-01-01", "2027-02-09")]) fails e
       and e.message.starts_with("Ann is credited for the night shift of 10 Feb 2027")
 
@@ -241,7 +279,7 @@ test "a shift is accepted once, even if the server crashes or its disk fails" {
   play(() => {
     Cast { admin, ann, leader, .. } = Cast()
     night = slot("2027-02-10", :night, leader)
-    accepting = Server.review.accept(hand_in(ann, night))
+    accepting = Server.review.accept(look_at(admin, hand_in(ann, night)))
     same_call = admin.with_header("idempotency-key", "k1")
     _ = simulate(() => same_call.post_call(accepting))
     same_call.send(accepting)
@@ -371,6 +409,48 @@ test "ticked shifts aren't accepted once a rival has come, or the credit has mov
   })
 }
 
+test "Accept is stopped once by a rival that comes while the screen is open" with test_tabs {
+  play(() => {
+    Cast { admin, ann, bo, leader, .. } = Cast()
+    night = slot("2027-02-10", :night, leader)
+    id = hand_in(ann, night).value.id
+    (address, button) =
+      each(("/review", "Accept Ann's night shift of 10 Feb 2027"), ("/shifts/{id}", "Accept"))
+    tab = admin.open_tab(address)
+    _ = hand_in(bo, night)
+    expect becomes_true(15s, () => tab.is_visible("Also claimed by Bo."))
+    tab.click(button)
+    expect shift_at(ann, night).status is :waiting
+    tab.click(button)
+    expect shift_at(ann, night).status is :accepted
+  })
+}
+
+test "a coordinator who returns the rival can accept the other claim at once" with test_tabs {
+  play(() => {
+    Cast { admin, ann, bo, leader, .. } = Cast()
+    night = slot("2027-02-10", :night, leader)
+    _ = (hand_in(ann, night), hand_in(bo, night))
+    tab = admin.open_tab("/review")
+    tab.click("Return Bo's night shift of 10 Feb 2027")
+    tab.type("Reason", "It was Ann.")
+    tab.click("Return it")
+    tab.click("Accept Ann's night shift of 10 Feb 2027")
+    expect shift_at(ann, night).status is :accepted
+  })
+}
+
+test "a shift that's blocked still shows its rivals" with test_tabs {
+  play(() => {
+    Equals { admin, ann, bo, cy, leader, .. } = Equals()
+    night = slot("2026-02-10", :night, leader)
+    _ = (hand_in(bo, night), hand_in(cy, night))
+    serve(admin, ann, night)
+    expect admin.open_tab("/review").texts(css(".remarks .warning"))
+      == ["Also claimed by Cy.", "Also claimed by Bo."]
+  })
+}
+
 test "one person's many shifts are listed in turn, and hide nobody else's" with test_tabs {
   set_time_limit(2m)
   play(() => {
@@ -386,7 +466,7 @@ test "one person's many shifts are listed in turn, and hide nobody else's" with 
     for _ in 0..3 {
       listed = admin.send(Server.review.queue())
       turns.push((listed.size, listed[0].slot))
-      admin.send(Server.review.accept_all(Seen.of(listed.map(row => row.version))))
+      admin.send(Server.review.accept_all(Seen.of(listed.map(row => row.terms))))
     }
 
     expect turns == [

@@ -10,7 +10,7 @@ import ./control_room
 import ./review
 import ./roster
 import ./sample_names { SampleInstitute }
-import ./shift_rows { Version }
+import ./shift_rows { Terms }
 import ./shifts
 import ./state { Institute, Match, Person, Post, State }
 
@@ -120,6 +120,6 @@ fn add_shift(edit db: State, edit tx: Tx, person_id: Str, slot: Slot, is_accepte
 
   id = shifts.add(edit db, edit tx, person_id, slot, "") catch _ { return }
   if is_accepted {
-    review.accept_one(edit db, edit tx, Seen.of(Version(db, id, db.shift(id))))
+    review.accept_one(edit db, edit tx, Seen.of(Terms(db, id, db.shift(id))))
   }
 }

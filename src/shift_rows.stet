@@ -1,12 +1,13 @@
 // A shift as it's shown to whoever served it, or to a coordinator.
 import fields
+import ../share/membership
 import ../share/shift { Slot }
 import ./access
 import ./access { Viewer }
 import ./state { Shift, State, Status }
 
 // The page sends this back with a decision, which is refused if the shift or its worth has changed
-// since. `steps` is the length of its history. It leaves out rival claims and the person's dates.
+// since. `steps` is the length of its history.
 pub data Version { id: Text, steps: Int, points: Int }
 
 pub fn Version.new(db: State, id: Str, shift: Shift) -> Version {
@@ -17,11 +18,51 @@ pub fn Version.new(db: State, id: Str, shift: Shift) -> Version {
   }
 }
 
+// An acceptance depends on more than the shift: on who would get the credit, and who else is
+// waiting for it. These go by id, so that a new name doesn't stop one.
+pub data Terms { version: Version, institute_id: Text?, rival_ids: List<Text> }
+
+pub fn Terms.new(db: State, id: Str, shift: Shift) -> Terms {
+  Terms {
+    version: Version(db, id, shift),
+    institute_id: membership.institute_on(db.person(shift.person_id).memberships, shift.slot.day),
+    rival_ids: if shift.status is :waiting { rivals_of(db, shift) } else { [] },
+  }
+}
+
+// Returns their ids on the roster, in its order.
+fn rivals_of(db: State, shift: Shift) -> List<Text> {
+  claim every person_id: Text { result.has(person_id) == is_rival(db, shift, person_id) }
+
+  claims = db.shifts.all_with_key(it => it.waiting, shift.slot.key()).to_list()
+  people = claims.map(((_, it)) => it.person_id)
+  prove every person_id in people {
+    any id: Text {
+      db.shifts.row(id) == Shift { person_id, slot: shift.slot, status: :waiting }
+    }
+  }
+
+  prove every id: Text {
+    if db.shifts.row(id) is some(it) and it.status is :waiting and it.slot == shift.slot {
+      claims.has((id, it)) and people.has(it.person_id)
+    }
+  }
+
+  people.filter(id => id != shift.person_id).sorted()
+}
+
+pub spec fn is_rival(db: State, shift: Shift, person_id: Text) -> Bool {
+  person_id != shift.person_id and any id: Text {
+    db.shifts.row(id) == Shift { person_id, slot: shift.slot, status: :waiting }
+  }
+}
+
 // `institute` is the one that they belonged to on the day, and `remark` is the note or the reason
 // that came with the latest step. If it's waiting, `obstacle` says why it can't be accepted, and
 // `rivals` are the others who claim the same slot.
 pub data ShiftRow {
   version: Version,
+  terms: Terms,
   person_id: Text,
   person: Text,
   institute: Text,
@@ -34,12 +75,15 @@ pub data ShiftRow {
 }
 
 pub Version is fields.Fields
+pub Terms is fields.Fields
 pub ShiftRow is fields.Fields
 
 pub fn describe(db: State, viewer: Viewer, id: Str) -> ShiftRow {
   shift = db.shift(id)
+  terms = Terms(db, id, shift)
   ShiftRow {
-    version: Version(db, id, shift),
+    version: terms.version,
+    terms,
     person_id: shift.person_id,
     person: db.person(shift.person_id).name,
     institute: db.institute_name_for(shift),
@@ -48,13 +92,8 @@ pub fn describe(db: State, viewer: Viewer, id: Str) -> ShiftRow {
     status: shift.status,
     remark: access.history(db, viewer, id, count: 1).items.first()?.remark else "",
     obstacle: if shift.status is :waiting { db.obstacle_to(shift) } else { none },
-    rivals: if shift.status is :waiting { rivals_of(db, shift) } else { [] },
+    rivals: terms.rival_ids.map(person_id => db.person(person_id).name),
   }
-}
-
-fn rivals_of(db: State, shift: Shift) -> List<Text> {
-  claims = db.shifts.all_with_key(it => it.waiting, shift.slot.key()).values()
-  claims.filter(it => it.person_id != shift.person_id).map(it => db.person(it.person_id).name)
 }
 
 // The earliest shift is first.

@@ -113,7 +113,7 @@ test "a shift at a retired post can be handed in again as it stands, but for no 
     }
 
     ann.send(Server.shifts.correct(seen, served))
-    admin.send(Server.review.accept(Seen.of(cast.shift_at(ann, served).version)))
+    admin.send(Server.review.accept(Seen.of(cast.shift_at(ann, served).terms)))
     row = cast.shift_at(ann, served)
     expect row.status is :accepted and row.version.points == 10
   })

@@ -22,12 +22,12 @@ view ReviewScreen() at "/review" in Shell {
   live undisputed = @queue.filter(it => it.obstacle is none and it.rivals.is_empty())
 
   fn accept_selected() {
-    versions = @table.rows_when_selected().map(it => it.version)
+    ticked = @table.rows_when_selected().map(it => it.terms)
     @table.clear_selection()
 
     // allow(unchecked-edit): These are the rows as they were ticked, and not as they're shown now.
-    await Server.review.accept_all(Seen.of(versions))
-    toasts.show("Accepted {versions.size.with_noun("shift", "shifts")}.", kind: :success)
+    await Server.review.accept_all(Seen.of(ticked))
+    toasts.show("Accepted {ticked.size.with_noun("shift", "shifts")}.", kind: :success)
   }
 
   <title>"Review"</title>
@@ -84,6 +84,7 @@ view ReviewScreen() at "/review" in Shell {
 
 view Decision(row: ShiftRow) {
   live decision = calls.deciding_on(row.version)
+  live acceptance = calls.deciding_on(row.terms)
   var is_returning = false
 
   <div class="decision">
@@ -94,7 +95,7 @@ view Decision(row: ShiftRow) {
       class="small"
       aria-label="Accept {label_of(row)}"
       disabled={row.obstacle is not none}
-      on.click={await Server.review.accept(@decision.seen)}
+      on.click={await Server.review.accept(@acceptance.seen)}
     >
       "Accept"
     </button>

@@ -49,9 +49,8 @@ pub view StatusBadge(status: Status) {
 
 // Whatever someone should know before they decide about a waiting shift.
 pub view ShiftWarning(row: ShiftRow) {
-  if row.obstacle is some(obstacle) {
-    <p class="danger">{obstacle}</p>
-  } else if not row.rivals.is_empty() {
+  if row.obstacle is some(obstacle) { <p class="danger">{obstacle}</p> }
+  if not row.rivals.is_empty() {
     <p class="warning">"Also claimed by {locale.list(row.rivals)}."</p>
   }
 }

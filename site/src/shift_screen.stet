@@ -20,6 +20,7 @@ view ShiftScreen(id: Text, before: Text = "") at "/shifts/{id}" in Shell {
   live all_posts = await Server.posts.list()
   live row = @shift.row
   live decision = calls.deciding_on(@row.version)
+  live acceptance = calls.deciding_on(@row.terms)
   var open: OpenDialog? = none
 
   fn withdraw() {
@@ -56,7 +57,7 @@ view ShiftScreen(id: Text, before: Text = "") at "/shifts/{id}" in Shell {
         <button
           class="primary"
           disabled={@row.obstacle is not none}
-          on.click={await Server.review.accept(@decision.seen)}
+          on.click={await Server.review.accept(@acceptance.seen)}
         >
           "Accept"
         </button>

@@ -90,14 +90,30 @@ pub spec fn State.has_true_events_since(self, before: State, account_id: Str, no
   }
 }
 
-// Each shift that has changed, or has a new event, is now accepted. So no later step touches it.
-pub spec fn State.has_only_accepted_since(self, before: State) -> Bool {
-  (every id: Text {
-    identical(@shifts.row(id), before.shifts.row(id)) or @shifts.row(id)?.status == :accepted
-  })
-    and every key: (Text, Text) {
-      identical(@events.row(key), before.events.row(key)) or @shifts.row(key.0)?.status == :accepted
-    }
+// The only changes are waiting shifts that are now accepted, and their histories. So no later step
+// touches them.
+pub spec fn State.has_only_accepted_since(
+  self,
+  before: State,
+  account_id: Str,
+  now: Moment,
+) -> Bool {
+  are_accepted = every id: Text {
+    identical(@shifts.row(id), before.shifts.row(id))
+      or (@shifts.row(id) is some(shift)
+        and before.shifts.row(id) == Shift { ..shift, status: :waiting, points: 0 }
+        and @is_due_credit(shift))
+  }
+
+  keeps_other_histories = every key: (Text, Text) {
+    identical(@events.row(key), before.events.row(key)) or @shifts.row(key.0)?.status == :accepted
+  }
+
+  identical(self, State { ..before, shifts: @shifts, events: @events })
+    and are_accepted
+    and keeps_other_histories
+    and @has_steps_since(before)
+    and @has_true_events_since(before, account_id, now)
 }
 
 // The only changes are new shifts and their histories, all of which follow the rules.
