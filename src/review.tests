@@ -5,12 +5,12 @@ import time
 import server/scenarios { TestClient, kill, start }
 import ../share/membership { Day, day, member_of }
 import ../share/shift { Period, Slot }
-import ./accounts { invited }
+import ./accounts { invited, let_in }
 import ./cast { Cast, Equals, hand_in, look_at, serve, shift_at, slot }
 import ./institutes { InstituteDetails }
 import ./main { play }
 import ./posts { change_rate }
-import ./roster { PersonDetails, set_dates }
+import ./roster { PersonDetails, add_person, set_dates }
 import ./standings
 import ./institute_year
 import ./rota
@@ -496,6 +496,21 @@ test "a long history is read in parts, with no step missed or repeated" with tes
     expect not tab.is_visible("Earlier steps")
     tab.click("Latest steps")
     expect tab.count(notes) == 50
+  })
+}
+
+test "a coordinator can tell the admin from a researcher who joined as Admin" with test_tabs {
+  play(() => {
+    Cast { admin, bern, leader, .. } = Cast()
+    cy = let_in(admin, "cy", add_person(admin, "Cy", bern), shown_as: "Admin")
+    seen = hand_in(cy, slot("2027-01-05", :day, leader))
+    admin.send(Server.review.accept(look_at(admin, seen)))
+
+    (address, authors) = ("/shifts/{seen.value.id}", css(".history p:first-child"))
+    expect admin.open_tab(address).texts(authors)
+      == ["Handed in by Admin cy@example.com", "Accepted by Admin admin@example.com"]
+    expect cy.open_tab(address).texts(authors) == ["Handed in by Admin", "Accepted by Admin"]
+    expect not cy.post_call(Server.shifts.one(seen.value.id)).contains("@example.com")
   })
 }
 
