@@ -1,18 +1,19 @@
 import calls { Edit, Seen }
+import test_tabs { css }
 import server/access_test { Customer, Exception }
 import server/request_search
 import server/scenarios { TestClient, anonymous, checkpoint }
 import server/two_worlds
-import ../share/membership { day }
+import ../share/membership { day, member_of }
 import ../share/shift { Rate, always }
 import ./account { joined, mailed_code, signed_in }
 import ./accounts { id_of, invited, let_in }
-import ./cast { Cast, hand_in, shift_at, slot }
+import ./cast { Cast, hand_in, look_at, shift_at, slot }
 import ./institutes { add_institute }
 import ./main { play }
 import ./posts { add_post }
 import ./roles { Role }
-import ./roster { add_person }
+import ./roster { add_person, set_dates }
 import ./shifts
 import ./reset
 import ./review
@@ -94,6 +95,66 @@ test "only a coordinator can tell what someone's email address is" {
     )
 
     make_other_calls([bo, anonymous()])
+  })
+}
+
+test "wherever an author is named, coordinators are shown their address, and researchers aren't"
+    with test_tabs {
+  play(() => {
+    Cast { admin, ann, ann_id, bern, leader, .. } = Cast()
+    (twin, night) = (joined("twin", shown_as: "Admin"), slot("2027-02-10", :night, leader))
+    admin.send(Server.accounts.set_role(id_of(admin, "twin"), :coordinator))
+    seen = hand_in(ann, night)
+    twin.send(Server.shifts.correct(seen, night))
+    admin.send(Server.review.accept(look_at(admin, seen)))
+    twin.send(Server.review.send_back(Seen.of(shift_at(ann, night).version), "No."))
+    admin.send(Server.shifts.withdraw(Seen.of(shift_at(ann, night).version)))
+    set_dates(twin, ann_id, [member_of(bern, "2025-01-01")])
+    admin.send(Server.accounts.set_disabled(id_of(admin, "twin"), true))
+
+    (address, names) = each(
+      ("/roster/{ann_id}", "twin admin"),
+      ("/shifts/{seen.value.id}", "ann twin admin twin admin"),
+    )
+    authors = names.split(' ').list()
+    for viewer in [admin, invited("cora", :coordinator).0] {
+      entries = viewer.open_tab(address).texts(css(".history li"))
+      expect entries.size == authors.size
+      for i, entry in entries { expect entry.contains("{authors[i]}@example.com") }
+    }
+
+    entries = ann.open_tab(address).texts(css(".history li"))
+    expect entries.size == authors.size and not entries.any(entry => entry.contains("@"))
+  })
+}
+
+test "a researcher can't tell the address of whoever decided their shift or saved their dates" {
+  set_time_limit(5m)
+
+  // The outsiders learn Cora's password from the scene, and could sign in as her with it.
+  two_worlds.run(play, except: ["POST /_calls/account/sign_in"], scene: worlds => {
+    Cast { admin, ann, ann_id, bern, leader, .. } = Cast()
+    night = slot("2027-02-10", :night, leader)
+    (seen, since) = (hand_in(ann, night), checkpoint())
+    _ = worlds.secretly_either(
+      owner: admin,
+      outsiders: [ann, anonymous()],
+      () => admin.post_call(Server.accounts.invite("Cora", "cora@example.com", :coordinator)),
+      () => admin.post_call(Server.accounts.invite("Cora", "cleo@example.com", :coordinator)),
+    )
+
+    has_cora = admin.send(Server.accounts.list()).any(it => it.email == "cora@example.com")
+    name = if has_cora { "cora" } else { "cleo" }
+    anonymous().send(Server.reset.set_password(mailed_code(name, since), "a-password"))
+    cora = signed_in(name)
+    cora.send(Server.review.send_back(seen, "Wrong day."))
+    ann.send(Server.shifts.correct(Seen.of(shift_at(ann, night).version), night))
+    ann.send(Server.shifts.withdraw(Seen.of(shift_at(ann, night).version)))
+    expect ann.send(Server.accounts.withdraw(id_of(admin, name))) fails e and e.kind is :forbidden
+    set_dates(cora, ann_id, [member_of(bern, "2025-01-01")])
+    _ = ann.send(Server.shifts.one(seen.value.id))
+    _ = ann.send(Server.roster.person(ann_id))
+    make_other_calls([ann, anonymous()])
   })
 }
 
