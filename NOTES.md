@@ -8,7 +8,6 @@ The spec leaves these open. Each says what the app does until the owner decides.
 4. **Does everyone weigh the same?** Yes. One person's day of membership is one day, whether they're a student, part-time or emeritus.
 5. **Where is the control room?** The app assumes Geneva time, and three shifts a day: 07:00–15:00, 15:00–23:00 and 23:00–07:00.
 6. **Should there be a limit on what one researcher saves?** There's none, and history is never erased. A script with a researcher's account can save 300 MB a minute, and a server whose memory is full takes no more from anyone. A daily limit would stop that, but would also slow someone who enters years of old shifts.
-7. **Whose name should a history show?** The account's, which its owner chose on joining and which needn't be unique. So a researcher who joins as "Admin" is shown as that, as is every admin from ADMIN_EMAIL. The saved account is always the true one. Coordinators could be shown its address too.
 11. **Should coordinators have a list of others' returned shifts?** They have none. If the person has no account, nothing links to the shift or its history, and it has to be handed in afresh.
 12. **Should a real server offer the sample?** It does, until a post or an institute is added, and the sample can't be removed. It could take a setting.
 
@@ -19,6 +18,7 @@ The spec leaves these open. Each says what the app does until the owner decides.
 - A **researcher** sees the standings, the rota and the roster. They hand in, correct and withdraw their own shifts, and nobody else's.
 - A **coordinator** also keeps the institutes, the posts and the roster, lets newcomers in, accepts and returns shifts, and may hand in, correct or withdraw a shift for someone else.
 - An **admin** is a coordinator who also gives out roles.
+- In a shift's history and in the record of membership dates, coordinators see each author's email address beside their name, so nobody can pass for someone else. Researchers aren't given these addresses.
 - What's written about a shift, in a note or a reason for returning it, is read only by whoever served it and by coordinators.
 
 ### Shifts
@@ -32,7 +32,7 @@ The spec leaves these open. Each says what the app does until the owner decides.
 - A shift is accepted for its post's rate on the shift's date, and that rate can't change while it's accepted. So a night is worth more than that date's day or evening at the same post.
 - An accepted shift keeps its points, even one that was accepted before rates had first days.
 - A shift never passes to another person, and neither it nor its history is ever erased.
-- Each change to a shift is in its history, which says truly which account did what to which slot, and when.
+- Each change to a shift is in its history, which says truly who did what to which slot, and when.
 
 ### Membership and credit
 - Nobody belongs to two institutes on the same day.

@@ -23,7 +23,7 @@ Anyone can join, with a code that's mailed to them, but sees nothing until a coo
 - **Decisions.** No mutation lets anyone but a coordinator accept or return a shift, or change the institutes, posts or roster. None lets a researcher change another's shift or write in its history, passes a shift to another person, or erases a shift or its history. The mutations that accept and return shifts refuse one that has changed since the version that they're given, and accept it only for that version's points, and with the institute and the rivals that they're given. That the page gives them what it showed is only tested.
 - **Points.** A shift is accepted for exactly its post's rate on its date, and after that it can only be returned. No mutation changes a post's rate for a date on which it has an accepted shift, so a night is worth more than that date's day or evening at that post. That leaves out shifts that were accepted before rates had first days, which keep their points. A new rate holds on each day from its first, and on none before, and renaming or retiring a post leaves its rates alone. The date in a refusal is only tested.
 - **Time.** No mutation saves a shift that the control room's clock says hasn't ended. That clock is only tested, and it also decides which months have begun.
-- **History.** Each change to a shift adds to its history, and each new entry has the caller, the time, the shift's slot and an action that fits the change. Only a correction moves a shift to another slot. Each change of dates is recorded with the caller, the time and the dates that were saved. The words of a correction's note or of a reason, and how a history is shown, are only tested. That includes its author's name.
+- **History.** Each change to a shift adds to its history, and each new entry has the caller, the time, the shift's slot and an action that fits the change. Only a correction moves a shift to another slot. Each change of dates is recorded with the caller, the time and the dates that were saved. The words of a correction's note or of a reason, and how a history is shown, are only tested. That includes its author's name and address. The function that looks those up gives an address only to a coordinator, and that no reply has one by another path is only tested.
 - **Notes.** Each note or reason is filed under whoever served the shift. Apart from the store's rules, one function can read it, and only for that person or a coordinator. It's reached only through one that returns up to 50 steps at a time. That no reply gives its text away by some other path is only tested.
 
 These are checked on every save, and not proved: that a row's institute, person and post exist, that only a coordinator names someone else's account, that an accepted shift's history ends with its acceptance, and that names and a person's account are unique. The proofs tell posts and people apart by id, so they wouldn't notice one who was added twice under different spellings. Overlapping dates are refused as they're read from a request. The proofs don't cover rows that another release saved, but a start refuses those that clash, share a name, lack an institute or have a misfiled note.

@@ -29,6 +29,7 @@ dialog.roomy { width: 42rem }
   content: ""; position: absolute; left: -6px; top: 0.35rem; width: 10px; height: 10px;
   border-radius: 50%; background: var(--input);
 }
+.history .address { white-space: normal; overflow-wrap: anywhere }
 .history p { margin: 0; overflow-wrap: anywhere }
 
 .refusal { display: grid; justify-items: center; gap: 1rem; max-width: 30rem; margin: 18vh auto 0; padding: 1rem; text-align: center }

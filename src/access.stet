@@ -2,8 +2,10 @@
 // asks here for a Viewer.
 import calls
 import server/backend { Tx, User }
+import server/members { Members }
 import server/private_rows
 import server/store
+import ./account
 import ./roles { Role }
 import ./roster
 import ./state { Event, Shift, State }
@@ -71,6 +73,19 @@ pub fn read_event(viewer: Viewer, stored: private_rows.Private<Event>) -> Event?
     stored.read(private_rows.read_as(stored.owner))
   } else {
     none
+  }
+}
+
+// Who saved a step or a person's dates. Anyone can choose any name, so coordinators also get the
+// account's address.
+pub data Byline { name: Text, email: Text? }
+
+pub fn byline(db: State, accounts: Members, viewer: Viewer, account_id: Str) -> Byline {
+  claim viewer.is_coordinator or result.email is none
+
+  Byline {
+    name: account.name_of(db, account_id),
+    email: if viewer.is_coordinator { accounts.get(account_id)?.name } else { none },
   }
 }
 

@@ -17,7 +17,12 @@ pub fn invited(name: Str, role: Role = :researcher) -> (TestClient, Text) {
 }
 
 // Has someone join, and matches their account to this person on the roster.
-pub fn let_in(coordinator: TestClient, name: Str, person_id: Text, shown_as: Str? = none) -> TestClient {
+pub fn let_in(
+  coordinator: TestClient,
+  name: Str,
+  person_id: Text,
+  shown_as: Str? = none,
+) -> TestClient {
   newcomer = joined(name, shown_as: shown_as)
   matching = Edit<Text?>.of(none, person_id)
   _ = coordinator.send(Server.accounts.match_to_roster(id_of(coordinator, name), matching))

@@ -6,10 +6,9 @@ import server/backend { Now, Staff, Tx, User }
 import ../share/membership { Day, Membership, Memberships }
 import ../share/shift { Slot }
 import ./access
-import ./access { Viewer }
-import ./account
+import ./access { Byline, Viewer }
 import ./control_room
-import ./state { Name, Person, Revision, State }
+import ./state { database, Name, Person, Revision, State }
 
 pub type Standing = member | joining | left | undated
 
@@ -55,7 +54,7 @@ fn standing_of(memberships: [Membership], today: Date) -> (Standing, Membership)
 }
 
 pub data PersonDetails { name: Name, memberships: Memberships }
-pub data Version { at: Moment, recorded_by: Text, memberships: List<Membership> }
+pub data Version { at: Moment, recorded_by: Byline, memberships: List<Membership> }
 
 // An accepted shift, as anyone in the collaboration may see it. `shift_id` is there if the viewer
 // may open it.
@@ -66,12 +65,13 @@ pub Credited is fields.Fields
 // Both lists have the latest first.
 pub data PersonPage { details: PersonDetails, versions: List<Version>, credited: List<Credited> }
 
-export query person(user: User, db: State, id: Text) -> PersonPage {
+export query person(user: User, id: Text) -> PersonPage {
+  (db, accounts) = (database.state(), database.members())
   viewer = access.viewer(db, user)
   Person { name, memberships } = find(db, id)
   versions = db.revisions.all().under(id).reversed().values().map(revision => Version {
     at: revision.at,
-    recorded_by: account.name_of(db, revision.account_id),
+    recorded_by: access.byline(db, accounts, viewer, revision.account_id),
     memberships: revision.memberships,
   })
 

@@ -71,7 +71,7 @@ test "every version of the dates is kept, and a late save doesn't undo a newer o
     expect admin.send(Server.roster.update(ann, late)) fails e and e.code == "changed_elsewhere"
     versions = admin.send(Server.roster.person(ann)).versions
     expect versions.map(it => it.memberships) == [[leaving], [member_of(bern, "2026-01-01")]]
-    expect versions[0].recorded_by == "Admin"
+    expect versions[0].recorded_by == access.Byline { name: "Admin", email: "admin@example.com" }
   })
 }
 

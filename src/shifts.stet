@@ -6,11 +6,11 @@ import server/private_rows { Private }
 import ../share/membership { Day }
 import ../share/shift { Slot }
 import ./access
-import ./account
+import ./access { Byline }
 import ./control_room
 import ./posts
 import ./shift_rows { ShiftRow, Version }
-import ./state { Action, Event, Remark, Shift, State }
+import ./state { database, Action, Event, Remark, Shift, State }
 
 const max_days_in_a_row = 14
 
@@ -22,19 +22,20 @@ export query mine(user: User, db: State) -> List<ShiftRow> {
   shift_rows.in_order(db, viewer, ids).reversed()
 }
 
-pub data Step { at: Moment, author: Text, action: Action, slot: Slot, post: Text, remark: Text }
+pub data Step { at: Moment, author: Byline, action: Action, slot: Slot, post: Text, remark: Text }
 
 // `steps` are oldest first. If there are more before them, `earlier` is the cursor for those.
 pub data ShiftPage { row: ShiftRow, steps: List<Step>, earlier: Text? }
 
 // With no cursor, it has the latest steps.
-export query one(user: User, db: State, id: Text, cursor: Text = "") -> ShiftPage {
+export query one(user: User, id: Text, cursor: Text = "") -> ShiftPage {
+  (db, accounts) = (database.state(), database.members())
   viewer = access.viewer(db, user)
   _ = access.shift(db, viewer, id)
   history = access.history(db, viewer, id, cursor)
   steps = history.items.reversed().map(event => Step {
     at: event.at,
-    author: account.name_of(db, event.account_id),
+    author: access.byline(db, accounts, viewer, event.account_id),
     action: event.action,
     slot: event.slot,
     post: db.post(event.slot.post_id).name,

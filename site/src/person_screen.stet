@@ -7,7 +7,7 @@ import ../../src/institutes { Institute }
 import ../../src/roster { Credited, Version }
 import ./layout { Shell }
 import ./person_editor { PersonEditor }
-import ./shift_parts { PeriodLabel, weekday_and_date }
+import ./shift_parts { Author, PeriodLabel, weekday_and_date }
 
 view PersonScreen(id: Text) at "/roster/{id}" in Shell {
   live me = await Server.account.me()
@@ -87,7 +87,10 @@ view Versions(versions: [Version], all_institutes: [Institute]) {
     <ol class="history" id="versions">
       for i, version in versions key i {
         <li>
-          <small class="muted">"{version.recorded_by}, {locale.date_time(version.at)}"</small>
+          <small class="muted">
+            <Author byline={version.recorded_by}/>
+            ", {locale.date_time(version.at)}"
+          </small>
           if version.memberships.is_empty() { <p>"Cleared the dates"</p> }
           for it in version.memberships key it.first_day {
             <p>"{short_name(all_institutes, it.institute_id)}: {dates_of(it)}"</p>

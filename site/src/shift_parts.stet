@@ -3,6 +3,7 @@ import icons { Icon }
 import locale
 import time { Date }
 import ../../share/shift { Period, Rate, Slot }
+import ../../src/access { Byline }
 import ../../src/shift_rows { ShiftRow }
 import ../../src/state { Status }
 
@@ -45,6 +46,12 @@ pub view StatusBadge(status: Status) {
   >
     {status_label(status)}
   </span>
+}
+
+// `bdi` keeps a name's own characters from reordering the address that follows it.
+pub view Author(byline: Byline) {
+  <bdi>{byline.name}</bdi>
+  if byline.email is some(email) { " " <span class="badge address">{email}</span> }
 }
 
 // Whatever someone should know before they decide about a waiting shift.

@@ -10,7 +10,7 @@ import ../../src/state { Action }
 import ./hand_in_form { CorrectDialog }
 import ./layout { Shell }
 import ./return_form { ReturnDialog }
-import ./shift_parts { PeriodLabel, ShiftWarning, StatusBadge, weekday_and_date }
+import ./shift_parts { Author, PeriodLabel, ShiftWarning, StatusBadge, weekday_and_date }
 
 type OpenDialog = correcting | returning
 
@@ -107,7 +107,7 @@ view History(id: Str, steps: [Step], earlier: Text?, is_latest: Bool) {
     <ol class="history">
       for i, step in steps key i {
         <li>
-          <p><strong>"{past_tense(step.action)} by {step.author}"</strong></p>
+          <p><strong>"{past_tense(step.action)} by " <Author byline={step.author}/></strong></p>
           if step.action is :handed_in | :corrected { <p>"{step.post}, {step.slot.when()}"</p> }
           if not step.remark.is_blank() { <p>"“{step.remark}”"</p> }
           <small class="muted">{locale.date_time(step.at)}</small>
