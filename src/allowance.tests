@@ -1,10 +1,13 @@
 import calls { Seen }
+import tasks
 import test_tabs { css }
-import server/scenarios { TestClient, wait }
+import server/scenarios { TestClient, kill, start, wait }
 import ../share/membership { Day, day }
 import ../share/shift { Slot }
+import ./accounts { id_of }
 import ./cast { Equals, hand_in, slot }
 import ./main { play }
+import ./review
 import ./shifts
 
 with scenarios
@@ -58,5 +61,105 @@ test "a researcher makes 500 changes in a day, and more after midnight in Geneva
     expect ann.send(withdrawing) fails e and e.message == refusal
     wait(5m)
     ann.send(withdrawing)
+  })
+}
+
+type Length = Int where 1 <= it <= 14
+type Change = hand_in(Length) | correct | withdraw
+
+type Step =
+  | by_ann(Change)
+  | by_a_coordinator(Change)
+  | by_ann_as_a_coordinator(Change)
+  | a_refused_run
+  | a_return
+  | next_day
+  | restart
+
+// Changes Ann's shifts. A correction or a withdrawal is of her latest.
+fn make(change: Change, author: TestClient, office: Equals) {
+  rows = office.ann.send(Server.shifts.mine())
+  latest = rows.first_where(row => row.status is not :withdrawn) else panic("she has hundreds")
+  match change {
+    :hand_in(count) =>
+      hand_in_run(author, office.leader, rows.size, count, person_id: office.ann_id)
+    :correct => author.send(Server.shifts.correct(Seen.of(latest.version), latest.slot))
+    :withdraw => author.send(Server.shifts.withdraw(Seen.of(latest.version)))
+  }
+}
+
+fn steps_saved(researcher: TestClient) -> Int {
+  researcher.send(Server.shifts.mine()).sum(row => row.version.steps)
+}
+
+test "a request is refused just when its changes would pass the day's 500" (steps: [Step; 8]) {
+  set_time_limit(5m)
+  play(() => {
+    office = Equals()
+    Equals { admin, ann, leader, .. } = office
+    make_490_changes(ann, leader)
+    var left = 10
+    for step in steps {
+      match step {
+        :by_ann(change) => {
+          (count, before) = (if change is :hand_in(n) { Int(n) } else { 1 }, steps_saved(ann))
+          if count <= left {
+            make(change, ann, office)
+            expect steps_saved(ann) == before + count
+            left -= count
+          } else {
+            expect make(change, ann, office) fails e and e.message == refusal
+            expect steps_saved(ann) == before
+          }
+        }
+        :by_a_coordinator(change) => make(change, admin, office)
+        :by_ann_as_a_coordinator(change) => {
+          admin.send(Server.accounts.set_role(id_of(admin, "ann"), :coordinator))
+          make(change, ann, office)
+          admin.send(Server.accounts.set_role(id_of(admin, "ann"), :researcher))
+        }
+        :a_refused_run => {
+          // The first of these nights have ended, but not the last.
+          to_come = Server.shifts.hand_in(slot("2027-01-07", :night, leader), day("2027-01-20"))
+          expect ann.send(to_come) fails e and e.kind is :invalid
+        }
+        :a_return => {
+          earliest = Seen.of(admin.send(Server.review.queue())[0].version)
+          admin.send(Server.review.send_back(earliest, "No."))
+        }
+        :next_day => {
+          wait(24h)
+          left = 500
+        }
+        :restart => {
+          kill()
+          start([])
+        }
+      }
+    }
+
+    // Whatever is left can be used, and no more.
+    for count in List.filled(left / 14, 14) + List.filled(left % 14, 1) {
+      hand_in_run(ann, leader, ann.send(Server.shifts.mine()).size, count)
+    }
+
+    expect make(:correct, ann, office) fails e and e.message == refusal
+  })
+}
+
+test "requests that race for the day's last changes can't pass 500 together" {
+  set_time_limit(2m)
+  play(() => {
+    Equals { ann, leader, .. } = Equals()
+    make_490_changes(ann, leader)
+    simulate(only: [], () => {
+      replies = tasks.map_index(3, i => {
+        first = slot("2026-0{i + 1}-01", :day, leader)
+        ann.post_call(Server.shifts.hand_in(first, day("2026-0{i + 1}-04")))
+      })
+
+      expect replies.map(reply => reply.status()).sorted() == [200, 200, 400]
+      expect ann.send(Server.shifts.mine()).size == 498
+    })
   })
 }
