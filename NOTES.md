@@ -7,7 +7,6 @@ The spec leaves these open. Each says what the app does until the owner decides.
 3. **May a coordinator accept their own shift?** Yes, since an experiment may have only one. The shift's history says who accepted it.
 4. **Does everyone weigh the same?** Yes. One person's day of membership is one day, whether they're a student, part-time or emeritus.
 5. **Where is the control room?** The app assumes Geneva time, and three shifts a day: 07:00–15:00, 15:00–23:00 and 23:00–07:00.
-6. **Should there be a limit on what one researcher saves?** There's none, and history is never erased. A script with a researcher's account can save 300 MB a minute, and a server whose memory is full takes no more from anyone. A daily limit would stop that, but would also slow someone who enters years of old shifts.
 11. **Should coordinators have a list of others' returned shifts?** They have none. If the person has no account, nothing links to the shift or its history, and it has to be handed in afresh.
 12. **Should a real server offer the sample?** It does, until a post or an institute is added, and the sample can't be removed. It could take a setting.
 
@@ -16,6 +15,7 @@ The spec leaves these open. Each says what the app does until the owner decides.
 - A **visitor** sees only the forms for signing in and joining.
 - A **newcomer** has an account that isn't yet matched to anyone on the roster. They see nothing of the collaboration, and can change nothing in it.
 - A **researcher** sees the standings, the rota and the roster. They hand in, correct and withdraw their own shifts, and nobody else's.
+- A researcher's account makes at most 500 changes to shifts in a calendar day, Geneva time. Coordinators have no limit, and what they do uses up nobody's allowance.
 - A **coordinator** also keeps the institutes, the posts and the roster, lets newcomers in, accepts and returns shifts, and may hand in, correct or withdraw a shift for someone else.
 - An **admin** is a coordinator who also gives out roles.
 - In a shift's history and in the record of membership dates, coordinators see each author's email address beside their name, so nobody can pass for someone else. Researchers aren't given these addresses.
@@ -65,6 +65,7 @@ The spec leaves these open. Each says what the app does until the owner decides.
 - Review lists up to 200 of one person's waiting shifts, the earliest first, and the rest follow as those are decided. A shift's history is shown 50 steps at a time.
 - Shifts that are accepted together are all accepted, or none is.
 - Up to 14 days in a row can be handed in at once. If one of them is refused, none is saved.
+- Each shift that a researcher hands in, corrects or withdraws is one of their day's 500 changes, and a refused request is none. A request that would pass 500 is refused whole, and says to try tomorrow or ask a coordinator.
 - Returning a shift takes a reason. Its researcher can correct it and hand it in again, or withdraw it.
 - A post is worth 1 to 100 points, and 1 to 100 more at night. Each rate has a first day, and a post's first rate reaches back to 1980. Renaming or retiring a post leaves its rates alone.
 - Changing a post's points asks for a first day, and suggests tomorrow. The new rate replaces all of that post's rates from that day on, for shifts that are waiting too. It's refused if the post has an accepted shift on or after that day, and the refusal gives the latest such date.

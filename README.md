@@ -24,16 +24,18 @@ Anyone can join, with a code that's mailed to them, but sees nothing until a coo
 - **Points.** A shift is accepted for exactly its post's rate on its date, and after that it can only be returned. No mutation changes a post's rate for a date on which it has an accepted shift, so a night is worth more than that date's day or evening at that post. That leaves out shifts that were accepted before rates had first days, which keep their points. A new rate holds on each day from its first, and on none before, and renaming or retiring a post leaves its rates alone. The date in a refusal is only tested.
 - **Time.** No mutation saves a shift that the control room's clock says hasn't ended. That clock is only tested, and it also decides which months have begun.
 - **History.** Each change to a shift adds to its history, and each new entry has the caller, the time, the shift's slot and an action that fits the change. Only a correction moves a shift to another slot. Each change of dates is recorded with the caller, the time and the dates that were saved. The words of a correction's note or of a reason, and how a history is shown, are only tested. That includes its author's name and address. The function that looks those up gives an address only to a coordinator, and that no reply has one by another path is only tested.
+- **Daily limit.** Each step that a researcher adds to a history counts once toward their account's 500 for that day by the control room's clock, and no mutation takes them past that. Nothing else changes the count, and a coordinator's changes count toward nobody's. That a request within the limit succeeds is only tested.
 - **Notes.** Each note or reason is filed under whoever served the shift. Apart from the store's rules, one function can read it, and only for that person or a coordinator. It's reached only through one that returns up to 50 steps at a time. That no reply gives its text away by some other path is only tested.
 
 These are checked on every save, and not proved: that a row's institute, person and post exist, that only a coordinator names someone else's account, that an accepted shift's history ends with its acceptance, and that names and a person's account are unique. The proofs tell posts and people apart by id, so they wouldn't notice one who was added twice under different spellings. Overlapping dates are refused as they're read from a request. The proofs don't cover rows that another release saved, but a start refuses those that clash, share a name, lack an institute or have a misfiled note.
 
 `stet test --thorough --scripts` tests the rest. Nothing about the page is proved. That a valid request succeeds is only tested.
 - src/model.tests plays drawn histories of moves, gaps, leap days, disputes, returns, corrections, new rates and retired posts on the server and on a plain model. The two have to allow the same steps and give the same figures, rota and credited shifts.
+- src/allowance.tests checks the daily limit against a plain count, through drawn changes, refusals, promotions, restarts and midnights.
 - src/control_room.tests compares the end of each shift from 1996 to 2099 with the law on summer time.
 - src/access.tests calls each route as a newcomer and as another researcher, and searches for a request that breaks a rule or panics. It also checks that another researcher's replies don't depend on a note, an email address, or whether a shift was returned or withdrawn.
 - Other tests break each store rule on purpose, read each screen's figures and drawings back against answers worked out by hand, and try stale screens, races, lost replies and crashes.
-- test/large.py runs the built server with 47 institutes and some 500 people. slow/flood.py, which you run by hand, checks that coordinators can still review after one researcher has saved 300 MB.
+- test/large.py runs the built server with 47 institutes and some 500 people. slow/flood.py, which you run by hand, checks that a researcher's flood stops at 500 changes, and that Review still works once a coordinator has saved 300 MB for them.
 
 ## Finding your way
 | To see | Read |

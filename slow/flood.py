@@ -1,5 +1,6 @@
 #!/usr/bin/env python3
-"""Has one researcher save as much as they quickly can, and checks that coordinators can still review.
+"""Has one researcher save as much as they quickly can, which has to stop at the day's limit. A coordinator
+then does the same on their behalf, and Review still has to work.
 
 It saves over 300 MB and may take a minute, so the gate doesn't run it. Run it after `stet build`.
 """
@@ -13,6 +14,7 @@ import socket
 import subprocess
 import tempfile
 import time
+import uuid
 
 PROGRAM = pathlib.Path(__file__).resolve().parent.parent / "tmp/main"
 PASSWORD = "a-long-password"
@@ -23,12 +25,14 @@ class Client:
     def __init__(self):
         self.connection, self.cookie = http.client.HTTPConnection("127.0.0.1", port, timeout=60), ""
 
-    def send(self, export, **arguments):
+    def send(self, export, status=200, key=None, **arguments):
         headers = {"content-type": "application/json", "origin": f"http://127.0.0.1:{port}", "cookie": self.cookie}
+        if key:
+            headers["idempotency-key"] = key
         self.connection.request("POST", f"/_calls/{export}", json.dumps(arguments).encode(), headers)
         reply = self.connection.getresponse()
         body = reply.read()
-        assert reply.status == 200, f"{export}: {reply.status} {body.decode()}"
+        assert reply.status == status, f"{export}: {reply.status} {body.decode()}"
         self.cookie = reply.getheader("set-cookie", self.cookie).split(";")[0]
         return body
 
@@ -50,6 +54,10 @@ def wait_for(pattern):
     raise SystemExit(f"the log never had {pattern}")
 
 
+def bytes_saved():
+    return sum(file.stat().st_size for file in pathlib.Path(folder, "data").rglob("*") if file.is_file())
+
+
 def flood():
     admin = signed_in("admin")
     institute = admin.call("institutes/add", details={"name": "Bern", "short_name": "Bern"})
@@ -62,8 +70,19 @@ def flood():
     slot = {"day": "1980-01-01", "period": "day", "post_id": post}
     mal.send("shifts/hand_in", slot=slot)
     seen = mal.call("shifts/mine")[0]["version"]
-    for _ in range(100_000):
+    for _ in range(499):
         mal.send("shifts/correct", seen=seen, slot=slot, note=LONGEST_NOTE)
+        seen["steps"] += 1
+
+    # Stet remembers some refusals by their keys, but only so many.
+    for _ in range(100_000):
+        mal.send("shifts/correct", status=400, key=str(uuid.uuid4()), seen=seen, slot=slot, note=LONGEST_NOTE)
+    print(f"after 500 changes and 100,000 refusals, the data is {bytes_saved():,} bytes")
+    assert bytes_saved() < 50_000_000
+
+    admin = signed_in("admin")
+    for _ in range(100_000):
+        admin.send("shifts/correct", seen=seen, slot=slot, note=LONGEST_NOTE)
         seen["steps"] += 1
 
     for fortnight in range(1_200):
@@ -71,9 +90,8 @@ def flood():
         last = first + datetime.timedelta(13)
         for period in ["day", "evening", "night"]:
             slot = {"day": str(first), "period": period, "post_id": post}
-            mal.send("shifts/hand_in", slot=slot, last_day=str(last), note=LONGEST_NOTE)
+            admin.send("shifts/hand_in", slot=slot, last_day=str(last), note=LONGEST_NOTE, person_id=person)
 
-    admin = signed_in("admin")
     for export, arguments in [("review/queue", {}), ("shifts/one", {"id": seen["id"]})]:
         began = time.monotonic()
         size = len(admin.send(export, **arguments))

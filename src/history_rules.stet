@@ -1,4 +1,5 @@
-// The tests behind the rules about history: each change is recorded, and each record is true.
+// The tests behind the rules about history: each change is recorded, each record is true, and a
+// researcher can only add so many.
 part of state
 
 // ## Membership dates
@@ -94,4 +95,31 @@ inline fn events_are_filed_by_person(before: State, after: State) -> Bool {
     stored = row else return true
     after.shifts.get(id)?.person_id == stored.owner
   })
+}
+
+// ## How much a researcher adds
+
+inline fn only_own_count_changes(
+  before: State,
+  after: State,
+  account_id: Str,
+  now: Moment,
+  is_coordinator: Bool,
+) -> Bool {
+  after.change_counts.all_changes(before.change_counts, ((id, day), _, _) => {
+    not is_coordinator and id == account_id and day == control_room.today(now)
+  })
+}
+
+// Each change to a shift adds a step to its history, so counting the steps misses none.
+inline fn steps_are_within_allowance(
+  before: State,
+  after: State,
+  account_id: Str,
+  now: Moment,
+) -> Bool {
+  (added, today) = (after.events.size() - before.events.size(), control_room.today(now))
+  count = after.changes_by(account_id, today)
+  count == before.changes_by(account_id, today) + added
+    and (added == 0 or count <= max_changes_per_day)
 }

@@ -2,7 +2,7 @@ import calls { Edit }
 import tasks
 import test_tabs { becomes_true, css }
 import time
-import server/scenarios { TestClient, kill, start }
+import server/scenarios { TestClient, kill, start, wait }
 import ../share/membership { Day, day, member_of }
 import ../share/shift { Period, Slot }
 import ./accounts { invited, let_in }
@@ -290,13 +290,16 @@ test "a shift is accepted once, even if the server crashes or its disk fails" {
   })
 }
 
-// Hands in the first 14 days of each month of this year, for each shift of the day.
+// Hands in the first 14 days of each month of this year, for each shift of the day. That's more
+// than a researcher may in one day, so each half of the year is followed by a day's wait.
 fn hand_in_year(researcher: TestClient, year: time.Year, post_id: Str) {
   for month in 1..=12 {
     for period in Period.all {
       first = slot("{year}-{month.zero_pad(2)}-01", period, post_id)
       researcher.send(Server.shifts.hand_in(first, Day.of(first.day.plus_days(13) else first.day)))
     }
+
+    if month % 6 == 0 { wait(24h) }
   }
 }
 

@@ -19,6 +19,7 @@ pub State is saved_state.Stored {
       matches: _,
       shifts: _,
       events: _,
+      change_counts: _,
     } = after
 
     is_coordinator = tx.role >= Role.coordinator.rank()
@@ -113,6 +114,18 @@ pub State is saved_state.Stored {
       events_are_true(before, after, tx.user_id, tx.now),
     )
     proved require events
+
+    own_count = tx.keeps_rule(
+      "a change uses up only its researcher's allowance for the day",
+      only_own_count_changes(before, after, tx.user_id, tx.now, is_coordinator),
+    )
+    proved require own_count
+
+    allowance = tx.keeps_rule(
+      "a researcher's changes to shifts are counted, and stay within the day's limit",
+      is_coordinator or steps_are_within_allowance(before, after, tx.user_id, tx.now),
+    )
+    proved require allowance
 
     // A proof doesn't know that new ids sort last, so this one is only guarded.
     tx.guard_rule(

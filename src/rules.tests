@@ -48,6 +48,11 @@ fn event_of(account_id: Str, action: Action, shift: Shift) -> Event {
 
 fn put_event(edit db: State, id: Str, owner: Str, event: Event) {
   db.events.put((id, "{db.events.count_under(id)}"), Private(owner, event))
+  if event.account_id != coordinator { count_changes(edit db, event.account_id, 1) }
+}
+
+fn count_changes(edit db: State, account_id: Str, count: Int, date: Str = "2027-03-01") {
+  db.change_counts.put((account_id, day(date)), db.changes_by(account_id, day(date)) + count)
 }
 
 fn set_dates(edit db: State, id: Str, memberships: Memberships) {
@@ -258,6 +263,39 @@ test "a shift's history is filed under whoever served it" {
   events = [event_of(coordinator, :corrected, moved)]
   expect broken_by_history("anns", moved, events, owner: each("bo", coordinator, ""))
     == "a shift's history is filed under whoever served it"
+}
+
+test "a change uses up only its researcher's allowance for the day" {
+  (author, account_id, date) = each(
+    ("ann", "bo", "2027-03-01"),
+    ("ann", "ann", "2027-03-02"),
+    (coordinator, "ann", "2027-03-01"),
+    (coordinator, coordinator, "2027-03-01"),
+  )
+  expect broken_by(author, db => count_changes(edit db, account_id, 1, date: date))
+    == "a change uses up only its researcher's allowance for the day"
+}
+
+test "a researcher's changes to shifts are counted, and stay within the day's limit" {
+  (author, steps, miscount, is_allowed) = each(
+    ("ann", 500, 0, true),
+    ("ann", 501, 0, false),
+    ("ann", 2, -1, false),
+    ("ann", 0, 1, false),
+    (coordinator, 501, 0, true),
+  )
+  expect broken_by(author, db => {
+    for _ in 0..steps {
+      put_shift(edit db, "anns", shift_of("ann", "2027-02-20"), author)
+    }
+
+    if miscount != 0 { count_changes(edit db, author, miscount) }
+  })
+    == if is_allowed {
+      ""
+    } else {
+      "a researcher's changes to shifts are counted, and stay within the day's limit"
+    }
 }
 
 test "a shift's person and post exist" {

@@ -7,6 +7,7 @@ import ../share/membership { Day }
 import ../share/shift { Slot }
 import ./access
 import ./access { Byline }
+import ./allowance
 import ./control_room
 import ./posts
 import ./shift_rows { ShiftRow, Version }
@@ -75,7 +76,10 @@ export mutation hand_in(
 ) {
   served_by = access.person_to_hand_in_for(db, access.author(db, tx), person_id)
   check_post_is_open(db, slot.post_id)
-  for day in days_in_a_row(slot.day, last_day else slot.day) {
+  days = days_in_a_row(slot.day, last_day else slot.day)
+  allowance.spend(edit db, tx, days.size)
+  for done, day in days {
+    invariant db.events.count_in(:all) == (old db).events.count_in(:all) + done
     invariant if (old db).has_no_clash() { db.has_no_clash() }
     invariant db.has_steps_since(old db)
     invariant db.has_true_events_since(old db, tx.user_id, tx.now)
@@ -141,12 +145,14 @@ export mutation correct(
   }
 
   shift = waiting_shift(db, tx, id, saved.person_id, slot)
+  allowance.spend(edit db, tx, 1)
   db.shifts.put(id, shift)
   record(edit db, edit tx, id, :corrected, note)
 }
 
 export mutation withdraw(edit db: State, edit tx: Tx, seen: Seen<Version>) {
   (id, saved) = (seen.value.id, open_shift(db, tx, seen))
+  allowance.spend(edit db, tx, 1)
   db.shifts.put(id, Shift { ..saved, status: :withdrawn })
   record(edit db, edit tx, id, :withdrawn, "")
 }

@@ -188,6 +188,15 @@ pub fn State.stranded_shift(self, person_id: Str) -> Shift? {
   served.first_where(it => it.status is :accepted and not @was_member(person_id, it.slot.day))
 }
 
+pub const max_changes_per_day = 500
+
+// How many changes this account made to shifts on this day, while it was a researcher's.
+pub fn State.changes_by(self, account_id: Str, day: Date) -> Int {
+  claim result == (@change_counts.row((account_id, day)) else 0)
+
+  @change_counts.get((account_id, day)) else 0
+}
+
 // ## The store
 
 // A table's key is its row's id, unless a comment says otherwise. Ids sort by age.
@@ -201,6 +210,9 @@ pub type State {
 
   // By shift and id. Each is private to the person who served the shift.
   pub events: store.Table<(Text, Text), Private<Event>> = store.Table(),
+
+  // By account and the control room's date.
+  pub change_counts: store.Table<(Text, Date), Int> = store.Table(),
 
   // By account.
   pub matches: store.Table<Text, Match, store.InMemory, MatchIndexes> = store.Table(),

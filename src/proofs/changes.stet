@@ -24,9 +24,10 @@ pub spec fn has_one_more(
 ) -> Bool {
   opaque
 
-  (every other: Text {
-    events.count_in(:under(other)) == before.count_in(:under(other)) + Int(other == id)
-  })
+  events.count_in(:all) == before.count_in(:all) + 1
+    and (every other: Text {
+      events.count_in(:under(other)) == before.count_in(:under(other)) + Int(other == id)
+    })
     and every key: (Text, Text) {
       identical(events.row(key), before.row(key))
         or (key.0 == id
