@@ -1,15 +1,5 @@
 # Notes
 
-## Open questions
-The spec leaves these open. Each says what the app does until the owner decides.
-
-1. **Should a correction of membership dates change months that are over?** It does. No month is ever closed: shares and credit follow the dates as they're recorded now. The form warns of the credit that a correction would move, among the shifts that were accepted when it was last drawn. Every version of the dates is kept.
-3. **May a coordinator accept their own shift?** Yes, since an experiment may have only one. The shift's history says who accepted it.
-4. **Does everyone weigh the same?** Yes. One person's day of membership is one day, whether they're a student, part-time or emeritus.
-5. **Where is the control room?** The app assumes Geneva time, and three shifts a day: 07:00–15:00, 15:00–23:00 and 23:00–07:00.
-11. **Should coordinators have a list of others' returned shifts?** They have none. If the person has no account, nothing links to the shift or its history, and it has to be handed in afresh.
-12. **Should a real server offer the sample?** It does, until a post or an institute is added, and the sample can't be removed. It could take a setting.
-
 ## Rules that must always hold
 ### Who may see and do what
 - A **visitor** sees only the forms for signing in and joining.
@@ -48,12 +38,15 @@ The spec leaves these open. Each says what the app does until the owner decides.
 - What some institutes are ahead, the others are behind.
 
 ## Other rules that a user would notice
+- The control room keeps Geneva time, and has three shifts a day: 07:00–15:00, 15:00–23:00 and 23:00–07:00.
 - A shift's date is the day that it starts on, so the night of 31 January counts in January.
 - A membership includes both its first and its last day. Dates run from 1980 to 2099.
 - The year is the calendar year, and nothing is carried over from the one before.
 - Shares are rounded down, and the points left over go to those who lost most by that. An exact tie goes to the institute whose share was more than its exact part in fewer of that year's earlier months, and then to the one added first. So a change to one month can move a tied point in that year's later months.
 - The standings leave out an institute that had no members at the time.
 - The month that's under way is divided by the days of the whole month, as far as they're recorded.
+- No month is ever closed: shares and credit follow the dates as they're recorded now. The form for dates warns of the credit that a correction would move, among the shifts that were accepted when it was last drawn. Every version of the dates is kept.
+- Everyone's day of membership weighs the same, whether they're a student, part-time or emeritus.
 - People on the roster count toward their institute's share whether or not they have an account.
 - A person on the roster has at most one account.
 - Someone who has left can still sign in, and hand in shifts from when they were a member, until their account is disabled.
@@ -63,14 +56,16 @@ The spec leaves these open. Each says what the app does until the owner decides.
 - The rota shows everyone the accepted and waiting shifts, but not the returned or withdrawn ones.
 - A person's dates can't be changed so that an accepted shift falls outside them. That shift has to be returned first.
 - Review lists up to 200 of one person's waiting shifts, the earliest first, and the rest follow as those are decided. A shift's history is shown 50 steps at a time.
+- A coordinator may accept their own shift. Its history says who accepted it.
 - Shifts that are accepted together are all accepted, or none is.
 - Up to 14 days in a row can be handed in at once. If one of them is refused, none is saved.
 - Each shift that a researcher hands in, corrects or withdraws is one of their day's 500 changes, and a refused request is none. A request that would pass 500 is refused whole, and says to try tomorrow or ask a coordinator.
 - Returning a shift takes a reason. Its researcher can correct it and hand it in again, or withdraw it.
+- Coordinators have no list of others' returned shifts. If the person has no account, nothing links to the shift or its history, and it has to be handed in afresh.
 - A post is worth 1 to 100 points, and 1 to 100 more at night. Each rate has a first day, and a post's first rate reaches back to 1980. Renaming or retiring a post leaves its rates alone.
 - Changing a post's points asks for a first day, and suggests tomorrow. The new rate replaces all of that post's rates from that day on, for shifts that are waiting too. It's refused if the post has an accepted shift on or after that day, and the refusal gives the latest such date.
 - Setup lists each post's rates with their first days. A shift that isn't accepted is shown at the rate for its date, as are the posts in the forms that hand one in.
 - A shift at a retired post can still be handed in again as it stands, moved to an open post, withdrawn, returned or accepted.
 - Institutes, posts and people are renamed, and never removed. Someone who was added by mistake counts for nothing once their dates are cleared.
 - No two people or posts have the same name, and no two institutes the same short name. Case, spacing and invisible characters don't make a name different, but accents do.
-- The sample can be loaded only before any post or institute is added. It matches the coordinator who loads it to its first person.
+- Every server offers the sample, until a post or an institute is added, and it can't be removed. It matches the coordinator who loads it to its first person.

@@ -2,7 +2,7 @@
 
 A web app for an experiment whose member institutes owe control room shifts in proportion to their people. Researchers hand in the shifts that they served, and a run coordinator accepts or returns them and keeps the membership dates. Each month's points are divided into whole shares by days of membership, and the standings show who is ahead or behind over the year.
 
-[NOTES.md](NOTES.md) has the open questions, who may do what, and the rules.
+[NOTES.md](NOTES.md) has who may do what, and the rules.
 
 ## Starting it
 It's written in Stet, and `stet run --watch` and the tests also need Node 22.15 or later.
