@@ -44,6 +44,8 @@ These are checked on every save, and not proved: that a row's institute, person 
 | Who may see what | src/access.stet |
 | How shares are worked out | src/shares.stet, src/ledger.stet and share/membership.stet |
 | What each figure is proved to be | src/figures.stet, and the ends of src/standings.stet and src/institute_year.stet. src/proofs/ has the working |
+| Rates, and how they change | share/shift.stet and src/posts.stet |
+| The daily limit | src/allowance.stet |
 | The time zone and the shifts' hours | src/control_room.stet and share/shift.stet |
 | The screens | site/src/, from app.stet |
 

@@ -162,6 +162,7 @@ test "a month's screen shows the working behind each share" with test_tabs {
     expect tab.texts(css("#division td:not(:first-child)")).chunks(5).map(row => row.join(" "))
       == ["46 16.82 17 19 +2", "38 13.89 14 15 +1", "9 3.29 3 0 −3"]
     expect tab.has_text(css("#working"), "34 points over 93 member days.")
+    expect tab.has_text(css("#working"), "A tie goes to whoever was rounded up in fewer")
   })
 }
 

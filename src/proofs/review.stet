@@ -16,6 +16,8 @@ proof fn was_as_seen_from_the_start(
   claim is_accepted_as_seen(start, after, terms)
 
   shift = after.shifts.row(terms.version.id) else return
+
+  // A shift that has changed is now accepted, so it isn't one of those that claim this slot.
   prove every id: Text {
     if before.shifts.row(id)?.slot == shift.slot {
       identical(before.shifts.row(id), start.shifts.row(id))
