@@ -20,7 +20,7 @@
 - A shift is accepted only if its rivals and its institute are also as the coordinator saw them.
 - An accepted shift can't be changed or withdrawn. A coordinator has to return it first.
 - A shift is accepted for its post's rate on the shift's date, and that rate can't change while it's accepted. So a night is worth more than that date's day or evening at the same post.
-- An accepted shift keeps its points, even one that was accepted before rates had first days.
+- An accepted shift keeps its points. So one that was accepted before rates had first days may not be at its date's rate.
 - A shift never passes to another person, and neither it nor its history is ever erased.
 - Each change to a shift is in its history, which says truly who did what to which slot, and when.
 

@@ -181,6 +181,19 @@ test "a shift is accepted just when its points, rivals and institute are as they
   })
 }
 
+test "rivals are listed as they came, and their order doesn't stop an acceptance" {
+  play(() => {
+    Equals { admin, ann, bo, cy, leader, .. } = Equals()
+    night = slot("2026-02-10", :night, leader)
+    (_, cys, _) = (hand_in(ann, night), hand_in(cy, night), hand_in(bo, night))
+    shown = shift_at(ann, night)
+    expect shown.rivals == ["Cy", "Bo"]
+    cy.send(Server.shifts.withdraw(cys))
+    _ = hand_in(cy, night)
+    admin.send(Server.review.accept(Seen.of(shown.terms)))
+  })
+}
+
 test "a new rival or institute doesn't stop a return, a correction or a withdrawal" {
   play(() => {
     Equals { admin, ann, bo, ann_id, pisa, leader, .. } = Equals()

@@ -26,11 +26,11 @@ pub fn Terms.new(db: State, id: Str, shift: Shift) -> Terms {
   Terms {
     version: Version(db, id, shift),
     institute_id: membership.institute_on(db.person(shift.person_id).memberships, shift.slot.day),
-    rival_ids: if shift.status is :waiting { rivals_of(db, shift) } else { [] },
+    rival_ids: if shift.status is :waiting { rivals_of(db, shift).sorted() } else { [] },
   }
 }
 
-// Returns their ids on the roster, in its order.
+// Returns their ids on the roster.
 fn rivals_of(db: State, shift: Shift) -> List<Text> {
   claim every person_id: Text { result.has(person_id) == is_rival(db, shift, person_id) }
 
@@ -48,7 +48,7 @@ fn rivals_of(db: State, shift: Shift) -> List<Text> {
     }
   }
 
-  people.filter(id => id != shift.person_id).sorted()
+  people.filter(id => id != shift.person_id)
 }
 
 pub spec fn is_rival(db: State, shift: Shift, person_id: Text) -> Bool {
@@ -81,6 +81,7 @@ pub ShiftRow is fields.Fields
 pub fn describe(db: State, viewer: Viewer, id: Str) -> ShiftRow {
   shift = db.shift(id)
   terms = Terms(db, id, shift)
+  rival_ids = if shift.status is :waiting { rivals_of(db, shift) } else { [] }
   ShiftRow {
     version: terms.version,
     terms,
@@ -92,7 +93,7 @@ pub fn describe(db: State, viewer: Viewer, id: Str) -> ShiftRow {
     status: shift.status,
     remark: access.history(db, viewer, id, count: 1).items.first()?.remark else "",
     obstacle: if shift.status is :waiting { db.obstacle_to(shift) } else { none },
-    rivals: terms.rival_ids.map(person_id => db.person(person_id).name),
+    rivals: rival_ids.map(person_id => db.person(person_id).name),
   }
 }
 
