@@ -19,6 +19,9 @@ pub type SlotKey = (Date, Int, Text)
 
 pub fn Slot.key(self) -> SlotKey { (@day, Int(@period), @post_id) }
 
+// Shifts that follow each other have numbers that do.
+pub fn Slot.shift_number(self) -> Int { Int(@day.day_number()) * 3 + Int(@period) }
+
 // Returns words such as "night shift of 3 Feb 2027".
 pub fn Slot.when(self) -> Text { "{@period.name} shift of {day_in_words(@day)}" }
 

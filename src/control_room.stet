@@ -5,6 +5,7 @@ import zone { LocalTime }
 import ../share/shift { Period }
 
 const zone_name = "Europe/Zurich"
+const hours_in_a_shift = 8
 
 fn wall_clock(now: Moment) -> LocalTime {
   (tzdata.load(zone_name) else panic("tzdata has that zone")).to_local(now)
@@ -12,9 +13,17 @@ fn wall_clock(now: Moment) -> LocalTime {
 
 pub fn today(now: Moment) -> Date { wall_clock(now).date }
 
+pub fn has_started(day: Date, period: Period, now: Moment) -> Bool {
+  hours_since(day, now) >= end_hour(period) - hours_in_a_shift
+}
+
 pub fn has_ended(day: Date, period: Period, now: Moment) -> Bool {
+  hours_since(day, now) >= end_hour(period)
+}
+
+fn hours_since(day: Date, now: Moment) -> Int {
   clock = wall_clock(now)
-  time.days_between(day, clock.date) * 24 + clock.time.hour >= end_hour(period)
+  time.days_between(day, clock.date) * 24 + clock.time.hour
 }
 
 pub fn last_to_end(now: Moment) -> (Date, Period) {

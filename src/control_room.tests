@@ -38,13 +38,15 @@ fn last_sunday(year: time.Year, month: time.Month) -> Date {
     else panic("it's in range")
 }
 
-test "every shift from 1996 to 2099 ends when the law says, and stays ended" {
+test "every shift from 1996 to 2099 starts and ends when the law says, and stays ended" {
   set_time_limit(2m)
   dates = day("1996-01-01").through(Date { year: 2100, month: 1, day: 1 })
   for i, date in dates[..dates.size - 1] {
     ends = [by_law(date, 15), by_law(date, 23), by_law(dates[i + 1], 7)]
+    starts = [by_law(date, 7), ends[0], ends[1]]
     for period in Period.all {
-      end = ends[Int(period)]
+      (start, end) = (starts[Int(period)], ends[Int(period)])
+      expect not has_started(date, period, start - 1ms) and has_started(date, period, start)
       expect not has_ended(date, period, end - 1ms) and not has_ended(date, period, end - 24h)
       expect has_ended(date, period, end) and has_ended(date, period, end + 23h)
       expect last_to_end(end) == (date, period)

@@ -111,14 +111,17 @@ inline fn only_own_count_changes(
   })
 }
 
-// Each change to a shift adds a step to its history, so counting the steps misses none.
+// Each change to a shift adds a step to its history, so counting the steps misses none. Making a
+// booking is one more, and so is cancelling it.
 inline fn steps_are_within_allowance(
   before: State,
   after: State,
   account_id: Str,
   now: Moment,
 ) -> Bool {
-  (added, today) = (after.events.size() - before.events.size(), control_room.today(now))
+  added = i128(after.events.size() - before.events.size())
+    + after.bookings.total_change(before.bookings, it => it.changes())
+  today = control_room.today(now)
   count = after.changes_by(account_id, today)
   count == before.changes_by(account_id, today) + added
     and (added == 0 or count <= max_changes_per_day)

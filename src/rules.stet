@@ -18,6 +18,7 @@ pub State is saved_state.Stored {
       revisions: _,
       matches: _,
       shifts: _,
+      bookings: _,
       events: _,
       change_counts: _,
     } = after
@@ -115,6 +116,24 @@ pub State is saved_state.Stored {
     )
     proved require events
 
+    own_bookings = tx.keeps_rule(
+      "a researcher changes only their own bookings",
+      is_coordinator or only_own_bookings_change(before, after, tx.user_id),
+    )
+    proved require own_bookings
+
+    stamps = tx.keeps_rule(
+      "a booking is only made and cancelled, and says by whom, and when",
+      bookings_are_true(before, after, Stamp { at: tx.now, account_id: tx.user_id }),
+    )
+    proved require stamps
+
+    in_time = tx.keeps_rule(
+      "a booking is made in time, at an open post",
+      new_bookings_are_allowed(before, after, tx.now, is_coordinator),
+    )
+    proved require in_time
+
     own_count = tx.keeps_rule(
       "a change uses up only its researcher's allowance for the day",
       only_own_count_changes(before, after, tx.user_id, tx.now, is_coordinator),
@@ -141,7 +160,7 @@ pub State is saved_state.Stored {
 
   // These hold of all the rows, and a release tests them on those that it starts with.
   fn invariants(before: State, after: State, edit checks: saved_state.Checks) {
-    State { people, matches, shifts, posts, .. } = after
+    State { people, matches, shifts, bookings, posts, .. } = after
     checks.guard_rule(
       "a membership's institute exists",
       people.all_new_values(before.people, it => it.memberships, all => after.has_institutes(all)),
@@ -154,6 +173,11 @@ pub State is saved_state.Stored {
       "a shift's person and post exist",
       shifts.all_new_values(before.shifts, it => it.person_id, id => people.has(id))
         and shifts.all_new_values(before.shifts, it => it.slot.post_id, id => posts.has(id)),
+    )
+    checks.guard_rule(
+      "a booking's person and post exist",
+      bookings.all_new_values(before.bookings, it => it.person_id, id => people.has(id))
+        and bookings.all_new_values(before.bookings, it => it.slot.post_id, id => posts.has(id)),
     )
 
     // Every accepted shift has an institute. That takes two rules, since it could be broken by
@@ -179,6 +203,9 @@ pub State is saved_state.Stored {
       ),
     )
     proved require dates
+
+    booked = checks.keeps_rule("only a member is booked", bookings_are_for_members(before, after))
+    proved require booked
   }
 }
 

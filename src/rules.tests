@@ -2,7 +2,7 @@
 // rule were weakened or removed.
 
 import ../share/membership { day, member_of }
-import ../share/shift { replace_from }
+import ../share/shift { Period, replace_from }
 
 const coordinator = "cora"
 const usual_rate = Rate { points: 10, night_bonus: 5 }
@@ -18,6 +18,8 @@ fn sample_state() -> State {
 
   put_shift(edit sample, "anns", shift_of("ann", "2027-02-01"))
   put_shift(edit sample, "credited", accepted(shift_of("bo", "2027-02-05")))
+  put_booking(edit sample, "coming", booking_of("ann", "2027-03-08"))
+  put_booking(edit sample, "cancelled", cancelled(booking_of("ann", "2027-03-10"), "ann"))
   sample
 }
 
@@ -428,4 +430,121 @@ test "names aren't told apart by any kind of space, or by any character that isn
 test "names are told apart by anything that a reader can see" {
   other = each("Zoe Berg", "ZoëBerg", "Zoë Berg 2", "Zoë B. Berg", "Zoë-Berg", "Berg Zoë")
   expect are_told_apart("Zoë Berg", other) == [true, true, true]
+}
+
+// ## Bookings
+
+fn stamp_of(account_id: Str) -> Stamp { Stamp { at: now(), account_id } }
+
+fn booking_of(person_id: Str, date: Str, author: Str = coordinator) -> Booking {
+  Booking { person_id, slot: shift_of(person_id, date).slot, made: stamp_of(author) }
+}
+
+fn cancelled(booking: Booking, author: Str = coordinator) -> Booking {
+  Booking { ..booking, cancelled: stamp_of(author) }
+}
+
+fn put_booking(edit db: State, id: Str, booking: Booking, author: Str = coordinator) {
+  db.bookings.put(id, booking)
+  if author != coordinator { count_changes(edit db, author, 1) }
+}
+
+fn broken_by_booking(id: Str, booking: Booking, author: Str = coordinator) -> Text {
+  broken_by(author, db => put_booking(edit db, id, booking, author))
+}
+
+test "a researcher changes only their own bookings" {
+  author = each("ann", coordinator, "bo", "newcomer")
+  (id, booking) = each(
+    ("new", booking_of("ann", "2027-03-20", author)),
+    ("coming", cancelled(booking_of("ann", "2027-03-08"), author)),
+  )
+  expect broken_by_booking(id, booking, author)
+    == if author is "ann" | "cora" { "" } else { "a researcher changes only their own bookings" }
+}
+
+test "a booking is only made and cancelled, and says by whom, and when" {
+  rule = "a booking is only made and cancelled, and says by whom, and when"
+  (fresh, saved) = (booking_of("ann", "2027-03-20"), booking_of("ann", "2027-03-08"))
+  earlier = Stamp { ..stamp_of(coordinator), at: now() - 1ms }
+  (id, untrue) = each(
+    ("new", Booking { ..fresh, made: earlier }),
+    ("new", Booking { ..fresh, made: stamp_of("ann") }),
+    ("new", cancelled(fresh, "ann")),
+    ("coming", fresh),
+    ("coming", cancelled(fresh)),
+    ("coming", Booking { ..saved, person_id: "bo" }),
+    ("coming", Booking { ..saved, cancelled: earlier }),
+    ("coming", cancelled(saved, "ann")),
+    ("cancelled", booking_of("ann", "2027-03-10")),
+    ("cancelled", cancelled(booking_of("ann", "2027-03-10"))),
+  )
+  expect broken_by_booking(id, untrue) == rule
+  expect broken_by(coordinator, db => db.bookings.remove(each("coming", "cancelled"))) == rule
+}
+
+// It's 01:00 in Geneva, so the night of 28 February is under way.
+test "a booking is made in time, at an open post" {
+  rule = "a booking is made in time, at an open post"
+  (author, date, is_allowed) = each(
+    ("ann", "2027-02-28", false),
+    ("ann", "2027-03-01", true),
+    ("ann", "2028-12-31", true),
+    ("ann", "2029-01-01", false),
+    (coordinator, "2027-02-27", false),
+    (coordinator, "2027-02-28", true),
+    (coordinator, "2029-01-01", true),
+  )
+  expect broken_by_booking("new", booking_of("ann", date, author), author)
+    == if is_allowed { "" } else { rule }
+  expect broken_by(coordinator, db => {
+    db.posts.put("old", Post { name: "Old", rates: always(usual_rate), is_retired: true })
+    slot = shift_of("ann", "2027-03-20", "old").slot
+    put_booking(edit db, "new", Booking { ..booking_of("ann", "2027-03-20"), slot })
+  }) == rule
+}
+
+test "making or cancelling a booking is one of the day's changes" {
+  (id, booking) = each(
+    ("new", booking_of("ann", "2027-03-20", "ann")),
+    ("coming", cancelled(booking_of("ann", "2027-03-08"), "ann")),
+  )
+  expect broken_by("ann", db => db.bookings.put(id, booking))
+    == "a researcher's changes to shifts are counted, and stay within the day's limit"
+}
+
+test "a booking's person and post exist" {
+  anns = booking_of("ann", "2027-03-20")
+  orphan = each(
+    Booking { ..anns, person_id: "nobody" },
+    Booking { ..anns, slot: Slot { ..anns.slot, post_id: "nothing" } },
+  )
+  expect broken_by_booking("new", orphan) == "a booking's person and post exist"
+}
+
+test "whoever is booked is a member on that date" {
+  expect broken_by(coordinator, db => {
+    set_dates(edit db, "bo", [member_of("bern", "2026-01-01", "2027-03-19")])
+    put_booking(edit db, "new", booking_of("bo", "2027-03-20"))
+  }) == "only a member is booked"
+}
+
+// Ann is booked as leader for the night of 8 March.
+test "the store takes no second booking for a seat, or for a person's shift or one next to it" {
+  (person_id, date, period, post_id, is_clash) = each(
+    ("bo", "2027-03-08", Period.night, "leader", true),
+    ("bo", "2027-03-08", Period.night, "operator", false),
+    ("ann", "2027-03-08", Period.day, "leader", false),
+    ("ann", "2027-03-08", Period.evening, "operator", true),
+    ("ann", "2027-03-08", Period.night, "operator", true),
+    ("ann", "2027-03-09", Period.day, "operator", true),
+    ("ann", "2027-03-09", Period.evening, "leader", false),
+    ("ann", "2027-03-10", Period.night, "leader", false),
+  )
+  booking = Booking {
+    ..booking_of(person_id, date),
+    slot: Slot { day: day(date), period, post_id },
+  }
+
+  expect sample_state().bookings.has_conflict("new", booking) == is_clash
 }

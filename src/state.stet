@@ -1,5 +1,6 @@
 // What the server saves. Rows are held in memory, and each change is synced to a log on disk before
 // the reply is sent. rules.stet has the rules that every change has to follow.
+part booking_rules
 part history_rules
 part proofs/changes
 part rules
@@ -188,9 +189,46 @@ pub fn State.stranded_shift(self, person_id: Str) -> Shift? {
   served.first_where(it => it.status is :accepted and not @was_member(person_id, it.slot.day))
 }
 
+// ## Bookings
+
+pub data Stamp { at: Moment, account_id: Text }
+
+// Someone's plan to serve a shift, which earns nothing. One that's cancelled stays on record.
+pub data Booking { person_id: Text, slot: Slot, made: Stamp, cancelled: Stamp? = none }
+
+// How many of a day's changes it has taken.
+fn Booking.changes(self) -> Int {
+  if @cancelled is none { 1 } else { 2 }
+}
+
+// These leave out the bookings that are cancelled.
+pub data BookingIndexes {
+  month: store.Index<(Int, Int)>,
+  seat: store.Index<SlotKey>,
+
+  // By person and shift number: the shift that they serve, and the next, in which they rest.
+  busy: store.Index<(Text, Int)>,
+}
+
+pub BookingIndexes is store.Indexes<Text, Booking> {
+  fn add_keys(edit self, _id: Text, booking: Booking) {
+    Booking { person_id, slot, cancelled, .. } = booking
+    if cancelled is not none { return }
+    @month.add((slot.day.year, slot.day.month))
+
+    // So a post on a shift takes one booking, and nobody has two on one shift or on two in a row.
+    @seat.add_unique(slot.key())
+    @busy.add_unique((person_id, slot.shift_number()))
+    @busy.add_unique((person_id, slot.shift_number() + 1))
+  }
+}
+
+// ## The daily limit
+
 pub const max_changes_per_day = 500
 
-// How many changes this account made to shifts on this day, while it was a researcher's.
+// How many changes this account made to shifts and bookings on this day, while it was a
+// researcher's.
 pub fn State.changes_by(self, account_id: Str, day: Date) -> Int {
   claim result == (@change_counts.row((account_id, day)) else 0)
 
@@ -207,6 +245,7 @@ pub type State {
   pub people: store.Table<Text, Person, store.InMemory, PersonIndexes> = store.Table(),
   pub revisions: store.Table<(Text, Text), Revision> = store.Table(),  // by person and id
   pub shifts: store.Table<Text, Shift, store.InMemory, ShiftIndexes> = store.Table(),
+  pub bookings: store.Table<Text, Booking, store.InMemory, BookingIndexes> = store.Table(),
 
   // By shift and id. Each is private to the person who served the shift.
   pub events: store.Table<(Text, Text), Private<Event>> = store.Table(),

@@ -1,0 +1,44 @@
+// The tests behind the rules about bookings.
+part of state
+
+inline fn only_own_bookings_change(before: State, after: State, account_id: Str) -> Bool {
+  own_id = before.person_id_of(account_id)
+  after.bookings.all_changes(before.bookings, (_, _, now) => now?.person_id == own_id)
+}
+
+inline fn bookings_are_true(before: State, after: State, stamp: Stamp) -> Bool {
+  after.bookings.all_changes(before.bookings, (_, was, now) => {
+    booking = now else return false
+    earlier = was else return booking.made == stamp and booking.cancelled is none
+    earlier.cancelled is none and booking == Booking { ..earlier, cancelled: stamp }
+  })
+}
+
+inline fn new_bookings_are_allowed(
+  before: State,
+  after: State,
+  now: Moment,
+  is_coordinator: Bool,
+) -> Bool {
+  after.bookings.all_new_values(
+    before.bookings,
+    booking => booking.slot,
+    slot => after.is_open_to_book(slot, now, is_coordinator),
+  )
+}
+
+pub inline fn State.is_open_to_book(self, slot: Slot, now: Moment, is_coordinator: Bool) -> Bool {
+  Slot { day, period, post_id } = slot
+  @posts.get(post_id)?.is_retired != true
+    and not control_room.has_ended(day, period, now)
+    and (is_coordinator
+      or (not control_room.has_started(day, period, now)
+        and day.year <= control_room.today(now).year + 1))
+}
+
+inline fn bookings_are_for_members(before: State, after: State) -> Bool {
+  after.bookings.all_changes(before.bookings, (_, _, now) => {
+    booking = now else return true
+    booking.cancelled is not none or after.was_member(booking.person_id, booking.slot.day)
+  })
+}
