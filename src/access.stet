@@ -101,3 +101,13 @@ pub fn person_to_hand_in_for(db: State, viewer: Viewer, named: Text?) -> Text {
   _ = roster.find(db, id)
   id
 }
+
+// The same for a booking.
+pub fn person_to_book(db: State, viewer: Viewer, named: Text?) -> Text {
+  id = named
+    else viewer.person_id
+    else fail calls.invalid("Your account isn't on the roster, so say who will serve the shift.")
+  if not viewer.may_act_for(id) { fail calls.forbidden("You can only book yourself.") }
+  _ = roster.find(db, id)
+  id
+}

@@ -18,6 +18,7 @@ import ./shifts
 import ./reset
 import ./review
 import ./sample
+import ./bookings
 
 with scenarios
 
@@ -32,8 +33,10 @@ fn shared() -> List<Exception> {
     :shared("/_calls/roster/person"),
     :shared_reply("/_calls/standings/*"),
     :shared_reply("/_calls/rota/*"),
+    :shared_reply("/_calls/schedule/*"),
     :shared("/_calls/institute_year/get"),
     :shared_input("/_calls/shifts/*", "post_id"),
+    :shared_input("/_calls/bookings/book", "post_id"),
   ]
 }
 
@@ -233,6 +236,7 @@ fn researcher_with_shifts(name: Str) -> Customer {
   mistaken = hand_in(researcher, slot("2027-02-09", :day, post_id), "A note by {name}")
   researcher.send(Server.shifts.correct(mistaken, slot("2027-02-10", :day, post_id)))
   researcher.send(Server.shifts.hand_in(slot("2027-02-11", :night, post_id), day("2027-02-14")))
+  researcher.send(Server.bookings.book(slot("2027-06-01", :day, post_id), day("2027-06-04")))
   Customer { people: [researcher], staff: [admin], staff_only: only_for_coordinators }
 }
 

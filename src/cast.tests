@@ -43,6 +43,8 @@ pub data Equals {
   bo: TestClient,
   cy: TestClient,
   ann_id: Text,
+  bo_id: Text,
+  cy_id: Text,
   bern: Text,
   pisa: Text,
   leader: Text,
@@ -54,12 +56,16 @@ pub fn Equals.new() -> Equals {
   expect admin.send(Server.account.me()).today == day("2027-01-09")
   homes = ["Bern", "Oslo", "Pisa"].map(name => add_institute(admin, name))
   ann_id = add_person(admin, "Ann", homes[0], "2020-01-01")
+  bo_id = add_person(admin, "Bo", homes[1], "2020-01-01")
+  cy_id = add_person(admin, "Cy", homes[2], "2020-01-01")
   Equals {
     admin,
     ann: let_in(admin, "ann", ann_id),
-    bo: let_in(admin, "bo", add_person(admin, "Bo", homes[1], "2020-01-01")),
-    cy: let_in(admin, "cy", add_person(admin, "Cy", homes[2], "2020-01-01")),
+    bo: let_in(admin, "bo", bo_id),
+    cy: let_in(admin, "cy", cy_id),
     ann_id,
+    bo_id,
+    cy_id,
     bern: homes[0],
     pisa: homes[2],
     leader: add_post(admin, "Leader", 10, 5),

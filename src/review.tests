@@ -133,7 +133,7 @@ type Meanwhile =
 test "a shift is accepted just when its points, rivals and institute are as they were shown" {
   set_time_limit(2m)
   play(() => {
-    Equals { admin, ann, bo, cy, ann_id, bern, pisa, leader } = Equals()
+    Equals { admin, ann, bo, cy, ann_id, bern, pisa, leader, .. } = Equals()
     (served, next_day) = (slot("2026-04-06", :day, leader), slot("2026-04-07", :day, leader))
     (anns, bos) = (hand_in(ann, served), hand_in(bo, served))
     _ = hand_in(ann, slot("2026-04-01", :day, leader))

@@ -4,6 +4,7 @@ import server/http
 import ./account
 import ./account_mail
 import ./accounts
+import ./bookings
 import ./institute_year
 import ./institutes
 import ./posts
@@ -12,6 +13,7 @@ import ./review
 import ./roster
 import ./rota
 import ./sample
+import ./schedule
 import ./shifts
 import ./standings
 import ./state { database }
@@ -27,6 +29,7 @@ pub fn config() -> http.Config {
 pub fn add(edit router: backend.Router) {
   account.add_routes(edit router)
   accounts.add_routes(edit router)
+  bookings.add_routes(edit router)
   institute_year.add_routes(edit router)
   institutes.add_routes(edit router)
   posts.add_routes(edit router)
@@ -35,6 +38,7 @@ pub fn add(edit router: backend.Router) {
   roster.add_routes(edit router)
   rota.add_routes(edit router)
   sample.add_routes(edit router)
+  schedule.add_routes(edit router)
   shifts.add_routes(edit router)
   standings.add_routes(edit router)
   backend.add_sign_out(edit router, database)

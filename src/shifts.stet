@@ -76,7 +76,7 @@ export mutation hand_in(
 ) {
   served_by = access.person_to_hand_in_for(db, access.author(db, tx), person_id)
   check_post_is_open(db, slot.post_id)
-  days = days_in_a_row(slot.day, last_day else slot.day)
+  days = days_in_a_row(slot.day, last_day else slot.day, "Hand in")
   allowance.spend(edit db, tx, days.size)
   for done, day in days {
     invariant db.events.count_in(:all) == (old db).events.count_in(:all) + done
@@ -115,13 +115,14 @@ pub fn add(edit db: State, edit tx: Tx, person_id: Str, slot: Slot, note: Remark
   id
 }
 
-fn days_in_a_row(first: Day, last: Day) -> List<Day> {
+// `verb` is what a refusal calls the request.
+pub fn days_in_a_row(first: Day, last: Day, verb: Str) -> List<Day> {
   if last < first {
     fail calls.invalid("The last day can't be before the first.", field: "last_day")
   }
 
   if time.days_between(first, last) >= max_days_in_a_row {
-    fail calls.invalid("Hand in up to {max_days_in_a_row} days at a time.", field: "last_day")
+    fail calls.invalid("{verb} up to {max_days_in_a_row} days at a time.", field: "last_day")
   }
 
   first.through(last).filter_map(day => Day.of(day))

@@ -196,6 +196,11 @@ pub data Stamp { at: Moment, account_id: Text }
 // Someone's plan to serve a shift, which earns nothing. One that's cancelled stays on record.
 pub data Booking { person_id: Text, slot: Slot, made: Stamp, cancelled: Stamp? = none }
 
+// The shift that it would be handed in as.
+pub fn Booking.as_shift(self) -> Shift {
+  Shift { person_id: @person_id, slot: @slot, status: :waiting }
+}
+
 // How many of a day's changes it has taken.
 fn Booking.changes(self) -> Int {
   if @cancelled is none { 1 } else { 2 }

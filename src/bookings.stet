@@ -1,0 +1,88 @@
+// Booking a shift that's still to come.
+import calls
+import server/backend { Tx }
+import ../share/membership { Day }
+import ../share/shift { Slot, day_in_words }
+import ./access
+import ./allowance
+import ./control_room
+import ./posts
+import ./shifts
+import ./state { Booking, Stamp, State }
+
+// Books the same post on each day from `slot.day` to `last_day`. A coordinator may do that for
+// someone else, by giving a `person_id`.
+export mutation book(
+  edit db: State,
+  edit tx: Tx,
+  slot: Slot,
+  last_day: Day? = none,
+  person_id: Text? = none,
+) {
+  viewer = access.author(db, tx)
+  booked_id = access.person_to_book(db, viewer, person_id)
+  days = shifts.days_in_a_row(slot.day, last_day else slot.day, "Book")
+  allowance.spend(edit db, tx, days.size)
+
+  // The days are in order, so a refusal names the earliest that's at fault.
+  for day in days {
+    add(edit db, edit tx, booked_id, Slot { ..slot, day }, viewer.is_coordinator)
+  }
+}
+
+pub fn add(edit db: State, edit tx: Tx, person_id: Str, slot: Slot, is_coordinator: Bool) {
+  post = posts.find(db, slot.post_id)
+  if post.is_retired {
+    fail calls.invalid("{post.name} is retired, so it can't be booked for the {slot.when()}.")
+  }
+
+  check_is_in_time(slot, tx.now, is_coordinator)
+  check_can_serve(db, person_id, slot)
+  made = Stamp { at: tx.now, account_id: tx.user_id }
+  db.bookings.insert(tx.new_id(), Booking { person_id, slot, made })
+}
+
+fn check_is_in_time(slot: Slot, now: Moment, is_coordinator: Bool) {
+  if control_room.has_ended(slot.day, slot.period, now) {
+    fail calls.invalid("The {slot.when()} has ended, so it can't be booked.")
+  }
+
+  if is_coordinator { return }
+  if control_room.has_started(slot.day, slot.period, now) {
+    fail calls.invalid("The {slot.when()} has started. Ask a coordinator to book it.")
+  }
+
+  last_year = control_room.today(now).year + 1
+  if slot.day.year > last_year {
+    fail calls.invalid(
+      "The {slot.when()} is too far ahead. You can book to the end of {last_year}."
+    )
+  }
+}
+
+fn check_can_serve(db: State, person_id: Str, slot: Slot) {
+  name = db.person(person_id).name
+  if not db.was_member(person_id, slot.day) {
+    fail calls.invalid(
+      "By the roster, {name} isn't a member of any institute on {day_in_words(slot.day)}."
+    )
+  }
+
+  if db.bookings.find(it => it.seat, slot.key()) is some((_, other)) {
+    (holder, post) = (db.person(other.person_id).name, db.post(slot.post_id).name)
+    fail calls.invalid("{holder} is already booked as {post} for the {slot.when()}.")
+  }
+
+  number = slot.shift_number()
+  (_, near) = db.bookings.find(it => it.busy, (person_id, number))
+    else db.bookings.find(it => it.busy, (person_id, number + 1))
+    else return
+  if near.slot.shift_number() == number {
+    post = db.post(near.slot.post_id).name
+    fail calls.invalid("{name} is already booked as {post} for the {slot.when()}.")
+  }
+
+  fail calls.invalid(
+    "{name} can't be booked for the {slot.when()}, since they're booked for the {near.slot.when()}, and need rest between shifts."
+  )
+}

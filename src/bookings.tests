@@ -1,0 +1,150 @@
+import tasks
+import server/scenarios { TestClient, kill, start, wait }
+import ../share/membership { day, member_of }
+import ../share/shift { Period }
+import ./account { joined }
+import ./cast { Equals, hand_in, slot }
+import ./main { play }
+import ./posts { add_post, retire }
+import ./roster { set_dates }
+import ./schedule { booked_in, empty_in }
+
+with scenarios
+
+// Books each day from the slot's to `last`, or just that one.
+pub fn book_run(client: TestClient, first: Slot, last: Str = "", person_id: Text? = none) {
+  last_day = if last != "" { some(day(last)) } else { none }
+  client.send(Server.bookings.book(first, last_day, person_id))
+}
+
+test "days in a row are booked all or none, and a seat takes one booking" {
+  play(() => {
+    Equals { admin, ann, bo, leader, .. } = Equals()
+    trap = add_post(admin, "Trap", 8, 4)
+    expect empty_in(bo, "2027-02") == 168
+    book_run(ann, slot("2027-02-01", :night, leader), "2027-02-03")
+    anns = [1, 2, 3].map(n => "{n} night Leader: Ann, Bern, 15")
+    expect booked_in(bo, "2027-02") == anns and empty_in(bo, "2027-02") == 165
+
+    expect book_run(bo, slot("2027-02-03", :night, leader), "2027-02-05") fails e
+      and e.message == "Ann is already booked as Leader for the night shift of 3 Feb 2027."
+    expect book_run(bo, slot("2027-01-30", :night, leader), "2027-02-04") fails e
+      and e.message.contains("of 1 Feb 2027")
+    expect booked_in(bo, "2027-02") == anns and booked_in(bo, "2027-01").is_empty()
+
+    book_run(bo, slot("2027-02-03", :night, trap), "2027-02-05")
+    kill()
+    start([])
+    expect booked_in(ann, "2027-02") == anns + [3, 4, 5].map(n => "{n} night Trap: Bo, Oslo, 12")
+    expect empty_in(ann, "2027-02") == 162
+
+    newcomer = joined("di")
+    expect booked_in(newcomer, "2027-02") fails e and e.code == "newcomer"
+    expect book_run(newcomer, slot("2027-02-09", :day, trap)) fails e and e.code == "newcomer"
+  })
+}
+
+test "up to 14 days are booked at once" {
+  play(() => {
+    Equals { ann, leader, .. } = Equals()
+    first = slot("2027-02-02", :day, leader)
+    expect book_run(ann, first, "2027-02-16") fails e
+      and e.message == "Book up to 14 days at a time."
+    expect book_run(ann, first, "2027-02-01") fails e and e.message.contains("before the first")
+    book_run(ann, first, "2027-02-15")
+    expect booked_in(ann, "2027-02").size == 14
+  })
+}
+
+test "nobody is booked twice on one shift, or on two in a row, even by a coordinator" {
+  play(() => {
+    Equals { admin, ann, ann_id, leader, .. } = Equals()
+    trap = add_post(admin, "Trap", 8, 4)
+    book_run(ann, slot("2027-01-31", :night, leader))
+    rest = "since they're booked for the night shift of 31 Jan 2027, and need rest between shifts."
+    client = each(ann, admin)
+    expect book_run(client, slot("2027-01-31", :night, trap), person_id: ann_id) fails e
+      and e.message == "Ann is already booked as Leader for the night shift of 31 Jan 2027."
+    for next in [slot("2027-01-31", :evening, trap), slot("2027-02-01", :day, trap)] {
+      expect book_run(client, next, person_id: ann_id) fails e
+        and e.message == "Ann can't be booked for the {next.when()}, {rest}"
+    }
+
+    book_run(client, slot("2027-01-31", :day, trap), person_id: ann_id)
+    book_run(client, slot("2027-02-01", :evening, trap), person_id: ann_id)
+    expect booked_in(ann, "2027-01").size == 2 and booked_in(ann, "2027-02").size == 1
+  })
+}
+
+test "rest doesn't limit what's handed in" {
+  play(() => {
+    Equals { ann, leader, .. } = Equals()
+    book_run(ann, slot("2027-01-09", :evening, leader))
+    wait(24h)
+    for period in Period.all { _ = hand_in(ann, slot("2027-01-09", period, leader)) }
+  })
+}
+
+test "a researcher books themselves before a shift starts, and a coordinator anyone until it ends" {
+  play(() => {
+    Equals { admin, ann, bo_id, cy_id, leader, .. } = Equals()
+    expect book_run(ann, slot("2027-01-09", :day, leader)) fails e
+      and e.message == "The day shift of 9 Jan 2027 has started. Ask a coordinator to book it."
+    book_run(ann, slot("2027-01-09", :evening, leader))
+    book_run(admin, slot("2027-01-09", :day, leader), person_id: bo_id)
+    expect book_run(admin, slot("2027-01-08", :night, leader), person_id: cy_id) fails e
+      and e.message == "The night shift of 8 Jan 2027 has ended, so it can't be booked."
+    expect booked_in(ann, "2027-01")
+      == ["9 day Leader: Bo, Oslo, 10", "9 evening Leader: Ann, Bern, 10"]
+
+    book_run(ann, slot("2028-12-31", :night, leader))
+    expect book_run(ann, slot("2029-01-01", :evening, leader)) fails e
+      and e.message
+        == "The evening shift of 1 Jan 2029 is too far ahead. You can book to the end of 2028."
+    book_run(admin, slot("2029-01-01", :evening, leader), person_id: cy_id)
+
+    march = slot("2027-03-01", :day, leader)
+    expect book_run(ann, march, person_id: cy_id) fails e and e.kind is :forbidden
+    expect book_run(admin, march) fails e and e.message.contains("say who")
+    expect book_run(admin, march, person_id: "nobody") fails e and e.kind is :not_found
+    expect book_run(ann, Slot { ..march, post_id: "nothing" }) fails e and e.kind is :not_found
+  })
+}
+
+test "a refusal names the earliest date at fault, whatever is wrong with later ones" {
+  play(() => {
+    Equals { admin, ann, bo, ann_id, bern, leader, .. } = Equals()
+    set_dates(admin, ann_id, [member_of(bern, "2020-01-01", "2028-12-29")])
+    first = slot("2028-12-25", :day, leader)
+    expect book_run(ann, first, "2029-01-02") fails e
+      and e.message == "By the roster, Ann isn't a member of any institute on 30 Dec 2028."
+    book_run(bo, slot("2028-12-28", :day, leader))
+    expect book_run(ann, first, "2029-01-02") fails e and e.message.contains("of 28 Dec 2028")
+
+    trap = add_post(admin, "Trap", 8, 4)
+    retire(admin, trap)
+    expect book_run(ann, Slot { ..first, post_id: trap }, "2029-01-02") fails e
+      and e.message == "Trap is retired, so it can't be booked for the day shift of 25 Dec 2028."
+  })
+}
+
+test "of requests that race for a seat, or for a person's rest, just one is saved" {
+  play(() => {
+    Equals { admin, ann, bo, ann_id, bo_id, leader, .. } = Equals()
+    requests = [
+      (ann, Period.day, ann_id),
+      each((bo, Period.day, bo_id), (admin, Period.evening, ann_id)),
+    ]
+    simulate(only: [], () => {
+      replies = tasks.map_index(2, i => {
+        (client, period, id) = requests[i]
+        first = slot("2027-02-0{i + 1}", period, leader)
+        client.post_call(Server.bookings.book(first, day("2027-02-03"), id))
+      })
+
+      expect replies.map(reply => reply.status()).sorted() == [200, 400]
+      winner = replies.find_where(reply => reply.status() == 200) else panic("none was saved")
+      expect booked_in(ann, "2027-02").size == 3 - winner
+    })
+  })
+}
