@@ -151,9 +151,18 @@ pub fn save(edit db: State, edit tx: Tx, id: Str, person: Person) {
   }
 
   db.people.put(id, person)
+  var reasons = List<Text>()
   if db.stranded_shift(id) is some(shift) {
-    fail calls.invalid(
+    reasons.push(
       "{person.name} is credited for the {shift.slot.when()}, which is outside these dates. Return that shift first."
     )
   }
+
+  if db.stranded_booking(id) is some(booking) {
+    reasons.push(
+      "{person.name} is booked for the {booking.slot.when()}, which is outside these dates. Cancel that booking first."
+    )
+  }
+
+  if not reasons.is_empty() { fail calls.invalid(reasons.join(" ")) }
 }

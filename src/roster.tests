@@ -1,8 +1,9 @@
 import test_tabs { css }
-import server/scenarios { TestClient }
+import server/scenarios { TestClient, wait }
 import ../share/membership { day, member_of }
 import ./account { signed_in }
-import ./cast { Cast, hand_in, serve, slot }
+import ./bookings { book_run }
+import ./cast { Cast, Equals, hand_in, serve, slot }
 import ./institutes { add_institute }
 import ./main { play }
 
@@ -166,5 +167,28 @@ test "a double click on Remove takes away one membership, and not the next as we
     tab.double_click("Remove membership 1")
     tab.click("Save")
     expect admin.send(Server.roster.person(ann_id)).details.memberships == [real]
+  })
+}
+
+test "dates can't leave a booking outside them, and a refusal names the earliest" {
+  play(() => {
+    Equals { admin, ann, ann_id, bern, leader, .. } = Equals()
+    book_run(ann, slot("2027-02-10", :day, leader))
+    expect set_dates(admin, ann_id, [member_of(bern, "2020-01-01", "2027-02-09")]) fails e
+      and e.message
+        == "Ann is booked for the day shift of 10 Feb 2027, which is outside these dates. Cancel that booking first."
+    set_dates(admin, ann_id, [member_of(bern, "2020-01-01", "2027-02-10")])
+    expect book_run(ann, slot("2027-02-11", :day, leader)) fails e
+      and e.message.contains("isn't a member of any institute on 11 Feb 2027")
+
+    // These are made later, but are for earlier shifts. One has ended, and been accepted.
+    book_run(ann, slot("2027-01-10", :night, leader), "2027-01-12")
+    wait(48h)
+    serve(admin, ann, slot("2027-01-10", :night, leader))
+    gap = [member_of(bern, "2020-01-01", "2027-01-10"), member_of(bern, "2027-02-11")]
+    expect set_dates(admin, ann_id, gap) fails e and e.message.contains("night shift of 11 Jan")
+    expect set_dates(admin, ann_id, []) fails e
+      and e.message.contains("credited for the night shift of 10 Jan")
+      and e.message.contains("booked for the night shift of 10 Jan")
   })
 }

@@ -204,8 +204,18 @@ pub State is saved_state.Stored {
     )
     proved require dates
 
+    // The same two rules keep each booking within its person's dates.
     booked = checks.keeps_rule("only a member is booked", bookings_are_for_members(before, after))
     proved require booked
+
+    booked_dates = checks.keeps_rule(
+      "new dates leave no booking without an institute",
+      people.all_changes(
+        before.people,
+        (id, was, _) => was is none or after.stranded_booking(id) is none,
+      ),
+    )
+    proved require booked_dates
   }
 }
 

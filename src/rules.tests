@@ -108,7 +108,8 @@ test "what's on record isn't removed" {
 }
 
 test "each change of membership dates is recorded" {
-  expect broken_by(coordinator, db => set_dates(edit db, "ann", [])) == ""
+  expect broken_by(coordinator, db => set_dates(edit db, "ann", [member_of("bern", "2027-03-01")]))
+    == ""
   expect broken_by(coordinator, db => db.people.put("bo", Person { name: "bo", memberships: [] }))
     == "each change of membership dates is recorded"
 }
@@ -527,6 +528,12 @@ test "whoever is booked is a member on that date" {
     set_dates(edit db, "bo", [member_of("bern", "2026-01-01", "2027-03-19")])
     put_booking(edit db, "new", booking_of("bo", "2027-03-20"))
   }) == "only a member is booked"
+
+  (last_day, rule) =
+    each(("2027-03-08", ""), ("2027-03-07", "new dates leave no booking without an institute"))
+  expect broken_by(coordinator, db => {
+    set_dates(edit db, "ann", [member_of("bern", "2026-01-01", last_day)])
+  }) == rule
 }
 
 // Ann is booked as leader for the night of 8 March.

@@ -208,6 +208,7 @@ fn Booking.changes(self) -> Int {
 
 // These leave out the bookings that are cancelled.
 pub data BookingIndexes {
+  person: store.Index<Text>,
   month: store.Index<(Int, Int)>,
   seat: store.Index<SlotKey>,
 
@@ -219,6 +220,7 @@ pub BookingIndexes is store.Indexes<Text, Booking> {
   fn add_keys(edit self, _id: Text, booking: Booking) {
     Booking { person_id, slot, cancelled, .. } = booking
     if cancelled is not none { return }
+    @person.add(person_id)
     @month.add((slot.day.year, slot.day.month))
 
     // So a post on a shift takes one booking, and nobody has two on one shift or on two in a row.
@@ -226,6 +228,20 @@ pub BookingIndexes is store.Indexes<Text, Booking> {
     @busy.add_unique((person_id, slot.shift_number()))
     @busy.add_unique((person_id, slot.shift_number() + 1))
   }
+}
+
+// Finds this person's earliest booking on a day when they belong to no institute.
+pub fn State.stranded_booking(self, person_id: Str) -> Booking? {
+  // A rule and a mutation both call this, so only this claim would notice a mistake in it.
+  claim every id: Text {
+    if @bookings.row(id) is some(it) and it.person_id == person_id and it.cancelled is none {
+      @was_member(person_id, it.slot.day)
+        or (result is some(first) and first.slot.day <= it.slot.day)
+    }
+  }
+
+  booked = @bookings.all_with_key(it => it.person, person_id).values()
+  booked.filter(it => not @was_member(person_id, it.slot.day)).min_by(it => it.slot.shift_number())
 }
 
 // ## The daily limit
