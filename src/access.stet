@@ -8,7 +8,7 @@ import server/store
 import ./account
 import ./roles { Role }
 import ./roster
-import ./state { Event, Shift, State }
+import ./state { Booking, Event, Shift, State }
 
 // Someone who may see the collaboration's records. Only this module can make one. `person_id` is
 // who they are on the roster, which a coordinator needn't be.
@@ -43,6 +43,23 @@ pub fn Viewer.may_act_for(self, person_id: Str) -> Bool {
 pub fn shift(db: State, viewer: Viewer, id: Str) -> Shift {
   if db.shifts.get(id) is some(found) and viewer.may_act_for(found.person_id) { return found }
   fail calls.not_found("There's no such shift of yours.")
+}
+
+// Returns the booking if it's the viewer's own, or they're a coordinator.
+pub fn booking(db: State, viewer: Viewer, id: Str) -> Booking {
+  claim if succeeds {
+    db.bookings.row(id) == result
+      and (viewer.is_coordinator or viewer.person_id == result.person_id)
+  }
+
+  if db.bookings.get(id) is some(found) and viewer.may_act_for(found.person_id) { return found }
+  fail calls.not_found("There's no such booking of yours.")
+}
+
+pub fn check_may_list_bookings(viewer: Viewer, person_id: Str) {
+  if not viewer.may_act_for(person_id) {
+    fail calls.forbidden("You can only list your own bookings.")
+  }
 }
 
 // A researcher can make a history as long as they like, so nothing reads one whole.

@@ -2,7 +2,7 @@ import calls { Edit, Seen }
 import test_tabs { css }
 import server/access_test { Customer, Exception }
 import server/request_search
-import server/scenarios { TestClient, anonymous, checkpoint }
+import server/scenarios { TestClient, anonymous, checkpoint, move_clock }
 import server/two_worlds
 import ../share/membership { day, member_of }
 import ../share/shift { Rate, always }
@@ -18,7 +18,7 @@ import ./shifts
 import ./reset
 import ./review
 import ./sample
-import ./bookings
+import ./bookings { book_run, open_ids }
 
 with scenarios
 
@@ -42,6 +42,7 @@ fn shared() -> List<Exception> {
 
 const only_for_coordinators: List<Text> = [
   "/_calls/accounts/*",
+  "/_calls/bookings/all_due",
   "/_calls/institutes/add",
   "/_calls/institutes/update",
   "/_calls/posts/add",
@@ -236,7 +237,13 @@ fn researcher_with_shifts(name: Str) -> Customer {
   mistaken = hand_in(researcher, slot("2027-02-09", :day, post_id), "A note by {name}")
   researcher.send(Server.shifts.correct(mistaken, slot("2027-02-10", :day, post_id)))
   researcher.send(Server.shifts.hand_in(slot("2027-02-11", :night, post_id), day("2027-02-14")))
-  researcher.send(Server.bookings.book(slot("2027-06-01", :day, post_id), day("2027-06-04")))
+  book_run(researcher, slot("2027-06-01", :day, post_id), "2027-06-04")
+
+  // These are due by the end of the set-up.
+  today = researcher.send(Server.account.me()).today
+  book_run(researcher, slot("{today}", :evening, post_id), "{today.plus_days(3) else today}")
+  move_clock(96h)
+  researcher.send(Server.bookings.hand_in(open_ids(researcher)[..2]))
   Customer { people: [researcher], staff: [admin], staff_only: only_for_coordinators }
 }
 

@@ -1,14 +1,31 @@
-// Booking a shift that's still to come.
+// Booking a shift that's still to come, and handing it in once it's due.
 import calls
-import server/backend { Tx }
+import server/backend { Now, Staff, Tx, User }
 import ../share/membership { Day }
 import ../share/shift { Slot, day_in_words }
 import ./access
 import ./allowance
+import ./booking_rows { BookingRow }
 import ./control_room
 import ./posts
 import ./shifts
 import ./state { Booking, Stamp, State }
+
+// These two lists have no limit, since they can't grow faster than the calendar.
+
+// One person's bookings that are due or haven't ended. With no `person_id`, they're the viewer's.
+export query open(user: User, db: State, now: Now, person_id: Text? = none) -> List<BookingRow> {
+  viewer = access.viewer(db, user)
+  id = person_id else viewer.person_id else return []
+  access.check_may_list_bookings(viewer, id)
+  booked = db.bookings.all_with_key(it => it.person, id).to_list()
+  booking_rows.in_order(db, now, booked.filter(((_, it)) => db.is_open(it, now)))
+}
+
+export query all_due(_: Staff, db: State, now: Now) -> List<BookingRow> {
+  begun = db.bookings.all_by(it => it.seat).through(control_room.today(now)).to_list()
+  booking_rows.in_order(db, now, begun.filter(((_, it)) => db.is_due(it, now)))
+}
 
 // Books the same post on each day from `slot.day` to `last_day`. A coordinator may do that for
 // someone else, by giving a `person_id`.
@@ -85,4 +102,23 @@ fn check_can_serve(db: State, person_id: Str, slot: Slot) {
   fail calls.invalid(
     "{name} can't be booked for the {slot.when()}, since they're booked for the {near.slot.when()}, and need rest between shifts."
   )
+}
+
+// Hands in each of these for whoever is booked. If one of them can't be, none is.
+export mutation hand_in(edit db: State, edit tx: Tx, ids: List<Text>) {
+  viewer = access.author(db, tx)
+  allowance.spend(edit db, tx, ids.size)
+  for id in ids {
+    booking = access.booking(db, viewer, id)
+    if not db.is_due(booking, tx.now) {
+      fail calls.invalid("{label_of(db, booking)} isn't due, so nothing was handed in.")
+    }
+
+    shifts.check_post_is_open(db, booking.slot.post_id)
+    _ = shifts.add(edit db, edit tx, booking.person_id, booking.slot, "")
+  }
+}
+
+fn label_of(db: State, booking: Booking) -> Text {
+  "{db.person(booking.person_id).name}'s booking for the {booking.slot.when()}"
 }

@@ -1,13 +1,17 @@
+import calls { Seen }
 import tasks
+import test_tabs { css }
 import server/scenarios { TestClient, kill, start, wait }
 import ../share/membership { day, member_of }
 import ../share/shift { Period }
 import ./account { joined }
-import ./cast { Equals, hand_in, slot }
+import ./cast { Equals, shift_at, slot }
 import ./main { play }
 import ./posts { add_post, retire }
+import ./review
 import ./roster { set_dates }
 import ./schedule { booked_in, empty_in }
+import ./standings
 
 with scenarios
 
@@ -16,6 +20,17 @@ pub fn book_run(client: TestClient, first: Slot, last: Str = "", person_id: Text
   last_day = if last != "" { some(day(last)) } else { none }
   client.send(Server.bookings.book(first, last_day, person_id))
 }
+
+// Returns the ids of the client's own bookings that are due or coming, earliest first.
+pub fn open_ids(client: TestClient) -> List<Text> {
+  client.send(Server.bookings.open()).map(row => row.id)
+}
+
+fn days_due(client: TestClient) -> List<Int> {
+  client.send(Server.bookings.open()).filter(it => it.stage is :due).map(it => Int(it.slot.day.day))
+}
+
+// ## Booking
 
 test "days in a row are booked all or none, and a seat takes one booking" {
   play(() => {
@@ -81,7 +96,7 @@ test "rest doesn't limit what's handed in" {
     Equals { ann, leader, .. } = Equals()
     book_run(ann, slot("2027-01-09", :evening, leader))
     wait(24h)
-    for period in Period.all { _ = hand_in(ann, slot("2027-01-09", period, leader)) }
+    for period in Period.all { _ = cast.hand_in(ann, slot("2027-01-09", period, leader)) }
   })
 }
 
@@ -146,5 +161,83 @@ test "of requests that race for a seat, or for a person's rest, just one is save
       winner = replies.find_where(reply => reply.status() == 200) else panic("none was saved")
       expect booked_in(ann, "2027-02").size == 3 - winner
     })
+  })
+}
+
+// ## Handing in
+
+test "a booking is due from its shift's end, until it's claimed or someone else is credited"
+    with test_tabs {
+  play(() => {
+    Equals { admin, ann, bo, leader, .. } = Equals()
+    book_run(ann, slot("2027-01-11", :day, leader), "2027-01-14")
+    ids = open_ids(ann)
+    wait(24h * 5 + 4h + 59m)
+    expect days_due(ann) == [11, 12, 13]
+    wait(1m)
+    expect days_due(ann) == [11, 12, 13, 14]
+
+    _ = cast.hand_in(bo, slot("2027-01-13", :day, leader))
+    expect days_due(ann) == [11, 12, 13, 14]
+    tab = admin.open_tab("/review")
+    expect tab.texts(css(".remarks p")) == ["Ann was booked for this."]
+    expect tab.is_visible("1 shift is waiting.")
+    tab.click("Accept Bo's day shift of 13 Jan 2027")
+    expect bo.send(Server.standings.of_year(2027)).rows
+        .map(it => (it.short_name, it.total.earned))[0]
+      == ("Oslo", 10)
+    expect days_due(ann) == [11, 12, 14]
+
+    ann.send(Server.bookings.hand_in(ids[..2]))
+    expect admin.send(Server.review.queue())
+        .map(it => (it.person, Int(it.slot.day.day), it.booked is none))
+      == [("Ann", 11, true), ("Ann", 12, true)]
+    expect days_due(ann) == [14]
+
+    first = slot("2027-01-11", :day, leader)
+    admin.send(Server.review.send_back(Seen.of(shift_at(ann, first).version), "No."))
+    expect days_due(ann) == [14]
+    ann.send(Server.shifts.withdraw(Seen.of(shift_at(ann, first).version)))
+    expect days_due(ann) == [11, 14]
+  })
+}
+
+test "a claim to another post on the same shift also keeps a booking from being due" {
+  play(() => {
+    Equals { admin, ann, leader, .. } = Equals()
+    at_trap = slot("2027-01-10", :day, add_post(admin, "Trap", 8, 4))
+    book_run(ann, slot("2027-01-10", :day, leader))
+    wait(48h)
+    seen = cast.hand_in(ann, at_trap)
+    expect days_due(ann).is_empty()
+    admin.send(Server.review.send_back(seen, "Wrong hours."))
+    expect days_due(ann).is_empty()
+    returned = Seen.of(shift_at(ann, at_trap).version)
+    ann.send(Server.shifts.correct(returned, Slot { ..at_trap, period: :evening }))
+    expect days_due(ann) == [10]
+  })
+}
+
+test "bookings are handed in all or none, by their person or a coordinator" {
+  play(() => {
+    Equals { admin, ann, bo, ann_id, leader, .. } = Equals()
+    book_run(ann, slot("2027-01-10", :day, leader), "2027-01-12")
+    book_run(bo, slot("2027-01-10", :evening, leader))
+    (anns, bos) = (open_ids(ann), open_ids(bo))
+    wait(72h)
+    expect ann.send(Server.bookings.hand_in(anns)) fails e
+      and e.message
+        == "Ann's booking for the day shift of 12 Jan 2027 isn't due, so nothing was handed in."
+    expect ann.send(Server.bookings.hand_in([anns[0], anns[0]])) fails e and e.kind is :invalid
+    expect ann.send(Server.bookings.hand_in([anns[0], bos[0]])) fails e and e.kind is :not_found
+    expect admin.send(Server.review.queue()).is_empty()
+
+    expect bo.send(Server.bookings.all_due()) fails e and e.kind is :forbidden
+    expect bo.send(Server.bookings.open(ann_id)) fails e and e.kind is :forbidden
+    due = admin.send(Server.bookings.all_due()).map(row => row.id)
+    expect due == [anns[0], bos[0], anns[1]]
+    admin.send(Server.bookings.hand_in(due))
+    expect admin.send(Server.review.queue()).map(row => row.person) == ["Ann", "Bo", "Ann"]
+    expect admin.send(Server.bookings.all_due()).is_empty() and open_ids(ann) == [anns[2]]
   })
 }

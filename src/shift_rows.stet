@@ -59,7 +59,7 @@ pub spec fn is_rival(db: State, shift: Shift, person_id: Text) -> Bool {
 
 // `institute` is the one that they belonged to on the day, and `remark` is the note or the reason
 // that came with the latest step. If it's waiting, `obstacle` says why it can't be accepted, and
-// `rivals` are the others who claim the same slot.
+// `rivals` are the others who claim the same slot. `booked` names anyone else who was booked for it.
 pub data ShiftRow {
   version: Version,
   terms: Terms,
@@ -72,6 +72,7 @@ pub data ShiftRow {
   remark: Text,
   obstacle: Text?,
   rivals: List<Text>,
+  booked: Text?,
 }
 
 pub Version is fields.Fields
@@ -94,7 +95,13 @@ pub fn describe(db: State, viewer: Viewer, id: Str) -> ShiftRow {
     remark: access.history(db, viewer, id, count: 1).items.first()?.remark else "",
     obstacle: if shift.status is :waiting { db.obstacle_to(shift) } else { none },
     rivals: rival_ids.map(person_id => db.person(person_id).name),
+    booked: if shift.status is :waiting { other_booked(db, shift) } else { none },
   }
+}
+
+fn other_booked(db: State, shift: Shift) -> Text? {
+  (_, booking) = try db.bookings.find(it => it.seat, shift.slot.key())
+  if booking.person_id != shift.person_id { db.person(booking.person_id).name } else { none }
 }
 
 // The earliest shift is first.

@@ -172,7 +172,7 @@ fn open_shift(db: State, tx: Tx, seen: Seen<Version>) -> Shift {
   saved
 }
 
-fn check_post_is_open(db: State, post_id: Str) {
+pub fn check_post_is_open(db: State, post_id: Str) {
   post = posts.find(db, post_id)
   if post.is_retired {
     fail calls.invalid("{post.name} is retired, and takes no new shifts.")

@@ -116,6 +116,7 @@ pub data ShiftIndexes {
   person: store.Index<Text>,
   month: store.Index<(Int, Int, Int)>,  // by year, month and status
   duty: store.Index<(Date, Int, Text)>,
+  returned: store.Index<(Date, Int, Text)>,  // by the same key as `duty`
   waiting: store.Index<SlotKey>,
   accepted: store.Index<SlotKey>,
 }
@@ -125,6 +126,7 @@ pub ShiftIndexes is store.Indexes<Text, Shift> {
     @person.add(shift.person_id)
     @month.add((shift.slot.day.year, shift.slot.day.month, Int(shift.status)))
     if shift.status is :waiting { @waiting.add(shift.slot.key()) }
+    if shift.status is :returned { @returned.add(shift.duty_key()) }
 
     // The store refuses any change that would give a unique key to a second row. So two people are
     // never credited for one post on one shift, and nobody has two claims on one shift.
@@ -201,6 +203,10 @@ pub fn Booking.as_shift(self) -> Shift {
   Shift { person_id: @person_id, slot: @slot, status: :waiting }
 }
 
+pub fn Booking.has_ended(self, now: Moment) -> Bool {
+  control_room.has_ended(@slot.day, @slot.period, now)
+}
+
 // How many of a day's changes it has taken.
 fn Booking.changes(self) -> Int {
   if @cancelled is none { 1 } else { 2 }
@@ -228,6 +234,35 @@ pub BookingIndexes is store.Indexes<Text, Booking> {
     @busy.add_unique((person_id, slot.shift_number()))
     @busy.add_unique((person_id, slot.shift_number() + 1))
   }
+}
+
+pub fn State.is_due(self, booking: Booking, now: Moment) -> Bool {
+  // Rules and mutations both call this, so only this claim would notice a mistake in it.
+  claim result
+    == (booking.cancelled is none and booking.has_ended(now) and every id: Text {
+      if @shifts.row(id) is some(it) {
+        not (it.status is :accepted and it.slot == booking.slot)
+          and not (it.status is :waiting | :returned | :accepted and is_own_claim(booking, it))
+      }
+    })
+
+  duty = booking.as_shift().duty_key()
+  booking.cancelled is none
+    and @shifts.find(it => it.accepted, booking.slot.key()) is none
+    and @shifts.find(it => it.duty, duty) is none
+    and @shifts.count_by(it => it.returned, duty) == 0
+    and booking.has_ended(now)
+}
+
+// Whether it's due, or hasn't ended.
+pub fn State.is_open(self, booking: Booking, now: Moment) -> Bool {
+  @is_due(booking, now) or (booking.cancelled is none and not booking.has_ended(now))
+}
+
+// Whether this is a claim by the booking's person on its shift, whatever the post.
+spec fn is_own_claim(booking: Booking, shift: Shift) -> Bool {
+  shift.person_id == booking.person_id
+    and (shift.slot.day, shift.slot.period) == (booking.slot.day, booking.slot.period)
 }
 
 // Finds this person's earliest booking on a day when they belong to no institute.

@@ -60,4 +60,5 @@ pub view ShiftWarning(row: ShiftRow) {
   if not row.rivals.is_empty() {
     <p class="warning">"Also claimed by {locale.list(row.rivals)}."</p>
   }
+  if row.booked is some(name) { <p class="muted">"{name} was booked for this."</p> }
 }
