@@ -56,6 +56,11 @@ pub fn booking(db: State, viewer: Viewer, id: Str) -> Booking {
   fail calls.not_found("There's no such booking of yours.")
 }
 
+// This is about a booking that the viewer may see.
+pub fn Viewer.may_cancel(self, db: State, booking: Booking, now: Moment) -> Bool {
+  booking.cancelled is none and (@is_coordinator or db.is_free_to_cancel(booking, now))
+}
+
 pub fn check_may_list_bookings(viewer: Viewer, person_id: Str) {
   if not viewer.may_act_for(person_id) {
     fail calls.forbidden("You can only list your own bookings.")
@@ -93,8 +98,8 @@ pub fn read_event(viewer: Viewer, stored: private_rows.Private<Event>) -> Event?
   }
 }
 
-// Who saved a step or a person's dates. Anyone can choose any name, so coordinators also get the
-// account's address.
+// Who saved a step, a booking or a person's dates. Anyone can choose any name, so coordinators also
+// get the account's address.
 pub data Byline { name: Text, email: Text? }
 
 pub fn byline(db: State, accounts: Members, viewer: Viewer, account_id: Str) -> Byline {

@@ -139,7 +139,8 @@ test "a researcher can't tell the address of whoever decided their shift or save
   two_worlds.run(play, except: ["POST /_calls/account/sign_in"], scene: worlds => {
     Cast { admin, ann, ann_id, bern, leader, .. } = Cast()
     night = slot("2027-02-10", :night, leader)
-    (seen, since) = (hand_in(ann, night), checkpoint())
+    book_run(ann, slot("2027-03-20", :night, leader))
+    (seen, booked, since) = (hand_in(ann, night), open_ids(ann), checkpoint())
     _ = worlds.secretly_either(
       owner: admin,
       outsiders: [ann, anonymous()],
@@ -156,6 +157,8 @@ test "a researcher can't tell the address of whoever decided their shift or save
     ann.send(Server.shifts.withdraw(Seen.of(shift_at(ann, night).version)))
     expect ann.send(Server.accounts.withdraw(id_of(admin, name))) fails e and e.kind is :forbidden
     set_dates(cora, ann_id, [member_of(bern, "2025-01-01")])
+    cora.send(Server.bookings.cancel(booked))
+    _ = ann.send(Server.bookings.one(booked[0]))
     _ = ann.send(Server.shifts.one(seen.value.id))
     _ = ann.send(Server.roster.person(ann_id))
     make_other_calls([ann, anonymous()])
@@ -198,6 +201,49 @@ test "another researcher can't tell whether a shift was returned or withdrawn" {
   })
 }
 
+test "another researcher can't tell whether a booking is due" {
+  set_time_limit(5m)
+  two_worlds.run(play, worlds => {
+    Cast { admin, ann, bo, leader, .. } = Cast()
+    evening = slot("2027-03-01", :evening, leader)
+    book_run(ann, evening)
+    booked = open_ids(ann)
+    move_clock(24h)
+    (anns, _) = (hand_in(ann, evening), hand_in(bo, evening))
+    _ = worlds.secretly_either(
+      owner: ann,
+      outsiders: [bo, anonymous()],
+      () => admin.post_call(Server.review.send_back(anns, "You weren't there.")),
+      () => ann.post_call(Server.shifts.withdraw(anns)),
+    )
+
+    try_anothers_bookings(bo, booked)
+    make_other_calls([bo, anonymous()])
+  })
+}
+
+fn try_anothers_bookings(outsider: TestClient, ids: List<Text>) {
+  expect outsider.send(Server.bookings.hand_in(ids)) fails e and e.kind is :not_found
+  expect outsider.send(Server.bookings.cancel(ids)) fails e and e.kind is :not_found
+}
+
+test "another researcher can't tell who made a booking" {
+  set_time_limit(5m)
+  two_worlds.run(play, worlds => {
+    Cast { admin, ann, bo, ann_id, leader, .. } = Cast()
+    booking = Server.bookings.book(slot("2027-03-20", :night, leader), none, ann_id)
+    _ = worlds.secretly_either(
+      owner: ann,
+      outsiders: [bo, anonymous()],
+      () => admin.post_call(booking),
+      () => ann.post_call(booking),
+    )
+
+    try_anothers_bookings(bo, open_ids(ann))
+    make_other_calls([bo, anonymous()])
+  })
+}
+
 test "a newcomer can't let themselves in, or give themselves a role" {
   play(() => {
     Cast { admin, bern, .. } = Cast()
@@ -230,20 +276,23 @@ fn make_other_calls(outsiders: [TestClient]) {
 // A set-up is called for each of two researchers, on one server.
 fn researcher_with_shifts(name: Str) -> Customer {
   admin = signed_in("admin")
-  researcher = let_in(admin, name, add_person(admin, "Dr {name}", add_institute(admin, name)))
+  institute_id = add_institute(admin, name)
+  researcher = let_in(admin, name, add_person(admin, "Dr {name}", institute_id))
+  colleague_id = add_person(admin, "Prof {name}", institute_id)
+  admin.send(Server.accounts.invite(name, "prof-{name}@example.com", :researcher, colleague_id))
 
   // Posts are everyone's, so this one isn't named after the researcher.
   post_id = add_post(admin, "Post {admin.send(Server.posts.list()).size}", 10, 5)
   mistaken = hand_in(researcher, slot("2027-02-09", :day, post_id), "A note by {name}")
   researcher.send(Server.shifts.correct(mistaken, slot("2027-02-10", :day, post_id)))
   researcher.send(Server.shifts.hand_in(slot("2027-02-11", :night, post_id), day("2027-02-14")))
-  book_run(researcher, slot("2027-06-01", :day, post_id), "2027-06-04")
+  book_run(researcher, slot("2027-06-01", :day, post_id), "2027-06-02")
+  book_run(researcher, slot("2027-07-01", :day, post_id), "2027-07-02")
 
   // These are due by the end of the set-up.
   today = researcher.send(Server.account.me()).today
   book_run(researcher, slot("{today}", :evening, post_id), "{today.plus_days(3) else today}")
   move_clock(96h)
-  researcher.send(Server.bookings.hand_in(open_ids(researcher)[..2]))
   Customer { people: [researcher], staff: [admin], staff_only: only_for_coordinators }
 }
 
@@ -257,13 +306,16 @@ fn with_each_role(name: Str) -> Customer {
   customer.staff.push(clerk)
   customer.refused = [(signed_out, "/_calls/account/me"), (clerk, only_for_admins)]
   customer.leavers = [(leaver, disabling)]
-  return_a_shift(customer)
+  finish(customer)
   customer
 }
 
-// This gives returned_count something to count. It only works once, so it ends a set-up.
-fn return_a_shift(customer: Customer) {
-  latest = Seen.of(customer.people[0].send(Server.shifts.mine())[0].version)
+// These only work once, so they end a set-up. The return gives returned_count something to count.
+fn finish(customer: Customer) {
+  researcher = customer.people[0]
+  researcher.send(Server.bookings.hand_in(open_ids(researcher)[..2]))
+  researcher.send(Server.bookings.cancel(open_ids(researcher).reversed()[..2]))
+  latest = Seen.of(researcher.send(Server.shifts.mine())[0].version)
   customer.staff[0].send(Server.review.send_back(latest, "It's not in the logbook."))
 }
 
@@ -278,8 +330,9 @@ fn with_examples(name: Str) -> Customer {
   admin.send(Server.accounts.withdraw(id_of(admin, "typo-{name}")))
   rows = researcher.send(Server.shifts.mine())
   admin.send(Server.review.accept(Seen.of(rows[1].terms)))
+  admin.send(Server.review.accept_all(Seen.of([rows[3].terms])))
   researcher.send(Server.shifts.correct(Seen.of(rows[2].version), rows[2].slot, "A later note"))
-  return_a_shift(customer)
+  finish(customer)
   customer
 }
 
@@ -287,6 +340,6 @@ fn with_a_newcomer(name: Str) -> Customer {
   // The test's coordinators let in whoever is listed first, so that has to be someone else.
   (_, newcomer) = (joined("first-{name}"), joined("new-{name}"))
   customer = Customer { ..researcher_with_shifts(name), refused: [(newcomer, not_for_newcomers)] }
-  return_a_shift(customer)
+  finish(customer)
   customer
 }

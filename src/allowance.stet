@@ -1,4 +1,5 @@
-// A daily limit on a researcher's changes to shifts and bookings, since their history is never erased.
+// A daily limit on a researcher's changes to shifts and bookings, since their history is never
+// erased.
 import calls
 import server/backend { Tx }
 import ./access

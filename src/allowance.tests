@@ -1,10 +1,12 @@
 import calls { Seen }
 import tasks
 import test_tabs { css }
-import server/scenarios { TestClient, kill, start, wait }
+import server/scenarios { TestClient, kill, move_clock, start, wait }
 import ../share/membership { Day, day }
 import ../share/shift { Slot }
+import ./account { signed_in }
 import ./accounts { id_of }
+import ./bookings { book_run, open_ids }
 import ./cast { Equals, hand_in, slot }
 import ./main { play }
 import ./review
@@ -61,6 +63,35 @@ test "a researcher makes 500 changes in a day, and more after midnight in Geneva
     expect ann.send(withdrawing) fails e and e.message == refusal
     wait(5m)
     ann.send(withdrawing)
+  })
+}
+
+test "each booking that a researcher makes, cancels or hands in is one of the 500" {
+  set_time_limit(2m)
+  play(() => {
+    Equals { admin, ann, ann_id, leader, .. } = Equals()
+    make_490_changes(ann, leader)
+    hand_in_run(ann, leader, 490, 5)
+    first = slot("2027-03-01", :day, leader)
+    expect book_run(ann, first, "2027-03-06") fails e and e.message == refusal
+    expect open_ids(ann).is_empty()
+    book_run(ann, first, "2027-03-05")
+    cancelling = Server.bookings.cancel(open_ids(ann)[..1])
+    expect ann.send(cancelling) fails e and e.message == refusal
+    admin.send(cancelling)
+    book_run(admin, slot("2027-03-06", :day, leader), person_id: ann_id)
+
+    // Her five are now due, and she has three changes left.
+    move_clock(24h * 57)
+    later = signed_in("ann")
+    for run in 0..35 { hand_in_run(later, leader, 500 + run * 14, 14) }
+    hand_in_run(later, leader, 990, 7)
+    due = open_ids(later)
+    expect later.send(Server.bookings.hand_in(due[..4])) fails e and e.message == refusal
+    later.send(Server.bookings.hand_in(due[..2]))
+    later.send(Server.bookings.cancel([due[2]]))
+    expect later.send(Server.bookings.hand_in([due[3]])) fails e and e.message == refusal
+    signed_in("admin").send(Server.bookings.hand_in(due[3..]))
   })
 }
 

@@ -36,6 +36,10 @@ pub inline fn State.is_open_to_book(self, slot: Slot, now: Moment, is_coordinato
         and day.year <= control_room.today(now).year + 1))
 }
 
+inline fn cancellations_are_allowed(before: State, after: State, now: Moment) -> Bool {
+  after.bookings.all_old_rows(before.bookings, booking => before.is_free_to_cancel(booking, now))
+}
+
 inline fn bookings_are_for_members(before: State, after: State) -> Bool {
   after.bookings.all_changes(before.bookings, (_, _, now) => {
     booking = now else return true

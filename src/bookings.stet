@@ -1,15 +1,21 @@
-// Booking a shift that's still to come, and handing it in once it's due.
+// Booking a shift that's still to come, handing it in once it's due, and cancelling it.
 import calls
 import server/backend { Now, Staff, Tx, User }
+import server/members { Members }
+import server/store
 import ../share/membership { Day }
 import ../share/shift { Slot, day_in_words }
 import ./access
+import ./access { Byline, Viewer }
 import ./allowance
 import ./booking_rows { BookingRow }
 import ./control_room
 import ./posts
 import ./shifts
-import ./state { Booking, Stamp, State }
+import ./state { database, Booking, Stamp, State, days_of_notice }
+
+// A researcher can book and cancel as often as they like, so nothing lists all of those.
+const max_closed_at_once = 50
 
 // These two lists have no limit, since they can't grow faster than the calendar.
 
@@ -19,12 +25,51 @@ export query open(user: User, db: State, now: Now, person_id: Text? = none) -> L
   id = person_id else viewer.person_id else return []
   access.check_may_list_bookings(viewer, id)
   booked = db.bookings.all_with_key(it => it.person, id).to_list()
-  booking_rows.in_order(db, now, booked.filter(((_, it)) => db.is_open(it, now)))
+  booking_rows.in_order(db, viewer, now, booked.filter(((_, it)) => db.is_open(it, now)))
 }
 
-export query all_due(_: Staff, db: State, now: Now) -> List<BookingRow> {
+export query all_due(staff: Staff, db: State, now: Now) -> List<BookingRow> {
+  viewer = access.viewer(db, User.of_staff(staff))
   begun = db.bookings.all_by(it => it.seat).through(control_room.today(now)).to_list()
-  booking_rows.in_order(db, now, begun.filter(((_, it)) => db.is_due(it, now)))
+  booking_rows.in_order(db, viewer, now, begun.filter(((_, it)) => db.is_due(it, now)))
+}
+
+// The rest of one person's bookings, which are past or cancelled, latest first.
+export query closed(
+  user: User,
+  db: State,
+  now: Now,
+  person_id: Text,
+  cursor: Text = "",
+) -> store.Page<BookingRow> {
+  viewer = access.viewer(db, user)
+  access.check_may_list_bookings(viewer, person_id)
+  latest_first = db.bookings.all_by(it => it.record).under(person_id).reversed()
+  latest_first.page(cursor, max_closed_at_once, (id, booking) => {
+    if db.is_open(booking, now) {
+      none
+    } else {
+      some(booking_rows.describe(db, viewer, now, id, booking))
+    }
+  })
+}
+
+pub data Entry { at: Moment, author: Byline }
+pub data BookingPage { row: BookingRow, made: Entry, cancelled: Entry? }
+
+export query one(user: User, now: Now, id: Text) -> BookingPage {
+  (db, accounts) = (database.state(), database.members())
+  viewer = access.viewer(db, user)
+  booking = access.booking(db, viewer, id)
+  BookingPage {
+    row: booking_rows.describe(db, viewer, now, id, booking),
+    made: entry(db, accounts, viewer, booking.made),
+    cancelled: booking.cancelled.map(stamp => entry(db, accounts, viewer, stamp)),
+  }
+}
+
+fn entry(db: State, accounts: Members, viewer: Viewer, stamp: Stamp) -> Entry {
+  Entry { at: stamp.at, author: access.byline(db, accounts, viewer, stamp.account_id) }
 }
 
 // Books the same post on each day from `slot.day` to `last_day`. A coordinator may do that for
@@ -116,6 +161,28 @@ export mutation hand_in(edit db: State, edit tx: Tx, ids: List<Text>) {
 
     shifts.check_post_is_open(db, booking.slot.post_id)
     _ = shifts.add(edit db, edit tx, booking.person_id, booking.slot, "")
+  }
+}
+
+// If one of them can't be cancelled, none is. A booking never changes until then, and whoever takes
+// its seat gets a new one, so an id is all that an old screen needs to send.
+export mutation cancel(edit db: State, edit tx: Tx, ids: List<Text>) {
+  viewer = access.author(db, tx)
+  allowance.spend(edit db, tx, ids.size)
+  for id in ids {
+    booking = access.booking(db, viewer, id)
+    if booking.cancelled is not none {
+      fail calls.invalid("{label_of(db, booking)} has already been cancelled.")
+    }
+
+    if not viewer.may_cancel(db, booking, tx.now) {
+      fail calls.invalid(
+        "{label_of(db, booking)} can't be cancelled by you, since that takes {days_of_notice} days' notice unless it's due. Ask a coordinator."
+      )
+    }
+
+    cancelled = Stamp { at: tx.now, account_id: tx.user_id }
+    db.bookings.put(id, Booking { ..booking, cancelled })
   }
 }
 

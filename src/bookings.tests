@@ -188,17 +188,18 @@ test "a booking is due from its shift's end, until it's claimed or someone else 
       == ("Oslo", 10)
     expect days_due(ann) == [11, 12, 14]
 
+    ann.send(Server.bookings.cancel([ids[3]]))
     ann.send(Server.bookings.hand_in(ids[..2]))
     expect admin.send(Server.review.queue())
         .map(it => (it.person, Int(it.slot.day.day), it.booked is none))
       == [("Ann", 11, true), ("Ann", 12, true)]
-    expect days_due(ann) == [14]
+    expect days_due(ann).is_empty()
 
     first = slot("2027-01-11", :day, leader)
     admin.send(Server.review.send_back(Seen.of(shift_at(ann, first).version), "No."))
-    expect days_due(ann) == [14]
+    expect days_due(ann).is_empty()
     ann.send(Server.shifts.withdraw(Seen.of(shift_at(ann, first).version)))
-    expect days_due(ann) == [11, 14]
+    expect days_due(ann) == [11]
   })
 }
 
@@ -239,5 +240,105 @@ test "bookings are handed in all or none, by their person or a coordinator" {
     admin.send(Server.bookings.hand_in(due))
     expect admin.send(Server.review.queue()).map(row => row.person) == ["Ann", "Bo", "Ann"]
     expect admin.send(Server.bookings.all_due()).is_empty() and open_ids(ann) == [anns[2]]
+  })
+}
+
+// ## Cancelling
+
+test "a researcher cancels with seven days' notice, and a coordinator at any time" {
+  play(() => {
+    Equals { admin, ann, bo, leader, .. } = Equals()
+    book_run(ann, slot("2027-01-15", :day, leader), "2027-01-16")
+    ids = open_ids(ann)
+    expect ann.send(Server.bookings.cancel(each(ids, ids.reversed()))) fails e
+      and e.message.contains("15 Jan 2027")
+      and e.message.ends_with("Ask a coordinator.")
+    expect bo.send(Server.bookings.cancel([ids[1]])) fails e and e.kind is :not_found
+    expect open_ids(ann) == ids
+    ann.send(Server.bookings.cancel([ids[1]]))
+    wait(1h)
+    admin.send(Server.bookings.cancel([ids[0]]))
+
+    BookingPage { made, cancelled, .. } = ann.send(Server.bookings.one(ids[0]))
+    expect made.author.name == "ann" and made.author.email is none
+    expect cancelled is some(it)
+      and it.author == Byline { name: "Admin", email: none }
+      and 1h <= it.at - made.at < 1h + 1m
+    shown = admin.send(Server.bookings.one(ids[0]))
+    expect shown.made.author.email == "ann@example.com"
+    expect shown.cancelled?.author.email == "admin@example.com"
+    expect bo.send(Server.bookings.one(ids[0])) fails e and e.kind is :not_found
+
+    book_run(bo, slot("2027-01-15", :day, leader), "2027-01-16")
+    expect ann.send(Server.bookings.cancel([ids[1]])) fails e
+      and e.message == "Ann's booking for the day shift of 16 Jan 2027 has already been cancelled."
+    expect booked_in(ann, "2027-01") == [15, 16].map(n => "{n} day Leader: Bo, Oslo, 10")
+  })
+}
+
+test "notice runs out at midnight in Geneva" {
+  play(() => {
+    Equals { ann, leader, .. } = Equals()
+    for period in [Period.day, :night] { book_run(ann, slot("2027-01-16", period, leader)) }
+    wait(13h + 59m)
+    ann.send(Server.bookings.cancel(open_ids(ann)[..1]))
+    wait(1m)
+    expect ann.send(Server.bookings.cancel(open_ids(ann))) fails e and e.message.contains("notice")
+  })
+}
+
+test "only a coordinator cancels a booking that was handed in, and the shift stays as it is" {
+  play(() => {
+    Equals { admin, ann, leader, .. } = Equals()
+    book_run(ann, slot("2027-01-10", :day, leader))
+    ids = open_ids(ann)
+    wait(48h)
+    ann.send(Server.bookings.hand_in(ids))
+    shifts_before = ann.send(Server.shifts.mine())
+    expect ann.send(Server.bookings.cancel(ids)) fails e and e.message.contains("Ask a coordinator")
+    admin.send(Server.bookings.cancel(ids))
+    expect ann.send(Server.shifts.mine()) == shifts_before
+
+    ann.send(Server.shifts.withdraw(Seen.of(shifts_before[0].version)))
+    expect days_due(ann).is_empty()
+    expect ann.send(Server.bookings.hand_in(ids)) fails e and e.message.contains("isn't due")
+  })
+}
+
+test "a booking that's raced for is either handed in or cancelled" {
+  play(() => {
+    Equals { ann, leader, .. } = Equals()
+    book_run(ann, slot("2027-01-10", :day, leader))
+    ids = open_ids(ann)
+    wait(48h)
+    simulate(only: [], () => {
+      replies = tasks.map_index(2, i => {
+        ann.post_call(
+          if i == 0 { Server.bookings.hand_in(ids) } else { Server.bookings.cancel(ids) }
+        )
+      })
+
+      expect replies.map(reply => reply.status()).sorted() == [200, 400]
+      is_cancelled = ann.send(Server.bookings.one(ids[0])).cancelled is not none
+      expect ann.send(Server.shifts.mine()).is_empty() == is_cancelled
+    })
+  })
+}
+
+test "past and cancelled bookings are listed 50 at a time, latest first" {
+  play(() => {
+    Equals { admin, ann, bo, ann_id, leader, .. } = Equals()
+    for month in 2..=5 {
+      book_run(ann, slot("2027-0{month}-01", :day, leader), "2027-0{month}-14")
+    }
+
+    ids = open_ids(ann)
+    ann.send(Server.bookings.cancel(ids[1..55]))
+    client = each(ann, admin)
+    first = client.send(Server.bookings.closed(ann_id))
+    rest = client.send(Server.bookings.closed(ann_id, first.next else panic("there are 54")))
+    expect first.items.size == 50 and rest.next is none
+    expect (first.items + rest.items).map(row => row.id) == ids[1..55].reversed()
+    expect bo.send(Server.bookings.closed(ann_id)) fails e and e.kind is :forbidden
   })
 }

@@ -134,6 +134,12 @@ pub State is saved_state.Stored {
     )
     proved require in_time
 
+    notice = tx.keeps_rule(
+      "a researcher cancels a booking only with notice, or when it's due",
+      is_coordinator or cancellations_are_allowed(before, after, tx.now),
+    )
+    proved require notice
+
     own_count = tx.keeps_rule(
       "a change uses up only its researcher's allowance for the day",
       only_own_count_changes(before, after, tx.user_id, tx.now, is_coordinator),

@@ -18,6 +18,9 @@ fn sample_state() -> State {
 
   put_shift(edit sample, "anns", shift_of("ann", "2027-02-01"))
   put_shift(edit sample, "credited", accepted(shift_of("bo", "2027-02-05")))
+  put_booking(edit sample, "claimed", booking_of("ann", "2027-02-01"))
+  put_booking(edit sample, "due", booking_of("ann", "2027-02-02"))
+  put_booking(edit sample, "soon", booking_of("ann", "2027-03-07"))
   put_booking(edit sample, "coming", booking_of("ann", "2027-03-08"))
   put_booking(edit sample, "cancelled", cancelled(booking_of("ann", "2027-03-10"), "ann"))
   sample
@@ -108,7 +111,7 @@ test "what's on record isn't removed" {
 }
 
 test "each change of membership dates is recorded" {
-  expect broken_by(coordinator, db => set_dates(edit db, "ann", [member_of("bern", "2027-03-01")]))
+  expect broken_by(coordinator, db => set_dates(edit db, "ann", [member_of("bern", "2027-01-01")]))
     == ""
   expect broken_by(coordinator, db => db.people.put("bo", Person { name: "bo", memberships: [] }))
     == "each change of membership dates is recorded"
@@ -505,6 +508,23 @@ test "a booking is made in time, at an open post" {
   }) == rule
 }
 
+test "a researcher cancels a booking only with notice, or when it's due" {
+  (author, id, date, is_allowed) = each(
+    ("ann", "coming", "2027-03-08", true),
+    ("ann", "soon", "2027-03-07", false),
+    ("ann", "due", "2027-02-02", true),
+    ("ann", "claimed", "2027-02-01", false),
+    (coordinator, "soon", "2027-03-07", true),
+    (coordinator, "claimed", "2027-02-01", true),
+  )
+  expect broken_by_booking(id, cancelled(booking_of("ann", date), author), author)
+    == if is_allowed {
+      ""
+    } else {
+      "a researcher cancels a booking only with notice, or when it's due"
+    }
+}
+
 test "making or cancelling a booking is one of the day's changes" {
   (id, booking) = each(
     ("new", booking_of("ann", "2027-03-20", "ann")),
@@ -541,7 +561,7 @@ test "the store takes no second booking for a seat, or for a person's shift or o
   (person_id, date, period, post_id, is_clash) = each(
     ("bo", "2027-03-08", Period.night, "leader", true),
     ("bo", "2027-03-08", Period.night, "operator", false),
-    ("ann", "2027-03-08", Period.day, "leader", false),
+    ("ann", "2027-03-07", Period.day, "leader", false),
     ("ann", "2027-03-08", Period.evening, "operator", true),
     ("ann", "2027-03-08", Period.night, "operator", true),
     ("ann", "2027-03-09", Period.day, "operator", true),

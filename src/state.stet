@@ -212,8 +212,9 @@ fn Booking.changes(self) -> Int {
   if @cancelled is none { 1 } else { 2 }
 }
 
-// These leave out the bookings that are cancelled.
+// Only the first of these has the bookings that are cancelled.
 pub data BookingIndexes {
+  record: store.Index<(Text, Date, Int)>,  // by person and shift
   person: store.Index<Text>,
   month: store.Index<(Int, Int)>,
   seat: store.Index<SlotKey>,
@@ -225,6 +226,7 @@ pub data BookingIndexes {
 pub BookingIndexes is store.Indexes<Text, Booking> {
   fn add_keys(edit self, _id: Text, booking: Booking) {
     Booking { person_id, slot, cancelled, .. } = booking
+    @record.add((person_id, slot.day, Int(slot.period)))
     if cancelled is not none { return }
     @person.add(person_id)
     @month.add((slot.day.year, slot.day.month))
@@ -257,6 +259,14 @@ pub fn State.is_due(self, booking: Booking, now: Moment) -> Bool {
 // Whether it's due, or hasn't ended.
 pub fn State.is_open(self, booking: Booking, now: Moment) -> Bool {
   @is_due(booking, now) or (booking.cancelled is none and not booking.has_ended(now))
+}
+
+pub const days_of_notice = 7
+
+// Whether a researcher may cancel this booking of theirs without asking a coordinator.
+pub inline fn State.is_free_to_cancel(self, booking: Booking, now: Moment) -> Bool {
+  time.days_between(control_room.today(now), booking.slot.day) >= days_of_notice
+    or @is_due(booking, now)
 }
 
 // Whether this is a claim by the booking's person on its shift, whatever the post.
