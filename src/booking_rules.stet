@@ -40,6 +40,12 @@ inline fn cancellations_are_allowed(before: State, after: State, now: Moment) ->
   after.bookings.all_old_rows(before.bookings, booking => before.is_free_to_cancel(booking, now))
 }
 
+inline fn retired_posts_had_no_open_booking(before: State, after: State, now: Moment) -> Bool {
+  after.posts.all_changes(before.posts, (id, was, post) => {
+    was?.is_retired != false or post?.is_retired != true or after.open_booking_at(id, now) is none
+  })
+}
+
 inline fn bookings_are_for_members(before: State, after: State) -> Bool {
   after.bookings.all_changes(before.bookings, (_, _, now) => {
     booking = now else return true

@@ -34,6 +34,7 @@ export mutation add(_: Staff, edit db: State, edit tx: Tx, name: Name, rate: Rat
 export mutation update(
   _: Staff,
   edit db: State,
+  edit tx: Tx,
   id: Text,
   change: Edit<PostDetails>,
 ) -> PostDetails {
@@ -43,6 +44,13 @@ export mutation update(
   details = change.over(PostDetails(saved))
   check_name_is_free(db, id, details.name)
   db.posts.put(id, state.Post { ..saved, name: details.name, is_retired: details.is_retired })
+  if details.is_retired and not saved.is_retired and db.open_booking_at(id, tx.now) is some(it) {
+    name = db.person(it.person_id).name
+    fail calls.invalid(
+      "{name} is booked as {saved.name} for the {it.slot.when()}. Hand in or cancel the post's due and coming bookings first."
+    )
+  }
+
   details
 }
 

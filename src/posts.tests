@@ -1,13 +1,15 @@
 import tasks
 import test_tabs { becomes_true, css }
-import server/scenarios { TestClient }
+import server/scenarios { TestClient, wait }
 import ../share/membership { day }
 import ../share/shift { Period, Points }
 import ./account { signed_in }
 import ./accounts { invited }
+import ./bookings { book_run, open_ids }
 import ./cast { Cast, Equals, hand_in, look_at, serve, shift_at, slot }
 import ./main { play }
 import ./review
+import ./schedule { booked_in, empty_in }
 import ./shifts
 
 pub fn add_post(coordinator: TestClient, name: Name, points: Points, night_bonus: Points) -> Text {
@@ -230,5 +232,48 @@ test "the forms for a shift show the rates for the dates that are in them"
     expect tab.texts(choices) == ["Leader (10 points, 15 at night)"]
     tab.type(css("[name=day]"), "2026-05-02")
     expect tab.texts(choices) == ["Leader (12 points, 17 at night)"]
+  })
+}
+
+test "a coming booking stops its post from being retired, but not a change of rate" with scenarios {
+  play(() => {
+    Equals { admin, ann, leader, .. } = Equals()
+    tenth = slot("2027-02-10", :day, leader)
+    book_run(ann, tenth)
+    change_rate(admin, leader, "2027-02-01", 20, 5)
+    expect booked_in(ann, "2027-02") == ["10 day Leader: Ann, Bern, 20"]
+    expect ann.send(Server.bookings.open()).map(row => row.points) == [20]
+
+    retire(admin, add_post(admin, "Trap", 8, 4))
+    expect retire(admin, leader) fails e
+      and e.message.starts_with("Ann is booked as Leader for the day shift of 10 Feb 2027.")
+    ann.send(Server.bookings.cancel(open_ids(ann)))
+    retire(admin, leader)
+    expect book_run(ann, tenth) fails e and e.message.contains("Leader is retired")
+  })
+}
+
+test "a due booking stops it too, and one that's due again afterward can only be cancelled"
+    with scenarios {
+  play(() => {
+    Equals { admin, ann, leader, .. } = Equals()
+    book_run(ann, slot("2027-01-10", :day, leader))
+    ids = open_ids(ann)
+    wait(48h)
+    expect retire(admin, leader) fails e and e.message.contains("10 Jan 2027")
+    ann.send(Server.bookings.hand_in(ids))
+    retire(admin, leader)
+    expect booked_in(ann, "2027-01") == ["10 day Leader: Ann, Bern, 10"]
+    expect empty_in(ann, "2027-01") == 0
+
+    ann.send(Server.shifts.withdraw(Seen.of(ann.send(Server.shifts.mine())[0].version)))
+    expect ann.send(Server.bookings.hand_in(ids)) fails e and e.message.contains("is retired")
+    details = listed(admin, leader).details
+    _ = admin.send(Server.posts.update(leader, Edit.of(details, PostDetails {
+      ..details,
+      name: "Old",
+    })))
+
+    ann.send(Server.bookings.cancel(ids))
   })
 }

@@ -140,6 +140,12 @@ pub State is saved_state.Stored {
     )
     proved require notice
 
+    retiring = tx.keeps_rule(
+      "a post isn't retired while it has a booking that's due or hasn't ended",
+      retired_posts_had_no_open_booking(before, after, tx.now),
+    )
+    proved require retiring
+
     own_count = tx.keeps_rule(
       "a change uses up only its researcher's allowance for the day",
       only_own_count_changes(before, after, tx.user_id, tx.now, is_coordinator),

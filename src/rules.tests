@@ -192,7 +192,7 @@ test "no shift is added or moved to a slot at a retired post" {
     ("anns", accepted(anns), true),
   )
   expect broken_by(coordinator, db => {
-    _ = db.posts.update("leader", post => { post.is_retired = true })
+    retire_leader(edit db, cancelling: ["due", "soon", "coming"])
     put_shift(edit db, id, shift)
   }) == if is_allowed { "" } else { "no shift is added or moved to a slot at a retired post" }
 }
@@ -523,6 +523,20 @@ test "a researcher cancels a booking only with notice, or when it's due" {
     } else {
       "a researcher cancels a booking only with notice, or when it's due"
     }
+}
+
+fn retire_leader(edit db: State, cancelling: [Str]) {
+  for id in cancelling {
+    _ = db.bookings.update(id, it => { it.cancelled = stamp_of(coordinator) })
+  }
+
+  _ = db.posts.update("leader", post => { post.is_retired = true })
+}
+
+test "a post isn't retired while it has a booking that's due or hasn't ended" {
+  expect broken_by(coordinator, db => retire_leader(edit db, ["due", "soon", "coming"])) == ""
+  expect broken_by(coordinator, db => retire_leader(edit db, ["soon", each("due", "coming")]))
+    == "a post isn't retired while it has a booking that's due or hasn't ended"
 }
 
 test "making or cancelling a booking is one of the day's changes" {

@@ -261,6 +261,21 @@ pub fn State.is_open(self, booking: Booking, now: Moment) -> Bool {
   @is_due(booking, now) or (booking.cancelled is none and not booking.has_ended(now))
 }
 
+// Finds this post's earliest booking that's due, or hasn't ended.
+pub fn State.open_booking_at(self, post_id: Str, now: Moment) -> Booking? {
+  // A rule and a mutation both call this, so only this claim would notice a mistake in it.
+  claim if result is none {
+    every id: Text {
+      if @bookings.row(id) is some(it) and it.slot.post_id == post_id and it.cancelled is none {
+        it.has_ended(now) and not @is_due(it, now)
+      }
+    }
+  }
+
+  booked = @bookings.all_by(it => it.seat).values()
+  booked.first_where(it => it.slot.post_id == post_id and @is_open(it, now))
+}
+
 pub const days_of_notice = 7
 
 // Whether a researcher may cancel this booking of theirs without asking a coordinator.
