@@ -120,6 +120,15 @@ td.seats { width: 31% }
 .open-seat { padding: 0 0.5rem; border: 1px dashed var(--input); border-radius: 4px; color: var(--muted-foreground); font-size: 0.8125rem }
 .open-seat:hover { border-color: var(--ring); color: var(--primary-text) }
 
+/* The schedule */
+#schedule td { padding-block: 0.375rem }
+#schedule .seat { grid-template-columns: 8rem 1fr }
+#schedule .claimant { white-space: normal; overflow-wrap: anywhere }
+.seat-post { display: flex; justify-content: space-between; gap: 0.25rem }
+.seat-post > :first-child { overflow: hidden; text-overflow: ellipsis }
+.empty-seat { padding: 0 0.5rem; border: 1px dashed var(--warning); border-radius: 4px; background: var(--warning-soft); color: var(--warning); font-size: 0.8125rem }
+button.empty-seat:hover { border-style: solid }
+
 /* An institute's year */
 .legend { display: flex; align-items: center; gap: 0.375rem; font-size: 0.8125rem }
 .legend span { width: 0.75rem; height: 0.75rem; border-radius: 2px; background: var(--tone) }
@@ -145,5 +154,6 @@ td.timeline-cell { width: 42% }
   .balance { grid-template-columns: minmax(2rem, 1fr) 2.5rem; gap: 0.25rem }
   #year :is(th, td), #division :is(th, td) { padding-inline: 0.25rem }
   #year .badge, #division .badge { display: none }
-  #rota td.seats { flex-basis: 100%; grid-column: 1 / -1; width: 100%; padding-block: 0 }
+  button.empty-seat { min-height: 1.75rem; padding-inline: 1rem }
+  :is(#rota, #schedule) td.seats { flex-basis: 100%; grid-column: 1 / -1; width: 100%; padding-block: 0 }
 }

@@ -2,7 +2,6 @@
 import calls
 import server/backend { Now, Staff, Tx, User }
 import server/members { Members }
-import server/store
 import ../share/membership { Day }
 import ../share/shift { Slot, day_in_words }
 import ./access
@@ -34,6 +33,9 @@ export query all_due(staff: Staff, db: State, now: Now) -> List<BookingRow> {
   booking_rows.in_order(db, viewer, now, begun.filter(((_, it)) => db.is_due(it, now)))
 }
 
+// If there are more before these, `earlier` is the cursor for those.
+pub data ClosedPage { rows: List<BookingRow>, earlier: Text? }
+
 // The rest of one person's bookings, which are past or cancelled, latest first.
 export query closed(
   user: User,
@@ -41,17 +43,19 @@ export query closed(
   now: Now,
   person_id: Text,
   cursor: Text = "",
-) -> store.Page<BookingRow> {
+) -> ClosedPage {
   viewer = access.viewer(db, user)
   access.check_may_list_bookings(viewer, person_id)
   latest_first = db.bookings.all_by(it => it.record).under(person_id).reversed()
-  latest_first.page(cursor, max_closed_at_once, (id, booking) => {
+  page = latest_first.page(cursor, max_closed_at_once, (id, booking) => {
     if db.is_open(booking, now) {
       none
     } else {
       some(booking_rows.describe(db, viewer, now, id, booking))
     }
   })
+
+  ClosedPage { rows: page.items, earlier: page.next }
 }
 
 pub data Entry { at: Moment, author: Byline }

@@ -336,9 +336,9 @@ test "past and cancelled bookings are listed 50 at a time, latest first" {
     ann.send(Server.bookings.cancel(ids[1..55]))
     client = each(ann, admin)
     first = client.send(Server.bookings.closed(ann_id))
-    rest = client.send(Server.bookings.closed(ann_id, first.next else panic("there are 54")))
-    expect first.items.size == 50 and rest.next is none
-    expect (first.items + rest.items).map(row => row.id) == ids[1..55].reversed()
+    rest = client.send(Server.bookings.closed(ann_id, first.earlier else panic("there are 54")))
+    expect first.rows.size == 50 and rest.earlier is none
+    expect (first.rows + rest.rows).map(row => row.id) == ids[1..55].reversed()
     expect bo.send(Server.bookings.closed(ann_id)) fails e and e.kind is :forbidden
   })
 }

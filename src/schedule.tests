@@ -1,5 +1,7 @@
+import test_tabs { becomes_true, css }
 import server/scenarios { TestClient, wait }
 import ../share/membership { day, member_of }
+import ./account { joined }
 import ./bookings { book_run }
 import ./cast { Equals, slot }
 import ./main { play }
@@ -53,5 +55,59 @@ test "a seat is empty until its shift ends, unless its post is retired" {
     expect not seats_in(ann, "2029-01").any(it => it.may_book)
     wait(5h)
     expect empty_in(ann, "2027-01") == 23 * 3 - 1
+  })
+}
+
+// ## Through the page
+
+test "a researcher books three nights from an empty seat, and another sees them" with test_tabs {
+  play(() => {
+    Equals { admin, ann, bo, .. } = Equals()
+    _ = add_post(admin, "Trap", 8, 4)
+    (tab, bos) = (ann.open_tab("/"), bo.open_tab("/schedule/2027-02"))
+    tab.click("Schedule")
+    expect tab.texts(css(".stats dd"))[..2] == ["138", "0"]
+    expect tab.texts(css("span.empty-seat")) == ["Empty", "Empty"]
+    tab.click("Next month")
+    expect tab.texts(css(".stats dd"))[0] == "168" and tab.count(css("button.empty-seat")) == 168
+
+    tab.click("Book Leader on the night shift of 1 Feb 2027")
+    tab.type(css("input[name=last_day]"), "2027-02-03")
+    tab.click(css("dialog .primary"))
+    expect tab.texts(css("#schedule .mine")) == ["Ann Bern", "Ann Bern", "Ann Bern"]
+    expect becomes_true(10s, () => bos.texts(css(".stats dd"))[..2] == ["165", "3"])
+    expect bos.texts(css("#schedule tr:nth-child(3) td:nth-child(4) .seat > *"))
+      == ["Leader 15 pts", "Ann Bern", "Trap 12 pts", "Book"]
+    expect bos.count(css("#schedule .mine")) == 0
+
+    bos.click("Book Leader on the night shift of 4 Feb 2027")
+    bos.type(css("input[name=day]"), "2027-02-03")
+    bos.click(css("dialog .primary"))
+    expect bos.has_text(
+      css("dialog"),
+      "Ann is already booked as Leader for the night shift of 3 Feb",
+    )
+    expect joined("di").open_tab("/schedule/2027-02").is_visible("You're nearly in")
+  })
+}
+
+test "a coordinator books someone else for a shift that's under way" with test_tabs {
+  play(() => {
+    tab = Equals().admin.open_tab("/schedule/2027-01")
+    tab.click("Book Leader on the day shift of 9 Jan 2027")
+    tab.type("Person", "Bo")
+    tab.click(css("[role=option]", text: "Bo"))
+    tab.click(css("dialog .primary"))
+    expect tab.texts(css("#schedule .claimant")) == ["Bo Oslo"]
+  })
+}
+
+test "a month with no posts, or outside the app's dates, has no seats" with test_tabs {
+  play(() => {
+    Equals { admin, ann, leader, .. } = Equals()
+    month = each("1979-12", "2027-02", "2100-01")
+    if month == "2027-02" { retire(admin, leader) }
+    expect ann.open_tab("/schedule/{month}")
+      .is_visible("There are no posts to staff in this month.")
   })
 }

@@ -13,6 +13,7 @@ import ./person_screen
 import ./reset_screens
 import ./review_screen
 import ./roster_screen
+import ./schedule_screen
 import ./setup_screen
 import ./shift_screen
 import ./sign_in { Welcome }

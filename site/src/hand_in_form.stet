@@ -33,23 +33,19 @@ pub view HandInDialog(me: Me, all_posts: [Post], suggested: Slot, on.close) {
         on.close()
       }
     >
-      if me.is_coordinator { <PersonField is_required={me.person_id is none}/> }
-      <div class="fields">
-        <DayField day={@start.day} on.typed={@typed_day = Day.of(value)}/>
-        <div>
-          <label>
-            "Last day"
-            <input name="last_day" type="date" on.input={@last_day = Date.parse(value)}/>
-            <small>"Only for several in a row."</small>
-          </label>
-        </div>
-      </div>
+      if me.is_coordinator { <PersonField label="Served by" is_required={me.person_id is none}/> }
+      <DayFields
+        day={@start.day}
+        on.first={@typed_day = Day.of(value)}
+        on.last={@last_day = Date.parse(value)}
+      />
       <SlotFields
         slot={@start}
         choices={all_posts.filter(it => not it.details.is_retired)}
         day={@typed_day else @start.day}
         last_day={@last_day}
       />
+      <NoteField/>
       <FormButtons accept="Hand in" on.cancel={on.close()}/>
     </form>
   </dialog.Dialog>
@@ -71,17 +67,18 @@ pub view CorrectDialog(row: ShiftRow, seen: Seen<Version>, all_posts: [Post], on
     >
       <DayField day={row.slot.day} on.typed={@typed_day = Day.of(value)}/>
       <SlotFields slot={row.slot} choices={@choices} day={@typed_day else row.slot.day}/>
+      <NoteField/>
       <FormButtons accept="Hand in again" on.cancel={on.close()}/>
     </form>
   </dialog.Dialog>
 }
 
-view PersonField(is_required: Bool) {
+pub view PersonField(label: Str, is_required: Bool) {
   live everyone = Server.roster.list()
   var search = ""
 
   <label>
-    "Served by"
+    {label}
     <SearchableSelect
       name="person_id"
       placeholder={if not is_required { "You" }}
@@ -92,12 +89,25 @@ view PersonField(is_required: Bool) {
   </label>
 }
 
+pub view DayFields(day: Day, on.first: Date, on.last: Text) {
+  <div class="fields">
+    <DayField day={day} on.typed={on.first(value)}/>
+    <div>
+      <label>
+        "Last day"
+        <input name="last_day" type="date" on.input={on.last(value)}/>
+        <small>"Only for several in a row."</small>
+      </label>
+    </div>
+  </div>
+}
+
 view DayField(day: Day, on.typed: Date) {
   <div>
     <label>
       "Date"
       <input name="day" type="date" value={day} required on.input={on.typed(value)}/>
-      <small>"The day that it started on."</small>
+      <small>"The day that it starts on."</small>
     </label>
   </div>
 }
@@ -113,7 +123,7 @@ fn rates_over(post: Post, day: Day, last_day: Date) -> Text {
 }
 
 // `slot` is what the fields start with, and the days are those that the form has now.
-view SlotFields(slot: Slot, choices: [Post], day: Day, last_day: Date? = none) {
+pub view SlotFields(slot: Slot, choices: [Post], day: Day, last_day: Date? = none) {
   <fieldset name="period" class="period-choices" aria-label="Shift">
     for period in Period.all {
       <label>
@@ -139,6 +149,9 @@ view SlotFields(slot: Slot, choices: [Post], day: Day, last_day: Date? = none) {
       }
     </select>
   </label>
+}
+
+view NoteField() {
   <label>
     "Note"
     <textarea name="note" aria-label="Note" rows="2"></textarea>

@@ -12,6 +12,9 @@ pub view Navigation(me: Me) {
     <NavLink href="/months/{me.today.year_month()}" sections={["months"]}>
       <Icon name={icons.calendar_days}/>"Months"
     </NavLink>
+    <NavLink href="/schedule/{me.today.year_month()}" sections={["schedule"]}>
+      <Icon name={icons.calendar_plus}/>"Schedule"
+    </NavLink>
     <NavLink href="/shifts" sections={["shifts"]}>
       <Icon name={icons.clipboard_list}/>"My shifts"
       if me.person_id is not none { <ReturnedCount/> }

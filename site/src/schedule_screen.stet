@@ -1,0 +1,102 @@
+// Who is booked for a month's shifts, with a row for each day. An empty seat can be booked from here.
+import locale
+import time { YearMonth }
+import extra/data_table
+import ../../share/shift { Period, Slot }
+import ../../src/account
+import ../../src/posts
+import ../../src/schedule { Holder, ScheduleDay, Seat }
+import ./balance_parts { Stepper, month_title, one_page }
+import ./book_form { BookDialog }
+import ./layout { Shell }
+
+view ScheduleScreen(month: YearMonth) at "/schedule/{month}" in Shell {
+  live me = await Server.account.me()
+  live days = await Server.schedule.of_month(month)
+  live all_posts = await Server.posts.list()
+  live seats = @days.flat_map(row => row.seats)
+  var chosen: Slot? = none
+
+  <title>"Schedule for {month_title(month)}"</title>
+  <header>
+    <hgroup>
+      <h1>"Schedule"</h1>
+      <p>"Choose an empty seat to book it. A booking earns nothing until its shift is accepted."</p>
+    </hgroup>
+    <Stepper
+      unit="month"
+      previous={address_of(month.plus_months(-1))}
+      next={address_of(month.plus_months(1))}
+    >
+      {month_title(month)}
+    </Stepper>
+  </header>
+  <dl class="stats">
+    <div><dt>"Empty seats"</dt><dd>{@seats.count(it => it.is_empty).with_commas()}</dd></div>
+    <div><dt>"Booked"</dt><dd>{@seats.count(it => it.holder is not none).with_commas()}</dd></div>
+  </dl>
+  if @seats.is_empty() {
+    <p class="empty">"There are no posts to staff in this month."</p>
+  } else {
+    <SeatTable days={@days} on.book={@chosen = value}/>
+  }
+  if @chosen is some(slot) {
+    <BookDialog me={@me} all_posts={@all_posts} seat={slot} on.close={@chosen = none}/>
+  }
+}
+
+fn address_of(month: YearMonth?) -> Href? { "/schedule/{try month}" }
+
+view SeatTable(days: List<ScheduleDay>, on.book: Slot) {
+  live columns = [data_table.column("date", "Date", sortable: false)] + Period.all.map(
+    it => data_table.column(it.name, "{it.label}, {it.hours}", cell_class: "seats", has_data: false)
+  )
+  live table = data_table.table(days, row => "{row.date}", @columns, one_page)
+
+  <data_table.Table table={@table} label="Who is booked" id="schedule">
+    view cell(row, field) {
+      if field == "date" {
+        <span class="muted weekday">{locale.date(row.date, :short_weekday)}</span>
+        " {row.date.day}"
+      }
+      for seat in row.seats if seat.slot.period.name == field key seat.slot.post_id {
+        <SeatLine seat={seat} on.book={on.book(seat.slot)}/>
+      }
+    }
+  </data_table.Table>
+}
+
+view SeatLine(seat: Seat, on.book) {
+  <div class="seat">
+    <small class="muted seat-post">
+      <span title={seat.post}>{seat.post}</span>
+      " "
+      <span class="number">{seat.points.with_noun("pt", "pts")}</span>
+    </small>
+    <div>
+      if seat.holder is some(holder) {
+        <HolderName holder={holder}/>
+      } else if seat.may_book {
+        <button
+          class="plain empty-seat"
+          aria-label="Book {seat.post} on the {seat.slot.when()}"
+          on.click={on.book()}
+        >
+          "Book"
+        </button>
+      } else if seat.is_empty {
+        <span class="empty-seat" title="Only a coordinator can book this now.">"Empty"</span>
+      } else {
+        <span class="muted" title="Not booked">"–"</span>
+      }
+    </div>
+  </div>
+}
+
+view HolderName(holder: Holder) {
+  <p class="claimant" class.mine={holder.is_me}>
+    {holder.name}
+    " "
+    <small class="muted">{holder.institute}</small>
+  </p>
+}
