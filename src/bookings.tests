@@ -1,6 +1,6 @@
 import calls { Seen }
 import tasks
-import test_tabs { css }
+import test_tabs { BrowserTab, becomes_true, css }
 import server/scenarios { TestClient, kill, start, wait }
 import ../share/membership { day, member_of }
 import ../share/shift { Period }
@@ -340,5 +340,85 @@ test "past and cancelled bookings are listed 50 at a time, latest first" {
     expect first.rows.size == 50 and rest.earlier is none
     expect (first.rows + rest.rows).map(row => row.id) == ids[1..55].reversed()
     expect bo.send(Server.bookings.closed(ann_id)) fails e and e.kind is :forbidden
+  })
+}
+
+// ## Through the page
+
+fn dates_in(tab: BrowserTab, list: Str) -> List<Text> { tab.texts(css("#{list} tbody a")) }
+
+test "a researcher hands in and cancels bookings from My shifts, singly and together"
+    with test_tabs {
+  play(() => {
+    Equals { admin, ann, leader, .. } = Equals()
+    book_run(ann, slot("2027-01-10", :night, leader), "2027-01-14")
+    book_run(ann, slot("2027-01-21", :day, leader), "2027-01-23")
+    wait(24h * 5)
+    tab = ann.open_tab("/shifts")
+    expect tab.texts(css("#due tbody tr:first-child td"))[1..5]
+      == ["Sun, Jan 10, 2027", "Night", "Leader", "15"]
+    expect dates_in(tab, "due").size == 4
+    expect dates_in(tab, "coming").map(it => it[5..11]) == ["Jan 14", "Jan 21", "Jan 22", "Jan 23"]
+    expect tab.texts(css("#coming .decision"))[..2] == ["Ask a coordinator to cancel", "Cancel"]
+
+    tab.click("Hand in Ann's booking for the night shift of 11 Jan 2027")
+    wait(1s)
+    tab.click("Cancel Ann's booking for the night shift of 12 Jan 2027")
+    expect tab.has_text(css("dialog"), "only if its shift wasn't served")
+    tab.click("Yes, cancel")
+    tab.click(css("#due thead input"))
+    tab.click("Hand in selected")
+    expect dates_in(tab, "due").is_empty()
+    expect admin.send(Server.review.queue()).map(it => Int(it.slot.day.day)) == [10, 11, 13]
+
+    tab.click(css("#coming thead input"))
+    tab.click("Cancel selected")
+    tab.click("Yes, cancel")
+    expect tab.screen().contains("Ask a coordinator.") and dates_in(tab, "coming").size == 4
+    tab.click(css("#coming tbody tr:first-child input"))
+    tab.click("Cancel selected")
+    expect tab.has_text(css("dialog"), "Cancel 3 bookings?")
+    tab.click("Yes, cancel")
+    expect dates_in(tab, "coming") == ["Thu, Jan 14, 2027"]
+  })
+}
+
+test "a coordinator hands in everyone's due bookings from Review" with test_tabs {
+  play(() => {
+    Equals { admin, ann, bo, leader, .. } = Equals()
+    book_run(ann, slot("2027-01-10", :day, leader), "2027-01-12")
+    book_run(bo, slot("2027-01-10", :night, leader))
+    wait(72h)
+    tab = admin.open_tab("/review")
+    expect tab.texts(css("#due tbody td:nth-child(4)")) == ["Ann", "Bo", "Ann"]
+    tab.click(css("#due thead input"))
+
+    // One of the ticked rows goes before the press.
+    ann.send(Server.bookings.cancel(open_ids(ann)[..1]))
+    expect becomes_true(10s, () => dates_in(tab, "due").size == 2)
+    tab.click("Hand in selected")
+    expect tab.is_visible("2 shifts are waiting.") and dates_in(tab, "due").is_empty()
+  })
+}
+
+test "Schedule links to the bookings that one may open, and each has its history" with test_tabs {
+  play(() => {
+    Equals { admin, ann, bo, leader, .. } = Equals()
+    book_run(ann, slot("2027-01-15", :day, leader))
+    address = "/bookings/{open_ids(ann)[0]}"
+    expect bo.open_tab("/schedule/2027-01").count(css("#schedule a")) == 0
+    expect bo.open_tab(address).is_visible("There's no such booking of yours.")
+    (tab, anns) = (admin.open_tab("/schedule/2027-01"), ann.open_tab(address))
+    expect anns.texts(css(".facts dd")) == ["Ann", "Leader", "Bern", "10"]
+    expect anns.is_visible("Ask a coordinator to cancel it.")
+
+    tab.click(css("#schedule a"))
+    tab.click("Cancel booking")
+    tab.click("Yes, cancel")
+    expect tab.texts(css(".history strong"))
+      == ["Booked by ann ann@example.com", "Cancelled by Admin admin@example.com"]
+    anns.reload()
+    expect anns.texts(css(".history strong")) == ["Booked by ann", "Cancelled by Admin"]
+    expect anns.texts(css(".history small")).all(it => it.contains("Jan 9, 2027"))
   })
 }

@@ -3,6 +3,7 @@ import test_tabs { css }
 import server/scenarios { wait }
 import ../share/membership { member_of }
 import ./account { joined, signed_in }  // so that stet eval has them
+import ./bookings { book_run }
 import ./cast { Cast, hand_in, slot }
 import ./review
 import ./roster { set_dates }
@@ -62,5 +63,17 @@ test "a double click acts on just the row that it began on" with scenarios, test
     tab.double_click(button)
     wait(15s)
     expect tab.count(css(rows)) == 2
+  })
+}
+
+test "a double click hands in just the booking that it began on" with scenarios, test_tabs {
+  play(() => {
+    Cast { ann, leader, .. } = Cast()
+    book_run(ann, slot("2027-03-02", :day, leader), "2027-03-04")
+    wait(96h)
+    tab = ann.open_tab("/shifts")
+    tab.double_click("Hand in Ann's booking for the day shift of {each(2..=4)} Mar 2027")
+    wait(15s)
+    expect tab.count(css("#due tbody tr")) == 2
   })
 }

@@ -5,6 +5,7 @@ import icons { Icon }
 import site
 import ./account_screen
 import ./accounts_screen
+import ./booking_screen
 import ./institute_screen
 import ./layout { Layout }
 import ./month_screen

@@ -1,12 +1,14 @@
-// A researcher's own shifts.
+// A researcher's own shifts and bookings.
 import calls
 import icons { Icon }
 import extra/data_table { DataTable, FilterOption }
 import ../../src/account
+import ../../src/bookings
 import ../../src/posts { Post }
 import ../../src/shift_rows { ShiftRow }
 import ../../src/shifts
 import ../../src/state { Status }
+import ./booking_parts { OpenBookings }
 import ./hand_in_form { CorrectDialog, HandInDialog }
 import ./layout { Shell }
 import ./shift_parts {
@@ -16,6 +18,7 @@ import ./shift_parts {
 view MyShiftsScreen() at "/shifts" in Shell {
   live me = await Server.account.me()
   live rows = await Server.shifts.mine()
+  live booked = await Server.bookings.open()
   live all_posts = await Server.posts.list()
   live suggested = await Server.shifts.suggestion()
   var is_handing_in = false
@@ -46,7 +49,11 @@ view MyShiftsScreen() at "/shifts" in Shell {
     </p>
   } else {
     <Totals rows={@rows} year={@me.today.year}/>
-    <ShiftTable rows={@rows}/>
+    <OpenBookings rows={@booked}/>
+    <section>
+      <h2>"Handed in"</h2>
+      <ShiftTable rows={@rows}/>
+    </section>
   }
   if @is_handing_in and @suggested is some(slot) {
     <HandInDialog

@@ -12,7 +12,7 @@ pub view Navigation(me: Me) {
     <NavLink href="/months/{me.today.year_month()}" sections={["months"]}>
       <Icon name={icons.calendar_days}/>"Months"
     </NavLink>
-    <NavLink href="/schedule/{me.today.year_month()}" sections={["schedule"]}>
+    <NavLink href="/schedule/{me.today.year_month()}" sections={["schedule", "bookings"]}>
       <Icon name={icons.calendar_plus}/>"Schedule"
     </NavLink>
     <NavLink href="/shifts" sections={["shifts"]}>

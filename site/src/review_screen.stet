@@ -1,9 +1,11 @@
-// The coordinator's queue of shifts that are waiting.
+// The coordinator's queue of shifts that are waiting, and the bookings that are due.
 import calls { Seen }
 import extra/data_table { DataTable }
 import widgets/toasts
+import ../../src/bookings
 import ../../src/review
 import ../../src/shift_rows { ShiftRow }
+import ./booking_parts { BookingList }
 import ./layout { Shell }
 import ./return_form { ReturnDialog }
 import ./shift_parts { PeriodLabel, ShiftWarning, label_of, weekday_and_date }
@@ -11,6 +13,7 @@ import ./shift_parts { PeriodLabel, ShiftWarning, label_of, weekday_and_date }
 view ReviewScreen() at "/review" in Shell {
   live queue = await Server.review.queue()
   live waiting = await Server.review.waiting_count()
+  live due = await Server.bookings.all_due()
   live columns = [
     data_table.column("person", "Served by", also_shows: ["institute"]),
     data_table.column("slot.day", "Shift"),
@@ -80,6 +83,9 @@ view ReviewScreen() at "/review" in Shell {
       }
     }
   </DataTable>
+  if not @due.is_empty() {
+    <BookingList id="due" title="Bookings that are due" rows={@due} shows_person/>
+  }
 }
 
 view Decision(row: ShiftRow) {

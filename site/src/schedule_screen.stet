@@ -95,7 +95,11 @@ view SeatLine(seat: Seat, on.book) {
 
 view HolderName(holder: Holder) {
   <p class="claimant" class.mine={holder.is_me}>
-    {holder.name}
+    if holder.booking_id is some(id) {
+      <a href="/bookings/{id}">{holder.name}</a>
+    } else {
+      {holder.name}
+    }
     " "
     <small class="muted">{holder.institute}</small>
   </p>

@@ -1,0 +1,58 @@
+// One booking and its history, for its person and for coordinators.
+import locale
+import ../../src/bookings { Entry }
+import ./booking_parts { StageBadge, cancel, hand_in }
+import ./layout { Shell }
+import ./shift_parts { Author, PeriodLabel, weekday_and_date }
+
+view BookingScreen(id: Text) at "/bookings/{id}" in Shell {
+  live booking = await Server.bookings.one(id)
+  live row = @booking.row
+
+  <title>"{@row.person}'s booking"</title>
+  <header>
+    <hgroup>
+      <h1>{weekday_and_date(@row.slot.day)}</h1>
+      <p class="row">
+        <PeriodLabel period={@row.slot.period}/>
+        {@row.slot.period.hours}
+        <StageBadge stage={@row.stage}/>
+      </p>
+    </hgroup>
+    <div class="row">
+      if @row.may_cancel {
+        <button on.click={await cancel([@row])}>"Cancel booking"</button>
+      } else if @row.stage is not :cancelled {
+        <p class="muted">"Ask a coordinator to cancel it."</p>
+      }
+      if @row.stage is :due {
+        <button class="primary" on.click={await hand_in([@row])}>"Hand in"</button>
+      }
+    </div>
+  </header>
+  <dl class="stats facts">
+    <div><dt>"Booked"</dt><dd><a href="/roster/{@row.person_id}">{@row.person}</a></dd></div>
+    <div><dt>"Post"</dt><dd>{@row.post}</dd></div>
+    <div>
+      <dt>"Institute on that day"</dt>
+      <dd>
+        if @row.institute.is_empty() { "None" } else { {@row.institute} }
+      </dd>
+    </div>
+    <div><dt>"Points at that date's rate"</dt><dd>"{@row.points}"</dd></div>
+  </dl>
+  <section>
+    <h2>"History"</h2>
+    <ol class="history">
+      <HistoryEntry verb="Booked" entry={@booking.made}/>
+      if @booking.cancelled is some(entry) { <HistoryEntry verb="Cancelled" entry={entry}/> }
+    </ol>
+  </section>
+}
+
+view HistoryEntry(verb: Str, entry: Entry) {
+  <li>
+    <p><strong>"{verb} by " <Author byline={entry.author}/></strong></p>
+    <small class="muted">{locale.date_time(entry.at)}</small>
+  </li>
+}
