@@ -422,3 +422,35 @@ test "Schedule links to the bookings that one may open, and each has its history
     expect anns.texts(css(".history small")).all(it => it.contains("Jan 9, 2027"))
   })
 }
+
+test "a coordinator cancels all of someone's bookings, which that person can then look through"
+    with test_tabs {
+  play(() => {
+    Equals { admin, ann, bo, ann_id, leader, .. } = Equals()
+    for month in 2..=5 {
+      book_run(ann, slot("2027-0{month}-01", :day, leader), "2027-0{month}-14")
+    }
+
+    ann.send(Server.bookings.cancel(open_ids(ann)[..10]))
+    expect not bo.open_tab("/roster/{ann_id}").is_visible("All bookings")
+    expect bo.open_tab("/roster/{ann_id}/bookings")
+      .is_visible("You can only list your own bookings.")
+
+    tab = admin.open_tab("/roster/{ann_id}")
+    tab.click("All bookings")
+    expect dates_in(tab, "coming").size == 46 and dates_in(tab, "closed").size == 10
+    tab.click(css("#coming thead input"))
+    tab.click(css("#coming header button"))
+    tab.click("Yes, cancel")
+    expect tab.is_visible("None is due or coming.")
+
+    anns = ann.open_tab("/shifts")
+    anns.click("All bookings")
+    expect dates_in(anns, "closed")[0] == "Fri, May 14, 2027"
+    expect anns.texts(css("#closed .decision")) == List.filled(50, Text("Cancelled"))
+    anns.click("Earlier bookings")
+    expect dates_in(anns, "closed").size == 6
+    anns.click("Mon, Feb 1, 2027")
+    expect anns.texts(css(".history strong")) == ["Booked by ann", "Cancelled by ann"]
+  })
+}

@@ -6,6 +6,7 @@ import server/scenarios { TestClient, kill, start, wait }
 import ../share/membership { Day, day, member_of }
 import ../share/shift { Period, Slot }
 import ./accounts { invited, let_in }
+import ./bookings { book_run, open_ids }
 import ./cast { Cast, Equals, hand_in, look_at, serve, shift_at, slot }
 import ./institutes { InstituteDetails }
 import ./main { play }
@@ -15,6 +16,7 @@ import ./standings
 import ./institute_year
 import ./rota
 import ./shifts
+import ./schedule
 
 with scenarios
 
@@ -330,7 +332,17 @@ test "what a coordinator is sent stops growing, however much one researcher save
         version.steps += 1
       }
 
+      // A coordinator does these, since they would pass the day's limit.
+      for _ in 0..4 {
+        book_run(admin, slot("2027-04-01", :day, leader), "2027-04-14", person_id: ann_id)
+        admin.send(Server.bookings.cancel(open_ids(ann)))
+      }
+
       replies = [
+        admin.post_call(Server.bookings.all_due()),
+        admin.post_call(Server.bookings.open(ann_id)),
+        admin.post_call(Server.bookings.closed(ann_id)),
+        admin.post_call(Server.schedule.of_month(day("2027-04-01").year_month())),
         admin.post_call(Server.review.queue()),
         admin.post_call(Server.shifts.one(version.id)),
         admin.post_call(Server.rota.of_month(night.day.year_month())),

@@ -10,6 +10,7 @@ import ./institute_screen
 import ./layout { Layout }
 import ./month_screen
 import ./my_shifts_screen
+import ./person_bookings_screen
 import ./person_screen
 import ./reset_screens
 import ./review_screen

@@ -1,5 +1,5 @@
 // Lists of bookings, from which they're handed in and cancelled.
-import extra/data_table
+import extra/data_table { Query }
 import widgets/dialog
 import widgets/toasts
 import ../../src/booking_rows { BookingRow, Stage }
@@ -55,6 +55,7 @@ pub view OpenBookings(rows: [BookingRow]) {
 }
 
 pub view BookingList(title: Str, rows: List<BookingRow>, shows_person: Bool = false, ...section) {
+  var query = Query { page_size: 50 }
   live columns = [
     data_table.column("slot.day", "Date"),
     data_table.column("slot.period", "Shift"),
@@ -63,7 +64,7 @@ pub view BookingList(title: Str, rows: List<BookingRow>, shows_person: Bool = fa
     data_table.column("points", "Points"),
     data_table.actions_column("Actions", width: 176),
   ]
-  live table = data_table.table(rows, it => it.id, @columns, selectable: true)
+  live table = data_table.table(rows, it => it.id, @columns, @query, selectable: true, on.query: @query = value)
   live ticked = @table.selected_rows().filter(it => it.stage is not :cancelled)
 
   <section ...>

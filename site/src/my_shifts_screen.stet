@@ -29,9 +29,14 @@ view MyShiftsScreen() at "/shifts" in Shell {
       <h1>"My shifts"</h1>
       <p>"Hand in each shift once it has ended. It counts when a run coordinator accepts it."</p>
     </hgroup>
-    <button class="primary" disabled={@suggested is none} on.click={@is_handing_in = true}>
-      <Icon name={icons.plus}/>"Hand in a shift"
-    </button>
+    <div class="row">
+      if @me.person_id is some(id) {
+        <a class="button ghost" href="/roster/{id}/bookings">"All bookings"</a>
+      }
+      <button class="primary" disabled={@suggested is none} on.click={@is_handing_in = true}>
+        <Icon name={icons.plus}/>"Hand in a shift"
+      </button>
+    </div>
   </header>
   if @suggested is none {
     <p class="alert">"A run coordinator has to add a post first."</p>

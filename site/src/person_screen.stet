@@ -24,9 +24,14 @@ view PersonScreen(id: Text) at "/roster/{id}" in Shell {
         "{@person.credited.size.with_noun("accepted shift", "accepted shifts")}, worth {@person.credited.sum(it => it.points).with_commas()} points in all."
       </p>
     </hgroup>
-    if @me.is_coordinator {
-      <button class="primary" on.click={@is_editing = true}>"Edit dates or name"</button>
-    }
+    <div class="row">
+      if @me.is_coordinator or @me.person_id == id {
+        <a class="button ghost" href="/roster/{id}/bookings">"All bookings"</a>
+      }
+      if @me.is_coordinator {
+        <button class="primary" on.click={@is_editing = true}>"Edit dates or name"</button>
+      }
+    </div>
   </header>
   <div class="columns">
     <section>
