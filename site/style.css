@@ -152,8 +152,9 @@ td.timeline-cell { width: 42% }
 
 @media (width < 40rem) {
   .balance { grid-template-columns: minmax(2rem, 1fr) 2.5rem; gap: 0.25rem }
-  #year :is(th, td), #division :is(th, td) { padding-inline: 0.25rem }
-  #year .badge, #division .badge { display: none }
+  :is(#year, #division, #outlook) :is(th, td) { padding-inline: 0.25rem }
+  :is(#year, #division, #outlook) .badge, #outlook .balance-track { display: none }
+  #outlook .balance { grid-template-columns: 1fr }
   button.empty-seat { min-height: 1.75rem; padding-inline: 1rem }
   :is(#rota, #schedule) td.seats { flex-basis: 100%; grid-column: 1 / -1; width: 100%; padding-block: 0 }
 }

@@ -34,6 +34,7 @@ fn shared() -> List<Exception> {
     :shared_reply("/_calls/standings/*"),
     :shared_reply("/_calls/rota/*"),
     :shared_reply("/_calls/schedule/*"),
+    :shared_reply("/_calls/outlook/*"),
     :shared("/_calls/institute_year/get"),
     :shared_input("/_calls/shifts/*", "post_id"),
     :shared_input("/_calls/bookings/book", "post_id"),

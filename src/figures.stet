@@ -31,8 +31,11 @@ pub spec fn counts_for(db: State, shift: Shift, institute_id: Text) -> Bool {
 }
 
 pub spec fn earned_by(db: State, institute_id: Text, which: YearMonth) -> Int {
-  shifts_in(db, which, :accepted)
-    .sum(shift => if counts_for(db, shift, institute_id) { shift.points } else { 0 })
+  points_for(db, institute_id, shifts_in(db, which, :accepted))
+}
+
+pub spec fn points_for(db: State, institute_id: Text, shifts: [Shift]) -> Int {
+  shifts.sum(shift => if counts_for(db, shift, institute_id) { shift.points } else { 0 })
 }
 
 pub spec fn shifts_for(db: State, institute_id: Text, months: [YearMonth]) -> [Shift] {

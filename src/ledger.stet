@@ -59,7 +59,7 @@ fn month(db: State, which: YearMonth, edit turns: List<Int>) -> Map<Text, Tally>
   ids = db.institutes.all().keys()
   prove identical(ids[..], figures.institute_ids(db))
   prove ids.all_distinct(id => id)
-  settled = shares.settle(days_in(db, ids, which), credits_in(db, ids, which), turns)
+  settled = shares.settle(days_in(db, ids, which), credits_for(db, ids, accepted_in(db, which)), turns)
   prove identical(settled.days[..], figures.days_at_each(db, which))
   prove every i, id in ids { settled.days[i] > 0 or settled.earned[i] == 0 } by {
     figures.credit_needs_days(db, id, which)
@@ -87,7 +87,7 @@ fn month(db: State, which: YearMonth, edit turns: List<Int>) -> Map<Text, Tally>
 }
 
 // Returns the days of membership at each of these institutes.
-fn days_in(db: State, ids: [Text], which: YearMonth) -> List<Int> {
+pub fn days_in(db: State, ids: [Text], which: YearMonth) -> List<Int> {
   proved require ids.all_distinct(id => id)
   claim result.size == ids.size
   claim every i, id in ids { result[i] == figures.days_at(db, id, which) }
@@ -113,15 +113,15 @@ fn days_in(db: State, ids: [Text], which: YearMonth) -> List<Int> {
   days
 }
 
-fn credits_in(db: State, ids: [Text], which: YearMonth) -> List<Credit> {
+pub fn credits_for(db: State, ids: [Text], accepted: [Shift]) -> List<Credit> {
   proved require ids.all_distinct(id => id)
-  claim result.sum(it => it.points) == figures.points_in(db, which)
+  claim result.sum(it => it.points) == accepted.sum(it => it.points)
   claim every i, id in ids {
     result.sum(it => if it.institute == i { it.points } else { 0 })
-      == figures.earned_by(db, id, which)
+      == figures.points_for(db, id, accepted)
   }
 
-  accepted_in(db, which).map(shift => Credit {
+  accepted.map(shift => Credit {
     institute: position(ids, credited_institute(db, shift)),
     points: shift.points,
   })

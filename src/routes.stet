@@ -7,6 +7,7 @@ import ./accounts
 import ./bookings
 import ./institute_year
 import ./institutes
+import ./outlook
 import ./posts
 import ./reset
 import ./review
@@ -32,6 +33,7 @@ pub fn add(edit router: backend.Router) {
   bookings.add_routes(edit router)
   institute_year.add_routes(edit router)
   institutes.add_routes(edit router)
+  outlook.add_routes(edit router)
   posts.add_routes(edit router)
   reset.add_routes(edit router)
   review.add_routes(edit router)

@@ -4,15 +4,18 @@ import time { YearMonth }
 import extra/data_table
 import ../../share/shift { Period, Slot }
 import ../../src/account
+import ../../src/outlook
 import ../../src/posts
 import ../../src/schedule { Holder, ScheduleDay, Seat }
-import ./balance_parts { Stepper, month_title, one_page }
+import ./balance_parts { Stepper, balance_in_words, month_title, one_page }
 import ./book_form { BookDialog }
 import ./layout { Shell }
+import ./outlook_table { OutlookTable }
 
 view ScheduleScreen(month: YearMonth) at "/schedule/{month}" in Shell {
   live me = await Server.account.me()
   live days = await Server.schedule.of_month(month)
+  live prospects = await Server.outlook.of_year(month.year)
   live all_posts = await Server.posts.list()
   live seats = @days.flat_map(row => row.seats)
   var chosen: Slot? = none
@@ -34,12 +37,21 @@ view ScheduleScreen(month: YearMonth) at "/schedule/{month}" in Shell {
   <dl class="stats">
     <div><dt>"Empty seats"</dt><dd>{@seats.count(it => it.is_empty).with_commas()}</dd></div>
     <div><dt>"Booked"</dt><dd>{@seats.count(it => it.holder is not none).with_commas()}</dd></div>
+    if @prospects.first_where(row => row.is_mine) is some(mine) {
+      <div>
+        <dt><a href="#outlook">"{mine.short_name}'s outlook"</a></dt>
+        <dd class.ahead={mine.balance > 0} class.behind={mine.balance < 0}>
+          {balance_in_words(mine.balance)}
+        </dd>
+      </div>
+    }
   </dl>
   if @seats.is_empty() {
     <p class="empty">"There are no posts to staff in this month."</p>
   } else {
     <SeatTable days={@days} on.book={@chosen = value}/>
   }
+  <OutlookTable rows={@prospects} year={month.year}/>
   if @chosen is some(slot) {
     <BookDialog me={@me} all_posts={@all_posts} seat={slot} on.close={@chosen = none}/>
   }
