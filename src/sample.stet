@@ -1,11 +1,12 @@
-// A made-up collaboration with over a year of shifts, for trying the app out. It goes through the
-// same checks as real data.
+// A made-up collaboration with over a year of shifts and some weeks of bookings, for trying the app
+// out. It goes through the same checks as real data.
 import calls { Seen }
 import random
 import time { Date }
 import server/backend { Staff, Tx }
 import ../share/membership { Day, Membership, Memberships }
 import ../share/shift { Period, Rate, Slot, always }
+import ./bookings
 import ./control_room
 import ./review
 import ./roster
@@ -16,6 +17,7 @@ import ./state { Institute, Match, Person, Post, State }
 
 const days_of_shifts = 400
 const days_awaiting_review = 3
+const days_of_bookings = 45
 
 // The coordinator becomes the first person on the roster, so that they have shifts of their own.
 export mutation load(_: Staff, edit db: State, edit tx: Tx) {
@@ -27,7 +29,26 @@ export mutation load(_: Staff, edit db: State, edit tx: Tx) {
   (post_ids, volunteers) = (add_posts(edit db, edit tx), add_people(edit db, edit tx, today))
   db.matches.put(tx.user_id, Match { person_id: volunteers[0] })
 
-  add_shifts(edit db, edit tx, past_slots(today, post_ids), volunteers, today)
+  add_shifts(
+    edit db,
+    edit tx,
+    slots_between(today, 1 - days_of_shifts, -2, post_ids),
+    volunteers,
+    today,
+  )
+  add_bookings(edit db, edit tx, slots_between(today, 1, days_of_bookings, post_ids), volunteers)
+}
+
+// The coordinator gets the first seat, and later ones are more often empty.
+fn add_bookings(edit db: State, edit tx: Tx, slots: [Slot], volunteers: [Text]) {
+  var rng = random.new(1955)
+  for i, slot in slots {
+    if rng.below(slots.size) < i { continue }
+    person_id = volunteers[if i == 0 { 0 } else { rng.below(volunteers.size) }]
+
+    // The seat is left empty if this person has left, or needs rest.
+    bookings.add(edit db, edit tx, person_id, slot, true) catch _ { continue }
+  }
 }
 
 fn add_shifts(edit db: State, edit tx: Tx, slots: [Slot], volunteers: [Text], today: Date) {
@@ -42,13 +63,13 @@ fn add_shifts(edit db: State, edit tx: Tx, slots: [Slot], volunteers: [Text], to
   }
 }
 
-// The earliest is first.
-fn past_slots(today: Date, post_ids: [Text]) -> List<Slot> {
+// `first` and `last` are days after today, and the earliest slot is first.
+fn slots_between(today: Date, first: Int, last: Int, post_ids: [Text]) -> List<Slot> {
   var slots = List<Slot>()
-  for ago in reverse 2..days_of_shifts {
+  for offset in first..=last {
     for period in Period.all {
       for post_id in post_ids {
-        slots.push(Slot { day: days_before(today, ago), period, post_id })
+        slots.push(Slot { day: days_before(today, -offset), period, post_id })
       }
     }
   }
