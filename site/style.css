@@ -78,6 +78,7 @@ fieldset[name=code] { display: contents }
 
 @media (width < 48rem) {
   .shell nav a { position: relative }
+  .shell > header nav:has(> :nth-child(8)) a { font-size: min(0.6875rem, 2.5vw) }
   .count { position: absolute; top: 0; left: calc(50% + 0.25rem); padding: 0 0.3rem; font-size: 0.6875rem; line-height: 1rem }
 }
 
@@ -121,12 +122,10 @@ td.seats { width: 31% }
 .open-seat:hover { border-color: var(--ring); color: var(--primary-text) }
 
 /* The schedule */
-#schedule td { padding-block: 0.375rem }
-#schedule .seat { grid-template-columns: 8rem 1fr }
-#schedule .claimant { white-space: normal; overflow-wrap: anywhere }
-.seat-post { display: flex; justify-content: space-between; gap: 0.25rem }
-.seat-post > :first-child { overflow: hidden; text-overflow: ellipsis }
-.empty-seat { padding: 0 0.5rem; border: 1px dashed var(--warning); border-radius: 4px; background: var(--warning-soft); color: var(--warning); font-size: 0.8125rem }
+#schedule td { padding-block: 0.25rem; vertical-align: baseline }
+#schedule .seat { grid-template-columns: 6.5rem 1fr; min-height: 2.75rem; padding-block: 0.125rem; line-height: 1.3; white-space: normal; overflow-wrap: anywhere }
+#schedule .seat small { display: block }
+.empty-seat { padding: 0.125rem 0.625rem; border: 1px dashed var(--warning); border-radius: 4px; background: var(--warning-soft); color: var(--warning); font-size: 0.8125rem }
 button.empty-seat:hover { border-style: solid }
 
 /* An institute's year */
@@ -155,6 +154,7 @@ td.timeline-cell { width: 42% }
   :is(#year, #division, #outlook) :is(th, td) { padding-inline: 0.25rem }
   :is(#year, #division, #outlook) .badge, #outlook .balance-track { display: none }
   #outlook .balance { grid-template-columns: 1fr }
-  button.empty-seat { min-height: 1.75rem; padding-inline: 1rem }
+  #outlook th svg { display: none }
+  button.empty-seat { min-height: 2.25rem; padding-inline: 1.25rem }
   :is(#rota, #schedule) td.seats { flex-basis: 100%; grid-column: 1 / -1; width: 100%; padding-block: 0 }
 }

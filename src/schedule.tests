@@ -77,7 +77,7 @@ test "a researcher books three nights from an empty seat, and another sees them"
     expect tab.texts(css("#schedule .mine")) == ["Ann Bern", "Ann Bern", "Ann Bern"]
     expect becomes_true(10s, () => bos.texts(css(".stats dd"))[..2] == ["165", "3"])
     expect bos.texts(css("#schedule tr:nth-child(3) td:nth-child(4) .seat > *"))
-      == ["Leader 15 pts", "Ann Bern", "Trap 12 pts", "Book"]
+      == ["Leader 15 points", "Ann Bern", "Trap 12 points", "Book"]
     expect bos.count(css("#schedule .mine")) == 0
 
     bos.click("Book Leader on the night shift of 4 Feb 2027")

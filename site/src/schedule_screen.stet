@@ -80,11 +80,7 @@ view SeatTable(days: List<ScheduleDay>, on.book: Slot) {
 
 view SeatLine(seat: Seat, on.book) {
   <div class="seat">
-    <small class="muted seat-post">
-      <span title={seat.post}>{seat.post}</span>
-      " "
-      <span class="number">{seat.points.with_noun("pt", "pts")}</span>
-    </small>
+    <small>{seat.post} " " <small class="muted">{seat.points.with_noun("point", "points")}</small></small>
     <div>
       if seat.holder is some(holder) {
         <HolderName holder={holder}/>
