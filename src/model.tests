@@ -2,19 +2,22 @@
 // model is written from SPEC.md and NOTES.md, and mustn't call the code that it checks.
 import calls { Seen }
 import time { YearMonth }
-import server/scenarios { TestClient, kill, start }
+import server/scenarios { TestClient, kill, move_clock, start }
 import ../share/membership { Memberships, member_of }
 import ../share/shift { Period, Points, Slot }
 import ../share/tally { Tally }
 import ./account { signed_in }
+import ./bookings { book_run }
 import ./cast { look_at, slot }
 import ./institute_year
 import ./institutes { add_institute }
 import ./main { play }
+import ./outlook
 import ./posts { add_post, change_rate, retire }
 import ./review
 import ./roster { add_person, set_dates }
 import ./rota
+import ./schedule { seats_in }
 import ./shift_rows { Version }
 import ./shifts
 import ./standings { Standings }
@@ -56,9 +59,16 @@ type Step =
   | retire(Job, Bool)
   | restart
 
+// A history with bookings has two parts: before any of the shifts starts, and after they've all
+// ended. A number picks one of the bookings so far, and `cover` claims a post on its shift.
+type PlanningStep = book(Who, Seat) | book_near(u8, Who, Period, Job) | cancel(u8) | other(Step)
+
+type LaterStep = hand_in(u8) | cover(u8, Who, Job, is_accepted: Bool) | cancel(u8) | other(Step)
+
 // ## The model
 
 data Claim { who: Who, seat: Seat, status: Status = :waiting, points: Int = 0 }
+data Booked { who: Who, seat: Seat, is_cancelled: Bool = false }
 
 // `homes` says where each person is from each edge until the next, and `rates` what each job is
 // worth. Nobody is a member before the first.
@@ -67,6 +77,8 @@ data Model {
   rates: List<List<(Int, Int)>> = [(10, 5), (6, 3)].map(it => List.filled(7, it)),
   is_retired: List<Bool> = [false, false],
   claims: List<Claim> = [],
+  bookings: List<Booked> = [],
+  have_ended: Bool = true,
 }
 
 fn Model.home_on(self, who: Who, date: Str) -> Home? {
@@ -85,9 +97,73 @@ fn Model.may_hold(self, number: Int, who: Who, seat: Seat) -> Bool {
   @home_on(who, seat.day.date) is not none
 }
 
+fn Model.worth(self, seat: Seat) -> Int {
+  (points, bonus) = @rates[Int(seat.job)][Int(seat.day)]
+  if seat.period is :night { points + bonus } else { points }
+}
+
+fn Model.booked(self) -> List<Booked> { @bookings.filter(it => not it.is_cancelled) }
+
+fn Seat.is_same_shift(self, other: Seat) -> Bool { @day == other.day and @period == other.period }
+
+fn Seat.is_followed_by(self, next: Seat) -> Bool {
+  match @period {
+    :day => next.day == @day and next.period is :evening
+    :evening => next.day == @day and next.period is :night
+    :night => next.day.eve == @day.date and next.period is :day
+  }
+}
+
+fn Model.is_due(self, booking: Booked) -> Bool {
+  @have_ended and not booking.is_cancelled and not @claims.any(it => {
+    (it.status is :accepted and it.seat == booking.seat)
+      or (it.status is not :withdrawn
+        and it.who == booking.who
+        and it.seat.is_same_shift(booking.seat))
+  })
+}
+
+// The same model, with each booking accepted unless its post or its person is already credited.
+fn Model.as_booked(self) -> Model {
+  accepted = @claims.filter(it => it.status is :accepted)
+  left = @booked().filter(booking => not accepted.any(it => {
+    it.seat.is_same_shift(booking.seat)
+      and (it.seat.job == booking.seat.job or it.who == booking.who)
+  }))
+
+  added =
+    left.map(it => Claim { who: it.who, seat: it.seat, status: :accepted, points: @worth(it.seat) })
+  Model { ..self, claims: accepted + added }
+}
+
 // Each of these returns whether the server should allow it.
 
+fn Model.book(edit self, who: Who, seat: Seat) -> Bool {
+  if @is_retired[Int(seat.job)] or @home_on(who, seat.day.date) is none { return false }
+  for other in @booked() {
+    is_near = other.seat.is_same_shift(seat)
+      or other.seat.is_followed_by(seat)
+      or seat.is_followed_by(other.seat)
+    if other.seat == seat or (other.who == who and is_near) { return false }
+  }
+
+  @bookings.push(Booked { who, seat })
+  true
+}
+
+fn Model.cancel(edit self, number: Int) -> Bool {
+  not replace(edit @bookings[number].is_cancelled, true)
+}
+
+fn Model.retire(edit self, job: Job, is_retired: Bool) -> Bool {
+  is_needed = @booked().any(it => it.seat.job == job and (not @have_ended or @is_due(it)))
+  if is_retired and not @is_retired[Int(job)] and is_needed { return false }
+  @is_retired[Int(job)] = is_retired
+  true
+}
+
 fn Model.hand_in(edit self, who: Who, seat: Seat) -> Bool {
+  if not @have_ended { return false }
   if @is_retired[Int(seat.job)] or not @may_hold(@claims.size, who, seat) { return false }
   @claims.push(Claim { who, seat })
   true
@@ -96,9 +172,7 @@ fn Model.hand_in(edit self, who: Who, seat: Seat) -> Bool {
 fn Model.accept(edit self, number: Int) -> Bool {
   Claim { who, seat, status, .. } = @claims[number]
   if status is not :waiting or not @may_hold(number, who, seat) { return false }
-  (points, bonus) = @rates[Int(seat.job)][Int(seat.day)]
-  worth = if seat.period is :night { points + bonus } else { points }
-  @claims[number] = Claim { who, seat, status: :accepted, points: worth }
+  @claims[number] = Claim { who, seat, status: :accepted, points: @worth(seat) }
   true
 }
 
@@ -126,6 +200,7 @@ fn Model.withdraw(edit self, number: Int) -> Bool {
 fn Model.set_homes(edit self, who: Who, homes: List<Home?>) -> Bool {
   credited = @claims.filter(it => it.who == who and it.status is :accepted)
   if credited.any(it => homes[Int(it.seat.day)] is none) { return false }
+  if @booked().any(it => it.who == who and homes[Int(it.seat.day)] is none) { return false }
   @homes[Int(who)] = homes
   true
 }
@@ -193,6 +268,7 @@ data Office {
   jobs: List<Text>,
   people: List<Text>,
   shifts: List<Text> = [],
+  bookings: List<Text> = [],
 }
 
 fn Office.new() -> Office {
@@ -207,6 +283,11 @@ fn Office.slot(self, seat: Seat) -> Slot { slot(seat.day.date, seat.period, @job
 
 fn Office.seen(self, number: Int) -> Seen<Version> {
   Seen.of(@admin.send(Server.shifts.one(@shifts[number])).row.version)
+}
+
+fn Office.note_newest_shift(edit self) {
+  ids = @admin.send(Server.review.queue()).map(row => row.version.id)
+  @shifts.push(ids.max() else panic("it's waiting"))
 }
 
 // Has one membership for each unbroken stay, and lists the latest first.
@@ -240,8 +321,7 @@ fn take_step(edit office: Office, edit model: Model, step: Step) {
       handing_in = Server.shifts.hand_in(office.slot(seat), none, "", office.people[Int(who)])
       expect is_allowed(() => admin.send(handing_in)) == model.hand_in(who, seat)
       if model.claims.size == count { return }
-      ids = admin.send(Server.review.queue()).map(row => row.version.id)
-      office.shifts.push(ids.max() else panic("it's waiting"))
+      office.note_newest_shift()
       if step is :serve(..) { take_step(edit office, edit model, :accept(u8(count))) }
     }
     :accept(_) | :send_back(_) | :correct(..) | :withdraw(_) if count == 0 => {}
@@ -273,13 +353,61 @@ fn take_step(edit office: Office, edit model: Model, step: Step) {
         == model.set_rate(job, from, points, bonus)
     }
     :retire(job, is_retired) => {
-      retire(admin, office.jobs[Int(job)], is_retired: is_retired)
-      model.is_retired[Int(job)] = is_retired
+      expect is_allowed(() => retire(admin, office.jobs[Int(job)], is_retired: is_retired))
+        == model.retire(job, is_retired)
     }
     :restart => {
       kill()
       start([])
     }
+  }
+}
+
+fn take_planning_step(edit office: Office, edit model: Model, step: PlanningStep) {
+  (admin, count) = (copy office.admin, model.bookings.size)
+  match step {
+    :book(who, seat) => {
+      person_id = copy office.people[Int(who)]
+      expect is_allowed(() => book_run(admin, office.slot(seat), person_id: person_id))
+        == model.book(who, seat)
+      if model.bookings.size == count { return }
+      ids = admin.send(Server.bookings.open(person_id)).map(row => row.id)
+      office.bookings.push(ids.max() else panic("it's coming"))
+    }
+    :book_near(..) | :cancel(_) if count == 0 => {}
+    :book_near(n, who, period, job) => {
+      near = Seat { day: model.bookings[n % count].seat.day, period, job }
+      take_planning_step(edit office, edit model, :book(who, near))
+    }
+    :cancel(n) => {
+      cancelling = Server.bookings.cancel([office.bookings[n % count]])
+      expect is_allowed(() => admin.send(cancelling)) == model.cancel(n % count)
+    }
+    :other(other) => take_step(edit office, edit model, other)
+  }
+}
+
+fn take_later_step(edit office: Office, edit model: Model, step: LaterStep) {
+  (admin, count) = (copy office.admin, model.bookings.size)
+  match step {
+    :hand_in(_) | :cover(..) if count == 0 => {}
+    :hand_in(n) => {
+      booking = copy model.bookings[n % count]
+      is_handed_in = model.is_due(booking) and model.hand_in(booking.who, booking.seat)
+      handing_in = Server.bookings.hand_in([office.bookings[n % count]])
+      expect is_allowed(() => admin.send(handing_in)) == is_handed_in
+      if is_handed_in { office.note_newest_shift() }
+    }
+    :cover(n, who, job, is_accepted) => {
+      seat = Seat { ..model.bookings[n % count].seat, job }
+      take_step(
+        edit office,
+        edit model,
+        if is_accepted { :serve(who, seat) } else { :hand_in(who, seat) },
+      )
+    }
+    :cancel(n) => take_planning_step(edit office, edit model, :cancel(n))
+    :other(other) => take_step(edit office, edit model, other)
   }
 }
 
@@ -370,6 +498,62 @@ fn expect_same_figures(office: Office, model: Model) {
   for who in Who.all { expect_person(office, model, who) }
 }
 
+fn expect_outlook(office: Office, model: Model, year: time.Year) {
+  by_month = model.as_booked().tallies(List.filled_by(12, i => "{year}-{(i + 1).zero_pad(2)}"))
+  var rows = List<(Int, Text, Int, Int, Int)>()
+  for home in Home.all {
+    tallies = by_month.map(it => it[Int(home)])
+    (points, share) = (tallies.sum(it => it.earned), tallies.sum(it => it.share))
+    earned = model.credited(home, "{year}").sum(it => it.points)
+    if tallies.any(it => it.days > 0) {
+      rows.push((points - share, home.name, earned, points - earned, share))
+    }
+  }
+
+  shown = office.admin.send(Server.outlook.of_year(year))
+  expect shown.map(
+    it => (it.balance, it.short_name, it.total.earned, it.total.booked, it.total.share)
+  ) == rows.sorted_by(row => -row.0)
+}
+
+fn expect_same_bookings(office: Office, model: Model) {
+  for year in [2023, 2024] { expect_outlook(office, model, year) }
+
+  booked = model.booked().map(it => {
+    home = model.home_on(it.who, it.seat.day.date) else panic("they're a member")
+    (office.slot(it.seat).key(), Text(it.who.name), Text(home.name), model.worth(it.seat))
+  })
+
+  seats = ["2023-12", "2024-01", "2024-02", "2024-03"].flat_map(it => seats_in(office.admin, it))
+  shown = seats.filter_map(
+    seat => seat.holder.map(it => (seat.slot.key(), it.name, it.institute, seat.points))
+  )
+  expect shown == booked.sorted()
+
+  due = model.bookings.filter(it => model.is_due(it)).map(it => office.slot(it.seat).key())
+  expect office.admin.send(Server.bookings.all_due()).map(it => it.slot.key()) == due.sorted()
+}
+
+fn play_with_bookings(planning: [PlanningStep], later: [LaterStep]) {
+  play(() => {
+    to_2023 = 24h * -1_200
+    move_clock(to_2023)
+    var office = Office(), model = Model { have_ended: false }
+    for step in planning { take_planning_step(edit office, edit model, step) }
+    expect_same_bookings(office, model)
+
+    move_clock(to_2023 * -1)
+    (office.admin, model.have_ended) = (signed_in("admin"), true)
+    for i, step in later {
+      take_later_step(edit office, edit model, step)
+      if i % 4 == 3 { expect_same_bookings(office, model) }
+    }
+
+    expect_same_bookings(office, model)
+    expect_same_figures(office, model)
+  })
+}
+
 fn play_history(steps: [Step]) {
   play(() => {
     var office = Office(), model = Model {}
@@ -424,4 +608,40 @@ test "the standings agree with the model when a move makes a tie, and a return c
     :accept(1),
     :send_back(1),
   ])
+}
+
+test "bookings, what's due and the outlook agree with the model after any history" (
+  planning: [PlanningStep; 20],
+  later: [LaterStep; 16],
+) {
+  set_time_limit(5m)
+  play_with_bookings(planning, later)
+}
+
+test "they agree through rest over a new year, a swap of posts, and a post that's retired" {
+  (last_night, first_day) = (
+    Seat { day: :new_years_eve, period: :night, job: :leader },
+    Seat { day: :new_year, period: :day, job: :operator },
+  )
+  play_with_bookings(
+    [
+      :book(:ann, last_night),
+      :book(:ann, first_day),
+      :book(:bo, first_day),
+      :book_near(0, :cy, :night, :operator),
+      :other(:move(:bo, none, :new_year, none)),
+      :other(:move(:bo, :pisa, :new_year, none)),
+      :other(:retire(:operator, true)),
+    ],
+    [
+      :cover(0, :ann, :operator, is_accepted: true),
+      :hand_in(2),
+      :hand_in(1),
+      :other(:retire(:operator, true)),
+      :other(:send_back(0)),
+      :other(:withdraw(1)),
+      :hand_in(1),
+      :other(:retire(:operator, true)),
+    ],
+  )
 }
