@@ -26,9 +26,13 @@ test "clicking and typing at random breaks no screen" with scenarios, test_tabs 
   set_time_limit(5m)
   play(() => {
     cast = eventful_winter()
+    book_run(cast.ann, slot("2027-03-02", :day, cast.leader), "2027-03-12")
+    wait(72h)
     address = each(
       "/",
       "/months/2027-02",
+      "/schedule/2027-03",
+      "/roster/{cast.ann_id}/bookings",
       "/shifts",
       "/review",
       "/roster/{cast.ann_id}",

@@ -1,5 +1,6 @@
 #!/usr/bin/env python3
-"""Runs the built server with a large collaboration, and checks its standings before and after a kill."""
+"""Runs the built server with a large collaboration, and checks its standings and outlook before and after a kill."""
+import datetime
 import json
 import os
 import subprocess
@@ -40,6 +41,18 @@ def add_institutes(count, people_each, year):
             call("roster/add", name=f"Person {number}.{i}", institute_id=institute, first_day=first_day)
 
 
+def book_year(year):
+    """Books every seat of the year's first 52 weeks, 14 days at a time. Returns the points that they're worth."""
+    people = [it["id"] for it in call("roster/list") if it["name"].startswith("Person")]
+    for fortnight in range(26):
+        first = datetime.date(year, 1, 1) + datetime.timedelta(14 * fortnight)
+        for post in call("posts/list"):
+            for period in ["day", "evening", "night"]:
+                slot = {"day": str(first), "period": period, "post_id": post["id"]}
+                call("bookings/book", slot=slot, last_day=str(first + datetime.timedelta(13)), person_id=people.pop())
+    return 26 * 14 * ((10 + 10 + 15) + (8 + 8 + 12))
+
+
 def check_months(standings):
     for month in range(12):
         tallies = [row["months"][month] for row in standings["rows"]]
@@ -61,10 +74,19 @@ try:
     assert len(standings["rows"]) == 47 and standings["shift_count"] > 0
     check_months(standings)
 
+    points = book_year(year + 3)
+    began = time.monotonic()
+    outlook = call("outlook/of_year", year=year + 3)
+    print(f"the outlook for a full year took {time.monotonic() - began:.3f} s")
+    assert len(outlook) == 47 and sum(row["balance"] for row in outlook) == 0
+    assert sum(row["total"]["booked"] for row in outlook) == points
+    assert all(seat["holder"] for day in call("schedule/of_month", month=f"{year + 3}-03") for seat in day["seats"])
+
     server.kill()
     server.wait()
     server = start()
     assert call("standings/of_year", year=year) == standings
+    assert call("outlook/of_year", year=year + 3) == outlook
 finally:
     server.kill()
     server.wait()
