@@ -42,6 +42,13 @@ pub fn describe(db: State, viewer: Viewer, now: Moment, id: Str, booking: Bookin
 }
 
 // The earliest shift is first.
-pub fn in_order(db: State, viewer: Viewer, now: Moment, bookings: [(Text, Booking)]) -> List<BookingRow> {
-  bookings.map(((id, booking)) => describe(db, viewer, now, id, booking)).sorted_by(row => row.slot.key())
+pub fn in_order(
+  db: State,
+  viewer: Viewer,
+  now: Moment,
+  bookings: [(Text, Booking)],
+) -> List<BookingRow> {
+  bookings
+    .map(((id, booking)) => describe(db, viewer, now, id, booking))
+    .sorted_by(row => row.slot.key())
 }

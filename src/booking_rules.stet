@@ -1,6 +1,35 @@
 // The tests behind the rules about bookings.
 part of state
 
+// No two people are booked for one post on one shift, and nobody is booked twice on one shift or on
+// two in a row. This doesn't use the indexes' keys, so it would notice a mistake in one.
+pub spec fn State.has_no_double_booking(self) -> Bool {
+  every id: Text, other_id: Text {
+    if id != other_id
+        and @bookings.row(id) is some(one)
+        and @bookings.row(other_id) is some(other) {
+      one.cancelled is not none or other.cancelled is not none or not are_at_odds(one, other)
+    }
+  }
+}
+
+spec fn are_at_odds(one: Booking, other: Booking) -> Bool {
+  is_same_shift = (one.slot.day, one.slot.period) == (other.slot.day, other.slot.period)
+  one.slot == other.slot
+    or (one.person_id == other.person_id
+      and (is_same_shift or is_followed_by(one.slot, other.slot)))
+}
+
+spec fn is_followed_by(slot: Slot, next: Slot) -> Bool {
+  match slot.period {
+    :day => next.period is :evening and next.day == slot.day
+    :evening => next.period is :night and next.day == slot.day
+    :night => next.period is :day and time.days_between(slot.day, next.day) == 1
+  }
+}
+
+pub proof fn new_state_has_no_double_booking() { claim State {}.has_no_double_booking() }
+
 inline fn only_own_bookings_change(before: State, after: State, account_id: Str) -> Bool {
   own_id = before.person_id_of(account_id)
   after.bookings.all_changes(before.bookings, (_, _, now) => now?.person_id == own_id)

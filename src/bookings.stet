@@ -85,18 +85,24 @@ export mutation book(
   last_day: Day? = none,
   person_id: Text? = none,
 ) {
+  claim changes_only_bookings(old db, db)
+
   viewer = access.author(db, tx)
   booked_id = access.person_to_book(db, viewer, person_id)
   days = shifts.days_in_a_row(slot.day, last_day else slot.day, "Book")
   allowance.spend(edit db, tx, days.size)
 
   // The days are in order, so a refusal names the earliest that's at fault.
-  for day in days {
+  for done, day in days {
+    invariant db.bookings.sum_change((old db).bookings, it => it.changes()) == done
+
     add(edit db, edit tx, booked_id, Slot { ..slot, day }, viewer.is_coordinator)
   }
 }
 
 pub fn add(edit db: State, edit tx: Tx, person_id: Str, slot: Slot, is_coordinator: Bool) {
+  claim if (old db).has_no_double_booking() { db.has_no_double_booking() }
+
   post = posts.find(db, slot.post_id)
   if post.is_retired {
     fail calls.invalid("{post.name} is retired, so it can't be booked for the {slot.when()}.")
@@ -157,7 +163,12 @@ fn check_can_serve(db: State, person_id: Str, slot: Slot) {
 export mutation hand_in(edit db: State, edit tx: Tx, ids: List<Text>) {
   viewer = access.author(db, tx)
   allowance.spend(edit db, tx, ids.size)
-  for id in ids {
+  for done, id in ids {
+    invariant db.events.count_in(:all) == (old db).events.count_in(:all) + done
+    invariant if (old db).has_no_clash() { db.has_no_clash() }
+    invariant db.has_steps_since(old db)
+    invariant db.has_true_events_since(old db, tx.user_id, tx.now)
+
     booking = access.booking(db, viewer, id)
     if not db.is_due(booking, tx.now) {
       fail calls.invalid("{label_of(db, booking)} isn't due, so nothing was handed in.")
@@ -171,6 +182,8 @@ export mutation hand_in(edit db: State, edit tx: Tx, ids: List<Text>) {
 // If one of them can't be cancelled, none is. A booking never changes until then, and whoever takes
 // its seat gets a new one, so an id is all that an old screen needs to send.
 export mutation cancel(edit db: State, edit tx: Tx, ids: List<Text>) {
+  claim changes_only_bookings(old db, db)
+
   viewer = access.author(db, tx)
   allowance.spend(edit db, tx, ids.size)
   for id in ids {
@@ -188,6 +201,11 @@ export mutation cancel(edit db: State, edit tx: Tx, ids: List<Text>) {
     cancelled = Stamp { at: tx.now, account_id: tx.user_id }
     db.bookings.put(id, Booking { ..booking, cancelled })
   }
+}
+
+// So no shift is touched. What's done is also counted toward the day's limit.
+spec fn changes_only_bookings(before: State, after: State) -> Bool {
+  identical(after, State { ..before, bookings: after.bookings, change_counts: after.change_counts })
 }
 
 fn label_of(db: State, booking: Booking) -> Text {

@@ -1,11 +1,12 @@
-// What each figure means, in terms of the saved rows. The claims in ledger.stet and standings.stet
-// say that the code gives these. Nothing here runs, and none of it may call the code that it
-// judges.
+// What each figure means, in terms of the saved rows. The claims in ledger.stet, standings.stet and
+// outlook.stet say that the code gives these. Nothing here runs, and none of it may call the code
+// that it judges.
 import time { Date, Year, YearMonth }
 import ../share/membership
+import ../share/shift { rate_on }
 import ../share/tally { Tally }
 import ./shares
-import ./state { Shift, State, Status }
+import ./state { Booking, Shift, State, Status }
 
 // Each saved shift with this status that starts in this month, once.
 pub spec fn shifts_in(db: State, which: YearMonth, status: Status) -> [Shift] {
@@ -88,11 +89,73 @@ pub spec fn is_tally(db: State, which: YearMonth, i: Int, tally: Tally) -> Bool 
     and tally.share == share_at(db, which, i)
 }
 
-// Whoever served a shift was a member on that day, so their institute has at least that one.
-pub proof fn credit_needs_days(db: State, institute_id: Text, which: YearMonth) {
-  claim days_at(db, institute_id, which) > 0 or earned_by(db, institute_id, which) == 0
+// ## The outlook
 
-  prove every shift in shifts_in(db, which, :accepted) {
+// The bookings that count toward it in this month.
+pub spec fn booked_in(db: State, which: YearMonth) -> [Booking] {
+  bookings_in(db, which).filter(it => not is_credited(db, it))
+}
+
+pub spec fn bookings_in(db: State, which: YearMonth) -> [Booking] {
+  db.bookings.entries().filter(((_, it)) => is_booked_in(it, which)).map(((_, it)) => it)
+}
+
+pub spec fn is_booked_in(booking: Booking, which: YearMonth) -> Bool {
+  booking.cancelled is none
+    and booking.slot.day.year == which.year
+    and booking.slot.day.month == which.month
+}
+
+// Whether this booking's post, or its person, is already credited on its shift.
+pub spec fn is_credited(db: State, booking: Booking) -> Bool {
+  any id: Text {
+    db.shifts.row(id) is some(it)
+      and it.status is :accepted
+      and (it.slot.day, it.slot.period) == (booking.slot.day, booking.slot.period)
+      and (it.slot.post_id == booking.slot.post_id or it.person_id == booking.person_id)
+  }
+}
+
+pub spec fn worth(db: State, booking: Booking) -> Int {
+  post = db.posts.row(booking.slot.post_id) else return 0
+  rate_on(post.rates, booking.slot.day).for_period(booking.slot.period)
+}
+
+pub spec fn booked_by(db: State, institute_id: Text, which: YearMonth) -> Int {
+  worth_for(db, institute_id, booked_in(db, which))
+}
+
+pub spec fn worth_for(db: State, institute_id: Text, bookings: [Booking]) -> Int {
+  bookings.sum(it => if counts_for(db, it.as_shift(), institute_id) { worth(db, it) } else { 0 })
+}
+
+// These three are as for the standings, with the booked points added to the accepted ones.
+pub spec fn planned_points_in(db: State, which: YearMonth) -> Int {
+  points_in(db, which) + booked_in(db, which).sum(it => worth(db, it))
+}
+
+pub spec fn planned_turns_in(db: State, year: Year, count: Int) -> [Int] {
+  claim result.size == institute_ids(db).size
+
+  month = time.Month.of(count) else return institute_ids(db).map(_ => 0)
+  which = YearMonth { year, month }
+  turns = planned_turns_in(db, year, count - 1)
+  shares.turns_after(planned_points_in(db, which), days_at_each(db, which), turns)
+}
+
+pub spec fn planned_share_at(db: State, which: YearMonth, i: Int) -> Int {
+  turns = planned_turns_in(db, which.year, which.month - 1)
+  shares.share_of(planned_points_in(db, which), days_at_each(db, which), turns, i)
+}
+
+// ## Lemmas
+
+// Whoever served a shift was a member on that day, so their institute has at least that one.
+pub proof fn credit_needs_days(db: State, institute_id: Text, which: YearMonth, shifts: [Shift]) {
+  require every shift in shifts { is_in(shift, which, :accepted) }
+  claim days_at(db, institute_id, which) > 0 or points_for(db, institute_id, shifts) == 0
+
+  prove every shift in shifts {
     if counts_for(db, shift, institute_id) { days_at(db, institute_id, which) > 0 }
   } by {
     shift_needs_days(db, shift, institute_id, which)

@@ -59,10 +59,11 @@ fn month(db: State, which: YearMonth, edit turns: List<Int>) -> Map<Text, Tally>
   ids = db.institutes.all().keys()
   prove identical(ids[..], figures.institute_ids(db))
   prove ids.all_distinct(id => id)
-  settled = shares.settle(days_in(db, ids, which), credits_for(db, ids, accepted_in(db, which)), turns)
+  settled =
+    shares.settle(days_in(db, ids, which), credits_for(db, ids, accepted_in(db, which)), turns)
   prove identical(settled.days[..], figures.days_at_each(db, which))
   prove every i, id in ids { settled.days[i] > 0 or settled.earned[i] == 0 } by {
-    figures.credit_needs_days(db, id, which)
+    figures.credit_needs_days(db, id, which, figures.shifts_in(db, which, :accepted))
   }
 
   var tallies = Map<Text, Tally>()

@@ -164,9 +164,10 @@ pub State is saved_state.Stored {
       acceptances_come_last(before, after),
     )
 
-    // Unique indexes enforce this on each save and at each start, so it needs no guard.
+    // Unique indexes enforce these on each save and at each start, so they need no guard.
     if not tx.skips_proof {
       proved require if before.has_no_clash() { after.has_no_clash() }
+      proved require if before.has_no_double_booking() { after.has_no_double_booking() }
     }
   }
 

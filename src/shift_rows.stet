@@ -59,7 +59,8 @@ pub spec fn is_rival(db: State, shift: Shift, person_id: Text) -> Bool {
 
 // `institute` is the one that they belonged to on the day, and `remark` is the note or the reason
 // that came with the latest step. If it's waiting, `obstacle` says why it can't be accepted, and
-// `rivals` are the others who claim the same slot. `booked` names anyone else who was booked for it.
+// `rivals` are the others who claim the same slot. `booked` names anyone else who was booked for
+// it.
 pub data ShiftRow {
   version: Version,
   terms: Terms,

@@ -134,6 +134,21 @@ spec fn are_right(db: State, shown: Standings) -> Bool {
     and waiting == months.sum(month => figures.shifts_in(db, month, :waiting).size)
 }
 
+// A booking earns nothing: standings that are right stay right, whatever happens to the bookings.
+pub proof fn bookings_change_nothing(db: State, other: State, shown: Standings) {
+  require identical(other, State { ..db, bookings: other.bookings })
+  claim are_right(db, shown) == are_right(other, shown)
+
+  prove every month in shown.months {
+    identical(
+      figures.turns_in(db, month.year, month.month - 1),
+      figures.turns_in(other, month.year, month.month - 1),
+    )
+  } by {
+    turns_ignore_bookings(db, other, month.year, month.month - 1)
+  }
+}
+
 // Two institutes whose days match in every month owe within a point of each other in all.
 spec fn treats_equals_alike(rows: [Standing]) -> Bool {
   every one in rows {

@@ -208,7 +208,7 @@ pub fn Booking.has_ended(self, now: Moment) -> Bool {
 }
 
 // How many of a day's changes it has taken.
-fn Booking.changes(self) -> Int {
+pub fn Booking.changes(self) -> Int {
   if @cancelled is none { 1 } else { 2 }
 }
 

@@ -25,7 +25,9 @@ pub view BookDialog(me: Me, all_posts: [Post], seat: Slot, on.close) {
         on.close()
       }
     >
-      if me.is_coordinator { <PersonField label="Person" is_required={me.person_id is none}/> }
+      if me.is_coordinator {
+        <PersonField label="Person" is_required={me.person_id is none}/>
+      }
       <DayFields
         day={seat.day}
         on.first={@typed_day = Day.of(value)}

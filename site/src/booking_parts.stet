@@ -50,7 +50,9 @@ pub view OpenBookings(rows: [BookingRow]) {
   live due = rows.filter(it => it.stage is :due)
   live coming = rows.filter(it => it.stage is :coming)
 
-  if not @due.is_empty() { <BookingList id="due" title="Due to be handed in" rows={@due}/> }
+  if not @due.is_empty() {
+    <BookingList id="due" title="Due to be handed in" rows={@due}/>
+  }
   if not @coming.is_empty() { <BookingList id="coming" title="Coming" rows={@coming}/> }
 }
 
@@ -64,7 +66,14 @@ pub view BookingList(title: Str, rows: List<BookingRow>, shows_person: Bool = fa
     data_table.column("points", "Points"),
     data_table.actions_column("Actions", width: 176),
   ]
-  live table = data_table.table(rows, it => it.id, @columns, @query, selectable: true, on.query: @query = value)
+  live table = data_table.table(
+    rows,
+    it => it.id,
+    @columns,
+    @query,
+    selectable: true,
+    on.query: @query = value,
+  )
   live ticked = @table.selected_rows().filter(it => it.stage is not :cancelled)
 
   <section ...>
@@ -99,7 +108,11 @@ view RowActions(row: BookingRow) {
   <div class="decision">
     if row.stage is :past | :cancelled { <StageBadge stage={row.stage}/> }
     if row.may_cancel {
-      <button class="small ghost" aria-label="Cancel {label_of(row)}" on.click={await cancel([row])}>
+      <button
+        class="small ghost"
+        aria-label="Cancel {label_of(row)}"
+        on.click={await cancel([row])}
+      >
         "Cancel"
       </button>
     } else if row.stage is :coming {

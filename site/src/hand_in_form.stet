@@ -33,7 +33,9 @@ pub view HandInDialog(me: Me, all_posts: [Post], suggested: Slot, on.close) {
         on.close()
       }
     >
-      if me.is_coordinator { <PersonField label="Served by" is_required={me.person_id is none}/> }
+      if me.is_coordinator {
+        <PersonField label="Served by" is_required={me.person_id is none}/>
+      }
       <DayFields
         day={@start.day}
         on.first={@typed_day = Day.of(value)}

@@ -25,7 +25,9 @@ pub view OutlookTable(rows: List<Prospect>, year: Int) {
   <section id="outlook">
     <hgroup>
       <h2>"Outlook for {year}"</h2>
-      <p>"Where each institute would stand at the end of the year, if every booking were accepted."</p>
+      <p>
+        "Where each institute would stand at the end of the year, if every booking were accepted."
+      </p>
     </hgroup>
     <data_table.Table
       table={@table}

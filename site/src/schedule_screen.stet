@@ -1,4 +1,5 @@
-// Who is booked for a month's shifts, with a row for each day. An empty seat can be booked from here.
+// Who is booked for a month's shifts, with a row for each day. An empty seat can be booked from
+// here.
 import locale
 import time { YearMonth }
 import extra/data_table
@@ -80,7 +81,9 @@ view SeatTable(days: List<ScheduleDay>, on.book: Slot) {
 
 view SeatLine(seat: Seat, on.book) {
   <div class="seat">
-    <small>{seat.post} " " <small class="muted">{seat.points.with_noun("point", "points")}</small></small>
+    <small>
+      {seat.post} " " <small class="muted">{seat.points.with_noun("point", "points")}</small>
+    </small>
     <div>
       if seat.holder is some(holder) {
         <HolderName holder={holder}/>

@@ -107,3 +107,10 @@ proof fn shares_differ_by_turns(
     j,
   )
 }
+
+proof fn turns_ignore_bookings(db: State, other: State, year: Year, count: Int) {
+  require identical(other, State { ..db, bookings: other.bookings }) and count >= 0
+  claim identical(figures.turns_in(db, year, count), figures.turns_in(other, year, count))
+
+  if count > 0 { turns_ignore_bookings(db, other, year, count - 1) }
+}
