@@ -174,8 +174,10 @@ test "a booking is due from its shift's end, until it's claimed or someone else 
     ids = open_ids(ann)
     wait(24h * 5 + 4h + 59m)
     expect days_due(ann) == [11, 12, 13]
+    expect admin.send(Server.bookings.all_due()).map(row => row.id) == ids[..3]
     wait(1m)
     expect days_due(ann) == [11, 12, 13, 14]
+    expect admin.send(Server.bookings.all_due()).map(row => row.id) == ids
 
     _ = cast.hand_in(bo, slot("2027-01-13", :day, leader))
     expect days_due(ann) == [11, 12, 13, 14]
