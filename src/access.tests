@@ -11,7 +11,7 @@ import ./accounts { id_of, invited, let_in }
 import ./cast { Cast, hand_in, look_at, shift_at, slot }
 import ./institutes { add_institute }
 import ./main { play }
-import ./posts { add_post }
+import ./posts { add_post, retire }
 import ./roles { Role }
 import ./roster { add_person, set_dates }
 import ./shifts
@@ -282,7 +282,8 @@ fn researcher_with_shifts(name: Str) -> Customer {
   colleague_id = add_person(admin, "Prof {name}", institute_id)
   admin.send(Server.accounts.invite(name, "prof-{name}@example.com", :researcher, colleague_id))
 
-  // Posts are everyone's, so this one isn't named after the researcher.
+  // Posts are everyone's, so these aren't named after the researcher. The first has no bookings.
+  retire(admin, add_post(admin, "Old post {admin.send(Server.posts.list()).size}", 10, 5))
   post_id = add_post(admin, "Post {admin.send(Server.posts.list()).size}", 10, 5)
   mistaken = hand_in(researcher, slot("2027-02-09", :day, post_id), "A note by {name}")
   researcher.send(Server.shifts.correct(mistaken, slot("2027-02-10", :day, post_id)))
@@ -329,6 +330,12 @@ fn with_examples(name: Str) -> Customer {
   }
 
   admin.send(Server.accounts.withdraw(id_of(admin, "typo-{name}")))
+  (guest_id, spare_id) = (
+    id_of(admin, "guest-{name}"),
+    add_person(admin, "Guest {name}", add_institute(admin, "{name} 2")),
+  )
+  _ = admin.send(Server.accounts.match_to_roster(guest_id, Edit<Text?>.of(none, spare_id)))
+  _ = admin.send(Server.accounts.match_to_roster(guest_id, Edit<Text?>.of(spare_id, none)))
   rows = researcher.send(Server.shifts.mine())
   admin.send(Server.review.accept(Seen.of(rows[1].terms)))
   admin.send(Server.review.accept_all(Seen.of([rows[3].terms])))
