@@ -1,7 +1,7 @@
 # Notes
 
 ## Open questions
-- Does "no later than the end of next year" bind coordinators? The ticket says it only of researchers, so a coordinator can book any date to 2099.
+None.
 
 ## Rules that must always hold
 ### Who may see and do what
@@ -9,7 +9,7 @@
 - A **newcomer** has an account that isn't yet matched to anyone on the roster. They see nothing of the collaboration, and can change nothing in it.
 - A **researcher** sees the standings, the rota, the schedule, the outlook and the roster. They hand in, correct and withdraw their own shifts, and make and cancel their own bookings, and nobody else's.
 - A researcher's account makes at most 500 changes to shifts and bookings in a calendar day, Geneva time. Coordinators have no limit, and what they do uses up nobody's allowance.
-- A **coordinator** also keeps the institutes, the posts and the roster, lets newcomers in, accepts and returns shifts, and may book, cancel, hand in, correct or withdraw for someone else.
+- A **coordinator** also keeps the institutes, the posts and the roster, lets newcomers in, accepts and returns shifts, swaps bookings, and may book, cancel, hand in, correct or withdraw for someone else.
 - An **admin** is a coordinator who also gives out roles.
 - In a shift's or a booking's history and in the record of membership dates, coordinators see each author's email address beside their name, so nobody can pass for someone else. Researchers aren't given these addresses.
 - What's written about a shift, in a note or a reason for returning it, is read only by whoever served it and by coordinators.
@@ -33,10 +33,13 @@
 - Nobody is booked twice on one shift, or on two shifts in a row, even by a coordinator.
 - Whoever is booked is a member on that date.
 - A booking earns nothing. The standings never depend on bookings, and the outlook's balances add up to zero.
-- A booking is made at an open post, before its shift ends. A researcher has to make it before the shift starts, for a date no later than the end of next year.
+- A booking is made at an open post, before its shift ends. A researcher has to make it before the shift starts, for a date no later than the end of next year. Neither binds a coordinator.
 - A researcher cancels a booking only if its date is at least 7 days after today, or it's due. Cancelling changes no shift that was handed in.
 - A post isn't retired while it has a booking that's due or hasn't ended.
 - A booking is never moved, passed on or erased, and says truly who made it and who cancelled it, and when.
+- Only a coordinator swaps bookings. They're two different people's, and neither is cancelled or has ended.
+- In a swap, both seats change hands or neither does, and nobody else can get either in between.
+- A swap changes no other booking, no shift that was handed in, and nothing in the standings.
 
 ### Membership and credit
 - Nobody belongs to two institutes on the same day.
@@ -73,7 +76,7 @@
 - A coordinator may accept their own shift. Its history says who accepted it.
 - Shifts that are accepted together are all accepted, or none is.
 - Up to 14 days in a row can be handed in at once. If one of them is refused, none is saved.
-- Each shift that a researcher hands in, corrects or withdraws, and each booking that they make, cancel or hand in, is one of their day's 500 changes, and a refused request is none. A request that would pass 500 is refused whole, and says to try tomorrow or ask a coordinator.
+- Each shift that a researcher hands in, corrects or withdraws, and each booking that they make, cancel or hand in, is one of their day's 500 changes, and a refused request is none. A request that would pass 500 is refused whole, with the words "500 changes to shifts and bookings", and says to try tomorrow or ask a coordinator.
 - Returning a shift takes a reason. Its researcher can correct it and hand it in again, or withdraw it.
 - Coordinators have no list of others' returned shifts. If the person has no account, nothing links to the shift or its history, and it has to be handed in afresh.
 - A post is worth 1 to 100 points, and 1 to 100 more at night. Each rate has a first day, and a post's first rate reaches back to 1980. Renaming or retiring a post leaves its rates alone.
@@ -88,6 +91,7 @@
 - Up to 14 days in a row are booked at once, all or none. A refusal names the earliest date at fault, and why.
 - Rest goes by bookings alone, including those that have ended. It doesn't limit what can be handed in, and what's handed in doesn't limit booking.
 - Schedule shows each post on each shift of a month, with its points on that date, and who's booked, with their institute on that date. A retired post is listed only in a month when it has a booking.
+- In the current month, Schedule marks today, by Geneva's calendar, and has a link to it near the top.
 - An empty seat is one at an open post that isn't booked and hasn't ended. One that's under way counts, though only a coordinator can still book it.
 - A booking is due once its shift has ended, unless someone is credited for that post, or its person has a waiting, returned or accepted claim on that shift, at any post. So it can become due again.
 - My shifts lists the viewer's due and coming bookings, and Review lists everyone's that are due. A person's page links to all of theirs, for them and for coordinators, with the past and cancelled ones 50 at a time.
@@ -97,3 +101,10 @@
 - A change of dates that would leave a booking outside its person's memberships is refused, and names the earliest. That includes a booking that has ended, until it's cancelled.
 - Bookings don't stop a change of rate, and are shown at the new one.
 - The outlook is where each institute would stand after all twelve months of the year if every booking were accepted, by the same rules as the standings. It leaves out a booking whose post or person is already credited on that shift, and waiting claims add nothing. It lists each institute that has members at some time in that year.
+
+### Swaps
+- A swap starts from a booking's page, and its confirmation names both people and both seats. The two needn't share a post, a period or a month. One that's under way can be swapped, and no notice is needed.
+- It cancels both bookings, and books each person for the other's seat. So the old ones are listed as cancelled, and the new ones are cancelled, handed in and swapped like any other.
+- It's refused, with the reason, if either person wouldn't be a member on their new date, or would be booked twice on one shift or on two in a row. The seat that they give up doesn't count against their rest.
+- It's refused if either seat has changed hands since the coordinator saw it, even if it has since changed back.
+- Each person's old and new bookings say that it was a swap, who made it and when, and link to each other. Neither person can open the other's.
