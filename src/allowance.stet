@@ -14,7 +14,7 @@ pub fn spend(edit db: State, tx: Tx, count: Size) {
   total = db.changes_by(tx.user_id, today) + count
   if total > max_changes_per_day {
     fail calls.invalid(
-      "That would pass your limit of {max_changes_per_day} changes to shifts in a day. Try tomorrow, or ask a coordinator."
+      "That would pass your limit of {max_changes_per_day} changes to shifts and bookings in a day. Try tomorrow, or ask a coordinator."
     )
   }
 

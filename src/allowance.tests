@@ -34,7 +34,7 @@ fn make_490_changes(researcher: TestClient, post_id: Str) {
   for run in 0..35 { hand_in_run(researcher, post_id, run * 14, 14) }
 }
 
-const refusal = "That would pass your limit of 500 changes to shifts in a day. Try tomorrow, or ask a coordinator."
+const refusal = "That would pass your limit of 500 changes to shifts and bookings in a day. Try tomorrow, or ask a coordinator."
 
 test "a researcher makes 500 changes in a day, and more after midnight in Geneva" with test_tabs {
   set_time_limit(2m)
