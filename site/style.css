@@ -125,6 +125,8 @@ td.seats { width: 31% }
 #schedule td { padding-block: 0.25rem; vertical-align: baseline }
 #schedule .seat { grid-template-columns: 6.5rem 1fr; min-height: 2.75rem; padding-block: 0.125rem; line-height: 1.3; white-space: normal; overflow-wrap: anywhere }
 #schedule .seat small { display: block }
+#schedule tr:has(#today) { --row-background: var(--selected) }
+#today { scroll-margin-top: 5rem }  /* to clear the bar on a phone */
 .empty-seat { padding: 0.125rem 0.625rem; border: 1px dashed var(--warning); border-radius: 4px; background: var(--warning-soft); color: var(--warning); font-size: 0.8125rem }
 button.empty-seat:hover { border-style: solid }
 

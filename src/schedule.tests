@@ -1,4 +1,4 @@
-import test_tabs { becomes_true, css }
+import test_tabs { BrowserTab, becomes_true, browser_only, css }
 import server/scenarios { TestClient, wait }
 import ../share/membership { day, member_of }
 import ./account { joined }
@@ -109,5 +109,54 @@ test "a month with no posts, or outside the app's dates, has no seats" with test
     if month == "2027-02" { retire(admin, leader) }
     expect ann.open_tab("/schedule/{month}")
       .is_visible("There are no posts to staff in this month.")
+  })
+}
+
+fn days_marked(tab: BrowserTab) -> List<Text> { tab.texts(css("#schedule td:has(#today)")) }
+
+test "only the current month marks today, which changes at midnight in Geneva" with test_tabs {
+  play(() => {
+    Equals { ann, .. } = Equals()
+    wait(24h * 19 + 13h + 59m)
+    tab = ann.open_tab("/schedule/2027-01")
+    expect days_marked(tab) == ["Thu 28 Today"]
+    expect tab.attribute("Go to today", "href") == "#today"
+      and tab.texts(css(".stats dd"))[3] == "Thu 28"
+    for month in ["2027-02", "2026-12", "2028-01"] {
+      tab.visit("/schedule/{month}")
+      expect days_marked(tab).is_empty() and not tab.is_visible("Go to today")
+    }
+
+    wait(1m)
+    tab.visit("/schedule/2027-01")
+    expect days_marked(tab) == ["Fri 29 Today"]
+  })
+}
+
+test "a month with no seats has no link to today" with test_tabs {
+  play(() => {
+    Equals { admin, ann, leader, .. } = Equals()
+    retire(admin, leader)
+    expect not ann.open_tab("/schedule/2027-01").is_visible("Go to today")
+  })
+}
+
+test "the link to today brings that day into view on a phone, each time" with test_tabs {
+  browser_only()
+  play(() => {
+    Equals { admin, ann, .. } = Equals()
+    _ = add_post(admin, "Trap", 8, 4)
+    wait(24h * 19)
+    tab = ann.open_tab("/schedule/2027-01")
+    tab.resize(390, 800)
+    expect tab.bounding_box("Go to today").y < 400.0 and tab.bounding_box(css("#today")).y > 800.0
+    for _ in 0..2 {
+      tab.click("Go to today")
+      wait(2s)
+      (top_bar, row) =
+        (tab.bounding_box(css(".shell > header")), tab.bounding_box(css("tr:has(#today)")))
+      bottom_bar = tab.bounding_box(css(".shell > header nav"))
+      expect top_bar.y + top_bar.height <= row.y and row.y + row.height <= bottom_bar.y
+    }
   })
 }

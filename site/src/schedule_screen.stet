@@ -1,7 +1,7 @@
 // Who is booked for a month's shifts, with a row for each day. An empty seat can be booked from
 // here.
 import locale
-import time { YearMonth }
+import time { Date, YearMonth }
 import extra/data_table
 import ../../share/shift { Period, Slot }
 import ../../src/account
@@ -46,11 +46,17 @@ view ScheduleScreen(month: YearMonth) at "/schedule/{month}" in Shell {
         </dd>
       </div>
     }
+    if month == @me.today.year_month() and not @seats.is_empty() {
+      <div>
+        <dt><a href="#today">"Go to today"</a></dt>
+        <dd>"{locale.date(@me.today, :short_weekday)} {@me.today.day}"</dd>
+      </div>
+    }
   </dl>
   if @seats.is_empty() {
     <p class="empty">"There are no posts to staff in this month."</p>
   } else {
-    <SeatTable days={@days} on.book={@chosen = value}/>
+    <SeatTable days={@days} today={@me.today} on.book={@chosen = value}/>
   }
   <OutlookTable rows={@prospects} year={month.year}/>
   if @chosen is some(slot) {
@@ -60,7 +66,7 @@ view ScheduleScreen(month: YearMonth) at "/schedule/{month}" in Shell {
 
 fn address_of(month: YearMonth?) -> Href? { "/schedule/{try month}" }
 
-view SeatTable(days: List<ScheduleDay>, on.book: Slot) {
+view SeatTable(days: List<ScheduleDay>, today: Date, on.book: Slot) {
   live columns = [data_table.column("date", "Date", sortable: false)] + Period.all.map(
     it => data_table.column(it.name, "{it.label}, {it.hours}", cell_class: "seats", has_data: false)
   )
@@ -71,6 +77,7 @@ view SeatTable(days: List<ScheduleDay>, on.book: Slot) {
       if field == "date" {
         <span class="muted weekday">{locale.date(row.date, :short_weekday)}</span>
         " {row.date.day}"
+        if row.date == today { " " <span id="today" class="badge primary">"Today"</span> }
       }
       for seat in row.seats if seat.slot.period.name == field key seat.slot.post_id {
         <SeatLine seat={seat} on.book={on.book(seat.slot)}/>
