@@ -44,6 +44,7 @@ fn shared() -> List<Exception> {
 const only_for_coordinators: List<Text> = [
   "/_calls/accounts/*",
   "/_calls/bookings/all_due",
+  "/_calls/bookings/swap",
   "/_calls/institutes/add",
   "/_calls/institutes/update",
   "/_calls/posts/add",
@@ -76,11 +77,11 @@ test "every route refuses a newcomer" {
   access_test.run(play, with_a_newcomer, shared())
 }
 
-// This sends generated requests, and moves the clock and restarts the server. Each seed takes some
-// 20 s, so it has only two. Two routes can't save anything here, as they need an empty server or a
-// mailed code, and sample.tests and reset.tests cover those.
+// This sends generated requests, and moves the clock and restarts the server. Each seed takes over
+// a minute, so it has only two. Two routes can't save anything here, as they need an empty server
+// or a mailed code, and sample.tests and reset.tests cover those.
 test "no request breaks a rule or panics" {
-  set_time_limit(5m)
+  set_time_limit(20m)
   never_save: [Str] = ["POST /_calls/sample/load", "POST /_calls/reset/set_password"]
   request_search.run(play, each(1, 2), with_examples, except: never_save, requests: 3000)
 }
@@ -261,7 +262,7 @@ test "a newcomer can't let themselves in, or give themselves a role" {
 }
 
 // two_worlds can't make these calls work by itself, since it has no mailbox and no empty server,
-// and can't make up a post's rates.
+// and can't make up a post's rates or a pair of bookings.
 fn make_other_calls(outsiders: [TestClient]) {
   rate = Rate { points: 20, night_bonus: 5 }
   raising = Server.posts.set_rate("a post", Seen.of(always(rate)), day("2027-03-02"), rate)
@@ -271,6 +272,8 @@ fn make_other_calls(outsiders: [TestClient]) {
     outsider.send(Server.reset.set_password(mailed_code("spare{i}", since), "another-password"))
     expect outsider.send(Server.sample.load()) fails e and e.kind is :forbidden | :signed_out
     expect outsider.send(raising) fails e and e.kind is :forbidden | :signed_out
+    expect outsider.send(Server.bookings.swap("one", "other")) fails e
+      and e.kind is :forbidden | :signed_out
   }
 }
 
@@ -341,7 +344,21 @@ fn with_examples(name: Str) -> Customer {
   admin.send(Server.review.accept_all(Seen.of([rows[3].terms])))
   researcher.send(Server.shifts.correct(Seen.of(rows[2].version), rows[2].slot, "A later note"))
   finish(customer)
+  swap_two_bookings(admin, name)
   customer
+}
+
+// This leaves both people other bookings, for the search to swap.
+fn swap_two_bookings(admin: TestClient, name: Str) {
+  (home, post_id) = (add_institute(admin, "{name} 3"), add_post(admin, "Post of {name}", 10, 5))
+  people = ["06", "07"].map(month => {
+    person_id = add_person(admin, "Trader {month} {name}", home)
+    book_run(admin, slot("2030-{month}-01", :day, post_id), "2030-{month}-03", person_id: person_id)
+    person_id
+  })
+
+  lists = people.map(id => admin.send(Server.bookings.open(id)))
+  _ = admin.send(Server.bookings.swap(lists[0][0].id, lists[1][0].id))
 }
 
 fn with_a_newcomer(name: Str) -> Customer {

@@ -9,6 +9,7 @@ import ./accounts { id_of }
 import ./bookings { book_run, open_ids }
 import ./cast { Equals, hand_in, slot }
 import ./main { play }
+import ./posts { add_post }
 import ./review
 import ./shifts
 
@@ -92,6 +93,30 @@ test "each booking that a researcher makes, cancels or hands in is one of the 50
     later.send(Server.bookings.cancel([due[2]]))
     expect later.send(Server.bookings.hand_in([due[3]])) fails e and e.message == refusal
     signed_in("admin").send(Server.bookings.hand_in(due[3..]))
+  })
+}
+
+test "a swap uses up nobody's changes, even those of someone who has none left" {
+  set_time_limit(2m)
+  play(() => {
+    Equals { admin, ann, bo, leader, .. } = Equals()
+    trap = add_post(admin, "Trap", 8, 4)
+    make_490_changes(ann, leader)
+    hand_in_run(ann, leader, 490, 9)
+    book_run(ann, slot("2027-02-01", :day, leader))
+    make_490_changes(bo, trap)
+    hand_in_run(bo, trap, 490, 8)
+    book_run(bo, slot("2027-02-10", :night, trap))
+
+    swapping = Server.bookings.swap(open_ids(ann)[0], open_ids(bo)[0])
+    for researcher in [ann, bo] {
+      expect researcher.send(swapping) fails e and e.kind is :forbidden
+    }
+
+    _ = admin.send(swapping)
+    expect hand_in_run(ann, leader, 499, 1) fails e and e.message == refusal
+    hand_in_run(bo, trap, 498, 1)
+    expect hand_in_run(bo, trap, 499, 1) fails e and e.message == refusal
   })
 }
 

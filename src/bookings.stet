@@ -1,4 +1,4 @@
-// Booking a shift that's still to come, handing it in once it's due, and cancelling it.
+// Booking a shift that's still to come, handing it in once it's due, and cancelling or swapping it.
 import calls
 import server/backend { Now, Staff, Tx, User }
 import server/members { Members }
@@ -96,11 +96,12 @@ export mutation book(
   for done, day in days {
     invariant db.bookings.sum_change((old db).bookings, it => it.changes()) == done
 
-    add(edit db, edit tx, booked_id, Slot { ..slot, day }, viewer.is_coordinator)
+    _ = add(edit db, edit tx, booked_id, Slot { ..slot, day }, viewer.is_coordinator)
   }
 }
 
-pub fn add(edit db: State, edit tx: Tx, person_id: Str, slot: Slot, is_coordinator: Bool) {
+// Returns the new booking's id.
+pub fn add(edit db: State, edit tx: Tx, person_id: Str, slot: Slot, is_coordinator: Bool) -> Text {
   claim if (old db).has_no_double_booking() { db.has_no_double_booking() }
 
   post = posts.find(db, slot.post_id)
@@ -110,8 +111,9 @@ pub fn add(edit db: State, edit tx: Tx, person_id: Str, slot: Slot, is_coordinat
 
   check_is_in_time(slot, tx.now, is_coordinator)
   check_can_serve(db, person_id, slot)
-  made = Stamp { at: tx.now, account_id: tx.user_id }
-  db.bookings.insert(tx.new_id(), Booking { person_id, slot, made })
+  (id, made) = (tx.new_id(), Stamp { at: tx.now, account_id: tx.user_id })
+  db.bookings.insert(id, Booking { person_id, slot, made })
+  id
 }
 
 fn check_is_in_time(slot: Slot, now: Moment, is_coordinator: Bool) {
@@ -187,11 +189,7 @@ export mutation cancel(edit db: State, edit tx: Tx, ids: List<Text>) {
   viewer = access.author(db, tx)
   allowance.spend(edit db, tx, ids.size)
   for id in ids {
-    booking = access.booking(db, viewer, id)
-    if booking.cancelled is not none {
-      fail calls.invalid("{label_of(db, booking)} has already been cancelled.")
-    }
-
+    booking = find_uncancelled(db, viewer, id)
     if not viewer.may_cancel(db, booking, tx.now) {
       fail calls.invalid(
         "{label_of(db, booking)} can't be cancelled by you, since that takes {days_of_notice} days' notice unless it's due. Ask a coordinator."
@@ -201,6 +199,43 @@ export mutation cancel(edit db: State, edit tx: Tx, ids: List<Text>) {
     cancelled = Stamp { at: tx.now, account_id: tx.user_id }
     db.bookings.put(id, Booking { ..booking, cancelled })
   }
+}
+
+// Cancels both bookings, and books each person for the other's seat. So a seat that has changed
+// hands has a new id, and an old screen is refused. Returns the new id of the first seat's booking.
+export mutation swap(_: Staff, edit db: State, edit tx: Tx, id: Text, other_id: Text) -> Text {
+  viewer = access.author(db, tx)
+  one = find_to_swap(db, viewer, id, tx.now)
+  other = find_to_swap(db, viewer, other_id, tx.now)
+  if one.person_id == other.person_id {
+    name = db.person(one.person_id).name
+    fail calls.invalid("Both of these bookings are {name}'s. A swap takes two different people.")
+  }
+
+  // Both go first, so that a seat that's given up doesn't count against its person's rest.
+  cancelled = Stamp { at: tx.now, account_id: tx.user_id }
+  db.bookings.put(id, Booking { ..one, cancelled })
+  db.bookings.put(other_id, Booking { ..other, cancelled })
+  _ = add(edit db, edit tx, one.person_id, other.slot, true)
+  add(edit db, edit tx, other.person_id, one.slot, true)
+}
+
+fn find_to_swap(db: State, viewer: Viewer, id: Str, now: Moment) -> Booking {
+  booking = find_uncancelled(db, viewer, id)
+  if booking.has_ended(now) {
+    fail calls.invalid("{label_of(db, booking)} has ended, so it can't be swapped.")
+  }
+
+  booking
+}
+
+fn find_uncancelled(db: State, viewer: Viewer, id: Str) -> Booking {
+  booking = access.booking(db, viewer, id)
+  if booking.cancelled is not none {
+    fail calls.invalid("{label_of(db, booking)} has already been cancelled.")
+  }
+
+  booking
 }
 
 // So no shift is touched. What's done is also counted toward the day's limit.

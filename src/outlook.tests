@@ -14,7 +14,7 @@ import ./standings
 with scenarios
 
 // Each row has the points earned and booked, the share and the balance, and they're sorted by name.
-fn figures_for(client: TestClient, year: Year) -> List<Text> {
+pub fn figures_for(client: TestClient, year: Year) -> List<Text> {
   rows = client.send(Server.outlook.of_year(year)).map(row => {
     "{row.short_name} {row.total.earned} {row.total.booked} {row.total.share} {row.balance}"
   })
