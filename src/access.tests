@@ -167,6 +167,29 @@ test "a researcher can't tell the address of whoever decided their shift or save
   })
 }
 
+test "neither person in a swap can tell the address of whoever made it" {
+  set_time_limit(5m)
+  two_worlds.run(play, worlds => {
+    Cast { admin, ann, bo, leader, .. } = Cast()
+    twin = joined("twin", shown_as: "Admin")
+    admin.send(Server.accounts.set_role(id_of(admin, "twin"), :coordinator))
+    book_run(ann, slot("2027-03-20", :night, leader))
+    book_run(bo, slot("2027-03-25", :night, leader))
+    (anns, bos) = (open_ids(ann), open_ids(bo))
+    swapping = Server.bookings.swap(anns[0], bos[0])
+    _ = worlds.secretly_either(
+      owner: admin,
+      outsiders: [ann, bo, anonymous()],
+      () => admin.post_call(swapping),
+      () => twin.post_call(swapping),
+    )
+
+    for id in anns + open_ids(ann) { _ = ann.send(Server.bookings.one(id)) }
+    for id in bos + open_ids(bo) { _ = bo.send(Server.bookings.one(id)) }
+    make_other_calls([ann, bo, anonymous()])
+  })
+}
+
 test "another researcher can't tell what's been written about a shift" {
   set_time_limit(5m)
   two_worlds.run(play, worlds => {

@@ -43,6 +43,24 @@ inline fn bookings_are_true(before: State, after: State, stamp: Stamp) -> Bool {
   })
 }
 
+inline fn swaps_are_allowed(
+  before: State,
+  after: State,
+  now: Moment,
+  is_coordinator: Bool,
+) -> Bool {
+  after.bookings.all_changes(before.bookings, (_, was, row) => {
+    (none, some(booking)) = (was, row) else return true
+    old_id = booking.in_place_of else return true
+    is_coordinator
+      and before.bookings.get(old_id) is some(given_up)
+      and given_up.person_id == booking.person_id
+      and given_up.cancelled is none
+      and not given_up.has_ended(now)
+      and after.bookings.get(old_id)?.cancelled is not none
+  })
+}
+
 inline fn new_bookings_are_allowed(
   before: State,
   after: State,

@@ -58,7 +58,10 @@ export query closed(
   ClosedPage { rows: page.items, earlier: page.next }
 }
 
-pub data Entry { at: Moment, author: Byline }
+// The same person's other booking in a swap.
+pub data Exchange { id: Text, slot: Slot, post: Text }
+
+pub data Entry { at: Moment, author: Byline, exchange: Exchange? }
 pub data BookingPage { row: BookingRow, made: Entry, cancelled: Entry? }
 
 export query one(user: User, now: Now, id: Text) -> BookingPage {
@@ -67,14 +70,24 @@ export query one(user: User, now: Now, id: Text) -> BookingPage {
   booking = access.booking(db, viewer, id)
   BookingPage {
     row: booking_rows.describe(db, viewer, now, id, booking),
-    made: entry(db, accounts, viewer, booking.made),
-    cancelled: booking.cancelled.map(stamp => entry(db, accounts, viewer, stamp)),
+    made: entry(db, accounts, viewer, booking.made, booking.in_place_of),
+    cancelled: booking.cancelled.map(
+      stamp => entry(db, accounts, viewer, stamp, swapped_for(db, id))
+    ),
   }
 }
 
-fn entry(db: State, accounts: Members, viewer: Viewer, stamp: Stamp) -> Entry {
-  Entry { at: stamp.at, author: access.byline(db, accounts, viewer, stamp.account_id) }
+fn entry(db: State, accounts: Members, viewer: Viewer, stamp: Stamp, other_id: Text?) -> Entry {
+  exchange = other_id.map(id => {
+    slot = access.booking(db, viewer, id).slot
+    Exchange { id, slot, post: db.post(slot.post_id).name }
+  })
+
+  Entry { at: stamp.at, author: access.byline(db, accounts, viewer, stamp.account_id), exchange }
 }
+
+// Returns the id of the booking that took this one's place, if it was swapped.
+fn swapped_for(db: State, id: Str) -> Text? { db.bookings.find(it => it.in_place_of, id)?.0 }
 
 // Books the same post on each day from `slot.day` to `last_day`. A coordinator may do that for
 // someone else, by giving a `person_id`.
@@ -101,7 +114,14 @@ export mutation book(
 }
 
 // Returns the new booking's id.
-pub fn add(edit db: State, edit tx: Tx, person_id: Str, slot: Slot, is_coordinator: Bool) -> Text {
+pub fn add(
+  edit db: State,
+  edit tx: Tx,
+  person_id: Str,
+  slot: Slot,
+  is_coordinator: Bool,
+  in_place_of: Text? = none,
+) -> Text {
   claim if (old db).has_no_double_booking() { db.has_no_double_booking() }
 
   post = posts.find(db, slot.post_id)
@@ -112,7 +132,7 @@ pub fn add(edit db: State, edit tx: Tx, person_id: Str, slot: Slot, is_coordinat
   check_is_in_time(slot, tx.now, is_coordinator)
   check_can_serve(db, person_id, slot)
   (id, made) = (tx.new_id(), Stamp { at: tx.now, account_id: tx.user_id })
-  db.bookings.insert(id, Booking { person_id, slot, made })
+  db.bookings.insert(id, Booking { person_id, slot, made, in_place_of })
   id
 }
 
@@ -216,8 +236,8 @@ export mutation swap(_: Staff, edit db: State, edit tx: Tx, id: Text, other_id: 
   cancelled = Stamp { at: tx.now, account_id: tx.user_id }
   db.bookings.put(id, Booking { ..one, cancelled })
   db.bookings.put(other_id, Booking { ..other, cancelled })
-  _ = add(edit db, edit tx, one.person_id, other.slot, true)
-  add(edit db, edit tx, other.person_id, one.slot, true)
+  _ = add(edit db, edit tx, one.person_id, other.slot, true, in_place_of: id)
+  add(edit db, edit tx, other.person_id, one.slot, true, in_place_of: other_id)
 }
 
 fn find_to_swap(db: State, viewer: Viewer, id: Str, now: Moment) -> Booking {
@@ -232,7 +252,8 @@ fn find_to_swap(db: State, viewer: Viewer, id: Str, now: Moment) -> Booking {
 fn find_uncancelled(db: State, viewer: Viewer, id: Str) -> Booking {
   booking = access.booking(db, viewer, id)
   if booking.cancelled is not none {
-    fail calls.invalid("{label_of(db, booking)} has already been cancelled.")
+    fate = if swapped_for(db, id) is none { "cancelled" } else { "swapped" }
+    fail calls.invalid("{label_of(db, booking)} has already been {fate}.")
   }
 
   booking

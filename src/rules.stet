@@ -128,6 +128,12 @@ pub State is saved_state.Stored {
     )
     proved require stamps
 
+    swaps = tx.keeps_rule(
+      "only a coordinator swaps a booking, and its person gives up one that hasn't ended",
+      swaps_are_allowed(before, after, tx.now, is_coordinator),
+    )
+    proved require swaps
+
     in_time = tx.keeps_rule(
       "a booking is made in time, at an open post",
       new_bookings_are_allowed(before, after, tx.now, is_coordinator),

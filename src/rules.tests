@@ -479,12 +479,38 @@ test "a booking is only made and cancelled, and says by whom, and when" {
     ("coming", cancelled(fresh)),
     ("coming", Booking { ..saved, person_id: "bo" }),
     ("coming", Booking { ..saved, cancelled: earlier }),
+    ("coming", Booking { ..saved, in_place_of: "cancelled" }),
     ("coming", cancelled(saved, "ann")),
     ("cancelled", booking_of("ann", "2027-03-10")),
     ("cancelled", cancelled(booking_of("ann", "2027-03-10"))),
   )
   expect broken_by_booking(id, untrue) == rule
   expect broken_by(coordinator, db => db.bookings.remove(each("coming", "cancelled"))) == rule
+}
+
+test "only a coordinator swaps a booking, and its person gives up one that hasn't ended" {
+  (author, person_id, old_id, is_given_up, is_allowed) = each(
+    (coordinator, "ann", "coming", true, true),
+    ("ann", "ann", "coming", true, false),
+    (coordinator, "bo", "coming", true, false),
+    (coordinator, "ann", "coming", false, false),
+    (coordinator, "ann", "due", true, false),
+    (coordinator, "ann", "cancelled", false, false),
+    (coordinator, "ann", "nothing", false, false),
+  )
+  expect broken_by(author, db => {
+    if is_given_up and db.bookings.get(old_id) is some(old_booking) {
+      put_booking(edit db, old_id, cancelled(old_booking, author), author)
+    }
+
+    taken = Booking { ..booking_of(person_id, "2027-03-20", author), in_place_of: old_id }
+    put_booking(edit db, "new", taken, author)
+  })
+    == if is_allowed {
+      ""
+    } else {
+      "only a coordinator swaps a booking, and its person gives up one that hasn't ended"
+    }
 }
 
 // It's 01:00 in Geneva, so the night of 28 February is under way.

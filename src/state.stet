@@ -195,8 +195,15 @@ pub fn State.stranded_shift(self, person_id: Str) -> Shift? {
 
 pub data Stamp { at: Moment, account_id: Text }
 
-// Someone's plan to serve a shift, which earns nothing. One that's cancelled stays on record.
-pub data Booking { person_id: Text, slot: Slot, made: Stamp, cancelled: Stamp? = none }
+// Someone's plan to serve a shift, which earns nothing. One that's cancelled stays on record. If it
+// came from a swap, `in_place_of` is the id of the booking that its person gave up.
+pub data Booking {
+  person_id: Text,
+  slot: Slot,
+  made: Stamp,
+  cancelled: Stamp? = none,
+  in_place_of: Text? = none,
+}
 
 // The shift that it would be handed in as.
 pub fn Booking.as_shift(self) -> Shift {
@@ -212,9 +219,10 @@ pub fn Booking.changes(self) -> Int {
   if @cancelled is none { 1 } else { 2 }
 }
 
-// Only the first of these has the bookings that are cancelled.
+// Only the first two of these have the bookings that are cancelled.
 pub data BookingIndexes {
   record: store.Index<(Text, Date, Int)>,  // by person and shift
+  in_place_of: store.Index<Text>,
   person: store.Index<Text>,
   month: store.Index<(Int, Int)>,
   seat: store.Index<SlotKey>,
@@ -227,6 +235,7 @@ pub BookingIndexes is store.Indexes<Text, Booking> {
   fn add_keys(edit self, _id: Text, booking: Booking) {
     Booking { person_id, slot, cancelled, .. } = booking
     @record.add((person_id, slot.day, Int(slot.period)))
+    if booking.in_place_of is some(old_id) { @in_place_of.add_unique(old_id) }
     if cancelled is not none { return }
     @person.add(person_id)
     @month.add((slot.day.year, slot.day.month))

@@ -1,6 +1,7 @@
 // A coordinator swaps two people's bookings.
 import calls { Seen }
 import tasks
+import test_tabs { css }
 import server/scenarios { TestClient, kill, start, wait }
 import ../share/membership { day, member_of }
 import ../share/shift { Period }
@@ -62,7 +63,7 @@ test "one day of a run is swapped, and its old holder can no longer cancel it" {
     expect ann.send(Server.shifts.mine()) == shifts_before
 
     expect ann.send(Server.bookings.cancel([anns[1]])) fails e
-      and e.message == "Ann's booking for the day shift of 26 Jan 2027 has already been cancelled."
+      and e.message == "Ann's booking for the day shift of 26 Jan 2027 has already been swapped."
     ann.send(Server.bookings.cancel(open_ids(ann)[2..]))
     expect held_by(cy) == ["2027-01-26 Leader coming"] and booked_in(cy, "2027-03").is_empty()
   })
@@ -137,7 +138,8 @@ test "a swap takes two people, and is refused once either seat has changed hands
     }
 
     swap(admin, anns[1], bos[1])
-    expect swap(invited("cora", :coordinator).0, anns[1], bos[1]) fails e and e.kind is :invalid
+    expect swap(invited("cora", :coordinator).0, anns[1], bos[1]) fails e
+      and e.message == "Ann's booking for the day shift of 2 Feb 2027 has already been swapped."
     expect february(cy) == ["1 Ann", "2 Bo", "10 Cy", "11 Ann"]
 
     // The first request stays refused once they've swapped back.
@@ -232,5 +234,40 @@ test "a crash or a lost reply leaves a swap whole or undone, and sending it agai
     kill()
     start([])
     expect february(ann) == swapped
+  })
+}
+
+// ## Through the page
+
+test "each person sees who made a swap and when, but no address, and not the other's bookings"
+    with test_tabs {
+  play(() => {
+    Equals { admin, ann, cy, leader, .. } = Equals()
+    book_run(ann, slot("2027-01-26", :day, leader))
+    book_run(cy, slot("2027-03-01", :evening, add_post(admin, "Trap", 8, 4)))
+    (cora, old_ids) = (invited("cora", :coordinator).0, open_ids(ann) + open_ids(cy))
+    wait(48h)
+    swap(cora, old_ids[0], old_ids[1])
+    (new_ids, names) = (open_ids(ann) + open_ids(cy), ["ann", "cy"])
+    seats = ["Leader on the day shift of 26 Jan 2027", "Trap on the evening shift of 1 Mar 2027"]
+    for i, person in [ann, cy] {
+      tab = person.open_tab("/bookings/{new_ids[i]}")
+      expect tab.texts(css(".history p"))
+        == ["Booked in a swap by cora", "In exchange for {seats[i]}"]
+      expect tab.has_text(css(".history small"), "Jan 11, 2027")
+      tab.click(seats[i])
+      expect tab.texts(css(".history p"))
+        == ["Booked by {names[i]}", "Cancelled in a swap by cora", "In exchange for {seats[1 - i]}"]
+      expect tab.texts(css(".history small"))[1].contains("Jan 11, 2027")
+      expect not tab.received_text().contains("cora@example.com")
+      for id in [old_ids[1 - i], new_ids[1 - i]] {
+        expect person.send(Server.bookings.one(id)) fails e and e.kind is :not_found
+      }
+    }
+
+    // Cancelling it later is no part of the swap.
+    ann.send(Server.bookings.cancel([new_ids[0]]))
+    expect admin.open_tab("/bookings/{new_ids[0]}").texts(css(".history strong"))
+      == ["Booked in a swap by cora cora@example.com", "Cancelled by ann ann@example.com"]
   })
 }

@@ -52,7 +52,16 @@ view BookingScreen(id: Text) at "/bookings/{id}" in Shell {
 
 view HistoryEntry(verb: Str, entry: Entry) {
   <li>
-    <p><strong>"{verb} by " <Author byline={entry.author}/></strong></p>
+    <p>
+      <strong>
+        {verb}
+        if entry.exchange is not none { " in a swap" }
+        " by " <Author byline={entry.author}/>
+      </strong>
+    </p>
+    if entry.exchange is some(other) {
+      <p>"In exchange for " <a href="/bookings/{other.id}">"{other.post} on the {other.slot.when()}"</a></p>
+    }
     <small class="muted">{locale.date_time(entry.at)}</small>
   </li>
 }
