@@ -129,6 +129,8 @@ td.seats { width: 31% }
 #today { scroll-margin-top: 5rem }  /* to clear the bar on a phone */
 .empty-seat { padding: 0.125rem 0.625rem; border: 1px dashed var(--warning); border-radius: 4px; background: var(--warning-soft); color: var(--warning); font-size: 0.8125rem }
 button.empty-seat:hover { border-style: solid }
+.trade { display: grid; gap: 0.25rem; overflow-wrap: anywhere }
+.trade p { margin: 0 }
 
 /* An institute's year */
 .legend { display: flex; align-items: center; gap: 0.375rem; font-size: 0.8125rem }

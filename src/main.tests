@@ -3,7 +3,7 @@ import test_tabs { css }
 import server/scenarios { wait }
 import ../share/membership { member_of }
 import ./account { joined, signed_in }  // so that stet eval has them
-import ./bookings { book_run }
+import ./bookings { book_run, open_ids }
 import ./cast { Cast, hand_in, slot }
 import ./review
 import ./roster { set_dates }
@@ -33,6 +33,7 @@ test "clicking and typing at random breaks no screen" with scenarios, test_tabs 
       "/months/2027-02",
       "/schedule/2027-03",
       "/roster/{cast.ann_id}/bookings",
+      "/bookings/{open_ids(cast.ann)[5]}",
       "/shifts",
       "/review",
       "/roster/{cast.ann_id}",

@@ -1,7 +1,7 @@
 // A coordinator swaps two people's bookings.
 import calls { Seen }
 import tasks
-import test_tabs { css }
+import test_tabs { BrowserTab, css }
 import server/scenarios { TestClient, kill, start, wait }
 import ../share/membership { day, member_of }
 import ../share/shift { Period }
@@ -269,5 +269,102 @@ test "each person sees who made a swap and when, but no address, and not the oth
     ann.send(Server.bookings.cancel([new_ids[0]]))
     expect admin.open_tab("/bookings/{new_ids[0]}").texts(css(".history strong"))
       == ["Booked in a swap by cora cora@example.com", "Cancelled by ann ann@example.com"]
+  })
+}
+
+fn pick_colleague(tab: BrowserTab, name: Str) {
+  tab.type("Colleague", name)
+  tab.click(css("[role=option]", text: name))
+}
+
+// Leaves the dialog waiting for its confirmation.
+fn ready_to_swap(coordinator: TestClient, id: Str, colleague: Str, booking: Str) -> BrowserTab {
+  tab = coordinator.open_tab("/bookings/{id}")
+  tab.click("Swap")
+  pick_colleague(tab, colleague)
+  tab.type("Their booking", booking)
+  tab
+}
+
+test "a coordinator picks a colleague's coming booking, and confirms both people and both seats"
+    with test_tabs {
+  play(() => {
+    Equals { admin, ann, bo, leader, .. } = Equals()
+    trap = add_post(admin, "Trap", 8, 4)
+    book_run(ann, slot("2027-02-01", :night, leader))
+    book_run(bo, slot("2027-01-09", :evening, trap), "2027-01-10")
+    book_run(bo, slot("2027-02-10", :day, trap))
+    wait(30h)
+    (tab, schedule_tab) =
+      (admin.open_tab("/bookings/{open_ids(ann)[0]}"), bo.open_tab("/schedule/2027-02"))
+    tab.click("Swap")
+    tab.press_in("Colleague", "down")
+    expect tab.texts(css("[role=option]")) == ["Bo", "Cy"]
+    pick_colleague(tab, "Bo")
+    expect tab.texts(css("dialog option"))
+      == ["Choose one", "Sun, Jan 10, 2027, evening, Trap", "Wed, Feb 10, 2027, day, Trap"]
+    tab.type("Their booking", "Sun, Jan 10, 2027, evening, Trap")
+
+    pick_colleague(tab, "Cy")
+    expect tab.is_visible("Cy has no coming bookings.") and tab.is_disabled("Confirm swap")
+    pick_colleague(tab, "Bo")
+    tab.type("Their booking", "Wed, Feb 10, 2027, day, Trap")
+    (leading, trapping) =
+      ("Leader on the night shift of 1 Feb 2027", "Trap on the day shift of 10 Feb 2027")
+    expect tab.texts(css(".trade p")) == ["Ann takes {trapping}.", "Bo takes {leading}."]
+    expect february(ann) == ["1 Ann", "10 Bo"]
+
+    tab.click("Confirm swap")
+    expect tab.has_text(css(".toast"), "Ann now has {trapping}, and Bo has {leading}.")
+    expect tab.count(css("dialog")) == 0
+      and tab.texts(css(".facts dd")) == ["Bo", "Leader", "Oslo", "15"]
+    wait(10s)
+    expect schedule_tab.texts(css("#schedule .claimant")) == ["Bo Oslo", "Ann Bern"]
+    expect ann.open_tab("/shifts").texts(css("#coming tbody td"))[1..5]
+      == ["Wed, Feb 10, 2027", "Day", "Trap", "8"]
+  })
+}
+
+test "Swap is offered only to coordinators, for a booking that isn't cancelled and hasn't ended"
+    with test_tabs {
+  play(() => {
+    Equals { admin, ann, bo, .. } = with_a_shift_under_way()
+    (anns, bos) = (open_ids(ann)[0], open_ids(bo)[0])
+    expect not ann.open_tab("/bookings/{anns}").is_visible("Swap")
+    for id in [anns, bos] { expect admin.open_tab("/bookings/{id}").is_visible("Swap") }
+    admin.send(Server.bookings.cancel([anns]))
+    wait(5h)
+    for id in [anns, bos] {
+      expect not admin.open_tab("/bookings/{id}").is_visible("Swap")
+    }
+  })
+}
+
+test "a dialog keeps the booking that was picked, and says why once its seat has changed hands"
+    with test_tabs {
+  play(() => {
+    Equals { admin, ann, bo, cy, leader, .. } = with_two_days_each()
+    anns = open_ids(ann)
+    tab = ready_to_swap(admin, anns[0], "Bo", "Wed, Feb 10, 2027, day, Leader")
+    bo.send(Server.bookings.cancel(open_ids(bo)[..1]))
+    book_run(cy, slot("2027-02-10", :day, leader))
+    wait(10s)
+    tab.click("Confirm swap")
+    expect tab.has_text(
+      css("dialog"),
+      "Bo's booking for the day shift of 10 Feb 2027 has already been cancelled.",
+    )
+
+    tabs = [admin, invited("cora", :coordinator).0].map(
+      it => ready_to_swap(it, anns[1], "Bo", "Thu, Feb 11, 2027, day, Leader")
+    )
+    tabs[0].click("Confirm swap")
+    wait(10s)
+    tabs[1].click("Confirm swap")
+    expect tabs[1].has_text(
+      css("dialog"),
+      "Ann's booking for the day shift of 2 Feb 2027 has already been swapped.",
+    )
+    expect february(cy) == ["1 Ann", "2 Bo", "10 Cy", "11 Ann"]
   })
 }

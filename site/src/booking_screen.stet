@@ -1,13 +1,17 @@
 // One booking and its history, for its person and for coordinators.
 import locale
+import ../../src/account
 import ../../src/bookings { Entry }
 import ./booking_parts { StageBadge, cancel, hand_in }
 import ./layout { Shell }
 import ./shift_parts { Author, PeriodLabel, weekday_and_date }
+import ./swap_form { SwapDialog }
 
 view BookingScreen(id: Text) at "/bookings/{id}" in Shell {
+  live me = await Server.account.me()
   live booking = await Server.bookings.one(id)
   live row = @booking.row
+  var is_swapping = false
 
   <title>"{@row.person}'s booking"</title>
   <header>
@@ -20,6 +24,9 @@ view BookingScreen(id: Text) at "/bookings/{id}" in Shell {
       </p>
     </hgroup>
     <div class="row">
+      if @me.is_coordinator and @row.stage is :coming {
+        <button on.click={@is_swapping = true}>"Swap"</button>
+      }
       if @row.may_cancel {
         <button on.click={await cancel([@row])}>"Cancel booking"</button>
       } else if @row.stage is not :cancelled {
@@ -48,6 +55,7 @@ view BookingScreen(id: Text) at "/bookings/{id}" in Shell {
       if @booking.cancelled is some(entry) { <HistoryEntry verb="Cancelled" entry={entry}/> }
     </ol>
   </section>
+  if @is_swapping { <SwapDialog row={@row} on.close={@is_swapping = false}/> }
 }
 
 view HistoryEntry(verb: Str, entry: Entry) {
