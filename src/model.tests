@@ -61,9 +61,19 @@ type Step =
 
 // A history with bookings has two parts: before any of the shifts starts, and after they've all
 // ended. A number picks one of the bookings so far, and `cover` claims a post on its shift.
-type PlanningStep = book(Who, Seat) | book_near(u8, Who, Period, Job) | cancel(u8) | other(Step)
+type PlanningStep =
+  | book(Who, Seat)
+  | book_near(u8, Who, Period, Job)
+  | cancel(u8)
+  | swap(u8, u8)
+  | other(Step)
 
-type LaterStep = hand_in(u8) | cover(u8, Who, Job, is_accepted: Bool) | cancel(u8) | other(Step)
+type LaterStep =
+  | hand_in(u8)
+  | cover(u8, Who, Job, is_accepted: Bool)
+  | cancel(u8)
+  | swap(u8, u8)
+  | other(Step)
 
 // ## The model
 
@@ -114,6 +124,10 @@ fn Seat.is_followed_by(self, next: Seat) -> Bool {
   }
 }
 
+fn Seat.is_near(self, other: Seat) -> Bool {
+  @is_same_shift(other) or @is_followed_by(other) or other.is_followed_by(self)
+}
+
 fn Model.is_due(self, booking: Booked) -> Bool {
   @have_ended and not booking.is_cancelled and not @claims.any(it => {
     (it.status is :accepted and it.seat == booking.seat)
@@ -141,10 +155,7 @@ fn Model.as_booked(self) -> Model {
 fn Model.book(edit self, who: Who, seat: Seat) -> Bool {
   if @is_retired[Int(seat.job)] or @home_on(who, seat.day.date) is none { return false }
   for other in @booked() {
-    is_near = other.seat.is_same_shift(seat)
-      or other.seat.is_followed_by(seat)
-      or seat.is_followed_by(other.seat)
-    if other.seat == seat or (other.who == who and is_near) { return false }
+    if other.seat == seat or (other.who == who and other.seat.is_near(seat)) { return false }
   }
 
   @bookings.push(Booked { who, seat })
@@ -153,6 +164,23 @@ fn Model.book(edit self, who: Who, seat: Seat) -> Bool {
 
 fn Model.cancel(edit self, number: Int) -> Bool {
   not replace(edit @bookings[number].is_cancelled, true)
+}
+
+// Each person takes the other's seat, if they're then still members, and still get their rest.
+fn Model.swap(edit self, number: Int, other_number: Int) -> Bool {
+  (one, other) = (copy @bookings[number], copy @bookings[other_number])
+  if one.who == other.who or one.is_cancelled or other.is_cancelled or @have_ended { return false }
+  taken = [Booked { who: one.who, seat: other.seat }, Booked { who: other.who, seat: one.seat }]
+  for Booked { who, seat, .. } in taken {
+    kept = @booked().filter(it => it.who == who and it != one and it != other)
+    if @home_on(who, seat.day.date) is none or kept.any(it => it.seat.is_near(seat)) {
+      return false
+    }
+  }
+
+  for i in [number, other_number] { @bookings[i].is_cancelled = true }
+  @bookings.extend(taken)
+  true
 }
 
 fn Model.retire(edit self, job: Job, is_retired: Bool) -> Bool {
@@ -290,6 +318,11 @@ fn Office.note_newest_shift(edit self) {
   @shifts.push(ids.max() else panic("it's waiting"))
 }
 
+fn Office.note_newest_booking(edit self, who: Who) {
+  ids = @admin.send(Server.bookings.open(@people[Int(who)])).map(row => row.id)
+  @bookings.push(ids.max() else panic("it's coming"))
+}
+
 // Has one membership for each unbroken stay, and lists the latest first.
 fn Office.memberships(self, homes: [Home?]) -> Memberships {
   var stays = List<membership.Membership>()
@@ -370,11 +403,9 @@ fn take_planning_step(edit office: Office, edit model: Model, step: PlanningStep
       person_id = copy office.people[Int(who)]
       expect is_allowed(() => book_run(admin, office.slot(seat), person_id: person_id))
         == model.book(who, seat)
-      if model.bookings.size == count { return }
-      ids = admin.send(Server.bookings.open(person_id)).map(row => row.id)
-      office.bookings.push(ids.max() else panic("it's coming"))
+      if model.bookings.size > count { office.note_newest_booking(who) }
     }
-    :book_near(..) | :cancel(_) if count == 0 => {}
+    :book_near(..) | :cancel(_) | :swap(..) if count == 0 => {}
     :book_near(n, who, period, job) => {
       near = Seat { day: model.bookings[n % count].seat.day, period, job }
       take_planning_step(edit office, edit model, :book(who, near))
@@ -382,6 +413,11 @@ fn take_planning_step(edit office: Office, edit model: Model, step: PlanningStep
     :cancel(n) => {
       cancelling = Server.bookings.cancel([office.bookings[n % count]])
       expect is_allowed(() => admin.send(cancelling)) == model.cancel(n % count)
+    }
+    :swap(n, m) => {
+      swapping = Server.bookings.swap(office.bookings[n % count], office.bookings[m % count])
+      expect is_allowed(() => { _ = admin.send(swapping) }) == model.swap(n % count, m % count)
+      for booking in model.bookings[count..] { office.note_newest_booking(booking.who) }
     }
     :other(other) => take_step(edit office, edit model, other)
   }
@@ -407,6 +443,7 @@ fn take_later_step(edit office: Office, edit model: Model, step: LaterStep) {
       )
     }
     :cancel(n) => take_planning_step(edit office, edit model, :cancel(n))
+    :swap(n, m) => take_planning_step(edit office, edit model, :swap(n, m))
     :other(other) => take_step(edit office, edit model, other)
   }
 }
@@ -611,8 +648,8 @@ test "the standings agree with the model when a move makes a tie, and a return c
 }
 
 test "bookings, what's due and the outlook agree with the model after any history" (
-  planning: [PlanningStep; 20],
-  later: [LaterStep; 16],
+  planning: [PlanningStep; 25],
+  later: [LaterStep; 20],
 ) {
   set_time_limit(5m)
   play_with_bookings(planning, later)
@@ -644,4 +681,13 @@ test "they agree through rest over a new year, a swap of posts, and a post that'
       :other(:retire(:operator, true)),
     ],
   )
+}
+
+// Few of a drawn history's swaps are allowed, so these begin by booking each person twice.
+test "they agree through any run of swaps" (seats: [Seat; 6], pairs: [(u8, u8); 12]) {
+  set_time_limit(5m)
+  var planning = List<PlanningStep>()
+  for i, seat in seats { planning.push(:book(Who.all[i % 3], seat)) }
+  for (n, m) in pairs { planning.push(:swap(n, m)) }
+  play_with_bookings(planning, pairs[..4].map(((n, _)) => LaterStep.hand_in(n)))
 }

@@ -53,6 +53,19 @@ def book_year(year):
     return 26 * 14 * ((10 + 10 + 15) + (8 + 8 + 12))
 
 
+def swap_months(month, other_month):
+    """Swaps each seat of one month with the same seat of another that's as long."""
+    def holders(which):
+        return [seat["holder"] for day in call("schedule/of_month", month=which) for seat in day["seats"]]
+
+    ones, others = holders(month), holders(other_month)
+    began = time.monotonic()
+    for one, other in zip(ones, others):
+        call("bookings/swap", id=one["booking_id"], other_id=other["booking_id"])
+    print(f"{len(ones)} swaps took {time.monotonic() - began:.3f} s")
+    assert [it["name"] for it in holders(month) + holders(other_month)] == [it["name"] for it in others + ones]
+
+
 def check_months(standings):
     for month in range(12):
         tallies = [row["months"][month] for row in standings["rows"]]
@@ -75,6 +88,7 @@ try:
     check_months(standings)
 
     points = book_year(year + 3)
+    swap_months(f"{year + 3}-03", f"{year + 3}-10")
     began = time.monotonic()
     outlook = call("outlook/of_year", year=year + 3)
     print(f"the outlook for a full year took {time.monotonic() - began:.3f} s")
