@@ -68,7 +68,10 @@ view HistoryEntry(verb: Str, entry: Entry) {
       </strong>
     </p>
     if entry.exchange is some(other) {
-      <p>"In exchange for " <a href="/bookings/{other.id}">"{other.post} on the {other.slot.when()}"</a></p>
+      <p>
+        "In exchange for "
+        <a href="/bookings/{other.id}">"{other.post} on the {other.slot.when()}"</a>
+      </p>
     }
     <small class="muted">{locale.date_time(entry.at)}</small>
   </li>

@@ -37,7 +37,14 @@ pub view SwapDialog(row: BookingRow, on.close) {
     <form data-never-store="" on.submit={await swap()}>
       <label>
         "Colleague"
-        <Combobox text={@name} options={@matches} mode={:auto_highlight} autofocus on.input={set_name(value)} on.pick={set_name(value.label)}>
+        <Combobox
+          text={@name}
+          options={@matches}
+          mode={:auto_highlight}
+          autofocus
+          on.input={set_name(value)}
+          on.pick={set_name(value.label)}
+        >
           view row(option) { {option.label} }
         </Combobox>
       </label>
@@ -61,15 +68,24 @@ pub view SwapDialog(row: BookingRow, on.close) {
 view BookingField(colleague: Option, edit chosen: BookingRow?) {
   live open = Server.bookings.open(colleague.value)
   live coming = (@open else []).filter(it => it.stage is :coming)
-  live choices = if @chosen is some(picked) and not @coming.any(it => it.id == picked.id) { @coming + [picked] } else { @coming }
+  live choices = if @chosen is some(picked) and not @coming.any(it => it.id == picked.id) {
+    @coming + [picked]
+  } else {
+    @coming
+  }
 
   if not @choices.is_empty() {
     <label>
       "Their booking"
-      <select value={@chosen?.id else ""} on.change={@chosen = @choices.first_where(it => it.id == value)}>
+      <select
+        value={@chosen?.id else ""}
+        on.change={@chosen = @choices.first_where(it => it.id == value)}
+      >
         <option value="">"Choose one"</option>
         for choice in @choices {
-          <option value={choice.id}>"{weekday_and_date(choice.slot.day)}, {choice.slot.period.name}, {choice.post}"</option>
+          <option value={choice.id}>
+            "{weekday_and_date(choice.slot.day)}, {choice.slot.period.name}, {choice.post}"
+          </option>
         }
       </select>
     </label>
