@@ -14,27 +14,55 @@ Open http://127.0.0.1:8081 and sign in with those. The first screen leads you th
 Anyone can join, with a code that's mailed to them, but sees nothing until a coordinator matches their account to someone on the roster. `stet run` prints the mail. Admins make coordinators on the Accounts screen, and can demote or disable each other.
 
 ## What's proved, and what's only tested
-`stet prove --thorough` shows these for every input. Each is about calls that return, and takes Stet's store at its word. "No mutation" includes loading the sample, and any mutation that's added later.
-- **Days and credit.** In the standings and on an institute's page, its days are the calendar days that its people's memberships include, and no day of a person's counts twice. Each accepted shift counts once, in the month that it starts in, for the institute that its person belonged to on that date.
-- **Shares.** A month's shares add up to its accepted points. Each is its exact part rounded down, and the points left over go to those who lost most by that, or in a tie to whoever was rounded up in fewer of that year's earlier months, and then to the lower id. So each is less than a point from its exact part, no days means no share, and more days never mean a smaller one. In a year's standings, two institutes whose days match in every month owe within a point of each other. That ids sort by age is the store's promise.
-- **Standings.** Each institute that had members has one row, with its own figures, and those furthest ahead are first. The balances add up to zero, and the counts of accepted and waiting shifts are right. So are each person's days, shifts, nights and points on an institute's page. Which row is marked as the viewer's, the rota, a person's page and the spreadsheet are only tested.
-- **One credit, one claim.** No mutation credits two people for one post on one shift, or gives anyone two claims on one shift. That's shown from rows that have no such clash, as a new server's don't. No mutation adds a shift at a retired post, moves one to it, or changes the date or period of one that stays there.
-- **Membership.** No mutation accepts a shift from outside its person's memberships, or changes their dates so as to leave one outside.
-- **Decisions.** No mutation lets anyone but a coordinator accept or return a shift, or change the institutes, posts or roster. None lets a researcher change another's shift or write in its history, passes a shift to another person, or erases a shift or its history. The mutations that accept and return shifts refuse one that has changed since the version that they're given, and accept it only for that version's points, and with the institute and the rivals that they're given. That the page gives them what it showed is only tested.
-- **Points.** A shift is accepted for exactly its post's rate on its date, and after that it can only be returned. No mutation changes a post's rate for a date on which it has an accepted shift, so a night is worth more than that date's day or evening at that post. That leaves out shifts that were accepted before rates had first days, which keep their points. A new rate holds on each day from its first, and on none before, and renaming or retiring a post leaves its rates alone. The date in a refusal is only tested.
-- **Time.** No mutation saves a shift that the control room's clock says hasn't ended. That clock is only tested, and it also decides which months have begun, and when a booking can be made, is due, or can be cancelled or swapped.
-- **History.** Each change to a shift adds to its history, and each new entry has the caller, the time, the shift's slot and an action that fits the change. Only a correction moves a shift to another slot. Each change of dates is recorded with the caller, the time and the dates that were saved. The words of a correction's note or of a reason, and how a history is shown, are only tested. That includes its author's name and address. The function that looks those up gives an address only to a coordinator, and that no reply has one by another path is only tested.
-- **Bookings.** No mutation books two people for one post on one shift, or anyone twice on one shift or on two in a row. That's shown from rows that have no such clash, as a new server's don't. No mutation books someone outside their memberships, or changes their dates so as to leave a booking outside. None books a retired post or a shift that has ended, or lets a researcher book someone else, a shift that has started, or a date after next year. The date and the reason in a refusal are only tested.
-- **Due and cancelled bookings.** The function that says whether a booking is due does so just as NOTES.md defines it. No mutation lets a researcher cancel another's booking, or their own unless it's due or at least 7 days away, and none retires a post that has a booking that's due or hasn't ended. A booking is never erased or changed, except to cancel it once, and both steps have the caller and the time. Only tested: the schedule, the lists of bookings, that a due booking is handed in as its own shift, and that nobody else is told what's due or who made or cancelled one.
-- **Swaps.** No mutation lets anyone but a coordinator swap a booking. A swap succeeds only for two different people's bookings that aren't cancelled and haven't ended. It then cancels both and books each person for the other's seat, under the rules for bookings above, so the same seats are taken as before. It changes no other booking, no shift and nobody's count of changes. That it's saved whole or not at all, with no other change in between, is the store's promise. Only tested: that a fair swap succeeds, the reason in a refusal, that the page sends the bookings that it named, and how the history shows a swap.
-- **A booking earns nothing.** Booking, cancelling and swapping touch no shift, and the standings' figures are the same whatever the bookings are.
-- **Outlook.** Each institute that has members in the year has one row, with its points earned, its points booked at their dates' rates, and its share of both over twelve months, by the same rule for rounding and ties. A booking is left out just when it's cancelled, or its post or its person is credited on that shift. The balances add up to zero. The rows' order, and which is marked as the viewer's, are only tested.
-- **Daily limit.** Each step that a researcher adds to a shift's history, and each booking that they make or cancel, counts once toward their account's 500 for that day by the control room's clock, and no mutation takes them past that. Nothing else changes the count, and a coordinator's changes count toward nobody's. That a request within the limit succeeds is only tested.
-- **Notes.** Each note or reason is filed under whoever served the shift. Apart from the store's rules, one function can read it, and only for that person or a coordinator. It's reached only through one that returns up to 50 steps at a time. That no reply gives its text away by some other path is only tested.
+`stet prove --thorough` proves the rules below for every request that the server answers, including the one that loads the sample.
 
-These are checked on every save, and not proved: that a row's institute, person and post exist, that only a coordinator names someone else's account, that an accepted shift's history ends with its acceptance, and that names and a person's account are unique. The proofs tell posts and people apart by id, so they wouldn't notice one who was added twice under different spellings. Overlapping dates are refused as they're read from a request. The proofs don't cover rows that another release saved, but a start refuses shifts and bookings that clash or lack an institute, and rows that share a name or have a misfiled note.
+**The figures**
+- **Days and credit.** An institute's days are the calendar days that its people were members, and no day of a person's counts twice. Each accepted shift counts once, in the month that it starts in, for the institute that its person belonged to on that date.
+- **Shares.** A month's shares add up to its accepted points. Each is its exact part rounded down, and the points left over go to those who lost most by that. A tie goes to whoever was rounded up in fewer of that year's earlier months, and then to whoever was added first.
+- **Fairness.** A share is less than a point from its exact part. No days means no share, and more days never mean a smaller one. In a year's standings, two institutes whose days match in every month owe within a point of each other.
+- **Standings.** Each institute that had members has one row, with its own figures, and those furthest ahead are first. The balances add up to zero, and the counts of accepted and waiting shifts are right. So are each person's days, shifts, nights and points on an institute's page.
+- **Outlook.** Each institute that has members in the year has one row: its points earned, its points booked at their dates' rates, and its share of both over twelve months. The balances add up to zero. A booking counts unless it's cancelled, or its post or its person is already credited on that shift.
 
-`stet test --thorough --scripts` tests the rest. Nothing about the page is proved. That a valid request succeeds is only tested.
+**Shifts**
+- **One credit, one claim.** Two people are never credited for one post on one shift, and nobody has two claims on one shift.
+- **Handing in.** A shift can't be handed in until it has ended. A retired post takes no new shifts, and its old ones can't be given another date or period there.
+- **Membership.** A shift is accepted only if its person was a member on that date, and their dates can't then be changed to leave it out.
+- **Who changes what.** Only a coordinator accepts or returns a shift, or changes the institutes, posts or roster. A researcher can't change someone else's shift or write in its history. A shift never passes to another person.
+- **Deciding.** A shift isn't accepted or returned if it has changed since the coordinator saw it. It's accepted only with the points, institute and rival claims that they saw.
+- **Points.** A shift is accepted for its post's rate on its date, and after that it can only be returned. That rate can't change while it's accepted, so a night is worth more than that date's day or evening at that post. Shifts that were accepted before rates had first days keep their points, which may differ.
+- **Rates.** A new rate holds from its first day on, and not before. Renaming or retiring a post leaves its rates alone.
+- **History.** Each change to a shift is recorded with who did what, and when, and with the shift's date, period and post. Only a correction changes those three. Each change of membership dates is recorded too. No shift and no history is ever erased.
+
+**Bookings**
+- **No double booking.** Two people are never booked for one post on one shift, and nobody is booked twice on one shift or on two in a row.
+- **Booking.** Whoever is booked is a member on that date, and their dates can't be changed to leave the booking out. Nobody books a retired post or a shift that has ended. A researcher can't book someone else, a shift that has started, or a date after next year.
+- **What's due.** A booking that isn't cancelled is due once its shift has ended, unless someone is credited for that post, or its person has a waiting, returned or accepted claim on that shift. A post can't be retired while it has a booking that's due or hasn't ended.
+- **Cancelling.** A researcher cancels only their own booking, and only with notice or when it's due. That the notice is 7 days is only tested. A booking is never erased or changed, except to cancel it once, and it records who made and cancelled it, and when.
+- **Swaps.** Only a coordinator swaps, and only two different people's bookings that aren't cancelled and haven't ended. Both are cancelled, and each person is booked for the other's seat, under the rules above. No other booking changes.
+- **A booking earns nothing.** Booking, cancelling and swapping change no shift, and no figure in the standings.
+
+**The daily limit.** A researcher's account makes at most 500 changes to shifts and bookings in a day. Each counts once, and nothing that a coordinator does counts toward anyone's.
+
+**Privacy is partly proved.** A shift's notes and reasons are looked up in one place, 50 at most at a time, and only for whoever served it or a coordinator. The lookup for an author's email address gives it only to a coordinator. It's only tested that those lookups are told truly who is asking, and that no reply gives a note or an address away by another path.
+
+### Where the proofs stop
+These are only tested:
+- The page. That includes what it shows, the totals that it adds up, the spreadsheet, and that it sends the shift or booking that was on the screen.
+- Signing in, giving out roles, and who may see what, such as whether a booking is due and who made or cancelled it.
+- That a valid request succeeds, and the reason that a refusal gives.
+- That handing in, correcting, booking, cancelling and editing save just what was asked for. What they save is proved to follow the rules above.
+- The control room's clock, which says what today is, and when a shift starts and ends.
+- The schedule, the rota, a person's page, the lists of shifts and bookings, how a history is shown, the outlook's order, and which institute is marked as yours.
+
+These are checked on every save, and not proved: that the institutes, people and posts referred to exist, that names are unique, that a person has at most one account, that only a coordinator names someone else's account, and that an accepted shift's history ends with its acceptance. Membership dates that overlap are refused as the request is read.
+
+The proofs take three things on trust:
+- Stet's store saves each change, such as a swap, whole or not at all, with no other in between. It also keeps institutes in the order that they were added.
+- No person or post was added twice under different spellings, even ones that look the same.
+- Any data from another release follows the rules. The server won't start if shifts or bookings clash or lack an institute, a name is used twice, or a note is filed under the wrong person.
+
+### The tests
+`stet test --thorough --scripts` runs them.
 - src/model.tests plays drawn histories of moves, gaps, leap days, disputes, returns, corrections, new rates and retired posts on the server and on a plain model. The two have to allow the same steps and give the same figures, rota and credited shifts. Other histories begin with bookings and swaps, and also compare the schedule, what's due and the outlook.
 - src/allowance.tests checks the daily limit against a plain count, through drawn changes, refusals, promotions, restarts and midnights.
 - src/control_room.tests compares the start and end of each shift from 1996 to 2099 with the law on summer time.
