@@ -1,6 +1,8 @@
 // No post, person or short name is added twice, whatever unseen characters come with it.
 import calls { Edit }
+import unicode
 import server/scenarios { TestClient }
+import ./account { signed_in }
 import ./cast { Equals }
 import ./institutes { InstituteDetails, add_institute }
 import ./main { play }
@@ -49,6 +51,123 @@ test "an invisible character alone isn't a name" {
       ] {
         expect admin.send(Server.institutes.add(details)) fails e and e.message == refusal
       }
+    }
+  })
+}
+
+// ## Drawn names
+
+// Each of these has characters that some font leaves blank, or gives no room at all.
+table Kind   | property: Str {
+  ignorable  | "Default_Ignorable_Code_Point"
+  control    | "Cc"
+  format     | "Cf"
+  separator  | "Z"
+  picture    | "So"
+  private    | "Co"
+  unassigned | "Cn"
+}
+
+// An unseen character goes between any two of a name's own, or takes the place of its space.
+data Disguise { kind: Kind, number: u32, at: u8, takes_space: Bool }
+
+fn Disguise.character(self) -> Char {
+  ranges = unicode.property_ranges(@kind.property) else panic("no such property")
+  first = Int(@number) % (ranges.size / 2) * 2
+  code = ranges[first] + Int(@number) / ranges.size % (ranges[first + 1] - ranges[first] + 1)
+  if code == 0x20 { '\u{200a}' } else { Char(u32(code)) }
+}
+
+// What a reader sees.
+table Look | text: Str {
+  nothing  | ""
+  ann      | "Ann"
+  accented | "A\u{308}nn"
+  two      | "Ann Lee"
+  numbered | "Ann 2"
+}
+
+fn disguised(look: Look, disguises: [Disguise]) -> Text {
+  var characters = look.text.chars.list()
+  for it in disguises[..min(disguises.size, 4)] {
+    if it.takes_space and characters.find(' ') is some(space) {
+      characters[space] = it.character()
+    } else {
+      characters.insert(Int(it.at) % (characters.size + 1), it.character())
+    }
+  }
+
+  characters.map(it => "{it}").join("")
+}
+
+type Register = posts | people | short_names
+
+fn Register.names(self, admin: TestClient) -> List<(Text, Text)> {
+  match self {
+    :posts => admin.send(Server.posts.list()).map(it => (it.id, it.details.name))
+    :people => admin.send(Server.roster.list()).map(it => (it.id, it.name))
+    :short_names =>
+      admin.send(Server.institutes.list())[1..].map(it => (it.id, it.details.short_name))
+  }
+}
+
+fn Register.add(self, admin: TestClient, name: Str, home: Str) {
+  _ = match self {
+    :posts => add_post(admin, name, 10, 5)
+    :people => add_person(admin, name, home)
+    :short_names => add_institute(admin, name)
+  }
+}
+
+// Renames the row, or adds it if there's none.
+fn Register.save(self, admin: TestClient, row: Int, name: Str, home: Str) {
+  (id, was) = copy (@names(admin).get(row) else return @add(admin, name, home))
+  match self {
+    :posts => _ =
+      admin.send(Server.posts.update(id, Edit.of(PostDetails { name: was }, PostDetails { name })))
+    :people => {
+      saved = admin.send(Server.roster.person(id)).details
+      _ = admin.send(Server.roster.update(id, Edit.of(saved, PersonDetails { ..saved, name })))
+    }
+    :short_names => {
+      saved = copy admin.send(Server.institutes.list())[row + 1].details
+      renamed = InstituteDetails { ..saved, short_name: name }
+      _ = admin.send(Server.institutes.update(id, Edit.of(saved, renamed)))
+    }
+  }
+}
+
+// It adds a row, or else renames one.
+data Naming { look: Look, disguises: List<Disguise>, renames: u8? }
+
+test "a name is saved just when a reader would see something, and no other row looks like that" (
+  register: Register,
+  namings: List<Naming>,
+) {
+  set_time_limit(2m)
+  play(() => {
+    admin = signed_in("admin")
+    home = add_institute(admin, "Bern")
+    var looks = List<Look>()
+    for Naming { look, disguises, renames } in namings {
+      name = disguised(look, disguises)
+      if name.is_blank() { continue }  // A Name can't hold this, so no request can.
+      row = if renames is some(n) and not looks.is_empty() {
+        Int(n) % looks.size
+      } else {
+        looks.size
+      }
+
+      is_free = look is not :nothing and (looks.find(look) else row) == row
+      if is_free {
+        register.save(admin, row, name, home)
+        if row < looks.size { looks[row] = look } else { looks.push(look) }
+        expect register.names(admin)[row].1 == name
+      } else {
+        expect register.save(admin, row, name, home) fails e and e.kind is :invalid
+      }
+
+      expect register.names(admin).size == looks.size
     }
   })
 }
