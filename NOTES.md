@@ -47,6 +47,9 @@ None.
 - Every accepted shift has such an institute, so no point is left without one.
 - Each change of dates is recorded, with who saved which dates, and when.
 
+### Names
+- Invisible characters never let a post, a person or a short name be added twice, by adding or by renaming. README.md says which characters count.
+
 ### Shares
 - A month's shares are whole points that add up to the points accepted for that month.
 - They're divided by days of membership: each is less than a point from its exact part.
@@ -84,7 +87,8 @@ None.
 - Setup lists each post's rates with their first days. A shift that isn't accepted is shown at the rate for its date, as are the posts in the forms that hand one in.
 - A shift at a retired post can still be handed in again as it stands, moved to an open post, withdrawn, returned or accepted.
 - Institutes, posts and people are renamed, and never removed. Someone who was added by mistake counts for nothing once their dates are cleared.
-- No two people or posts have the same name, and no two institutes the same short name. Case, spacing and invisible characters don't make a name different, but accents do.
+- A person or a post can't be given another's name, nor an institute another's short name. Case, extra spaces and invisible characters don't make a name different, but accents do. None of them can be given a name that has only invisible characters.
+- Only a name that's added or changed is checked. So two that are alike in older data both still count, and either can be edited or renamed.
 - Every server offers the sample, until a post or an institute is added, and it can't be removed. It matches the coordinator who loads it to its first person, and has bookings for the coming weeks.
 
 ### Booking and the schedule

@@ -13,6 +13,11 @@ Open http://127.0.0.1:8081 and sign in with those. The first screen leads you th
 
 Anyone can join, with a code that's mailed to them, but sees nothing until a coordinator matches their account to someone on the roster. `stet run` prints the mail. Admins make coordinators on the Accounts screen, and can demote or disable each other.
 
+## When two names are the same
+What's invisible depends on the font. So only letters, accents, digits, punctuation, signs such as + and €, and plain spaces tell two posts, people or short names apart. Any other character is ignored, and if either name has one, so are their spaces.
+
+The rule has limits both ways. Emoji and other pictures, such as ★ and °, are ignored even where they're drawn, so "Leader ★" is refused beside "Leader". And a coordinator has to judge names that look alike in any other way: by letters from another alphabet, by a letter or accent that their font leaves blank, or by being spelled backwards and shown from right to left.
+
 ## What's proved, and what's only tested
 `stet prove --thorough` proves the rules below for every request that the server answers, including the one that loads the sample.
 
@@ -54,17 +59,18 @@ These are only tested:
 - The control room's clock, which says what today is, and when a shift starts and ends.
 - The schedule, the rota, a person's page, the lists of shifts and bookings, how a history is shown, the outlook's order, and which institute is marked as yours.
 
-These are checked on every save, and not proved: that the institutes, people and posts referred to exist, that names are unique, that a person has at most one account, that only a coordinator names someone else's account, and that an accepted shift's history ends with its acceptance. Membership dates that overlap are refused as the request is read.
+These are checked on every save, and not proved: that the institutes, people and posts referred to exist, that a new name can be read and isn't like another, that a person has at most one account, that only a coordinator names someone else's account, and that an accepted shift's history ends with its acceptance. Membership dates that overlap are refused as the request is read.
 
 The proofs take three things on trust:
 - Stet's store saves each change, such as a swap, whole or not at all, with no other in between. It also keeps institutes in the order that they were added.
 - No person or post was added twice under different spellings, even ones that look the same.
-- Any data from another release follows the rules. The server won't start if shifts or bookings clash or lack an institute, a name is used twice, or a note is filed under the wrong person.
+- Any data from another release follows the rules. The server won't start if shifts or bookings clash or lack an institute, a name is used twice, or a note is filed under the wrong person. It does start with two names that differ by a character such as U+FFFC, so that they can be renamed.
 
 ### The tests
 `stet test --thorough --scripts` runs them.
 - src/model.tests plays drawn histories of moves, gaps, leap days, disputes, returns, corrections, new rates and retired posts on the server and on a plain model. The two have to allow the same steps and give the same figures, rota and credited shifts. Other histories begin with bookings and swaps, and also compare the schedule, what's due and the outlook.
 - src/allowance.tests checks the daily limit against a plain count, through drawn changes, refusals, promotions, restarts and midnights.
+- src/naming.tests adds and renames drawn names, with characters that a font might leave blank at any place in them.
 - src/control_room.tests compares the start and end of each shift from 1996 to 2099 with the law on summer time.
 - src/access.tests calls each route as a newcomer and as another researcher, and searches for a request that breaks a rule or panics. It also checks that another researcher's replies don't depend on a note, an email address, whether a shift was returned or withdrawn, whether a booking is due, or who made it.
 - Other tests break each store rule on purpose, read each screen's figures and drawings back against answers worked out by hand, and try stale screens, races, lost replies and crashes.
@@ -76,6 +82,7 @@ The proofs take three things on trust:
 |-|-|
 | The saved data and its rules | src/state.stet, src/rules.stet, src/history_rules.stet and src/booking_rules.stet |
 | Who may see what | src/access.stet |
+| Which names are alike | src/naming.stet |
 | How shares are worked out | src/shares.stet, src/ledger.stet and share/membership.stet |
 | What each figure is proved to be | src/figures.stet, and the ends of src/standings.stet, src/institute_year.stet and src/outlook.stet. src/proofs/ has the working |
 | Rates, and how they change | share/shift.stet and src/posts.stet |

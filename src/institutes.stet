@@ -3,6 +3,7 @@ import calls { Edit }
 import fields
 import server/backend { Staff, Tx, User }
 import ./access
+import ./naming
 import ./state { Name, ShortName, State }
 
 pub data InstituteDetails { name: Name, short_name: ShortName }
@@ -42,12 +43,17 @@ pub fn find(db: State, id: Str) -> state.Institute {
   db.institutes.get(id) else fail calls.not_found("There's no such institute.")
 }
 
-fn save(edit db: State, id: Str, details: InstituteDetails) {
-  InstituteDetails { name, short_name } = details
-  namesake = db.institutes.find(it => it.short_name, state.name_key(short_name))
-  if namesake is some((other_id, other)) and other_id != id {
+fn check_new_short_name(db: State, id: Str, short_name: Str) {
+  naming.check_is_readable(short_name, field: "short_name")
+  if db.other_institute_named(id, short_name) is some(other) {
     fail calls.invalid("{other.name} already has that short name.", field: "short_name")
   }
+}
 
+fn save(edit db: State, id: Str, details: InstituteDetails) {
+  InstituteDetails { name, short_name } = details
+  saved = db.institutes.get(id)
+  if saved?.name != name { naming.check_is_readable(name) }
+  if saved?.short_name != short_name { check_new_short_name(db, id, short_name) }
   db.institutes.put(id, state.Institute { name, short_name })
 }

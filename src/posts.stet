@@ -5,6 +5,7 @@ import server/backend { Staff, Tx, User }
 import ../share/membership { Day }
 import ../share/shift { Rate, Rates, day_in_words, rate_on }
 import ./access
+import ./naming
 import ./state { Name, State }
 
 pub data PostDetails { name: Name, is_retired: Bool = false }
@@ -26,7 +27,7 @@ export query list(user: User, db: State) -> List<Post> {
 
 export mutation add(_: Staff, edit db: State, edit tx: Tx, name: Name, rate: Rate) -> Text {
   id = tx.new_id()
-  check_name_is_free(db, id, name)
+  check_new_name(db, id, name)
   db.posts.insert(id, state.Post { name, rates: shift.always(rate) })
   id
 }
@@ -42,7 +43,7 @@ export mutation update(
 
   saved = find(db, id)
   details = change.over(PostDetails(saved))
-  check_name_is_free(db, id, details.name)
+  if details.name != saved.name { check_new_name(db, id, details.name) }
   db.posts.put(id, state.Post { ..saved, name: details.name, is_retired: details.is_retired })
   if details.is_retired and not saved.is_retired and db.open_booking_at(id, tx.now) is some(it) {
     name = db.person(it.person_id).name
@@ -108,8 +109,9 @@ pub fn find(db: State, id: Str) -> state.Post {
 }
 
 // Two posts with one name would let two people be credited for the same job.
-fn check_name_is_free(db: State, id: Str, name: Str) {
-  if db.posts.find(it => it.name, state.name_key(name)) is some((other_id, _)) and other_id != id {
+fn check_new_name(db: State, id: Str, name: Str) {
+  naming.check_is_readable(name)
+  if db.has_other_post_named(id, name) {
     fail calls.invalid("There's already a post with that name.", field: "name")
   }
 }

@@ -8,6 +8,7 @@ import ../share/shift { Slot }
 import ./access
 import ./access { Byline, Viewer }
 import ./control_room
+import ./naming
 import ./state { database, Name, Person, Revision, State }
 
 pub type Standing = member | joining | left | undated
@@ -130,8 +131,9 @@ pub fn find(db: State, id: Str) -> Person {
 }
 
 // Someone who was listed twice would count twice toward their institute's share.
-fn check_name_is_free(db: State, id: Str, name: Str) {
-  if db.people.find(it => it.name, state.name_key(name)) is some((other_id, _)) and other_id != id {
+fn check_new_name(db: State, id: Str, name: Str) {
+  naming.check_is_readable(name)
+  if db.has_other_person_named(id, name) {
     fail calls.invalid(
       "{name} is already on the roster. If this is someone else, add an initial.",
       field: "name",
@@ -140,7 +142,7 @@ fn check_name_is_free(db: State, id: Str, name: Str) {
 }
 
 pub fn save(edit db: State, edit tx: Tx, id: Str, person: Person) {
-  check_name_is_free(db, id, person.name)
+  if db.people.get(id)?.name != person.name { check_new_name(db, id, person.name) }
   if not db.has_institutes(person.memberships) {
     fail calls.invalid("Choose one of the institutes.")
   }

@@ -40,6 +40,12 @@ pub State is saved_state.Stored {
     rows = tx.keeps_rule("what's on record isn't removed", nothing_is_removed(before, after))
     proved require rows
 
+    // This isn't an invariant, since older data may have names that it would refuse.
+    tx.guard_rule(
+      "a new name can be read, and isn't like another",
+      new_names_are_clear(before, after),
+    )
+
     owners = tx.keeps_rule(
       "a shift never passes to another person",
       shifts_keep_their_owners(before, after),
@@ -257,6 +263,24 @@ inline fn nothing_is_removed(before: State, after: State) -> Bool {
     and after.shifts.all_changes(before.shifts, (_, _, row) => row is not none)
     and after.revisions.all_old_rows(before.revisions, _ => false)
     and after.events.all_old_rows(before.events, _ => false)
+}
+
+fn new_names_are_clear(before: State, after: State) -> Bool {
+  State { institutes, posts, people, .. } = after
+  institutes.all_new_values(before.institutes, it => it.name, name => naming.is_readable(name))
+    and institutes.all_changes(before.institutes, (id, was, now) => {
+      name = now?.short_name else return true
+      was?.short_name == name
+        or (naming.is_readable(name) and after.other_institute_named(id, name) is none)
+    })
+    and posts.all_changes(before.posts, (id, was, now) => {
+      name = now?.name else return true
+      was?.name == name or (naming.is_readable(name) and not after.has_other_post_named(id, name))
+    })
+    and people.all_changes(before.people, (id, was, now) => {
+      name = now?.name else return true
+      was?.name == name or (naming.is_readable(name) and not after.has_other_person_named(id, name))
+    })
 }
 
 // ## Shifts

@@ -400,11 +400,25 @@ fn are_told_apart(name: ShortName, other: ShortName) -> List<Bool> {
   db.institutes.insert("first", Institute { name, short_name: name })
   db.posts.insert("first", Post { name, rates })
   db.people.insert("first", Person { name, memberships: [] })
+  (institute, post, person) = (
+    Institute { name: "Other", short_name: other },
+    Post { name: other, rates },
+    Person { name: other, memberships: [] },
+  )
   [
-    not db.institutes.has_conflict("second", Institute { name: other, short_name: other }),
-    not db.posts.has_conflict("second", Post { name: other, rates }),
-    not db.people.has_conflict("second", Person { name: other, memberships: [] }),
+    not db.institutes.has_conflict("second", institute)
+      and has_clear_names(db, after => after.institutes.insert("second", institute)),
+    not db.posts.has_conflict("second", post)
+      and has_clear_names(db, after => after.posts.insert("second", post)),
+    not db.people.has_conflict("second", person)
+      and has_clear_names(db, after => after.people.insert("second", person)),
   ]
+}
+
+fn has_clear_names(before: State, make_edit: fn(edit State)) -> Bool {
+  var after = copy before
+  make_edit(edit after)
+  new_names_are_clear(before, after)
 }
 
 fn characters_with(property: Str) -> List<Char> {
@@ -424,16 +438,48 @@ test "names aren't told apart by any kind of space, or by any character that isn
     }
   }
 
-  for unseen in characters_with("Default_Ignorable_Code_Point") {
-    for other in ["Zoe{unseen}\u{308} Berg", "{unseen} Zoë {unseen} Berg{unseen}"] {
+  for unseen in characters_with(each("Default_Ignorable_Code_Point", "Cc", "Cf", "So")) {
+    for other in [
+      "Zoe{unseen}\u{308} Berg",
+      "{unseen} Zoë {unseen} Berg{unseen}",
+      "Zoë{unseen}Berg",
+    ] {
       expect are_told_apart("Zoë Berg", other) == [false, false, false]
     }
   }
 }
 
-test "names are told apart by anything that a reader can see" {
-  other = each("Zoe Berg", "ZoëBerg", "Zoë Berg 2", "Zoë B. Berg", "Zoë-Berg", "Berg Zoë")
+test "names are told apart by letters, accents, digits, punctuation, signs and plain spaces" {
+  other = each(
+    "Zoe Berg",
+    "ZoëBerg",
+    "Zoë Berg 2",
+    "Zoë B. Berg",
+    "Zoë-Berg",
+    "Berg Zoë",
+    "Zoë Berg+",
+    "Zoë Berg²",
+    "Zoë Berg 李",
+  )
   expect are_told_apart("Zoë Berg", other) == [true, true, true]
+}
+
+test "a new name can be read, and isn't like another" {
+  rule = "a new name can be read, and isn't like another"
+  post = sample_state().post("leader")
+  for name in ["\u{2800}", "Leader\u{fffc}"] {
+    expect broken_by(coordinator, db => db.posts.put("new", Post { ..post, name })) == rule
+  }
+
+  for name in ["\u{2800}", "ann\u{fffc}"] {
+    expect broken_by(coordinator, db => db.people.put("bo", Person { ..db.person("bo"), name }))
+      == rule
+  }
+
+  for (name, short_name) in [("\u{2800}", "Oslo"), ("Oslo", "\u{2800}"), ("Oslo", "Bern\u{fffc}")] {
+    expect broken_by(coordinator, db => db.institutes.put("new", Institute { name, short_name }))
+      == rule
+  }
 }
 
 // ## Bookings

@@ -15,6 +15,7 @@ import server/store
 import ../share/membership { Membership, Memberships }
 import ../share/shift { Rate, Rates, Slot, SlotKey, always, day_in_words, rate_on }
 import ./control_room
+import ./naming
 import ./roles { Role }
 
 // A form shows the message that follows each `where`.
@@ -24,7 +25,8 @@ pub type Name = Text
 pub type ShortName = Text
   where not it.is_blank() and it.char_count() <= 16, "Enter a short name of up to 16 characters."
 
-// Names have the same key if they differ only in case, spacing or characters that aren't drawn.
+// No two saved names have the same key. A new one has to pass naming.are_alike too, which is
+// stricter. That can't be a unique key, since older data has names that are alike.
 pub fn name_key(name: Str) -> Text {
   drawn = unicode.split_where(name, unicode.is_default_ignorable).join("")
   unicode.words(unicode.name_key(drawn)).join(" ")
@@ -34,12 +36,21 @@ pub fn name_key(name: Str) -> Text {
 
 pub data Institute { name: Name, short_name: ShortName }
 
-pub data InstituteIndexes { short_name: store.Index<Text> }
+pub data InstituteIndexes { short_name: store.Index<Text>, outline: store.Index<Text> }
 
 pub InstituteIndexes is store.Indexes<Text, Institute> {
   fn add_keys(edit self, _id: Text, institute: Institute) {
     @short_name.add_unique(name_key(institute.short_name))
+    @outline.add(naming.outline(institute.short_name))
   }
+}
+
+// Finds an institute, other than the one with this id, whose short name is like this.
+pub fn State.other_institute_named(self, id: Str, short_name: Str) -> Institute? {
+  near = @institutes.all_with_key(it => it.outline, naming.outline(short_name)).to_list()
+  near.first_where(
+    ((other_id, it)) => other_id != id and naming.are_alike(short_name, it.short_name)
+  )?.1
 }
 
 // ## Posts
@@ -59,10 +70,18 @@ data PostV1 { name: Name, rate: Rate, is_retired: Bool = false }
 
 pub PostV1 is store.Row
 
-pub data PostIndexes { name: store.Index<Text> }
+pub data PostIndexes { name: store.Index<Text>, outline: store.Index<Text> }
 
 pub PostIndexes is store.Indexes<Text, Post> {
-  fn add_keys(edit self, _id: Text, post: Post) { @name.add_unique(name_key(post.name)) }
+  fn add_keys(edit self, _id: Text, post: Post) {
+    @name.add_unique(name_key(post.name))
+    @outline.add(naming.outline(post.name))
+  }
+}
+
+pub fn State.has_other_post_named(self, id: Str, name: Str) -> Bool {
+  near = @posts.all_with_key(it => it.outline, naming.outline(name)).to_list()
+  near.any(((other_id, it)) => other_id != id and naming.are_alike(name, it.name))
 }
 
 // ## The roster
@@ -70,10 +89,18 @@ pub PostIndexes is store.Indexes<Text, Post> {
 // A member of the collaboration, who needn't have an account.
 pub data Person { name: Name, memberships: Memberships }
 
-pub data PersonIndexes { name: store.Index<Text> }
+pub data PersonIndexes { name: store.Index<Text>, outline: store.Index<Text> }
 
 pub PersonIndexes is store.Indexes<Text, Person> {
-  fn add_keys(edit self, _id: Text, person: Person) { @name.add_unique(name_key(person.name)) }
+  fn add_keys(edit self, _id: Text, person: Person) {
+    @name.add_unique(name_key(person.name))
+    @outline.add(naming.outline(person.name))
+  }
+}
+
+pub fn State.has_other_person_named(self, id: Str, name: Str) -> Bool {
+  near = @people.all_with_key(it => it.outline, naming.outline(name)).to_list()
+  near.any(((other_id, it)) => other_id != id and naming.are_alike(name, it.name))
 }
 
 // A person's dates as a coordinator saved them. Since dates decide shares, every version is kept.

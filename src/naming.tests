@@ -1,4 +1,3 @@
-// No post, person or short name is added twice, whatever unseen characters come with it.
 import calls { Edit }
 import unicode
 import server/scenarios { TestClient }
