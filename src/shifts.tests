@@ -3,7 +3,7 @@ import server/scenarios { kill, start, wait }
 import ../share/membership { day, member_of }
 import ./cast { Cast, Equals, serve, slot }
 import ./main { play }
-import ./posts { retire }
+import ./posts { add_post, retire }
 import ./roster { set_dates }
 import ./review
 
@@ -268,5 +268,49 @@ test "a coordinator hands in a shift for someone else" with test_tabs {
     tab.click(css("[role=option]"))
     tab.click("Hand in")
     expect bo.send(Server.shifts.mine()).size == 1
+  })
+}
+
+// ## A correction's note
+
+test "a note outlasts a correction and a return, until it's cleared" with test_tabs {
+  play(() => {
+    Equals { admin, ann, bo, leader, .. } = Equals()
+    _ = add_post(admin, "Trap", 8, 4)
+    note = "Left at 03:00, Bo did the rest"
+    address = "/shifts/{cast.hand_in(ann, slot("2027-01-01", :night, leader), note).value.id}"
+    (office, tab) = (admin.open_tab(address), ann.open_tab(address))
+    for it in [office, tab] {
+      it.click("Correct")
+      expect it.value("Note") == note
+    }
+
+    tab.type(css("[name=post_id]"), "Trap (8 points, 12 at night)")
+    tab.click("Hand in again")
+    office.visit("/review")
+    expect office.texts(css("tbody td"))[3..5] == ["Trap “{note}”", "12"]
+    office.click("Return Ann's night shift of 1 Jan 2027")
+    office.type("Reason", "Which hours?")
+    office.click("Return it")
+
+    tab.visit("/shifts")
+    tab.click("Correct Ann's night shift of 1 Jan 2027")
+    expect tab.texts(css("dialog .alert")) == ["Returned: Which hours?"]
+    expect tab.value("Note") == note
+    tab.type("Note", "")
+    tab.click("Hand in again")
+    office.reload()
+    expect office.texts(css("tbody td"))[3..5] == ["Trap", "12"]
+
+    tab.visit(address)
+    expect tab.texts(css(".history p")).filter(it => it.starts_with("“"))
+      == ["“{note}”", "“{note}”", "“Which hours?”"]
+    tab.click("Correct")
+    expect tab.value("Note") == ""
+
+    bos = bo.open_tab("/months/2027-01")
+    for it in ["/shifts", "/review", address[..]] { bos.visit(it) }
+    expect not bos.received_text().contains("03:00")
+      and not bos.received_text().contains("Which hours")
   })
 }
