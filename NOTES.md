@@ -22,6 +22,7 @@ None.
 - A retired post takes no new shifts, and nobody can give one of its old ones another date or period there.
 - Only a coordinator accepts or returns a shift, and only if it and its points are as they saw them.
 - A shift is accepted only if its rivals and its institute are also as the coordinator saw them.
+- A correction changes only what its author changed.
 - An accepted shift can't be changed or withdrawn. A coordinator has to return it first.
 - A shift is accepted for its post's rate on the shift's date, and that rate can't change while it's accepted. So a night is worth more than that date's day or evening at the same post.
 - An accepted shift keeps its points. So one that was accepted before rates had first days may not be at its date's rate.
@@ -81,6 +82,7 @@ None.
 - Up to 14 days in a row can be handed in at once. If one of them is refused, none is saved.
 - Each shift that a researcher hands in, corrects or withdraws, and each booking that they make, cancel or hand in, is one of their day's 500 changes, and a refused request is none. A request that would pass 500 is refused whole, with the words "500 changes to shifts and bookings", and says to try tomorrow or ask a coordinator.
 - Returning a shift takes a reason. Its researcher can correct it and hand it in again, or withdraw it.
+- Correct opens with the note from the shift's latest hand-in or correction, whoever is correcting it, and also after a return. A reason for returning never becomes the note. The note can be changed or cleared, and the history keeps each version.
 - Coordinators have no list of others' returned shifts. If the person has no account, nothing links to the shift or its history, and it has to be handed in afresh.
 - A post is worth 1 to 100 points, and 1 to 100 more at night. Each rate has a first day, and a post's first rate reaches back to 1980. Renaming or retiring a post leaves its rates alone.
 - Changing a post's points asks for a first day, and suggests tomorrow. The new rate replaces all of that post's rates from that day on, for shifts that are waiting too. It's refused if the post has an accepted shift on or after that day, and the refusal gives the latest such date.

@@ -71,6 +71,7 @@ The proofs take three things on trust:
 - src/model.tests plays drawn histories of moves, gaps, leap days, disputes, returns, corrections, new rates and retired posts on the server and on a plain model. The two have to allow the same steps and give the same figures, rota and credited shifts. Other histories begin with bookings and swaps, and also compare the schedule, what's due and the outlook.
 - src/allowance.tests checks the daily limit against a plain count, through drawn changes, refusals, promotions, restarts and midnights.
 - src/naming.tests adds and renames drawn names, with characters that a font might leave blank at any place in them.
+- src/shifts.tests fills in Correct in drawn ways, after returns and earlier corrections, and checks that nothing else changes, including the note.
 - src/control_room.tests compares the start and end of each shift from 1996 to 2099 with the law on summer time.
 - src/access.tests calls each route as a newcomer and as another researcher, and searches for a request that breaks a rule or panics. It also checks that another researcher's replies don't depend on a note, an email address, whether a shift was returned or withdrawn, whether a booking is due, or who made it.
 - Other tests break each store rule on purpose, read each screen's figures and drawings back against answers worked out by hand, and try stale screens, races, lost replies and crashes.

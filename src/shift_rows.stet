@@ -4,7 +4,7 @@ import ../share/membership
 import ../share/shift { Slot }
 import ./access
 import ./access { Viewer }
-import ./state { Shift, State, Status }
+import ./state { Event, Remark, Shift, State, Status }
 
 // The page sends this back with a decision, which is refused if the shift or its worth has changed
 // since. `steps` is the length of its history.
@@ -58,9 +58,9 @@ pub spec fn is_rival(db: State, shift: Shift, person_id: Text) -> Bool {
 }
 
 // `institute` is the one that they belonged to on the day, and `remark` is the note or the reason
-// that came with the latest step. If it's waiting, `obstacle` says why it can't be accepted, and
-// `rivals` are the others who claim the same slot. `booked` names anyone else who was booked for
-// it.
+// that came with the latest step. `note` is from the latest hand-in or correction. If it's waiting,
+// `obstacle` says why it can't be accepted, and `rivals` are the others who claim the same slot.
+// `booked` names anyone else who was booked for it.
 pub data ShiftRow {
   version: Version,
   terms: Terms,
@@ -71,6 +71,7 @@ pub data ShiftRow {
   post: Text,
   status: Status,
   remark: Text,
+  note: Text,
   obstacle: Text?,
   rivals: List<Text>,
   booked: Text?,
@@ -84,6 +85,7 @@ pub fn describe(db: State, viewer: Viewer, id: Str) -> ShiftRow {
   shift = db.shift(id)
   terms = Terms(db, id, shift)
   rival_ids = if shift.status is :waiting { rivals_of(db, shift) } else { [] }
+  steps = latest_steps(db, viewer, id)
   ShiftRow {
     version: terms.version,
     terms,
@@ -93,12 +95,25 @@ pub fn describe(db: State, viewer: Viewer, id: Str) -> ShiftRow {
     slot: shift.slot,
     post: db.post(shift.slot.post_id).name,
     status: shift.status,
-    remark: access.history(db, viewer, id, count: 1).items.first()?.remark else "",
+    remark: steps.first()?.remark else "",
+    note: note_in(steps),
     obstacle: if shift.status is :waiting { db.obstacle_to(shift) } else { none },
     rivals: rival_ids.map(person_id => db.person(person_id).name),
     booked: if shift.status is :waiting { other_booked(db, shift) } else { none },
   }
 }
+
+// These reach back to the note, since at most three steps follow a hand-in or a correction before
+// the next: an acceptance, a return and a withdrawal.
+fn latest_steps(db: State, viewer: Viewer, id: Str) -> List<Event> {
+  access.history(db, viewer, id, count: 4).items
+}
+
+fn note_in(steps: [Event]) -> Remark {
+  steps.first_where(it => it.action is :handed_in | :corrected)?.remark else ""
+}
+
+pub fn note_of(db: State, viewer: Viewer, id: Str) -> Remark { note_in(latest_steps(db, viewer, id)) }
 
 fn other_booked(db: State, shift: Shift) -> Text? {
   (_, booking) = try db.bookings.find(it => it.seat, shift.slot.key())

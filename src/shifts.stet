@@ -128,13 +128,14 @@ pub fn days_in_a_row(first: Day, last: Day, verb: Str) -> List<Day> {
   first.through(last).filter_map(day => Day.of(day))
 }
 
-// Changes a shift that's waiting, or hands in one that was returned.
+// Changes a shift that's waiting, or hands in one that was returned. With no `note`, it keeps the
+// one that it has.
 export mutation correct(
   edit db: State,
   edit tx: Tx,
   seen: Seen<Version>,
   slot: Slot,
-  note: Remark = "",
+  note: Remark? = none,
 ) {
   (id, saved) = (seen.value.id, open_shift(db, tx, seen))
   if slot.post_id != saved.slot.post_id { check_post_is_open(db, slot.post_id) }
@@ -146,9 +147,10 @@ export mutation correct(
   }
 
   shift = waiting_shift(db, tx, id, saved.person_id, slot)
+  remark = note else shift_rows.note_of(db, access.author(db, tx), id)
   allowance.spend(edit db, tx, 1)
   db.shifts.put(id, shift)
-  record(edit db, edit tx, id, :corrected, note)
+  record(edit db, edit tx, id, :corrected, remark)
 }
 
 export mutation withdraw(edit db: State, edit tx: Tx, seen: Seen<Version>) {

@@ -12,6 +12,7 @@ import ../../src/posts { Post }
 import ../../src/roster
 import ../../src/shift_rows { ShiftRow, Version }
 import ../../src/shifts
+import ../../src/state { Remark }
 import ./account_forms { people_named }
 import ./layout { Field, FormButtons }
 import ./shift_parts { PeriodLabel, rate_in_words }
@@ -57,19 +58,22 @@ pub view CorrectDialog(row: ShiftRow, seen: Seen<Version>, all_posts: [Post], on
   live choices = all_posts.filter(it => not it.details.is_retired or it.id == row.slot.post_id)
   var typed_day: Day? = none
 
+  // A form would give the mutation none for a note that's cleared, which would keep the old one.
+  fn save(slot: Slot, note: Remark) { await Server.shifts.correct(seen, slot, note) }
+
   <dialog.Dialog aria-label="Correct this shift" on.close={on.close()}>
     <h2>"Correct this shift"</h2>
     if row.status is :returned { <p class="alert warning">"Returned: {row.remark}"</p> }
     // allow(unchecked-edit): `seen` has the call refused if the shift has changed.
     <form
       on.submit={
-        await Server.shifts.correct(seen, form)
+        await save(form)
         on.close()
       }
     >
       <DayField day={row.slot.day} on.typed={@typed_day = Day.of(value)}/>
       <SlotFields slot={row.slot} choices={@choices} day={@typed_day else row.slot.day}/>
-      <NoteField/>
+      <NoteField note={row.note}/>
       <FormButtons accept="Hand in again" on.cancel={on.close()}/>
     </form>
   </dialog.Dialog>
@@ -153,10 +157,10 @@ pub view SlotFields(slot: Slot, choices: [Post], day: Day, last_day: Date? = non
   </label>
 }
 
-view NoteField() {
+view NoteField(note: Str = "") {
   <label>
     "Note"
-    <textarea name="note" aria-label="Note" rows="2"></textarea>
+    <textarea name="note" aria-label="Note" rows="2" value={note}></textarea>
     <small>"Optional. Only coordinators and whoever served it can read this."</small>
   </label>
 }
