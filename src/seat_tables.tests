@@ -3,7 +3,9 @@
 import test_tabs { BoundingBox, BrowserTab, css }
 import server/scenarios { move_clock, wait }
 import ./account { signed_in }
+import ./cast { Equals, hand_in, slot }
 import ./main { play }
+import ./posts { add_post }
 import ./sample
 
 with scenarios, test_tabs
@@ -36,6 +38,25 @@ test "the sample's names and buttons are whole, and on the screen, at each width
         wait(2s)
         expect 50.0 < tab.bounding_box(css("#today")).y < 800.0
       }
+    }
+  })
+}
+
+test "Who served shows each post's name in full" {
+  set_time_limit(3m)
+  play(() => {
+    Equals { admin, ann, bo, .. } = Equals()
+    (positrons, antiprotons) = ("Trap operator (positrons)", "Trap operator (antiprotons)")
+    _ = hand_in(bo, slot("2027-01-02", :day, add_post(admin, positrons, 8, 4)))
+    _ = hand_in(ann, slot("2027-01-01", :day, add_post(admin, antiprotons, 8, 4)))
+    _ = add_post(admin, "W".repeat(100), 8, 4)
+    tab = ann.open_tab("/months/2027-01")
+    for width in [390, 820, 1_280, 1_920] {
+      tab.resize(width, 900)
+      expect tab.texts(css(".seat:has(.claimant)"))
+        == ["{antiprotons} Ann waiting", "{positrons} Bo waiting"]
+      expect tab.count(css(".seat > small")) == 8 * 3 * 4
+      expect not tab.overflows_horizontally(css("html, .seat, .seat > *"))
     }
   })
 }
