@@ -1,12 +1,17 @@
 // How Schedule and "Who served" are laid out. These tests measure the page, so they run in
 // Chromium.
-import test_tabs { BoundingBox, BrowserTab, css }
+import test_tabs { BoundingBox, css }
 import server/scenarios { move_clock, wait }
+import ../share/shift { Period }
 import ./account { signed_in }
+import ./bookings { book_run }
 import ./cast { Equals, hand_in, slot }
+import ./institutes { add_institute }
 import ./main { play }
 import ./posts { add_post }
+import ./roster { add_person }
 import ./sample
+import ./shifts
 
 with scenarios, test_tabs
 
@@ -57,6 +62,64 @@ test "Who served shows each post's name in full" {
         == ["{antiprotons} Ann waiting", "{positrons} Bo waiting"]
       expect tab.count(css(".seat > small")) == 8 * 3 * 4
       expect not tab.overflows_horizontally(css("html, .seat, .seat > *"))
+    }
+  })
+}
+
+fn is_within(inner: BoundingBox, outer: BoundingBox) -> Bool {
+  inner.x > outer.x - 1.0
+    and inner.y > outer.y - 1.0
+    and inner.x + inner.width < outer.x + outer.width + 1.0
+    and inner.y + inner.height < outer.y + outer.height + 1.0
+}
+
+test "whatever the names and the width, nothing is cut or covered, and a long word stays whole" {
+  set_time_limit(5m)
+  (post, person, institute, is_one_word) = each(
+    ("A", "B", "C", true),
+    ("Spectroscopist", "Papadopoulos", "Northwestern", true),
+    ("Strahlenschutzleitung", "Wolfeschlegelsteiner", "Rutherfordcentre", true),
+    (
+      "Trap operator (antiprotons) ".repeat(3),
+      "Maria de los Angeles ".repeat(4),
+      "La Plata",
+      false,
+    ),
+    ("W".repeat(100), "M".repeat(100), "W".repeat(16), false),
+  )
+  play(() => {
+    Equals { admin, leader, .. } = Equals()
+    post_id = add_post(admin, post, 100, 100)
+    person_id = add_person(admin, person, add_institute(admin, institute))
+    for i, period in Period.all {
+      at = if period is :evening { leader } else { post_id }
+      admin.send(Server.shifts.hand_in(slot("2027-01-0{i + 1}", period, at), none, "", person_id))
+      book_run(admin, slot("2027-01-1{2 * i}", period, at), person_id: person_id)
+    }
+
+    // Schedule has the points on a line under the post.
+    (address, post_lines) = each(("/schedule/2027-01", 2.0), ("/months/2027-01", 1.0))
+    tab = admin.open_tab(address)
+    for width in List.filled_by(28, i => 390 + 35 * i) + [639, 640, 768, 769, 1_920, 3_840] {
+      tab.resize(width, 900)
+      expect not tab.overflows_horizontally(css("html, .data-table:has(.seat), .seats, .seats *"))
+      seats = tab.bounding_boxes(css(".seat"))
+      (posts, holders) =
+        (tab.bounding_boxes(css(".seat > small")), tab.bounding_boxes(css(".seat > div")))
+      expect posts.size == seats.size and holders.size == seats.size
+      for i, seat in seats {
+        expect fits_across(seat, width)
+          and is_within(posts[i], seat)
+          and is_within(holders[i], seat)
+        expect not posts[i].overlaps(holders[i]) and (i == 0 or not seat.overlaps(seats[i - 1]))
+      }
+
+      expect tab.bounding_boxes(css(".seat button"))
+        .all(it => it.height < 2.0 * line and it.width > it.height)
+      if is_one_word {
+        expect posts.all(it => it.height < post_lines * line)
+        expect tab.bounding_boxes(css(".claimant > *")).all(it => it.height < line)
+      }
     }
   })
 }
