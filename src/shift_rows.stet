@@ -113,7 +113,9 @@ fn note_in(steps: [Event]) -> Remark {
   steps.first_where(it => it.action is :handed_in | :corrected)?.remark else ""
 }
 
-pub fn note_of(db: State, viewer: Viewer, id: Str) -> Remark { note_in(latest_steps(db, viewer, id)) }
+pub fn note_of(db: State, viewer: Viewer, id: Str) -> Remark {
+  note_in(latest_steps(db, viewer, id))
+}
 
 fn other_booked(db: State, shift: Shift) -> Text? {
   (_, booking) = try db.bookings.find(it => it.seat, shift.slot.key())
