@@ -97,6 +97,7 @@ None.
 - Up to 14 days in a row are booked at once, all or none. A refusal names the earliest date at fault, and why.
 - Rest goes by bookings alone, including those that have ended. It doesn't limit what can be handed in, and what's handed in doesn't limit booking.
 - Schedule shows each post on each shift of a month, with its points on that date, and who's booked, with their institute on that date. A retired post is listed only in a month when it has a booking.
+- From 390 pixels wide, Schedule and "Who served" show all three shifts without scrolling sideways, and each name in full, with its post. A word is broken only if it's wider than its seat.
 - In the current month, Schedule marks today, by Geneva's calendar, and has a link to it near the top.
 - An empty seat is one at an open post that isn't booked and hasn't ended. One that's under way counts, though only a coordinator can still book it.
 - A booking is due once its shift has ended, unless someone is credited for that post, or its person has a waiting, returned or accepted claim on that shift, at any post. So it can become due again.

@@ -108,12 +108,27 @@ td.heat-cell { width: 7%; padding: 2px }
 }
 a.heat:hover { outline: 2px solid var(--ring) }
 
-/* The rota */
-#rota td { padding-block: 0.375rem }
-td.seats { width: 31% }
+/* The rota and the schedule. These go by the room that they have, which the side bar takes from. */
+.seat-table table { table-layout: fixed }
+.seat-table th:first-child { width: 7rem }
+.seat-table tr { column-gap: 1.25rem }
+.seat-table td { padding-block: 0.25rem; vertical-align: baseline; white-space: normal }
+.seat-table td.seats { flex-basis: 30% }
 .weekday { display: inline-block; min-width: 2em }
-.seat { display: grid; grid-template-columns: 6rem 1fr; align-items: baseline; gap: 0.5rem; min-height: 1.5rem }
-.seat > small { overflow: hidden; text-overflow: ellipsis }
+
+/* A name goes under its post if their words don't fit side by side. Only a word that's wider than the seat is broken. */
+.seat { contain: inline-size; display: flex; flex-wrap: wrap; align-items: baseline; gap: 0.125rem 0.5rem; padding-block: 0.25rem; line-height: 1.3; overflow-wrap: break-word }
+.seat + .seat { border-top: 1px dashed var(--border) }
+.seat > * { max-width: 100% }
+.seat > small { flex: 0 1 6.5rem }
+.seat > div { flex: 1 1 5.5rem }
+
+/* This is the table's own width, since it's `in-pane`. */
+@container (width < 34rem) {
+  .seat-table td.seats { flex-basis: 100%; padding-bottom: 0 }
+  .seat-table td.seats::before { font-weight: 600 }
+}
+
 .claimant { margin: 0 }
 .claimant a { color: inherit; text-decoration: none }
 .claimant a:hover { text-decoration: underline }
@@ -122,8 +137,6 @@ td.seats { width: 31% }
 .open-seat:hover { border-color: var(--ring); color: var(--primary-text) }
 
 /* The schedule */
-#schedule td { padding-block: 0.25rem; vertical-align: baseline }
-#schedule .seat { grid-template-columns: 6.5rem 1fr; min-height: 2.75rem; padding-block: 0.125rem; line-height: 1.3; white-space: normal; overflow-wrap: anywhere }
 #schedule .seat small { display: block }
 #schedule tr:has(#today) { --row-background: var(--selected) }
 #today { scroll-margin-top: 5rem }  /* to clear the bar on a phone */
@@ -160,5 +173,4 @@ td.timeline-cell { width: 42% }
   #outlook .balance { grid-template-columns: 1fr }
   #outlook th svg { display: none }
   button.empty-seat { min-height: 2.25rem; padding-inline: 1.25rem }
-  :is(#rota, #schedule) td.seats { flex-basis: 100%; grid-column: 1 / -1; width: 100%; padding-block: 0 }
 }

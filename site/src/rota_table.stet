@@ -26,7 +26,12 @@ pub view RotaTable(days: List<RotaDay>, me: Me, all_posts: [Post]) {
         </p>
       }
     </hgroup>
-    <data_table.Table table={@table} label="Who served" empty="No shift has ended yet.">
+    <data_table.Table
+      table={@table}
+      label="Who served"
+      class="seat-table in-pane"
+      empty="No shift has ended yet."
+    >
       view cell(row, field) {
         if field == "date" {
           <span class="muted weekday">{locale.date(row.date, :short_weekday)}</span>

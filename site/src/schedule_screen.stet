@@ -72,7 +72,7 @@ view SeatTable(days: List<ScheduleDay>, today: Date, on.book: Slot) {
   )
   live table = data_table.table(days, row => "{row.date}", @columns, one_page)
 
-  <data_table.Table table={@table} label="Who is booked" id="schedule">
+  <data_table.Table table={@table} label="Who is booked" id="schedule" class="seat-table in-pane">
     view cell(row, field) {
       if field == "date" {
         <span class="muted weekday">{locale.date(row.date, :short_weekday)}</span>
