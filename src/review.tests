@@ -1,6 +1,6 @@
 import calls { Edit }
 import tasks
-import test_tabs { becomes_true, css }
+import test_tabs { BrowserTab, becomes_true, css }
 import time
 import server/scenarios { TestClient, kill, start, wait }
 import ../share/membership { Day, day, member_of }
@@ -570,5 +570,36 @@ test "a shift's page has its history, and offers each person only what they may 
       "“Not in the logbook”",
       "Withdrawn by ann",
     ]
+  })
+}
+
+// ## A dialog that's open while the list changes
+
+// Ann's day shifts of 1 to 20 December are waiting, and the coordinator is returning the 15th.
+fn begin_returning(team: Equals) -> BrowserTab {
+  team.ann.send(Server.shifts.hand_in(slot("2026-12-01", :day, team.leader), day("2026-12-14")))
+  team.ann.send(Server.shifts.hand_in(slot("2026-12-15", :day, team.leader), day("2026-12-20")))
+  tab = team.admin.open_tab("/review")
+  tab.click("Return Ann's day shift of 15 Dec 2026")
+  tab.type("Reason", "You were away")
+  tab
+}
+
+fn returned_to(researcher: TestClient) -> List<Text> {
+  rows = researcher.send(Server.shifts.mine()).filter(it => it.status is :returned)
+  rows.map(it => "{it.post}, {it.slot.when()}: {it.remark}")
+}
+
+test "Return stays open when another's hand-in moves its shift to the next page" with test_tabs {
+  play(() => {
+    team = Equals()
+    tab = begin_returning(team)
+    team.bo.send(Server.shifts.hand_in(slot("2026-12-01", :night, team.leader), day("2026-12-14")))
+    expect becomes_true(15s, () => tab.is_visible("34 shifts are waiting."))
+    expect tab.texts(css("dialog h2")) == ["Return Ann's day shift of 15 Dec 2026?"]
+    expect tab.value("Reason") == "You were away"
+    tab.click("Return it")
+    expect returned_to(team.ann) == ["Leader, day shift of 15 Dec 2026: You were away"]
+    expect tab.is_visible("33 shifts are waiting.") and tab.count(css("dialog")) == 0
   })
 }
