@@ -10,7 +10,7 @@ import ./bookings { book_run, open_ids }
 import ./cast { Cast, Equals, hand_in, look_at, serve, shift_at, slot }
 import ./institutes { InstituteDetails }
 import ./main { play }
-import ./posts { change_rate }
+import ./posts { add_post, change_rate }
 import ./roster { PersonDetails, add_person, set_dates }
 import ./standings
 import ./institute_year
@@ -601,5 +601,163 @@ test "Return stays open when another's hand-in moves its shift to the next page"
     tab.click("Return it")
     expect returned_to(team.ann) == ["Leader, day shift of 15 Dec 2026: You were away"]
     expect tab.is_visible("33 shifts are waiting.") and tab.count(css("dialog")) == 0
+  })
+}
+
+type Upheaval =
+  | earlier_ones_come
+  | hers_fill_the_queue
+  | the_others_are_accepted
+  | the_others_are_returned
+  | the_others_move_ahead
+
+fn Upheaval.happen(self, team: Equals, spared: Slot) {
+  Equals { admin, ann_id, bo_id, leader, .. } = team
+  others = admin.send(Server.review.queue()).filter(it => it.slot != spared)
+  match self {
+    :earlier_ones_come | :hers_fill_the_queue => {
+      person_id = if self is :earlier_ones_come { bo_id } else { ann_id }
+      for month in 1..=5 {
+        for period in Period.all {
+          first = slot("2026-0{month}-01", period, leader)
+          admin.send(Server.shifts.hand_in(first, day("2026-0{month}-14"), "", person_id))
+        }
+      }
+    }
+    :the_others_are_accepted =>
+      admin.send(Server.review.accept_all(Seen.of(others.map(it => it.terms))))
+    :the_others_are_returned => {
+      for row in others {
+        admin.send(Server.review.send_back(Seen.of(row.version), "No."))
+      }
+    }
+    :the_others_move_ahead => {
+      for row in others {
+        moved = slot("2026-11-{row.slot.day.day.zero_pad(2)}", row.slot.period, leader)
+        admin.send(Server.shifts.correct(Seen.of(row.version), moved))
+      }
+    }
+  }
+}
+
+test "a dialog about one shift keeps its words, whatever happens to the others" with test_tabs {
+  set_time_limit(2m)
+  play(() => {
+    team = Equals()
+    Equals { admin, ann, leader, .. } = team
+    served = slot("2026-12-15", :day, leader)
+    ann.send(Server.shifts.hand_in(slot("2026-12-08", :day, leader), day("2026-12-21")))
+    for period in [Period.evening, Period.night] {
+      ann.send(Server.shifts.hand_in(slot("2026-12-15", period, leader), day("2026-12-28")))
+    }
+
+    (version, label) = (shift_at(ann, served).version, "Ann's {served.when()}")
+    (client, address, button, field) = each(
+      (admin, "/review", "Return {label}", "Reason"),
+      (admin, "/shifts/{version.id}", "Return", "Reason"),
+      (ann, "/shifts", "Correct {label}", "Note"),
+      (ann, "/shifts/{version.id}", "Correct", "Note"),
+    )
+    if field == "Note" {
+      admin.send(Server.review.send_back(Seen.of(version), "Why?"))
+    }
+
+    tab = client.open_tab(address)
+    tab.click(button)
+    tab.type(field, "My words")
+    each(Upheaval.all).happen(team, served)
+    wait(15s)
+
+    expect tab.count(css("dialog")) == 1 and tab.value(field) == "My words"
+    expect tab.is_focused(field)
+    tab.click(css("dialog .primary"))
+    expect tab.count(css("dialog")) == 0
+    expect ann.send(Server.shifts.mine()).filter(it => it.remark == "My words").map(it => it.slot)
+      == [served]
+  })
+}
+
+test "Cancel still asks about a due booking that's pushed onto the next page" with test_tabs {
+  play(() => {
+    Equals { admin, ann, bo, cy, leader, .. } = Equals()
+    book_run(ann, slot("2027-02-05", :evening, leader))
+    for (client, period) in [(bo, Period.day), (cy, Period.night)] {
+      book_run(client, slot("2027-01-10", period, leader), "2027-01-23")
+      book_run(client, slot("2027-01-24", period, leader), "2027-02-04")
+    }
+
+    wait(24h * 28)
+    for client in [bo, cy] { client.send(Server.bookings.hand_in(open_ids(client))) }
+    tab = admin.open_tab("/review")
+    tab.click("Cancel Ann's booking for the evening shift of 5 Feb 2027")
+    for row in admin.send(Server.review.queue()) {
+      admin.send(Server.shifts.withdraw(Seen.of(row.version)))
+    }
+
+    wait(15s)
+    expect not tab.has_text(css("#due"), "Ann")
+    tab.click("Yes, cancel")
+    expect open_ids(ann).is_empty()
+  })
+}
+
+test "Cancel stops asking about a due booking once it has been handed in" with test_tabs {
+  play(() => {
+    Equals { admin, ann, leader, .. } = Equals()
+    book_run(ann, slot("2027-01-10", :day, leader), "2027-01-11")
+    wait(72h)
+    tab = admin.open_tab("/review")
+    tab.click("Cancel Ann's booking for the day shift of 10 Jan 2027")
+    expect tab.is_visible("Yes, cancel")
+    ann.send(Server.bookings.hand_in(open_ids(ann)[..1]))
+    expect becomes_true(15s, () => not tab.is_visible("Yes, cancel"))
+    tab.click("Cancel Ann's booking for the day shift of 11 Jan 2027")
+    tab.click("Yes, cancel")
+    expect open_ids(ann).is_empty()
+  })
+}
+
+type OwnChange = corrected | accepted | withdrawn | repriced
+
+test "Return is refused if its shift changed, whether or not the page has heard" with test_tabs {
+  set_time_limit(2m)
+  play(() => {
+    team = Equals()
+    Equals { admin, ann, bo, leader, .. } = team
+    (trap, served) = (add_post(admin, "Trap", 8, 4), slot("2026-12-15", :day, leader))
+    tab = begin_returning(team)
+    if each(false, true) {
+      bo.send(Server.shifts.hand_in(slot("2026-12-01", :night, leader), day("2026-12-14")))
+    }
+
+    seen = Seen.of(shift_at(ann, served).version)
+    match each(OwnChange.all) {
+      :corrected => ann.send(Server.shifts.correct(seen, Slot { ..served, post_id: trap }))
+      :accepted => admin.send(Server.review.accept(look_at(admin, seen)))
+      :withdrawn => ann.send(Server.shifts.withdraw(seen))
+      :repriced => change_rate(admin, leader, "2026-12-15", 11, 5)
+    }
+
+    before = admin.send(Server.shifts.one(seen.value.id)).row
+    wait(each(0s, 15s))
+    tab.click("Return it")
+    expect admin.send(Server.shifts.one(seen.value.id)).row == before
+    expect tab.has_text(css("dialog"), "changed") and tab.value("Reason") == "You were away"
+  })
+}
+
+test "Return is stopped once by a correction that came just before it was chosen" with test_tabs {
+  play(() => {
+    Cast { admin, ann, leader, operator, .. } = Cast()
+    seen = hand_in(ann, slot("2027-02-10", :night, leader))
+    tab = admin.open_tab("/review")
+    ann.send(Server.shifts.correct(seen, slot("2027-02-10", :night, operator)))
+    expect becomes_true(15s, () => tab.has_text(css("tbody"), "Operator"))
+    tab.click("Return Ann's night shift of 10 Feb 2027")
+    tab.type("Reason", "Bo was leader")
+    tab.click("Return it")
+    expect returned_to(ann).is_empty()
+    tab.click("Return it")
+    expect returned_to(ann) == ["Operator, night shift of 10 Feb 2027: Bo was leader"]
   })
 }
