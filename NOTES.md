@@ -81,6 +81,7 @@ None.
 - Shifts that are accepted together are all accepted, or none is.
 - Up to 14 days in a row can be handed in at once. If one of them is refused, none is saved.
 - Each shift that a researcher hands in, corrects or withdraws, and each booking that they make, cancel or hand in, is one of their day's 500 changes, and a refused request is none. A request that would pass 500 is refused whole, with the words "500 changes to shifts and bookings", and says to try tomorrow or ask a coordinator.
+- Return's dialog shows the shift's post, points and note, and stays open with its words, whatever happens to other shifts. If the shift itself changes, the next press is refused, and the dialog shows it as it is now. On Review, one that's no longer waiting can't be returned. Likewise, a question about cancelling a booking stays for as long as that booking is in the list, on any page.
 - Returning a shift takes a reason. Its researcher can correct it and hand it in again, or withdraw it.
 - Correct opens with the note from the shift's latest hand-in or correction, whoever is correcting it, and also after a return. A reason for returning never becomes the note. The note can be changed or cleared, and the history keeps each version.
 - Coordinators have no list of others' returned shifts. If the person has no account, nothing links to the shift or its history, and it has to be handed in afresh.

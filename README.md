@@ -74,7 +74,7 @@ The proofs take three things on trust:
 - src/shifts.tests fills in Correct in drawn ways, after returns and earlier corrections, and checks that nothing else changes, including the note.
 - src/control_room.tests compares the start and end of each shift from 1996 to 2099 with the law on summer time.
 - src/access.tests calls each route as a newcomer and as another researcher, and searches for a request that breaks a rule or panics. It also checks that another researcher's replies don't depend on a note, an email address, whether a shift was returned or withdrawn, whether a booking is due, or who made it.
-- Other tests break each store rule on purpose, read each screen's figures and drawings back against answers worked out by hand, and try stale screens, races, lost replies and crashes.
+- Other tests break each store rule on purpose, read each screen's figures and drawings back against answers worked out by hand, and try stale screens, lists that change under an open dialog, races, lost replies and crashes.
 - src/seat_tables.tests measures Schedule and "Who served" in Chromium, from 390 pixels wide up, with names of every length. The gate leaves out one more test, that Schedule's link brings all of today clear of a phone's bars. Run `stet test --browser src/schedule.tests --only "on a phone"`.
 - test/twins.py opens an older release's data that has names which are alike, checks its figures, and renames them.
 - test/large.py runs the built server with 47 institutes, some 500 people and a year of bookings, and swaps two months of those. slow/flood.py, which you run by hand, checks that a researcher's flood stops at 500 changes, and that Review still works once a coordinator has saved 300 MB for them.

@@ -10,7 +10,6 @@
 .role { text-transform: capitalize }
 .form-card { max-width: 28rem }
 label [role=combobox] { width: 100% }
-td dialog { white-space: normal; text-align: start }
 dialog.roomy { width: 42rem }
 
 .membership-fields { display: grid; gap: 0.75rem; grid-template-columns: 1fr 1fr 1fr auto; align-items: start }

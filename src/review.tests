@@ -711,9 +711,25 @@ test "Cancel stops asking about a due booking once it has been handed in" with t
     expect tab.is_visible("Yes, cancel")
     ann.send(Server.bookings.hand_in(open_ids(ann)[..1]))
     expect becomes_true(15s, () => not tab.is_visible("Yes, cancel"))
-    tab.click("Cancel Ann's booking for the day shift of 11 Jan 2027")
+    wait(2s)  // The page drops a click on a button that has just moved.
+    for (answer, left) in [("No, keep", 1), ("Yes, cancel", 0)] {
+      tab.click("Cancel Ann's booking for the day shift of 11 Jan 2027")
+      tab.click(answer)
+      expect open_ids(ann).size == left
+    }
+  })
+}
+
+test "a cancellation that's refused after its question says why" with test_tabs {
+  play(() => {
+    Equals { ann, leader, .. } = Equals()
+    book_run(ann, slot("2027-01-16", :day, leader))
+    (tab, button) =
+      (ann.open_tab("/shifts"), "Cancel Ann's booking for the day shift of 16 Jan 2027")
+    tab.click(button)
+    wait(15h)
     tab.click("Yes, cancel")
-    expect open_ids(ann).is_empty()
+    expect tab.has_text(css("#notices"), "coordinator") and open_ids(ann).size == 1
   })
 }
 
@@ -748,16 +764,40 @@ test "Return is refused if its shift changed, whether or not the page has heard"
 
 test "Return is stopped once by a correction that came just before it was chosen" with test_tabs {
   play(() => {
-    Cast { admin, ann, leader, operator, .. } = Cast()
+    Cast { admin, ann, bo, leader, operator, .. } = Cast()
     seen = hand_in(ann, slot("2027-02-10", :night, leader))
     tab = admin.open_tab("/review")
     ann.send(Server.shifts.correct(seen, slot("2027-02-10", :night, operator)))
     expect becomes_true(15s, () => tab.has_text(css("tbody"), "Operator"))
     tab.click("Return Ann's night shift of 10 Feb 2027")
     tab.type("Reason", "Bo was leader")
+    for period in Period.all[..each(0, 2)] {
+      bo.send(Server.shifts.hand_in(slot("2027-01-01", period, leader), day("2027-01-14")))
+    }
+
+    wait(15s)
     tab.click("Return it")
     expect returned_to(ann).is_empty()
     tab.click("Return it")
     expect returned_to(ann) == ["Operator, night shift of 10 Feb 2027: Bo was leader"]
+  })
+}
+
+test "once Return is refused, its dialog shows the shift as it is now, and can return that"
+    with test_tabs {
+  play(() => {
+    team = Equals()
+    (trap, served) = (add_post(team.admin, "Trap", 8, 4), slot("2026-12-15", :day, team.leader))
+    tab = begin_returning(team)
+    expect tab.texts(css("dialog .remarks p")) == ["Leader, 10 points"]
+    team.bo.send(Server.shifts.hand_in(slot("2026-12-01", :night, team.leader), day("2026-12-14")))
+    seen = Seen.of(shift_at(team.ann, served).version)
+    team.ann.send(Server.shifts.correct(seen, Slot { ..served, post_id: trap }, "Wrong post"))
+    wait(each(0s, 15s))
+    tab.click("Return it")
+    expect returned_to(team.ann).is_empty()
+    expect tab.texts(css("dialog .remarks p")) == ["Trap, 8 points", "“Wrong post”"]
+    tab.click("Return it")
+    expect returned_to(team.ann) == ["Trap, day shift of 15 Dec 2026: You were away"]
   })
 }

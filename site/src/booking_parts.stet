@@ -27,6 +27,10 @@ pub fn hand_in(rows: List<BookingRow>) {
 }
 
 pub fn cancel(rows: List<BookingRow>) {
+  if await confirm_cancelling(rows) { await Server.bookings.cancel(rows.map(it => it.id)) }
+}
+
+fn confirm_cancelling(rows: List<BookingRow>) -> Bool {
   what = if rows is [only] { label_of(only) } else { "{rows.size} bookings" }
   detail = if rows.any(it => it.stage is :due) {
     "Cancel a booking that's due only if its shift wasn't served."
@@ -34,15 +38,13 @@ pub fn cancel(rows: List<BookingRow>) {
     "This frees the seat, and changes no shift that was handed in."
   }
 
-  if await dialog.confirm(
+  await dialog.confirm(
     "Cancel {what}?",
     detail: detail,
     accept: "Yes, cancel",
     decline: "No, keep",
     is_destructive: true,
-  ) {
-    await Server.bookings.cancel(rows.map(it => it.id))
-  }
+  )
 }
 
 // One person's bookings that are due, and those that haven't ended.
@@ -75,6 +77,24 @@ pub view BookingList(title: Str, rows: List<BookingRow>, shows_person: Bool = fa
     on.query: @query = value,
   )
   live ticked = @table.selected_rows().filter(it => it.stage is not :cancelled)
+  var asked_id: Text? = none
+  live asked = rows.first_where(it => it.id == @asked_id)
+
+  // A question that a row asked would go when other bookings pushed it onto another page.
+  task ask_to_cancel {
+    run while @asked is not none
+
+    // allow(stops-itself): This runs only as the task ends, however it does.
+    on_exit(() => { @asked_id = none })
+    row = @asked else return
+    if await confirm_cancelling([row]) { cancel_one(row.id) }
+  }
+
+  action cancel_one(id: Text) {
+    skip if running for id
+
+    await Server.bookings.cancel([id])
+  }
 
   <section ...>
     <header>
@@ -95,7 +115,7 @@ pub view BookingList(title: Str, rows: List<BookingRow>, shows_person: Bool = fa
         match field {
           "slot.day" => <a href="/bookings/{row.id}">{weekday_and_date(row.slot.day)}</a>
           "slot.period" => <PeriodLabel period={row.slot.period}/>
-          "actions" => <RowActions row={row} key={row.id}/>
+          "actions" => <RowActions row={row} key={row.id} on.cancel={@asked_id = row.id}/>
           else => "{@table.cell_text(row, field)}"
         }
       }
@@ -104,15 +124,11 @@ pub view BookingList(title: Str, rows: List<BookingRow>, shows_person: Bool = fa
   </section>
 }
 
-view RowActions(row: BookingRow) {
+view RowActions(row: BookingRow, on.cancel) {
   <div class="decision">
     if row.stage is :past | :cancelled { <StageBadge stage={row.stage}/> }
     if row.may_cancel {
-      <button
-        class="small ghost"
-        aria-label="Cancel {label_of(row)}"
-        on.click={await cancel([row])}
-      >
+      <button class="small ghost" aria-label="Cancel {label_of(row)}" on.click={on.cancel()}>
         "Cancel"
       </button>
     } else if row.stage is :coming {

@@ -9,6 +9,10 @@ import ./shift_parts { label_of }
 pub view ReturnDialog(row: ShiftRow, seen: Seen<Version>, on.close) {
   <dialog.Dialog aria-label="Return this shift" on.close={on.close()}>
     <h2>"Return {label_of(row)}?"</h2>
+    <div class="remarks">
+      <p>"{row.post}, {row.version.points.with_noun("point", "points")}"</p>
+      if not row.note.is_empty() { <p class="muted">"“{row.note}”"</p> }
+    </div>
     // allow(unchecked-edit): The reason starts from a suggestion, and `seen` checks the shift.
     <form
       on.submit={

@@ -4,11 +4,15 @@ import extra/data_table { DataTable }
 import widgets/toasts
 import ../../src/bookings
 import ../../src/review
-import ../../src/shift_rows { ShiftRow }
+import ../../src/shift_rows { ShiftRow, Version }
 import ./booking_parts { BookingList }
 import ./layout { Shell }
 import ./return_form { ReturnDialog }
 import ./shift_parts { PeriodLabel, ShiftWarning, label_of, weekday_and_date }
+
+// The shift that Return was chosen for, as its row showed it. If it had changed on the screen
+// before then, `earlier` is the row's decision, since the dialog's own would miss that.
+data Choice { row: ShiftRow, earlier: Seen<Version>? }
 
 view ReviewScreen() at "/review" in Shell {
   live queue = await Server.review.queue()
@@ -23,6 +27,7 @@ view ReviewScreen() at "/review" in Shell {
   ]
   live table = data_table.table(@queue, it => it.version.id, @columns, selectable: true)
   live undisputed = @queue.filter(it => it.obstacle is none and it.rivals.is_empty())
+  var returning: Choice? = none
 
   fn accept_selected() {
     ticked = @table.rows_when_selected().map(it => it.terms)
@@ -78,7 +83,7 @@ view ReviewScreen() at "/review" in Shell {
           if not row.remark.is_empty() { <p class="muted">"“{row.remark}”"</p> }
           <ShiftWarning row={row}/>
         </div>
-        "actions" => <Decision row={row} key={row.version.id}/>
+        "actions" => <Decision row={row} key={row.version.id} on.send_back={@returning = value}/>
         else => "{@table.cell_text(row, field)}"
       }
     }
@@ -86,15 +91,37 @@ view ReviewScreen() at "/review" in Shell {
   if not @due.is_empty() {
     <BookingList id="due" title="Bookings that are due" rows={@due} shows_person/>
   }
+  if @returning is some(choice) {
+    <Returning choice={choice} queue={@queue} on.close={@returning = none}/>
+  }
 }
 
-view Decision(row: ShiftRow) {
+// Other shifts can push this one off the table's page, or even out of the queue. It then stays as
+// it was chosen, and the server refuses it if it has changed.
+view Returning(choice: Choice, queue: [ShiftRow], on.close) {
+  live row = queue.first_where(it => it.version.id == choice.row.version.id) else choice.row
+  live decision = calls.deciding_on(@row.version)
+  live seen = if choice.earlier is some(it) and it.value == @row.version {
+    it
+  } else {
+    @decision.seen
+  }
+
+  <ReturnDialog row={@row} seen={@seen} on.close={on.close()}/>
+}
+
+view Decision(row: ShiftRow, on.send_back: Choice) {
   live decision = calls.deciding_on(row.version)
   live acceptance = calls.deciding_on(row.terms)
-  var is_returning = false
+  var first_drawn = row.version
+  live earlier = if row.version != @first_drawn { some(@decision.seen) } else { none }
 
   <div class="decision">
-    <button class="small ghost" aria-label="Return {label_of(row)}" on.click={@is_returning = true}>
+    <button
+      class="small ghost"
+      aria-label="Return {label_of(row)}"
+      on.click={on.send_back(Choice { row, earlier: @earlier })}
+    >
       "Return"
     </button>
     <button
@@ -106,7 +133,4 @@ view Decision(row: ShiftRow) {
       "Accept"
     </button>
   </div>
-  if @is_returning {
-    <ReturnDialog row={row} seen={@decision.seen} on.close={@is_returning = false}/>
-  }
 }
