@@ -44,6 +44,20 @@ test "clicking and typing at random breaks no screen" with scenarios, test_tabs 
   })
 }
 
+test "the count of waiting shifts is inside its link, at each width" with scenarios, test_tabs {
+  play(() => {
+    Cast { admin, ann, leader, .. } = Cast()
+    _ = hand_in(ann, slot("2027-02-10", :night, leader))
+    tab = admin.open_tab("/review")
+    for width in [390, 767, 768, 769, 1_280] {
+      tab.resize(width, 800)
+      (count, link) =
+        (tab.bounding_box(css("nav .count")), tab.bounding_box(css("nav a:has(.count)")))
+      expect link.y <= count.y and count.y + count.height <= link.y + link.height
+    }
+  })
+}
+
 // These are the buttons that take their own row out of a list, so that another moves into its
 // place.
 test "a double click acts on just the row that it began on" with scenarios, test_tabs {
