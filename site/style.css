@@ -75,7 +75,7 @@ fieldset[name=code] { display: contents }
 
 .count { margin-inline-start: auto; padding: 0 0.4rem; border-radius: 1rem; background: var(--primary); color: var(--primary-foreground); font-size: 0.75rem; font-weight: 600; line-height: 1.25rem }
 
-@media (width < 48rem) {
+@media (width <= 48rem) {
   .shell nav a { position: relative }
   .shell > header nav:has(> :nth-child(8)) a { font-size: min(0.6875rem, 2.5vw) }
   .count { position: absolute; top: 0; left: calc(50% + 0.25rem); padding: 0 0.3rem; font-size: 0.6875rem; line-height: 1rem }
