@@ -1,7 +1,10 @@
 import calls { Edit }
+import tasks
 import unicode
 import server/scenarios { TestClient }
+import ../share/shift { Rate }
 import ./account { signed_in }
+import ./accounts { invited }
 import ./cast { Equals }
 import ./institutes { InstituteDetails, add_institute }
 import ./main { play }
@@ -51,6 +54,21 @@ test "an invisible character alone isn't a name" {
         expect admin.send(Server.institutes.add(details)) fails e and e.message == refusal
       }
     }
+  })
+}
+
+test "two coordinators add names that are alike at the same time, and exactly one is saved" {
+  play(() => {
+    coordinators = [signed_in("admin"), invited("cora", :coordinator).0]
+    names = ["Leader", "Leader\u{fffc}"]
+    simulate(only: [], () => {
+      replies = tasks.map_index(2, i => {
+        coordinators[i].post_call(Server.posts.add(names[i], Rate { points: 10, night_bonus: 5 }))
+      })
+
+      expect replies.map(reply => reply.status()).sorted() == [200, 400]
+      expect coordinators[0].send(Server.posts.list()).size == 1
+    })
   })
 }
 
