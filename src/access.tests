@@ -107,7 +107,7 @@ test "only a coordinator can tell what someone's email address is" {
 test "wherever an author is named, coordinators are shown their address, and researchers aren't"
     with test_tabs {
   play(() => {
-    Cast { admin, ann, ann_id, bern, leader, .. } = Cast()
+    Cast { admin, ann, ann_id, bern, leader, .. } = Cast(today: "2027-03-01")
     (twin, night) = (joined("twin", shown_as: "Admin"), slot("2027-02-10", :night, leader))
     admin.send(Server.accounts.set_role(id_of(admin, "twin"), :coordinator))
     seen = hand_in(ann, night)
@@ -139,7 +139,7 @@ test "a researcher can't tell the address of whoever decided their shift or save
 
   // The outsiders learn Cora's password from the scene, and could sign in as her with it.
   two_worlds.run(play, except: ["POST /_calls/account/sign_in"], scene: worlds => {
-    Cast { admin, ann, ann_id, bern, leader, .. } = Cast()
+    Cast { admin, ann, ann_id, bern, leader, .. } = Cast(today: "2027-03-01")
     night = slot("2027-02-10", :night, leader)
     book_run(ann, slot("2027-03-20", :night, leader))
     (seen, booked, since) = (hand_in(ann, night), open_ids(ann), checkpoint())
@@ -170,7 +170,7 @@ test "a researcher can't tell the address of whoever decided their shift or save
 test "neither person in a swap can tell the address of whoever made it" {
   set_time_limit(5m)
   two_worlds.run(play, worlds => {
-    Cast { admin, ann, bo, leader, .. } = Cast()
+    Cast { admin, ann, bo, leader, .. } = Cast(today: "2027-03-01")
     twin = joined("twin", shown_as: "Admin")
     admin.send(Server.accounts.set_role(id_of(admin, "twin"), :coordinator))
     book_run(ann, slot("2027-03-20", :night, leader))
@@ -193,7 +193,7 @@ test "neither person in a swap can tell the address of whoever made it" {
 test "another researcher can't tell what's been written about a shift" {
   set_time_limit(5m)
   two_worlds.run(play, worlds => {
-    Cast { admin, ann, bo, leader, .. } = Cast()
+    Cast { admin, ann, bo, leader, .. } = Cast(today: "2027-03-01")
     night = slot("2027-02-10", :night, leader)
     _ = hand_in(bo, night)
     _ = worlds.secretly_either(
@@ -212,7 +212,7 @@ test "another researcher can't tell what's been written about a shift" {
 test "another researcher can't tell whether a shift was returned or withdrawn" {
   set_time_limit(5m)
   two_worlds.run(play, worlds => {
-    Cast { admin, ann, bo, leader, .. } = Cast()
+    Cast { admin, ann, bo, leader, .. } = Cast(today: "2027-03-01")
     night = slot("2027-02-10", :night, leader)
     (anns, _) = (hand_in(ann, night), hand_in(bo, night))
     _ = worlds.secretly_either(
@@ -229,7 +229,7 @@ test "another researcher can't tell whether a shift was returned or withdrawn" {
 test "another researcher can't tell whether a booking is due" {
   set_time_limit(5m)
   two_worlds.run(play, worlds => {
-    Cast { admin, ann, bo, leader, .. } = Cast()
+    Cast { admin, ann, bo, leader, .. } = Cast(today: "2027-03-01")
     evening = slot("2027-03-01", :evening, leader)
     book_run(ann, evening)
     booked = open_ids(ann)
@@ -255,7 +255,7 @@ fn try_anothers_bookings(outsider: TestClient, ids: List<Text>) {
 test "another researcher can't tell who made a booking" {
   set_time_limit(5m)
   two_worlds.run(play, worlds => {
-    Cast { admin, ann, bo, ann_id, leader, .. } = Cast()
+    Cast { admin, ann, bo, ann_id, leader, .. } = Cast(today: "2027-03-01")
     booking = Server.bookings.book(slot("2027-03-20", :night, leader), none, ann_id)
     _ = worlds.secretly_either(
       owner: ann,
@@ -271,9 +271,9 @@ test "another researcher can't tell who made a booking" {
 
 test "a newcomer can't let themselves in, or give themselves a role" {
   play(() => {
-    Cast { admin, bern, .. } = Cast()
-    (newcomer, own_id) = invited("cy")
-    matching = Edit<Text?>.of(none, add_person(admin, "Cy", bern))
+    Cast { admin, bern, .. } = Cast(today: "2027-03-01")
+    (newcomer, own_id) = invited("di")
+    matching = Edit<Text?>.of(none, add_person(admin, "Di", bern))
     expect newcomer.send(Server.accounts.match_to_roster(own_id, matching)) fails e
       and e.kind is :forbidden
     for role in Role.all {

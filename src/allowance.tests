@@ -7,9 +7,8 @@ import ../share/shift { Slot }
 import ./account { signed_in }
 import ./accounts { id_of }
 import ./bookings { book_run, open_ids }
-import ./cast { Equals, hand_in, slot }
+import ./cast { Cast, hand_in, slot }
 import ./main { play }
-import ./posts { add_post }
 import ./review
 import ./shifts
 
@@ -40,7 +39,7 @@ const refusal = "That would pass your limit of 500 changes to shifts and booking
 test "a researcher makes 500 changes in a day, and more after midnight in Geneva" with test_tabs {
   set_time_limit(2m)
   play(() => {
-    Equals { admin, ann, bo, ann_id, leader, .. } = Equals()
+    Cast { admin, ann, bo, ann_id, leader, .. } = Cast()
     make_490_changes(ann, leader)
     expect hand_in_run(ann, leader, 490, 14) fails e and e.message == refusal
     expect ann.send(Server.shifts.mine()).size == 490
@@ -70,7 +69,7 @@ test "a researcher makes 500 changes in a day, and more after midnight in Geneva
 test "each booking that a researcher makes, cancels or hands in is one of the 500" {
   set_time_limit(2m)
   play(() => {
-    Equals { admin, ann, ann_id, leader, .. } = Equals()
+    Cast { admin, ann, ann_id, leader, .. } = Cast()
     make_490_changes(ann, leader)
     hand_in_run(ann, leader, 490, 5)
     first = slot("2027-03-01", :day, leader)
@@ -99,8 +98,7 @@ test "each booking that a researcher makes, cancels or hands in is one of the 50
 test "a swap uses up nobody's changes, even those of someone who has none left" {
   set_time_limit(2m)
   play(() => {
-    Equals { admin, ann, bo, leader, .. } = Equals()
-    trap = add_post(admin, "Trap", 8, 4)
+    Cast { admin, ann, bo, leader, trap, .. } = Cast()
     make_490_changes(ann, leader)
     hand_in_run(ann, leader, 490, 9)
     book_run(ann, slot("2027-02-01", :day, leader))
@@ -133,7 +131,7 @@ type Step =
   | restart
 
 // Changes Ann's shifts. A correction or a withdrawal is of her latest.
-fn make(change: Change, author: TestClient, office: Equals) {
+fn make(change: Change, author: TestClient, office: Cast) {
   rows = office.ann.send(Server.shifts.mine())
   latest = rows.first_where(row => row.status is not :withdrawn) else panic("she has hundreds")
   match change {
@@ -151,8 +149,8 @@ fn steps_saved(researcher: TestClient) -> Int {
 test "a request is refused just when its changes would pass the day's 500" (steps: [Step; 8]) {
   set_time_limit(5m)
   play(() => {
-    office = Equals()
-    Equals { admin, ann, leader, .. } = office
+    office = Cast()
+    Cast { admin, ann, leader, .. } = office
     make_490_changes(ann, leader)
     var left = 10
     for step in steps {
@@ -206,7 +204,7 @@ test "a request is refused just when its changes would pass the day's 500" (step
 test "requests that race for the day's last changes can't pass 500 together" {
   set_time_limit(2m)
   play(() => {
-    Equals { ann, leader, .. } = Equals()
+    Cast { ann, leader, .. } = Cast()
     make_490_changes(ann, leader)
     simulate(only: [], () => {
       replies = tasks.map_index(3, i => {

@@ -5,7 +5,7 @@ import server/scenarios { TestClient, kill, start, wait }
 import ../share/membership { day, member_of }
 import ../share/shift { Period }
 import ./account { joined }
-import ./cast { Equals, shift_at, slot }
+import ./cast { Cast, shift_at, slot }
 import ./main { play }
 import ./posts { add_post, retire }
 import ./review
@@ -34,8 +34,7 @@ fn days_due(client: TestClient) -> List<Int> {
 
 test "days in a row are booked all or none, and a seat takes one booking" {
   play(() => {
-    Equals { admin, ann, bo, leader, .. } = Equals()
-    trap = add_post(admin, "Trap", 8, 4)
+    Cast { admin, ann, bo, leader, trap, .. } = Cast()
     expect empty_in(bo, "2027-02") == 168
     book_run(ann, slot("2027-02-01", :night, leader), "2027-02-03")
     anns = [1, 2, 3].map(n => "{n} night Leader: Ann, Bern, 15")
@@ -61,7 +60,7 @@ test "days in a row are booked all or none, and a seat takes one booking" {
 
 test "up to 14 days are booked at once" {
   play(() => {
-    Equals { ann, leader, .. } = Equals()
+    Cast { ann, leader, .. } = Cast()
     first = slot("2027-02-02", :day, leader)
     expect book_run(ann, first, "2027-02-16") fails e
       and e.message == "Book up to 14 days at a time."
@@ -73,8 +72,7 @@ test "up to 14 days are booked at once" {
 
 test "nobody is booked twice on one shift, or on two in a row, even by a coordinator" {
   play(() => {
-    Equals { admin, ann, ann_id, leader, .. } = Equals()
-    trap = add_post(admin, "Trap", 8, 4)
+    Cast { admin, ann, ann_id, leader, trap, .. } = Cast()
     book_run(ann, slot("2027-01-31", :night, leader))
     rest = "since they're booked for the night shift of 31 Jan 2027, and need rest between shifts."
     client = each(ann, admin)
@@ -93,7 +91,7 @@ test "nobody is booked twice on one shift, or on two in a row, even by a coordin
 
 test "rest doesn't limit what's handed in" {
   play(() => {
-    Equals { ann, leader, .. } = Equals()
+    Cast { ann, leader, .. } = Cast()
     book_run(ann, slot("2027-01-09", :evening, leader))
     wait(24h)
     for period in Period.all { _ = cast.hand_in(ann, slot("2027-01-09", period, leader)) }
@@ -102,7 +100,7 @@ test "rest doesn't limit what's handed in" {
 
 test "a researcher books themselves before a shift starts, and a coordinator anyone until it ends" {
   play(() => {
-    Equals { admin, ann, bo_id, cy_id, leader, .. } = Equals()
+    Cast { admin, ann, bo_id, cy_id, leader, .. } = Cast()
     expect book_run(ann, slot("2027-01-09", :day, leader)) fails e
       and e.message == "The day shift of 9 Jan 2027 has started. Ask a coordinator to book it."
     book_run(ann, slot("2027-01-09", :evening, leader))
@@ -128,7 +126,7 @@ test "a researcher books themselves before a shift starts, and a coordinator any
 
 test "a refusal names the earliest date at fault, whatever is wrong with later ones" {
   play(() => {
-    Equals { admin, ann, bo, ann_id, bern, leader, .. } = Equals()
+    Cast { admin, ann, bo, ann_id, bern, leader, trap, .. } = Cast()
     set_dates(admin, ann_id, [member_of(bern, "2020-01-01", "2028-12-29")])
     first = slot("2028-12-25", :day, leader)
     expect book_run(ann, first, "2029-01-02") fails e
@@ -136,7 +134,6 @@ test "a refusal names the earliest date at fault, whatever is wrong with later o
     book_run(bo, slot("2028-12-28", :day, leader))
     expect book_run(ann, first, "2029-01-02") fails e and e.message.contains("of 28 Dec 2028")
 
-    trap = add_post(admin, "Trap", 8, 4)
     retire(admin, trap)
     expect book_run(ann, Slot { ..first, post_id: trap }, "2029-01-02") fails e
       and e.message == "Trap is retired, so it can't be booked for the day shift of 25 Dec 2028."
@@ -145,7 +142,7 @@ test "a refusal names the earliest date at fault, whatever is wrong with later o
 
 test "of requests that race for a seat, or for a person's rest, just one is saved" {
   play(() => {
-    Equals { admin, ann, bo, ann_id, bo_id, leader, .. } = Equals()
+    Cast { admin, ann, bo, ann_id, bo_id, leader, .. } = Cast()
     requests = [
       (ann, Period.day, ann_id),
       each((bo, Period.day, bo_id), (admin, Period.evening, ann_id)),
@@ -169,7 +166,7 @@ test "of requests that race for a seat, or for a person's rest, just one is save
 test "a booking is due from its shift's end, until it's claimed or someone else is credited"
     with test_tabs {
   play(() => {
-    Equals { admin, ann, bo, leader, .. } = Equals()
+    Cast { admin, ann, bo, leader, .. } = Cast()
     book_run(ann, slot("2027-01-11", :day, leader), "2027-01-14")
     ids = open_ids(ann)
     wait(24h * 5 + 4h + 59m)
@@ -207,8 +204,8 @@ test "a booking is due from its shift's end, until it's claimed or someone else 
 
 test "a claim to another post on the same shift also keeps a booking from being due" {
   play(() => {
-    Equals { admin, ann, leader, .. } = Equals()
-    at_trap = slot("2027-01-10", :day, add_post(admin, "Trap", 8, 4))
+    Cast { admin, ann, leader, trap, .. } = Cast()
+    at_trap = slot("2027-01-10", :day, trap)
     book_run(ann, slot("2027-01-10", :day, leader))
     wait(48h)
     seen = cast.hand_in(ann, at_trap)
@@ -223,7 +220,7 @@ test "a claim to another post on the same shift also keeps a booking from being 
 
 test "bookings are handed in all or none, by their person or a coordinator" {
   play(() => {
-    Equals { admin, ann, bo, ann_id, leader, .. } = Equals()
+    Cast { admin, ann, bo, ann_id, leader, .. } = Cast()
     book_run(ann, slot("2027-01-10", :day, leader), "2027-01-12")
     book_run(bo, slot("2027-01-10", :evening, leader))
     (anns, bos) = (open_ids(ann), open_ids(bo))
@@ -249,7 +246,7 @@ test "bookings are handed in all or none, by their person or a coordinator" {
 
 test "a researcher cancels with seven days' notice, and a coordinator at any time" {
   play(() => {
-    Equals { admin, ann, bo, leader, .. } = Equals()
+    Cast { admin, ann, bo, leader, .. } = Cast()
     book_run(ann, slot("2027-01-15", :day, leader), "2027-01-16")
     ids = open_ids(ann)
     expect ann.send(Server.bookings.cancel(each(ids, ids.reversed()))) fails e
@@ -280,7 +277,7 @@ test "a researcher cancels with seven days' notice, and a coordinator at any tim
 
 test "notice runs out at midnight in Geneva" {
   play(() => {
-    Equals { ann, leader, .. } = Equals()
+    Cast { ann, leader, .. } = Cast()
     for period in [Period.day, :night] { book_run(ann, slot("2027-01-16", period, leader)) }
     wait(13h + 59m)
     ann.send(Server.bookings.cancel(open_ids(ann)[..1]))
@@ -291,7 +288,7 @@ test "notice runs out at midnight in Geneva" {
 
 test "only a coordinator cancels a booking that was handed in, and the shift stays as it is" {
   play(() => {
-    Equals { admin, ann, leader, .. } = Equals()
+    Cast { admin, ann, leader, .. } = Cast()
     book_run(ann, slot("2027-01-10", :day, leader))
     ids = open_ids(ann)
     wait(48h)
@@ -309,7 +306,7 @@ test "only a coordinator cancels a booking that was handed in, and the shift sta
 
 test "a booking that's raced for is either handed in or cancelled" {
   play(() => {
-    Equals { ann, leader, .. } = Equals()
+    Cast { ann, leader, .. } = Cast()
     book_run(ann, slot("2027-01-10", :day, leader))
     ids = open_ids(ann)
     wait(48h)
@@ -329,7 +326,7 @@ test "a booking that's raced for is either handed in or cancelled" {
 
 test "past and cancelled bookings are listed 50 at a time, latest first" {
   play(() => {
-    Equals { admin, ann, bo, ann_id, leader, .. } = Equals()
+    Cast { admin, ann, bo, ann_id, leader, .. } = Cast()
     for month in 2..=5 {
       book_run(ann, slot("2027-0{month}-01", :day, leader), "2027-0{month}-14")
     }
@@ -352,7 +349,7 @@ fn dates_in(tab: BrowserTab, list: Str) -> List<Text> { tab.texts(css("#{list} t
 test "a researcher hands in and cancels bookings from My shifts, singly and together"
     with test_tabs {
   play(() => {
-    Equals { admin, ann, leader, .. } = Equals()
+    Cast { admin, ann, leader, .. } = Cast()
     book_run(ann, slot("2027-01-10", :night, leader), "2027-01-14")
     book_run(ann, slot("2027-01-21", :day, leader), "2027-01-23")
     wait(24h * 5)
@@ -387,7 +384,7 @@ test "a researcher hands in and cancels bookings from My shifts, singly and toge
 
 test "a coordinator hands in everyone's due bookings from Review" with test_tabs {
   play(() => {
-    Equals { admin, ann, bo, leader, .. } = Equals()
+    Cast { admin, ann, bo, leader, .. } = Cast()
     book_run(ann, slot("2027-01-10", :day, leader), "2027-01-12")
     book_run(bo, slot("2027-01-10", :night, leader))
     wait(72h)
@@ -405,7 +402,7 @@ test "a coordinator hands in everyone's due bookings from Review" with test_tabs
 
 test "Schedule links to the bookings that one may open, and each has its history" with test_tabs {
   play(() => {
-    Equals { admin, ann, bo, leader, .. } = Equals()
+    Cast { admin, ann, bo, leader, .. } = Cast()
     book_run(ann, slot("2027-01-15", :day, leader))
     address = "/bookings/{open_ids(ann)[0]}"
     expect bo.open_tab("/schedule/2027-01").count(css("#schedule a")) == 0
@@ -428,7 +425,7 @@ test "Schedule links to the bookings that one may open, and each has its history
 test "a coordinator cancels all of someone's bookings, which that person can then look through"
     with test_tabs {
   play(() => {
-    Equals { admin, ann, bo, ann_id, leader, .. } = Equals()
+    Cast { admin, ann, bo, ann_id, leader, .. } = Cast()
     for month in 2..=5 {
       book_run(ann, slot("2027-0{month}-01", :day, leader), "2027-0{month}-14")
     }

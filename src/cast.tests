@@ -1,5 +1,6 @@
-// A small collaboration for scenes, which start on 2027-03-01 at 10:00 in Geneva.
+// The small collaboration that scenes start with, and the steps that many of them take.
 import calls { Seen }
+import time
 import server/scenarios { TestClient, move_clock }
 import ../share/membership { day }
 import ../share/shift { Period, Slot }
@@ -12,32 +13,10 @@ import ./shift_rows { ShiftRow, Terms, Version }
 import ./shifts
 import ./review
 
-// Ann has been at Bern since 2026, and Bo at Oslo. A shift as leader is worth 10 points, or 15 at
-// night, and one as operator 6 or 9. The fields that aren't clients are ids.
+// Bern, Oslo and Pisa were added in that order. Ann is at Bern, Bo at Oslo and Cy at Pisa, all
+// since 2020. Leader is worth 10 points, or 15 at night, and Trap 8 or 12. The admin isn't on the
+// roster. The fields that aren't clients are ids.
 pub data Cast {
-  admin: TestClient,
-  ann: TestClient,
-  bo: TestClient,
-  ann_id: Text,
-  bo_id: Text,
-  bern: Text,
-  oslo: Text,
-  leader: Text,
-  operator: Text,
-}
-
-pub fn Cast.new() -> Cast {
-  admin = signed_in("admin")
-  (bern, oslo) = (add_institute(admin, "Bern"), add_institute(admin, "Oslo"))
-  (leader, operator) = (add_post(admin, "Leader", 10, 5), add_post(admin, "Operator", 6, 3))
-  (ann_id, bo_id) = (add_person(admin, "Ann", bern), add_person(admin, "Bo", oslo))
-  (ann, bo) = (let_in(admin, "ann", ann_id), let_in(admin, "bo", bo_id))
-  Cast { admin, ann, bo, ann_id, bo_id, bern, oslo, leader, operator }
-}
-
-// Three equal institutes, added in this order, on 2027-01-09 at 10:00 in Geneva. Ann has been at
-// Bern since 2020, Bo at Oslo and Cy at Pisa. A shift as leader is worth 10 points, or 15 at night.
-pub data Equals {
   admin: TestClient,
   ann: TestClient,
   bo: TestClient,
@@ -46,19 +25,25 @@ pub data Equals {
   bo_id: Text,
   cy_id: Text,
   bern: Text,
+  oslo: Text,
   pisa: Text,
   leader: Text,
+  trap: Text,
 }
 
-pub fn Equals.new() -> Equals {
-  move_clock(24h * -51)
+const scenes_start_on = "2027-03-01"
+
+// Call this first in a scene. It sets the clock to 09:00 UTC on `today`, which in winter is 10:00
+// in Geneva.
+pub fn Cast.new(today: Str = "2027-01-09") -> Cast {
+  move_clock(24h * time.days_between(day(scenes_start_on), day(today)))
   admin = signed_in("admin")
-  expect admin.send(Server.account.me()).today == day("2027-01-09")
+  expect admin.send(Server.account.me()).today == day(today)
   homes = ["Bern", "Oslo", "Pisa"].map(name => add_institute(admin, name))
   ann_id = add_person(admin, "Ann", homes[0], "2020-01-01")
   bo_id = add_person(admin, "Bo", homes[1], "2020-01-01")
   cy_id = add_person(admin, "Cy", homes[2], "2020-01-01")
-  Equals {
+  Cast {
     admin,
     ann: let_in(admin, "ann", ann_id),
     bo: let_in(admin, "bo", bo_id),
@@ -67,8 +52,10 @@ pub fn Equals.new() -> Equals {
     bo_id,
     cy_id,
     bern: homes[0],
+    oslo: homes[1],
     pisa: homes[2],
     leader: add_post(admin, "Leader", 10, 5),
+    trap: add_post(admin, "Trap", 8, 4),
   }
 }
 

@@ -46,7 +46,7 @@ test "clicking and typing at random breaks no screen" with scenarios, test_tabs 
 
 test "the count of waiting shifts is inside its link, at each width" with scenarios, test_tabs {
   play(() => {
-    Cast { admin, ann, leader, .. } = Cast()
+    Cast { admin, ann, leader, .. } = Cast(today: "2027-03-01")
     _ = hand_in(ann, slot("2027-02-10", :night, leader))
     tab = admin.open_tab("/review")
     for width in [390, 767, 768, 769, 1_280] {
@@ -62,7 +62,7 @@ test "the count of waiting shifts is inside its link, at each width" with scenar
 // place.
 test "a double click acts on just the row that it began on" with scenarios, test_tabs {
   play(() => {
-    Cast { admin, ann, ann_id, bern, leader, .. } = Cast()
+    Cast { admin, ann, ann_id, bern, leader, .. } = Cast(today: "2027-03-01")
     years = ["2024", "2025", "2026"]
     set_dates(admin, ann_id, years.map(year => member_of(bern, "{year}-01-01", "{year}-12-31")))
     for year in years {
@@ -87,7 +87,7 @@ test "a double click acts on just the row that it began on" with scenarios, test
 
 test "a double click hands in just the booking that it began on" with scenarios, test_tabs {
   play(() => {
-    Cast { ann, leader, .. } = Cast()
+    Cast { ann, leader, .. } = Cast(today: "2027-03-01")
     book_run(ann, slot("2027-03-02", :day, leader), "2027-03-04")
     wait(96h)
     tab = ann.open_tab("/shifts")

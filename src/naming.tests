@@ -5,7 +5,7 @@ import server/scenarios { TestClient }
 import ../share/shift { Rate }
 import ./account { signed_in }
 import ./accounts { invited }
-import ./cast { Equals }
+import ./cast { Cast }
 import ./institutes { InstituteDetails, add_institute }
 import ./main { play }
 import ./posts { PostDetails, add_post }
@@ -17,8 +17,7 @@ const unseen: List<Text> = ["\u{fffc}", "\u{2800}", "\u{fff9}", "\u{1d159}"]
 
 test "an invisible character before or after a name doesn't make it a new one" {
   play(() => {
-    Equals { admin, bern, .. } = Equals()
-    trap = add_post(admin, "Trap", 8, 4)
+    Cast { admin, bern, trap, .. } = Cast()
     for it in unseen {
       for (before, after) in [(it[..], ""), ("", it[..])] {
         expect add_post(admin, "{before}Leader{after}", 10, 5) fails e
@@ -42,7 +41,7 @@ test "an invisible character before or after a name doesn't make it a new one" {
 
 test "an invisible character alone isn't a name" {
   play(() => {
-    Equals { admin, bern, .. } = Equals()
+    Cast { admin, bern, .. } = Cast()
     refusal = "Enter a name that has a letter or a digit."
     for it in unseen {
       expect add_post(admin, it, 10, 5) fails e and e.message == refusal

@@ -3,7 +3,7 @@ import test_tabs { css }
 import server/scenarios { TestClient, wait }
 import ../share/membership { member_of }
 import ./bookings { book_run, open_ids }
-import ./cast { Equals, hand_in, serve, shift_at, slot }
+import ./cast { Cast, hand_in, serve, shift_at, slot }
 import ./institutes { add_institute }
 import ./main { play }
 import ./posts { add_post, change_rate }
@@ -24,7 +24,7 @@ pub fn figures_for(client: TestClient, year: Year) -> List<Text> {
 
 test "the outlook follows bookings and a move, and the standings don't" with test_tabs {
   play(() => {
-    Equals { admin, ann, bo, cy, ann_id, bern, pisa, leader, .. } = Equals()
+    Cast { admin, ann, bo, cy, ann_id, bern, pisa, leader, .. } = Cast()
     serve(admin, bo, slot("2027-01-04", :day, leader))
     standings_before = ann.send(Server.standings.of_year(2027))
     expect standings_before.rows.map(row => (row.short_name, row.balance))
@@ -49,8 +49,7 @@ test "the outlook follows bookings and a move, and the standings don't" with tes
 
 test "a booking is left out once its post or its person is credited, and a waiting claim adds nothing" {
   play(() => {
-    Equals { admin, ann, bo, cy, leader, .. } = Equals()
-    trap = add_post(admin, "Trap", 8, 4)
+    Cast { admin, ann, bo, cy, leader, trap, .. } = Cast()
     book_run(ann, slot("2027-01-10", :day, leader), "2027-01-15")
     admin.send(Server.bookings.cancel(open_ids(ann)[5..]))
     wait(24h * 7)
@@ -72,7 +71,7 @@ test "a booking is left out once its post or its person is credited, and a waiti
 test "the outlook is for the month's own year, and lists whoever has members at some time in it"
     with test_tabs {
   play(() => {
-    Equals { admin, ann, leader, .. } = Equals()
+    Cast { admin, ann, leader, .. } = Cast()
     _ = add_person(admin, "Di", add_institute(admin, "Lund"), "2027-12-31")
     _ = add_person(admin, "Ed", add_institute(admin, "Graz"), "2028-01-01")
     book_run(ann, slot("2027-12-31", :night, leader), "2028-01-01")

@@ -6,7 +6,7 @@ import ../share/shift { Period, Points }
 import ./account { signed_in }
 import ./accounts { invited }
 import ./bookings { book_run, open_ids }
-import ./cast { Cast, Equals, hand_in, look_at, serve, shift_at, slot }
+import ./cast { Cast, hand_in, look_at, serve, shift_at, slot }
 import ./main { play }
 import ./review
 import ./schedule { booked_in, empty_in }
@@ -81,7 +81,7 @@ test "a name that's pasted with a no-break space isn't a second post" with scena
 
 test "a shift is shown at, and accepted for, the rate on its date" with scenarios {
   play(() => {
-    Equals { admin, ann, bo, leader, .. } = Equals()
+    Cast { admin, ann, bo, leader, .. } = Cast()
     night = slot("2026-03-02", :night, leader)
     serve(admin, ann, night)
     bo.send(Server.shifts.hand_in(slot("2026-03-02", :day, leader), day("2026-03-03")))
@@ -104,12 +104,12 @@ test "a shift is shown at, and accepted for, the rate on its date" with scenario
 
 test "a refused rate is told the latest accepted date at that post" with scenarios {
   play(() => {
-    Cast { admin, ann, leader, operator, .. } = Cast()
+    Cast { admin, ann, leader, trap, .. } = Cast(today: "2027-03-01")
     for date in ["2026-05-01", "2026-07-01", "2026-06-01"] {
       serve(admin, ann, slot(date, :day, leader))
     }
 
-    serve(admin, ann, slot("2026-08-01", :day, operator))
+    serve(admin, ann, slot("2026-08-01", :day, trap))
     _ = hand_in(ann, slot("2026-09-01", :day, leader))
     for from in ["1980-01-01", "2026-06-01", "2026-07-01"] {
       expect change_rate(admin, leader, from, 10, 5) fails e and e.message.contains("1 Jul 2026")
@@ -125,7 +125,7 @@ fn rates_of(coordinator: TestClient, id: Str) -> List<Text> {
 
 test "a new rate replaces all from its first day on, and nothing else touches them" with scenarios {
   play(() => {
-    Equals { admin, ann, leader, .. } = Equals()
+    Cast { admin, ann, leader, .. } = Cast()
     change_rate(admin, leader, "2026-06-01", 20, 5)
     change_rate(admin, leader, "2026-05-01", 12, 5)
     expect rates_of(admin, leader) == ["1980-01-01 10", "2026-05-01 12"]
@@ -153,7 +153,7 @@ test "a new rate replaces all from its first day on, and nothing else touches th
 test "a shift is accepted or its date's rate is changed, but not both, when the two race"
     with scenarios {
   play(() => {
-    Cast { admin, ann, leader, .. } = Cast()
+    Cast { admin, ann, leader, .. } = Cast(today: "2027-03-01")
     (cora, night) = (invited("cora", :coordinator).0, slot("2027-02-10", :night, leader))
     (seen, rates) = (look_at(admin, hand_in(ann, night)), Seen.of(listed(admin, leader).rates))
     raising = Server.posts.set_rate(leader, rates, night.day, Rate { points: 20, night_bonus: 5 })
@@ -173,7 +173,7 @@ test "a shift is accepted or its date's rate is changed, but not both, when the 
 test "a coordinator changes the points from tomorrow, and sees each rate"
     with scenarios, test_tabs {
   play(() => {
-    Equals { admin, ann, leader, .. } = Equals()
+    Cast { admin, ann, leader, .. } = Cast()
     serve(admin, ann, slot("2026-03-02", :night, leader))
 
     // It's the 10th in Geneva, and still the 9th in UTC.
@@ -187,14 +187,17 @@ test "a coordinator changes the points from tomorrow, and sees each rate"
     expect tab.has_text(css("dialog"), "Leader has an accepted shift on 2 Mar 2026")
     tab.type("First day", "2027-01-11")
     tab.click("Save")
-    expect tab.texts(css("#posts li"))
-      == ["10 points, 15 at night from Jan 1, 1980", "20 points, 25 at night from Jan 11, 2027"]
+    expect tab.texts(css("#posts li")) == [
+      "10 points, 15 at night from Jan 1, 1980",
+      "20 points, 25 at night from Jan 11, 2027",
+      "8 points, 12 at night from Jan 1, 1980",
+    ]
   })
 }
 
 test "a rate that a coordinator hasn't seen isn't replaced" with scenarios, test_tabs {
   play(() => {
-    Cast { admin, leader, .. } = Cast()
+    Cast { admin, leader, .. } = Cast(today: "2027-03-01")
     (tab, stale) = (admin.open_tab("/setup"), Seen.of(listed(admin, leader).rates))
     tab.click("Change points for Leader")
     tab.type("Points for a shift", "12")
@@ -213,7 +216,8 @@ test "a rate that a coordinator hasn't seen isn't replaced" with scenarios, test
 test "the forms for a shift show the rates for the dates that are in them"
     with scenarios, test_tabs {
   play(() => {
-    Equals { admin, ann, leader, .. } = Equals()
+    Cast { admin, ann, leader, trap, .. } = Cast()
+    retire(admin, trap)
     change_rate(admin, leader, "2026-05-01", 12, 5)
     change_rate(admin, leader, "2027-01-09", 30, 5)
     (tab, choices) = (ann.open_tab("/shifts"), css("dialog option"))
@@ -237,14 +241,14 @@ test "the forms for a shift show the rates for the dates that are in them"
 
 test "a coming booking stops its post from being retired, but not a change of rate" with scenarios {
   play(() => {
-    Equals { admin, ann, leader, .. } = Equals()
+    Cast { admin, ann, leader, trap, .. } = Cast()
     tenth = slot("2027-02-10", :day, leader)
     book_run(ann, tenth)
     change_rate(admin, leader, "2027-02-01", 20, 5)
     expect booked_in(ann, "2027-02") == ["10 day Leader: Ann, Bern, 20"]
     expect ann.send(Server.bookings.open()).map(row => row.points) == [20]
 
-    retire(admin, add_post(admin, "Trap", 8, 4))
+    retire(admin, trap)
     expect retire(admin, leader) fails e
       and e.message.starts_with("Ann is booked as Leader for the day shift of 10 Feb 2027.")
     ann.send(Server.bookings.cancel(open_ids(ann)))
@@ -256,7 +260,8 @@ test "a coming booking stops its post from being retired, but not a change of ra
 test "a due booking stops it too, and one that's due again afterward can only be cancelled"
     with scenarios {
   play(() => {
-    Equals { admin, ann, leader, .. } = Equals()
+    Cast { admin, ann, leader, trap, .. } = Cast()
+    retire(admin, trap)
     book_run(ann, slot("2027-01-10", :day, leader))
     ids = open_ids(ann)
     wait(48h)

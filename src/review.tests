@@ -7,7 +7,7 @@ import ../share/membership { Day, day, member_of }
 import ../share/shift { Period, Slot }
 import ./accounts { invited, let_in }
 import ./bookings { book_run, open_ids }
-import ./cast { Cast, Equals, hand_in, look_at, serve, shift_at, slot }
+import ./cast { Cast, hand_in, look_at, serve, shift_at, slot }
 import ./institutes { InstituteDetails }
 import ./main { play }
 import ./posts { add_post, change_rate }
@@ -22,7 +22,7 @@ with scenarios
 
 test "of two people who claim one post, only one is credited until that's taken back" {
   play(() => {
-    Cast { admin, ann, bo, leader, .. } = Cast()
+    Cast { admin, ann, bo, leader, .. } = Cast(today: "2027-03-01")
     night = slot("2027-02-10", :night, leader)
     (anns, bos) = (hand_in(ann, night), hand_in(bo, night))
     expect admin.send(Server.review.queue()).map(row => row.rivals) == [["Bo"], ["Ann"]]
@@ -45,7 +45,7 @@ test "of two people who claim one post, only one is credited until that's taken 
 
 test "two coordinators accept rival claims at the same time, and exactly one succeeds" {
   play(() => {
-    Cast { admin, ann, bo, leader, .. } = Cast()
+    Cast { admin, ann, bo, leader, .. } = Cast(today: "2027-03-01")
     coordinators = [admin, invited("cora", :coordinator).0]
     night = slot("2027-02-10", :night, leader)
     claims = [hand_in(ann, night), hand_in(bo, night)].map(it => look_at(admin, it))
@@ -59,7 +59,7 @@ test "two coordinators accept rival claims at the same time, and exactly one suc
 
 test "a shift is accepted or withdrawn, but not both, when the two race" {
   play(() => {
-    Cast { admin, ann, leader, .. } = Cast()
+    Cast { admin, ann, leader, .. } = Cast(today: "2027-03-01")
     night = slot("2027-02-10", :night, leader)
     seen = hand_in(ann, night)
     terms = look_at(admin, seen)
@@ -80,7 +80,7 @@ test "a shift is accepted or withdrawn, but not both, when the two race" {
 
 test "a shift is accepted or its day is taken off the roster, but not both, when the two race" {
   play(() => {
-    Cast { admin, ann, ann_id, bern, leader, .. } = Cast()
+    Cast { admin, ann, ann_id, bern, leader, .. } = Cast(today: "2027-03-01")
     (cora, night) = (invited("cora", :coordinator).0, slot("2027-02-10", :night, leader))
     seen = look_at(admin, hand_in(ann, night))
     saved = admin.send(Server.roster.person(ann_id)).details
@@ -103,7 +103,7 @@ test "a shift is accepted or its day is taken off the roster, but not both, when
 
 test "nothing is accepted if one of the shifts has changed since it was seen" {
   play(() => {
-    Cast { admin, ann, leader, .. } = Cast()
+    Cast { admin, ann, leader, .. } = Cast(today: "2027-03-01")
     (first, second) = (
       hand_in(ann, slot("2027-02-10", :day, leader)),
       hand_in(ann, slot("2027-02-11", :day, leader)),
@@ -135,7 +135,7 @@ type Meanwhile =
 test "a shift is accepted just when its points, rivals and institute are as they were shown" {
   set_time_limit(2m)
   play(() => {
-    Equals { admin, ann, bo, cy, ann_id, bern, pisa, leader, .. } = Equals()
+    Cast { admin, ann, bo, cy, ann_id, bern, pisa, leader, .. } = Cast()
     (served, next_day) = (slot("2026-04-06", :day, leader), slot("2026-04-07", :day, leader))
     (anns, bos) = (hand_in(ann, served), hand_in(bo, served))
     _ = hand_in(ann, slot("2026-04-01", :day, leader))
@@ -185,7 +185,7 @@ test "a shift is accepted just when its points, rivals and institute are as they
 
 test "rivals are listed as they came, and their order doesn't stop an acceptance" {
   play(() => {
-    Equals { admin, ann, bo, cy, leader, .. } = Equals()
+    Cast { admin, ann, bo, cy, leader, .. } = Cast()
     night = slot("2026-02-10", :night, leader)
     (_, cys, _) = (hand_in(ann, night), hand_in(cy, night), hand_in(bo, night))
     shown = shift_at(ann, night)
@@ -198,7 +198,7 @@ test "rivals are listed as they came, and their order doesn't stop an acceptance
 
 test "a new rival or institute doesn't stop a return, a correction or a withdrawal" {
   play(() => {
-    Equals { admin, ann, bo, ann_id, pisa, leader, .. } = Equals()
+    Cast { admin, ann, bo, ann_id, pisa, leader, .. } = Cast()
     served = slot("2026-04-06", :day, leader)
     (seen, _) = (hand_in(ann, served), hand_in(bo, served))
     set_dates(admin, ann_id, [member_of(pisa, "2020-01-01")])
@@ -212,7 +212,7 @@ test "a new rival or institute doesn't stop a return, a correction or a withdraw
 
 test "a shift is accepted as undisputed or a rival claims it, but not both, when the two race" {
   play(() => {
-    Cast { admin, ann, bo, leader, .. } = Cast()
+    Cast { admin, ann, bo, leader, .. } = Cast(today: "2027-03-01")
     night = slot("2027-02-10", :night, leader)
     terms = look_at(admin, hand_in(ann, night))
     simulate(only: [], () => {
@@ -232,7 +232,7 @@ test "a shift is accepted as undisputed or a rival claims it, but not both, when
 
 test "a new rate applies to waiting shifts once it's been seen, and never to accepted ones" {
   play(() => {
-    Cast { admin, ann, leader, .. } = Cast()
+    Cast { admin, ann, leader, .. } = Cast(today: "2027-03-01")
     (early, late) = (slot("2027-02-10", :night, leader), slot("2027-02-11", :night, leader))
     serve(admin, ann, early)
     at_old_rate = look_at(admin, hand_in(ann, late))
@@ -246,7 +246,7 @@ test "a new rate applies to waiting shifts once it's been seen, and never to acc
 
 test "a night is worth more than that date's day, though the rate is raised between them" {
   play(() => {
-    Cast { admin, ann, bo, leader, .. } = Cast()
+    Cast { admin, ann, bo, leader, .. } = Cast(today: "2027-03-01")
     (night, that_day) = (slot("2027-02-10", :night, leader), slot("2027-02-10", :day, leader))
     serve(admin, ann, night)
     change_rate(admin, leader, "2027-02-11", 20, 5)
@@ -257,7 +257,7 @@ test "a night is worth more than that date's day, though the rate is raised betw
 
 test "an accepted shift is out of its researcher's hands, and a returned one can't be accepted" {
   play(() => {
-    Cast { admin, ann, leader, .. } = Cast()
+    Cast { admin, ann, leader, .. } = Cast(today: "2027-03-01")
     served = slot("2027-02-10", :day, leader)
     serve(admin, ann, served)
     seen = Seen.of(shift_at(ann, served).version)
@@ -278,7 +278,7 @@ test "an accepted shift is out of its researcher's hands, and a returned one can
 
 test "dates can't be changed so that an accepted shift is left without an institute" {
   play(() => {
-    Cast { admin, ann, ann_id, bern, leader, .. } = Cast()
+    Cast { admin, ann, ann_id, bern, leader, .. } = Cast(today: "2027-03-01")
     serve(admin, ann, slot("2027-02-10", :night, leader))
     waiting = look_at(admin, hand_in(ann, slot("2027-02-11", :day, leader)))
     expect set_dates(admin, ann_id, [member_of(bern, "2026-01-01", "2027-02-09")]) fails e
@@ -292,7 +292,7 @@ test "dates can't be changed so that an accepted shift is left without an instit
 
 test "a shift is accepted once, even if the server crashes or its disk fails" {
   play(() => {
-    Cast { admin, ann, leader, .. } = Cast()
+    Cast { admin, ann, leader, .. } = Cast(today: "2027-03-01")
     night = slot("2027-02-10", :night, leader)
     accepting = Server.review.accept(look_at(admin, hand_in(ann, night)))
     same_call = admin.with_header("idempotency-key", "k1")
@@ -321,8 +321,7 @@ fn hand_in_year(researcher: TestClient, year: time.Year, post_id: Str) {
 test "what a coordinator is sent stops growing, however much one researcher saves" {
   set_time_limit(2m)
   play(() => {
-    Cast { admin, ann, ann_id, bern, leader, .. } = Cast()
-    set_dates(admin, ann_id, [member_of(bern, "2020-01-01")])
+    Cast { admin, ann, ann_id, bern, leader, .. } = Cast(today: "2027-03-01")
     night = slot("2027-02-10", :night, leader)
     var version = hand_in(ann, night).value, sizes = List<List<Int>>()
     for year in [2020, 2021] {
@@ -362,7 +361,7 @@ test "what a coordinator is sent stops growing, however much one researcher save
 
 test "a coordinator settles a dispute, and the loser is told why" with test_tabs {
   play(() => {
-    Cast { admin, ann, bo, leader, .. } = Cast()
+    Cast { admin, ann, bo, leader, .. } = Cast(today: "2027-03-01")
     night = slot("2027-02-10", :night, leader)
     _ = (hand_in(ann, night, "Beam was down"), hand_in(bo, night))
     tab = admin.open_tab("/review")
@@ -388,7 +387,7 @@ test "a coordinator settles a dispute, and the loser is told why" with test_tabs
 
 test "ticked shifts are accepted together, unless one changes after it's ticked" with test_tabs {
   play(() => {
-    Cast { admin, ann, bo, leader, .. } = Cast()
+    Cast { admin, ann, bo, leader, .. } = Cast(today: "2027-03-01")
     anns = hand_in(ann, slot("2027-02-10", :day, leader))
     _ = hand_in(bo, slot("2027-02-11", :day, leader))
     tab = admin.open_tab("/review")
@@ -407,7 +406,7 @@ test "ticked shifts are accepted together, unless one changes after it's ticked"
 
 test "ticked shifts aren't accepted once a rival has come, or the credit has moved" with test_tabs {
   play(() => {
-    Equals { admin, ann, bo, ann_id, bern, pisa, leader, .. } = Equals()
+    Cast { admin, ann, bo, ann_id, bern, pisa, leader, .. } = Cast()
     sixth = slot("2026-04-06", :day, leader)
     ann.send(Server.shifts.hand_in(sixth, day("2026-04-07")))
     (both, one) = (admin.open_tab("/review"), admin.open_tab("/review"))
@@ -439,7 +438,7 @@ test "ticked shifts aren't accepted once a rival has come, or the credit has mov
 
 test "Accept is stopped once by a rival that comes while the screen is open" with test_tabs {
   play(() => {
-    Cast { admin, ann, bo, leader, .. } = Cast()
+    Cast { admin, ann, bo, leader, .. } = Cast(today: "2027-03-01")
     night = slot("2027-02-10", :night, leader)
     id = hand_in(ann, night).value.id
     (address, button) =
@@ -456,7 +455,7 @@ test "Accept is stopped once by a rival that comes while the screen is open" wit
 
 test "a coordinator who returns the rival can accept the other claim at once" with test_tabs {
   play(() => {
-    Cast { admin, ann, bo, leader, .. } = Cast()
+    Cast { admin, ann, bo, leader, .. } = Cast(today: "2027-03-01")
     night = slot("2027-02-10", :night, leader)
     _ = (hand_in(ann, night), hand_in(bo, night))
     tab = admin.open_tab("/review")
@@ -470,7 +469,7 @@ test "a coordinator who returns the rival can accept the other claim at once" wi
 
 test "a shift that's blocked still shows its rivals" with test_tabs {
   play(() => {
-    Equals { admin, ann, bo, cy, leader, .. } = Equals()
+    Cast { admin, ann, bo, cy, leader, .. } = Cast()
     night = slot("2026-02-10", :night, leader)
     _ = (hand_in(bo, night), hand_in(cy, night))
     serve(admin, ann, night)
@@ -482,7 +481,7 @@ test "a shift that's blocked still shows its rivals" with test_tabs {
 test "one person's many shifts are listed in turn, and hide nobody else's" with test_tabs {
   set_time_limit(2m)
   play(() => {
-    Cast { admin, ann, bo, leader, .. } = Cast()
+    Cast { admin, ann, bo, leader, .. } = Cast(today: "2027-03-01")
     hand_in_year(ann, 2026, leader)
     _ = hand_in(bo, slot("2027-02-10", :night, leader))
     expect admin.open_tab("/review").has_text(
@@ -508,7 +507,7 @@ test "one person's many shifts are listed in turn, and hide nobody else's" with 
 
 test "a long history is read in parts, with no step missed or repeated" with test_tabs {
   play(() => {
-    Cast { admin, ann, leader, .. } = Cast()
+    Cast { admin, ann, leader, .. } = Cast(today: "2027-03-01")
     night = slot("2027-02-10", :night, leader)
     first = hand_in(ann, night, "0").value
     for steps in 1..=60 {
@@ -529,22 +528,22 @@ test "a long history is read in parts, with no step missed or repeated" with tes
 
 test "a coordinator can tell the admin from a researcher who joined as Admin" with test_tabs {
   play(() => {
-    Cast { admin, bern, leader, .. } = Cast()
-    cy = let_in(admin, "cy", add_person(admin, "Cy", bern), shown_as: "Admin")
-    seen = hand_in(cy, slot("2027-01-05", :day, leader))
+    Cast { admin, bern, leader, .. } = Cast(today: "2027-03-01")
+    di = let_in(admin, "di", add_person(admin, "Di", bern), shown_as: "Admin")
+    seen = hand_in(di, slot("2027-01-05", :day, leader))
     admin.send(Server.review.accept(look_at(admin, seen)))
 
     (address, authors) = ("/shifts/{seen.value.id}", css(".history p:first-child"))
     expect admin.open_tab(address).texts(authors)
-      == ["Handed in by Admin cy@example.com", "Accepted by Admin admin@example.com"]
-    expect cy.open_tab(address).texts(authors) == ["Handed in by Admin", "Accepted by Admin"]
-    expect not cy.post_call(Server.shifts.one(seen.value.id)).contains("@example.com")
+      == ["Handed in by Admin di@example.com", "Accepted by Admin admin@example.com"]
+    expect di.open_tab(address).texts(authors) == ["Handed in by Admin", "Accepted by Admin"]
+    expect not di.post_call(Server.shifts.one(seen.value.id)).contains("@example.com")
   })
 }
 
 test "a shift's page has its history, and offers each person only what they may do" with test_tabs {
   play(() => {
-    Cast { admin, ann, bo, leader, .. } = Cast()
+    Cast { admin, ann, bo, leader, .. } = Cast(today: "2027-03-01")
     address = "/shifts/{hand_in(ann, slot("2027-02-10", :night, leader), "Quiet").value.id}"
     (office, anns_tab) = (admin.open_tab(address), ann.open_tab(address))
     expect anns_tab.texts(css("main header button")) == ["Withdraw", "Correct"]
@@ -576,7 +575,7 @@ test "a shift's page has its history, and offers each person only what they may 
 // ## A dialog that's open while the list changes
 
 // Ann's day shifts of 1 to 20 December are waiting, and the coordinator is returning the 15th.
-fn begin_returning(team: Equals) -> BrowserTab {
+fn begin_returning(team: Cast) -> BrowserTab {
   team.ann.send(Server.shifts.hand_in(slot("2026-12-01", :day, team.leader), day("2026-12-14")))
   team.ann.send(Server.shifts.hand_in(slot("2026-12-15", :day, team.leader), day("2026-12-20")))
   tab = team.admin.open_tab("/review")
@@ -592,7 +591,7 @@ fn returned_to(researcher: TestClient) -> List<Text> {
 
 test "Return stays open when another's hand-in moves its shift to the next page" with test_tabs {
   play(() => {
-    team = Equals()
+    team = Cast()
     tab = begin_returning(team)
     team.bo.send(Server.shifts.hand_in(slot("2026-12-01", :night, team.leader), day("2026-12-14")))
     expect becomes_true(15s, () => tab.is_visible("34 shifts are waiting."))
@@ -611,8 +610,8 @@ type Upheaval =
   | the_others_are_returned
   | the_others_move_ahead
 
-fn Upheaval.happen(self, team: Equals, spared: Slot) {
-  Equals { admin, ann_id, bo_id, leader, .. } = team
+fn Upheaval.happen(self, team: Cast, spared: Slot) {
+  Cast { admin, ann_id, bo_id, leader, .. } = team
   others = admin.send(Server.review.queue()).filter(it => it.slot != spared)
   match self {
     :earlier_ones_come | :hers_fill_the_queue => {
@@ -643,8 +642,8 @@ fn Upheaval.happen(self, team: Equals, spared: Slot) {
 test "a dialog about one shift keeps its words, whatever happens to the others" with test_tabs {
   set_time_limit(2m)
   play(() => {
-    team = Equals()
-    Equals { admin, ann, leader, .. } = team
+    team = Cast()
+    Cast { admin, ann, leader, .. } = team
     served = slot("2026-12-15", :day, leader)
     ann.send(Server.shifts.hand_in(slot("2026-12-08", :day, leader), day("2026-12-21")))
     for period in [Period.evening, Period.night] {
@@ -679,7 +678,7 @@ test "a dialog about one shift keeps its words, whatever happens to the others" 
 
 test "Cancel still asks about a due booking that's pushed onto the next page" with test_tabs {
   play(() => {
-    Equals { admin, ann, bo, cy, leader, .. } = Equals()
+    Cast { admin, ann, bo, cy, leader, .. } = Cast()
     book_run(ann, slot("2027-02-05", :evening, leader))
     for (client, period) in [(bo, Period.day), (cy, Period.night)] {
       book_run(client, slot("2027-01-10", period, leader), "2027-01-23")
@@ -703,7 +702,7 @@ test "Cancel still asks about a due booking that's pushed onto the next page" wi
 
 test "Cancel stops asking about a due booking once it has been handed in" with test_tabs {
   play(() => {
-    Equals { admin, ann, leader, .. } = Equals()
+    Cast { admin, ann, leader, .. } = Cast()
     book_run(ann, slot("2027-01-10", :day, leader), "2027-01-11")
     wait(72h)
     tab = admin.open_tab("/review")
@@ -722,7 +721,7 @@ test "Cancel stops asking about a due booking once it has been handed in" with t
 
 test "a cancellation that's refused after its question says why" with test_tabs {
   play(() => {
-    Equals { ann, leader, .. } = Equals()
+    Cast { ann, leader, .. } = Cast()
     book_run(ann, slot("2027-01-16", :day, leader))
     (tab, button) =
       (ann.open_tab("/shifts"), "Cancel Ann's booking for the day shift of 16 Jan 2027")
@@ -738,9 +737,9 @@ type OwnChange = corrected | accepted | withdrawn | repriced
 test "Return is refused if its shift changed, whether or not the page has heard" with test_tabs {
   set_time_limit(2m)
   play(() => {
-    team = Equals()
-    Equals { admin, ann, bo, leader, .. } = team
-    (trap, served) = (add_post(admin, "Trap", 8, 4), slot("2026-12-15", :day, leader))
+    team = Cast()
+    Cast { admin, ann, bo, leader, trap, .. } = team
+    served = slot("2026-12-15", :day, leader)
     tab = begin_returning(team)
     if each(false, true) {
       bo.send(Server.shifts.hand_in(slot("2026-12-01", :night, leader), day("2026-12-14")))
@@ -764,11 +763,11 @@ test "Return is refused if its shift changed, whether or not the page has heard"
 
 test "Return is stopped once by a correction that came just before it was chosen" with test_tabs {
   play(() => {
-    Cast { admin, ann, bo, leader, operator, .. } = Cast()
+    Cast { admin, ann, bo, leader, trap, .. } = Cast(today: "2027-03-01")
     seen = hand_in(ann, slot("2027-02-10", :night, leader))
     tab = admin.open_tab("/review")
-    ann.send(Server.shifts.correct(seen, slot("2027-02-10", :night, operator)))
-    expect becomes_true(15s, () => tab.has_text(css("tbody"), "Operator"))
+    ann.send(Server.shifts.correct(seen, slot("2027-02-10", :night, trap)))
+    expect becomes_true(15s, () => tab.has_text(css("tbody"), "Trap"))
     tab.click("Return Ann's night shift of 10 Feb 2027")
     tab.type("Reason", "Bo was leader")
     for period in Period.all[..each(0, 2)] {
@@ -779,20 +778,20 @@ test "Return is stopped once by a correction that came just before it was chosen
     tab.click("Return it")
     expect returned_to(ann).is_empty()
     tab.click("Return it")
-    expect returned_to(ann) == ["Operator, night shift of 10 Feb 2027: Bo was leader"]
+    expect returned_to(ann) == ["Trap, night shift of 10 Feb 2027: Bo was leader"]
   })
 }
 
 test "once Return is refused, its dialog shows the shift as it is now, and can return that"
     with test_tabs {
   play(() => {
-    team = Equals()
-    (trap, served) = (add_post(team.admin, "Trap", 8, 4), slot("2026-12-15", :day, team.leader))
+    team = Cast()
+    served = slot("2026-12-15", :day, team.leader)
     tab = begin_returning(team)
     expect tab.texts(css("dialog .remarks p")) == ["Leader, 10 points"]
     team.bo.send(Server.shifts.hand_in(slot("2026-12-01", :night, team.leader), day("2026-12-14")))
     seen = Seen.of(shift_at(team.ann, served).version)
-    team.ann.send(Server.shifts.correct(seen, Slot { ..served, post_id: trap }, "Wrong post"))
+    team.ann.send(Server.shifts.correct(seen, Slot { ..served, post_id: team.trap }, "Wrong post"))
     wait(each(0s, 15s))
     tab.click("Return it")
     expect returned_to(team.ann).is_empty()

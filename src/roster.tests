@@ -3,7 +3,7 @@ import server/scenarios { TestClient, wait }
 import ../share/membership { day, member_of }
 import ./account { signed_in }
 import ./bookings { book_run }
-import ./cast { Cast, Equals, hand_in, serve, slot }
+import ./cast { Cast, hand_in, serve, slot }
 import ./institutes { add_institute }
 import ./main { play }
 
@@ -129,7 +129,7 @@ test "dates that overlap or run backward are explained, and aren't saved" with t
 
 test "a coordinator is warned of the credit that a backdated move takes with it" with test_tabs {
   play(() => {
-    Cast { admin, ann, bo, ann_id, leader, .. } = Cast()
+    Cast { admin, ann, bo, ann_id, leader, .. } = Cast(today: "2027-03-01")
     serve(admin, ann, slot("2027-02-10", :night, leader))
     serve(admin, ann, slot("2027-02-11", :day, leader))
     serve(admin, ann, slot("2027-02-12", :night, leader))
@@ -159,7 +159,7 @@ test "a coordinator is warned of the credit that a backdated move takes with it"
 
 test "a double click on Remove takes away one membership, and not the next as well" with test_tabs {
   play(() => {
-    Cast { admin, ann_id, bern, oslo, .. } = Cast()
+    Cast { admin, ann_id, bern, oslo, .. } = Cast(today: "2027-03-01")
     (mistaken, real) = (member_of(oslo, "2025-01-01", "2025-12-31"), member_of(bern, "2026-01-01"))
     set_dates(admin, ann_id, [mistaken, real])
     tab = admin.open_tab("/roster/{ann_id}")
@@ -172,7 +172,7 @@ test "a double click on Remove takes away one membership, and not the next as we
 
 test "dates can't leave a booking outside them, and a refusal names the earliest" {
   play(() => {
-    Equals { admin, ann, ann_id, bern, leader, .. } = Equals()
+    Cast { admin, ann, ann_id, bern, leader, .. } = Cast()
     book_run(ann, slot("2027-02-10", :day, leader))
     expect set_dates(admin, ann_id, [member_of(bern, "2020-01-01", "2027-02-09")]) fails e
       and e.message

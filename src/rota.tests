@@ -28,25 +28,25 @@ test "the rota shows accepted and waiting shifts, and links only to those one ma
 
 test "a researcher hands in an empty seat from the rota" with test_tabs {
   play(() => {
-    Cast { ann, operator, .. } = Cast()
+    Cast { ann, trap, .. } = Cast(today: "2027-03-01")
     tab = ann.open_tab("/months/2027-02")
-    tab.click("Hand in Operator on the evening shift of 3 Feb 2027")
+    tab.click("Hand in Trap on the evening shift of 3 Feb 2027")
     tab.click(css("dialog .primary"))
     expect tab.texts(css("#rota .claimant")) == ["Ann waiting"]
     expect ann.send(Server.shifts.mine()).map(row => row.slot)
-      == [slot("2027-02-03", :evening, operator)]
+      == [slot("2027-02-03", :evening, trap)]
   })
 }
 
 test "a retired post is listed only in months when it was served" {
   play(() => {
-    Cast { admin, ann, leader, .. } = Cast()
+    Cast { admin, ann, leader, .. } = Cast(today: "2027-03-01")
     serve(admin, ann, slot("2027-01-10", :day, leader))
     retire(admin, leader)
 
     january = ann.send(Server.rota.of_month(YearMonth { year: 2027, month: 1 }))
     february = ann.send(Server.rota.of_month(YearMonth { year: 2027, month: 2 }))
     expect january[0].seats.map(it => it.is_open) == [false, true, false, true, false, true]
-    expect february[0].seats.map(it => it.post) == ["Operator", "Operator", "Operator"]
+    expect february[0].seats.map(it => it.post) == ["Trap", "Trap", "Trap"]
   })
 }

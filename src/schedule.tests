@@ -3,7 +3,7 @@ import server/scenarios { TestClient, wait }
 import ../share/membership { day, member_of }
 import ./account { joined }
 import ./bookings { book_run }
-import ./cast { Equals, slot }
+import ./cast { Cast, slot }
 import ./main { play }
 import ./posts { add_post, change_rate, retire }
 import ./roster { set_dates }
@@ -28,7 +28,7 @@ pub fn booked_in(client: TestClient, month: Str) -> List<Text> {
 
 test "a seat has the rate and the institute of its own date" {
   play(() => {
-    Equals { admin, ann, bo, ann_id, bern, pisa, leader, .. } = Equals()
+    Cast { admin, ann, bo, ann_id, bern, pisa, leader, .. } = Cast()
     book_run(ann, slot("2027-02-01", :night, leader), "2027-02-03")
     change_rate(admin, leader, "2027-02-03", 20, 1)
     set_dates(admin, ann_id, [
@@ -45,8 +45,8 @@ test "a seat has the rate and the institute of its own date" {
 
 test "a seat is empty until its shift ends, unless its post is retired" {
   play(() => {
-    Equals { admin, ann, .. } = Equals()
-    retire(admin, add_post(admin, "Trap", 8, 4))
+    Cast { admin, ann, trap, .. } = Cast()
+    retire(admin, trap)
     expect seats_in(ann, "2027-01").size == 31 * 3
     expect empty_in(ann, "2027-01") == 23 * 3 and empty_in(ann, "2026-12") == 0
     expect seats_in(ann, "2027-01").count(it => it.may_book) == 23 * 3 - 1
@@ -62,8 +62,7 @@ test "a seat is empty until its shift ends, unless its post is retired" {
 
 test "a researcher books three nights from an empty seat, and another sees them" with test_tabs {
   play(() => {
-    Equals { admin, ann, bo, .. } = Equals()
-    _ = add_post(admin, "Trap", 8, 4)
+    Cast { admin, ann, bo, .. } = Cast()
     (tab, bos) = (ann.open_tab("/"), bo.open_tab("/schedule/2027-02"))
     tab.click("Schedule")
     expect tab.texts(css(".stats dd"))[..2] == ["138", "0"]
@@ -93,7 +92,7 @@ test "a researcher books three nights from an empty seat, and another sees them"
 
 test "a coordinator books someone else for a shift that's under way" with test_tabs {
   play(() => {
-    tab = Equals().admin.open_tab("/schedule/2027-01")
+    tab = Cast().admin.open_tab("/schedule/2027-01")
     tab.click("Book Leader on the day shift of 9 Jan 2027")
     tab.type("Person", "Bo")
     tab.click(css("[role=option]", text: "Bo"))
@@ -104,7 +103,8 @@ test "a coordinator books someone else for a shift that's under way" with test_t
 
 test "a month with no posts, or outside the app's dates, has no seats" with test_tabs {
   play(() => {
-    Equals { admin, ann, leader, .. } = Equals()
+    Cast { admin, ann, leader, trap, .. } = Cast()
+    retire(admin, trap)
     month = each("1979-12", "2027-02", "2100-01")
     if month == "2027-02" { retire(admin, leader) }
     expect ann.open_tab("/schedule/{month}")
@@ -116,7 +116,7 @@ fn days_marked(tab: BrowserTab) -> List<Text> { tab.texts(css("#schedule td:has(
 
 test "only the current month marks today, which changes at midnight in Geneva" with test_tabs {
   play(() => {
-    Equals { ann, .. } = Equals()
+    Cast { ann, .. } = Cast()
     wait(24h * 19 + 13h + 59m)
     tab = ann.open_tab("/schedule/2027-01")
     expect days_marked(tab) == ["Thu 28 Today"]
@@ -135,7 +135,8 @@ test "only the current month marks today, which changes at midnight in Geneva" w
 
 test "a month with no seats has no link to today" with test_tabs {
   play(() => {
-    Equals { admin, ann, leader, .. } = Equals()
+    Cast { admin, ann, leader, trap, .. } = Cast()
+    retire(admin, trap)
     retire(admin, leader)
     expect not ann.open_tab("/schedule/2027-01").is_visible("Go to today")
   })
@@ -144,8 +145,7 @@ test "a month with no seats has no link to today" with test_tabs {
 test "the link to today brings that day into view on a phone, each time" with test_tabs {
   browser_only()
   play(() => {
-    Equals { admin, ann, .. } = Equals()
-    _ = add_post(admin, "Trap", 8, 4)
+    Cast { admin, ann, .. } = Cast()
     wait(24h * 19)
     tab = ann.open_tab("/schedule/2027-01")
     tab.resize(390, 800)

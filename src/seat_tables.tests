@@ -5,10 +5,10 @@ import server/scenarios { move_clock, wait }
 import ../share/shift { Period }
 import ./account { signed_in }
 import ./bookings { book_run }
-import ./cast { Equals, hand_in, slot }
+import ./cast { Cast, hand_in, slot }
 import ./institutes { add_institute }
 import ./main { play }
-import ./posts { add_post }
+import ./posts { add_post, retire }
 import ./roster { add_person }
 import ./sample
 import ./shifts
@@ -50,7 +50,8 @@ test "the sample's names and buttons are whole, and on the screen, at each width
 test "Who served shows each post's name in full" {
   set_time_limit(3m)
   play(() => {
-    Equals { admin, ann, bo, .. } = Equals()
+    Cast { admin, ann, bo, trap, .. } = Cast()
+    retire(admin, trap)
     (positrons, antiprotons) = ("Trap operator (positrons)", "Trap operator (antiprotons)")
     _ = hand_in(bo, slot("2027-01-02", :day, add_post(admin, positrons, 8, 4)))
     _ = hand_in(ann, slot("2027-01-01", :day, add_post(admin, antiprotons, 8, 4)))
@@ -88,7 +89,8 @@ test "whatever the names and the width, nothing is cut or covered, and a long wo
     ("W".repeat(100), "M".repeat(100), "W".repeat(16), false),
   )
   play(() => {
-    Equals { admin, leader, .. } = Equals()
+    Cast { admin, leader, trap, .. } = Cast()
+    retire(admin, trap)
     post_id = add_post(admin, post, 100, 100)
     person_id = add_person(admin, person, add_institute(admin, institute))
     for i, period in Period.all {

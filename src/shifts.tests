@@ -2,7 +2,7 @@ import test_tabs { BrowserTab, becomes_true, css }
 import server/scenarios { TestClient, kill, start, wait }
 import ../share/membership { day, member_of }
 import ../share/shift { Period }
-import ./cast { Cast, Equals, serve, slot }
+import ./cast { Cast, serve, slot }
 import ./main { play }
 import ./posts { add_post, retire }
 import ./roster { set_dates }
@@ -12,7 +12,7 @@ with scenarios
 
 test "a shift can be handed in only once it has ended" {
   play(() => {
-    Cast { ann, leader, .. } = Cast()
+    Cast { ann, leader, .. } = Cast(today: "2027-03-01")
     _ = cast.hand_in(ann, slot("2027-02-28", :night, leader))
     expect cast.hand_in(ann, slot("2027-03-01", :day, leader)) fails e
       and e.message == "The day shift of 1 Mar 2027 hasn't ended yet. Hand it in once it has."
@@ -23,7 +23,7 @@ test "a shift can be handed in only once it has ended" {
 
 test "a shift from outside someone's membership is refused, even after they've left" {
   play(() => {
-    Cast { admin, ann, ann_id, bern, leader, .. } = Cast()
+    Cast { admin, ann, ann_id, bern, leader, .. } = Cast(today: "2027-03-01")
     set_dates(admin, ann_id, [member_of(bern, "2027-02-01", "2027-02-10")])
     _ = cast.hand_in(ann, slot("2027-02-10", :night, leader))
     expect cast.hand_in(ann, slot("2027-02-11", :day, leader)) fails e
@@ -34,15 +34,15 @@ test "a shift from outside someone's membership is refused, even after they've l
 
 test "nobody has two claims on one shift, until they withdraw the first" {
   play(() => {
-    Cast { ann, leader, operator, .. } = Cast()
+    Cast { ann, leader, trap, .. } = Cast(today: "2027-03-01")
     first = cast.hand_in(ann, slot("2027-02-10", :day, leader))
-    for post_id in [leader[..], operator[..]] {
+    for post_id in [leader[..], trap[..]] {
       expect cast.hand_in(ann, slot("2027-02-10", :day, post_id)) fails e
         and e.message == "Ann has already handed in the day shift of 10 Feb 2027."
     }
 
     ann.send(Server.shifts.withdraw(first))
-    _ = cast.hand_in(ann, slot("2027-02-10", :day, operator))
+    _ = cast.hand_in(ann, slot("2027-02-10", :day, trap))
     expect ann.send(Server.shifts.correct(first, slot("2027-02-11", :day, leader))) fails e
       and e.message == "That shift has been withdrawn."
   })
@@ -50,7 +50,7 @@ test "nobody has two claims on one shift, until they withdraw the first" {
 
 test "days in a row are saved together or not at all" {
   play(() => {
-    Cast { ann, leader, .. } = Cast()
+    Cast { ann, leader, .. } = Cast(today: "2027-03-01")
     night = slot("2027-02-15", :night, leader)
     expect ann.send(Server.shifts.hand_in(night, day("2027-03-01"))) fails e
       and e.message.contains("up to 14")
@@ -68,7 +68,7 @@ test "days in a row are saved together or not at all" {
 
 test "only a coordinator acts for someone else" {
   play(() => {
-    Cast { admin, ann, bo, ann_id, leader, .. } = Cast()
+    Cast { admin, ann, bo, ann_id, leader, .. } = Cast(today: "2027-03-01")
     served = slot("2027-02-10", :day, leader)
     expect bo.send(Server.shifts.hand_in(served, none, "", ann_id)) fails e and e.kind is :forbidden
     expect admin.send(Server.shifts.hand_in(served)) fails e and e.message.contains("who served")
@@ -83,24 +83,24 @@ test "only a coordinator acts for someone else" {
 
 test "a retired post takes no new shifts, but its old ones can be moved to an open post, or withdrawn" {
   play(() => {
-    Cast { admin, ann, leader, operator, .. } = Cast()
+    Cast { admin, ann, leader, trap, .. } = Cast(today: "2027-03-01")
     as_leader = cast.hand_in(ann, slot("2027-02-10", :day, leader))
-    as_operator = cast.hand_in(ann, slot("2027-02-11", :day, operator))
+    as_trap = cast.hand_in(ann, slot("2027-02-11", :day, trap))
     mistaken = cast.hand_in(ann, slot("2027-02-13", :day, leader))
     retire(admin, leader)
 
     other_day = slot("2027-02-12", :day, leader)
     expect cast.hand_in(ann, other_day) fails e and e.message.contains("Leader is retired")
-    expect ann.send(Server.shifts.correct(as_operator, other_day)) fails e
+    expect ann.send(Server.shifts.correct(as_trap, other_day)) fails e
       and e.message.contains("retired")
-    ann.send(Server.shifts.correct(as_leader, Slot { ..other_day, post_id: operator }))
+    ann.send(Server.shifts.correct(as_leader, Slot { ..other_day, post_id: trap }))
     ann.send(Server.shifts.withdraw(mistaken))
   })
 }
 
 test "a shift at a retired post can be handed in again as it stands, but for no other time" {
   play(() => {
-    Equals { admin, ann, leader, .. } = Equals()
+    Cast { admin, ann, leader, .. } = Cast()
     served = slot("2026-05-04", :day, leader)
     admin.send(Server.review.send_back(cast.hand_in(ann, served), "Check the date."))
     retire(admin, leader)
@@ -122,7 +122,7 @@ test "a shift at a retired post can be handed in again as it stands, but for no 
 
 test "a hand-in that's sent again after the server is killed is saved once" {
   play(() => {
-    Cast { ann, leader, .. } = Cast()
+    Cast { ann, leader, .. } = Cast(today: "2027-03-01")
     same_call = ann.with_header("idempotency-key", "k1")
     same_call.send(Server.shifts.hand_in(slot("2027-02-10", :day, leader)))
     kill()
@@ -136,10 +136,10 @@ test "a hand-in that's sent again after the server is killed is saved once" {
 
 test "a researcher hands in a block of nights, and sees what counts this year" with test_tabs {
   play(() => {
-    Cast { admin, ann, leader, operator, .. } = Cast()
+    Cast { admin, ann, leader, trap, .. } = Cast(today: "2027-03-01")
     serve(admin, ann, slot("2026-12-31", :night, leader))
     serve(admin, ann, slot("2027-01-01", :night, leader))
-    serve(admin, ann, slot("2027-01-05", :day, operator))
+    serve(admin, ann, slot("2027-01-05", :day, trap))
     tab = ann.open_tab("/shifts")
     tab.click("Hand in a shift")
     expect tab.value(css("[name=day]")) == "2027-02-28" and tab.is_checked("Night")
@@ -147,16 +147,16 @@ test "a researcher hands in a block of nights, and sees what counts this year" w
     tab.type(css("[name=last_day]"), "2027-02-27")
     tab.click("Hand in")
 
-    expect tab.texts(css(".stats dd")) == ["21", "2", "1", "18"]
+    expect tab.texts(css(".stats dd")) == ["23", "2", "1", "24"]
     expect tab.texts(css("tbody tr:first-child td"))
-      == ["Sat, Feb 27, 2027", "Night", "Operator", "Bern", "Waiting", "9"]
-    expect tab.texts(css("tbody td:last-child")) == ["9", "9", "6", "15", "15"]
+      == ["Sat, Feb 27, 2027", "Night", "Trap", "Bern", "Waiting", "12"]
+    expect tab.texts(css("tbody td:last-child")) == ["12", "12", "8", "15", "15"]
   })
 }
 
 test "a shift that hasn't ended is explained, and what was typed stays" with test_tabs {
   play(() => {
-    tab = Cast().ann.open_tab("/shifts")
+    tab = Cast(today: "2027-03-01").ann.open_tab("/shifts")
     expect tab.is_visible("You haven't handed in any shifts yet.")
     tab.click("Hand in a shift")
     tab.type(css("[name=day]"), "2027-03-01")
@@ -170,7 +170,7 @@ test "a shift that hasn't ended is explained, and what was typed stays" with tes
 test "a night isn't handed in as a day, because a day shift ended while the form was open"
     with test_tabs {
   play(() => {
-    Cast { ann, bo, leader, .. } = Cast()
+    Cast { ann, bo, leader, .. } = Cast(today: "2027-03-01")
     wait(4h + 55m)
     tab = ann.open_tab("/shifts")
     tab.click("Hand in a shift")
@@ -196,7 +196,7 @@ type Meanwhile =
 test "whatever happens while a form is open, it saves the shift that it showed, or nothing"
     with test_tabs {
   play(() => {
-    Cast { admin, ann, bo, leader, operator, .. } = Cast()
+    Cast { admin, ann, bo, leader, trap, .. } = Cast(today: "2027-03-01")
     earlier = cast.hand_in(ann, slot("2027-02-01", :day, leader))
     (address, button, shown) = each(
       ("/shifts", "Hand in a shift", slot("2027-02-28", :night, leader)),
@@ -214,12 +214,12 @@ test "whatever happens while a form is open, it saves the shift that it showed, 
     meanwhile = each(Meanwhile.all)
     match meanwhile {
       :a_day_passes => wait(18h)
-      :she_serves_another_post => _ = cast.hand_in(ann, slot("2027-02-02", :day, operator))
+      :she_serves_another_post => _ = cast.hand_in(ann, slot("2027-02-02", :day, trap))
       :the_post_is_retired => retire(admin, leader)
       :her_shift_is_returned => admin.send(Server.review.send_back(earlier, "No."))
     }
 
-    _ = cast.hand_in(bo, slot("2027-01-01", :day, operator))
+    _ = cast.hand_in(bo, slot("2027-01-01", :day, trap))
     wait(15s)
     tab.click(css("dialog .primary"))
     saved = ann.send(Server.shifts.mine()).filter(row => row.remark == "From the form")
@@ -232,7 +232,7 @@ test "whatever happens while a form is open, it saves the shift that it showed, 
 
 test "a shift is handed in once, whatever the network does" with test_tabs {
   play(() => {
-    ann = Cast().ann
+    ann = Cast(today: "2027-03-01").ann
     tab = ann.open_tab("/shifts")
     tab.click("Hand in a shift")
     tab.set_network(each(:lost_request(1), :lost_reply(1), :repeat(5s)))
@@ -244,7 +244,7 @@ test "a shift is handed in once, whatever the network does" with test_tabs {
 
 test "a researcher sees why a shift was returned, and hands it in again" with test_tabs {
   play(() => {
-    Cast { admin, ann, leader, .. } = Cast()
+    Cast { admin, ann, leader, .. } = Cast(today: "2027-03-01")
     seen = cast.hand_in(ann, slot("2027-02-10", :night, leader))
     tab = ann.open_tab("/shifts")
     admin.send(Server.review.send_back(seen, "The logbook has you on the evening."))
@@ -262,7 +262,7 @@ test "a researcher sees why a shift was returned, and hands it in again" with te
 
 test "a coordinator hands in a shift for someone else" with test_tabs {
   play(() => {
-    Cast { admin, bo, .. } = Cast()
+    Cast { admin, bo, .. } = Cast(today: "2027-03-01")
     tab = admin.open_tab("/shifts")
     tab.click("Hand in a shift")
     tab.type(css("dialog [role=combobox]"), "bo")
@@ -276,8 +276,7 @@ test "a coordinator hands in a shift for someone else" with test_tabs {
 
 test "a note outlasts a correction and a return, until it's cleared" with test_tabs {
   play(() => {
-    Equals { admin, ann, bo, leader, .. } = Equals()
-    _ = add_post(admin, "Trap", 8, 4)
+    Cast { admin, ann, bo, leader, .. } = Cast()
     note = "Left at 03:00, Bo did the rest"
     address = "/shifts/{cast.hand_in(ann, slot("2027-01-01", :night, leader), note).value.id}"
     (office, tab) = (admin.open_tab(address), ann.open_tab(address))
@@ -334,7 +333,7 @@ fn Contents.apply(edit self, change: Correction, team: Cast) {
   if change.day is some(it) { @slot.day = day("2027-02-{it.zero_pad(2)}") }
   if change.period is some(it) { @slot.period = it }
   if change.is_leader is some(it) {
-    @slot.post_id = if it { team.leader } else { team.operator }
+    @slot.post_id = if it { team.leader } else { team.trap }
   }
 
   if change.note is some(it) { @note = it.text }
@@ -344,7 +343,7 @@ fn Correction.enter(self, tab: BrowserTab) {
   if @day is some(it) { tab.type(css("[name=day]"), "2027-02-{it.zero_pad(2)}") }
   if @period is some(it) { tab.click(it.label) }
   if @is_leader is some(it) {
-    post = if it { "Leader (10 points, 15 at night)" } else { "Operator (6 points, 9 at night)" }
+    post = if it { "Leader (10 points, 15 at night)" } else { "Trap (8 points, 12 at night)" }
     tab.type(css("[name=post_id]"), post)
   }
 
@@ -364,7 +363,7 @@ test "a correction changes only what its author changed" (
 ) with test_tabs {
   set_time_limit(3m)
   play(() => {
-    team = Cast()
+    team = Cast(today: "2027-03-01")
     (admin, ann) = (team.admin, team.ann)
     var expected = Contents { slot: slot("2027-02-10", :night, team.leader), note: first_note.text }
     id = cast.hand_in(ann, expected.slot, expected.note).value.id
@@ -393,7 +392,7 @@ test "a correction changes only what its author changed" (
 
 test "a correction doesn't undo another that was saved while its form was open" with test_tabs {
   play(() => {
-    team = Cast()
+    team = Cast(today: "2027-03-01")
     var expected = Contents { slot: slot("2027-02-10", :night, team.leader), note: "Quiet" }
     seen = cast.hand_in(team.ann, expected.slot, expected.note)
     nothing = Correction { day: none, period: none, is_leader: none, note: none }
@@ -425,7 +424,7 @@ test "a correction doesn't undo another that was saved while its form was open" 
 
 test "a correction that's sent without a note keeps the one that the shift has" {
   play(() => {
-    Cast { admin, ann, leader, .. } = Cast()
+    Cast { admin, ann, leader, .. } = Cast(today: "2027-03-01")
     seen = cast.hand_in(ann, slot("2027-02-10", :night, leader), "Quiet")
     admin.send(Server.review.send_back(seen, "Wrong day."))
     ann.send(Server.shifts.correct(version_of(ann), slot("2027-02-11", :night, leader)))

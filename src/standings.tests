@@ -3,16 +3,18 @@ import test_tabs { becomes_true, css }
 import server/scenarios { TestClient }
 import ../share/membership { member_of }
 import ./account { signed_in }
-import ./cast { Cast, Equals, hand_in, serve, shift_at, slot }
+import ./cast { Cast, hand_in, serve, shift_at, slot }
 import ./institutes { InstituteDetails, add_institute }
 import ./main { play }
+import ./posts { change_rate }
 import ./roster { add_person, set_dates }
 import ./review
 
 with scenarios
 
-// Ann moves from Bern to Oslo on 11 February. Cy is at Bern throughout, and Di joins Pisa on 20
-// February. By hand:
+// The cast on 1 March, with other dates, and with Trap worth 6 points, or 9 at night. Ann, Bo and
+// Cy joined in 2026. Ann moves from Bern to Oslo on 11 February, Cy is at Bern throughout, and Di
+// joins Pisa on 20 February. By hand:
 //
 //              Bern               Oslo               Pisa
 //              days earned share  days earned share  days earned share
@@ -20,19 +22,19 @@ with scenarios
 //   February     38     15    14    46     19    17     9      0     3
 //   March        31      0     0    62      0     0    31      0     0
 pub fn eventful_winter() -> Cast {
-  cast = Cast()
-  Cast { admin, ann, bo, ann_id, bern, oslo, leader, operator, .. } = cast
-  _ = (
-    add_person(admin, "Cy", bern),
-    add_person(admin, "Di", add_institute(admin, "Pisa"), "2027-02-20"),
-  )
+  cast = Cast(today: "2027-03-01")
+  Cast { admin, ann, bo, ann_id, bo_id, cy_id, bern, oslo, pisa, leader, trap, .. } = cast
+  change_rate(admin, trap, "1980-01-01", 6, 3)
+  set_dates(admin, bo_id, [member_of(oslo, "2026-01-01")])
+  set_dates(admin, cy_id, [member_of(bern, "2026-01-01")])
+  _ = add_person(admin, "Di", pisa, "2027-02-20")
   serve(admin, bo, slot("2026-12-31", :night, leader))
   serve(admin, ann, slot("2027-01-01", :day, leader))
-  serve(admin, bo, slot("2027-01-01", :day, operator))
+  serve(admin, bo, slot("2027-01-01", :day, trap))
   serve(admin, ann, slot("2027-01-31", :night, leader))
   serve(admin, ann, slot("2027-02-10", :night, leader))
   serve(admin, ann, slot("2027-02-11", :evening, leader))
-  serve(admin, bo, slot("2027-02-28", :night, operator))
+  serve(admin, bo, slot("2027-02-28", :night, trap))
   _ = hand_in(bo, slot("2027-02-15", :day, leader))
   admin.send(Server.review.send_back(hand_in(bo, slot("2027-02-16", :day, leader)), "No."))
   set_dates(admin, ann_id, [
@@ -92,7 +94,7 @@ fn shares_in(client: TestClient, year: Year, month: time.Month) -> List<Int> {
 
 test "equal institutes take turns to owe the point that's left over" {
   play(() => {
-    Equals { admin, ann, leader, .. } = Equals()
+    Cast { admin, ann, leader, .. } = Cast()
     for month in 1..=12 {
       serve(admin, ann, slot("2025-{month.zero_pad(2)}-15", :day, leader))
     }
@@ -105,7 +107,7 @@ test "equal institutes take turns to owe the point that's left over" {
 
 test "the turns begin again each year, and an exact share isn't a turn" {
   play(() => {
-    Equals { admin, ann, leader, .. } = Equals()
+    Cast { admin, ann, leader, .. } = Cast()
     for date in ["2025-11-15", "2026-01-15", "2026-03-15"] {
       serve(admin, ann, slot(date, :day, leader))
     }
@@ -145,11 +147,11 @@ test "the first screen shows the year's figures, bars and months" with test_tabs
 
 test "the standings follow a coordinator's decision as it's made" with test_tabs {
   play(() => {
-    Cast { admin, ann, leader, .. } = Cast()
+    Cast { admin, ann, leader, .. } = Cast(today: "2027-03-01")
     tab = ann.open_tab("/")
     expect tab.texts(css(".stats dd")) == ["Level", "0", "0", "0"]
     serve(admin, ann, slot("2027-02-10", :night, leader))
-    expect becomes_true(15s, () => tab.texts(css(".stats dd")) == ["7 ahead", "15", "1", "0"])
+    expect becomes_true(15s, () => tab.texts(css(".stats dd")) == ["10 ahead", "15", "1", "0"])
   })
 }
 
@@ -213,8 +215,8 @@ test "wherever institutes are listed, each has its short name, since only that i
 
 test "a screen says that there are no members only when that's so" with test_tabs {
   play(() => {
-    Cast { ann, bern, .. } = Cast()
-    year = each(2025, 2026, 2027, 2028, 9999)
+    Cast { ann, bern, .. } = Cast(today: "2027-03-01")
+    year = each(2019, 2020, 2027, 2028, 9999)
     tab = ann.open_tab("/")
     for (address, words) in [
       ("/?year={year}", "No institute has any members"),
@@ -222,7 +224,7 @@ test "a screen says that there are no members only when that's so" with test_tab
       ("/institutes/{bern}?year={year}", "It has no members"),
     ] {
       tab.visit(address)
-      expect tab.has_text(css("main"), words) == (year < 2026)
+      expect tab.has_text(css("main"), words) == (year < 2020)
       expect tab.is_visible("{year} hasn't begun yet.")
         == (year > 2027 and address.contains("year="))
     }

@@ -7,10 +7,9 @@ import ../share/membership { day, member_of }
 import ../share/shift { Period }
 import ./accounts { invited }
 import ./bookings { book_run, open_ids }
-import ./cast { Equals, hand_in, serve, slot }
+import ./cast { Cast, hand_in, serve, slot }
 import ./main { play }
 import ./outlook { figures_for }
-import ./posts { add_post }
 import ./review
 import ./roster { set_dates }
 import ./schedule { booked_in, empty_in }
@@ -30,9 +29,9 @@ fn held_by(client: TestClient) -> List<Text> {
 
 test "each person has the other's seat, and the schedule and the outlook follow" {
   play(() => {
-    Equals { admin, ann, bo, cy, leader, .. } = Equals()
+    Cast { admin, ann, bo, cy, leader, trap, .. } = Cast()
     book_run(ann, slot("2027-02-01", :night, leader))
-    book_run(bo, slot("2027-02-10", :day, add_post(admin, "Trap", 8, 4)))
+    book_run(bo, slot("2027-02-10", :day, trap))
     expect figures_for(cy, 2027) == ["Bern 0 15 8 7", "Oslo 0 8 8 0", "Pisa 0 0 7 -7"]
     standings_before = cy.send(Server.standings.of_year(2027))
 
@@ -49,11 +48,11 @@ test "each person has the other's seat, and the schedule and the outlook follow"
 
 test "one day of a run is swapped, and its old holder can no longer cancel it" {
   play(() => {
-    Equals { admin, ann, cy, leader, .. } = Equals()
+    Cast { admin, ann, cy, leader, trap, .. } = Cast()
     serve(admin, ann, slot("2027-01-04", :day, leader))
     _ = hand_in(ann, slot("2027-01-05", :day, leader))
     book_run(ann, slot("2027-01-25", :day, leader), "2027-01-27")
-    book_run(cy, slot("2027-03-01", :evening, add_post(admin, "Trap", 8, 4)))
+    book_run(cy, slot("2027-03-01", :evening, trap))
     (anns, shifts_before) = (open_ids(ann), ann.send(Server.shifts.mine()))
 
     swap(admin, anns[1], open_ids(cy)[0])
@@ -70,8 +69,8 @@ test "one day of a run is swapped, and its old holder can no longer cancel it" {
 }
 
 // Bo is booked for the day shift that's under way, and Ann for an evening three days later.
-fn with_a_shift_under_way() -> Equals {
-  office = Equals()
+fn with_a_shift_under_way() -> Cast {
+  office = Cast()
   book_run(office.admin, slot("2027-01-09", :day, office.leader), person_id: office.bo_id)
   book_run(office.ann, slot("2027-01-12", :evening, office.leader))
   office
@@ -79,7 +78,7 @@ fn with_a_shift_under_way() -> Equals {
 
 test "a shift is swapped in its last minute, and falls due for whoever took it" {
   play(() => {
-    Equals { admin, ann, bo, .. } = with_a_shift_under_way()
+    Cast { admin, ann, bo, .. } = with_a_shift_under_way()
     wait(4h + 59m)
     swap(admin, open_ids(bo)[0], open_ids(ann)[0])
     wait(1m)
@@ -97,7 +96,7 @@ test "a shift is swapped in its last minute, and falls due for whoever took it" 
 
 test "a booking that has ended can't be swapped" {
   play(() => {
-    Equals { admin, ann, bo, .. } = with_a_shift_under_way()
+    Cast { admin, ann, bo, .. } = with_a_shift_under_way()
     wait(5h)
     (one, other) = each((bo, ann), (ann, bo))
     expect swap(admin, open_ids(one)[0], open_ids(other)[0]) fails e
@@ -108,8 +107,8 @@ test "a booking that has ended can't be swapped" {
 }
 
 // Ann leads on the days of 1 and 2 February, and Bo on those of the 10th and 11th.
-fn with_two_days_each() -> Equals {
-  office = Equals()
+fn with_two_days_each() -> Cast {
+  office = Cast()
   book_run(office.ann, slot("2027-02-01", :day, office.leader), "2027-02-02")
   book_run(office.bo, slot("2027-02-10", :day, office.leader), "2027-02-11")
   office
@@ -122,7 +121,7 @@ fn february(client: TestClient) -> List<Text> {
 
 test "a swap takes two people, and is refused once either seat has changed hands" {
   play(() => {
-    Equals { admin, ann, bo, cy, leader, .. } = with_two_days_each()
+    Cast { admin, ann, bo, cy, leader, .. } = with_two_days_each()
     (anns, bos) = (open_ids(ann), open_ids(bo))
     for id in anns {
       expect swap(admin, anns[0], id) fails e
@@ -151,10 +150,10 @@ test "a swap takes two people, and is refused once either seat has changed hands
 
 test "a seat that's given up doesn't count against its person's rest" {
   play(() => {
-    Equals { admin, ann, bo, leader, .. } = Equals()
+    Cast { admin, ann, bo, leader, trap, .. } = Cast()
     period = each(Period.day, Period.evening)
     book_run(ann, slot("2027-02-01", :day, leader))
-    book_run(bo, slot("2027-02-01", period, add_post(admin, "Trap", 8, 4)))
+    book_run(bo, slot("2027-02-01", period, trap))
     swap(admin, open_ids(ann)[0], open_ids(bo)[0])
     expect booked_in(ann, "2027-02")
       == ["1 day Leader: Bo, Oslo, 10", "1 {period.name} Trap: Ann, Bern, 8"]
@@ -163,8 +162,8 @@ test "a seat that's given up doesn't count against its person's rest" {
 
 test "if either person can't take the other's seat, neither seat changes hands" {
   play(() => {
-    Equals { admin, ann, bo, ann_id, bern, leader, .. } = with_two_days_each()
-    (anns, bos, trap) = (open_ids(ann), open_ids(bo), add_post(admin, "Trap", 8, 4))
+    Cast { admin, ann, bo, ann_id, bern, leader, trap, .. } = with_two_days_each()
+    (anns, bos) = (open_ids(ann), open_ids(bo))
     book_run(ann, slot("2027-02-09", :night, trap))
     book_run(ann, slot("2027-02-11", :day, trap))
     book_run(bo, slot("2027-02-20", :day, leader))
@@ -189,7 +188,7 @@ test "if either person can't take the other's seat, neither seat changes hands" 
 
 test "a coordinator books beyond the end of next year, and swaps a researcher into that seat" {
   play(() => {
-    Equals { admin, ann, cy, cy_id, leader, .. } = with_two_days_each()
+    Cast { admin, ann, cy, cy_id, leader, .. } = with_two_days_each()
     book_run(admin, slot("2029-01-01", :day, leader), person_id: cy_id)
     expect book_run(ann, slot("2029-01-01", :evening, leader)) fails e
       and e.message.contains("too far ahead")
@@ -200,7 +199,7 @@ test "a coordinator books beyond the end of next year, and swaps a researcher in
 
 test "of two swaps and a cancellation that race, one is saved, and nobody gets a seat in between" {
   play(() => {
-    Equals { admin, ann, bo, cy, leader, .. } = with_two_days_each()
+    Cast { admin, ann, bo, cy, leader, .. } = with_two_days_each()
     (cora, anns, bos) = (invited("cora", :coordinator).0, open_ids(ann)[1], open_ids(bo)[1])
     simulate(only: [], () => {
       replies = tasks.map_index(4, i => match i {
@@ -224,7 +223,7 @@ test "of two swaps and a cancellation that race, one is saved, and nobody gets a
 test "a crash or a lost reply leaves a swap whole or undone, and sending it again makes it once" {
   set_time_limit(2m)
   play(() => {
-    Equals { admin, ann, bo, .. } = with_two_days_each()
+    Cast { admin, ann, bo, .. } = with_two_days_each()
     swapping = Server.bookings.swap(open_ids(ann)[1], open_ids(bo)[1])
     same_call = admin.with_header("idempotency-key", "k1")
     swapped: List<Text> = ["1 Ann", "2 Bo", "10 Bo", "11 Ann"]
@@ -242,9 +241,9 @@ test "a crash or a lost reply leaves a swap whole or undone, and sending it agai
 test "each person sees who made a swap and when, but no address, and not the other's bookings"
     with test_tabs {
   play(() => {
-    Equals { admin, ann, cy, leader, .. } = Equals()
+    Cast { admin, ann, cy, leader, trap, .. } = Cast()
     book_run(ann, slot("2027-01-26", :day, leader))
-    book_run(cy, slot("2027-03-01", :evening, add_post(admin, "Trap", 8, 4)))
+    book_run(cy, slot("2027-03-01", :evening, trap))
     (cora, old_ids) = (invited("cora", :coordinator).0, open_ids(ann) + open_ids(cy))
     wait(48h)
     swap(cora, old_ids[0], old_ids[1])
@@ -289,8 +288,7 @@ fn ready_to_swap(coordinator: TestClient, id: Str, colleague: Str, booking: Str)
 test "a coordinator picks a colleague's coming booking, and confirms both people and both seats"
     with test_tabs {
   play(() => {
-    Equals { admin, ann, bo, leader, .. } = Equals()
-    trap = add_post(admin, "Trap", 8, 4)
+    Cast { admin, ann, bo, leader, trap, .. } = Cast()
     book_run(ann, slot("2027-02-01", :night, leader))
     book_run(bo, slot("2027-01-09", :evening, trap), "2027-01-10")
     book_run(bo, slot("2027-02-10", :day, trap))
@@ -328,7 +326,7 @@ test "a coordinator picks a colleague's coming booking, and confirms both people
 test "Swap is offered only to coordinators, for a booking that isn't cancelled and hasn't ended"
     with test_tabs {
   play(() => {
-    Equals { admin, ann, bo, .. } = with_a_shift_under_way()
+    Cast { admin, ann, bo, .. } = with_a_shift_under_way()
     (anns, bos) = (open_ids(ann)[0], open_ids(bo)[0])
     expect not ann.open_tab("/bookings/{anns}").is_visible("Swap")
     for id in [anns, bos] { expect admin.open_tab("/bookings/{id}").is_visible("Swap") }
@@ -343,7 +341,7 @@ test "Swap is offered only to coordinators, for a booking that isn't cancelled a
 test "a dialog keeps the booking that was picked, and says why once its seat has changed hands"
     with test_tabs {
   play(() => {
-    Equals { admin, ann, bo, cy, leader, .. } = with_two_days_each()
+    Cast { admin, ann, bo, cy, leader, .. } = with_two_days_each()
     anns = open_ids(ann)
     tab = ready_to_swap(admin, anns[0], "Bo", "Wed, Feb 10, 2027, day, Leader")
     bo.send(Server.bookings.cancel(open_ids(bo)[..1]))
