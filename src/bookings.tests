@@ -453,3 +453,61 @@ test "a coordinator cancels all of someone's bookings, which that person can the
     expect anns.texts(css(".history strong")) == ["Booked by ann", "Cancelled by ann"]
   })
 }
+
+// ## The question about cancelling
+
+test "Cancel still asks about a due booking that's pushed onto the next page" with test_tabs {
+  play(() => {
+    Cast { admin, ann, bo, cy, leader, .. } = Cast()
+    book_run(ann, slot("2027-02-05", :evening, leader))
+    for (client, period) in [(bo, Period.day), (cy, Period.night)] {
+      book_run(client, slot("2027-01-10", period, leader), "2027-01-23")
+      book_run(client, slot("2027-01-24", period, leader), "2027-02-04")
+    }
+
+    wait(24h * 28)
+    for client in [bo, cy] { client.send(Server.bookings.hand_in(open_ids(client))) }
+    tab = admin.open_tab("/review")
+    tab.click("Cancel Ann's booking for the evening shift of 5 Feb 2027")
+    for row in admin.send(Server.review.queue()) {
+      admin.send(Server.shifts.withdraw(Seen.of(row.version)))
+    }
+
+    wait(15s)
+    expect not tab.has_text(css("#due"), "Ann")
+    tab.click("Yes, cancel")
+    expect open_ids(ann).is_empty()
+  })
+}
+
+test "Cancel stops asking about a due booking once it has been handed in" with test_tabs {
+  play(() => {
+    Cast { admin, ann, leader, .. } = Cast()
+    book_run(ann, slot("2027-01-10", :day, leader), "2027-01-11")
+    wait(72h)
+    tab = admin.open_tab("/review")
+    tab.click("Cancel Ann's booking for the day shift of 10 Jan 2027")
+    expect tab.is_visible("Yes, cancel")
+    ann.send(Server.bookings.hand_in(open_ids(ann)[..1]))
+    expect becomes_true(15s, () => not tab.is_visible("Yes, cancel"))
+    wait(2s)  // The page drops a click on a button that has just moved.
+    for (answer, left) in [("No, keep", 1), ("Yes, cancel", 0)] {
+      tab.click("Cancel Ann's booking for the day shift of 11 Jan 2027")
+      tab.click(answer)
+      expect open_ids(ann).size == left
+    }
+  })
+}
+
+test "a cancellation that's refused after its question says why" with test_tabs {
+  play(() => {
+    Cast { ann, leader, .. } = Cast()
+    book_run(ann, slot("2027-01-16", :day, leader))
+    (tab, button) =
+      (ann.open_tab("/shifts"), "Cancel Ann's booking for the day shift of 16 Jan 2027")
+    tab.click(button)
+    wait(15h)
+    tab.click("Yes, cancel")
+    expect tab.has_text(css("#notices"), "coordinator") and open_ids(ann).size == 1
+  })
+}

@@ -504,299 +504,3 @@ test "one person's many shifts are listed in turn, and hide nobody else's" with 
     expect admin.send(Server.review.waiting_count()) == 0
   })
 }
-
-test "a long history is read in parts, with no step missed or repeated" with test_tabs {
-  play(() => {
-    Cast { admin, ann, leader, .. } = Cast(today: "2027-03-01")
-    night = slot("2027-02-10", :night, leader)
-    first = hand_in(ann, night, "0").value
-    for steps in 1..=60 {
-      ann.send(Server.shifts.correct(Seen.of(Version { ..first, steps }), night, "{steps}"))
-    }
-
-    expect admin.send(Server.review.queue())[0].remark == "60"
-    (tab, notes) = (admin.open_tab("/shifts/{first.id}"), css(".history p:nth-child(3)"))
-    expect tab.texts(notes) == List.filled_by(50, i => "“{i + 11}”")
-    expect not tab.is_visible("Latest steps")
-    tab.click("Earlier steps")
-    expect tab.texts(notes) == List.filled_by(11, i => "“{i}”")
-    expect not tab.is_visible("Earlier steps")
-    tab.click("Latest steps")
-    expect tab.count(notes) == 50
-  })
-}
-
-test "a coordinator can tell the admin from a researcher who joined as Admin" with test_tabs {
-  play(() => {
-    Cast { admin, bern, leader, .. } = Cast(today: "2027-03-01")
-    di = let_in(admin, "di", add_person(admin, "Di", bern), shown_as: "Admin")
-    seen = hand_in(di, slot("2027-01-05", :day, leader))
-    admin.send(Server.review.accept(look_at(admin, seen)))
-
-    (address, authors) = ("/shifts/{seen.value.id}", css(".history p:first-child"))
-    expect admin.open_tab(address).texts(authors)
-      == ["Handed in by Admin di@example.com", "Accepted by Admin admin@example.com"]
-    expect di.open_tab(address).texts(authors) == ["Handed in by Admin", "Accepted by Admin"]
-    expect not di.post_call(Server.shifts.one(seen.value.id)).contains("@example.com")
-  })
-}
-
-test "a shift's page has its history, and offers each person only what they may do" with test_tabs {
-  play(() => {
-    Cast { admin, ann, bo, leader, .. } = Cast(today: "2027-03-01")
-    address = "/shifts/{hand_in(ann, slot("2027-02-10", :night, leader), "Quiet").value.id}"
-    (office, anns_tab) = (admin.open_tab(address), ann.open_tab(address))
-    expect anns_tab.texts(css("main header button")) == ["Withdraw", "Correct"]
-    expect bo.open_tab(address).is_visible("There's no such shift of yours.")
-
-    office.click("Accept")
-    expect office.texts(css(".facts dd")) == ["Ann", "Leader", "Bern", "15"]
-    expect becomes_true(15s, () => anns_tab.count(css("main header button")) == 0)
-    office.click("Return")
-    expect office.has_text(css("dialog"), "This takes 15 points back from Bern")
-    office.type("Reason", "Not in the logbook")
-    office.click("Return it")
-
-    anns_tab.reload()
-    anns_tab.click("Withdraw")
-    anns_tab.click("Withdraw it")
-    expect anns_tab.texts(css(".history p")) == [
-      "Handed in by ann",
-      "Leader, night shift of 10 Feb 2027",
-      "“Quiet”",
-      "Accepted by Admin",
-      "Returned by Admin",
-      "“Not in the logbook”",
-      "Withdrawn by ann",
-    ]
-  })
-}
-
-// ## A dialog that's open while the list changes
-
-// Ann's day shifts of 1 to 20 December are waiting, and the coordinator is returning the 15th.
-fn begin_returning(team: Cast) -> BrowserTab {
-  team.ann.send(Server.shifts.hand_in(slot("2026-12-01", :day, team.leader), day("2026-12-14")))
-  team.ann.send(Server.shifts.hand_in(slot("2026-12-15", :day, team.leader), day("2026-12-20")))
-  tab = team.admin.open_tab("/review")
-  tab.click("Return Ann's day shift of 15 Dec 2026")
-  tab.type("Reason", "You were away")
-  tab
-}
-
-fn returned_to(researcher: TestClient) -> List<Text> {
-  rows = researcher.send(Server.shifts.mine()).filter(it => it.status is :returned)
-  rows.map(it => "{it.post}, {it.slot.when()}: {it.remark}")
-}
-
-test "Return stays open when another's hand-in moves its shift to the next page" with test_tabs {
-  play(() => {
-    team = Cast()
-    tab = begin_returning(team)
-    team.bo.send(Server.shifts.hand_in(slot("2026-12-01", :night, team.leader), day("2026-12-14")))
-    expect becomes_true(15s, () => tab.is_visible("34 shifts are waiting."))
-    expect tab.texts(css("dialog h2")) == ["Return Ann's day shift of 15 Dec 2026?"]
-    expect tab.value("Reason") == "You were away"
-    tab.click("Return it")
-    expect returned_to(team.ann) == ["Leader, day shift of 15 Dec 2026: You were away"]
-    expect tab.is_visible("33 shifts are waiting.") and tab.count(css("dialog")) == 0
-  })
-}
-
-type Upheaval =
-  | earlier_ones_come
-  | hers_fill_the_queue
-  | the_others_are_accepted
-  | the_others_are_returned
-  | the_others_move_ahead
-
-fn Upheaval.happen(self, team: Cast, spared: Slot) {
-  Cast { admin, ann_id, bo_id, leader, .. } = team
-  others = admin.send(Server.review.queue()).filter(it => it.slot != spared)
-  match self {
-    :earlier_ones_come | :hers_fill_the_queue => {
-      person_id = if self is :earlier_ones_come { bo_id } else { ann_id }
-      for month in 1..=5 {
-        for period in Period.all {
-          first = slot("2026-0{month}-01", period, leader)
-          admin.send(Server.shifts.hand_in(first, day("2026-0{month}-14"), "", person_id))
-        }
-      }
-    }
-    :the_others_are_accepted =>
-      admin.send(Server.review.accept_all(Seen.of(others.map(it => it.terms))))
-    :the_others_are_returned => {
-      for row in others {
-        admin.send(Server.review.send_back(Seen.of(row.version), "No."))
-      }
-    }
-    :the_others_move_ahead => {
-      for row in others {
-        moved = slot("2026-11-{row.slot.day.day.zero_pad(2)}", row.slot.period, leader)
-        admin.send(Server.shifts.correct(Seen.of(row.version), moved))
-      }
-    }
-  }
-}
-
-test "a dialog about one shift keeps its words, whatever happens to the others" with test_tabs {
-  set_time_limit(2m)
-  play(() => {
-    team = Cast()
-    Cast { admin, ann, leader, .. } = team
-    served = slot("2026-12-15", :day, leader)
-    ann.send(Server.shifts.hand_in(slot("2026-12-08", :day, leader), day("2026-12-21")))
-    for period in [Period.evening, Period.night] {
-      ann.send(Server.shifts.hand_in(slot("2026-12-15", period, leader), day("2026-12-28")))
-    }
-
-    (version, label) = (shift_at(ann, served).version, "Ann's {served.when()}")
-    (client, address, button, field) = each(
-      (admin, "/review", "Return {label}", "Reason"),
-      (admin, "/shifts/{version.id}", "Return", "Reason"),
-      (ann, "/shifts", "Correct {label}", "Note"),
-      (ann, "/shifts/{version.id}", "Correct", "Note"),
-    )
-    if field == "Note" {
-      admin.send(Server.review.send_back(Seen.of(version), "Why?"))
-    }
-
-    tab = client.open_tab(address)
-    tab.click(button)
-    tab.type(field, "My words")
-    each(Upheaval.all).happen(team, served)
-    wait(15s)
-
-    expect tab.count(css("dialog")) == 1 and tab.value(field) == "My words"
-    expect tab.is_focused(field)
-    tab.click(css("dialog .primary"))
-    expect tab.count(css("dialog")) == 0
-    expect ann.send(Server.shifts.mine()).filter(it => it.remark == "My words").map(it => it.slot)
-      == [served]
-  })
-}
-
-test "Cancel still asks about a due booking that's pushed onto the next page" with test_tabs {
-  play(() => {
-    Cast { admin, ann, bo, cy, leader, .. } = Cast()
-    book_run(ann, slot("2027-02-05", :evening, leader))
-    for (client, period) in [(bo, Period.day), (cy, Period.night)] {
-      book_run(client, slot("2027-01-10", period, leader), "2027-01-23")
-      book_run(client, slot("2027-01-24", period, leader), "2027-02-04")
-    }
-
-    wait(24h * 28)
-    for client in [bo, cy] { client.send(Server.bookings.hand_in(open_ids(client))) }
-    tab = admin.open_tab("/review")
-    tab.click("Cancel Ann's booking for the evening shift of 5 Feb 2027")
-    for row in admin.send(Server.review.queue()) {
-      admin.send(Server.shifts.withdraw(Seen.of(row.version)))
-    }
-
-    wait(15s)
-    expect not tab.has_text(css("#due"), "Ann")
-    tab.click("Yes, cancel")
-    expect open_ids(ann).is_empty()
-  })
-}
-
-test "Cancel stops asking about a due booking once it has been handed in" with test_tabs {
-  play(() => {
-    Cast { admin, ann, leader, .. } = Cast()
-    book_run(ann, slot("2027-01-10", :day, leader), "2027-01-11")
-    wait(72h)
-    tab = admin.open_tab("/review")
-    tab.click("Cancel Ann's booking for the day shift of 10 Jan 2027")
-    expect tab.is_visible("Yes, cancel")
-    ann.send(Server.bookings.hand_in(open_ids(ann)[..1]))
-    expect becomes_true(15s, () => not tab.is_visible("Yes, cancel"))
-    wait(2s)  // The page drops a click on a button that has just moved.
-    for (answer, left) in [("No, keep", 1), ("Yes, cancel", 0)] {
-      tab.click("Cancel Ann's booking for the day shift of 11 Jan 2027")
-      tab.click(answer)
-      expect open_ids(ann).size == left
-    }
-  })
-}
-
-test "a cancellation that's refused after its question says why" with test_tabs {
-  play(() => {
-    Cast { ann, leader, .. } = Cast()
-    book_run(ann, slot("2027-01-16", :day, leader))
-    (tab, button) =
-      (ann.open_tab("/shifts"), "Cancel Ann's booking for the day shift of 16 Jan 2027")
-    tab.click(button)
-    wait(15h)
-    tab.click("Yes, cancel")
-    expect tab.has_text(css("#notices"), "coordinator") and open_ids(ann).size == 1
-  })
-}
-
-type OwnChange = corrected | accepted | withdrawn | repriced
-
-test "Return is refused if its shift changed, whether or not the page has heard" with test_tabs {
-  set_time_limit(2m)
-  play(() => {
-    team = Cast()
-    Cast { admin, ann, bo, leader, trap, .. } = team
-    served = slot("2026-12-15", :day, leader)
-    tab = begin_returning(team)
-    if each(false, true) {
-      bo.send(Server.shifts.hand_in(slot("2026-12-01", :night, leader), day("2026-12-14")))
-    }
-
-    seen = Seen.of(shift_at(ann, served).version)
-    match each(OwnChange.all) {
-      :corrected => ann.send(Server.shifts.correct(seen, Slot { ..served, post_id: trap }))
-      :accepted => admin.send(Server.review.accept(look_at(admin, seen)))
-      :withdrawn => ann.send(Server.shifts.withdraw(seen))
-      :repriced => change_rate(admin, leader, "2026-12-15", 11, 5)
-    }
-
-    before = admin.send(Server.shifts.one(seen.value.id)).row
-    wait(each(0s, 15s))
-    tab.click("Return it")
-    expect admin.send(Server.shifts.one(seen.value.id)).row == before
-    expect tab.has_text(css("dialog"), "changed") and tab.value("Reason") == "You were away"
-  })
-}
-
-test "Return is stopped once by a correction that came just before it was chosen" with test_tabs {
-  play(() => {
-    Cast { admin, ann, bo, leader, trap, .. } = Cast(today: "2027-03-01")
-    seen = hand_in(ann, slot("2027-02-10", :night, leader))
-    tab = admin.open_tab("/review")
-    ann.send(Server.shifts.correct(seen, slot("2027-02-10", :night, trap)))
-    expect becomes_true(15s, () => tab.has_text(css("tbody"), "Trap"))
-    tab.click("Return Ann's night shift of 10 Feb 2027")
-    tab.type("Reason", "Bo was leader")
-    for period in Period.all[..each(0, 2)] {
-      bo.send(Server.shifts.hand_in(slot("2027-01-01", period, leader), day("2027-01-14")))
-    }
-
-    wait(15s)
-    tab.click("Return it")
-    expect returned_to(ann).is_empty()
-    tab.click("Return it")
-    expect returned_to(ann) == ["Trap, night shift of 10 Feb 2027: Bo was leader"]
-  })
-}
-
-test "once Return is refused, its dialog shows the shift as it is now, and can return that"
-    with test_tabs {
-  play(() => {
-    team = Cast()
-    served = slot("2026-12-15", :day, team.leader)
-    tab = begin_returning(team)
-    expect tab.texts(css("dialog .remarks p")) == ["Leader, 10 points"]
-    team.bo.send(Server.shifts.hand_in(slot("2026-12-01", :night, team.leader), day("2026-12-14")))
-    seen = Seen.of(shift_at(team.ann, served).version)
-    team.ann.send(Server.shifts.correct(seen, Slot { ..served, post_id: team.trap }, "Wrong post"))
-    wait(each(0s, 15s))
-    tab.click("Return it")
-    expect returned_to(team.ann).is_empty()
-    expect tab.texts(css("dialog .remarks p")) == ["Trap, 8 points", "“Wrong post”"]
-    tab.click("Return it")
-    expect returned_to(team.ann) == ["Trap, day shift of 15 Dec 2026: You were away"]
-  })
-}

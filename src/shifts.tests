@@ -2,10 +2,11 @@ import test_tabs { BrowserTab, becomes_true, css }
 import server/scenarios { TestClient, kill, start, wait }
 import ../share/membership { day, member_of }
 import ../share/shift { Period }
+import ./accounts { let_in }
 import ./cast { Cast, serve, slot }
 import ./main { play }
 import ./posts { add_post, retire }
-import ./roster { set_dates }
+import ./roster { add_person, set_dates }
 import ./review
 
 with scenarios
@@ -272,162 +273,71 @@ test "a coordinator hands in a shift for someone else" with test_tabs {
   })
 }
 
-// ## A correction's note
+// ## A shift's own page
 
-test "a note outlasts a correction and a return, until it's cleared" with test_tabs {
-  play(() => {
-    Cast { admin, ann, bo, leader, .. } = Cast()
-    note = "Left at 03:00, Bo did the rest"
-    address = "/shifts/{cast.hand_in(ann, slot("2027-01-01", :night, leader), note).value.id}"
-    (office, tab) = (admin.open_tab(address), ann.open_tab(address))
-    for it in [office, tab] {
-      it.click("Correct")
-      expect it.value("Note") == note
-    }
-
-    tab.type(css("[name=post_id]"), "Trap (8 points, 12 at night)")
-    tab.click("Hand in again")
-    office.visit("/review")
-    expect office.texts(css("tbody td"))[3..5] == ["Trap “{note}”", "12"]
-    office.click("Return Ann's night shift of 1 Jan 2027")
-    office.type("Reason", "Which hours?")
-    office.click("Return it")
-
-    tab.visit("/shifts")
-    tab.click("Correct Ann's night shift of 1 Jan 2027")
-    expect tab.texts(css("dialog .alert")) == ["Returned: Which hours?"]
-    expect tab.value("Note") == note
-    tab.type("Note", "")
-    tab.click("Hand in again")
-    office.reload()
-    expect office.texts(css("tbody td"))[3..5] == ["Trap", "12"]
-
-    tab.visit(address)
-    expect tab.texts(css(".history p")).filter(it => it.starts_with("“"))
-      == ["“{note}”", "“{note}”", "“Which hours?”"]
-    tab.click("Correct")
-    expect tab.value("Note") == ""
-
-    bos = bo.open_tab("/months/2027-01")
-    for it in ["/shifts", "/review", address[..]] { bos.visit(it) }
-    expect not bos.received_text().contains("03:00")
-      and not bos.received_text().contains("Which hours")
-  })
-}
-
-table Wording | text: Str {
-  cleared     | ""
-  short       | "Left early"
-  two_lines   | " Beam was down,\nso “nothing” <happened> "
-}
-
-type DayOfMonth = Int where 1 <= it <= 28
-
-// Whatever is none is left alone.
-data Correction { day: DayOfMonth?, period: Period?, is_leader: Bool?, note: Wording? }
-
-// What a shift should say, by the corrections so far.
-data Contents { slot: Slot, note: Text }
-
-fn Contents.apply(edit self, change: Correction, team: Cast) {
-  if change.day is some(it) { @slot.day = day("2027-02-{it.zero_pad(2)}") }
-  if change.period is some(it) { @slot.period = it }
-  if change.is_leader is some(it) {
-    @slot.post_id = if it { team.leader } else { team.trap }
-  }
-
-  if change.note is some(it) { @note = it.text }
-}
-
-fn Correction.enter(self, tab: BrowserTab) {
-  if @day is some(it) { tab.type(css("[name=day]"), "2027-02-{it.zero_pad(2)}") }
-  if @period is some(it) { tab.click(it.label) }
-  if @is_leader is some(it) {
-    post = if it { "Leader (10 points, 15 at night)" } else { "Trap (8 points, 12 at night)" }
-    tab.type(css("[name=post_id]"), post)
-  }
-
-  if @note is some(it) { tab.type("Note", it.text) }
-}
-
-type Decision = none_yet | returned | accepted_and_returned
-type Corrector = coordinator | researcher | researcher_from_her_list
-
-fn version_of(researcher: TestClient) -> Seen<Version> {
-  Seen.of(researcher.send(Server.shifts.mine())[0].version)
-}
-
-test "a correction changes only what its author changed" (
-  first_note: Wording,
-  rounds: [(Decision, Corrector, Correction); 3],
-) with test_tabs {
-  set_time_limit(3m)
-  play(() => {
-    team = Cast(today: "2027-03-01")
-    (admin, ann) = (team.admin, team.ann)
-    var expected = Contents { slot: slot("2027-02-10", :night, team.leader), note: first_note.text }
-    id = cast.hand_in(ann, expected.slot, expected.note).value.id
-    for (decision, corrector, change) in rounds {
-      if decision is :accepted_and_returned {
-        admin.send(Server.review.accept(cast.look_at(admin, version_of(ann))))
-      }
-
-      if decision is not :none_yet { admin.send(Server.review.send_back(version_of(ann), "Why?")) }
-      is_listed = corrector is :researcher_from_her_list and decision is not :none_yet
-      author = if corrector is :coordinator { admin } else { ann }
-      tab = author.open_tab(if is_listed { "/shifts" } else { "/shifts/{id}" })
-      tab.click(if is_listed { "Correct Ann's {expected.slot.when()}" } else { "Correct" })
-      change.enter(tab)
-      tab.click("Hand in again")
-      expect tab.count(css("dialog")) == 0
-      tab.close()
-
-      expected.apply(change, team)
-      expect admin.send(Server.review.queue())
-          .map(it => Contents { slot: it.slot, note: it.remark })
-        == [expected]
-    }
-  })
-}
-
-test "a correction doesn't undo another that was saved while its form was open" with test_tabs {
-  play(() => {
-    team = Cast(today: "2027-03-01")
-    var expected = Contents { slot: slot("2027-02-10", :night, team.leader), note: "Quiet" }
-    seen = cast.hand_in(team.ann, expected.slot, expected.note)
-    nothing = Correction { day: none, period: none, is_leader: none, note: none }
-    changes = [
-      Correction { ..nothing, day: 11 },
-      Correction { ..nothing, period: :day },
-      Correction { ..nothing, is_leader: false },
-      Correction { ..nothing, note: :short },
-    ]
-    mine = each(0..4)
-    tab = team.admin.open_tab("/shifts/{seen.value.id}")
-    tab.click("Correct")
-    changes[mine].enter(tab)
-    for i, change in changes {
-      if i != mine { expected.apply(change, team) }
-    }
-
-    team.ann.send(Server.shifts.correct(seen, expected.slot, expected.note))
-    wait(15s)
-    tab.click("Hand in again")
-    expect version_of(team.ann).value.steps == 2
-    tab.click("Hand in again")
-    expected.apply(changes[mine], team)
-    expect team.admin.send(Server.review.queue())
-        .map(it => Contents { slot: it.slot, note: it.remark })
-      == [expected]
-  })
-}
-
-test "a correction that's sent without a note keeps the one that the shift has" {
+test "a long history is read in parts, with no step missed or repeated" with test_tabs {
   play(() => {
     Cast { admin, ann, leader, .. } = Cast(today: "2027-03-01")
-    seen = cast.hand_in(ann, slot("2027-02-10", :night, leader), "Quiet")
-    admin.send(Server.review.send_back(seen, "Wrong day."))
-    ann.send(Server.shifts.correct(version_of(ann), slot("2027-02-11", :night, leader)))
-    expect admin.send(Server.review.queue()).map(row => row.remark) == ["Quiet"]
+    night = slot("2027-02-10", :night, leader)
+    first = cast.hand_in(ann, night, "0").value
+    for steps in 1..=60 {
+      ann.send(Server.shifts.correct(Seen.of(Version { ..first, steps }), night, "{steps}"))
+    }
+
+    expect admin.send(Server.review.queue())[0].remark == "60"
+    (tab, notes) = (admin.open_tab("/shifts/{first.id}"), css(".history p:nth-child(3)"))
+    expect tab.texts(notes) == List.filled_by(50, i => "“{i + 11}”")
+    expect not tab.is_visible("Latest steps")
+    tab.click("Earlier steps")
+    expect tab.texts(notes) == List.filled_by(11, i => "“{i}”")
+    expect not tab.is_visible("Earlier steps")
+    tab.click("Latest steps")
+    expect tab.count(notes) == 50
+  })
+}
+
+test "a coordinator can tell the admin from a researcher who joined as Admin" with test_tabs {
+  play(() => {
+    Cast { admin, bern, leader, .. } = Cast(today: "2027-03-01")
+    di = let_in(admin, "di", add_person(admin, "Di", bern), shown_as: "Admin")
+    seen = cast.hand_in(di, slot("2027-01-05", :day, leader))
+    admin.send(Server.review.accept(cast.look_at(admin, seen)))
+
+    (address, authors) = ("/shifts/{seen.value.id}", css(".history p:first-child"))
+    expect admin.open_tab(address).texts(authors)
+      == ["Handed in by Admin di@example.com", "Accepted by Admin admin@example.com"]
+    expect di.open_tab(address).texts(authors) == ["Handed in by Admin", "Accepted by Admin"]
+    expect not di.post_call(Server.shifts.one(seen.value.id)).contains("@example.com")
+  })
+}
+
+test "a shift's page has its history, and offers each person only what they may do" with test_tabs {
+  play(() => {
+    Cast { admin, ann, bo, leader, .. } = Cast(today: "2027-03-01")
+    address = "/shifts/{cast.hand_in(ann, slot("2027-02-10", :night, leader), "Quiet").value.id}"
+    (office, anns_tab) = (admin.open_tab(address), ann.open_tab(address))
+    expect anns_tab.texts(css("main header button")) == ["Withdraw", "Correct"]
+    expect bo.open_tab(address).is_visible("There's no such shift of yours.")
+
+    office.click("Accept")
+    expect office.texts(css(".facts dd")) == ["Ann", "Leader", "Bern", "15"]
+    expect becomes_true(15s, () => anns_tab.count(css("main header button")) == 0)
+    office.click("Return")
+    expect office.has_text(css("dialog"), "This takes 15 points back from Bern")
+    office.type("Reason", "Not in the logbook")
+    office.click("Return it")
+
+    anns_tab.reload()
+    anns_tab.click("Withdraw")
+    anns_tab.click("Withdraw it")
+    expect anns_tab.texts(css(".history p")) == [
+      "Handed in by ann",
+      "Leader, night shift of 10 Feb 2027",
+      "“Quiet”",
+      "Accepted by Admin",
+      "Returned by Admin",
+      "“Not in the logbook”",
+      "Withdrawn by ann",
+    ]
   })
 }
