@@ -70,6 +70,25 @@ test "up to 14 days are booked at once" {
   })
 }
 
+test "a booking and a hand-in are each refused in their own words" {
+  play(() => {
+    Cast { admin, ann, bo_id, leader, .. } = Cast()
+    (served, coming) = (slot("2026-12-01", :day, leader), slot("2027-02-01", :day, leader))
+    expect ann.send(Server.shifts.hand_in(served, none, "", bo_id)) fails e
+      and e.message == "You can only hand in your own shifts."
+    expect book_run(ann, coming, person_id: bo_id) fails e
+      and e.message == "You can only book yourself."
+    expect admin.send(Server.shifts.hand_in(served)) fails e
+      and e.message == "Your account isn't on the roster, so say who served the shift."
+    expect book_run(admin, coming) fails e
+      and e.message == "Your account isn't on the roster, so say who will serve the shift."
+    expect ann.send(Server.shifts.hand_in(served, day("2026-12-15"))) fails e
+      and e.message == "Hand in up to 14 days at a time."
+    expect book_run(ann, coming, "2027-02-15") fails e
+      and e.message == "Book up to 14 days at a time."
+  })
+}
+
 test "nobody is booked twice on one shift, or on two in a row, even by a coordinator" {
   play(() => {
     Cast { admin, ann, ann_id, leader, trap, .. } = Cast()

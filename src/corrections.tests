@@ -54,6 +54,34 @@ test "a note outlasts a correction and a return, until it's cleared" with test_t
   })
 }
 
+test "a note and a reason stay apart, through an acceptance, a return and a withdrawal"
+    with test_tabs {
+  play(() => {
+    Cast { admin, ann, leader, .. } = Cast()
+    seen = hand_in(ann, slot("2027-01-01", :night, leader), "Beam lost")
+    admin.send(Server.review.accept(look_at(admin, seen)))
+    office = admin.open_tab("/shifts/{seen.value.id}")
+    office.click("Return")
+    expect office.texts(css("dialog p")) == [
+      "Leader, 15 points",
+      "“Beam lost”",
+      "This takes 15 points back from Bern, and changes that month's shares.",
+    ]
+    office.type("Reason", "Wrong night")
+    office.click("Return it")
+
+    tab = ann.open_tab("/shifts")
+    expect tab.texts(css(".returned-shift p")) == ["Wrong night"]
+    tab.click("Correct Ann's night shift of 1 Jan 2027")
+    expect tab.value("Note") == "Beam lost"
+    tab.click("Cancel")
+    tab.click("Withdraw Ann's night shift of 1 Jan 2027")
+    expect ann.send(Server.shifts.one(seen.value.id)).steps
+        .map(it => "{it.action.name}: {it.remark}")
+      == ["handed_in: Beam lost", "accepted: ", "returned: Wrong night", "withdrawn: "]
+  })
+}
+
 table Wording | text: Str {
   cleared     | ""
   short       | "Left early"

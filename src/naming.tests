@@ -56,6 +56,24 @@ test "an invisible character alone isn't a name" {
   })
 }
 
+test "a name is compared only with the other rows of its own kind" {
+  play(() => {
+    Cast { admin, bern, leader, .. } = Cast()
+    _ = (add_post(admin, "Ann", 10, 5), add_person(admin, "Oslo", bern))
+    _ = add_institute(admin, "Leader")
+    renaming = Edit.of(PostDetails { name: "Leader" }, PostDetails { name: "LEADER" })
+    expect admin.send(Server.posts.update(leader, renaming)).name == "LEADER"
+
+    expect add_post(admin, "Leader ★", 10, 5) fails e
+      and e.message == "There's already a post with that name."
+    _ = add_post(admin, "Lead er", 10, 5)
+    expect add_person(admin, "bo", bern) fails e
+      and e.message == "bo is already on the roster. If this is someone else, add an initial."
+    expect add_institute(admin, "OSLO") fails e
+      and e.message == "University of Oslo already has that short name."
+  })
+}
+
 test "two coordinators add names that are alike at the same time, and exactly one is saved" {
   play(() => {
     coordinators = [signed_in("admin"), invited("cora", :coordinator).0]

@@ -82,3 +82,29 @@ test "the outlook is for the month's own year, and lists whoever has members at 
     expect ann.open_tab("/schedule/2019-06").is_visible("No institute has any members in 2019.")
   })
 }
+
+test "the standings and the outlook mark the institute that the viewer belongs to today"
+    with test_tabs {
+  play(() => {
+    Cast { admin, ann, bo, ann_id, bo_id, bern, oslo, pisa, leader, .. } = Cast()
+    serve(admin, ann, slot("2026-06-04", :day, leader))
+    set_dates(admin, ann_id, [
+      member_of(bern, "2020-01-01", "2026-12-31"),
+      member_of(pisa, "2027-01-01"),
+    ])
+    set_dates(admin, bo_id, [member_of(oslo, "2020-01-01", "2027-01-08")])
+
+    (address, list, label) =
+      each(("/?year=2026", "#year", "Pisa is"), ("/schedule/2026-06", "#outlook", "Pisa's outlook"))
+    (anns, bos) = (ann.open_tab(address), bo.open_tab(address))
+    for tab in [anns, bos] {
+      expect tab.texts(css("{list} td:first-child")).map(it => it[..4]) == ["Bern", "Oslo", "Pisa"]
+      expect tab.texts(css("{list} .balance strong")) == ["+6", "−3", "−3"]
+    }
+
+    expect anns.texts(css("{list} td:has(.badge)")).map(it => it[..10]) == ["Pisa Yours"]
+    expect anns.texts(css(".stats div:has(.behind) > *")) == [label, "3 behind"]
+    expect bos.count(css("{list} .badge")) == 0
+    expect bos.count(css(".stats dd")) == anns.count(css(".stats dd")) - 1
+  })
+}

@@ -1,8 +1,10 @@
 import test_tabs { css }
 import server/scenarios
+import ./bookings { book_run, open_ids }
 import ./cast { Cast, hand_in, serve, slot }
 import ./main { play }
 import ./posts { retire }
+import ./review
 import ./standings { eventful_winter }
 import ./shifts
 
@@ -48,5 +50,32 @@ test "a retired post is listed only in months when it was served" {
     february = ann.send(Server.rota.of_month(YearMonth { year: 2027, month: 2 }))
     expect january[0].seats.map(it => it.is_open) == [false, true, false, true, false, true]
     expect february[0].seats.map(it => it.post) == ["Trap", "Trap", "Trap"]
+  })
+}
+
+test "a retired post stays listed for a waiting shift, but not a returned one or a cancelled booking"
+    with test_tabs {
+  play(() => {
+    Cast { admin, ann, bo, cy, trap, .. } = Cast()
+    _ = hand_in(ann, slot("2026-12-05", :day, trap))
+    admin.send(Server.review.send_back(hand_in(bo, slot("2026-11-05", :day, trap)), "No."))
+    book_run(cy, slot("2027-02-01", :day, trap))
+    cy.send(Server.bookings.cancel(open_ids(cy)))
+    retire(admin, trap)
+
+    tab = ann.open_tab("/months/2026-12")
+    expect tab.texts(css("#rota .seat > small")).count(it => it == "Trap") == 93
+    expect tab.count(css("#rota [aria-label^='Hand in Trap']")) == 0
+    expect tab.count(css("#rota [aria-label^='Hand in Leader']")) == 93
+    expect tab.has_text(css("#rota"), "93 posts haven't been handed in.")
+    tab.visit("/months/2026-11")
+    expect not tab.has_text(css("#rota"), "Trap")
+    expect tab.has_text(css("#rota"), "90 posts haven't been handed in.")
+    for month in ["2026-11", "2026-12", "2027-02"] {
+      tab.visit("/schedule/{month}")
+      expect tab.has_text(css("#schedule"), "Leader") and not tab.has_text(css("#schedule"), "Trap")
+    }
+
+    expect tab.texts(css(".stats dd"))[0] == "84"
   })
 }

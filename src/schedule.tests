@@ -2,9 +2,10 @@ import test_tabs { BrowserTab, becomes_true, browser_only, css }
 import server/scenarios { TestClient, wait }
 import ../share/membership { day, member_of }
 import ./account { joined }
-import ./bookings { book_run }
+import ./bookings { book_run, open_ids }
 import ./cast { Cast, slot }
 import ./main { play }
+import ./outlook { figures_for }
 import ./posts { add_post, change_rate, retire }
 import ./roster { set_dates }
 
@@ -87,6 +88,31 @@ test "a researcher books three nights from an empty seat, and another sees them"
       "Ann is already booked as Leader for the night shift of 3 Feb",
     )
     expect joined("di").open_tab("/schedule/2027-02").is_visible("You're nearly in")
+  })
+}
+
+test "Book shows each rate that its days span, and a booking's page has its own date's figures"
+    with test_tabs {
+  play(() => {
+    Cast { admin, ann, ann_id, bern, leader, .. } = Cast()
+    change_rate(admin, leader, "2027-02-03", 20, 6)
+    (tab, choice) = (ann.open_tab("/schedule/2027-02"), css("dialog option:first-child"))
+    tab.click("Book Leader on the night shift of 1 Feb 2027")
+    expect tab.texts(choice) == ["Leader (10 points, 15 at night)"]
+    tab.type(css("input[name=last_day]"), "2027-02-04")
+    expect tab.texts(choice)
+      == ["Leader (10 points, 15 at night; 20 points, 26 at night from Feb 3, 2027)"]
+    tab.click(css("dialog .primary"))
+    expect ann.send(Server.bookings.open()).map(row => row.points) == [15, 15, 26, 26]
+    expect figures_for(ann, 2027) == ["Bern 0 82 28 54", "Oslo 0 0 27 -27", "Pisa 0 0 27 -27"]
+
+    ids = open_ids(ann)
+    ann.send(Server.bookings.cancel(ids))
+    set_dates(admin, ann_id, [member_of(bern, "2020-01-01", "2027-02-02")])
+    tab.visit("/bookings/{ids[1]}")
+    expect tab.texts(css(".facts dd")) == ["Ann", "Leader", "Bern", "15"]
+    tab.visit("/bookings/{ids[2]}")
+    expect tab.texts(css(".facts dd")) == ["Ann", "Leader", "None", "26"]
   })
 }
 
