@@ -11,6 +11,7 @@ import server/members
 import server/password_reset
 import ./account
 import ./account_mail
+import ./naming
 import ./roles
 import ./roles { Role }
 import ./roster
@@ -47,7 +48,7 @@ pub Account is fields.Fields
 // Newcomers are first.
 export query list(staff: Staff) -> List<Account> {
   all = database.members().list().items.map(member => describe(database.state(), staff, member))
-  all.sorted_by(it => (not it.is_waiting, state.name_key(it.name)))
+  all.sorted_by(it => (not it.is_waiting, naming.spelling(it.name)))
 }
 
 export query newcomer_count(staff: Staff) -> Int {

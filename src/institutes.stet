@@ -45,7 +45,7 @@ pub fn find(db: State, id: Str) -> state.Institute {
 
 fn check_new_short_name(db: State, id: Str, short_name: Str) {
   naming.check_is_readable(short_name, field: "short_name")
-  if db.other_institute_named(id, short_name) is some(other) {
+  if naming.namesake(db.institutes, id, short_name) is some(other) {
     fail calls.invalid("{other.name} already has that short name.", field: "short_name")
   }
 }

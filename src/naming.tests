@@ -2,7 +2,7 @@ import calls { Edit }
 import tasks
 import unicode
 import server/scenarios { TestClient }
-import ../share/shift { Rate }
+import ../share/shift { Rate, always }
 import ./account { signed_in }
 import ./accounts { invited }
 import ./cast { Cast }
@@ -10,6 +10,7 @@ import ./institutes { InstituteDetails, add_institute }
 import ./main { play }
 import ./posts { PostDetails, add_post }
 import ./roster { PersonDetails, add_person }
+import ./state { Institute, Person, Post, ShortName, State }
 
 with scenarios
 
@@ -87,6 +88,75 @@ test "two coordinators add names that are alike at the same time, and exactly on
       expect coordinators[0].send(Server.posts.list()).size == 1
     })
   })
+}
+
+// ## Which characters count
+
+// Whether the store would take a second institute, post or person under this name.
+fn are_told_apart(name: ShortName, other: ShortName) -> List<Bool> {
+  var db = State {}
+  rates = always(Rate { points: 10, night_bonus: 5 })
+  db.institutes.insert("first", Institute { name, short_name: name })
+  db.posts.insert("first", Post { name, rates })
+  db.people.insert("first", Person { name, memberships: [] })
+  (institute, post, person) = (
+    Institute { name: "Other", short_name: other },
+    Post { name: other, rates },
+    Person { name: other, memberships: [] },
+  )
+  [
+    not db.institutes.has_conflict("second", institute)
+      and has_clear_names(db, after => after.institutes.insert("second", institute)),
+    not db.posts.has_conflict("second", post)
+      and has_clear_names(db, after => after.posts.insert("second", post)),
+    not db.people.has_conflict("second", person)
+      and has_clear_names(db, after => after.people.insert("second", person)),
+  ]
+}
+
+fn has_clear_names(before: State, make_edit: fn(edit State)) -> Bool {
+  var after = copy before
+  make_edit(edit after)
+  state.new_names_are_clear(before, after)
+}
+
+fn characters_with(property: Str) -> List<Char> {
+  ranges = unicode.property_ranges(property) else panic("no such property")
+  var characters = List<Char>()
+  for range in ranges.chunks(2) {
+    for code in range[0]..=range[1] { characters.push(Char(u32(code))) }
+  }
+
+  characters
+}
+
+test "names aren't told apart by any kind of space, or by any character that isn't drawn" {
+  for space in characters_with("White_Space") {
+    for other in ["Zoë{space}Berg", "{space}Zoë {space}Berg{space}"] {
+      expect are_told_apart("Zoë Berg", other) == [false, false, false]
+    }
+  }
+
+  for blank in characters_with(each("Default_Ignorable_Code_Point", "Cc", "Cf", "So")) {
+    for other in ["Zoe{blank}\u{308} Berg", "{blank} Zoë {blank} Berg{blank}", "Zoë{blank}Berg"] {
+      expect are_told_apart("Zoë Berg", other) == [false, false, false]
+    }
+  }
+}
+
+test "names are told apart by letters, accents, digits, punctuation, signs and plain spaces" {
+  other = each(
+    "Zoe Berg",
+    "ZoëBerg",
+    "Zoë Berg 2",
+    "Zoë B. Berg",
+    "Zoë-Berg",
+    "Berg Zoë",
+    "Zoë Berg+",
+    "Zoë Berg²",
+    "Zoë Berg 李",
+  )
+  expect are_told_apart("Zoë Berg", other) == [true, true, true]
 }
 
 // ## Drawn names

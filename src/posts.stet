@@ -111,7 +111,7 @@ pub fn find(db: State, id: Str) -> state.Post {
 // Two posts with one name would let two people be credited for the same job.
 fn check_new_name(db: State, id: Str, name: Str) {
   naming.check_is_readable(name)
-  if db.has_other_post_named(id, name) {
+  if naming.namesake(db.posts, id, name) is not none {
     fail calls.invalid("There's already a post with that name.", field: "name")
   }
 }

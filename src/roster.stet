@@ -133,7 +133,7 @@ pub fn find(db: State, id: Str) -> Person {
 // Someone who was listed twice would count twice toward their institute's share.
 fn check_new_name(db: State, id: Str, name: Str) {
   naming.check_is_readable(name)
-  if db.has_other_person_named(id, name) {
+  if naming.namesake(db.people, id, name) is not none {
     fail calls.invalid(
       "{name} is already on the roster. If this is someone else, add an initial.",
       field: "name",

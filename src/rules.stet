@@ -265,22 +265,20 @@ inline fn nothing_is_removed(before: State, after: State) -> Bool {
     and after.events.all_old_rows(before.events, _ => false)
 }
 
-fn new_names_are_clear(before: State, after: State) -> Bool {
+pub fn new_names_are_clear(before: State, after: State) -> Bool {
   State { institutes, posts, people, .. } = after
   institutes.all_new_values(before.institutes, it => it.name, name => naming.is_readable(name))
-    and institutes.all_changes(before.institutes, (id, was, now) => {
-      name = now?.short_name else return true
-      was?.short_name == name
-        or (naming.is_readable(name) and after.other_institute_named(id, name) is none)
-    })
-    and posts.all_changes(before.posts, (id, was, now) => {
-      name = now?.name else return true
-      was?.name == name or (naming.is_readable(name) and not after.has_other_post_named(id, name))
-    })
-    and people.all_changes(before.people, (id, was, now) => {
-      name = now?.name else return true
-      was?.name == name or (naming.is_readable(name) and not after.has_other_person_named(id, name))
-    })
+    and new_unique_names_are_clear(before.institutes, institutes)
+    and new_unique_names_are_clear(before.posts, posts)
+    and new_unique_names_are_clear(before.people, people)
+}
+
+fn new_unique_names_are_clear<T: Named + Equal>(before: NamedRows<T>, after: NamedRows<T>) -> Bool {
+  after.all_changes(before, (id, was, now) => {
+    name = now?.unique_name() else return true
+    was?.unique_name() == name
+      or (naming.is_readable(name) and naming.namesake(after, id, name) is none)
+  })
 }
 
 // ## Shifts

@@ -6,7 +6,6 @@ part proofs/changes
 part rules
 
 import time { Date }
-import unicode
 import server/members
 import server/private_rows
 import server/private_rows { Private }
@@ -16,6 +15,7 @@ import ../share/membership { Membership, Memberships }
 import ../share/shift { Rate, Rates, Slot, SlotKey, always, day_in_words, rate_on }
 import ./control_room
 import ./naming
+import ./naming { Named, NamedRows }
 import ./roles { Role }
 
 // A form shows the message that follows each `where`.
@@ -25,37 +25,21 @@ pub type Name = Text
 pub type ShortName = Text
   where not it.is_blank() and it.char_count() <= 16, "Enter a short name of up to 16 characters."
 
-// No two saved names have the same key. A new one has to pass naming.are_alike too, which is
-// stricter. That can't be a unique key, since older data has names that are alike.
-pub fn name_key(name: Str) -> Text {
-  drawn = unicode.split_where(name, unicode.is_default_ignorable).join("")
-  unicode.words(unicode.name_key(drawn)).join(" ")
-}
-
 // ## Institutes
 
 pub data Institute { name: Name, short_name: ShortName }
 
-pub data InstituteIndexes { short_name: store.Index<Text>, outline: store.Index<Text> }
-
-pub InstituteIndexes is store.Indexes<Text, Institute> {
-  fn add_keys(edit self, _id: Text, institute: Institute) {
-    @short_name.add_unique(name_key(institute.short_name))
-    @outline.add(naming.outline(institute.short_name))
-  }
-}
-
-// Finds an institute, other than the one with this id, whose short name is like this.
-pub fn State.other_institute_named(self, id: Str, short_name: Str) -> Institute? {
-  near = @institutes.all_with_key(it => it.outline, naming.outline(short_name)).to_list()
-  near.first_where(
-    ((other_id, it)) => other_id != id and naming.are_alike(short_name, it.short_name)
-  )?.1
+pub Institute is Named {
+  fn unique_name(self) -> Str { @short_name }
 }
 
 // ## Posts
 
 pub data Post { name: Name, rates: Rates, is_retired: Bool = false }
+
+pub Post is Named {
+  fn unique_name(self) -> Str { @name }
+}
 
 pub Post is store.Row {
   version = 2
@@ -70,37 +54,13 @@ data PostV1 { name: Name, rate: Rate, is_retired: Bool = false }
 
 pub PostV1 is store.Row
 
-pub data PostIndexes { name: store.Index<Text>, outline: store.Index<Text> }
-
-pub PostIndexes is store.Indexes<Text, Post> {
-  fn add_keys(edit self, _id: Text, post: Post) {
-    @name.add_unique(name_key(post.name))
-    @outline.add(naming.outline(post.name))
-  }
-}
-
-pub fn State.has_other_post_named(self, id: Str, name: Str) -> Bool {
-  near = @posts.all_with_key(it => it.outline, naming.outline(name)).to_list()
-  near.any(((other_id, it)) => other_id != id and naming.are_alike(name, it.name))
-}
-
 // ## The roster
 
 // A member of the collaboration, who needn't have an account.
 pub data Person { name: Name, memberships: Memberships }
 
-pub data PersonIndexes { name: store.Index<Text>, outline: store.Index<Text> }
-
-pub PersonIndexes is store.Indexes<Text, Person> {
-  fn add_keys(edit self, _id: Text, person: Person) {
-    @name.add_unique(name_key(person.name))
-    @outline.add(naming.outline(person.name))
-  }
-}
-
-pub fn State.has_other_person_named(self, id: Str, name: Str) -> Bool {
-  near = @people.all_with_key(it => it.outline, naming.outline(name)).to_list()
-  near.any(((other_id, it)) => other_id != id and naming.are_alike(name, it.name))
+pub Person is Named {
+  fn unique_name(self) -> Str { @name }
 }
 
 // A person's dates as a coordinator saved them. Since dates decide shares, every version is kept.
@@ -357,9 +317,9 @@ pub fn State.changes_by(self, account_id: Str, day: Date) -> Int {
 // A table's key is its row's id, unless a comment says otherwise. Ids sort by age.
 pub type State {
   pub names: store.Table<Text, Name> = store.Table(),  // by account id
-  pub institutes: store.Table<Text, Institute, store.InMemory, InstituteIndexes> = store.Table(),
-  pub posts: store.Table<Text, Post, store.InMemory, PostIndexes> = store.Table(),
-  pub people: store.Table<Text, Person, store.InMemory, PersonIndexes> = store.Table(),
+  pub institutes: NamedRows<Institute> = store.Table(),
+  pub posts: NamedRows<Post> = store.Table(),
+  pub people: NamedRows<Person> = store.Table(),
   pub revisions: store.Table<(Text, Text), Revision> = store.Table(),  // by person and id
   pub shifts: store.Table<Text, Shift, store.InMemory, ShiftIndexes> = store.Table(),
   pub bookings: store.Table<Text, Booking, store.InMemory, BookingIndexes> = store.Table(),
