@@ -8,7 +8,7 @@ import ../share/membership { day, member_of }
 import ../share/shift { Rate, always }
 import ./account { joined, mailed_code, signed_in }
 import ./accounts { id_of, invited, let_in }
-import ./cast { Cast, hand_in, look_at, shift_at, slot }
+import ./cast { Cast, hand_in, look_at, shift_at, slot, terms_of }
 import ./institutes { add_institute }
 import ./main { play }
 import ./posts { add_post, retire }
@@ -204,7 +204,7 @@ test "another researcher can't tell what's been written about a shift" {
     )
 
     anns = shift_at(ann, night)
-    admin.send(Server.review.send_back(Seen.of(anns.version), "You wrote: {anns.remark}"))
+    admin.send(Server.review.send_back(Seen.of(anns.version), "You wrote: {anns.note}"))
     make_other_calls([bo, anonymous()])
   })
 }
@@ -363,8 +363,8 @@ fn with_examples(name: Str) -> Customer {
   _ = admin.send(Server.accounts.match_to_roster(guest_id, Edit<Text?>.of(none, spare_id)))
   _ = admin.send(Server.accounts.match_to_roster(guest_id, Edit<Text?>.of(spare_id, none)))
   rows = researcher.send(Server.shifts.mine())
-  admin.send(Server.review.accept(Seen.of(rows[1].terms)))
-  admin.send(Server.review.accept_all(Seen.of([rows[3].terms])))
+  admin.send(Server.review.accept(Seen.of(terms_of(rows[1]))))
+  admin.send(Server.review.accept_all(Seen.of([terms_of(rows[3])])))
   researcher.send(Server.shifts.correct(Seen.of(rows[2].version), rows[2].slot, "A later note"))
   finish(customer)
   swap_two_bookings(admin, name)

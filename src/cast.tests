@@ -71,7 +71,7 @@ pub fn hand_in(researcher: TestClient, served: Slot, note: Str = "") -> Seen<Ver
 
 // Takes a fresh look at a shift, in order to accept it.
 pub fn look_at(coordinator: TestClient, shift: Seen<Version>) -> Seen<Terms> {
-  Seen.of(coordinator.send(Server.shifts.one(shift.value.id)).row.terms)
+  Seen.of(terms_of(coordinator.send(Server.shifts.one(shift.value.id)).row))
 }
 
 // Hands in one shift, and has it accepted.
@@ -82,4 +82,9 @@ pub fn serve(coordinator: TestClient, researcher: TestClient, served: Slot) {
 pub fn shift_at(researcher: TestClient, served: Slot) -> ShiftRow {
   researcher.send(Server.shifts.mine()).first_where(row => row.slot == served)
     else panic("not listed")
+}
+
+// What the page sends back to accept this shift.
+pub fn terms_of(row: ShiftRow) -> Terms {
+  Terms { version: row.version, institute_id: row.institute_id, rival_ids: row.rival_ids }
 }

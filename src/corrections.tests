@@ -76,6 +76,8 @@ test "a note and a reason stay apart, through an acceptance, a return and a with
     expect tab.value("Note") == "Beam lost"
     tab.click("Cancel")
     tab.click("Withdraw Ann's night shift of 1 Jan 2027")
+    withdrawn = copy ann.send(Server.shifts.mine())[0]
+    expect withdrawn.note == "Beam lost" and withdrawn.reason is none
     expect ann.send(Server.shifts.one(seen.value.id)).steps
         .map(it => "{it.action.name}: {it.remark}")
       == ["handed_in: Beam lost", "accepted: ", "returned: Wrong night", "withdrawn: "]
@@ -150,8 +152,7 @@ test "a correction changes only what its author changed" (
       tab.close()
 
       expected.apply(change, team)
-      expect admin.send(Server.review.queue())
-          .map(it => Contents { slot: it.slot, note: it.remark })
+      expect admin.send(Server.review.queue()).map(it => Contents { slot: it.slot, note: it.note })
         == [expected]
     }
   })
@@ -184,7 +185,7 @@ test "a correction doesn't undo another that was saved while its form was open" 
     tab.click("Hand in again")
     expected.apply(changes[mine], team)
     expect team.admin.send(Server.review.queue())
-        .map(it => Contents { slot: it.slot, note: it.remark })
+        .map(it => Contents { slot: it.slot, note: it.note })
       == [expected]
   })
 }
@@ -195,7 +196,7 @@ test "a correction that's sent without a note keeps the one that the shift has" 
     seen = hand_in(ann, slot("2027-02-10", :night, leader), "Quiet")
     admin.send(Server.review.send_back(seen, "Wrong day."))
     ann.send(Server.shifts.correct(version_of(ann), slot("2027-02-11", :night, leader)))
-    expect admin.send(Server.review.queue()).map(row => row.remark) == ["Quiet"]
+    expect admin.send(Server.review.queue()).map(row => row.note) == ["Quiet"]
   })
 }
 

@@ -6,7 +6,7 @@ import ../share/shift { Period, Points }
 import ./account { signed_in }
 import ./accounts { invited }
 import ./bookings { book_run, open_ids }
-import ./cast { Cast, hand_in, look_at, serve, shift_at, slot }
+import ./cast { Cast, hand_in, look_at, serve, shift_at, slot, terms_of }
 import ./main { play }
 import ./review
 import ./schedule { booked_in, empty_in }
@@ -91,13 +91,13 @@ test "a shift is shown at, and accepted for, the rate on its date" with scenario
     change_rate(admin, leader, "2026-03-03", 20, 5)
     waiting = admin.send(Server.review.queue())
     expect waiting.map(row => row.version.points) == [10, 20]
-    admin.send(Server.review.accept_all(Seen.of(waiting.map(row => row.terms))))
+    admin.send(Server.review.accept_all(Seen.of(waiting.map(terms_of))))
     expect bo.send(Server.shifts.mine()).map(row => (row.status, row.version.points))
       == [(:accepted, 20), (:accepted, 10)]
 
     admin.send(Server.review.send_back(Seen.of(shift_at(ann, night).version), "Look again."))
     ann.send(Server.shifts.correct(Seen.of(shift_at(ann, night).version), night))
-    admin.send(Server.review.accept(Seen.of(shift_at(ann, night).terms)))
+    admin.send(Server.review.accept(Seen.of(terms_of(shift_at(ann, night)))))
     expect shift_at(ann, night).status is :accepted and shift_at(ann, night).version.points == 15
   })
 }

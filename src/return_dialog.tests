@@ -25,7 +25,7 @@ fn begin_returning(team: Cast) -> BrowserTab {
 
 fn returned_to(researcher: TestClient) -> List<Text> {
   rows = researcher.send(Server.shifts.mine()).filter(it => it.status is :returned)
-  rows.map(it => "{it.post}, {it.slot.when()}: {it.remark}")
+  rows.map(it => "{it.post}, {it.slot.when()}: {it.reason else "none"}")
 }
 
 test "Return stays open when another's hand-in moves its shift to the next page" with test_tabs {

@@ -7,7 +7,7 @@ import ../share/membership { Day, day, member_of }
 import ../share/shift { Period, Slot }
 import ./accounts { invited, let_in }
 import ./bookings { book_run, open_ids }
-import ./cast { Cast, hand_in, look_at, serve, shift_at, slot }
+import ./cast { Cast, hand_in, look_at, serve, shift_at, slot, terms_of }
 import ./institutes { InstituteDetails }
 import ./main { play }
 import ./posts { add_post, change_rate }
@@ -170,9 +170,9 @@ test "a shift is accepted just when its points, rivals and institute are as they
 
     is_alone = each(true, false)
     reply = if is_alone {
-      admin.post_call(Server.review.accept(Seen.of(shown[1].terms)))
+      admin.post_call(Server.review.accept(Seen.of(terms_of(shown[1]))))
     } else {
-      admin.post_call(Server.review.accept_all(Seen.of(shown.map(row => row.terms))))
+      admin.post_call(Server.review.accept_all(Seen.of(shown.map(terms_of))))
     }
 
     is_as_shown = meanwhile is :the_rival_hands_in_afresh | :another_shift_is_claimed
@@ -192,7 +192,7 @@ test "rivals are listed as they came, and their order doesn't stop an acceptance
     expect shown.rivals == ["Cy", "Bo"]
     cy.send(Server.shifts.withdraw(cys))
     _ = hand_in(cy, night)
-    admin.send(Server.review.accept(Seen.of(shown.terms)))
+    admin.send(Server.review.accept(Seen.of(terms_of(shown))))
   })
 }
 
@@ -239,7 +239,7 @@ test "a new rate applies to waiting shifts once it's been seen, and never to acc
     change_rate(admin, leader, "2027-02-11", 12, 8)
 
     expect admin.send(Server.review.accept(at_old_rate)) fails e and e.code == "changed_elsewhere"
-    admin.send(Server.review.accept(Seen.of(shift_at(ann, late).terms)))
+    admin.send(Server.review.accept(Seen.of(terms_of(shift_at(ann, late)))))
     expect ann.send(Server.shifts.mine()).map(row => row.version.points) == [20, 15]
   })
 }
@@ -358,6 +358,19 @@ test "what a coordinator is sent stops growing, however much one researcher save
 }
 
 // ## Through the page
+
+test "Review is sent a shift's note once, and finds the shift by it" with test_tabs {
+  play(() => {
+    Cast { admin, ann, bo, leader, trap, .. } = Cast()
+    _ = hand_in(ann, slot("2027-01-01", :night, leader), "Beam lost")
+    _ = hand_in(bo, slot("2027-01-01", :night, trap))
+    reply = admin.post_call(Server.review.queue()).body.utf8_lossy()
+    expect reply.split_text("Beam lost").list().size == 2
+    tab = admin.open_tab("/review")
+    tab.type(css("[type=search]"), "beam")
+    expect becomes_true(5s, () => tab.texts(css("tbody a")) == ["Ann"])
+  })
+}
 
 test "a coordinator settles a dispute, and the loser is told why" with test_tabs {
   play(() => {
@@ -493,7 +506,7 @@ test "one person's many shifts are listed in turn, and hide nobody else's" with 
     for _ in 0..3 {
       listed = admin.send(Server.review.queue())
       turns.push((listed.size, listed[0].slot))
-      admin.send(Server.review.accept_all(Seen.of(listed.map(row => row.terms))))
+      admin.send(Server.review.accept_all(Seen.of(listed.map(terms_of))))
     }
 
     expect turns == [

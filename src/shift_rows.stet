@@ -23,17 +23,24 @@ pub fn Version.new(db: State, id: Str, shift: Shift) -> Version {
 pub data Terms { version: Version, institute_id: Text?, rival_ids: List<Text> }
 
 pub fn Terms.new(db: State, id: Str, shift: Shift) -> Terms {
+  terms_with(db, id, shift, rivals_of(db, shift))
+}
+
+fn terms_with(db: State, id: Str, shift: Shift, rival_ids: [Text]) -> Terms {
   Terms {
     version: Version(db, id, shift),
     institute_id: membership.institute_on(db.person(shift.person_id).memberships, shift.slot.day),
-    rival_ids: if shift.status is :waiting { rivals_of(db, shift).sorted() } else { [] },
+    rival_ids: rival_ids.sorted(),
   }
 }
 
-// Returns their ids on the roster.
+// Returns their ids on the roster, in the order that they came. Only a waiting shift has any.
 fn rivals_of(db: State, shift: Shift) -> List<Text> {
-  claim every person_id: Text { result.has(person_id) == is_rival(db, shift, person_id) }
+  claim every person_id: Text {
+    result.has(person_id) == (shift.status is :waiting and is_rival(db, shift, person_id))
+  }
 
+  if shift.status is not :waiting { return [] }
   claims = db.shifts.all_with_key(it => it.waiting, shift.slot.key()).to_list()
   people = claims.map(((_, it)) => it.person_id)
   prove every person_id in people {
@@ -57,48 +64,47 @@ pub spec fn is_rival(db: State, shift: Shift, person_id: Text) -> Bool {
   }
 }
 
-// `institute` is the one that they belonged to on the day, and `remark` is the note or the reason
-// that came with the latest step. `note` is from the latest hand-in or correction. If it's waiting,
-// `obstacle` says why it can't be accepted, and `rivals` are the others who claim the same slot.
-// `booked` names anyone else who was booked for it.
+// To accept it, the page sends back `version`, `institute_id` and `rival_ids` as its Terms.
 pub data ShiftRow {
   version: Version,
-  terms: Terms,
+  institute_id: Text?,
+  rival_ids: List<Text>,
   person_id: Text,
   person: Text,
-  institute: Text,
+  institute: Text,  // the one that they belonged to on the day
   slot: Slot,
   post: Text,
   status: Status,
-  remark: Text,
-  note: Text,
-  obstacle: Text?,
-  rivals: List<Text>,
-  booked: Text?,
+  note: Text,     // from its latest hand-in or correction
+  reason: Text?,  // why it was returned, until it's corrected or withdrawn
+
+  // Only a waiting shift has these.
+  obstacle: Text?,     // why it can't be accepted
+  rivals: List<Text>,  // the names of the others who claim the same slot
+  booked: Text?,       // anyone else who was booked for it
 }
 
 pub Version is fields.Fields
-pub Terms is fields.Fields
 pub ShiftRow is fields.Fields
 
 pub fn describe(db: State, viewer: Viewer, id: Str) -> ShiftRow {
   shift = db.shift(id)
-  terms = Terms(db, id, shift)
-  rival_ids = if shift.status is :waiting { rivals_of(db, shift) } else { [] }
-  steps = latest_steps(db, viewer, id)
+  (rivals, steps) = (rivals_of(db, shift), latest_steps(db, viewer, id))
+  Terms { version, institute_id, rival_ids } = take terms_with(db, id, shift, rivals)
   ShiftRow {
-    version: terms.version,
-    terms,
+    version,
+    institute_id,
+    rival_ids,
     person_id: shift.person_id,
     person: db.person(shift.person_id).name,
     institute: db.institute_name_for(shift),
     slot: shift.slot,
     post: db.post(shift.slot.post_id).name,
     status: shift.status,
-    remark: steps.first()?.remark else "",
     note: note_in(steps),
+    reason: if shift.status is :returned { steps.first()?.remark } else { none },
     obstacle: if shift.status is :waiting { db.obstacle_to(shift) } else { none },
-    rivals: rival_ids.map(person_id => db.person(person_id).name),
+    rivals: rivals.map(person_id => db.person(person_id).name),
     booked: if shift.status is :waiting { other_booked(db, shift) } else { none },
   }
 }

@@ -3,7 +3,7 @@ import server/scenarios { TestClient, kill, start, wait }
 import ../share/membership { day, member_of }
 import ../share/shift { Period }
 import ./accounts { let_in }
-import ./cast { Cast, serve, slot }
+import ./cast { Cast, serve, slot, terms_of }
 import ./main { play }
 import ./posts { add_post, retire }
 import ./roster { add_person, set_dates }
@@ -115,7 +115,7 @@ test "a shift at a retired post can be handed in again as it stands, but for no 
     }
 
     ann.send(Server.shifts.correct(seen, served))
-    admin.send(Server.review.accept(Seen.of(cast.shift_at(ann, served).terms)))
+    admin.send(Server.review.accept(Seen.of(terms_of(cast.shift_at(ann, served)))))
     row = cast.shift_at(ann, served)
     expect row.status is :accepted and row.version.points == 10
   })
@@ -223,7 +223,7 @@ test "whatever happens while a form is open, it saves the shift that it showed, 
     _ = cast.hand_in(bo, slot("2027-01-01", :day, trap))
     wait(15s)
     tab.click(css("dialog .primary"))
-    saved = ann.send(Server.shifts.mine()).filter(row => row.remark == "From the form")
+    saved = ann.send(Server.shifts.mine()).filter(row => row.note == "From the form")
     is_stopped = meanwhile
       == if button == "Correct" { :her_shift_is_returned } else { :the_post_is_retired }
     expect saved.map(row => row.slot) == if is_stopped { [] } else { [shown] }
@@ -257,7 +257,7 @@ test "a researcher sees why a shift was returned, and hands it in again" with te
     expect tab.texts(css("tbody td"))
       == ["Wed, Feb 10, 2027", "Evening", "Leader", "Bern", "Waiting", "10"]
     expect tab.count(css(".returned-shift")) == 0
-    expect admin.send(Server.review.queue())[0].remark == ""
+    expect admin.send(Server.review.queue())[0].note == ""
   })
 }
 
@@ -284,7 +284,7 @@ test "a long history is read in parts, with no step missed or repeated" with tes
       ann.send(Server.shifts.correct(Seen.of(Version { ..first, steps }), night, "{steps}"))
     }
 
-    expect admin.send(Server.review.queue())[0].remark == "60"
+    expect admin.send(Server.review.queue())[0].note == "60"
     (tab, notes) = (admin.open_tab("/shifts/{first.id}"), css(".history p:nth-child(3)"))
     expect tab.texts(notes) == List.filled_by(50, i => "“{i + 11}”")
     expect not tab.is_visible("Latest steps")

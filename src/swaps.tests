@@ -7,7 +7,7 @@ import ../share/membership { day, member_of }
 import ../share/shift { Period }
 import ./accounts { invited }
 import ./bookings { book_run, open_ids }
-import ./cast { Cast, hand_in, serve, slot }
+import ./cast { Cast, hand_in, serve, slot, terms_of }
 import ./main { play }
 import ./outlook { figures_for }
 import ./review
@@ -88,7 +88,7 @@ test "a shift is swapped in its last minute, and falls due for whoever took it" 
     ann.send(Server.bookings.hand_in(open_ids(ann)))
     queue = admin.send(Server.review.queue())
     expect queue.size == 1 and queue[0].booked is none
-    admin.send(Server.review.accept(Seen.of(queue[0].terms)))
+    admin.send(Server.review.accept(Seen.of(terms_of(queue[0]))))
     expect bo.send(Server.standings.of_year(2027)).rows.map(it => (it.short_name, it.total.earned))
       == [("Bern", 10), ("Oslo", 0), ("Pisa", 0)]
   })

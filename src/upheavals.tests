@@ -4,7 +4,7 @@ import test_tabs { BrowserTab, css }
 import server/scenarios { wait }
 import ../share/membership { day }
 import ../share/shift { Period, Slot }
-import ./cast { Cast, slot }
+import ./cast { Cast, slot, terms_of }
 import ./review
 import ./shifts
 
@@ -39,8 +39,7 @@ fn Upheaval.happen(self, team: Cast, spared: Slot) {
         }
       }
     }
-    :the_others_are_accepted =>
-      admin.send(Server.review.accept_all(Seen.of(others.map(it => it.terms))))
+    :the_others_are_accepted => admin.send(Server.review.accept_all(Seen.of(others.map(terms_of))))
     :the_others_are_returned => {
       for row in others {
         admin.send(Server.review.send_back(Seen.of(row.version), "No."))
@@ -72,7 +71,7 @@ pub fn expect_words_to_outlast(
   tab.click(css("dialog .primary"))
   expect tab.count(css("dialog")) == 0
   expect team.ann.send(Server.shifts.mine())
-      .filter(it => it.remark == "My words")
+      .filter(it => (it.reason else it.note) == "My words")
       .map(it => it.slot)
     == [served]
 }

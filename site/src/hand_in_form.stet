@@ -63,7 +63,7 @@ pub view CorrectDialog(row: ShiftRow, seen: Seen<Version>, all_posts: [Post], on
 
   <dialog.Dialog aria-label="Correct this shift" on.close={on.close()}>
     <h2>"Correct this shift"</h2>
-    if row.status is :returned { <p class="alert warning">"Returned: {row.remark}"</p> }
+    if row.reason is some(reason) { <p class="alert warning">"Returned: {reason}"</p> }
     // allow(unchecked-edit): `seen` has the call refused if the shift has changed.
     <form
       on.submit={

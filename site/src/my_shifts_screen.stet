@@ -95,7 +95,7 @@ view ReturnedShift(row: ShiftRow, all_posts: [Post]) {
   <div class="card returned-shift">
     <div>
       <a href="/shifts/{row.version.id}">"Your {row.slot.when()} was returned"</a>
-      <p>{row.remark}</p>
+      if row.reason is some(reason) { <p>{reason}</p> }
     </div>
     <button class="small" aria-label="Correct {label_of(row)}" on.click={@is_correcting = true}>
       "Correct"

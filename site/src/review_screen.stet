@@ -8,7 +8,7 @@ import ../../src/shift_rows { ShiftRow, Version }
 import ./booking_parts { BookingList }
 import ./layout { Shell }
 import ./return_form { ReturnDialog }
-import ./shift_parts { PeriodLabel, ShiftWarning, label_of, weekday_and_date }
+import ./shift_parts { PeriodLabel, ShiftWarning, label_of, terms_of, weekday_and_date }
 
 // The shift that Return was chosen for, as its row showed it. If it had changed on the screen
 // before then, `earlier` is the row's decision, since the dialog's own would miss that.
@@ -21,7 +21,7 @@ view ReviewScreen() at "/review" in Shell {
   live columns = [
     data_table.column("person", "Served by", also_shows: ["institute"]),
     data_table.column("slot.day", "Shift"),
-    data_table.column("post", "Post", filter: true, cell_class: "wrap", also_shows: ["remark"]),
+    data_table.column("post", "Post", filter: true, cell_class: "wrap", also_shows: ["note"]),
     data_table.column("version.points", "Points"),
     data_table.actions_column("Decision", width: 176),
   ]
@@ -30,7 +30,7 @@ view ReviewScreen() at "/review" in Shell {
   var returning: Choice? = none
 
   fn accept_selected() {
-    ticked = @table.rows_when_selected().map(it => it.terms)
+    ticked = @table.rows_when_selected().map(terms_of)
     @table.clear_selection()
 
     // allow(unchecked-edit): These are the rows as they were ticked, and not as they're shown now.
@@ -80,7 +80,7 @@ view ReviewScreen() at "/review" in Shell {
         </div>
         "post" => <div class="remarks">
           {row.post}
-          if not row.remark.is_empty() { <p class="muted">"“{row.remark}”"</p> }
+          if not row.note.is_empty() { <p class="muted">"“{row.note}”"</p> }
           <ShiftWarning row={row}/>
         </div>
         "actions" => <Decision row={row} key={row.version.id} on.send_back={@returning = value}/>
@@ -112,7 +112,7 @@ view Returning(choice: Choice, queue: [ShiftRow], on.close) {
 
 view Decision(row: ShiftRow, on.send_back: Choice) {
   live decision = calls.deciding_on(row.version)
-  live acceptance = calls.deciding_on(row.terms)
+  live acceptance = calls.deciding_on(terms_of(row))
   var first_drawn = row.version
   live earlier = if row.version != @first_drawn { some(@decision.seen) } else { none }
 

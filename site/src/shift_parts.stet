@@ -4,7 +4,7 @@ import locale
 import time { Date }
 import ../../share/shift { Period, Rate, Slot }
 import ../../src/access { Byline }
-import ../../src/shift_rows { ShiftRow }
+import ../../src/shift_rows { ShiftRow, Terms }
 import ../../src/state { Status }
 
 // Returns words such as "Wed, Feb 10, 2027".
@@ -14,6 +14,11 @@ pub fn weekday_and_date(day: Date) -> Text {
 
 // Tells a shift from the others in a list, for a button's label.
 pub fn label_of(row: ShiftRow) -> Text { "{row.person}'s {row.slot.when()}" }
+
+// What a coordinator who accepts this shift has seen of it.
+pub fn terms_of(row: ShiftRow) -> Terms {
+  Terms { version: row.version, institute_id: row.institute_id, rival_ids: row.rival_ids }
+}
 
 pub fn rate_in_words(rate: Rate) -> Text {
   "{rate.points.with_noun("point", "points")}, {rate.for_period(:night)} at night"

@@ -10,7 +10,7 @@ import ../../src/state { Action }
 import ./hand_in_form { CorrectDialog }
 import ./layout { Shell }
 import ./return_form { ReturnDialog }
-import ./shift_parts { Author, PeriodLabel, ShiftWarning, StatusBadge, weekday_and_date }
+import ./shift_parts { Author, PeriodLabel, ShiftWarning, StatusBadge, terms_of, weekday_and_date }
 
 type OpenDialog = correcting | returning
 
@@ -20,7 +20,7 @@ view ShiftScreen(id: Text, before: Text = "") at "/shifts/{id}" in Shell {
   live all_posts = await Server.posts.list()
   live row = @shift.row
   live decision = calls.deciding_on(@row.version)
-  live acceptance = calls.deciding_on(@row.terms)
+  live acceptance = calls.deciding_on(terms_of(@row))
   var open: OpenDialog? = none
 
   fn withdraw() {
