@@ -10,10 +10,6 @@ import ./layout { Shell }
 import ./return_form { ReturnDialog }
 import ./shift_parts { PeriodLabel, ShiftWarning, label_of, terms_of, weekday_and_date }
 
-// The shift that Return was chosen for, as its row showed it. If it had changed on the screen
-// before then, `earlier` is the row's decision, since the dialog's own would miss that.
-data Choice { row: ShiftRow, earlier: Seen<Version>? }
-
 view ReviewScreen() at "/review" in Shell {
   live queue = await Server.review.queue()
   live waiting = await Server.review.waiting_count()
@@ -27,7 +23,7 @@ view ReviewScreen() at "/review" in Shell {
   ]
   live table = data_table.table(@queue, it => it.version.id, @columns, selectable: true)
   live undisputed = @queue.filter(it => it.obstacle is none and it.rivals.is_empty())
-  var returning: Choice? = none
+  var to_return: ShiftToReturn? = none
 
   fn accept_selected() {
     ticked = @table.rows_when_selected().map(terms_of)
@@ -83,7 +79,7 @@ view ReviewScreen() at "/review" in Shell {
           if not row.note.is_empty() { <p class="muted">"“{row.note}”"</p> }
           <ShiftWarning row={row}/>
         </div>
-        "actions" => <Decision row={row} key={row.version.id} on.send_back={@returning = value}/>
+        "actions" => <RowButtons row={row} key={row.version.id} on.send_back={@to_return = value}/>
         else => "{@table.cell_text(row, field)}"
       }
     }
@@ -91,37 +87,40 @@ view ReviewScreen() at "/review" in Shell {
   if not @due.is_empty() {
     <BookingList id="due" title="Bookings that are due" rows={@due} shows_person/>
   }
-  if @returning is some(choice) {
-    <Returning choice={choice} queue={@queue} on.close={@returning = none}/>
+  if @to_return is some(chosen) {
+    <ReturnFromQueue chosen={chosen} queue={@queue} on.close={@to_return = none}/>
   }
 }
 
-// Other shifts can push this one off the table's page, or even out of the queue. It then stays as
-// it was chosen, and the server refuses it if it has changed.
-view Returning(choice: Choice, queue: [ShiftRow], on.close) {
-  live row = queue.first_where(it => it.version.id == choice.row.version.id) else choice.row
-  live decision = calls.deciding_on(@row.version)
-  live seen = if choice.earlier is some(it) and it.value == @row.version {
-    it
-  } else {
-    @decision.seen
-  }
+// ## Deciding
+// A coordinator may not notice that a shift has changed on their screen, so `calls.deciding_on`
+// stops their next press once. It only sees the changes that come while its own view is drawn.
+// Return spans two views, since the row may leave the table's page while the dialog is open. So the
+// row watches for a change until Return is pressed, and the dialog watches from then on.
 
-  <ReturnDialog row={@row} seen={@seen} on.close={on.close()}/>
+// What a row hands over when its Return is pressed.
+data ShiftToReturn {
+  row: ShiftRow,
+
+  // The row's own Seen, if it saw the shift change. Sending this is what stops the first press.
+  seen_after_change: Seen<Version>?,
 }
 
-view Decision(row: ShiftRow, on.send_back: Choice) {
+view RowButtons(row: ShiftRow, on.send_back: ShiftToReturn) {
   live decision = calls.deciding_on(row.version)
   live acceptance = calls.deciding_on(terms_of(row))
-  var first_drawn = row.version
-  live earlier = if row.version != @first_drawn { some(@decision.seen) } else { none }
+
+  // A var keeps its first value, so this is the version that the row appeared with.
+  var first_version = row.version
+  live has_changed = row.version != @first_version
+
+  fn send_back() {
+    seen_after_change = if @has_changed { some(@decision.seen) } else { none }
+    on.send_back(ShiftToReturn { row, seen_after_change })
+  }
 
   <div class="decision">
-    <button
-      class="small ghost"
-      aria-label="Return {label_of(row)}"
-      on.click={on.send_back(Choice { row, earlier: @earlier })}
-    >
+    <button class="small ghost" aria-label="Return {label_of(row)}" on.click={send_back()}>
       "Return"
     </button>
     <button
@@ -133,4 +132,20 @@ view Decision(row: ShiftRow, on.send_back: Choice) {
       "Accept"
     </button>
   </div>
+}
+
+view ReturnFromQueue(chosen: ShiftToReturn, queue: [ShiftRow], on.close) {
+  // It shows the shift as it is now. One that has left the queue is shown as it was chosen, and the
+  // server refuses it if it has changed.
+  live row = queue.first_where(it => it.version.id == chosen.row.version.id) else chosen.row
+  live decision = calls.deciding_on(@row.version)
+
+  // The row's Seen only serves until the shift changes again.
+  live seen = if chosen.seen_after_change is some(it) and it.value == @row.version {
+    it
+  } else {
+    @decision.seen
+  }
+
+  <ReturnDialog row={@row} seen={@seen} on.close={on.close()}/>
 }
