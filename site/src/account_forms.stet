@@ -1,19 +1,12 @@
 // The forms that invite someone, and that say who on the roster an account belongs to.
 import editing { Draft }
-import text_search
 import widgets/combobox { Option, SearchableSelect, SelectField }
 import widgets/dialog
 import ../../src/accounts { Account }
 import ../../src/roles { Role }
 import ../../src/roster { RosterRow }
 import ./layout { Field, FormButtons }
-
-pub fn people_named(everyone: [RosterRow], search: Str) -> List<Option> {
-  found = everyone.filter(it => text_search.contains(it.name, search))
-  found
-    .sorted_by(it => text_search.fold(it.name))
-    .map(it => Option { value: it.id, label: it.name })
-}
+import ./people_parts { people_named }
 
 pub view InviteForm(is_admin: Bool, everyone: [RosterRow], on.close) {
   var search = ""

@@ -1,8 +1,4 @@
 // How an institute's standing is drawn. Ahead and behind differ by sign and side, as well as color.
-import icons { Icon }
-import locale
-import time { YearMonth }
-import extra/data_table { Query }
 import ../../src/standings { Standing, Standings }
 
 pub fn signed(points: Int) -> Text {
@@ -19,8 +15,6 @@ pub fn balance_in_words(points: Int) -> Text {
   if points == 0 { return "Level" }
   "{points.abs().with_commas()} {if points > 0 { "ahead" } else { "behind" }}"
 }
-
-pub fn month_title(month: YearMonth) -> Text { locale.date(month.first_day(), :month_and_year) }
 
 // Returns `part` as a percentage of `whole`, for a size in a drawing.
 pub fn percent_of(part: Int, whole: Int) -> F64 {
@@ -50,19 +44,6 @@ pub view InstituteLink(row: Standing, year: Int) {
   </div>
 }
 
-// Links to the year or month before and after the one that's shown. One that's none is left dim.
-pub view Stepper(unit: Str, previous: Href?, next: Href?, children: view()) {
-  <nav class="stepper" aria-label="Choose a {unit}">
-    <a class="button icon" aria-label="Previous {unit}" href={previous}>
-      <Icon name={icons.chevron_left}/>
-    </a>
-    <strong>children()</strong>
-    <a class="button icon" aria-label="Next {unit}" href={next}>
-      <Icon name={icons.chevron_right}/>
-    </a>
-  </nav>
-}
-
 pub view Summary(all: Standings) {
   <dl class="stats">
     if all.rows.first_where(row => row.is_mine) is some(mine) {
@@ -80,6 +61,3 @@ pub view Summary(all: Standings) {
     <div><dt>"Shifts still waiting"</dt><dd>{all.waiting.with_commas()}</dd></div>
   </dl>
 }
-
-// Standings are read as a whole, so they aren't cut into pages.
-pub const one_page = Query { page_size: 1_000 }

@@ -7,8 +7,9 @@ import ../../share/shift { Slot }
 import ../../src/account { Me }
 import ../../src/bookings
 import ../../src/posts { Post }
-import ./hand_in_form { DayFields, PersonField, SlotFields }
 import ./layout { FormButtons }
+import ./people_parts { PersonField }
+import ./slot_fields { DayFields, SlotFields }
 
 // `seat` is what the fields start with.
 pub view BookDialog(me: Me, all_posts: [Post], seat: Slot, on.close) {

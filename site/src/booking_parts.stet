@@ -4,7 +4,7 @@ import widgets/dialog
 import widgets/toasts
 import ../../src/booking_rows { BookingRow, Stage }
 import ../../src/bookings
-import ./shift_parts { PeriodLabel, weekday_and_date }
+import ./slot_parts { PeriodLabel, weekday_and_date }
 
 table stage_label(stage: Stage) -> Str {
   :coming    => "Booked"

@@ -4,7 +4,8 @@ import ../../src/account
 import ../../src/bookings { Entry }
 import ./booking_parts { StageBadge, cancel, hand_in }
 import ./layout { Shell }
-import ./shift_parts { Author, PeriodLabel, weekday_and_date }
+import ./people_parts { Author }
+import ./slot_parts { PeriodLabel, weekday_and_date }
 import ./swap_form { SwapDialog }
 
 view BookingScreen(id: Text) at "/bookings/{id}" in Shell {

@@ -6,7 +6,8 @@ import ../../share/membership { Membership }
 import ../../share/tally { Tally }
 import ../../src/account
 import ../../src/institute_year { Contributor }
-import ./balance_parts { Stepper, balance_in_words, month_title, one_page, percent_of }
+import ./balance_parts { balance_in_words, percent_of }
+import ./calendar_parts { Stepper, month_title, one_page }
 import ./layout { Shell }
 import ./person_screen { dates_of }
 

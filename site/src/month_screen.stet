@@ -6,9 +6,8 @@ import ../../src/account
 import ../../src/posts
 import ../../src/rota
 import ../../src/standings { Standing }
-import ./balance_parts {
-  BalanceBar, InstituteLink, Stepper, Summary, month_title, one_page, widest_balance,
-}
+import ./balance_parts { BalanceBar, InstituteLink, Summary, widest_balance }
+import ./calendar_parts { Stepper, month_title, one_page }
 import ./layout { Shell }
 import ./rota_table { RotaTable }
 

@@ -11,9 +11,8 @@ import ../../src/state { Status }
 import ./booking_parts { OpenBookings }
 import ./hand_in_form { CorrectDialog, HandInDialog }
 import ./layout { Shell }
-import ./shift_parts {
-  PeriodLabel, ShiftWarning, StatusBadge, label_of, status_label, weekday_and_date,
-}
+import ./shift_parts { ShiftWarning, StatusBadge, label_of, status_label }
+import ./slot_parts { PeriodLabel, weekday_and_date }
 
 view MyShiftsScreen() at "/shifts" in Shell {
   live me = await Server.account.me()

@@ -1,7 +1,8 @@
 // Where each institute would stand at the end of a year, if every booking were accepted.
 import extra/data_table
 import ../../src/outlook { Prospect }
-import ./balance_parts { BalanceBar, one_page }
+import ./balance_parts { BalanceBar }
+import ./calendar_parts { one_page }
 
 pub view OutlookTable(rows: List<Prospect>, year: Int) {
   var query = one_page

@@ -6,8 +6,9 @@ import ../../src/account
 import ../../src/institutes { Institute }
 import ../../src/roster { Credited, Version }
 import ./layout { Shell }
+import ./people_parts { Author }
 import ./person_editor { PersonEditor }
-import ./shift_parts { Author, PeriodLabel, weekday_and_date }
+import ./slot_parts { PeriodLabel, weekday_and_date }
 
 view PersonScreen(id: Text) at "/roster/{id}" in Shell {
   live me = await Server.account.me()

@@ -9,7 +9,7 @@ import ../../share/membership { Day }
 import ../../share/shift { Rate, Rates, rate_on }
 import ../../src/posts { Post }
 import ./layout { Field, FormButtons }
-import ./shift_parts { rate_in_words }
+import ./slot_parts { rate_in_words }
 
 pub view PostSetup(all: List<Post>, today: Date) {
   var is_adding = false

@@ -8,7 +8,8 @@ import ../../src/shift_rows { ShiftRow, Version }
 import ./booking_parts { BookingList }
 import ./layout { Shell }
 import ./return_form { ReturnDialog }
-import ./shift_parts { PeriodLabel, ShiftWarning, label_of, terms_of, weekday_and_date }
+import ./shift_parts { ShiftWarning, label_of, terms_of }
+import ./slot_parts { PeriodLabel, weekday_and_date }
 
 view ReviewScreen() at "/review" in Shell {
   live queue = await Server.review.queue()

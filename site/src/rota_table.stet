@@ -5,7 +5,7 @@ import ../../share/shift { Period, Slot }
 import ../../src/account { Me }
 import ../../src/posts { Post }
 import ../../src/rota { Claimant, RotaDay, Seat }
-import ./balance_parts { one_page }
+import ./calendar_parts { one_page }
 import ./hand_in_form { HandInDialog }
 
 pub view RotaTable(days: List<RotaDay>, me: Me, all_posts: [Post]) {

@@ -8,8 +8,9 @@ import ../../src/account
 import ../../src/outlook
 import ../../src/posts
 import ../../src/schedule { Holder, ScheduleDay, Seat }
-import ./balance_parts { Stepper, balance_in_words, month_title, one_page }
+import ./balance_parts { balance_in_words }
 import ./book_form { BookDialog }
+import ./calendar_parts { Stepper, month_title, one_page }
 import ./layout { Shell }
 import ./outlook_table { OutlookTable }
 

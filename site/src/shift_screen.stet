@@ -9,8 +9,10 @@ import ../../src/shifts { Step }
 import ../../src/state { Action }
 import ./hand_in_form { CorrectDialog }
 import ./layout { Shell }
+import ./people_parts { Author }
 import ./return_form { ReturnDialog }
-import ./shift_parts { Author, PeriodLabel, ShiftWarning, StatusBadge, terms_of, weekday_and_date }
+import ./shift_parts { ShiftWarning, StatusBadge, terms_of }
+import ./slot_parts { PeriodLabel, weekday_and_date }
 
 type OpenDialog = correcting | returning
 

@@ -5,10 +5,8 @@ import time { Year, YearMonth }
 import extra/data_table
 import ../../src/account
 import ../../src/standings { Standing, Standings }
-import ./balance_parts {
-  BalanceBar, InstituteLink, Stepper, Summary, month_title, one_page, percent_of, signed,
-  widest_balance,
-}
+import ./balance_parts { BalanceBar, InstituteLink, Summary, percent_of, signed, widest_balance }
+import ./calendar_parts { Stepper, month_title, one_page }
 import ./getting_started { GettingStarted }
 import ./layout { Shell }
 import ./spreadsheet

@@ -6,8 +6,8 @@ import widgets/toasts
 import ../../src/booking_rows { BookingRow }
 import ../../src/bookings
 import ../../src/roster
-import ./account_forms { people_named }
-import ./shift_parts { weekday_and_date }
+import ./people_parts { people_named }
+import ./slot_parts { weekday_and_date }
 
 fn seat_of(row: BookingRow) -> Text { "{row.post} on the {row.slot.when()}" }
 
