@@ -1,6 +1,5 @@
 // The dialogs that hand in a shift and correct one.
 import calls { Seen }
-import time { Date }
 import widgets/dialog
 import widgets/toasts
 import ../../share/membership { Day }
@@ -11,16 +10,10 @@ import ../../src/shift_rows { ShiftRow, Version }
 import ../../src/shifts
 import ../../src/state { Remark }
 import ./layout { FormButtons }
-import ./people_parts { PersonField }
-import ./slot_fields { DayField, DayFields, SlotFields }
+import ./slot_fields { DayField, DaysInARowFields, SlotFields }
 
 // `suggested` is what the fields start with.
 pub view HandInDialog(me: Me, all_posts: [Post], suggested: Slot, on.close) {
-  // A field follows its default until it's touched, so this mustn't follow a newer suggestion.
-  var start = suggested
-  var typed_day: Day? = none
-  var last_day: Date? = none
-
   <dialog.Dialog aria-label="Hand in a shift" on.close={on.close()}>
     <h2>"Which shift was served?"</h2>
     // allow(unchecked-edit): The fields start from a suggestion, and nothing is replaced.
@@ -31,20 +24,7 @@ pub view HandInDialog(me: Me, all_posts: [Post], suggested: Slot, on.close) {
         on.close()
       }
     >
-      if me.is_coordinator {
-        <PersonField label="Served by" is_required={me.person_id is none}/>
-      }
-      <DayFields
-        day={@start.day}
-        on.first={@typed_day = Day.of(value)}
-        on.last={@last_day = Date.parse(value)}
-      />
-      <SlotFields
-        slot={@start}
-        choices={all_posts.filter(it => not it.details.is_retired)}
-        day={@typed_day else @start.day}
-        last_day={@last_day}
-      />
+      <DaysInARowFields me={me} person_label="Served by" all_posts={all_posts} suggested={suggested}/>
       <NoteField/>
       <FormButtons accept="Hand in" on.cancel={on.close()}/>
     </form>

@@ -3,20 +3,36 @@ import locale
 import time { Date }
 import ../../share/membership { Day }
 import ../../share/shift { Period, Slot, rate_on }
+import ../../src/account { Me }
 import ../../src/posts { Post }
+import ./people_parts { PersonField }
 import ./slot_parts { PeriodLabel, rate_in_words }
 
-pub view DayFields(day: Day, on.first: Date, on.last: Text) {
+// The fields for one post on one or more days in a row. A coordinator also chooses the person.
+// `suggested` is what they start with.
+pub view DaysInARowFields(me: Me, person_label: Str, all_posts: [Post], suggested: Slot) {
+  // A field follows its default until it's touched, so this mustn't follow a newer suggestion.
+  var start = suggested
+  var typed_day: Day? = none
+  var last_day: Date? = none
+
+  if me.is_coordinator { <PersonField label={person_label} is_required={me.person_id is none}/> }
   <div class="fields">
-    <DayField day={day} on.typed={on.first(value)}/>
+    <DayField day={@start.day} on.typed={@typed_day = Day.of(value)}/>
     <div>
       <label>
         "Last day"
-        <input name="last_day" type="date" on.input={on.last(value)}/>
+        <input name="last_day" type="date" on.input={@last_day = Date.parse(value)}/>
         <small>"Only for several in a row."</small>
       </label>
     </div>
   </div>
+  <SlotFields
+    slot={@start}
+    choices={all_posts.filter(it => not it.details.is_retired)}
+    day={@typed_day else @start.day}
+    last_day={@last_day}
+  />
 }
 
 pub view DayField(day: Day, on.typed: Date) {
