@@ -5,7 +5,7 @@ import ../../src/bookings { Entry }
 import ./booking_parts { StageBadge, cancel, hand_in }
 import ./layout { Shell }
 import ./people_parts { Author }
-import ./slot_parts { PeriodLabel, weekday_and_date }
+import ./slot_parts { SlotFacts, SlotHeading }
 import ./swap_form { SwapDialog }
 
 view BookingScreen(id: Text) at "/bookings/{id}" in Shell {
@@ -16,14 +16,7 @@ view BookingScreen(id: Text) at "/bookings/{id}" in Shell {
 
   <title>"{@row.person}'s booking"</title>
   <header>
-    <hgroup>
-      <h1>{weekday_and_date(@row.slot.day)}</h1>
-      <p class="row">
-        <PeriodLabel period={@row.slot.period}/>
-        {@row.slot.period.hours}
-        <StageBadge stage={@row.stage}/>
-      </p>
-    </hgroup>
+    <SlotHeading slot={@row.slot}><StageBadge stage={@row.stage}/></SlotHeading>
     <div class="row">
       if @me.is_coordinator and @row.stage is :coming {
         <button on.click={@is_swapping = true}>"Swap"</button>
@@ -38,17 +31,15 @@ view BookingScreen(id: Text) at "/bookings/{id}" in Shell {
       }
     </div>
   </header>
-  <dl class="stats facts">
-    <div><dt>"Booked"</dt><dd><a href="/roster/{@row.person_id}">{@row.person}</a></dd></div>
-    <div><dt>"Post"</dt><dd>{@row.post}</dd></div>
-    <div>
-      <dt>"Institute on that day"</dt>
-      <dd>
-        if @row.institute.is_empty() { "None" } else { {@row.institute} }
-      </dd>
-    </div>
-    <div><dt>"Points at that date's rate"</dt><dd>"{@row.points}"</dd></div>
-  </dl>
+  <SlotFacts
+    person_label="Booked"
+    person_id={@row.person_id}
+    person={@row.person}
+    post={@row.post}
+    institute={@row.institute}
+    points_label="Points at that date's rate"
+    points={@row.points}
+  />
   <section>
     <h2>"History"</h2>
     <ol class="history">

@@ -12,7 +12,7 @@ import ./layout { Shell }
 import ./people_parts { Author }
 import ./return_form { ReturnDialog }
 import ./shift_parts { ShiftWarning, StatusBadge, terms_of }
-import ./slot_parts { PeriodLabel, weekday_and_date }
+import ./slot_parts { SlotFacts, SlotHeading }
 
 type OpenDialog = correcting | returning
 
@@ -39,14 +39,7 @@ view ShiftScreen(id: Text, before: Text = "") at "/shifts/{id}" in Shell {
 
   <title>"{@row.person}'s shift"</title>
   <header>
-    <hgroup>
-      <h1>{weekday_and_date(@row.slot.day)}</h1>
-      <p class="row">
-        <PeriodLabel period={@row.slot.period}/>
-        {@row.slot.period.hours}
-        <StatusBadge status={@row.status}/>
-      </p>
-    </hgroup>
+    <SlotHeading slot={@row.slot}><StatusBadge status={@row.status}/></SlotHeading>
     <div class="row">
       if @row.status is :waiting | :returned {
         <button class="ghost" on.click={await withdraw()}>"Withdraw"</button>
@@ -67,22 +60,15 @@ view ShiftScreen(id: Text, before: Text = "") at "/shifts/{id}" in Shell {
     </div>
   </header>
   <ShiftWarning row={@row}/>
-  <dl class="stats facts">
-    <div><dt>"Served by"</dt><dd><a href="/roster/{@row.person_id}">{@row.person}</a></dd></div>
-    <div><dt>"Post"</dt><dd>{@row.post}</dd></div>
-    <div>
-      <dt>"Institute on that day"</dt>
-      <dd>
-        if @row.institute.is_empty() { "None" } else { {@row.institute} }
-      </dd>
-    </div>
-    <div>
-      <dt>
-        if @row.status is :accepted { "Points credited" } else { "Points if accepted" }
-      </dt>
-      <dd>"{@row.version.points}"</dd>
-    </div>
-  </dl>
+  <SlotFacts
+    person_label="Served by"
+    person_id={@row.person_id}
+    person={@row.person}
+    post={@row.post}
+    institute={@row.institute}
+    points_label={if @row.status is :accepted { "Points credited" } else { "Points if accepted" }}
+    points={@row.version.points}
+  />
   <History id={id} steps={@shift.steps} earlier={@shift.earlier} is_latest={before.is_empty()}/>
   if @open == :correcting {
     <CorrectDialog row={@row} seen={@decision.seen} all_posts={@all_posts} on.close={@open = none}/>
