@@ -29,6 +29,11 @@ pub fn day_in_words(day: Date) -> Text {
   "{day.day} {time.month_names[day.month - 1].first_bytes(3)} {day.year}"
 }
 
+// A row of the rota or the schedule, each of which has its own kind of seat.
+pub data SeatsOnDay<Seat> { date: Day, seats: List<Seat> }
+
+pub SeatsOnDay<Seat: fields.Fields> is fields.Fields
+
 pub type Points = Int where 1 <= it <= 100, "Enter a whole number from 1 to 100."
 
 // What one shift at a post is worth.

@@ -1,10 +1,9 @@
 // Who served each post on each shift of a month. Every researcher sees this, so it has nothing from
 // a shift's history, and no shift that was returned or withdrawn.
-import fields
 import time { YearMonth }
 import server/backend { Now, User }
 import ../share/membership { Day }
-import ../share/shift { Period, Slot }
+import ../share/shift { Period, SeatsOnDay, Slot }
 import ./access
 import ./access { Viewer }
 import ./control_room
@@ -17,20 +16,16 @@ pub data Claimant { name: Text, institute: Text, is_accepted: Bool, is_me: Bool,
 // A seat is open if it can still be handed in.
 pub data Seat { slot: Slot, post: Text, claimants: List<Claimant>, is_open: Bool }
 
-pub data RotaDay { date: Day, seats: List<Seat> }
-
-pub RotaDay is fields.Fields
-
 // It leaves out the shifts that haven't ended.
-export query of_month(user: User, db: State, now: Now, month: YearMonth) -> List<RotaDay> {
+export query of_month(user: User, db: State, now: Now, month: YearMonth) -> List<SeatsOnDay<Seat>> {
   viewer = access.viewer(db, user)
   post_ids = posts_in_use(db, month)
-  var days = List<RotaDay>()
+  var days = List<SeatsOnDay<Seat>>()
   for day in month.first_day().through(month.last_day()).filter_map(date => Day.of(date)) {
     ended = Period.all.filter(period => control_room.has_ended(day, period, now))
     slots = ended.flat_map(period => post_ids.map(post_id => Slot { day, period, post_id }))
     if not slots.is_empty() {
-      days.push(RotaDay { date: day, seats: slots.map(slot => seat(db, viewer, slot)) })
+      days.push(SeatsOnDay { date: day, seats: slots.map(slot => seat(db, viewer, slot)) })
     }
   }
 

@@ -1,10 +1,9 @@
 // Who is booked for each post on each shift of a month. Every researcher sees this, so it doesn't
 // say what's due, or who made a booking.
-import fields
 import time { YearMonth }
 import server/backend { Now, User }
 import ../share/membership { Day }
-import ../share/shift { Period, Slot }
+import ../share/shift { Period, SeatsOnDay, Slot }
 import ./access
 import ./access { Viewer }
 import ./control_room
@@ -24,16 +23,12 @@ pub data Seat {
   may_book: Bool,
 }
 
-pub data ScheduleDay { date: Day, seats: List<Seat> }
-
-pub ScheduleDay is fields.Fields
-
-export query of_month(user: User, db: State, now: Now, month: YearMonth) -> List<ScheduleDay> {
+export query of_month(user: User, db: State, now: Now, month: YearMonth) -> List<SeatsOnDay<Seat>> {
   viewer = access.viewer(db, user)
   post_ids = posts_in_use(db, month)
   month.first_day().through(month.last_day()).filter_map(date => Day.of(date)).map(day => {
     slots = Period.all.flat_map(period => post_ids.map(post_id => Slot { day, period, post_id }))
-    ScheduleDay { date: day, seats: slots.map(slot => seat(db, viewer, now, slot)) }
+    SeatsOnDay { date: day, seats: slots.map(slot => seat(db, viewer, now, slot)) }
   })
 }
 

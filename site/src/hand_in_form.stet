@@ -24,7 +24,12 @@ pub view HandInDialog(me: Me, all_posts: [Post], suggested: Slot, on.close) {
         on.close()
       }
     >
-      <DaysInARowFields me={me} person_label="Served by" all_posts={all_posts} suggested={suggested}/>
+      <DaysInARowFields
+        me={me}
+        person_label="Served by"
+        all_posts={all_posts}
+        suggested={suggested}
+      />
       <NoteField/>
       <FormButtons accept="Hand in" on.cancel={on.close()}/>
     </form>

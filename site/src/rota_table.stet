@@ -1,21 +1,15 @@
 // A month's shifts, with a row for each day. An empty seat can be handed in from here.
-import locale
-import extra/data_table
-import ../../share/shift { Period, Slot }
+import ../../share/shift { SeatsOnDay, Slot }
 import ../../src/account { Me }
 import ../../src/posts { Post }
-import ../../src/rota { Claimant, RotaDay, Seat }
-import ./calendar_parts { one_page }
+import ../../src/rota { Claimant, Seat }
 import ./hand_in_form { HandInDialog }
+import ./seat_table { SeatTable, SeatedName }
 
-pub view RotaTable(days: List<RotaDay>, me: Me, all_posts: [Post]) {
+pub view RotaTable(days: List<SeatsOnDay<Seat>>, me: Me, all_posts: [Post]) {
   var chosen: Slot? = none
-  live columns = [data_table.column("date", "Date", sortable: false)] + Period.all.map(
-    it => data_table.column(it.name, "{it.label}, {it.hours}", cell_class: "seats", has_data: false)
-  )
-  live table = data_table.table(days, row => "{row.date}", @columns, one_page)
   live seats = days.flat_map(row => row.seats)
-  live unclaimed = @seats.count(seat => seat.is_open and seat.claimants.is_empty())
+  live unclaimed = @seats.count(is_unclaimed)
 
   <section id="rota">
     <hgroup>
@@ -26,53 +20,40 @@ pub view RotaTable(days: List<RotaDay>, me: Me, all_posts: [Post]) {
         </p>
       }
     </hgroup>
-    <data_table.Table
-      table={@table}
+    <SeatTable
+      days={days}
+      slot_of={it => it.slot}
       label="Who served"
-      class="seat-table in-pane"
       empty="No shift has ended yet."
     >
-      view cell(row, field) {
-        if field == "date" {
-          <span class="muted weekday">{locale.date(row.date, :short_weekday)}</span>
-          " {row.date.day}"
-        }
-        for seat in row.seats if seat.slot.period.name == field key seat.slot.post_id {
-          <SeatLine seat={seat} on.hand_in={@chosen = seat.slot}/>
-        }
+      view post(seat) { <small class="muted">{seat.post}</small> }
+      view holder(seat) {
+        <Claimants seat={seat} on.hand_in={@chosen = seat.slot}/>
       }
-    </data_table.Table>
+    </SeatTable>
   </section>
   if @chosen is some(slot) {
     <HandInDialog me={me} all_posts={all_posts} suggested={slot} on.close={@chosen = none}/>
   }
 }
 
-view SeatLine(seat: Seat, on.hand_in) {
-  <div class="seat">
-    <small class="muted">{seat.post}</small>
-    <div>
-      for claimant in seat.claimants key claimant.name { <ClaimantName claimant={claimant}/> }
-      if seat.is_open and seat.claimants.is_empty() {
-        <button
-          class="plain open-seat"
-          aria-label="Hand in {seat.post} on the {seat.slot.when()}"
-          on.click={on.hand_in()}
-        >
-          "Hand in"
-        </button>
-      }
-    </div>
-  </div>
+fn is_unclaimed(seat: Seat) -> Bool { seat.is_open and seat.claimants.is_empty() }
+
+view Claimants(seat: Seat, on.hand_in) {
+  for it in seat.claimants key it.name {
+    <SeatedName name={it.name} is_me={it.is_me} href={address_of(it)} title={it.institute}>
+      if not it.is_accepted { " " <small class="warning">"waiting"</small> }
+    </SeatedName>
+  }
+  if is_unclaimed(seat) {
+    <button
+      class="plain open-seat"
+      aria-label="Hand in {seat.post} on the {seat.slot.when()}"
+      on.click={on.hand_in()}
+    >
+      "Hand in"
+    </button>
+  }
 }
 
-view ClaimantName(claimant: Claimant) {
-  <p class="claimant" class.mine={claimant.is_me} title={claimant.institute}>
-    if claimant.shift_id is some(id) {
-      <a href="/shifts/{id}">{claimant.name}</a>
-    } else {
-      {claimant.name}
-    }
-    if not claimant.is_accepted { " " <small class="warning">"waiting"</small> }
-  </p>
-}
+fn address_of(claimant: Claimant) -> Href? { "/shifts/{try claimant.shift_id}" }

@@ -1,18 +1,18 @@
 // Who is booked for a month's shifts, with a row for each day. An empty seat can be booked from
 // here.
 import locale
-import time { Date, YearMonth }
-import extra/data_table
-import ../../share/shift { Period, Slot }
+import time { YearMonth }
+import ../../share/shift { Slot }
 import ../../src/account
 import ../../src/outlook
 import ../../src/posts
-import ../../src/schedule { Holder, ScheduleDay, Seat }
+import ../../src/schedule { Holder, Seat }
 import ./balance_parts { balance_in_words }
 import ./book_form { BookDialog }
-import ./calendar_parts { Stepper, month_title, one_page }
+import ./calendar_parts { Stepper, month_title }
 import ./layout { Shell }
 import ./outlook_table { OutlookTable }
+import ./seat_table { SeatTable, SeatedName }
 
 view ScheduleScreen(month: YearMonth) at "/schedule/{month}" in Shell {
   live me = await Server.account.me()
@@ -57,7 +57,22 @@ view ScheduleScreen(month: YearMonth) at "/schedule/{month}" in Shell {
   if @seats.is_empty() {
     <p class="empty">"There are no posts to staff in this month."</p>
   } else {
-    <SeatTable days={@days} today={@me.today} on.book={@chosen = value}/>
+    <SeatTable
+      days={@days}
+      slot_of={it => it.slot}
+      label="Who is booked"
+      id="schedule"
+      today={@me.today}
+    >
+      view post(seat) {
+        <small>
+          {seat.post} " " <small class="muted">{seat.points.with_noun("point", "points")}</small>
+        </small>
+      }
+      view holder(seat) {
+        <HolderOrVacancy seat={seat} on.book={@chosen = seat.slot}/>
+      }
+    </SeatTable>
   }
   <OutlookTable rows={@prospects} year={month.year}/>
   if @chosen is some(slot) {
@@ -67,59 +82,24 @@ view ScheduleScreen(month: YearMonth) at "/schedule/{month}" in Shell {
 
 fn address_of(month: YearMonth?) -> Href? { "/schedule/{try month}" }
 
-view SeatTable(days: List<ScheduleDay>, today: Date, on.book: Slot) {
-  live columns = [data_table.column("date", "Date", sortable: false)] + Period.all.map(
-    it => data_table.column(it.name, "{it.label}, {it.hours}", cell_class: "seats", has_data: false)
-  )
-  live table = data_table.table(days, row => "{row.date}", @columns, one_page)
-
-  <data_table.Table table={@table} label="Who is booked" id="schedule" class="seat-table in-pane">
-    view cell(row, field) {
-      if field == "date" {
-        <span class="muted weekday">{locale.date(row.date, :short_weekday)}</span>
-        " {row.date.day}"
-        if row.date == today { " " <span id="today" class="badge primary">"Today"</span> }
-      }
-      for seat in row.seats if seat.slot.period.name == field key seat.slot.post_id {
-        <SeatLine seat={seat} on.book={on.book(seat.slot)}/>
-      }
-    }
-  </data_table.Table>
+view HolderOrVacancy(seat: Seat, on.book) {
+  if seat.holder is some(it) {
+    <SeatedName name={it.name} is_me={it.is_me} href={booking_of(it)}>
+      " " <small class="muted">{it.institute}</small>
+    </SeatedName>
+  } else if seat.may_book {
+    <button
+      class="plain empty-seat"
+      aria-label="Book {seat.post} on the {seat.slot.when()}"
+      on.click={on.book()}
+    >
+      "Book"
+    </button>
+  } else if seat.is_empty {
+    <span class="empty-seat" title="Only a coordinator can book this now.">"Empty"</span>
+  } else {
+    <span class="muted" title="Not booked">"–"</span>
+  }
 }
 
-view SeatLine(seat: Seat, on.book) {
-  <div class="seat">
-    <small>
-      {seat.post} " " <small class="muted">{seat.points.with_noun("point", "points")}</small>
-    </small>
-    <div>
-      if seat.holder is some(holder) {
-        <HolderName holder={holder}/>
-      } else if seat.may_book {
-        <button
-          class="plain empty-seat"
-          aria-label="Book {seat.post} on the {seat.slot.when()}"
-          on.click={on.book()}
-        >
-          "Book"
-        </button>
-      } else if seat.is_empty {
-        <span class="empty-seat" title="Only a coordinator can book this now.">"Empty"</span>
-      } else {
-        <span class="muted" title="Not booked">"–"</span>
-      }
-    </div>
-  </div>
-}
-
-view HolderName(holder: Holder) {
-  <p class="claimant" class.mine={holder.is_me}>
-    if holder.booking_id is some(id) {
-      <a href="/bookings/{id}">{holder.name}</a>
-    } else {
-      {holder.name}
-    }
-    " "
-    <small class="muted">{holder.institute}</small>
-  </p>
-}
+fn booking_of(holder: Holder) -> Href? { "/bookings/{try holder.booking_id}" }

@@ -16,7 +16,9 @@ pub view DaysInARowFields(me: Me, person_label: Str, all_posts: [Post], suggeste
   var typed_day: Day? = none
   var last_day: Date? = none
 
-  if me.is_coordinator { <PersonField label={person_label} is_required={me.person_id is none}/> }
+  if me.is_coordinator {
+    <PersonField label={person_label} is_required={me.person_id is none}/>
+  }
   <div class="fields">
     <DayField day={@start.day} on.typed={@typed_day = Day.of(value)}/>
     <div>
