@@ -6,7 +6,6 @@ import server/scenarios { TestClient, kill, start, wait }
 import ../share/membership { day, member_of }
 import ../share/shift { Period }
 import ./accounts { invited }
-import ./bookings { book_run, open_ids }
 import ./cast { Cast, hand_in, serve, slot, terms_of }
 import ./main { play }
 import ./outlook { figures_for }
@@ -18,7 +17,7 @@ import ./standings
 
 with scenarios
 
-fn swap(coordinator: TestClient, id: Str, other_id: Str) {
+fn swap_as(coordinator: TestClient, id: Str, other_id: Str) {
   _ = coordinator.send(Server.bookings.swap(id, other_id))
 }
 
@@ -35,7 +34,7 @@ test "each person has the other's seat, and the schedule and the outlook follow"
     expect figures_for(cy, 2027) == ["Bern 0 15 8 7", "Oslo 0 8 8 0", "Pisa 0 0 7 -7"]
     standings_before = cy.send(Server.standings.of_year(2027))
 
-    swap(admin, open_ids(ann)[0], open_ids(bo)[0])
+    swap_as(admin, open_ids(ann)[0], open_ids(bo)[0])
     kill()
     start([])
     expect booked_in(cy, "2027-02") == ["1 night Leader: Bo, Oslo, 15", "10 day Trap: Ann, Bern, 8"]
@@ -55,7 +54,7 @@ test "one day of a run is swapped, and its old holder can no longer cancel it" {
     book_run(cy, slot("2027-03-01", :evening, trap))
     (anns, shifts_before) = (open_ids(ann), ann.send(Server.shifts.mine()))
 
-    swap(admin, anns[1], open_ids(cy)[0])
+    swap_as(admin, anns[1], open_ids(cy)[0])
     expect held_by(ann)
       == ["2027-01-25 Leader coming", "2027-01-27 Leader coming", "2027-03-01 Trap coming"]
     expect open_ids(ann)[..2] == [anns[0], anns[2]]
@@ -80,7 +79,7 @@ test "a shift is swapped in its last minute, and falls due for whoever took it" 
   play(() => {
     Cast { admin, ann, bo, .. } = with_a_shift_under_way()
     wait(4h + 59m)
-    swap(admin, open_ids(bo)[0], open_ids(ann)[0])
+    swap_as(admin, open_ids(bo)[0], open_ids(ann)[0])
     wait(1m)
     expect held_by(ann) == ["2027-01-09 Leader due"] and held_by(bo) == ["2027-01-12 Leader coming"]
     expect admin.send(Server.bookings.all_due()).map(it => it.person) == ["Ann"]
@@ -99,7 +98,7 @@ test "a booking that has ended can't be swapped" {
     Cast { admin, ann, bo, .. } = with_a_shift_under_way()
     wait(5h)
     (one, other) = each((bo, ann), (ann, bo))
-    expect swap(admin, open_ids(one)[0], open_ids(other)[0]) fails e
+    expect swap_as(admin, open_ids(one)[0], open_ids(other)[0]) fails e
       and e.message
         == "Bo's booking for the day shift of 9 Jan 2027 has ended, so it can't be swapped."
     expect held_by(bo) == ["2027-01-09 Leader due"] and held_by(ann) == ["2027-01-12 Leader coming"]
@@ -124,26 +123,26 @@ test "a swap takes two people, and is refused once either seat has changed hands
     Cast { admin, ann, bo, cy, leader, .. } = with_two_days_each()
     (anns, bos) = (open_ids(ann), open_ids(bo))
     for id in anns {
-      expect swap(admin, anns[0], id) fails e
+      expect swap_as(admin, anns[0], id) fails e
         and e.message == "Both of these bookings are Ann's. A swap takes two different people."
     }
 
-    expect swap(admin, anns[0], "nothing") fails e and e.kind is :not_found
+    expect swap_as(admin, anns[0], "nothing") fails e and e.kind is :not_found
     bo.send(Server.bookings.cancel([bos[0]]))
     book_run(cy, slot("2027-02-10", :day, leader))
     for (id, other_id) in [(anns[0], bos[0]), (bos[0], anns[0])] {
-      expect swap(admin, id, other_id) fails e
+      expect swap_as(admin, id, other_id) fails e
         and e.message == "Bo's booking for the day shift of 10 Feb 2027 has already been cancelled."
     }
 
-    swap(admin, anns[1], bos[1])
-    expect swap(invited("cora", :coordinator).0, anns[1], bos[1]) fails e
+    swap_as(admin, anns[1], bos[1])
+    expect swap_as(invited("cora", :coordinator).0, anns[1], bos[1]) fails e
       and e.message == "Ann's booking for the day shift of 2 Feb 2027 has already been swapped."
     expect february(cy) == ["1 Ann", "2 Bo", "10 Cy", "11 Ann"]
 
     // The first request stays refused once they've swapped back.
-    swap(admin, open_ids(ann)[1], open_ids(bo)[0])
-    expect swap(admin, anns[1], bos[1]) fails e and e.kind is :invalid
+    swap_as(admin, open_ids(ann)[1], open_ids(bo)[0])
+    expect swap_as(admin, anns[1], bos[1]) fails e and e.kind is :invalid
     expect february(cy) == ["1 Ann", "2 Ann", "10 Cy", "11 Bo"]
   })
 }
@@ -154,7 +153,7 @@ test "a seat that's given up doesn't count against its person's rest" {
     period = each(Period.day, Period.evening)
     book_run(ann, slot("2027-02-01", :day, leader))
     book_run(bo, slot("2027-02-01", period, trap))
-    swap(admin, open_ids(ann)[0], open_ids(bo)[0])
+    swap_as(admin, open_ids(ann)[0], open_ids(bo)[0])
     expect booked_in(ann, "2027-02")
       == ["1 day Leader: Bo, Oslo, 10", "1 {period.name} Trap: Ann, Bern, 8"]
   })
@@ -178,8 +177,8 @@ test "if either person can't take the other's seat, neither seat changes hands" 
       (bos[1], "Ann is already booked as Trap for the day shift of 11 Feb 2027."),
       (before[1][2], "By the roster, Ann isn't a member of any institute on 20 Feb 2027."),
     ] {
-      expect swap(admin, anns[0], bos_id) fails e and e.message == reason
-      expect swap(admin, bos_id, anns[0]) fails e and e.message == reason
+      expect swap_as(admin, anns[0], bos_id) fails e and e.message == reason
+      expect swap_as(admin, bos_id, anns[0]) fails e and e.message == reason
     }
 
     expect [open_ids(ann), open_ids(bo)] == before
@@ -192,7 +191,7 @@ test "a coordinator books beyond the end of next year, and swaps a researcher in
     book_run(admin, slot("2029-01-01", :day, leader), person_id: cy_id)
     expect book_run(ann, slot("2029-01-01", :evening, leader)) fails e
       and e.message.contains("too far ahead")
-    swap(admin, open_ids(ann)[0], open_ids(cy)[0])
+    swap_as(admin, open_ids(ann)[0], open_ids(cy)[0])
     expect booked_in(cy, "2029-01") == ["1 day Leader: Ann, Bern, 10"]
   })
 }
@@ -246,7 +245,7 @@ test "each person sees who made a swap and when, but no address, and not the oth
     book_run(cy, slot("2027-03-01", :evening, trap))
     (cora, old_ids) = (invited("cora", :coordinator).0, open_ids(ann) + open_ids(cy))
     wait(48h)
-    swap(cora, old_ids[0], old_ids[1])
+    swap_as(cora, old_ids[0], old_ids[1])
     (new_ids, names) = (open_ids(ann) + open_ids(cy), ["ann", "cy"])
     seats = ["Leader on the day shift of 26 Jan 2027", "Trap on the evening shift of 1 Mar 2027"]
     for i, person in [ann, cy] {
