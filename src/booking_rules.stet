@@ -74,15 +74,6 @@ inline fn new_bookings_are_allowed(
   )
 }
 
-pub inline fn State.is_open_to_book(self, slot: Slot, now: Moment, is_coordinator: Bool) -> Bool {
-  Slot { day, period, post_id } = slot
-  @posts.get(post_id)?.is_retired != true
-    and not control_room.has_ended(day, period, now)
-    and (is_coordinator
-      or (not control_room.has_started(day, period, now)
-        and day.year <= control_room.today(now).year + 1))
-}
-
 inline fn cancellations_are_allowed(before: State, after: State, now: Moment) -> Bool {
   after.bookings.all_old_rows(before.bookings, booking => before.is_free_to_cancel(booking, now))
 }

@@ -6,6 +6,7 @@ import server/backend { Staff, Tx, User }
 import ../share/shift { Slot, SlotKey }
 import ./access
 import ./figures
+import ./obstacles { obstacle_to }
 import ./shift_rows { ShiftRow, Terms, Version }
 import ./shifts
 import ./state { Event, Remark, Shift, State }
@@ -118,7 +119,7 @@ pub fn accept_one(edit db: State, edit tx: Tx, seen: Seen<Terms>) {
     fail calls.invalid("That shift isn't waiting to be accepted.")
   }
 
-  if db.obstacle_to(saved) is some(reason) { fail calls.invalid(reason) }
+  if obstacle_to(db, saved) is some(reason) { fail calls.invalid(reason) }
   seen.check_unchanged(Terms(db, id, saved), message: changed_message(db, saved))
 
   db.shifts.put(id, Shift { ..saved, status: :accepted, points: db.worth_of(saved.slot) })

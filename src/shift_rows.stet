@@ -4,6 +4,7 @@ import ../share/membership
 import ../share/shift { Slot }
 import ./access
 import ./access { Viewer }
+import ./obstacles { obstacle_to }
 import ./state { Event, Remark, Shift, State, Status }
 
 // The page sends this back with a decision, which is refused if the shift or its worth has changed
@@ -103,7 +104,7 @@ pub fn describe(db: State, viewer: Viewer, id: Str) -> ShiftRow {
     status: shift.status,
     note: note_in(steps),
     reason: if shift.status is :returned { steps.first()?.remark } else { none },
-    obstacle: if shift.status is :waiting { db.obstacle_to(shift) } else { none },
+    obstacle: if shift.status is :waiting { obstacle_to(db, shift) } else { none },
     rivals: rivals.map(person_id => db.person(person_id).name),
     booked: if shift.status is :waiting { other_booked(db, shift) } else { none },
   }

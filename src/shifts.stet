@@ -9,6 +9,7 @@ import ./access
 import ./access { Byline }
 import ./allowance
 import ./control_room
+import ./obstacles { obstacle_to }
 import ./posts
 import ./shift_rows { ShiftRow, Version }
 import ./state { database, Action, Event, Remark, Shift, State }
@@ -188,7 +189,7 @@ fn waiting_shift(db: State, tx: Tx, id: Str, person_id: Str, slot: Slot) -> Shif
   }
 
   shift = Shift { person_id, slot, status: :waiting }
-  if db.obstacle_to(shift) is some(reason) { fail calls.invalid(reason) }
+  if obstacle_to(db, shift) is some(reason) { fail calls.invalid(reason) }
   if db.shifts.find(it => it.duty, shift.duty_key()) is some((other_id, _)) and other_id != id {
     fail calls.invalid("{db.person(person_id).name} has already handed in the {slot.when()}.")
   }

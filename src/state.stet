@@ -1,6 +1,8 @@
-// What the server saves. Rows are held in memory, and each change is synced to a log on disk before
-// the reply is sent. rules.stet has the rules that every change has to follow.
+// What the server saves, and how it's looked up. Rows are held in memory, and each change is synced
+// to a log on disk before the reply is sent. rules.stet has the rules that every change has to
+// follow, and booking_times.stet says when a booking is due, or can be made or cancelled.
 part booking_rules
+part booking_times
 part history_rules
 part proofs/changes
 part rules
@@ -12,7 +14,7 @@ import server/private_rows { Private }
 import server/saved_state
 import server/store
 import ../share/membership { Membership, Memberships }
-import ../share/shift { Rate, Rates, Slot, SlotKey, always, day_in_words, rate_on }
+import ../share/shift { Rate, Rates, Slot, SlotKey, always, rate_on }
 import ./control_room
 import ./naming
 import ./naming { Named, NamedRows }
@@ -148,21 +150,6 @@ pub fn State.institute_name_for(self, shift: Shift) -> Text {
   @institute(id).short_name
 }
 
-// Says why a shift that isn't accepted couldn't be.
-pub fn State.obstacle_to(self, shift: Shift) -> Text? {
-  if not @was_member(shift.person_id, shift.slot.day) {
-    name = @person(shift.person_id).name
-    return "By the roster, {name} wasn't a member of any institute on {day_in_words(shift.slot.day)}."
-  }
-
-  if @shifts.find(it => it.accepted, shift.slot.key()) is some((_, credited)) {
-    (name, post) = (@person(credited.person_id).name, @post(shift.slot.post_id).name)
-    return "{name} is already credited as {post} for the {shift.slot.when()}."
-  }
-
-  none
-}
-
 // Finds a shift that's credited to this person, on a day when they belonged to no institute.
 pub fn State.stranded_shift(self, person_id: Str) -> Shift? {
   // A rule and a mutation both call this, so only this claim would notice a mistake in it.
@@ -232,58 +219,6 @@ pub BookingIndexes is store.Indexes<Text, Booking> {
     @busy.add_unique((person_id, slot.shift_number()))
     @busy.add_unique((person_id, slot.shift_number() + 1))
   }
-}
-
-pub fn State.is_due(self, booking: Booking, now: Moment) -> Bool {
-  // Rules and mutations both call this, so only this claim would notice a mistake in it.
-  claim result
-    == (booking.cancelled is none and booking.has_ended(now) and every id: Text {
-      if @shifts.row(id) is some(it) {
-        not (it.status is :accepted and it.slot == booking.slot)
-          and not (it.status is :waiting | :returned | :accepted and is_own_claim(booking, it))
-      }
-    })
-
-  duty = booking.as_shift().duty_key()
-  booking.cancelled is none
-    and @shifts.find(it => it.accepted, booking.slot.key()) is none
-    and @shifts.find(it => it.duty, duty) is none
-    and @shifts.count_by(it => it.returned, duty) == 0
-    and booking.has_ended(now)
-}
-
-// Whether it's due, or hasn't ended.
-pub fn State.is_open(self, booking: Booking, now: Moment) -> Bool {
-  @is_due(booking, now) or (booking.cancelled is none and not booking.has_ended(now))
-}
-
-// Finds this post's earliest booking that's due, or hasn't ended.
-pub fn State.open_booking_at(self, post_id: Str, now: Moment) -> Booking? {
-  // A rule and a mutation both call this, so only this claim would notice a mistake in it.
-  claim if result is none {
-    every id: Text {
-      if @bookings.row(id) is some(it) and it.slot.post_id == post_id and it.cancelled is none {
-        it.has_ended(now) and not @is_due(it, now)
-      }
-    }
-  }
-
-  booked = @bookings.all_by(it => it.seat).values()
-  booked.first_where(it => it.slot.post_id == post_id and @is_open(it, now))
-}
-
-pub const days_of_notice = 7
-
-// Whether a researcher may cancel this booking of theirs without asking a coordinator.
-pub inline fn State.is_free_to_cancel(self, booking: Booking, now: Moment) -> Bool {
-  time.days_between(control_room.today(now), booking.slot.day) >= days_of_notice
-    or @is_due(booking, now)
-}
-
-// Whether this is a claim by the booking's person on its shift, whatever the post.
-spec fn is_own_claim(booking: Booking, shift: Shift) -> Bool {
-  shift.person_id == booking.person_id
-    and (shift.slot.day, shift.slot.period) == (booking.slot.day, booking.slot.period)
 }
 
 // Finds this person's earliest booking on a day when they belong to no institute.
