@@ -5,6 +5,7 @@ import server/backend { Tx, User }
 import server/members { Members }
 import server/private_rows
 import server/store
+import ../share/shift { Slot }
 import ./account
 import ./roles { Role }
 import ./roster
@@ -54,6 +55,11 @@ pub fn booking(db: State, viewer: Viewer, id: Str) -> Booking {
 
   if db.bookings.get(id) is some(found) and viewer.may_act_for(found.person_id) { return found }
   fail calls.not_found("There's no such booking of yours.")
+}
+
+// This is about a slot that somebody could book.
+pub fn Viewer.is_in_time_to_book(self, slot: Slot, now: Moment) -> Bool {
+  @is_coordinator or state.is_in_time_for_researcher(slot, now)
 }
 
 // This is about a booking that the viewer may see.

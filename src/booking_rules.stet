@@ -70,7 +70,8 @@ inline fn new_bookings_are_allowed(
   after.bookings.all_new_values(
     before.bookings,
     booking => booking.slot,
-    slot => after.is_open_to_book(slot, now, is_coordinator),
+    slot => after.is_bookable(slot, now)
+      and (is_coordinator or is_in_time_for_researcher(slot, now)),
   )
 }
 

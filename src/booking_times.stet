@@ -4,13 +4,16 @@ part of state
 
 // ## Booking
 
-pub inline fn State.is_open_to_book(self, slot: Slot, now: Moment, is_coordinator: Bool) -> Bool {
-  Slot { day, period, post_id } = slot
-  @posts.get(post_id)?.is_retired != true
-    and not control_room.has_ended(day, period, now)
-    and (is_coordinator
-      or (not control_room.has_started(day, period, now)
-        and day.year <= control_room.today(now).year + 1))
+// Whether somebody could still book it, if it has no booking.
+pub inline fn State.is_bookable(self, slot: Slot, now: Moment) -> Bool {
+  @posts.get(slot.post_id)?.is_retired != true
+    and not control_room.has_ended(slot.day, slot.period, now)
+}
+
+// Whether it's neither too late nor too early for a researcher to book it.
+pub inline fn is_in_time_for_researcher(slot: Slot, now: Moment) -> Bool {
+  not control_room.has_started(slot.day, slot.period, now)
+    and slot.day.year <= control_room.today(now).year + 1
 }
 
 // ## What's due

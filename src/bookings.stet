@@ -37,17 +37,16 @@ export mutation book(
   for done, day in days {
     invariant db.bookings.sum_change((old db).bookings, it => it.changes()) == done
 
-    _ = add(edit db, edit tx, booked_id, Slot { ..slot, day }, viewer.is_coordinator)
+    _ = add(edit db, edit tx, booked_id, Slot { ..slot, day })
   }
 }
 
-// Returns the new booking's id.
+// Returns the new booking's id. How late or early it can be made depends on who sent the request.
 pub fn add(
   edit db: State,
   edit tx: Tx,
   person_id: Str,
   slot: Slot,
-  is_coordinator: Bool,
   in_place_of: Text? = none,
 ) -> Text {
   claim if (old db).has_no_double_booking() { db.has_no_double_booking() }
@@ -57,19 +56,19 @@ pub fn add(
     fail calls.invalid("{post.name} is retired, so it can't be booked for the {slot.when()}.")
   }
 
-  check_is_in_time(slot, tx.now, is_coordinator)
+  check_is_in_time(access.author(db, tx), slot, tx.now)
   check_can_serve(db, person_id, slot)
   (id, made) = (tx.new_id(), Stamp { at: tx.now, account_id: tx.user_id })
   db.bookings.insert(id, Booking { person_id, slot, made, in_place_of })
   id
 }
 
-fn check_is_in_time(slot: Slot, now: Moment, is_coordinator: Bool) {
+fn check_is_in_time(author: Viewer, slot: Slot, now: Moment) {
   if control_room.has_ended(slot.day, slot.period, now) {
     fail calls.invalid("The {slot.when()} has ended, so it can't be booked.")
   }
 
-  if is_coordinator { return }
+  if author.is_coordinator { return }
   if control_room.has_started(slot.day, slot.period, now) {
     fail calls.invalid("The {slot.when()} has started. Ask a coordinator to book it.")
   }

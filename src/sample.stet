@@ -47,7 +47,7 @@ fn add_bookings(edit db: State, edit tx: Tx, slots: [Slot], volunteers: [Text]) 
     person_id = volunteers[if i == 0 { 0 } else { rng.below(volunteers.size) }]
 
     // The seat is left empty if this person has left, or needs rest.
-    _ = bookings.add(edit db, edit tx, person_id, slot, true) catch _ { continue }
+    _ = bookings.add(edit db, edit tx, person_id, slot) catch _ { continue }
   }
 }
 

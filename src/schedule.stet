@@ -42,14 +42,14 @@ fn posts_in_use(db: State, month: YearMonth) -> List<Text> {
 
 fn seat(db: State, viewer: Viewer, now: Moment, slot: Slot) -> Seat {
   found = db.bookings.find(it => it.seat, slot.key())
-  is_empty = found is none and db.is_open_to_book(slot, now, true)
+  is_empty = found is none and db.is_bookable(slot, now)
   Seat {
     slot,
     post: db.post(slot.post_id).name,
     points: db.worth_of(slot),
     holder: found.map(((id, booking)) => holder(db, viewer, id, booking)),
     is_empty,
-    may_book: is_empty and db.is_open_to_book(slot, now, viewer.is_coordinator),
+    may_book: is_empty and viewer.is_in_time_to_book(slot, now),
   }
 }
 

@@ -30,8 +30,8 @@ export mutation swap(_: Staff, edit db: State, edit tx: Tx, id: Text, other_id: 
   cancelled = Stamp { at: tx.now, account_id: tx.user_id }
   db.bookings.put(id, Booking { ..one, cancelled })
   db.bookings.put(other_id, Booking { ..other, cancelled })
-  new_id = add(edit db, edit tx, one.person_id, other.slot, true, in_place_of: id)
-  other_new_id = add(edit db, edit tx, other.person_id, one.slot, true, in_place_of: other_id)
+  new_id = add(edit db, edit tx, one.person_id, other.slot, in_place_of: id)
+  other_new_id = add(edit db, edit tx, other.person_id, one.slot, in_place_of: other_id)
   prove is_swap(old db, db, (id, other_id), (new_id, other_new_id), tx.now)
   other_new_id
 }
