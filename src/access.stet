@@ -1,10 +1,12 @@
 // Who may see and do what. An export that's only for coordinators takes `Staff`, and every other
 // asks here for a Viewer.
 import calls
+import time { Date }
 import server/backend { Tx, User }
 import server/members { Members }
 import server/private_rows
 import server/store
+import ../share/membership
 import ../share/shift { Slot }
 import ./account
 import ./roles { Role }
@@ -34,6 +36,11 @@ fn admit(db: State, account_id: Str, rank: Int) -> Viewer {
   }
 
   Viewer { person_id, is_coordinator }
+}
+
+// Returns the id of the institute that the viewer belongs to on this day.
+pub fn Viewer.institute_on(self, db: State, day: Date) -> Text? {
+  membership.institute_on(db.person(try @person_id).memberships, day)
 }
 
 pub fn Viewer.may_act_for(self, person_id: Str) -> Bool {
@@ -117,25 +124,18 @@ pub fn byline(db: State, accounts: Members, viewer: Viewer, account_id: Str) -> 
   }
 }
 
-// Returns the id of the person who is named, or else the viewer's own.
-pub fn person_to_hand_in_for(db: State, viewer: Viewer, named: Text?) -> Text {
-  id = named
-    else viewer.person_id
-    else fail calls.invalid("Your account isn't on the roster, so say who served the shift.")
-  if not viewer.may_act_for(id) {
-    fail calls.forbidden("You can only hand in your own shifts.")
-  }
-
-  _ = roster.find(db, id)
-  id
+// What a coordinator may do for someone else, and how each is refused.
+pub table Errand | if_nobody: Str                  | if_another: Str {
+  hand_in        | "say who served the shift."     | "You can only hand in your own shifts."
+  book           | "say who will serve the shift." | "You can only book yourself."
 }
 
-// The same for a booking.
-pub fn person_to_book(db: State, viewer: Viewer, named: Text?) -> Text {
+// Returns the id of the person who is named, or else the viewer's own.
+pub fn person_for(db: State, viewer: Viewer, errand: Errand, named: Text?) -> Text {
   id = named
     else viewer.person_id
-    else fail calls.invalid("Your account isn't on the roster, so say who will serve the shift.")
-  if not viewer.may_act_for(id) { fail calls.forbidden("You can only book yourself.") }
+    else fail calls.invalid("Your account isn't on the roster, so {errand.if_nobody}")
+  if not viewer.may_act_for(id) { fail calls.forbidden(errand.if_another) }
   _ = roster.find(db, id)
   id
 }

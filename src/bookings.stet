@@ -28,8 +28,7 @@ export mutation book(
 ) {
   claim changes_only_bookings(old db, db)
 
-  viewer = access.author(db, tx)
-  booked_id = access.person_to_book(db, viewer, person_id)
+  booked_id = access.person_for(db, access.author(db, tx), :book, person_id)
   days = shifts.days_in_a_row(slot.day, last_day else slot.day, "Book")
   allowance.spend(edit db, tx, days.size)
 

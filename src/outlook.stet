@@ -2,7 +2,6 @@
 import fields
 import time { Year, YearMonth }
 import server/backend { Now, User }
-import ../share/membership
 import ./access
 import ./control_room
 import ./figures
@@ -30,12 +29,7 @@ export query of_year(user: User, db: State, now: Now, year: Year) -> List<Prospe
   claim if succeeds { lists_the_members(db, year, result) }
   claim if succeeds { result.sum(row => row.balance) == 0 }
 
-  mine = if access.viewer(db, user).person_id is some(id) {
-    membership.institute_on(db.person(id).memberships, control_room.today(now))
-  } else {
-    none
-  }
-
+  mine = access.viewer(db, user).institute_on(db, control_room.today(now))
   all = of_each_institute(db, year, mine)
   all.filter(row => row.total.days != 0).sorted_by(row => -row.balance)
 }

@@ -75,7 +75,7 @@ export mutation hand_in(
   note: Remark = "",
   person_id: Text? = none,
 ) {
-  served_by = access.person_to_hand_in_for(db, access.author(db, tx), person_id)
+  served_by = access.person_for(db, access.author(db, tx), :hand_in, person_id)
   check_post_is_open(db, slot.post_id)
   days = days_in_a_row(slot.day, last_day else slot.day, "Hand in")
   allowance.spend(edit db, tx, days.size)

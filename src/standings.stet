@@ -4,7 +4,6 @@ part proofs/standings
 import fields
 import time { Date, Year, YearMonth }
 import server/backend { Now, User }
-import ../share/membership
 import ../share/tally { Tally }
 import ./access
 import ./access { Viewer }
@@ -65,13 +64,7 @@ pub fn over(db: State, viewer: Viewer, today: Date, months: List<YearMonth>) -> 
   proved require ledger.are_in_one_year(months)
   claim are_right(db, result) and result.months == months
 
-  mine = if viewer.person_id is some(id) {
-    membership.institute_on(db.person(id).memberships, today)
-  } else {
-    none
-  }
-
-  all = of_each_institute(db, viewer, months, mine)
+  all = of_each_institute(db, viewer, months, viewer.institute_on(db, today))
   rows = all.filter(row => row.total.days != 0).sorted_by(row => -row.balance)
   proof {
     listing_keeps_each_row(db, months, all, rows)
