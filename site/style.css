@@ -132,8 +132,8 @@ a.heat:hover { outline: 2px solid var(--ring) }
 .claimant a { color: inherit; text-decoration: none }
 .claimant a:hover { text-decoration: underline }
 .claimant.mine { color: var(--primary-text); font-weight: 600 }
-.open-seat { padding: 0 0.5rem; border: 1px dashed var(--input); border-radius: 4px; color: var(--muted-foreground); font-size: 0.8125rem }
-.open-seat:hover { border-color: var(--ring); color: var(--primary-text) }
+.unclaimed-seat { padding: 0 0.5rem; border: 1px dashed var(--input); border-radius: 4px; color: var(--muted-foreground); font-size: 0.8125rem }
+.unclaimed-seat:hover { border-color: var(--ring); color: var(--primary-text) }
 
 /* The schedule */
 #schedule .seat small { display: block }

@@ -12,7 +12,7 @@ export query open(user: User, db: State, now: Now, person_id: Text? = none) -> L
   id = person_id else viewer.person_id else return []
   access.check_may_list_bookings(viewer, id)
   booked = db.bookings.all_with_key(it => it.person, id).to_list()
-  booking_rows.in_order(db, viewer, now, booked.filter(((_, it)) => db.is_open(it, now)))
+  booking_rows.in_order(db, viewer, now, booked.filter(((_, it)) => db.is_open_booking(it, now)))
 }
 
 export query all_due(staff: Staff, db: State, now: Now) -> List<BookingRow> {
@@ -36,7 +36,7 @@ export query closed(
   access.check_may_list_bookings(viewer, person_id)
   latest_first = db.bookings.all_by(it => it.record).under(person_id).reversed()
   page = latest_first.page(cursor, max_closed_at_once, (id, booking) => {
-    if db.is_open(booking, now) {
+    if db.is_open_booking(booking, now) {
       none
     } else {
       some(booking_rows.describe(db, viewer, now, id, booking))

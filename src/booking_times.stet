@@ -42,12 +42,12 @@ spec fn is_own_claim(booking: Booking, shift: Shift) -> Bool {
     and (shift.slot.day, shift.slot.period) == (booking.slot.day, booking.slot.period)
 }
 
-// Whether it's due, or hasn't ended.
-pub fn State.is_open(self, booking: Booking, now: Moment) -> Bool {
+// A booking is open if it's due, or hasn't ended. Once it's past or cancelled, it's closed.
+pub fn State.is_open_booking(self, booking: Booking, now: Moment) -> Bool {
   @is_due(booking, now) or (booking.cancelled is none and not booking.has_ended(now))
 }
 
-// Finds this post's earliest booking that's due, or hasn't ended.
+// Finds this post's earliest open booking.
 pub fn State.open_booking_at(self, post_id: Str, now: Moment) -> Booking? {
   // A rule and a mutation both call this, so only this claim would notice a mistake in it.
   claim if result is none {
@@ -59,7 +59,7 @@ pub fn State.open_booking_at(self, post_id: Str, now: Moment) -> Booking? {
   }
 
   booked = @bookings.all_by(it => it.seat).values()
-  booked.first_where(it => it.slot.post_id == post_id and @is_open(it, now))
+  booked.first_where(it => it.slot.post_id == post_id and @is_open_booking(it, now))
 }
 
 // ## Cancelling

@@ -122,7 +122,7 @@ export mutation hand_in(edit db: State, edit tx: Tx, ids: List<Text>) {
       fail calls.invalid("{label_of(db, booking)} isn't due, so nothing was handed in.")
     }
 
-    shifts.check_post_is_open(db, booking.slot.post_id)
+    shifts.check_post_is_not_retired(db, booking.slot.post_id)
     _ = shifts.add(edit db, edit tx, booking.person_id, booking.slot, "")
   }
 }

@@ -113,7 +113,7 @@ inline fn only_own_count_changes(
 
 // Each change to a shift adds a step to its history, so counting the steps misses none. Making a
 // booking is one more, and so is cancelling it.
-inline fn steps_are_within_allowance(
+inline fn changes_are_within_allowance(
   before: State,
   after: State,
   account_id: Str,

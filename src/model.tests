@@ -515,7 +515,7 @@ fn expect_rota(office: Office, model: Model, month: YearMonth) {
   expect seats.size == dates_in("{month}").size * Period.all.size * listed
   for job in Job.all {
     for seat in seats.filter(it => it.slot.post_id == office.jobs[Int(job)]) {
-      expect seat.is_open
+      expect seat.may_hand_in
         != (model.is_retired[Int(job)] or seat.claimants.any(it => it.is_accepted))
     }
   }

@@ -104,7 +104,7 @@ pub fn accept_one(edit db: State, edit tx: Tx, seen: Seen<Terms>) {
       and was.status is :waiting
       and shift.person_id == was.person_id
       and shift.slot == was.slot
-      and db.is_due_credit(shift)
+      and db.is_rightly_accepted(shift)
       and db.is_one_step_after(old db, seen.value.version.id, Event {
         at: tx.now,
         account_id: tx.user_id,

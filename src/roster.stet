@@ -11,13 +11,13 @@ import ./control_room
 import ./naming
 import ./state { database, Name, Person, Revision, State }
 
-pub type Standing = member | joining | left | undated
+pub type MemberStatus = member | joining | left | undated
 
 // A person, with the membership that says most about them today.
 pub data RosterRow {
   key id: Text,
   name: Text,
-  standing: Standing,
+  standing: MemberStatus,
   institute: Text = "",
   first_day: Date? = none,
   last_day: Date? = none,
@@ -32,13 +32,13 @@ export query list(user: User, db: State, now: Now) -> List<RosterRow> {
 }
 
 fn roster_row(db: State, id: Str, person: Person, today: Date) -> RosterRow {
-  (standing, shown) = standing_of(person.memberships, today)
+  (status, shown) = status_of(person.memberships, today)
     else return RosterRow { id, name: person.name, standing: :undated }
 
   RosterRow {
     id,
     name: person.name,
-    standing,
+    standing: status,
     institute: db.institute(shown.institute_id).short_name,
     first_day: shown.first_day,
     last_day: shown.last_day,
@@ -46,7 +46,7 @@ fn roster_row(db: State, id: Str, person: Person, today: Date) -> RosterRow {
 }
 
 // Picks the current membership, or else the next one, or else the last.
-fn standing_of(memberships: [Membership], today: Date) -> (Standing, Membership)? {
+fn status_of(memberships: [Membership], today: Date) -> (MemberStatus, Membership)? {
   if memberships.first_where(it => it.covers(today)) is some(current) { return (:member, current) }
 
   to_come = memberships.filter(it => it.first_day > today)
@@ -55,7 +55,7 @@ fn standing_of(memberships: [Membership], today: Date) -> (Standing, Membership)
 }
 
 pub data PersonDetails { name: Name, memberships: Memberships }
-pub data Version { at: Moment, recorded_by: Byline, memberships: List<Membership> }
+pub data RecordedDates { at: Moment, recorded_by: Byline, memberships: List<Membership> }
 
 // An accepted shift, as anyone in the collaboration may see it. `shift_id` is there if the viewer
 // may open it.
@@ -64,13 +64,17 @@ pub data Credited { slot: Slot, post: Text, institute: Text, points: Int, shift_
 pub Credited is fields.Fields
 
 // Both lists have the latest first.
-pub data PersonPage { details: PersonDetails, versions: List<Version>, credited: List<Credited> }
+pub data PersonPage {
+  details: PersonDetails,
+  versions: List<RecordedDates>,
+  credited: List<Credited>,
+}
 
 export query person(user: User, id: Text) -> PersonPage {
   (db, accounts) = (database.state(), database.members())
   viewer = access.viewer(db, user)
   Person { name, memberships } = find(db, id)
-  versions = db.revisions.all().under(id).reversed().values().map(revision => Version {
+  versions = db.revisions.all().under(id).reversed().values().map(revision => RecordedDates {
     at: revision.at,
     recorded_by: access.byline(db, accounts, viewer, revision.account_id),
     memberships: revision.memberships,

@@ -13,8 +13,8 @@ import ./state { State }
 // `shift_id` is there if the viewer may open the shift.
 pub data Claimant { name: Text, institute: Text, is_accepted: Bool, is_me: Bool, shift_id: Text? }
 
-// A seat is open if it can still be handed in.
-pub data Seat { slot: Slot, post: Text, claimants: List<Claimant>, is_open: Bool }
+// It may be handed in unless someone has the credit, or its post is retired.
+pub data Seat { slot: Slot, post: Text, claimants: List<Claimant>, may_hand_in: Bool }
 
 // It leaves out the shifts that haven't ended.
 export query of_month(user: User, db: State, now: Now, month: YearMonth) -> List<SeatsOnDay<Seat>> {
@@ -48,7 +48,7 @@ fn seat(db: State, viewer: Viewer, slot: Slot) -> Seat {
     slot,
     post: post.name,
     claimants: (accepted + waiting).map(id => claimant(db, viewer, id)),
-    is_open: accepted.is_empty() and not post.is_retired,
+    may_hand_in: accepted.is_empty() and not post.is_retired,
   }
 }
 

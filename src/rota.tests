@@ -48,7 +48,7 @@ test "a retired post is listed only in months when it was served" {
 
     january = ann.send(Server.rota.of_month(YearMonth { year: 2027, month: 1 }))
     february = ann.send(Server.rota.of_month(YearMonth { year: 2027, month: 2 }))
-    expect january[0].seats.map(it => it.is_open) == [false, true, false, true, false, true]
+    expect january[0].seats.map(it => it.may_hand_in) == [false, true, false, true, false, true]
     expect february[0].seats.map(it => it.post) == ["Trap", "Trap", "Trap"]
   })
 }

@@ -94,11 +94,11 @@ pub State is saved_state.Stored {
     )
     proved require ended
 
-    open_posts = tx.keeps_rule(
+    retired_posts = tx.keeps_rule(
       "no shift is added or moved to a slot at a retired post",
-      new_slots_are_at_open_posts(before, after),
+      new_slots_avoid_retired_posts(before, after),
     )
-    proved require open_posts
+    proved require retired_posts
 
     dates = tx.keeps_rule(
       "each change of membership dates is recorded",
@@ -141,7 +141,7 @@ pub State is saved_state.Stored {
     proved require swaps
 
     in_time = tx.keeps_rule(
-      "a booking is made in time, at an open post",
+      "a booking is made in time, at a post that isn't retired",
       new_bookings_are_allowed(before, after, tx.now, is_coordinator),
     )
     proved require in_time
@@ -165,8 +165,8 @@ pub State is saved_state.Stored {
     proved require own_count
 
     allowance = tx.keeps_rule(
-      "a researcher's changes to shifts are counted, and stay within the day's limit",
-      is_coordinator or steps_are_within_allowance(before, after, tx.user_id, tx.now),
+      "a researcher's changes to shifts and bookings are counted, and stay within the day's limit",
+      is_coordinator or changes_are_within_allowance(before, after, tx.user_id, tx.now),
     )
     proved require allowance
 
@@ -366,7 +366,7 @@ inline fn shifts_have_ended(before: State, after: State, now: Moment) -> Bool {
   )
 }
 
-inline fn new_slots_are_at_open_posts(before: State, after: State) -> Bool {
+inline fn new_slots_avoid_retired_posts(before: State, after: State) -> Bool {
   after.shifts.all_new_values(
     before.shifts,
     shift => shift.slot,

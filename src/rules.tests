@@ -282,7 +282,7 @@ test "a change uses up only its researcher's allowance for the day" {
     == "a change uses up only its researcher's allowance for the day"
 }
 
-test "a researcher's changes to shifts are counted, and stay within the day's limit" {
+test "a researcher's changes to shifts and bookings are counted, and stay within the day's limit" {
   (author, steps, miscount, is_allowed) = each(
     ("ann", 500, 0, true),
     ("ann", 501, 0, false),
@@ -300,7 +300,7 @@ test "a researcher's changes to shifts are counted, and stay within the day's li
     == if is_allowed {
       ""
     } else {
-      "a researcher's changes to shifts are counted, and stay within the day's limit"
+      "a researcher's changes to shifts and bookings are counted, and stay within the day's limit"
     }
 }
 
@@ -489,8 +489,8 @@ test "only a coordinator swaps a booking, and its person gives up one that hasn'
 }
 
 // It's 01:00 in Geneva, so the night of 28 February is under way.
-test "a booking is made in time, at an open post" {
-  rule = "a booking is made in time, at an open post"
+test "a booking is made in time, at a post that isn't retired" {
+  rule = "a booking is made in time, at a post that isn't retired"
   (author, date, is_allowed) = each(
     ("ann", "2027-02-28", false),
     ("ann", "2027-03-01", true),
@@ -546,7 +546,7 @@ test "making or cancelling a booking is one of the day's changes" {
     ("coming", cancelled(booking_of("ann", "2027-03-08"), "ann")),
   )
   expect broken_by("ann", db => db.bookings.put(id, booking))
-    == "a researcher's changes to shifts are counted, and stay within the day's limit"
+    == "a researcher's changes to shifts and bookings are counted, and stay within the day's limit"
 }
 
 test "a booking's person and post exist" {

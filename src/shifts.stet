@@ -48,16 +48,16 @@ export query one(user: User, id: Text, cursor: Text = "") -> ShiftPage {
 }
 
 // The slot that the viewer most likely has to hand in: the last shift to end, at the post that they
-// last handed in. It's none if no post is open.
+// last handed in. It's none if there's no post, or all are retired.
 export query suggestion(user: User, db: State, now: Now) -> Slot? {
   own_id = access.viewer(db, user).person_id else ""
-  open = db.posts.all().keys().filter(id => not db.post(id).is_retired)
+  post_ids = db.posts.all().keys().filter(id => not db.post(id).is_retired)
   usual = db.shifts
     .all_with_key(it => it.person, own_id)
     .values()
-    .last_where(it => open.has(it.slot.post_id))
+    .last_where(it => post_ids.has(it.slot.post_id))
   (day, period) = control_room.last_to_end(now)
-  Slot { day: try Day.of(day), period, post_id: try (usual?.slot.post_id else open.first()) }
+  Slot { day: try Day.of(day), period, post_id: try (usual?.slot.post_id else post_ids.first()) }
 }
 
 export query returned_count(user: User, db: State) -> Int {
@@ -76,7 +76,7 @@ export mutation hand_in(
   person_id: Text? = none,
 ) {
   served_by = access.person_for(db, access.author(db, tx), :hand_in, person_id)
-  check_post_is_open(db, slot.post_id)
+  check_post_is_not_retired(db, slot.post_id)
   days = days_in_a_row(slot.day, last_day else slot.day, "Hand in")
   allowance.spend(edit db, tx, days.size)
   for done, day in days {
@@ -138,8 +138,8 @@ export mutation correct(
   slot: Slot,
   note: Remark? = none,
 ) {
-  (id, saved) = (seen.value.id, open_shift(db, tx, seen))
-  if slot.post_id != saved.slot.post_id { check_post_is_open(db, slot.post_id) }
+  (id, saved) = (seen.value.id, shift_to_change(db, tx, seen))
+  if slot.post_id != saved.slot.post_id { check_post_is_not_retired(db, slot.post_id) }
   post = db.post(slot.post_id)
   if post.is_retired and slot != saved.slot {
     fail calls.invalid(
@@ -155,14 +155,14 @@ export mutation correct(
 }
 
 export mutation withdraw(edit db: State, edit tx: Tx, seen: Seen<Version>) {
-  (id, saved) = (seen.value.id, open_shift(db, tx, seen))
+  (id, saved) = (seen.value.id, shift_to_change(db, tx, seen))
   allowance.spend(edit db, tx, 1)
   db.shifts.put(id, Shift { ..saved, status: :withdrawn })
   record(edit db, edit tx, id, :withdrawn, "")
 }
 
 // Returns the shift if the user may still change it, and it's as they saw it.
-fn open_shift(db: State, tx: Tx, seen: Seen<Version>) -> Shift {
+fn shift_to_change(db: State, tx: Tx, seen: Seen<Version>) -> Shift {
   saved = access.shift(db, access.author(db, tx), seen.value.id)
   match saved.status {
     :accepted => fail calls.invalid(
@@ -175,7 +175,7 @@ fn open_shift(db: State, tx: Tx, seen: Seen<Version>) -> Shift {
   saved
 }
 
-pub fn check_post_is_open(db: State, post_id: Str) {
+pub fn check_post_is_not_retired(db: State, post_id: Str) {
   post = posts.find(db, post_id)
   if post.is_retired {
     fail calls.invalid("{post.name} is retired, and takes no new shifts.")

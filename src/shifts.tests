@@ -82,7 +82,7 @@ test "only a coordinator acts for someone else" {
   })
 }
 
-test "a retired post takes no new shifts, but its old ones can be moved to an open post, or withdrawn" {
+test "a retired post takes no new shifts, but its old ones can be moved to another post, or withdrawn" {
   play(() => {
     Cast { admin, ann, leader, trap, .. } = Cast(today: "2027-03-01")
     as_leader = cast.hand_in(ann, slot("2027-02-10", :day, leader))

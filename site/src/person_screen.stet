@@ -4,7 +4,7 @@ import extra/data_table { DataTable }
 import ../../share/membership { Membership }
 import ../../src/account
 import ../../src/institutes { Institute }
-import ../../src/roster { Credited, Version }
+import ../../src/roster { Credited, RecordedDates }
 import ./layout { Shell }
 import ./people_parts { Author }
 import ./person_editor { PersonEditor }
@@ -87,7 +87,7 @@ view CreditedShifts(credited: List<Credited>) {
   </section>
 }
 
-view Versions(versions: [Version], all_institutes: [Institute]) {
+view Versions(versions: [RecordedDates], all_institutes: [Institute]) {
   <section>
     <h2>"How the dates were recorded"</h2>
     <ol class="history" id="versions">

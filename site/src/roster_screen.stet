@@ -5,10 +5,10 @@ import widgets/dialog
 import widgets/toasts
 import ../../src/account
 import ../../src/institutes { Institute }
-import ../../src/roster { Standing }
+import ../../src/roster { MemberStatus }
 import ./layout { Field, FormButtons, Shell }
 
-table standing_label(standing: Standing) -> Str {
+table status_label(status: MemberStatus) -> Str {
   :member  => "Member"
   :joining => "Joining"
   :left    => "Left"
@@ -20,12 +20,12 @@ view RosterScreen() at "/roster" in Shell {
   live everyone = await Server.roster.list()
   live all_institutes = await Server.institutes.list()
   var is_adding = false
-  live standings =
-    Standing.all.map(it => FilterOption { value: it.name, label: standing_label(it) })
+  live statuses =
+    MemberStatus.all.map(it => FilterOption { value: it.name, label: status_label(it) })
   live columns = [
     data_table.column("name", "Name"),
     data_table.column("institute", "Institute", filter: true),
-    data_table.column("standing", "Status", options: @standings),
+    data_table.column("standing", "Status", options: @statuses),
     data_table.column("first_day", "First day"),
     data_table.column("last_day", "Last day"),
   ]
@@ -60,7 +60,7 @@ view RosterScreen() at "/roster" in Shell {
           class.success={row.standing is :member}
           class.primary={row.standing is :joining}
         >
-          {standing_label(row.standing)}
+          {status_label(row.standing)}
         </span>
         "first_day" => if row.first_day is some(day) { {locale.date(day)} }
         "last_day" => if row.last_day is some(day) { {locale.date(day)} }

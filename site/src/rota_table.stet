@@ -37,7 +37,7 @@ pub view RotaTable(days: List<SeatsOnDay<Seat>>, me: Me, all_posts: [Post]) {
   }
 }
 
-fn is_unclaimed(seat: Seat) -> Bool { seat.is_open and seat.claimants.is_empty() }
+fn is_unclaimed(seat: Seat) -> Bool { seat.may_hand_in and seat.claimants.is_empty() }
 
 view Claimants(seat: Seat, on.hand_in) {
   for it in seat.claimants key it.name {
@@ -47,7 +47,7 @@ view Claimants(seat: Seat, on.hand_in) {
   }
   if is_unclaimed(seat) {
     <button
-      class="plain open-seat"
+      class="plain unclaimed-seat"
       aria-label="Hand in {seat.post} on the {seat.slot.when()}"
       on.click={on.hand_in()}
     >

@@ -38,7 +38,7 @@ pub spec fn has_one_more(
 }
 
 // Whether this is a member's shift, accepted for its post's rate on its date.
-pub spec fn State.is_due_credit(self, shift: Shift) -> Bool {
+pub spec fn State.is_rightly_accepted(self, shift: Shift) -> Bool {
   shift.status is :accepted
     and @is_at_its_rate(shift)
     and @was_member(shift.person_id, shift.slot.day)
@@ -103,7 +103,7 @@ pub spec fn State.has_only_accepted_since(
     identical(@shifts.row(id), before.shifts.row(id))
       or (@shifts.row(id) is some(shift)
         and before.shifts.row(id) == Shift { ..shift, status: :waiting, points: 0 }
-        and @is_due_credit(shift))
+        and @is_rightly_accepted(shift))
   }
 
   keeps_other_histories = every key: (Text, Text) {
@@ -124,7 +124,7 @@ pub spec fn State.has_only_added_since(self, before: State, account_id: Str, now
       or (before.shifts.row(id) is none
         and @shifts.row(id) is some(shift)
         and control_room.has_ended(shift.slot.day, shift.slot.period, now)
-        and (shift.status is :waiting or @is_due_credit(shift)))
+        and (shift.status is :waiting or @is_rightly_accepted(shift)))
   }
 
   keeps_old_histories = every key: (Text, Text) {
