@@ -13,7 +13,7 @@ import ./state { State }
 // `shift_id` is there if the viewer may open the shift.
 pub data Claimant { name: Text, institute: Text, is_accepted: Bool, is_me: Bool, shift_id: Text? }
 
-// It may be handed in unless someone has the credit, or its post is retired.
+// `may_hand_in` is false once someone has the credit, or the post is retired.
 pub data Seat { slot: Slot, post: Text, claimants: List<Claimant>, may_hand_in: Bool }
 
 // It leaves out the shifts that haven't ended.
