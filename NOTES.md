@@ -30,7 +30,7 @@ None.
 - Each change to a shift is in its history, which says truly who did what to which seat, and when.
 
 ### Posts
-- A post's **rate** is 1 to 100 points, and 1 to 100 more at night. Each has a first day, and a post's first rate reaches back to 1980. A new one replaces all from its first day on, and is refused if the post has an accepted shift on or after that day. A shift is accepted for the rate on its date, and keeps those points, so a night is worth more than that date's day or evening at the same post. Only a shift that was accepted before rates had first days may be at another rate. Whatever isn't accepted is shown at the rate for its date.
+- A post's **rate** is 1 to 100 points, and 1 to 100 more at night. Each has a first day, and a post's first rate reaches back to 1980. Setup lists them all, and suggests tomorrow for a new one. That replaces all from its first day on. It's refused if the post has an accepted shift on or after that day, and the refusal gives the latest such date. A shift is accepted for the rate on its date, and keeps those points, so a night is worth more than that date's day or evening at the same post. Only a shift that was accepted before rates had first days may be at another rate. Whatever isn't accepted is shown at the rate for its date.
 - A post can't be **retired** while it has a booking that's due or hasn't ended, and once it is, it takes no new shifts or bookings. Its old shifts can't be given another date or period there, but can still be handed in again as they stand, moved to another post, withdrawn, returned or accepted. A booking that becomes due again there can only be cancelled. The rota lists the post only in a month when it has an accepted or waiting shift, and Schedule only in one when it has a booking that isn't cancelled.
 
 ### Bookings
@@ -59,14 +59,13 @@ None.
 - What some institutes are ahead, the others are behind.
 
 ## Other rules that a user would notice
-### Setup, the roster and the standings
+### The roster and the standings
 - A membership includes both its first and its last day. Dates run from 1980 to 2099.
 - Everyone's day of membership weighs the same, whether they're a student, part-time or emeritus, and whether or not they have an account.
 - Someone who has left can still sign in, and hand in shifts from when they were a member, until their account is disabled.
 - The year is the calendar year, and nothing is carried over from the one before.
 - The month that's under way is divided by the days of the whole month, as far as they're recorded.
 - No month is ever closed: shares and credit follow the dates as they're recorded now, and a change to one month can move a tied point in that year's later months. The form for dates warns of the credit that a correction would move, among the shifts that were accepted when it was last drawn.
-- Setup lists each post's rates with their first days. It suggests tomorrow for a new one, and a refusal gives the latest date that has an accepted shift.
 - Institutes, posts and people are renamed, and never removed. Someone who was added by mistake counts for nothing once their dates are cleared.
 - Case and extra spaces don't make a name different, and a name needs a character that counts. Only a name that's added or changed is checked, so two that are alike in older data both still count, and either can be edited or renamed.
 - Every server offers the sample, until a post or an institute is added. It matches the coordinator who loads it to its first person, and has bookings for the coming weeks.
@@ -76,10 +75,9 @@ None.
 - A refusal names the earliest date that can't be booked, or the earliest booking that new dates would leave out.
 
 ### Handing in and reviewing
-- The control room keeps Geneva time, and has three shifts a day: 07:00–15:00, 15:00–23:00 and 23:00–07:00. A shift's date is the day that it starts on.
 - Review lists up to 200 of one person's waiting shifts, the earliest first, and the rest follow as those are decided. A shift's history is shown 50 steps at a time.
 - A coordinator may accept their own shift.
-- Returning a shift takes a reason. Its researcher can correct it and hand it in again, or withdraw it.
+- A returned shift can be corrected and handed in again, or withdrawn.
 - Return's dialog shows the shift's post, points and note, and stays open with its words, whatever happens to other shifts. If the shift itself changes, the next press is refused, and the dialog shows it as it is now. On Review, one that's no longer waiting can't be returned.
 - Correct opens with the note from the shift's latest hand-in or correction, whoever is correcting it, and also after a return. A reason for returning never becomes the note. The note can be changed or cleared, and the history keeps each version.
 - Coordinators have no list of others' returned shifts. If the person has no account, nothing links to the shift or its history, and it has to be handed in afresh.
