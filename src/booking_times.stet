@@ -1,5 +1,6 @@
 // When a seat can be booked, when a booking is due, and when it can be cancelled. The store's
-// rules, the mutations and the screens all go by these.
+// rules and the screens go by these. bookings.add checks a seat for itself, in order to say why it
+// refuses one.
 part of state
 
 // ## Booking

@@ -57,8 +57,8 @@ pub NameIndexes<T: Named> is store.Indexes<Text, T> {
     // Names that are alike have the same outline, so this narrows the search for one.
     @outline.add(outline(row.unique_name()))
 
-    // This decides nothing about a new name, but stops the server from starting on data that has
-    // one twice. It can't be stricter, since older data has names that are only alike.
+    // This is only a backstop, which keeps the server from starting on data that has a name twice.
+    // It can't be as strict as `are_alike`, since older data has names that are alike.
     @spelling.add_unique(spelling(row.unique_name()))
   }
 }
