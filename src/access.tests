@@ -78,12 +78,13 @@ test "every route refuses a newcomer" {
 }
 
 // This sends generated requests, and moves the clock and restarts the server. Each seed takes over
-// a minute, so it has only two. Two routes can't save anything here, as they need an empty server
-// or a mailed code, and sample.tests and reset.tests cover those.
+// a minute, so it has only three. Which routes a seed gets to save is a matter of luck, so add one
+// if a route is reported as not tested. Two routes can't save anything here, as they need an empty
+// server or a mailed code, and sample.tests and reset.tests cover those.
 test "no request breaks a rule or panics" {
   set_time_limit(20m)
   never_save: [Str] = ["POST /_calls/sample/load", "POST /_calls/reset/set_password"]
-  request_search.run(play, each(1, 2), with_examples, except: never_save, requests: 3000)
+  request_search.run(play, each(1, 2, 10), with_examples, except: never_save, requests: 3000)
 }
 
 // This plays a scene twice, changing only a secret, and fails if any route then sends an outsider
@@ -93,6 +94,9 @@ test "only a coordinator can tell what someone's email address is" {
   two_worlds.run(play, worlds => {
     admin = signed_in("admin")
     bo = let_in(admin, "bo", add_person(admin, "Bo", add_institute(admin, "Oslo")))
+    book_run(bo, slot("2027-03-02", :day, add_post(admin, "Leader", 10, 5)), "2027-03-03")
+    booked = open_ids(bo)
+    move_clock(72h)
     _ = worlds.secretly_either(
       owner: admin,
       outsiders: [bo, anonymous()],
@@ -100,6 +104,8 @@ test "only a coordinator can tell what someone's email address is" {
       () => admin.post_call(Server.accounts.invite("Ann", "amy@example.com", :researcher)),
     )
 
+    bo.send(Server.bookings.hand_in(booked[..1]))
+    bo.send(Server.bookings.cancel(booked[1..]))
     make_other_calls([bo, anonymous()])
   })
 }
